@@ -1,0 +1,15 @@
+# Notes
+
+## Open questions
+- **How large and how fine is the world?** SPEC.md gives no sizes, but exact answers in 64-bit integers need some. The world reaches 524,288 blocks from the origin each way, and positions are in 1,024ths of a block.
+- **Which rule for edges and corners?** SPEC.md asks for one fixed rule, and doesn't say which. A ray goes as if it were moved a hair toward +x, far less toward +y, and less still toward +z. Unlike "x always goes first", that gives the same cells in both directions.
+- **What does a box do if a block is built inside it?** It stays where it is, and the sweep reports that block with no face. Letting it walk out would also let it move deeper in.
+
+## Rules that must always hold
+1. A ray reports the same block and face as a walk through every cell would.
+2. One rule settles every edge and corner, so no ray slips between two blocks that share an edge, and if I can see you then you can see me.
+3. A swept box never enters a solid block, however fast it moves.
+4. A box is stopped only by a block that's in its way, and never catches on a seam in a flat floor or wall.
+5. A cell holds what I last put there, and the very next query sees the edit.
+6. Erasing a region's last block frees its node, so building and erasing over and over takes no more memory.
+7. A query's time depends on the blocks near its path, and not on how much empty space it crosses.
