@@ -3,6 +3,7 @@
 pub module
 
 import ./src/space
+import ./src/tree { Tree }
 
 // Points are measured in units, and a block is this many of them wide.
 pub const block_size = space.block_size
@@ -18,3 +19,34 @@ pub type Coordinate = space.Coordinate
 pub type Face = space.Face
 pub type OutsideWorld = space.OutsideWorld
 pub type Point = space.Point
+
+// A grid of cells, each of which is empty or holds a block. Queries only read it, so any number of
+// them can run at once.
+pub type World { tree: Tree }
+
+// A world with no blocks.
+pub fn World.new() -> World { World { tree: Tree.new() } }
+
+// The block in a cell, or none if it's empty.
+pub fn World.get(self, cell: Cell) -> Block? { @tree.get(cell) }
+
+// Puts a block in a cell, in place of any that was there.
+pub fn World.set(edit self, cell: Cell, block: Block) { @tree.set(cell, block) }
+
+// Sets every cell of the cuboid that has these two cells at opposite corners.
+pub fn World.fill(edit self, corner: Cell, opposite: Cell, block: Block) {
+  for z in min(corner.z, opposite.z)..=max(corner.z, opposite.z) {
+    for y in min(corner.y, opposite.y)..=max(corner.y, opposite.y) {
+      for x in min(corner.x, opposite.x)..=max(corner.x, opposite.x) { @set(Cell(x, y, z), block) }
+    }
+  }
+}
+
+pub fn World.block_count(self) -> Size { @tree.block_count }
+
+// How many nodes the tree has. Each stands for a region with at least one block in it.
+pub fn World.node_count(self) -> Size { @tree.node_count }
+
+// The room that nodes and blocks have taken, including what erasing has freed for later edits. The
+// lists that hold them may have reserved more.
+pub fn World.storage_bytes(self) -> Int { @tree.storage_bytes() }

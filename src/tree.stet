@@ -1,0 +1,171 @@
+// Stores the blocks in a tree. A node divides a cube into 4 x 4 x 4 slots, and has one bit for each
+// that says whether any block is in there.
+//
+// No node is empty, and the root is the smallest one that holds every block. So the shape of the
+// tree depends only on which cells are solid, and a small world has a shallow tree wherever it is.
+
+import ./pool { Length, Pool }
+import ./space { Block, Cell }
+
+// A cell's coordinates, each with `key_offset` added.
+pub type Key = [Int; 3]
+
+// Cubes are aligned to their size, so without an offset the origin would be at a corner of every
+// one, and any world around it would need the tallest tree. In base 4 this is 22222222200, which is
+// well inside each cube, and still keeps a caller's 16-block chunks aligned.
+pub const key_offset = 0x2a_aaa0
+
+// A key has 11 digits in base 4, and each level of the tree takes one.
+pub const max_levels = 11
+
+// A slot at level n is 4^n cells wide. So the slots at level 0, in the leaves, are single cells.
+pub type Level = Int where 0 <= it < max_levels
+
+// A bit of a mask, numbered x + 4y + 16z.
+pub type Slot = Int where 0 <= it < 64
+
+// The contents of the occupied slots are packed in order, starting at index `first` of the tree's
+// nodes, or of its blocks if this is a leaf.
+pub data Node { mask: u64 = 0, first: Size = 0 }
+
+pub type Tree {
+  nodes: Pool<Node>,  // The root is always at index 0.
+  blocks: Pool<Block>,
+  pub readonly corner: Key = [0; 3],  // The root's lowest cell.
+  pub readonly root_level: Level = 0,
+  pub readonly node_count: Size = 0,
+  pub readonly block_count: Size = 0,
+}
+
+pub fn key_of(cell: Cell) -> Key {
+  [cell.x + key_offset, cell.y + key_offset, cell.z + key_offset]
+}
+
+pub fn cell_of(key: Key) -> Cell {
+  Cell { x: key[0] - key_offset, y: key[1] - key_offset, z: key[2] - key_offset }
+}
+
+// How many cells wide a slot is.
+pub fn slot_width(level: Level) -> Int { 1 << (2 * level) }
+
+// How many cells wide a node is.
+pub fn node_width(level: Level) -> Int { 4 << (2 * level) }
+
+// The slot that a cell is in, in its node at this level.
+pub fn slot_of(key: Key, level: Level) -> Slot {
+  shift = 2 * level
+  ((key[0] >> shift) & 3) + 4 * ((key[1] >> shift) & 3) + 16 * ((key[2] >> shift) & 3)
+}
+
+// The lowest cell of a slot, given its node's.
+pub fn slot_corner(corner: Key, level: Level, slot: Slot) -> Key {
+  width = slot_width(level)
+  [
+    corner[0] + (slot & 3) * width,
+    corner[1] + ((slot >> 2) & 3) * width,
+    corner[2] + (slot >> 4) * width,
+  ]
+}
+
+// The lowest cell of the node at this level that holds a cell.
+fn node_corner(key: Key, level: Level) -> Key {
+  high_bits = -node_width(level)
+  [key[0] & high_bits, key[1] & high_bits, key[2] & high_bits]
+}
+
+fn bit(slot: Slot) -> u64 { u64(1) << slot }
+
+pub fn Node.has(self, slot: Slot) -> Bool { (@mask & bit(slot)) != 0 }
+
+fn Node.length(self) -> Length { @mask.count_ones() }
+
+// How many occupied slots come before this one.
+fn Node.rank(self, slot: Slot) -> Length { (@mask & (bit(slot) - 1)).count_ones() }
+
+fn Node.index_of(self, slot: Slot) -> Size { @first + @rank(slot) }
+
+// Stores an item for an empty slot, and returns the node that has it.
+fn Node.adding<T: Plain>(self, edit pool: Pool<T>, slot: Slot, item: T) -> Node {
+  Node { mask: @mask | bit(slot), first: pool.insert(@first, @length(), @rank(slot), item) }
+}
+
+// Drops an occupied slot's item, and returns the node without it.
+fn Node.removing<T: Plain>(self, edit pool: Pool<T>, slot: Slot) -> Node {
+  Node { mask: @mask & ~bit(slot), first: pool.remove(@first, @length(), @rank(slot)) }
+}
+
+pub fn Tree.new() -> Tree {
+  var nodes = Pool<Node>.new()
+  _ = nodes.insert(0, 0, 0, Node {})
+  Tree { nodes, blocks: Pool.new() }
+}
+
+// In a tree with no blocks, this has no bits set and doesn't count as a node.
+pub fn Tree.root(self) -> Node { @nodes.items[0] }
+
+// The node in an occupied slot above level 0.
+pub fn Tree.child(self, node: Node, slot: Slot) -> Node { @nodes.items[node.index_of(slot)] }
+
+// The block in an occupied slot of a leaf.
+pub fn Tree.block(self, leaf: Node, slot: Slot) -> Block { @blocks.items[leaf.index_of(slot)] }
+
+// The room that the nodes and blocks have taken, including what's waiting to be used again.
+pub fn Tree.storage_bytes(self) -> Int { 16 * @nodes.items.size + 2 * @blocks.items.size }
+
+pub fn Tree.get(self, cell: Cell) -> Block? {
+  key = key_of(cell)
+  if not @covers(key) { return none }
+  var node = @root()
+  for level in reverse 1..@root_level + 1 {
+    slot = slot_of(key, level)
+    if not node.has(slot) { return none }
+    node = @child(node, slot)
+  }
+
+  slot = slot_of(key, 0)
+  if node.has(slot) { @block(node, slot) } else { none }
+}
+
+pub fn Tree.set(edit self, cell: Cell, block: Block) {
+  key = key_of(cell)
+  if @block_count == 0 {
+    @corner = node_corner(key, 0)
+    @node_count = 1
+  }
+
+  while not @covers(key) { @raise_root() }
+
+  var at: Size = 0
+  for level in reverse 1..@root_level + 1 {
+    slot = slot_of(key, level)
+    var node = @nodes.items[at]
+    if not node.has(slot) {
+      node = node.adding(edit @nodes, slot, Node {})
+      @nodes.items[at] = node
+      @node_count += 1
+    }
+
+    at = node.index_of(slot)
+  }
+
+  slot = slot_of(key, 0)
+  leaf = @nodes.items[at]
+  if leaf.has(slot) {
+    @blocks.items[leaf.index_of(slot)] = block
+  } else {
+    @nodes.items[at] = leaf.adding(edit @blocks, slot, block)
+    @block_count += 1
+  }
+}
+
+fn Tree.covers(self, key: Key) -> Bool { node_corner(key, @root_level) == @corner }
+
+// Puts a new root above the old one.
+fn Tree.raise_root(edit self) {
+  old_root = @root()
+  @root_level += 1
+  root = Node {}.adding(edit @nodes, slot_of(@corner, @root_level), old_root)
+  @nodes.items[0] = root
+  @corner = node_corner(@corner, @root_level)
+  @node_count += 1
+}
