@@ -42,6 +42,13 @@ pub fn World.fill(edit self, corner: Cell, opposite: Cell, block: Block) {
   }
 }
 
+// Empties a cell, and returns the block that was there. Each region that this leaves empty has its
+// node freed.
+pub fn World.erase(edit self, cell: Cell) -> Block? { @tree.erase(cell) }
+
+// Visits every block once, as for saving or drawing the world. It stops if `visit` fails.
+pub fn World.each<E>(self, visit: fn(Cell, Block) fails E) fails E { @tree.each(visit) }
+
 pub fn World.block_count(self) -> Size { @tree.block_count }
 
 // How many nodes the tree has. Each stands for a region with at least one block in it.

@@ -169,3 +169,76 @@ fn Tree.raise_root(edit self) {
   @corner = node_corner(@corner, @root_level)
   @node_count += 1
 }
+
+// Empties a cell, and returns the block that was there.
+pub fn Tree.erase(edit self, cell: Cell) -> Block? {
+  key = key_of(cell)
+  if not @covers(key) { return none }
+
+  // The index of the cell's node at each level.
+  var path = [Size(0); max_levels]
+  for level in reverse 1..@root_level + 1 {
+    node = @nodes.items[path[level]]
+    slot = slot_of(key, level)
+    if not node.has(slot) { return none }
+    path[level - 1] = node.index_of(slot)
+  }
+
+  leaf = @nodes.items[path[0]]
+  slot = slot_of(key, 0)
+  if not leaf.has(slot) { return none }
+  block = @block(leaf, slot)
+  if @block_count == 1 {
+    self = Tree.new()
+    return block
+  }
+
+  @nodes.items[path[0]] = leaf.removing(edit @blocks, slot)
+  @block_count -= 1
+
+  // Another block is left somewhere, so the root isn't empty and this stops by then.
+  var level: Level = 0
+  while @nodes.items[path[level]].mask == 0 {
+    level += 1
+    parent = @nodes.items[path[level]]
+    pruned = parent.removing(edit @nodes, slot_of(key, level))
+    @nodes.items[path[level]] = pruned
+    @node_count -= 1
+  }
+
+  while @root_level > 0 and @root().length() == 1 { @lower_root() }
+  block
+}
+
+// Replaces the root with its only child.
+fn Tree.lower_root(edit self) {
+  old_root = @root()
+  slot = old_root.mask.trailing_zeros()
+  @nodes.items[0] = @child(old_root, slot)
+  _ = old_root.removing(edit @nodes, slot)
+  @corner = slot_corner(@corner, @root_level, slot)
+  @root_level -= 1
+  @node_count -= 1
+}
+
+// Visits every block, and stops if `visit` fails.
+pub fn Tree.each<E>(self, visit: fn(Cell, Block) fails E) fails E {
+  @each_under(@root(), @corner, @root_level, visit)
+}
+
+fn Tree.each_under<E>(self, node: Node, corner: Key, level: Level, visit: fn(Cell, Block) fails E)
+    fails E {
+  decreases level
+
+  var rest = node.mask
+  while rest != 0 {
+    slot: Slot = rest.trailing_zeros()
+    rest &= rest - 1
+    inner = slot_corner(corner, level, slot)
+    if level == 0 {
+      visit(cell_of(inner), @block(node, slot))
+    } else {
+      @each_under(@child(node, slot), inner, level - 1, visit)
+    }
+  }
+}

@@ -32,3 +32,42 @@ test "a world around the origin has a shallow tree" {
   world.fill(Cell(-1, -1, -1), Cell(0, 0, 0), 1)
   expect world.node_count() == 8 + 8 + 1
 }
+
+test "erasing a region's last block frees its node" {
+  var world = World.new()
+  for cell in [Cell(0, 0, 0), Cell(4, 0, 0), Cell(8, 0, 0), Cell(9, 0, 0)] { world.set(cell, 5) }
+  expect world.node_count() == 4
+  expect world.erase(Cell(8, 0, 0)) == 5 and world.node_count() == 4
+  expect world.erase(Cell(8, 0, 0)) is none and world.node_count() == 4
+  expect world.erase(Cell(9, 0, 0)) == 5 and world.node_count() == 3
+
+  // The root goes too, once one leaf holds all that's left.
+  expect world.erase(Cell(4, 0, 0)) == 5 and world.node_count() == 1
+  expect world.erase(Cell(0, 0, 0)) == 5 and world.node_count() == 0
+  expect world.storage_bytes() == World.new().storage_bytes()
+}
+
+test "building and erasing in one new place after another takes no more memory" {
+  var world = World.new(), sizes = List<Int>()
+  world.set(Cell(0, 0, 0), 1)
+  for round in 1..=40 {
+    x = round * 8192
+    world.fill(Cell(x, 0, 0), Cell(x + 7, 5, 4), 2)
+    (copy world).each((cell, block) => if block == 2 { _ = world.erase(cell) })
+    expect world.node_count() == 1
+    sizes.push(world.storage_bytes())
+  }
+
+  // By the middle, the tree has been as tall as it gets.
+  expect sizes[39] == sizes[25]
+}
+
+data Found { cell: Cell }
+
+test "each stops at its closure's first failure" {
+  var world = World.new()
+  world.fill(Cell(0, 0, 0), Cell(3, 0, 0), 1)
+  expect world.each((cell, _) => if cell.x > 1 { fail Found { cell } }) fails Found {
+    cell: Cell(2, 0, 0),
+  }
+}
