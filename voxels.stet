@@ -2,6 +2,8 @@
 
 pub module
 
+import ./src/crossing
+import ./src/ray
 import ./src/space
 import ./src/tree { Tree }
 
@@ -17,6 +19,7 @@ pub type Cell = space.Cell
 pub type CellCoordinate = space.CellCoordinate
 pub type Coordinate = space.Coordinate
 pub type Face = space.Face
+pub type Hit = crossing.Hit
 pub type OutsideWorld = space.OutsideWorld
 pub type Point = space.Point
 
@@ -48,6 +51,13 @@ pub fn World.erase(edit self, cell: Cell) -> Block? { @tree.erase(cell) }
 
 // Visits every block once, as for saving or drawing the world. It stops if `visit` fails.
 pub fn World.each<E>(self, visit: fn(Cell, Block) fails E) fails E { @tree.each(visit) }
+
+// The first block on the straight line from one point to another. A ray that starts on a block's
+// surface and leaves it doesn't hit that block, and nor does one that ends on its surface.
+pub fn World.cast(self, from: Point, to: Point) -> Hit? { ray.cast(@tree, from, to) }
+
+// Whether `cast` would hit nothing. The answer is the same in both directions.
+pub fn World.can_see(self, from: Point, to: Point) -> Bool { ray.is_clear(@tree, from, to) }
 
 pub fn World.block_count(self) -> Size { @tree.block_count }
 
