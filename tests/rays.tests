@@ -1,4 +1,7 @@
+import random
 import voxels { Cell, Face, Hit, Point, World }
+import ./plain
+import ./scenes { edit_scene, expect_hit, point_near, random_move, random_scene }
 
 fn world_of(cells: [Cell]) -> World {
   var world = World.new()
@@ -64,4 +67,82 @@ test "a ray crosses the whole world" {
     and hit.cell == Cell(524_287, 524_287, 524_287)
     and hit.face == :low_z
     and hit.point == at(524_287.0, 524_287.0, 524_287.0)
+}
+
+test "a ray agrees with a walk through every cell, while the world is edited" (seed: Int) {
+  var rng = random.new(seed), scene = random_scene(edit rng)
+  for n in 0..100 {
+    if n % 4 == 0 { edit_scene(edit scene, edit rng) }
+    (from, to) = random_move(scene, edit rng)
+    walked = plain.walk(scene.blocks, from, to)
+    expect_hit(scene.world.cast(from, to), walked, scene.blocks, from, to)
+    expect scene.world.can_see(from, to) == (walked is none)
+  }
+}
+
+test "if I can see you, you can see me" (seed: Int) {
+  var rng = random.new(seed)
+  scene = random_scene(edit rng)
+  for _ in 0..200 {
+    (me, you) = random_move(scene, edit rng)
+    expect scene.world.can_see(me, you) == scene.world.can_see(you, me)
+  }
+}
+
+test "every ray between the corners and middles around a block agrees with the walk" {
+  // These cells are at the corner of a leaf, of a node above it, and of a node above that.
+  n = each(3, 16, 31)
+  var blocks = plain.Blocks(), world = World.new()
+  for cell in [[n, n, n], [-100, 100, -100]] {
+    blocks[cell] = 1
+    world.set(Cell(cell[0], cell[1], cell[2]), 1)
+  }
+
+  offsets = [-1024, 0, 512, 1024, 2048]
+  points = List.filled_by(125, i => point_near([
+    n * 1024 + offsets[i % 5],
+    n * 1024 + offsets[i / 5 % 5],
+    n * 1024 + offsets[i / 25],
+  ]))
+  for from in points {
+    for to in points {
+      expect_hit(world.cast(from, to), plain.walk(blocks, from, to), blocks, from, to)
+    }
+  }
+}
+
+test "no ray gets out of a shell whose blocks only meet at their edges" (seed: Int) {
+  var rng = random.new(seed), world = World.new()
+  for n in 0..343 {
+    (x, y, z) = (n % 7 - 3, n / 7 % 7 - 3, n / 49 - 3)
+    if x.abs() + y.abs() + z.abs() == 3 { world.set(Cell(x, y, z), 1) }
+  }
+
+  for _ in 0..200 {
+    var from = [0; 3], to = [0; 3]
+    for axis in 0..3 {
+      from[axis] = rng.between(0, 2) * 512
+      to[axis] = from[axis] + rng.between(-2, 2) * 8192
+    }
+
+    if from != to { expect not world.can_see(point_near(from), point_near(to)) }
+  }
+}
+
+test "long rays agree with the walk" (seed: u8) {
+  var rng = random.new(seed), scene = random_scene(edit rng)
+  (near, beyond) = random_move(scene, edit rng)
+  var far = near.axes()
+  for axis in 0..3 {
+    far[axis] += (near.axes()[axis] - beyond.axes()[axis]).clamp(-4096, 4096) * 500
+  }
+
+  from = point_near(far)
+  expect_hit(
+    scene.world.cast(from, beyond),
+    plain.walk(scene.blocks, from, beyond),
+    scene.blocks,
+    from,
+    beyond,
+  )
 }
