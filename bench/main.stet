@@ -1,0 +1,105 @@
+// Times each kind of call on a landscape of several million blocks.
+
+import random { Rng }
+import voxels { Cell, Point, World, block_size }
+
+const radius = 512
+const query_count = 500_000
+
+fn ground_height(x: Int, z: Int) -> Int {
+  (u, v) = (F64(x), F64(z))
+  hills = 18.0 * (u / 61.0).sin() * (v / 47.0).cos() + 5.0 * (u / 13.0 + v / 19.0).sin()
+  hills.floor().to_int() else panic("a sum of sines is small")
+}
+
+// Hills whose ground is eight blocks thick, with trees on them.
+fn landscape(edit rng: Rng) -> World {
+  var world = World.new()
+  for z in -radius..radius {
+    for x in -radius..radius {
+      y = ground_height(x, z)
+      world.fill(Cell(x, y - 7, z), Cell(x, y, z), 1)
+      if rng.below(400) == 0 {
+        world.fill(Cell(x - 2, y + 5, z - 2), Cell(x + 2, y + 7, z + 2), 2)
+        world.fill(Cell(x, y + 1, z), Cell(x, y + 5, z), 3)
+      }
+    }
+  }
+
+  world
+}
+
+// Single blocks, scattered through the whole world.
+fn dust(edit rng: Rng) -> World {
+  var world = World.new()
+  for _ in 0..100_000 { world.set(anywhere(edit rng), 1) }
+  world
+}
+
+fn anywhere(edit rng: Rng) -> Cell {
+  (low, high) = (-voxels.world_radius, voxels.world_radius - 1)
+  Cell(rng.between(low, high), rng.between(low, high), rng.between(low, high))
+}
+
+// A point that's a little above the ground.
+fn eye(edit rng: Rng) -> Point {
+  limit = radius * block_size - 1
+  (x, z) = (rng.between(-limit, limit), rng.between(-limit, limit))
+  ground = ground_height(x.floor_div(block_size), z.floor_div(block_size))
+  Point { x, y: (ground + 2) * block_size + rng.below(2 * block_size), z }
+}
+
+// Lines from random eyes, which go up to `reach` blocks sideways and `rise` blocks up or down.
+fn lines(edit rng: Rng, reach: Int, rise: Int) -> List<(Point, Point)> {
+  List.filled_by(query_count, _ => {
+    from = eye(edit rng)
+    to = Point {
+      x: from.x + rng.between(-reach * block_size, reach * block_size),
+      y: from.y + rng.between(-rise * block_size, rise * block_size),
+      z: from.z + rng.between(-reach * block_size, reach * block_size),
+    }
+
+    (from, to)
+  })
+}
+
+// Prints the time for one query, which returns whether it hit anything.
+fn time(name: Str, moves: [(Point, Point)], query: fn(Point, Point) -> Bool) {
+  start = Clock.monotonic()
+  hits = moves.count(((from, to)) => query(from, to))
+  nanoseconds = (Clock.monotonic() - start).micros() * 1000 / moves.size
+  Console.print("{name.pad_end(40)}{"{nanoseconds}".pad_start(6)} ns, {hits} of {moves.size} hit")
+}
+
+fn main() {
+  var rng = random.new(1)
+  start = Clock.monotonic()
+  var world = landscape(edit rng)
+  Console.print("built {world.block_count()} blocks in {Clock.monotonic() - start}")
+  Console.print("{world.node_count()} nodes, {world.storage_bytes() / 1_000_000} MB")
+
+  picks = lines(edit rng, 6, 6)
+  time("pick within 6 blocks", picks, (from, to) => world.cast(from, to) is not none)
+  time(
+    "line of sight within 64 blocks",
+    lines(edit rng, 64, 8),
+    (from, to) => not world.can_see(from, to),
+  )
+  time(
+    "ray toward the horizon",
+    lines(edit rng, 1000, 150),
+    (from, to) => world.cast(from, to) is not none,
+  )
+
+  specks = dust(edit rng)
+  crossings =
+    List.filled_by(query_count, _ => (anywhere(edit rng).center(), anywhere(edit rng).center()))
+  time("ray across a world of dust", crossings, (from, to) => specks.cast(from, to) is not none)
+
+  time("pick, dig, and build elsewhere", picks, (from, to) => {
+    hit = world.cast(from, to) else return false
+    _ = world.erase(hit.cell)
+    world.set(Cell(hit.cell.x, hit.cell.y + 12, hit.cell.z), hit.block)
+    true
+  })
+}
