@@ -1,13 +1,12 @@
-// Finds the first solid cell on a ray, leaping over each empty slot of the tree in one step.
+// Finds the first solid cell on a ray, without visiting the empty ones.
 //
-// A leap works out its landing cell from the ray's start, by exact division. So it lands where a
-// walk through every cell would be, and no error builds up on the way.
+// Within a node, the ray steps a whole slot at a time, by additions. When it comes to an occupied
+// slot, it leaps to the exact cell at which it enters, and goes down a level. That cell is worked
+// out from the ray's start, so no error builds up on the way.
 
 import ./crossing { Hit, Travel, entry, hit_at, wins_tie }
 import ./space { Axis, Point, block_size, unit_bits }
-import ./tree {
-  Key, Level, Node, Tree, cell_of, key_offset, max_levels, node_width, slot_of, slot_width,
-}
+import ./tree { Key, Level, Node, Slot, Tree, cell_of, key_offset, max_levels, node_width, slot_of }
 
 // A ray's progress. Its coordinates start at the root's corner, and each axis on which the ray
 // falls is mirrored, so that they only ever rise.
@@ -68,26 +67,77 @@ inline fn Walk.is_on_ray(self) -> Bool {
   (@cell[0] <= @last[0]) & (@cell[1] <= @last[1]) & (@cell[2] <= @last[2])
 }
 
-// Leaps out of the aligned cube of this width that the walk is in.
-inline fn Walk.leave_cube(edit self, width: Int) -> Bool {
-  var planes = [0; 3], distances = [0; 3]
-  for axis in 0..3 {
-    planes[axis] = (@cell[axis] | (width - 1)) + 1
-    distances[axis] = planes[axis] * block_size - @start[axis]
-  }
+// A scan keeps its place in one number, so that a step is one addition. The low byte is the slot.
+// Above that are four bits for each axis, which count from 0 to 3, and reach 4 outside the node.
+const step_x = 0x0_0101
+const step_y = 0x0_1004
+const step_z = 0x1_0010
+const outside_node = 0x4_4400
 
-  var first: Axis = 0
-  for axis in 1..3 {
-    stays_first =
-      distances[first] * @speed[axis] < distances[axis] * @speed[first] + @loses_tie[first][axis]
-    first = if stays_first { first } else { axis }
+// Steps through the slots of the walk's node at this level, until it comes to one that's occupied
+// or leaves the node. Returns the last plane that it crossed, and doesn't move the walk.
+inline fn Walk.scan(self, node: Node, level: Level) -> (Axis, Int) {
+  shift = 2 * level
+  (x, y, z) = (@cell[0] >> shift, @cell[1] >> shift, @cell[2] >> shift)
+  (speed_x, speed_y, speed_z) = (@speed[0], @speed[1], @speed[2])
+  flip = slot_of(@mirror, 0)
+  var xy = @lag(0, 1, level), xz = @lag(0, 2, level), yz = @lag(1, 2, level)
+  var place = (x & 3) * step_x + (y & 3) * step_y + (z & 3) * step_z
+  loop {
+    // One of these is all ones, and the others are 0. A branch here would often be mispredicted.
+    on_x = (xy & xz) >> 63
+    on_y = (~xy & yz) >> 63
+    on_z = ~(on_x | on_y)
+    xy += (speed_y & on_x) - (speed_x & on_y)
+    xz += (speed_z & on_x) - (speed_x & on_z)
+    yz += (speed_z & on_y) - (speed_y & on_z)
+    place += (step_x & on_x) | (step_y & on_y) | (step_z & on_z)
+    if ((place & outside_node) != 0) | node.has((place ^ flip) & 63) {
+      axis = (on_y & 1) | (on_z & 2)
+      first_slot = ((x & on_x) | (y & on_y) | (z & on_z)) & ~3
+      return (axis, (first_slot + ((place >> (8 + 4 * axis)) & 7)) << shift)
+    }
   }
+}
 
-  @leap(first, planes[first])
+// Compares the next planes between slots on two axes, and is negative if a's is crossed first. It's
+// divided by a slot's width, which keeps its sign, so that a step along a adds just b's speed.
+inline fn Walk.lag(self, a: Axis, b: Axis, level: Level) -> Int {
+  lag = @to_next_plane(a, level) * @speed[b] - @to_next_plane(b, level) * @speed[a]
+  (lag - @loses_tie[a][b]) >> (2 * level + unit_bits)
+}
+
+inline fn Walk.to_next_plane(self, axis: Axis, level: Level) -> Int {
+  (((@cell[axis] >> (2 * level)) + 1) << (2 * level + unit_bits)) - @start[axis]
 }
 
 fn Walk.real_cell(self) -> Key {
   [@cell[0] ^ @mirror[0], @cell[1] ^ @mirror[1], @cell[2] ^ @mirror[2]]
+}
+
+// For each octant of directions and each slot, the other slots that a ray could go on to.
+const slots_ahead: [[u64; 64]; 8] = all_slots_ahead()
+
+fn octant_of(travel: Travel) -> Int {
+  Int(travel[0] < 0) + 2 * Int(travel[1] < 0) + 4 * Int(travel[2] < 0)
+}
+
+fn all_slots_ahead() -> [[u64; 64]; 8] {
+  var masks = [[u64(0); 64]; 8]
+  for octant in 0..8 {
+    flip = 3 * ((octant & 1) + 2 * (octant & 2) + 4 * (octant & 4))
+    for from in 0..64 {
+      for to in from + 1..64 {
+        if is_ahead(to, from) { masks[octant][from ^ flip] |= u64(1) << (to ^ flip) }
+      }
+    }
+  }
+
+  masks
+}
+
+fn is_ahead(slot: Slot, other: Slot) -> Bool {
+  [3, 3 << 2, 3 << 4].all(digit => (slot & digit) >= (other & digit))
 }
 
 // Returns the first solid cell, counted from the root's corner, and the leaf that it's in.
@@ -98,11 +148,13 @@ fn first_solid(tree: Tree, from: Point, travel: Travel) -> (Key, Node)? {
   }
 
   if not walk.is_on_ray() { return none }
+  ahead = slots_ahead[octant_of(travel)]
 
-  // The walk's node at each level, from `level` up.
+  // The nodes that hold the walk's cell, from `level` up.
   var path = [Node {}; max_levels], level: Level = tree.root_level
   path[level] = tree.root()
   loop {
+    // Go down to the largest empty slot around the cell.
     cell = walk.real_cell()
     var node = path[level]
     while node.has(slot_of(cell, level)) {
@@ -112,12 +164,21 @@ fn first_solid(tree: Tree, from: Point, travel: Travel) -> (Key, Node)? {
       path[level] = node
     }
 
-    before = walk.cell
-    if not walk.leave_cube(slot_width(level)) { return none }
+    // Go up to the first node in which the ray meets another occupied slot, and leap there.
+    loop {
+      if (path[level].mask & ahead[slot_of(cell, level)]) != 0 {
+        (axis, plane) = walk.scan(path[level], level)
+        if plane > walk.last[axis] { return none }
+        is_in_node = (plane & (node_width(level) - 1)) != 0
+        if is_in_node {
+          if not walk.leap(axis, plane) { return none }
+          break
+        }
+      }
 
-    // The highest digit that changed is the level of the lowest node that holds both cells.
-    changed = (before[0] ^ walk.cell[0]) | (before[1] ^ walk.cell[1]) | (before[2] ^ walk.cell[2])
-    level = (changed.bit_width() - 1) / 2
+      if level == tree.root_level { return none }
+      level += 1
+    }
   }
 }
 
