@@ -20,6 +20,8 @@ pub type CellCoordinate = space.CellCoordinate
 pub type Coordinate = space.Coordinate
 pub type Face = space.Face
 pub type Hit = crossing.Hit
+pub type Hitbox = space.Hitbox
+pub type Motion = space.Motion
 pub type OutsideWorld = space.OutsideWorld
 pub type Point = space.Point
 

@@ -3,7 +3,7 @@
 
 import ./space { Axis, Block, Cell, Face, Point, block_size }
 
-// How far something moves along each axis, in units.
+// A motion that starts and ends in the world, indexed by axis.
 pub type Travel = [Int; 3]
 
 // The first block that a ray or a box runs into.

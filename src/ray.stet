@@ -182,12 +182,8 @@ fn first_solid(tree: Tree, from: Point, travel: Travel) -> (Key, Node)? {
   }
 }
 
-fn travel_between(from: Point, to: Point) -> Travel {
-  [to.x - from.x, to.y - from.y, to.z - from.z]
-}
-
 pub fn cast(tree: Tree, from: Point, to: Point) -> Hit? {
-  travel = travel_between(from, to)
+  travel = from.motion_to(to).axes()
   (found, leaf) = try first_solid(tree, from, travel)
   cell = cell_of([tree.corner[0] + found[0], tree.corner[1] + found[1], tree.corner[2] + found[2]])
   cube = [cell.x * block_size, cell.y * block_size, cell.z * block_size]
@@ -196,5 +192,5 @@ pub fn cast(tree: Tree, from: Point, to: Point) -> Hit? {
 }
 
 pub fn is_clear(tree: Tree, from: Point, to: Point) -> Bool {
-  first_solid(tree, from, travel_between(from, to)) is none
+  first_solid(tree, from, from.motion_to(to).axes()) is none
 }

@@ -26,6 +26,13 @@ pub data Cell { x: CellCoordinate, y: CellCoordinate, z: CellCoordinate }
 // A position, in units.
 pub data Point { x: Coordinate, y: Coordinate, z: Coordinate }
 
+// How far something moves along each axis, in units.
+pub data Motion { x: Int = 0, y: Int = 0, z: Int = 0 }
+
+// A box whose sides are parallel to the axes. Touching a block doesn't count as overlapping it.
+pub data Hitbox { low: Point, high: Point }
+  where low.x < high.x and low.y < high.y and low.z < high.z
+
 // A position was outside the world, or wasn't a number.
 pub data OutsideWorld {}
 
@@ -70,16 +77,60 @@ pub fn Cell.axes(self) -> [Int; 3] { [@x, @y, @z] }
 
 // The point that's nearest to a position in blocks.
 pub fn Point.from_blocks(x: F64, y: F64, z: F64) -> Point fails OutsideWorld {
-  Point { x: to_coordinate(x), y: to_coordinate(y), z: to_coordinate(z) }
+  limit = radius_in_units
+  Point { x: to_units(x, limit), y: to_units(y, limit), z: to_units(z, limit) }
 }
 
 pub fn Point.to_blocks(self) -> (F64, F64, F64) { (in_blocks(@x), in_blocks(@y), in_blocks(@z)) }
 
 pub fn Point.axes(self) -> [Int; 3] { [@x, @y, @z] }
 
-fn to_coordinate(blocks: F64) -> Coordinate fails OutsideWorld {
-  units = (blocks * F64(block_size)).round()
-  units.to_int(-radius_in_units, radius_in_units) else fail OutsideWorld {}
+// The point after a motion. It fails if that's outside the world.
+pub fn Point.moved(self, motion: Motion) -> Point fails OutsideWorld {
+  claim if succeeds {
+    result.x == @x + motion.x and result.y == @y + motion.y and result.z == @z + motion.z
+  }
+
+  claim succeeds == [@x + motion.x, @y + motion.y, @z + motion.z].all(
+    n => -radius_in_units <= n <= radius_in_units
+  )
+
+  Point { x: add(@x, motion.x), y: add(@y, motion.y), z: add(@z, motion.z) }
+}
+
+// The motion that takes this point to another.
+pub fn Point.motion_to(self, to: Point) -> Motion {
+  Motion { x: to.x - @x, y: to.y - @y, z: to.z - @z }
+}
+
+// The motion that's nearest to one in blocks. It fails if that's longer than the world is wide.
+pub fn Motion.from_blocks(x: F64, y: F64, z: F64) -> Motion fails OutsideWorld {
+  limit = 2 * radius_in_units
+  Motion { x: to_units(x, limit), y: to_units(y, limit), z: to_units(z, limit) }
+}
+
+pub fn Motion.axes(self) -> [Int; 3] { [@x, @y, @z] }
+
+// The box after a motion, whatever is in its way. It fails if any of it is outside the world.
+pub fn Hitbox.moved(self, motion: Motion) -> Hitbox fails OutsideWorld {
+  Hitbox { low: @low.moved(motion), high: @high.moved(motion) }
+}
+
+// Whether a block in this cell would be partly inside the box.
+pub fn Hitbox.overlaps(self, cell: Cell) -> Bool {
+  3.all_below(axis => {
+    start = cell.axes()[axis] * block_size
+    @low.axes()[axis] < start + block_size and start < @high.axes()[axis]
+  })
+}
+
+fn add(coordinate: Coordinate, units: Int) -> Coordinate fails OutsideWorld {
+  sum = coordinate.checked_add(units) else fail OutsideWorld {}
+  Coordinate.of(sum) else fail OutsideWorld {}
+}
+
+fn to_units(blocks: F64, limit: Int) -> Int fails OutsideWorld {
+  (blocks * F64(block_size)).round().to_int(-limit, limit) else fail OutsideWorld {}
 }
 
 fn in_blocks(units: Int) -> F64 { F64(units) / F64(block_size) }

@@ -21,3 +21,22 @@ test "each face leads to its neighbor, except at the edge of the world" {
   expect Cell(524_287, 0, 0).neighbor(:high_x) is none
   expect Cell(0, 0, -524_288).neighbor(:low_z) is none
 }
+
+fn unit_cube() -> Hitbox {
+  Hitbox { low: Point { x: 0, y: 0, z: 0 }, high: Point { x: 1024, y: 1024, z: 1024 } }
+}
+
+test "a box overlaps the cells that it's in, and not those that it touches" {
+  face = each(Face.all)
+  beside = Cell(0, 0, 0).neighbor(face) else panic("it's far from the edge")
+  expect unit_cube().overlaps(Cell(0, 0, 0)) and not unit_cube().overlaps(beside)
+  expect unit_cube().moved(Motion { x: beside.x, y: beside.y, z: beside.z }).overlaps(beside)
+}
+
+test "a box can go to the edge of the world, and no further" {
+  edge = Motion.from_blocks(524_287.0, -524_288.0, 0.0)
+  expect unit_cube().moved(edge).high.to_blocks() == (524_288.0, -524_287.0, 1.0)
+  too_far = each(Motion { x: edge.x + 1 }, Motion { y: edge.y - 1 }, Motion { z: Int.max_value() })
+  expect unit_cube().moved(too_far) fails OutsideWorld {}
+  expect Motion.from_blocks(0.0, 0.0, each(0.0 / 0.0, 1_048_577.0)) fails OutsideWorld {}
+}
