@@ -5,8 +5,9 @@
 // out from the ray's start, so no error builds up on the way.
 
 import ./crossing { Hit, Travel, entry, hit_at, wins_tie }
+import ./masks { flip_for, flipped, slots_between }
 import ./space { Axis, Point, block_size, unit_bits }
-import ./tree { Key, Level, Node, Slot, Tree, cell_of, key_offset, max_levels, node_width, slot_of }
+import ./tree { Key, Level, Node, Tree, cell_of, key_offset, max_levels, node_width, slot_of }
 
 // A ray's progress. Its coordinates start at the root's corner, and each axis on which the ray
 // falls is mirrored, so that they only ever rise.
@@ -123,21 +124,16 @@ fn octant_of(travel: Travel) -> Int {
 }
 
 fn all_slots_ahead() -> [[u64; 64]; 8] {
-  var masks = [[u64(0); 64]; 8]
+  var all = [[u64(0); 64]; 8]
   for octant in 0..8 {
-    flip = 3 * ((octant & 1) + 2 * (octant & 2) + 4 * (octant & 4))
-    for from in 0..64 {
-      for to in from + 1..64 {
-        if is_ahead(to, from) { masks[octant][from ^ flip] |= u64(1) << (to ^ flip) }
-      }
+    flip = flip_for([-(octant & 1), -(octant & 2), -(octant & 4)])
+    for slot in 0..64 {
+      onward = slots_between([slot & 3, (slot >> 2) & 3, slot >> 4], [3; 3])
+      all[octant][slot ^ flip] = flipped(onward & ~(u64(1) << slot), flip)
     }
   }
 
-  masks
-}
-
-fn is_ahead(slot: Slot, other: Slot) -> Bool {
-  [3, 3 << 2, 3 << 4].all(digit => (slot & digit) >= (other & digit))
+  all
 }
 
 // Returns the first solid cell, counted from the root's corner, and the leaf that it's in.

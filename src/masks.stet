@@ -1,0 +1,57 @@
+// Works on all 64 slots of a node at once. Bit x + 4y + 16z of a mask stands for slot (x, y, z).
+
+import ./tree { Slot }
+
+// A slot's position along one axis.
+pub type Digit = Int where 0 <= it < 4
+
+// The slots whose position is from `low` to `high` on every axis.
+pub fn slots_between(low: [Digit; 3], high: [Digit; 3]) -> u64 {
+  claim every slot in 0..64 {
+    has(result, slot)
+      == (low[0] <= slot % 4 <= high[0]
+        and low[1] <= slot / 4 % 4 <= high[1]
+        and low[2] <= slot / 16 <= high[2])
+  } by bits
+
+  row = run_of_bits(low[0], high[0], 1) * 0x1111_1111_1111_1111
+  layer = run_of_bits(low[1], high[1], 4) * 0x0001_0001_0001_0001
+  row & layer & run_of_bits(low[2], high[2], 16)
+}
+
+// Groups `low` to `high` of a number's bits, which has none if they're in the wrong order.
+inline fn run_of_bits(low: Digit, high: Digit, group_size: Int) -> u64 {
+  ones = u64.max_value()
+  (ones <<% (low * group_size)) & (ones >> (64 - (high + 1) * group_size))
+}
+
+// XOR with this mirrors a slot on each axis along which a move is falling. In the order of their
+// mirrored numbers, slots that are nearer come before those that are behind them.
+pub fn flip_for(travel: [Int; 3]) -> Slot {
+  3 * Int(travel[0] < 0) + 12 * Int(travel[1] < 0) + 48 * Int(travel[2] < 0)
+}
+
+// For each bit of a slot's number, the slots in which it's 0.
+const bit_is_clear: [u64; 6] = [
+  0x5555_5555_5555_5555,
+  0x3333_3333_3333_3333,
+  0x0f0f_0f0f_0f0f_0f0f,
+  0x00ff_00ff_00ff_00ff,
+  0x0000_ffff_0000_ffff,
+  0x0000_0000_ffff_ffff,
+]
+
+// Moves each slot's bit to slot ^ flip.
+pub fn flipped(mask: u64, flip: Slot) -> u64 {
+  claim every slot in 0..64 { has(result, slot ^ flip) == has(mask, slot) } by bits
+
+  var moved = mask
+  for n in 0..6 {
+    gap = flip & (1 << n)
+    moved = ((moved & bit_is_clear[n]) <<% gap) | ((moved & ~bit_is_clear[n]) >> gap)
+  }
+
+  moved
+}
+
+spec fn has(mask: u64, slot: Slot) -> Bool { ((mask >> slot) & 1) == 1 }
