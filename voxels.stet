@@ -5,6 +5,7 @@ pub module
 import ./src/crossing
 import ./src/ray
 import ./src/space
+import ./src/sweep
 import ./src/tree { Tree }
 
 // Points are measured in units, and a block is this many of them wide.
@@ -24,6 +25,7 @@ pub type Hitbox = space.Hitbox
 pub type Motion = space.Motion
 pub type OutsideWorld = space.OutsideWorld
 pub type Point = space.Point
+pub type Sweep = sweep.Sweep
 
 // A grid of cells, each of which is empty or holds a block. Queries only read it, so any number of
 // them can run at once.
@@ -60,6 +62,13 @@ pub fn World.cast(self, from: Point, to: Point) -> Hit? { ray.cast(@tree, from, 
 
 // Whether `cast` would hit nothing. The answer is the same in both directions.
 pub fn World.can_see(self, from: Point, to: Point) -> Bool { ray.is_clear(@tree, from, to) }
+
+// Moves a box in a straight line until it would enter a block, and leaves it touching that block. A
+// box that already overlaps a block doesn't move, and its hit has no face. It fails if the whole
+// motion would take the box outside the world.
+pub fn World.sweep(self, box: Hitbox, motion: Motion) -> Sweep fails OutsideWorld {
+  sweep.sweep(@tree, box, motion)
+}
 
 pub fn World.block_count(self) -> Size { @tree.block_count }
 

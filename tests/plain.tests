@@ -1,7 +1,7 @@
 // Slow, obvious versions of the queries. They're written from README.md, and call none of the
 // package's code.
 
-import voxels { Block, Cell, Face, Point }
+import voxels { Block, Cell, Face, Hitbox, Point }
 
 // The blocks, by their coordinates.
 pub type Blocks = Map<[Int; 3], Block>
@@ -63,4 +63,46 @@ pub fn walk(blocks: Blocks, from: Point, to: Point) -> Stop? {
     cell[step.axis] += step.travel.sign()
     entered = step
   }
+}
+
+// Asks every block when a box would start to overlap it, and takes the first.
+pub fn sweep(blocks: Blocks, box: Hitbox, travel: [Int; 3]) -> Stop? {
+  var first: Stop? = none
+  for cell in blocks.keys().sorted() {
+    stop = meeting(cell, box, travel) else continue
+    time = stop.time else return stop
+    if first?.time is some(earliest) and not is_earlier(time, earliest) { continue }
+    first = stop
+  }
+
+  first
+}
+
+fn meeting(cell: [Int; 3], box: Hitbox, travel: [Int; 3]) -> Stop? {
+  (low, high) = ([box.low.x, box.low.y, box.low.z], [box.high.x, box.high.y, box.high.z])
+  var arrivals = List<Time>(), ends: List<Time> = [Time { axis: 0, gone: 1, travel: 1 }]
+  for axis in 0..3 {
+    // On this axis, they overlap while the box has gone more than `least` and less than `most`.
+    (least, most) = (cell[axis] * 1024 - high[axis], (cell[axis] + 1) * 1024 - low[axis])
+    if travel[axis] == 0 {
+      if not least < 0 < most { return none }
+      continue
+    }
+
+    (arrive, leave) = if travel[axis] > 0 { (least, most) } else { (most, least) }
+    if leave * travel[axis] <= 0 { return none }
+    if arrive * travel[axis] >= 0 {
+      arrivals.push(Time { axis, gone: arrive, travel: travel[axis] })
+    }
+
+    ends.push(Time { axis, gone: leave, travel: travel[axis] })
+  }
+
+  arrivals.sort_with(is_earlier)
+  time = arrivals.last() else return Stop { cell, time: none }
+  if ends.any(end => (end.gone * time.travel).abs() <= (time.gone * end.travel).abs()) {
+    return none
+  }
+
+  Stop { cell, time }
 }

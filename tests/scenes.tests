@@ -1,7 +1,7 @@
 // Random worlds and points, chosen so that edges and corners are met all the time.
 
 import random { Rng }
-import voxels { Cell, Hit, Point, World, world_radius }
+import voxels { Cell, Hit, Hitbox, Motion, Point, World, world_radius }
 import ./plain { Blocks, Stop, face_at }
 
 // The blocks are within `radius` cells of `center`, apart from a few strays.
@@ -82,6 +82,23 @@ pub fn random_move(scene: Scene, edit rng: Rng) -> (Point, Point) {
   }
 
   (point_near(from), point_near(to))
+}
+
+// A box and a motion that stay in the world. Often one of its corners follows a `random_move`.
+pub fn random_box_move(scene: Scene, edit rng: Rng) -> (Hitbox, Motion) {
+  loop {
+    (from, to) = random_move(scene, edit rng)
+    var low = from.axes(), high = from.axes()
+    for axis in 0..3 {
+      size = pick(edit rng, [1, 512, 614, 1024, 1024, 2048, 5000])
+      if rng.chance(0.5) { low[axis] -= size } else { high[axis] += size }
+    }
+
+    if point_near(low).axes() != low or point_near(high).axes() != high { continue }
+    box = Hitbox { low: point_near(low), high: point_near(high) }
+    _ = box.moved(from.motion_to(to)) catch _ { continue }
+    return (box, from.motion_to(to))
+  }
 }
 
 // Checks everything in a hit against a plain version's answer.
