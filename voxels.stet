@@ -4,6 +4,7 @@ pub module
 
 import ./src/crossing
 import ./src/ray
+import ./src/slide
 import ./src/space
 import ./src/sweep
 import ./src/tree { Tree }
@@ -25,6 +26,7 @@ pub type Hitbox = space.Hitbox
 pub type Motion = space.Motion
 pub type OutsideWorld = space.OutsideWorld
 pub type Point = space.Point
+pub type Slide = slide.Slide
 pub type Sweep = sweep.Sweep
 
 // A grid of cells, each of which is empty or holds a block. Queries only read it, so any number of
@@ -68,6 +70,12 @@ pub fn World.can_see(self, from: Point, to: Point) -> Bool { ray.is_clear(@tree,
 // motion would take the box outside the world.
 pub fn World.sweep(self, box: Hitbox, motion: Motion) -> Sweep fails OutsideWorld {
   sweep.sweep(@tree, box, motion)
+}
+
+// Sweeps a box, and after each hit carries on with the part of the motion that runs along that
+// face. This is the call for moving a player. It fails when `sweep` would.
+pub fn World.slide(self, box: Hitbox, motion: Motion) -> Slide fails OutsideWorld {
+  slide.slide(@tree, box, motion)
 }
 
 pub fn World.block_count(self) -> Size { @tree.block_count }

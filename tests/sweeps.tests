@@ -1,5 +1,5 @@
 import random
-import voxels { Cell, Hit, Hitbox, Motion, OutsideWorld, Point, Sweep, World }
+import voxels { Cell, Face, Hit, Hitbox, Motion, OutsideWorld, Point, Sweep, World }
 import ./plain
 import ./scenes { edit_scene, expect_hit, random_box_move, random_scene }
 
@@ -56,5 +56,106 @@ test "a sweep agrees with asking every block, while the world is edited" (seed: 
     to = box.low.moved(motion)
     expect_hit(swept.hit, plain.sweep(scene.blocks, box, motion.axes()), scene.blocks, box.low, to)
     expect swept.box == box.moved(box.low.motion_to(swept.hit?.point else to))
+  }
+}
+
+test "a box slides into a corner, and rests against all three sides" {
+  var world = World.new()
+  world.fill(Cell(0, -1, 0), Cell(9, -1, 9), 1)
+  world.fill(Cell(9, 0, 0), Cell(9, 5, 9), 1)
+  world.fill(Cell(0, 0, 0), Cell(9, 5, 0), 1)
+  slid = world.slide(cube_at(2.0, 3.0, 6.0), by(20.0, -30.0, -7.0))
+  expect slid.box == cube_at(8.0, 0.0, 1.0) and not slid.is_stuck
+  expect Face.all.filter(face => slid.was_stopped_by(face)) == [:low_x, :high_y, :high_z]
+}
+
+test "a box never catches on a seam in a flat floor, wall or ceiling" {
+  face = each(Face.all)
+  (u, v) = ((face.axis + 1) % 3, (face.axis + 2) % 3)
+  var world = World.new(), reach = [5; 3], start = [0.0; 3], push = [0.0; 3]
+  reach[face.axis] = 0
+  world.fill(Cell(-reach[0], -reach[1], -reach[2]), Cell(reach[0], reach[1], reach[2]), 1)
+
+  // The box's sides reach the seams just as it reaches the surface, or it starts on them.
+  gap = each(0.0, 1.0)
+  start[face.axis] = F64(face.outward) * (1.0 + gap)
+  push[face.axis] = F64(face.outward) * -2.0
+  (push[u], push[v]) = (each(-2.0, 0.0, 2.0), each(-2.0, 0.0, 2.0))
+  slid = world.slide(cube_at(start[0], start[1], start[2]), by(push[0], push[1], push[2]))
+
+  var end = copy push
+  end[face.axis] = F64(face.outward)
+  expect slid.box == cube_at(end[0], end[1], end[2])
+  expect Face.all.filter(side => slid.was_stopped_by(side)) == [face]
+}
+
+// Whether a box overlaps any block after `part` 16ths of a motion, with no rounding.
+fn is_in_block(
+  blocks: plain.Blocks,
+  box: Hitbox,
+  motion: Motion = Motion {},
+  part: Int = 0,
+) -> Bool {
+  blocks.any((cell, _) => 3.all_below(axis => {
+    gone = motion.axes()[axis] * part
+    (low, high) = (box.low.axes()[axis] * 16 + gone, box.high.axes()[axis] * 16 + gone)
+    low < (cell[axis] + 1) * 1024 * 16 and cell[axis] * 1024 * 16 < high
+  }))
+}
+
+test "a swept box never enters a block, and is only stopped by an open face that it touches" (
+  seed: Int,
+) {
+  var rng = random.new(seed)
+  scene = random_scene(edit rng)
+  for _ in 0..20 {
+    (box, motion) = random_box_move(scene, edit rng)
+    if is_in_block(scene.blocks, box) { continue }
+    swept = scene.world.sweep(box, motion)
+    expect not is_in_block(scene.blocks, swept.box)
+
+    gone = box.low.motion_to(swept.box.low).axes()
+    for part in 1..16 {
+      is_reached = 3.all_below(axis => (motion.axes()[axis] * part).abs() <= gone[axis].abs() * 16)
+      if is_reached { expect not is_in_block(scene.blocks, box, motion, part) }
+    }
+
+    hit = swept.hit else continue
+    face = hit.face else panic("the box started in the open")
+    side = if face.outward > 0 { swept.box.low } else { swept.box.high }
+    expect side.axes()[face.axis] == hit.cell.center().axes()[face.axis] + face.outward * 512
+    expect hit.cell.neighbor(face) is some(open) and not scene.blocks.has(open.axes())
+  }
+}
+
+test "a player who wanders through a changing world is never inside a block" (seed: Int) {
+  var rng = random.new(seed), scene = random_scene(edit rng)
+  var player = random_box_move(scene, edit rng).0
+  for _ in 0..30 {
+    edit_scene(edit scene, edit rng)
+    motion = player.low.motion_to(random_box_move(scene, edit rng).0.low)
+    slid = scene.world.slide(player, motion) catch _ {
+      expect player.moved(motion) fails OutsideWorld {}
+      continue
+    }
+
+    // Only an edit can put a block inside the player.
+    expect slid.is_stuck == is_in_block(scene.blocks, player)
+    if slid.is_stuck {
+      expect slid.box == player
+      player = random_box_move(scene, edit rng).0
+      continue
+    }
+
+    expect not is_in_block(scene.blocks, slid.box)
+    gone = player.low.motion_to(slid.box.low).axes()
+    for axis in 0..3 {
+      wanted = motion.axes()[axis]
+      was_stopped = Face.all.any(face => face.axis == axis and slid.was_stopped_by(face))
+      expect min(wanted, 0) <= gone[axis] <= max(wanted, 0)
+        and (gone[axis] != wanted) == was_stopped
+    }
+
+    player = slid.box
   }
 }
