@@ -60,21 +60,33 @@ pub fn World.each<E>(self, visit: fn(Cell, Block) fails E) fails E { @tree.each(
 
 // The first block on the straight line from one point to another. A ray that starts on a block's
 // surface and leaves it doesn't hit that block, and nor does one that ends on its surface.
-pub fn World.cast(self, from: Point, to: Point) -> Hit? { ray.cast(@tree, from, to) }
+pub fn World.cast(self, from: Point, to: Point) -> Hit? {
+  claim never allocates
+
+  ray.cast(@tree, from, to)
+}
 
 // Whether `cast` would hit nothing. The answer is the same in both directions.
-pub fn World.can_see(self, from: Point, to: Point) -> Bool { ray.is_clear(@tree, from, to) }
+pub fn World.can_see(self, from: Point, to: Point) -> Bool {
+  claim never allocates
+
+  ray.is_clear(@tree, from, to)
+}
 
 // Moves a box in a straight line until it would enter a block, and leaves it touching that block. A
 // box that already overlaps a block doesn't move, and its hit has no face. It fails if the whole
 // motion would take the box outside the world.
 pub fn World.sweep(self, box: Hitbox, motion: Motion) -> Sweep fails OutsideWorld {
+  claim never allocates
+
   sweep.sweep(@tree, box, motion)
 }
 
 // Sweeps a box, and after each hit carries on with the part of the motion that runs along that
 // face. This is the call for moving a player. It fails when `sweep` would.
 pub fn World.slide(self, box: Hitbox, motion: Motion) -> Slide fails OutsideWorld {
+  claim never allocates
+
   slide.slide(@tree, box, motion)
 }
 

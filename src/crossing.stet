@@ -86,3 +86,20 @@ table face_ahead(axis: Axis, is_rising: Bool) -> Face {
   _ | true  => :low_z
   _ | false => :high_z
 }
+
+// Of two axes, exactly one wins a tie.
+pub proof fn ties_are_settled(travel: Travel, a: Axis, b: Axis) {
+  require a != b
+  claim wins_tie(travel, a, b) != wins_tie(travel, b, a)
+}
+
+// At a corner, the three axes are in one order, and don't beat each other in a circle.
+pub proof fn corners_are_settled(travel: Travel, a: Axis, b: Axis, c: Axis) {
+  claim if wins_tie(travel, a, b) and wins_tie(travel, b, c) { wins_tie(travel, a, c) }
+}
+
+// Going back along a path crosses tied planes in the opposite order.
+pub proof fn ties_reverse(there: Travel, back: Travel, a: Axis, b: Axis) {
+  require there[a] != 0, there[b] != 0, back[a] == -there[a], back[b] == -there[b]
+  claim wins_tie(there, a, b) == wins_tie(back, b, a)
+}
