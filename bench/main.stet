@@ -1,7 +1,7 @@
 // Times each kind of call on a landscape of several million blocks.
 
 import random { Rng }
-import voxels { Cell, Point, World, block_size }
+import voxels { Cell, Hitbox, Motion, Point, World, block_size }
 
 const radius = 512
 const query_count = 500_000
@@ -63,8 +63,13 @@ fn lines(edit rng: Rng, reach: Int, rise: Int) -> List<(Point, Point)> {
   })
 }
 
+// A box about as large as a person, with its low corner here.
+fn player(feet: Point) -> Hitbox {
+  Hitbox { low: feet, high: feet.moved(Motion { x: 600, y: 1800, z: 600 }) }
+}
+
 // Prints the time for one query, which returns whether it hit anything.
-fn time(name: Str, moves: [(Point, Point)], query: fn(Point, Point) -> Bool) {
+fn time<E>(name: Str, moves: [(Point, Point)], query: fn(Point, Point) -> Bool fails E) fails E {
   start = Clock.monotonic()
   hits = moves.count(((from, to)) => query(from, to))
   nanoseconds = (Clock.monotonic() - start).micros() * 1000 / moves.size
@@ -91,10 +96,23 @@ fn main() {
     (from, to) => world.cast(from, to) is not none,
   )
 
+  time("slide a player within 2 blocks", lines(edit rng, 2, 2), (from, to) => {
+    world.slide(player(from), from.motion_to(to)).box.low != to
+  })
+
+  time("sweep a player within 64 blocks", lines(edit rng, 64, 8), (from, to) => {
+    world.sweep(player(from), from.motion_to(to)).hit is not none
+  })
+
   specks = dust(edit rng)
   crossings =
     List.filled_by(query_count, _ => (anywhere(edit rng).center(), anywhere(edit rng).center()))
   time("ray across a world of dust", crossings, (from, to) => specks.cast(from, to) is not none)
+
+  time("sweep across a world of dust", crossings, (from, to) => {
+    bullet = Hitbox { low: from, high: from.moved(Motion { x: 500, y: 500, z: 500 }) }
+    specks.sweep(bullet, from.motion_to(to)).hit is not none
+  })
 
   time("pick, dig, and build elsewhere", picks, (from, to) => {
     hit = world.cast(from, to) else return false
