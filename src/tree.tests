@@ -1,4 +1,3 @@
-import arrays
 import random
 import ./pool { capacity_for, room_in_use }
 
@@ -7,7 +6,7 @@ import ./pool { capacity_for, room_in_use }
 fn nodes_needed(cells: [Cell]) -> Int {
   var count = 0, width = 4
   loop {
-    regions = Set.of(cells.map(cell => arrays.map(cell.axes(), n => (n + key_offset) / width)))
+    regions = Set.of(cells.map(cell => cell.axes().map(n => (n + key_offset) / width)))
     count += regions.size
     if regions.size <= 1 { return count }
     width *= 4

@@ -1,6 +1,5 @@
 // Moves that are as long as the world is wide, where the products are largest.
 
-import arrays
 import parallel
 import random
 import voxels { Cell, Hitbox, Motion, Point, World, world_radius }
@@ -29,7 +28,8 @@ test "a ray from across the world hits what a walk over its last stretch does" (
 
   step[rng.below(3)] = if rng.chance(0.5) { 16 * 1024 } else { -16 * 1024 }
   for _ in 0..40 {
-    cells.push(arrays.map(middle, n => n.floor_div(1024) + rng.between(-2, 2)))
+    near = middle.map(n => n.floor_div(1024) + rng.between(-2, 2))
+    cells.push([near[0], near[1], near[2]])
   }
 
   (world, blocks) = with_corners(cells)
