@@ -1,4 +1,5 @@
-// Times each kind of call on a landscape of several million blocks.
+// Times each kind of call at random places in a landscape of several million blocks, and then in
+// some unusual worlds. bench/game has a more typical load.
 
 import random { Rng }
 import voxels { Cell, Hitbox, Motion, Point, World, block_size }
@@ -76,12 +77,19 @@ fn time<E>(name: Str, moves: [(Point, Point)], query: fn(Point, Point) -> Bool f
   Console.print("{name.pad_end(40)}{"{nanoseconds}".pad_start(6)} ns, {hits} of {moves.size} hit")
 }
 
+// Prints the time and the room that a world takes.
+fn built(name: Str, build: fn() -> World) -> World {
+  start = Clock.monotonic()
+  world = build()
+  size =
+    "{world.block_count()} blocks, {world.node_count()} nodes, {world.storage_bytes() / 1000} KB"
+  Console.print("built {name} in {(Clock.monotonic() - start).ms()} ms: {size}")
+  world
+}
+
 fn main() {
   var rng = random.new(1)
-  start = Clock.monotonic()
-  var world = landscape(edit rng)
-  Console.print("built {world.block_count()} blocks in {Clock.monotonic() - start}")
-  Console.print("{world.node_count()} nodes, {world.storage_bytes() / 1_000_000} MB")
+  var world = built("a landscape", () => landscape(edit rng))
 
   picks = lines(edit rng, 6, 6)
   time("pick within 6 blocks", picks, (from, to) => world.cast(from, to) is not none)
@@ -104,7 +112,20 @@ fn main() {
     world.sweep(player(from), from.motion_to(to)).hit is not none
   })
 
-  specks = dust(edit rng)
+  time("pick, dig, and build elsewhere", picks, (from, to) => {
+    hit = world.cast(from, to) else return false
+    _ = world.erase(hit.cell)
+    world.set(Cell(hit.cell.x, hit.cell.y + 12, hit.cell.z), hit.block)
+    true
+  })
+
+  time_dust(edit rng)
+  time_tiny_world(edit rng)
+  time_noise(edit rng)
+}
+
+fn time_dust(edit rng: Rng) {
+  specks = built("dust", () => dust(edit rng))
   crossings =
     List.filled_by(query_count, _ => (anywhere(edit rng).center(), anywhere(edit rng).center()))
   time("ray across a world of dust", crossings, (from, to) => specks.cast(from, to) is not none)
@@ -113,11 +134,50 @@ fn main() {
     bullet = Hitbox { low: from, high: from.moved(Motion { x: 500, y: 500, z: 500 }) }
     specks.sweep(bullet, from.motion_to(to)).hit is not none
   })
+}
 
-  time("pick, dig, and build elsewhere", picks, (from, to) => {
-    hit = world.cast(from, to) else return false
-    _ = world.erase(hit.cell)
-    world.set(Cell(hit.cell.x, hit.cell.y + 12, hit.cell.z), hit.block)
-    true
+fn tiny_world() -> World {
+  var world = World.new()
+  world.fill(Cell(0, 0, 0), Cell(4, 0, 4), 1)
+  world.set(Cell(2, 1, 2), 2)
+  world
+}
+
+fn time_tiny_world(edit rng: Rng) {
+  moves = moves_in_cube(edit rng, 5)
+  time("build a world of 26 blocks", moves, (_, _) => tiny_world().block_count() == 26)
+  time_queries("26 blocks", tiny_world(), moves)
+}
+
+// A third of the cells are solid, and no two that are near each other are alike.
+fn time_noise(edit rng: Rng) {
+  noise = built("noise", () => {
+    var world = World.new()
+    for _ in 0..800_000 {
+      world.set(Cell(rng.below(128), rng.below(128), rng.below(128)), u16(rng.below(65_536)))
+    }
+
+    world
+  })
+
+  time_queries("noise", noise, moves_in_cube(edit rng, 128))
+}
+
+fn moves_in_cube(edit rng: Rng, width: Int) -> List<(Point, Point)> {
+  units = width * block_size
+  points = List.filled_by(2 * query_count, _ => Point {
+    x: rng.below(units),
+    y: rng.below(units),
+    z: rng.below(units),
+  })
+
+  List.filled_by(query_count, n => (points[2 * n], points[2 * n + 1]))
+}
+
+fn time_queries(name: Str, world: World, moves: [(Point, Point)]) {
+  time("ray among {name}", moves, (from, to) => world.cast(from, to) is not none)
+  time("line of sight among {name}", moves, (from, to) => not world.can_see(from, to))
+  time("slide among {name}", moves, (from, to) => {
+    world.slide(player(from), from.motion_to(to)).box.low != to
   })
 }
