@@ -44,11 +44,9 @@ pub fn World.set(edit self, cell: Cell, block: Block) { @tree.set(cell, block) }
 
 // Sets every cell of the cuboid that has these two cells at opposite corners.
 pub fn World.fill(edit self, corner: Cell, opposite: Cell, block: Block) {
-  for z in min(corner.z, opposite.z)..=max(corner.z, opposite.z) {
-    for y in min(corner.y, opposite.y)..=max(corner.y, opposite.y) {
-      for x in min(corner.x, opposite.x)..=max(corner.x, opposite.x) { @set(Cell(x, y, z), block) }
-    }
-  }
+  low = Cell(min(corner.x, opposite.x), min(corner.y, opposite.y), min(corner.z, opposite.z))
+  high = Cell(max(corner.x, opposite.x), max(corner.y, opposite.y), max(corner.z, opposite.z))
+  @tree.fill(low, high, block)
 }
 
 // Empties a cell, and returns the block that was there. Each region that this leaves empty has its

@@ -4,6 +4,8 @@
 // No node is empty, and the root is the smallest one that holds every block. So the shape of the
 // tree depends only on which cells are solid, and a small world has a shallow tree wherever it is.
 
+import ./masks { slots_between }
+import ./paint { Mixes }
 import ./pool { Length, Pool }
 import ./space { Block, Cell }
 
@@ -24,13 +26,13 @@ pub type Level = Int where 0 <= it < max_levels
 // A bit of a mask, numbered x + 4y + 16z.
 pub type Slot = Int where 0 <= it < 64
 
-// The contents of the occupied slots are packed in order, starting at index `first` of the tree's
-// nodes, or of its blocks if this is a leaf.
-pub data Node { mask: u64 = 0, first: Size = 0 }
+// A leaf's contents are its paint. Above that, the children are packed in order in the tree's
+// nodes, and `contents` is the index of the first.
+pub data Node { mask: u64 = 0, contents: Int = 0 }
 
 pub type Tree {
   nodes: Pool<Node>,  // The root is always at index 0.
-  blocks: Pool<Block>,
+  mixes: Mixes,
   pub readonly corner: Key = [0; 3],  // The root's lowest cell.
   pub readonly root_level: Level = 0,
   pub readonly node_count: Size = 0,
@@ -82,22 +84,22 @@ fn Node.length(self) -> Length { @mask.count_ones() }
 // How many occupied slots come before this one.
 fn Node.rank(self, slot: Slot) -> Length { (@mask & (bit(slot) - 1)).count_ones() }
 
-fn Node.index_of(self, slot: Slot) -> Size { @first + @rank(slot) }
+fn Node.index_of(self, slot: Slot) -> Size { @contents + @rank(slot) }
 
-// Stores an item for an empty slot, and returns the node that has it.
-fn Node.adding<T: Plain>(self, edit pool: Pool<T>, slot: Slot, item: T) -> Node {
-  Node { mask: @mask | bit(slot), first: pool.insert(@first, @length(), @rank(slot), item) }
+// Stores a child for an empty slot, and returns the node that has it.
+fn Node.adding(self, edit pool: Pool<Node>, slot: Slot, child: Node) -> Node {
+  Node { mask: @mask | bit(slot), contents: pool.insert(@contents, @length(), @rank(slot), child) }
 }
 
-// Drops an occupied slot's item, and returns the node without it.
-fn Node.removing<T: Plain>(self, edit pool: Pool<T>, slot: Slot) -> Node {
-  Node { mask: @mask & ~bit(slot), first: pool.remove(@first, @length(), @rank(slot)) }
+// Drops an occupied slot's child, and returns the node without it.
+fn Node.removing(self, edit pool: Pool<Node>, slot: Slot) -> Node {
+  Node { mask: @mask & ~bit(slot), contents: pool.remove(@contents, @length(), @rank(slot)) }
 }
 
 pub fn Tree.new() -> Tree {
   var nodes = Pool<Node>.new()
   _ = nodes.insert(0, 0, 0, Node {})
-  Tree { nodes, blocks: Pool.new() }
+  Tree { nodes, mixes: Mixes.new() }
 }
 
 // In a tree with no blocks, this has no bits set and doesn't count as a node.
@@ -107,10 +109,10 @@ pub fn Tree.root(self) -> Node { @nodes.items[0] }
 pub fn Tree.child(self, node: Node, slot: Slot) -> Node { @nodes.items[node.index_of(slot)] }
 
 // The block in an occupied slot of a leaf.
-pub fn Tree.block(self, leaf: Node, slot: Slot) -> Block { @blocks.items[leaf.index_of(slot)] }
+pub fn Tree.block(self, leaf: Node, slot: Slot) -> Block { @mixes.block(leaf.contents, slot) }
 
 // The room that the nodes and blocks have taken, including what's waiting to be used again.
-pub fn Tree.storage_bytes(self) -> Int { 16 * @nodes.items.size + 2 * @blocks.items.size }
+pub fn Tree.storage_bytes(self) -> Int { 16 * @nodes.items.size + @mixes.storage_bytes() }
 
 pub fn Tree.get(self, cell: Cell) -> Block? {
   key = key_of(cell)
@@ -128,6 +130,27 @@ pub fn Tree.get(self, cell: Cell) -> Block? {
 
 pub fn Tree.set(edit self, cell: Cell, block: Block) {
   key = key_of(cell)
+  @put(key, bit(slot_of(key, 0)), block)
+}
+
+// Sets every cell from `low` to `high`, a leaf at a time.
+pub fn Tree.fill(edit self, low: Cell, high: Cell, block: Block) {
+  for z in (low.z & -4)..=high.z by 4 {
+    for x in (low.x & -4)..=high.x by 4 {
+      for y in (low.y & -4)..=high.y by 4 {
+        cells = slots_between(
+          [max(low.x - x, 0), max(low.y - y, 0), max(low.z - z, 0)],
+          [min(high.x - x, 3), min(high.y - y, 3), min(high.z - z, 3)],
+        )
+
+        @put(key_of(Cell(x, y, z)), cells, block)
+      }
+    }
+  }
+}
+
+// Puts a block in some cells of the leaf that holds `key`.
+fn Tree.put(edit self, key: Key, cells: u64, block: Block) {
   if @block_count == 0 {
     @corner = node_corner(key, 0)
     @node_count = 1
@@ -148,14 +171,10 @@ pub fn Tree.set(edit self, cell: Cell, block: Block) {
     at = node.index_of(slot)
   }
 
-  slot = slot_of(key, 0)
-  leaf = @nodes.items[at]
-  if leaf.has(slot) {
-    @blocks.items[leaf.index_of(slot)] = block
-  } else {
-    @nodes.items[at] = leaf.adding(edit @blocks, slot, block)
-    @block_count += 1
-  }
+  edit leaf = @nodes.items[at]
+  leaf.contents = @mixes.painted(leaf.contents, leaf.mask & ~cells, cells, block)
+  @block_count += (cells & ~leaf.mask).count_ones()
+  leaf.mask |= cells
 }
 
 fn Tree.covers(self, key: Key) -> Bool { node_corner(key, @root_level) == @corner }
@@ -193,7 +212,8 @@ pub fn Tree.erase(edit self, cell: Cell) -> Block? {
     return block
   }
 
-  @nodes.items[path[0]] = leaf.removing(edit @blocks, slot)
+  @nodes.items[path[0]].mask &= ~bit(slot)
+  if leaf.mask == bit(slot) { @mixes.release(leaf.contents) }
   @block_count -= 1
 
   // Another block is left somewhere, so the root isn't empty and this stops by then.

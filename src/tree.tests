@@ -1,4 +1,5 @@
 import random
+import ./paint { records_for, records_in_use }
 import ./pool { capacity_for, room_in_use }
 
 // The nodes that these cells need: one for each region that has any, at every size up to the first
@@ -13,19 +14,18 @@ fn nodes_needed(cells: [Cell]) -> Int {
   }
 }
 
-// The room that a node's descendants need, in nodes and in blocks.
+// The room that a node's descendants need, in nodes and in records for their paints.
 fn room_needed(tree: Tree, node: Node, level: Int) -> (Int, Int) {
-  room = capacity_for(node.mask.count_ones())
-  if level == 0 { return (0, room) }
-  var nodes = room, blocks = 0
+  if level == 0 { return (0, records_for(node.contents)) }
+  var nodes = capacity_for(node.mask.count_ones()), records = 0
   for slot in 0..64 {
     if not node.has(slot) { continue }
     below = room_needed(tree, tree.child(node, slot), level - 1)
     nodes += below.0
-    blocks += below.1
+    records += below.1
   }
 
-  (nodes, blocks)
+  (nodes, records)
 }
 
 fn expect_same(tree: Tree, model: Map<Cell, Block>) {
@@ -40,8 +40,8 @@ fn expect_same(tree: Tree, model: Map<Cell, Block>) {
   expect tree.node_count == nodes_needed(model.keys())
 
   // Whatever the tree can't reach has gone back to its pool.
-  (nodes, blocks) = room_needed(tree, tree.root(), tree.root_level)
-  expect room_in_use(tree.nodes) == nodes + 1 and room_in_use(tree.blocks) == blocks
+  (nodes, records) = room_needed(tree, tree.root(), tree.root_level)
+  expect room_in_use(tree.nodes) == nodes + 1 and records_in_use(tree.mixes) == records
 }
 
 // Erasing picks one of the cells that are solid, since a generated cell seldom is.
@@ -85,5 +85,26 @@ test "crowded nodes fill up and empty again, at any level" (seed: Int) {
   for n, cell in cells {
     expect tree.erase(cell) == model.swap_remove(cell) and tree.get(cell) is none
     if n % 31 == 0 { expect_same(tree, model) }
+  }
+}
+
+test "a fill sets just the cells of its cuboid" (seed: Int) {
+  var rng = random.new(seed), tree = Tree.new(), model = Map<Cell, Block>()
+  for _ in 0..6 {
+    low = Cell(rng.between(-6, 2), rng.between(-6, 2), rng.between(26, 34))
+    high = Cell(low.x + rng.below(6), low.y + rng.below(10), low.z + rng.below(3))
+    block = u16(rng.below(6))
+    tree.fill(low, high, block)
+    fill_model(edit model, low, high, block)
+  }
+
+  expect_same(tree, model)
+}
+
+fn fill_model(edit model: Map<Cell, Block>, low: Cell, high: Cell, block: Block) {
+  for x in low.x..=high.x {
+    for y in low.y..=high.y {
+      for z in low.z..=high.z { model[Cell(x, y, z)] = block }
+    }
   }
 }

@@ -1,0 +1,48 @@
+import random
+
+// How many records are in use.
+pub fn records_in_use(mixes: Mixes) -> Int {
+  mixes.few.size - mixes.vacant_few.size + mixes.many.size - mixes.vacant_many.size
+}
+
+pub fn records_for(paint: Paint) -> Int { Int(paint >= mixed) }
+
+data Leaf { solid: u64 = 0, paint: Paint = 0, model: [Block; 64] = [0; 64] }
+
+test "paints behave like a block for each cell, and no record is lost" (seed: Int) {
+  var rng = random.new(seed), mixes = Mixes.new(), leaves = [Leaf {}; 2]
+  kinds: [Block; 7] = [0, 65_535, 1, 64, 32_768, 7, 8]
+  (kind_count, reach) = (rng.between(2, 7), if rng.chance(0.5) { 4 } else { 64 })
+  for _ in 0..60 {
+    edit leaf = leaves[rng.below(2)]
+    cells = match rng.below(8) {
+      0 => rng.next() | 1
+      1 => (rng.next() & rng.next() & rng.next()) | 2
+      else => u64(1) << rng.below(reach)
+    }
+
+    if rng.chance(0.25) {
+      leaf.solid &= ~cells
+    } else {
+      block = kinds[rng.below(kind_count)]
+      leaf.paint = mixes.painted(leaf.paint, leaf.solid & ~cells, cells, block)
+      leaf.solid |= cells
+      for slot in 0..64 {
+        if ((cells >> slot) & 1) == 1 { leaf.model[slot] = block }
+      }
+    }
+
+    expect records_in_use(mixes) == leaves.sum(each_leaf => records_for(each_leaf.paint))
+    expect leaves.all(each_leaf => 64.all_below(slot => {
+      ((each_leaf.solid >> slot) & 1) == 0
+        or mixes.block(each_leaf.paint, slot) == each_leaf.model[slot]
+    }))
+  }
+}
+
+test "one kind with two specks needs no record" {
+  var mixes = Mixes.new()
+  paint = mixes.painted(mixes.painted(5, ~u64(1), 1, 6), ~u64(4), 4, 7)
+  expect [0, 1, 2].map(slot => mixes.block(paint, slot)) == [6, 5, 7]
+  expect mixes.storage_bytes() == 0
+}
