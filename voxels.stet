@@ -88,7 +88,7 @@ pub fn World.slide(self, box: Hitbox, motion: Motion) -> Slide fails OutsideWorl
   slide.slide(@tree, box, motion)
 }
 
-pub fn World.block_count(self) -> Size { @tree.block_count }
+pub fn World.block_count(self) -> Size { @tree.block_count() }
 
 // How many nodes the tree has. Each stands for a region with at least one block in it.
 pub fn World.node_count(self) -> Size { @tree.node_count }

@@ -72,7 +72,7 @@ fn Pool.allocate(edit self, length: Length, filler: T) -> Size {
 }
 
 // The items stay readable until the next run is allocated.
-fn Pool.release(edit self, first: Size, length: Length) {
+pub fn Pool.release(edit self, first: Size, length: Length) {
   require length > 0
 
   @vacant[class_of(length)].push(first)

@@ -4,10 +4,13 @@
 // No node is empty, and the root is the smallest one that holds every block. So the shape of the
 // tree depends only on which cells are solid, and a small world has a shallow tree wherever it is.
 
+part placing
+
 import ./masks { slots_between }
 import ./paint { Mixes }
 import ./pool { Length, Pool }
-import ./space { Block, Cell }
+import ./space { Block, Cell, world_radius }
+import ./window { Bounds, Spot, Window, max_chunks, slot_at }
 
 // A cell's coordinates, each with `key_offset` added.
 pub type Key = [Int; 3]
@@ -27,16 +30,19 @@ pub type Level = Int where 0 <= it < max_levels
 pub type Slot = Int where 0 <= it < 64
 
 // A leaf's contents are its paint. Above that, the children are packed in order in the tree's
-// nodes, and `contents` is the index of the first.
+// nodes, and `contents` is the index of the first. But a chunk that's in the window has the
+// complement of its index there, and among the tree's nodes it's just a link, with no mask.
 pub data Node { mask: u64 = 0, contents: Int = 0 }
 
 pub type Tree {
   nodes: Pool<Node>,  // The root is always at index 0.
-  mixes: Mixes,
+  pub readonly mixes: Mixes,
+  pub readonly window: Window,        // It's only open while the root is above the chunks.
   pub readonly corner: Key = [0; 3],  // The root's lowest cell.
   pub readonly root_level: Level = 0,
   pub readonly node_count: Size = 0,
-  pub readonly block_count: Size = 0,
+  pub readonly loose_count: Size = 0,  // How many blocks are outside the window.
+  next_move: Int = fewest_for_window,  // The window isn't moved until this many are.
 }
 
 pub fn key_of(cell: Cell) -> Key {
@@ -75,7 +81,7 @@ fn node_corner(key: Key, level: Level) -> Key {
   [key[0] & high_bits, key[1] & high_bits, key[2] & high_bits]
 }
 
-fn bit(slot: Slot) -> u64 { u64(1) << slot }
+pub fn bit(slot: Slot) -> u64 { u64(1) << slot }
 
 pub fn Node.has(self, slot: Slot) -> Bool { (@mask & bit(slot)) != 0 }
 
@@ -85,6 +91,10 @@ fn Node.length(self) -> Length { @mask.count_ones() }
 fn Node.rank(self, slot: Slot) -> Length { (@mask & (bit(slot) - 1)).count_ones() }
 
 fn Node.index_of(self, slot: Slot) -> Size { @contents + @rank(slot) }
+
+fn link_to(index: Size) -> Node { Node { contents: ~index } }
+
+fn Node.is_link(self) -> Bool { @mask == 0 }
 
 // Stores a child for an empty slot, and returns the node that has it.
 fn Node.adding(self, edit pool: Pool<Node>, slot: Slot, child: Node) -> Node {
@@ -99,23 +109,39 @@ fn Node.removing(self, edit pool: Pool<Node>, slot: Slot) -> Node {
 pub fn Tree.new() -> Tree {
   var nodes = Pool<Node>.new()
   _ = nodes.insert(0, 0, 0, Node {})
-  Tree { nodes, mixes: Mixes.new() }
+  Tree { nodes, mixes: Mixes.new(), window: Window.closed() }
 }
 
 // In a tree with no blocks, this has no bits set and doesn't count as a node.
 pub fn Tree.root(self) -> Node { @nodes.items[0] }
 
 // The node in an occupied slot above level 0.
-pub fn Tree.child(self, node: Node, slot: Slot) -> Node { @nodes.items[node.index_of(slot)] }
+pub inline fn Tree.child(self, node: Node, slot: Slot) -> Node {
+  if node.contents >= 0 { return @followed(@nodes.items[node.index_of(slot)]) }
+  chunk = @window.chunk(~node.contents)
+  Node { mask: @window.mask(chunk, slot), contents: @window.paint(chunk, slot) }
+}
+
+inline fn Tree.followed(self, node: Node) -> Node {
+  if node.is_link() { Node { ..node, mask: @window.chunk(~node.contents).mask } } else { node }
+}
 
 // The block in an occupied slot of a leaf.
 pub fn Tree.block(self, leaf: Node, slot: Slot) -> Block { @mixes.block(leaf.contents, slot) }
 
-// The room that the nodes and blocks have taken, including what's waiting to be used again.
-pub fn Tree.storage_bytes(self) -> Int { 16 * @nodes.items.size + @mixes.storage_bytes() }
+pub fn Tree.block_count(self) -> Size { @loose_count + @window.block_count }
 
-pub fn Tree.get(self, cell: Cell) -> Block? {
-  key = key_of(cell)
+// The room that the nodes and blocks have taken, including what's waiting to be used again.
+pub fn Tree.storage_bytes(self) -> Int {
+  16 * @nodes.items.size + @mixes.storage_bytes() + @window.storage_bytes()
+}
+
+pub inline fn Tree.get(self, cell: Cell) -> Block? {
+  spot = @window.spot_of(cell.axes()) else return @get_loose(key_of(cell))
+  if @window.is_solid(spot) { @window.block(@mixes, spot) } else { none }
+}
+
+fn Tree.get_loose(self, key: Key) -> Block? {
   if not @covers(key) { return none }
   var node = @root()
   for level in reverse 1..@root_level + 1 {
@@ -128,13 +154,20 @@ pub fn Tree.get(self, cell: Cell) -> Block? {
   if node.has(slot) { @block(node, slot) } else { none }
 }
 
-pub fn Tree.set(edit self, cell: Cell, block: Block) {
-  key = key_of(cell)
-  @put(key, bit(slot_of(key, 0)), block)
+pub inline fn Tree.set(edit self, cell: Cell, block: Block) {
+  spot = @window.spot_of(cell.axes()) else return @fill_anywhere(cell, cell, block)
+  @put(spot, bit(slot_at(spot, 0)), block)
 }
 
 // Sets every cell from `low` to `high`, a leaf at a time.
 pub fn Tree.fill(edit self, low: Cell, high: Cell, block: Block) {
+  first = @window.spot_of(low.axes()) else return @fill_anywhere(low, high, block)
+  last = @window.spot_of(high.axes()) else return @fill_anywhere(low, high, block)
+  window.each_leaf(first, last, (spot, cells) => @put(spot, cells, block))
+}
+
+fn Tree.fill_anywhere(edit self, low: Cell, high: Cell, block: Block) {
+  count = (high.x - low.x + 1) * (high.y - low.y + 1) * (high.z - low.z + 1)
   for z in (low.z & -4)..=high.z by 4 {
     for x in (low.x & -4)..=high.x by 4 {
       for y in (low.y & -4)..=high.y by 4 {
@@ -143,15 +176,44 @@ pub fn Tree.fill(edit self, low: Cell, high: Cell, block: Block) {
           [min(high.x - x, 3), min(high.y - y, 3), min(high.z - z, 3)],
         )
 
-        @put(key_of(Cell(x, y, z)), cells, block)
+        if @window.spot_of([x, y, z]) is none { @consider_window(low, high, count) }
+        match @window.spot_of([x, y, z]) {
+          some(spot) => @put(spot, cells, block)
+          none => @put_loose(key_of(Cell(x, y, z)), cells, block)
+        }
       }
     }
   }
 }
 
-// Puts a block in some cells of the leaf that holds `key`.
-fn Tree.put(edit self, key: Key, cells: u64, block: Block) {
-  if @block_count == 0 {
+// Puts a block in some cells of a leaf that's in the window.
+inline fn Tree.put(edit self, spot: Spot, cells: u64, block: Block) {
+  if not @window.put(edit @mixes, spot, cells, block) { @add_leaf(spot, cells, block) }
+}
+
+fn Tree.add_leaf(edit self, spot: Spot, cells: u64, block: Block) {
+  index = @window.index_of(spot)
+  if @window.chunk(index).mask == 0 {
+    at = @reach(key_of(@window.cell_at(spot)), 1)
+    @nodes.items[at] = link_to(index)
+  }
+
+  @window.add_leaf(index, slot_at(spot, 1), Node { mask: cells, contents: block })
+  @node_count += 1
+}
+
+// Puts a block in some cells of the leaf that holds `key`, which is outside the window.
+fn Tree.put_loose(edit self, key: Key, cells: u64, block: Block) {
+  at = @reach(key, 0)
+  edit leaf = @nodes.items[at]
+  leaf.contents = @mixes.painted(leaf.contents, leaf.mask & ~cells, cells, block)
+  @loose_count += (cells & ~leaf.mask).count_ones()
+  leaf.mask |= cells
+}
+
+// Returns the index of a cell's node at one level, and adds any nodes that are missing on the way.
+fn Tree.reach(edit self, key: Key, goal: Level) -> Size {
+  if @node_count == 0 {
     @corner = node_corner(key, 0)
     @node_count = 1
   }
@@ -159,7 +221,7 @@ fn Tree.put(edit self, key: Key, cells: u64, block: Block) {
   while not @covers(key) { @raise_root() }
 
   var at: Size = 0
-  for level in reverse 1..@root_level + 1 {
+  for level in reverse goal + 1..@root_level + 1 {
     slot = slot_of(key, level)
     var node = @nodes.items[at]
     if not node.has(slot) {
@@ -171,10 +233,7 @@ fn Tree.put(edit self, key: Key, cells: u64, block: Block) {
     at = node.index_of(slot)
   }
 
-  edit leaf = @nodes.items[at]
-  leaf.contents = @mixes.painted(leaf.contents, leaf.mask & ~cells, cells, block)
-  @block_count += (cells & ~leaf.mask).count_ones()
-  leaf.mask |= cells
+  at
 }
 
 fn Tree.covers(self, key: Key) -> Bool { node_corner(key, @root_level) == @corner }
@@ -190,34 +249,62 @@ fn Tree.raise_root(edit self) {
 }
 
 // Empties a cell, and returns the block that was there.
-pub fn Tree.erase(edit self, cell: Cell) -> Block? {
-  key = key_of(cell)
-  if not @covers(key) { return none }
+pub inline fn Tree.erase(edit self, cell: Cell) -> Block? {
+  spot = @window.spot_of(cell.axes()) else return @erase_loose(key_of(cell))
+  if not @window.is_solid(spot) { return none }
+  block = @window.block(@mixes, spot)
+  if @window.erase(edit @mixes, spot) {
+    @node_count -= 1
+    if @window.chunk_at(spot).mask == 0 { @unlink(key_of(cell)) }
+  }
 
-  // The index of the cell's node at each level.
+  block
+}
+
+// Frees the link to a chunk in the window that's now empty.
+fn Tree.unlink(edit self, key: Key) {
+  @prune(key, @path_to(key, 1) else panic("each chunk in the window has a link"), 1)
+}
+
+fn Tree.erase_loose(edit self, key: Key) -> Block? {
+  path = try @path_to(key, 0)
+  leaf = @nodes.items[path[0]]
+  slot = slot_of(key, 0)
+  if not leaf.has(slot) { return none }
+  block = @block(leaf, slot)
+  if @block_count() == 1 {
+    self = Tree.new()
+    return block
+  }
+
+  @nodes.items[path[0]].mask &= ~bit(slot)
+  @loose_count -= 1
+  if leaf.mask == bit(slot) {
+    @mixes.release(leaf.contents)
+    @prune(key, path, 0)
+  }
+
+  block
+}
+
+// The index of a cell's node at each level from `goal` up, if it has them.
+inline fn Tree.path_to(self, key: Key, goal: Level) -> [Size; max_levels]? {
+  if not @covers(key) { return none }
   var path = [Size(0); max_levels]
-  for level in reverse 1..@root_level + 1 {
+  for level in reverse goal + 1..@root_level + 1 {
     node = @nodes.items[path[level]]
     slot = slot_of(key, level)
     if not node.has(slot) { return none }
     path[level - 1] = node.index_of(slot)
   }
 
-  leaf = @nodes.items[path[0]]
-  slot = slot_of(key, 0)
-  if not leaf.has(slot) { return none }
-  block = @block(leaf, slot)
-  if @block_count == 1 {
-    self = Tree.new()
-    return block
-  }
+  path
+}
 
-  @nodes.items[path[0]].mask &= ~bit(slot)
-  if leaf.mask == bit(slot) { @mixes.release(leaf.contents) }
-  @block_count -= 1
-
+// Frees the empty node at one level of a path, and each above it that's then empty.
+fn Tree.prune(edit self, key: Key, path: [Size; max_levels], lowest: Level) {
   // Another block is left somewhere, so the root isn't empty and this stops by then.
-  var level: Level = 0
+  var level: Level = lowest
   while @nodes.items[path[level]].mask == 0 {
     level += 1
     parent = @nodes.items[path[level]]
@@ -227,11 +314,11 @@ pub fn Tree.erase(edit self, cell: Cell) -> Block? {
   }
 
   while @root_level > 0 and @root().length() == 1 { @lower_root() }
-  block
 }
 
 // Replaces the root with its only child.
 fn Tree.lower_root(edit self) {
+  if @root_level == 2 { @close_window() }
   old_root = @root()
   slot = old_root.mask.trailing_zeros()
   @nodes.items[0] = @child(old_root, slot)

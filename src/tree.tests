@@ -1,6 +1,14 @@
 import random
 import ./paint { records_for, records_in_use }
 import ./pool { capacity_for, room_in_use }
+import ./window { expect_tidy }
+
+// Opens the window around a cuboid, whether or not that's worth it, if the tree is tall enough.
+pub fn force_window(edit tree: Tree, low: Cell, high: Cell) {
+  if tree.root_level < 2 { return }
+  tree.close_window()
+  tree.resize_window(Bounds.around(low, high))
+}
 
 // The nodes that these cells need: one for each region that has any, at every size up to the first
 // at which one region has them all.
@@ -17,7 +25,8 @@ fn nodes_needed(cells: [Cell]) -> Int {
 // The room that a node's descendants need, in nodes and in records for their paints.
 fn room_needed(tree: Tree, node: Node, level: Int) -> (Int, Int) {
   if level == 0 { return (0, records_for(node.contents)) }
-  var nodes = capacity_for(node.mask.count_ones()), records = 0
+  is_in_window = node.contents < 0
+  var nodes = if is_in_window { 0 } else { capacity_for(node.mask.count_ones()) }, records = 0
   for slot in 0..64 {
     if not node.has(slot) { continue }
     below = room_needed(tree, tree.child(node, slot), level - 1)
@@ -35,13 +44,14 @@ fn expect_same(tree: Tree, model: Map<Cell, Block>) {
     visits += 1
   })
 
-  expect visited == model and visits == model.size and tree.block_count == model.size
+  expect visited == model and visits == model.size and tree.block_count() == model.size
   expect model.all((cell, block) => tree.get(cell) == block)
   expect tree.node_count == nodes_needed(model.keys())
 
   // Whatever the tree can't reach has gone back to its pool.
   (nodes, records) = room_needed(tree, tree.root(), tree.root_level)
   expect room_in_use(tree.nodes) == nodes + 1 and records_in_use(tree.mixes) == records
+  expect_tidy(tree.window)
 }
 
 // Erasing picks one of the cells that are solid, since a generated cell seldom is.
@@ -107,4 +117,68 @@ fn fill_model(edit model: Map<Cell, Block>, low: Cell, high: Cell, block: Block)
       for z in low.z..=high.z { model[Cell(x, y, z)] = block }
     }
   }
+}
+
+test "edits match a Map wherever the window is, and as it grows, moves and closes" (seed: Int) {
+  var rng = random.new(seed), tree = Tree.new(), model = Map<Cell, Block>()
+  places = [0, 0, 24, -170, 5000, -world_radius + 8, world_radius - 30]
+  for _ in 0..8 {
+    near = places[rng.below(places.size)]
+    low = Cell(near + rng.between(-8, 8), rng.between(-8, 8), near + rng.between(-8, 8))
+    high = Cell(low.x + rng.below(20), low.y + rng.below(3), low.z + rng.below(12))
+    block = u16(rng.below(7))
+    match rng.below(6) {
+      0 => force_window(edit tree, low, high)
+      1 => for cell in model.keys() {
+        if cell.x >= low.x { expect tree.erase(cell) == model.swap_remove(cell) }
+      }
+      2 => for cell in model.keys().first_items(40) {
+        model[cell] = u16(rng.below(7))
+        tree.set(cell, model[cell])
+      }
+      else => {
+        tree.fill(low, high, block)
+        fill_model(edit model, low, high, block)
+      }
+    }
+  }
+
+  expect_same(tree, model)
+  for cell, block in model { expect tree.erase(cell) == block }
+  expect_same(tree, Map())
+  expect tree.storage_bytes() == Tree.new().storage_bytes()
+}
+
+test "the window follows a landscape as it's built, even if the first blocks were far from it" {
+  var tree = Tree.new()
+  tree.fill(Cell(9000, 0, 0), Cell(9019, 0, 19), 1)
+  expect tree.window.block_count == 400
+  for z in 0..40 {
+    for x in reverse 0..100 { tree.fill(Cell(x, 0, z), Cell(x, 10 + x / 4, z), 1) }
+  }
+
+  expect tree.loose_count == 400 and tree.window.spot_of([9000, 0, 0]) is none
+}
+
+test "scattered blocks aren't given a window" {
+  var tree = Tree.new()
+  for n in 0..1000 {
+    tree.set(Cell(n % 10 * 16, n / 10 % 10 * 16, n / 100 * 16), 1)
+  }
+
+  expect not tree.window.is_open() and tree.storage_bytes() < 64 * 1000
+}
+
+test "building and erasing large regions in new places takes no more memory" {
+  var tree = Tree.new(), sizes = List<Int>()
+  tree.set(Cell(0, 0, 0), 1)
+  for round in 1..=40 {
+    x = round * 8192
+    tree.fill(Cell(x, 0, 0), Cell(x + 19, 5, 4), 2)
+    expect tree.loose_count == 1
+    sizes.push(tree.storage_bytes())
+    (copy tree).each((cell, block) => if block == 2 { _ = tree.erase(cell) })
+  }
+
+  expect sizes[39] == sizes[25]
 }

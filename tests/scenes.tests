@@ -2,6 +2,7 @@
 
 import random { Rng }
 import voxels { Cell, Hit, Hitbox, Motion, Point, World, world_radius }
+import ../voxels { open_window }
 import ./plain { Blocks, Stop, face_at }
 
 // The blocks are within `radius` cells of `center`, apart from a few strays.
@@ -29,6 +30,12 @@ pub fn random_scene(edit rng: Rng) -> Scene {
     set(edit scene, stray, 0)
   }
 
+  // A large world has a window, which may have all of its blocks or only some.
+  if rng.chance(0.7) {
+    reach = pick(edit rng, [scene.radius / 2, scene.radius, scene.radius + 16, 3 * scene.radius])
+    open_window(edit scene.world, cell_near(center, -reach), cell_near(center, reach))
+  }
+
   scene
 }
 
@@ -50,6 +57,11 @@ fn set(edit scene: Scene, near: [Int; 3], block: u16) {
   for edit n in cell { n = n.clamp(-world_radius, world_radius - 1) }
   scene.world.set(Cell(cell[0], cell[1], cell[2]), block)
   scene.blocks[cell] = block
+}
+
+fn cell_near(center: [Int; 3], offset: Int) -> Cell {
+  axes = center.map(n => (n + offset).clamp(-world_radius, world_radius - 1))
+  Cell(axes[0], axes[1], axes[2])
 }
 
 fn some_block(scene: Scene, edit rng: Rng) -> [Int; 3] {

@@ -1,0 +1,121 @@
+// Decides where the window goes, and moves chunks into and out of it. That changes how fast the
+// tree is, and never what it holds.
+
+part of tree
+
+// A chunk in the window takes a kilobyte, even for one block. So the window only spans a chunk for
+// each 32 blocks in the world, and scattered blocks stay packed in the tree.
+const blocks_per_chunk = 32
+
+// With fewer blocks than this, a window would be most of a world's memory.
+const fewest_for_window = 256
+
+// Called before `count` cells from `low` to `high` are set, if some are outside the window.
+fn Tree.consider_window(edit self, low: Cell, high: Cell, count: Int) {
+  if @root_level < 2 { return }
+  blocks = @block_count() + count
+  if @window.is_open() {
+    grown = @window.bounds().grown_to(Bounds.around(low, high))
+    if is_worth_it(grown, blocks) { return @resize_window(grown) }
+  }
+
+  // Start again here if most of the world is outside. That takes a pass over the tree, so wait
+  // until twice as much is outside as after the last time, and don't bother for a world of dust.
+  outside = @loose_count + count
+  if outside >= @next_move and outside > 2 * @window.block_count and blocks > 2 * @node_count {
+    @move_window(Bounds.around(low, high), blocks)
+  }
+}
+
+fn is_worth_it(bounds: Bounds, blocks: Int) -> Bool {
+  bounds.chunk_count() <= min(blocks / blocks_per_chunk, max_chunks)
+}
+
+// Puts the window around these bounds, and as many other chunks as are worth it.
+fn Tree.move_window(edit self, start: Bounds, blocks: Int) {
+  if not is_worth_it(start, blocks) { return }
+  @close_window()
+  var bounds = start
+  for (_, corner) in @chunks_in(Bounds { low: [-world_radius; 3], high: [world_radius; 3] }) {
+    wider = bounds.joined(Bounds.around(corner, corner))
+    if is_worth_it(wider, blocks) { bounds = wider }
+  }
+
+  @resize_window(bounds)
+  @next_move = max(2 * @loose_count, fewest_for_window)
+}
+
+// Gives the window new bounds, and takes in the chunks that it now covers.
+fn Tree.resize_window(edit self, bounds: Bounds) {
+  @window.resize(bounds)
+  for (at, corner) in @chunks_in(bounds) {
+    index = @window.index_of(@window.spot_of(corner.axes()) else panic("it's within the bounds"))
+    packed = replace(edit @nodes.items[at], link_to(index))
+    if packed.is_link() { continue }
+    for slot in 0..64 {
+      if not packed.has(slot) { continue }
+      leaf = @child(packed, slot)
+      @window.add_leaf(index, slot, leaf)
+      @loose_count -= leaf.mask.count_ones()
+    }
+
+    @nodes.release(packed.contents, packed.length())
+  }
+}
+
+// Packs the window's chunks back into the tree.
+fn Tree.close_window(edit self) {
+  if not @window.is_open() { return }
+  for (at, _) in @chunks_in(@window.bounds()) {
+    spread = @followed(@nodes.items[at])
+    var packed = Node {}
+    for slot in 0..64 {
+      if spread.has(slot) {
+        packed = packed.adding(edit @nodes, slot, @child(spread, slot))
+      }
+    }
+
+    @nodes.items[at] = packed
+  }
+
+  @loose_count += @window.block_count
+  @window = Window.closed()
+}
+
+// The index and the lowest cell of each chunk that's within some bounds.
+fn Tree.chunks_in(self, bounds: Bounds) -> List<(Size, Cell)> {
+  var found = List<(Size, Cell)>()
+  @find_chunks(0, @corner, @root_level, bounds, edit found)
+  found
+}
+
+fn Tree.find_chunks(
+  self,
+  at: Size,
+  corner: Key,
+  level: Level,
+  bounds: Bounds,
+  edit found: List<(Size, Cell)>,
+) {
+  decreases level
+
+  for axis in 0..3 {
+    low = corner[axis] - key_offset
+    if low >= bounds.high[axis] or low + node_width(level) <= bounds.low[axis] { return }
+  }
+
+  if level <= 1 { return found.push((at, cell_of(corner))) }
+  node = @nodes.items[at]
+  var rest = node.mask
+  while rest != 0 {
+    slot: Slot = rest.trailing_zeros()
+    rest &= rest - 1
+    @find_chunks(
+      node.index_of(slot),
+      slot_corner(corner, level, slot),
+      level - 1,
+      bounds,
+      edit found,
+    )
+  }
+}

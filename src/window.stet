@@ -1,0 +1,287 @@
+// A shortcut to the bottom two levels of the tree, in the part of the world that's built up.
+//
+// A chunk is a node at level 1, which is 16 cells wide. The window is a cuboid of chunks, whose
+// nodes are kept in a grid, with their leaves spread out by slot. So a cell's leaf is two loads
+// away, and adding a leaf moves no others. The rest of the tree links to these chunks, and holds
+// any others.
+
+import ./masks { Digit, slots_between }
+import ./paint { Mixes, Paint, store }
+import ./space { Axis, Block, Cell, CellCoordinate, world_radius }
+import ./tree { Node, Slot, bit }
+
+pub const chunk_width = 16
+
+// A cell's coordinates, counted from the window's lowest cell, in 21 bits for each of x, y and z.
+// Steps are added in two's complement, and one that leaves the window is noticed by `holds`.
+pub type Spot = u64
+
+pub const field_bits = 21
+pub const every_field: u64 = 1 + (1 << field_bits) + (1 << (2 * field_bits))
+
+// A count of cells, which fits in a Spot's field without its top bit.
+pub type Span = Int where 0 <= it <= 2 * world_radius
+
+// 0 is the level of leaves, and 1 of chunks.
+pub type LowLevel = Int where 0 <= it <= 1
+
+// `index_of` needs a chunk's index to fit in one field.
+pub const max_chunks = 1 << field_bits
+
+// The cells from `low` up to but not including `high`, which are on the planes between chunks.
+pub data Bounds { low: [Int; 3], high: [Int; 3] }
+
+// `masks` and `paints` number the chunk's rows in the window's lists of those.
+pub data Chunk { mask: u64 = 0, masks: u32 = empty_row, paints: u32 = 0 }
+
+// Every empty chunk has this row of masks, so a query needn't ask whether a chunk is there.
+const empty_row = 0
+
+pub type Window {
+  pub readonly low: [CellCoordinate; 3] = [0; 3],
+  pub readonly size: [Span; 3] = [0; 3],
+  pub readonly block_count: Size = 0,
+  last: Spot = 0,
+  strides: u64 = 0,
+  chunks: List<Chunk> = [],
+  masks: List<[u64; 64]> = [],
+  paints: List<[Paint; 64]> = [],
+  vacant_masks: List<Size> = [],
+  vacant_paints: List<Size> = [],
+}
+
+// The smallest bounds that hold these two corners.
+pub fn Bounds.around(low: Cell, high: Cell) -> Bounds {
+  var bounds = Bounds { low: low.axes(), high: high.axes() }
+  for axis in 0..3 {
+    bounds.low[axis] &= -chunk_width
+    bounds.high[axis] = (bounds.high[axis] & -chunk_width) + chunk_width
+  }
+
+  bounds
+}
+
+pub fn Bounds.joined(self, other: Bounds) -> Bounds {
+  var both = self
+  for axis in 0..3 {
+    both.low[axis] = min(@low[axis], other.low[axis])
+    both.high[axis] = max(@high[axis], other.high[axis])
+  }
+
+  both
+}
+
+// Joins them, with room to spare on each side that has to move, so that growing is seldom needed.
+pub fn Bounds.grown_to(self, other: Bounds) -> Bounds {
+  var grown = @joined(other)
+  for axis in 0..3 {
+    spare = ((@high[axis] - @low[axis]) / 4) & -chunk_width
+    if grown.low[axis] < @low[axis] {
+      grown.low[axis] = max(grown.low[axis] - spare, -world_radius)
+    }
+
+    if grown.high[axis] > @high[axis] {
+      grown.high[axis] = min(grown.high[axis] + spare, world_radius)
+    }
+  }
+
+  grown
+}
+
+pub fn Bounds.chunk_count(self) -> Int {
+  var count = 1
+  for axis in 0..3 { count *= (@high[axis] - @low[axis]) >> 4 }
+  count
+}
+
+pub inline fn spot_at(x: Int, y: Int, z: Int) -> Spot {
+  u64.wrap(x) +% (u64.wrap(y) <<% field_bits) +% (u64.wrap(z) <<% (2 * field_bits))
+}
+
+// The slot that a spot is in, in its leaf (level 0) or its chunk (level 1). The multiplication
+// moves two bits of each field to the top of the word.
+pub inline fn slot_at(spot: Spot, level: LowLevel) -> Slot {
+  gather = ((u64(1) << 58) + (u64(1) << (60 - field_bits)) + (u64(1) << (62 - 2 * field_bits)))
+  Int(((spot & ((3 * every_field) << (2 * level))) *% (gather >> (2 * level))) >> 58)
+}
+
+// For each axis, the slots from each position up, and from each position down.
+const slots_from: [[u64; 4]; 3] = slots_beyond(true)
+const slots_up_to: [[u64; 4]; 3] = slots_beyond(false)
+
+fn slots_beyond(is_upward: Bool) -> [[u64; 4]; 3] {
+  var all = [[u64(0); 4]; 3]
+  for axis in 0..3 {
+    for digit in 0..4 {
+      var low: [Digit; 3] = [0; 3], high: [Digit; 3] = [3; 3]
+      if is_upward { low[axis] = digit } else { high[axis] = digit }
+      all[axis][digit] = slots_between(low, high)
+    }
+  }
+
+  all
+}
+
+// Visits each leaf of the cuboid from `first` to `last`, with the mask of its cells that are in it.
+pub inline fn each_leaf(first: Spot, last: Spot, visit: fn(Spot, u64)) {
+  each_slab(first, last, 2, u64.max_value(), (slab, in_slab) => {
+    each_slab(slab, last, 0, in_slab, (column, in_column) => {
+      each_slab(column, last, 1, in_column, visit)
+    })
+  })
+}
+
+// Steps from leaf to leaf along one axis.
+inline fn each_slab(first: Spot, last: Spot, axis: Axis, cells: u64, visit: fn(Spot, u64)) {
+  shift = field_bits * axis
+  var spot = first, rest = cells & slots_from[axis][(first >> shift) & 3]
+  loop {
+    is_last = ((spot ^ last) & (u64(0xf_fffc) << shift)) == 0
+    visit(spot, if is_last { rest & slots_up_to[axis][(last >> shift) & 3] } else { rest })
+    if is_last { return }
+    spot +%= u64(4) << shift
+    rest = cells
+  }
+}
+
+// A window that holds no cells.
+pub fn Window.closed() -> Window { Window {} }
+
+pub fn Window.is_open(self) -> Bool { @size[0] > 0 }
+
+pub fn Window.bounds(self) -> Bounds {
+  Bounds {
+    low: [@low[0], @low[1], @low[2]],
+    high: [@low[0] + @size[0], @low[1] + @size[1], @low[2] + @size[2]],
+  }
+}
+
+pub fn Window.storage_bytes(self) -> Int { 16 * @chunks.size + 512 * (@masks.size + @paints.size) }
+
+// The spot of the cell at these coordinates, if it's in the window.
+pub inline fn Window.spot_of(self, cell: [Int; 3]) -> Spot? {
+  (x, y, z) = (cell[0] - @low[0], cell[1] - @low[1], cell[2] - @low[2])
+  if 0 <= x < @size[0] and 0 <= y < @size[1] and 0 <= z < @size[2] {
+    spot_at(x, y, z)
+  } else {
+    none
+  }
+}
+
+pub inline fn Window.cell_at(self, spot: Spot) -> Cell {
+  field = (u64(1) << (field_bits - 1)) - 1
+  Cell {
+    x: @low[0] + Int(spot & field),
+    y: @low[1] + Int((spot >> field_bits) & field),
+    z: @low[2] + Int((spot >> (2 * field_bits)) & field),
+  }
+}
+
+// Where a spot's chunk is in the grid. The product's top field is the sum of each coordinate times
+// its stride.
+pub inline fn Window.index_of(self, spot: Spot) -> Size {
+  Int((((spot >> 4) & (0xffff * every_field)) *% @strides) >> (64 - field_bits))
+}
+
+pub inline fn Window.chunk(self, index: Int) -> Chunk { @chunks[index] }
+
+pub inline fn Window.chunk_at(self, spot: Spot) -> Chunk { @chunks[@index_of(spot)] }
+
+pub inline fn Window.mask(self, chunk: Chunk, slot: Slot) -> u64 { @masks[chunk.masks][slot] }
+
+pub inline fn Window.paint(self, chunk: Chunk, slot: Slot) -> Paint { @paints[chunk.paints][slot] }
+
+// The mask of the leaf that a spot is in.
+pub inline fn Window.mask_at(self, spot: Spot) -> u64 { @mask(@chunk_at(spot), slot_at(spot, 1)) }
+
+pub inline fn Window.is_solid(self, spot: Spot) -> Bool {
+  ((@mask_at(spot) >> slot_at(spot, 0)) & 1) == 1
+}
+
+// The block in a solid cell.
+pub inline fn Window.block(self, mixes: Mixes, spot: Spot) -> Block {
+  mixes.block(@paint(@chunk_at(spot), slot_at(spot, 1)), slot_at(spot, 0))
+}
+
+// Makes the window cover new bounds, which hold its old ones.
+pub fn Window.resize(edit self, bounds: Bounds) {
+  require bounds.chunk_count() <= max_chunks
+
+  (before, old_chunks) = (@bounds(), @chunks.take())
+  if @masks.is_empty() { @masks.push([0; 64]) }
+  for axis in 0..3 {
+    @low[axis] = bounds.low[axis]
+    @size[axis] = bounds.high[axis] - bounds.low[axis]
+  }
+
+  (rows, columns) = (@size[1] / chunk_width, @size[2] / chunk_width)
+  @strides = spot_at(1, columns, rows * columns) <<% 1
+  @last = spot_at(@size[0] - 1, @size[1] - 1, @size[2] - 1)
+  @chunks = List.filled(bounds.chunk_count(), Chunk {})
+
+  var from = 0
+  length = (before.high[2] - before.low[2]) / chunk_width
+  for x in before.low[0]..before.high[0] by chunk_width {
+    for y in before.low[1]..before.high[1] by chunk_width {
+      to = @index_of(spot_at(x - @low[0], y - @low[1], before.low[2] - @low[2]))
+      @chunks[to..to + length].copy_from(old_chunks[from..from + length])
+      from += length
+    }
+  }
+}
+
+// Puts a block in some cells of a spot's leaf. Returns false, and does nothing, if there's no leaf.
+pub inline fn Window.put(
+  edit self,
+  edit mixes: Mixes,
+  spot: Spot,
+  cells: u64,
+  block: Block,
+) -> Bool {
+  (chunk, slot) = (@chunk_at(spot), slot_at(spot, 1))
+  edit mask = @masks[chunk.masks][slot]
+  before = mask
+  if before == 0 { return false }
+  mask = before | cells
+  @block_count += (cells & ~before).count_ones()
+  edit paint = @paints[chunk.paints][slot]
+  if paint != block { paint = mixes.painted(paint, before & ~cells, cells, block) }
+  true
+}
+
+// Stores a leaf in an empty slot of the chunk at this index.
+pub inline fn Window.add_leaf(edit self, index: Size, slot: Slot, leaf: Node) {
+  if @chunks[index].mask == 0 { @add_rows(index) }
+  edit chunk = @chunks[index]
+  chunk.mask |= bit(slot)
+  @masks[chunk.masks][slot] = leaf.mask
+  @paints[chunk.paints][slot] = leaf.contents
+  @block_count += leaf.mask.count_ones()
+}
+
+fn Window.add_rows(edit self, index: Size) {
+  @chunks[index] = Chunk {
+    masks: u32(store(edit @masks, edit @vacant_masks, [0; 64])),
+    paints: u32(store(edit @paints, edit @vacant_paints, [0; 64])),
+  }
+}
+
+// Empties a solid cell. Returns true if that was the last in its leaf, which is then freed.
+pub inline fn Window.erase(edit self, edit mixes: Mixes, spot: Spot) -> Bool {
+  (index, slot) = (@index_of(spot), slot_at(spot, 1))
+  edit chunk = @chunks[index]
+  edit mask = @masks[chunk.masks][slot]
+  mask &= ~bit(slot_at(spot, 0))
+  @block_count -= 1
+  if mask != 0 { return false }
+
+  mixes.release(@paints[chunk.paints][slot])
+  chunk.mask &= ~bit(slot)
+  if chunk.mask == 0 {
+    @vacant_masks.push(chunk.masks)
+    @vacant_paints.push(chunk.paints)
+    chunk = Chunk {}
+  }
+
+  true
+}
