@@ -8,6 +8,7 @@ import ./src/slide
 import ./src/space
 import ./src/sweep
 import ./src/tree { Tree }
+import ./src/window_ray
 
 // Points are measured in units, and a block is this many of them wide.
 pub const block_size = space.block_size
@@ -61,7 +62,7 @@ pub fn World.each<E>(self, visit: fn(Cell, Block) fails E) fails E { @tree.each(
 pub fn World.cast(self, from: Point, to: Point) -> Hit? {
   claim never allocates
 
-  ray.cast(@tree, from, to)
+  window_ray.cast(@tree, from, to)
 }
 
 // Whether `cast` would hit nothing. The answer is the same in both directions.

@@ -1,10 +1,20 @@
 // When something that moves in a straight line crosses the planes between cells, and in what order.
 // Rays and boxes both take their rule for edges and corners from here.
 
-import ./space { Axis, Block, Cell, Face, Point, block_size }
+import ./space { Axis, Block, Cell, Face, Point, block_size, world_radius }
 
 // A motion that starts and ends in the world, indexed by axis.
-pub type Travel = [Int; 3]
+pub type Travel = [Offset; 3]
+
+// The way from one place in the world to another along one axis, in units, and its length.
+pub type Offset = Int where -world_width <= it <= world_width
+pub type Speed = Int where 0 <= it <= world_width
+
+const world_width = 2 * world_radius * block_size
+
+pub inline fn travel_between(from: Point, to: Point) -> Travel {
+  [to.x - from.x, to.y - from.y, to.z - from.z]
+}
 
 // The first block that a ray or a box runs into.
 pub data Hit {
@@ -17,7 +27,7 @@ pub data Hit {
 
 // Reaching a plane that's `distance` units ahead along an axis, on which the whole move is `speed`
 // units long. That happens distance / speed of the way through the move.
-pub data Crossing { axis: Axis, distance: Int, speed: Int }
+pub data Crossing { axis: Axis, distance: Int, speed: Speed }
 
 // The rule for edges and corners: if planes on two axes are reached at the same moment, is the one
 // on `axis` crossed first?
@@ -36,56 +46,69 @@ pub fn Crossing.is_before(self, other: Crossing, travel: Travel) -> Bool {
 // The crossing at which a moving box comes to overlap a cube, if it ever does. That's the last one
 // among the axes, and it's none if the box has reached the cube on every axis before it starts. A
 // point is a box whose corners are the same.
-pub fn entry(
+pub inline fn entry(
   low: [Int; 3],
   high: [Int; 3],
   travel: Travel,
   cube: [Int; 3],
   width: Int,
 ) -> Crossing? {
-  var last: Crossing? = none
+  // These only choose between values, since a branch on the direction would often be mispredicted.
+  var last = Crossing { axis: 0, distance: -1, speed: 0 }, last_lost_tie = 1
   for axis in 0..3 {
-    if travel[axis] == 0 { continue }
-    distance = if travel[axis] > 0 {
-      cube[axis] - high[axis]
-    } else {
-      low[axis] - cube[axis] - width
-    }
-
-    if distance < 0 { continue }
-    crossing = Crossing { axis, distance, speed: travel[axis].abs() }
-    if last is some(earlier) and crossing.is_before(earlier, travel) { continue }
-    last = crossing
+    (to_low_side, to_high_side) = (cube[axis] - high[axis], low[axis] - cube[axis] - width)
+    ahead = if travel[axis] > 0 { to_low_side } else { to_high_side }
+    distance = if travel[axis] == 0 { -1 } else { ahead }
+    speed = travel[axis].abs()
+    is_later = axis == 0 or distance * last.speed >= last.distance * speed + last_lost_tie
+    last.axis = if is_later { axis } else { last.axis }
+    last.distance = if is_later { distance } else { last.distance }
+    last.speed = if is_later { speed } else { last.speed }
+    last_lost_tie = if is_later { Int(travel[axis] <= 0) } else { last_lost_tie }
   }
 
-  last
+  if last.distance >= 0 { last } else { none }
 }
 
 // Describes a move from `start` that was stopped by a block, at a crossing or else where it began.
-pub fn hit_at(start: Point, travel: Travel, stop: Crossing?, cell: Cell, block: Block) -> Hit {
-  Crossing { axis, distance, speed } = stop
-    else return Hit { cell, block, face: none, distance: 0.0, point: start }
-
+pub inline fn hit_at(
+  start: Point,
+  travel: Travel,
+  stop: Crossing?,
+  cell: Cell,
+  block: Block,
+) -> Hit {
+  crossing = stop else return Hit { cell, block, face: none, distance: 0.0, point: start }
   (x, y, z) = (F64(travel[0]), F64(travel[1]), F64(travel[2]))
   length = (x * x + y * y + z * z).sqrt() / F64(block_size)
-  point = Point {
-    x: start.x + travel[0] * distance / speed,
-    y: start.y + travel[1] * distance / speed,
-    z: start.z + travel[2] * distance / speed,
+  gone = crossing.gone(travel)
+  Hit {
+    cell,
+    block,
+    face: face_ahead(crossing.axis, travel[crossing.axis] > 0),
+    distance: length * F64(crossing.distance) / F64(crossing.speed),
+    point: Point { x: start.x + gone[0], y: start.y + gone[1], z: start.z + gone[2] },
+  }
+}
+
+// How far a move has gone on each axis at this crossing, rounded toward its start.
+pub inline fn Crossing.gone(self, travel: Travel) -> Travel {
+  require 0 <= @distance < @speed
+
+  // Dividing is quicker without the sign.
+  var gone: Travel = [0; 3]
+  for axis in 0..3 {
+    gone[axis] = travel[axis].abs() * @distance / @speed * ((travel[axis] >> 63) | 1)
   }
 
-  face = face_ahead(axis, travel[axis] > 0)
-  Hit { cell, block, face, distance: length * F64(distance) / F64(speed), point }
+  gone
 }
 
-table face_ahead(axis: Axis, is_rising: Bool) -> Face {
-  0 | true  => :low_x
-  0 | false => :high_x
-  1 | true  => :low_y
-  1 | false => :high_y
-  _ | true  => :low_z
-  _ | false => :high_z
+pub inline fn face_ahead(axis: Axis, is_rising: Bool) -> Face {
+  faces_ahead[2 * axis + Int(not is_rising)]
 }
+
+const faces_ahead: [Face; 6] = [:low_x, :high_x, :low_y, :high_y, :low_z, :high_z]
 
 // Of two axes, exactly one wins a tie.
 pub proof fn ties_are_settled(travel: Travel, a: Axis, b: Axis) {

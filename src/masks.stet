@@ -1,5 +1,6 @@
 // Works on all 64 slots of a node at once. Bit x + 4y + 16z of a mask stands for slot (x, y, z).
 
+import ./crossing { Travel }
 import ./tree { Slot }
 
 // A slot's position along one axis.
@@ -27,7 +28,7 @@ inline fn run_of_bits(low: Digit, high: Digit, group_size: Int) -> u64 {
 
 // XOR with this mirrors a slot on each axis along which a move is falling. In the order of their
 // mirrored numbers, slots that are nearer come before those that are behind them.
-pub fn flip_for(travel: [Int; 3]) -> Slot {
+pub fn flip_for(travel: Travel) -> Slot {
   3 * Int(travel[0] < 0) + 12 * Int(travel[1] < 0) + 48 * Int(travel[2] < 0)
 }
 

@@ -4,7 +4,7 @@
 // slot, it leaps to the exact cell at which it enters, and goes down a level. That cell is worked
 // out from the ray's start, so no error builds up on the way.
 
-import ./crossing { Hit, Travel, entry, hit_at, wins_tie }
+import ./crossing { Hit, Travel, entry, hit_at, travel_between, wins_tie }
 import ./masks { flip_for, flipped, slots_between }
 import ./space { Axis, Point, block_size, unit_bits }
 import ./tree { Key, Level, Node, Tree, cell_of, key_offset, max_levels, node_width, slot_of }
@@ -179,7 +179,7 @@ fn first_solid(tree: Tree, from: Point, travel: Travel) -> (Key, Node)? {
 }
 
 pub fn cast(tree: Tree, from: Point, to: Point) -> Hit? {
-  travel = from.motion_to(to).axes()
+  travel = travel_between(from, to)
   (found, leaf) = try first_solid(tree, from, travel)
   cell = cell_of([tree.corner[0] + found[0], tree.corner[1] + found[1], tree.corner[2] + found[2]])
   cube = [cell.x * block_size, cell.y * block_size, cell.z * block_size]
@@ -188,5 +188,5 @@ pub fn cast(tree: Tree, from: Point, to: Point) -> Hit? {
 }
 
 pub fn is_clear(tree: Tree, from: Point, to: Point) -> Bool {
-  first_solid(tree, from, from.motion_to(to).axes()) is none
+  first_solid(tree, from, travel_between(from, to)) is none
 }

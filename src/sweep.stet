@@ -26,7 +26,7 @@ type Search {
 
 pub fn sweep(tree: Tree, box: Hitbox, motion: Motion) -> Sweep fails OutsideWorld {
   destination = box.moved(motion)
-  var search = Search(box, motion.axes())
+  var search = Search(box, [motion.x, motion.y, motion.z])
   search.visit(tree, tree.root(), tree.corner, tree.root_level)
   (contact, block) = search.nearest else return Sweep { box: destination, hit: none }
 
