@@ -3,7 +3,7 @@
 pub module
 
 import ./src/crossing
-import ./src/ray
+import ./src/sight
 import ./src/slide
 import ./src/space
 import ./src/sweep
@@ -69,7 +69,7 @@ pub fn World.cast(self, from: Point, to: Point) -> Hit? {
 pub fn World.can_see(self, from: Point, to: Point) -> Bool {
   claim never allocates
 
-  ray.is_clear(@tree, from, to)
+  sight.is_clear(@tree, from, to)
 }
 
 // Moves a box in a straight line until it would enter a block, and leaves it touching that block. A

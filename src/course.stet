@@ -1,8 +1,8 @@
 // Steps a ray through the window's cells or its chunks, exactly and without branches.
 
 import ./crossing { Speed, Travel }
-import ./space { Point, block_size, unit_bits }
-import ./window { Spot, Window, field_bits }
+import ./space { Axis, Point, block_size, unit_bits }
+import ./window { Spot, field_bits, field_of }
 
 // How far a ray has to go along one axis to leave its first cell or chunk.
 type Gap = Int where 0 < it <= 16 * block_size
@@ -52,9 +52,10 @@ pub inline fn Course.new(from: Point, travel: Travel, first: Spot, bits: Bits) -
 
 type Bits = Int where 0 <= it <= 4
 
-// The earlier axis wins a tie if it's rising, as `wins_tie` says.
+// The earlier axis wins a tie if it's rising, as `wins_tie` says. One that's still never ties, but
+// `passes` needs the same 1 taken off, for a ray that runs along a plane.
 inline fn lag(gap: Gap, later_gap: Gap, travel: crossing.Offset, later: crossing.Offset) -> Int {
-  gap * later.abs() - later_gap * travel.abs() - Int((travel > 0) & (later != 0))
+  gap * later.abs() - later_gap * travel.abs() - Int((travel >= 0) & (later != 0))
 }
 
 // Crosses the next plane.
@@ -69,4 +70,20 @@ pub inline fn Course.step(edit self) {
   @spot +%= (@steps[0] & u64.wrap(on_x))
     | (@steps[1] & u64.wrap(on_y))
     | (@steps[2] & u64.wrap(on_z))
+}
+
+// Whether a course through cells comes to this one, which has to be between its first and last on
+// every axis. It does if it has come in along each axis before it goes out along any other.
+pub inline fn Course.passes(self, spot: Spot) -> Bool {
+  var gone = [0; 3]
+  for axis in 0..3 {
+    gone[axis] = (field_of(spot, axis) - field_of(@spot, axis)).abs()
+  }
+
+  @is_abreast(@xy, gone, 0, 1) & @is_abreast(@xz, gone, 0, 2) & @is_abreast(@yz, gone, 1, 2)
+}
+
+inline fn Course.is_abreast(self, first_lag: Int, gone: [Int; 3], a: Axis, b: Axis) -> Bool {
+  lag = first_lag + gone[a] * @speed[b] - gone[b] * @speed[a]
+  (lag + @speed[a] >= 0) & (lag + @speed[a] < max(@speed[a] + @speed[b], 1))
 }

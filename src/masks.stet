@@ -55,4 +55,29 @@ pub fn flipped(mask: u64, flip: Slot) -> u64 {
   moved
 }
 
+// Has a bit for each axis along which a move is falling.
+pub type Octant = Int where 0 <= it < 8
+
+pub inline fn octant_of(travel: Travel) -> Octant {
+  Int(travel[0] < 0) + 2 * Int(travel[1] < 0) + 4 * Int(travel[2] < 0)
+}
+
+// A slot, and all those that a move could go on to from it.
+pub inline fn slots_onward(octant: Octant, slot: Slot) -> u64 { onward[octant][slot] }
+
+const onward: [[u64; 64]; 8] = all_slots_onward()
+
+fn all_slots_onward() -> [[u64; 64]; 8] {
+  var all = [[u64(0); 64]; 8]
+  for octant in 0..8 {
+    flip = flip_for([-(octant & 1), -(octant & 2), -(octant & 4)])
+    for slot in 0..64 {
+      rising = slots_between([slot & 3, (slot >> 2) & 3, slot >> 4], [3; 3])
+      all[octant][slot ^ flip] = flipped(rising, flip)
+    }
+  }
+
+  all
+}
+
 spec fn has(mask: u64, slot: Slot) -> Bool { ((mask >> slot) & 1) == 1 }

@@ -5,9 +5,9 @@
 // out from the ray's start, so no error builds up on the way.
 
 import ./crossing { Hit, Travel, entry, hit_at, travel_between, wins_tie }
-import ./masks { flip_for, flipped, slots_between }
+import ./masks { octant_of, slots_onward }
 import ./space { Axis, Point, block_size, unit_bits }
-import ./tree { Key, Level, Node, Tree, cell_of, key_offset, max_levels, node_width, slot_of }
+import ./tree { Key, Level, Node, Tree, bit, cell_of, key_offset, max_levels, node_width, slot_of }
 
 // A ray's progress. Its coordinates start at the root's corner, and each axis on which the ray
 // falls is mirrored, so that they only ever rise.
@@ -116,26 +116,6 @@ fn Walk.real_cell(self) -> Key {
   [@cell[0] ^ @mirror[0], @cell[1] ^ @mirror[1], @cell[2] ^ @mirror[2]]
 }
 
-// For each octant of directions and each slot, the other slots that a ray could go on to.
-const slots_ahead: [[u64; 64]; 8] = all_slots_ahead()
-
-fn octant_of(travel: Travel) -> Int {
-  Int(travel[0] < 0) + 2 * Int(travel[1] < 0) + 4 * Int(travel[2] < 0)
-}
-
-fn all_slots_ahead() -> [[u64; 64]; 8] {
-  var all = [[u64(0); 64]; 8]
-  for octant in 0..8 {
-    flip = flip_for([-(octant & 1), -(octant & 2), -(octant & 4)])
-    for slot in 0..64 {
-      onward = slots_between([slot & 3, (slot >> 2) & 3, slot >> 4], [3; 3])
-      all[octant][slot ^ flip] = flipped(onward & ~(u64(1) << slot), flip)
-    }
-  }
-
-  all
-}
-
 // Returns the first solid cell, counted from the root's corner, and the leaf that it's in.
 fn first_solid(tree: Tree, from: Point, travel: Travel) -> (Key, Node)? {
   var walk = Walk(tree, from, travel)
@@ -144,7 +124,7 @@ fn first_solid(tree: Tree, from: Point, travel: Travel) -> (Key, Node)? {
   }
 
   if not walk.is_on_ray() { return none }
-  ahead = slots_ahead[octant_of(travel)]
+  octant = octant_of(travel)
 
   // The nodes that hold the walk's cell, from `level` up.
   var path = [Node {}; max_levels], level: Level = tree.root_level
@@ -162,7 +142,8 @@ fn first_solid(tree: Tree, from: Point, travel: Travel) -> (Key, Node)? {
 
     // Go up to the first node in which the ray meets another occupied slot, and leap there.
     loop {
-      if (path[level].mask & ahead[slot_of(cell, level)]) != 0 {
+      slot = slot_of(cell, level)
+      if (path[level].mask & slots_onward(octant, slot) & ~bit(slot)) != 0 {
         (axis, plane) = walk.scan(path[level], level)
         if plane > walk.last[axis] { return none }
         is_in_node = (plane & (node_width(level) - 1)) != 0

@@ -13,7 +13,7 @@ import ./tree { Node, Slot, bit }
 pub const chunk_width = 16
 
 // A cell's coordinates, counted from the window's lowest cell, in 21 bits for each of x, y and z.
-// Steps are added in two's complement, and one that leaves the window is noticed by `holds`.
+// Steps are added in two's complement, and one that leaves the window is noticed by `Region.has`.
 pub type Spot = u64
 
 pub const field_bits = 21
@@ -31,8 +31,9 @@ pub const max_chunks = 1 << field_bits
 // The cells from `low` up to but not including `high`, which are on the planes between chunks.
 pub data Bounds { low: [Int; 3], high: [Int; 3] }
 
-// `masks` and `paints` number the chunk's rows in the window's lists of those.
-pub data Chunk { mask: u64 = 0, masks: u32 = empty_row, paints: u32 = 0 }
+// `full` marks the leaves that have no empty cell. `masks` and `paints` number the chunk's rows in
+// the window's lists of those.
+pub data Chunk { mask: u64 = 0, full: u64 = 0, masks: u32 = empty_row, paints: u32 = 0 }
 
 // Every empty chunk has this row of masks, so a query needn't ask whether a chunk is there.
 const empty_row = 0
@@ -41,7 +42,6 @@ pub type Window {
   pub readonly low: [CellCoordinate; 3] = [0; 3],
   pub readonly size: [Span; 3] = [0; 3],
   pub readonly block_count: Size = 0,
-  last: Spot = 0,
   strides: u64 = 0,
   chunks: List<Chunk> = [],
   masks: List<[u64; 64]> = [],
@@ -105,6 +105,47 @@ pub inline fn slot_at(spot: Spot, level: LowLevel) -> Slot {
   Int(((spot & ((3 * every_field) << (2 * level))) *% (gather >> (2 * level))) >> 58)
 }
 
+// The lowest cell of a spot's leaf or chunk.
+pub inline fn corner_of(spot: Spot, level: LowLevel) -> Spot {
+  spot & ~(((u64(4) << (2 * level)) - 1) * every_field)
+}
+
+// How far a slot of a leaf is from the leaf's lowest cell. In a chunk it's 4 times as far.
+pub inline fn spot_of_slot(slot: Slot) -> Spot { slot_spots[slot] }
+
+const slot_spots: [Spot; 64] = all_slot_spots()
+
+fn all_slot_spots() -> [Spot; 64] {
+  var all = [u64(0); 64]
+  for slot in 0..64 { all[slot] = spot_at(slot & 3, (slot >> 2) & 3, slot >> 4) }
+  all
+}
+
+pub inline fn field_of(spot: Spot, axis: Axis) -> Span {
+  Int((spot >> (field_bits * axis)) & ((1 << (field_bits - 1)) - 1))
+}
+
+// The top bit of each field, which a subtraction sets if it goes below 0.
+const borrows: u64 = every_field << (field_bits - 1)
+
+// A cuboid of spots, which includes both of its corners.
+pub data Region { low: Spot, high: Spot }
+
+pub inline fn Region.between(a: Spot, b: Spot) -> Region {
+  is_rising = ((b | borrows) -% a) & borrows
+  swapped = (a ^ b) & (is_rising - (is_rising >> (field_bits - 1)))
+  Region { low: b ^ swapped, high: a ^ swapped }
+}
+
+// Takes in the whole of each chunk that the region is in.
+pub inline fn Region.widened(self) -> Region {
+  Region { low: corner_of(@low, 1), high: @high | (15 * every_field) }
+}
+
+pub inline fn Region.has(self, spot: Spot) -> Bool {
+  (((spot -% @low) | (@high -% spot)) & borrows) == 0
+}
+
 // For each axis, the slots from each position up, and from each position down.
 const slots_from: [[u64; 4]; 3] = slots_beyond(true)
 const slots_up_to: [[u64; 4]; 3] = slots_beyond(false)
@@ -156,7 +197,7 @@ pub fn Window.bounds(self) -> Bounds {
   }
 }
 
-pub fn Window.storage_bytes(self) -> Int { 16 * @chunks.size + 512 * (@masks.size + @paints.size) }
+pub fn Window.storage_bytes(self) -> Int { 24 * @chunks.size + 512 * (@masks.size + @paints.size) }
 
 // The spot of the cell at these coordinates, if it's in the window.
 pub inline fn Window.spot_of(self, cell: [Int; 3]) -> Spot? {
@@ -168,13 +209,17 @@ pub inline fn Window.spot_of(self, cell: [Int; 3]) -> Spot? {
   }
 }
 
+// The nearest spot to a cell. The window has to be open.
+pub inline fn Window.spot_nearest(self, cell: [Int; 3]) -> Spot {
+  spot_at(
+    min(max(cell[0] - @low[0], 0), @size[0] - 1),
+    min(max(cell[1] - @low[1], 0), @size[1] - 1),
+    min(max(cell[2] - @low[2], 0), @size[2] - 1),
+  )
+}
+
 pub inline fn Window.cell_at(self, spot: Spot) -> Cell {
-  field = (u64(1) << (field_bits - 1)) - 1
-  Cell {
-    x: @low[0] + Int(spot & field),
-    y: @low[1] + Int((spot >> field_bits) & field),
-    z: @low[2] + Int((spot >> (2 * field_bits)) & field),
-  }
+  Cell(@low[0] + field_of(spot, 0), @low[1] + field_of(spot, 1), @low[2] + field_of(spot, 2))
 }
 
 // Where a spot's chunk is in the grid. The product's top field is the sum of each coordinate times
@@ -216,7 +261,6 @@ pub fn Window.resize(edit self, bounds: Bounds) {
 
   (rows, columns) = (@size[1] / chunk_width, @size[2] / chunk_width)
   @strides = spot_at(1, columns, rows * columns) <<% 1
-  @last = spot_at(@size[0] - 1, @size[1] - 1, @size[2] - 1)
   @chunks = List.filled(bounds.chunk_count(), Chunk {})
 
   var from = 0
@@ -243,6 +287,7 @@ pub inline fn Window.put(
   before = mask
   if before == 0 { return false }
   mask = before | cells
+  if (before | cells) == u64.max_value() { @chunks[@index_of(spot)].full |= bit(slot) }
   @block_count += (cells & ~before).count_ones()
   edit paint = @paints[chunk.paints][slot]
   if paint != block { paint = mixes.painted(paint, before & ~cells, cells, block) }
@@ -254,6 +299,7 @@ pub inline fn Window.add_leaf(edit self, index: Size, slot: Slot, leaf: Node) {
   if @chunks[index].mask == 0 { @add_rows(index) }
   edit chunk = @chunks[index]
   chunk.mask |= bit(slot)
+  if leaf.mask == u64.max_value() { chunk.full |= bit(slot) }
   @masks[chunk.masks][slot] = leaf.mask
   @paints[chunk.paints][slot] = leaf.contents
   @block_count += leaf.mask.count_ones()
@@ -272,6 +318,7 @@ pub inline fn Window.erase(edit self, edit mixes: Mixes, spot: Spot) -> Bool {
   edit chunk = @chunks[index]
   edit mask = @masks[chunk.masks][slot]
   mask &= ~bit(slot_at(spot, 0))
+  chunk.full &= ~bit(slot)
   @block_count -= 1
   if mask != 0 { return false }
 

@@ -11,6 +11,7 @@ pub fn expect_tidy(window: Window) {
     rows += 1
     for slot, mask in window.masks[chunk.masks] {
       expect (mask != 0) == ((chunk.mask & bit(slot)) != 0)
+      expect (mask == u64.max_value()) == ((chunk.full & bit(slot)) != 0)
       blocks += mask.count_ones()
     }
   }

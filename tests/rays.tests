@@ -1,5 +1,6 @@
 import random
 import voxels { Cell, Face, Hit, Point, World }
+import ../voxels { open_window }
 import ./plain
 import ./scenes { edit_scene, expect_hit, point_near, random_move, random_scene }
 
@@ -53,6 +54,14 @@ test "a ray along a plane is in the cells above it" {
   expect not world.can_see(at(-2.0, 0.0, 0.5), at(2.0, 0.0, 0.5))
 }
 
+test "a long ray along a plane of the window hits the cells above it" {
+  var world = World.new()
+  world.fill(Cell(0, 0, 0), Cell(31, 0, 31), 1)
+  world.set(Cell(5, 1, 20), 2)
+  (near, far) = (at(5.0, 1.0, 0.5), at(5.0, 1.0, 30.0))
+  expect world.cast(near, far)?.block == 2 and not world.can_see(near, far)
+}
+
 test "a ray can't slip between two blocks that share an edge" {
   world = world_of([Cell(1, 0, 0), Cell(0, 1, 0)])
   (near, far) = (Cell(0, 0, 0).center(), Cell(1, 1, 0).center())
@@ -98,6 +107,7 @@ test "every ray between the corners and middles around a block agrees with the w
     world.set(Cell(cell[0], cell[1], cell[2]), 1)
   }
 
+  if each(false, true) { open_window(edit world, Cell(0, 0, 0), Cell(40, 40, 40)) }
   offsets = [-1024, 0, 512, 1024, 2048]
   points = List.filled_by(125, i => point_near([
     n * 1024 + offsets[i % 5],
@@ -145,4 +155,31 @@ test "long rays agree with the walk" (seed: u8) {
     from,
     beyond,
   )
+}
+
+// The masks for a long ray are rounded, so this has it touch the corner or the edge of a block, or
+// miss it by a unit, as far away as the masks are used and further.
+test "a long ray in the window agrees with the walk where it grazes a block" (seed: Int) {
+  var rng = random.new(seed), world = World.new(), blocks = plain.Blocks()
+  var from = [0; 3], to = [0; 3], target = [0; 3], reach = [40, 40, 40]
+  reach[rng.below(3)] = scenes.pick(edit rng, [60, 200, 1900, 2300])
+  reach[rng.below(3)] += scenes.pick(edit rng, [0, 60, 700])
+  for axis in 0..3 {
+    target[axis] = rng.between(reach[axis] / 2, reach[axis]) * scenes.pick(edit rng, [-1, 1])
+    from[axis] = rng.between(-4096, 4096)
+    to[axis] = 2 * (target[axis] + rng.below(2)) * 1024 - from[axis] + rng.between(-1, 1)
+  }
+
+  for cell in [target, [0, 9000, 0]] {
+    blocks[cell] = 1
+    world.set(Cell(cell[0], cell[1], cell[2]), 1)
+  }
+
+  (low, high) = (target.map(n => min(2 * n, 0) - 8), target.map(n => max(2 * n, 0) + 8))
+  open_window(edit world, Cell(low[0], low[1], low[2]), Cell(high[0], high[1], high[2]))
+  (near, far) = (point_near(from), point_near(to))
+  walked = plain.walk(blocks, near, far)
+  expect_hit(world.cast(near, far), walked, blocks, near, far)
+  expect world.can_see(near, far) == (walked is none)
+    and world.can_see(far, near) == (walked is none)
 }

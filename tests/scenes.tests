@@ -24,6 +24,18 @@ pub fn random_scene(edit rng: Rng) -> Scene {
   scene_edits = pick(edit rng, [1, 10, 60, 200])
   for _ in 0..scene_edits { edit_scene(edit scene, edit rng) }
 
+  // Sometimes a whole leaf is solid.
+  if rng.chance(0.15) {
+    lump = center.map(n => n + rng.between(-scene.radius, scene.radius))
+    for n in 0..64 {
+      set(
+        edit scene,
+        [(lump[0] & -4) + n % 4, (lump[1] & -4) + n / 4 % 4, (lump[2] & -4) + n / 16],
+        9,
+      )
+    }
+  }
+
   // A stray block makes the tree taller.
   if rng.chance(0.3) {
     stray = [pick(edit rng, places), pick(edit rng, places), pick(edit rng, places)]
