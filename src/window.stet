@@ -147,7 +147,7 @@ pub inline fn Region.has(self, spot: Spot) -> Bool {
 }
 
 // For each axis, the slots from each position up, and from each position down.
-const slots_from: [[u64; 4]; 3] = slots_beyond(true)
+pub const slots_from: [[u64; 4]; 3] = slots_beyond(true)
 const slots_up_to: [[u64; 4]; 3] = slots_beyond(false)
 
 fn slots_beyond(is_upward: Bool) -> [[u64; 4]; 3] {

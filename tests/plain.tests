@@ -106,3 +106,28 @@ fn meeting(cell: [Int; 3], box: Hitbox, travel: [Int; 3]) -> Stop? {
 
   Stop { cell, time }
 }
+
+// Where a slide ends, and the faces that stopped it, in the order of `Face.all`.
+pub data Slid { box: Hitbox, faces: List<Face>, is_stuck: Bool }
+
+// Sweeps again and again, each time without the part of the motion that was stopped.
+pub fn slide(blocks: Blocks, start: Hitbox, travel: [Int; 3]) -> Slid {
+  var box = start, rest = travel, faces = List<Face>()
+  while sweep(blocks, box, rest) is some(stop) {
+    time = stop.time else return Slid { box: start, faces: [], is_stuck: true }
+    gone = rest.map(n => n * time.gone / time.travel)
+    box = shifted(box, gone)
+    for axis in 0..3 { rest[axis] -= gone[axis] }
+    rest[time.axis] = 0
+    faces.push(face_at(time))
+  }
+
+  Slid { box: shifted(box, rest), faces: Face.all.filter(face => faces.has(face)), is_stuck: false }
+}
+
+fn shifted(box: Hitbox, by: [Int]) -> Hitbox {
+  Hitbox {
+    low: Point { x: box.low.x + by[0], y: box.low.y + by[1], z: box.low.z + by[2] },
+    high: Point { x: box.high.x + by[0], y: box.high.y + by[1], z: box.high.z + by[2] },
+  }
+}

@@ -1,9 +1,9 @@
 // Random worlds and points, chosen so that edges and corners are met all the time.
 
 import random { Rng }
-import voxels { Cell, Hit, Hitbox, Motion, Point, World, world_radius }
+import voxels { Cell, Face, Hit, Hitbox, Motion, Point, World, world_radius }
 import ../voxels { open_window }
-import ./plain { Blocks, Stop, face_at }
+import ./plain { Blocks, Slid, Stop, face_at }
 
 // The blocks are within `radius` cells of `center`, apart from a few strays.
 pub data Scene { world: World, blocks: Blocks, center: [Int; 3], radius: Int }
@@ -140,4 +140,12 @@ pub fn expect_hit(actual: Hit?, expected: Stop?, blocks: Blocks, from: Point, to
   }
 
   expect (hit.distance - squares.sqrt()).abs() <= hit.distance * 1e-12
+}
+
+// Checks everything in a slide against the plain version's.
+pub fn expect_slide(world: World, blocks: Blocks, box: Hitbox, motion: Motion) {
+  slid = world.slide(box, motion)
+  faces = Face.all.filter(face => slid.was_stopped_by(face))
+  expect Slid { box: slid.box, faces, is_stuck: slid.is_stuck }
+    == plain.slide(blocks, box, motion.axes())
 }

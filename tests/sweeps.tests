@@ -1,7 +1,10 @@
 import random
 import voxels { Cell, Face, Hit, Hitbox, Motion, OutsideWorld, Point, Sweep, World }
+import ../voxels { open_window }
 import ./plain
-import ./scenes { edit_scene, expect_hit, random_box_move, random_scene }
+import ./scenes {
+  edit_scene, expect_hit, expect_slide, pick, point_near, random_box_move, random_scene,
+}
 
 // A box that's one block wide, with its low corner here.
 fn cube_at(x: F64, y: F64, z: F64) -> Hitbox {
@@ -157,5 +160,34 @@ test "a player who wanders through a changing world is never inside a block" (se
     }
 
     player = slid.box
+  }
+}
+
+test "a short slide among crowded blocks agrees with sweeping again and again" (seed: Int) {
+  var rng = random.new(seed), world = World.new(), blocks = plain.Blocks()
+
+  // There are planes between leaves and chunks at 0, and the block at 99 makes the tree tall.
+  var cells: List<[Int; 3]> = [[99, 0, 0]]
+  for _ in 0..pick(edit rng, [6, 15, 30]) {
+    cells.push([rng.between(-3, 2), rng.between(-3, 2), rng.between(-3, 2)])
+  }
+
+  for cell in cells {
+    blocks[cell] = 1
+    world.set(Cell(cell[0], cell[1], cell[2]), 1)
+  }
+
+  open_window(edit world, Cell(pick(edit rng, [-9, -9, -9, 0]), -9, -9), Cell(9, 9, 9))
+  for _ in 0..60 {
+    var low = [0; 3], high = [0; 3], travel = [0; 3]
+    grid = pick(edit rng, [1024, 512, 256, 256, 1])
+    for axis in 0..3 {
+      low[axis] = rng.between(-3072 / grid, 2048 / grid) * grid
+      high[axis] = low[axis] + pick(edit rng, [1, 256, 512, 614, 1024, 1024, 1843, 3072])
+      travel[axis] = rng.between(-1024 / grid, 1024 / grid) * grid + Int(rng.chance(0.02))
+    }
+
+    box = Hitbox { low: point_near(low), high: point_near(high) }
+    expect_slide(world, blocks, box, Motion { x: travel[0], y: travel[1], z: travel[2] })
   }
 }
