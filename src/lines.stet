@@ -31,33 +31,33 @@ const slots_near_line: [[u64; 1 << column_bits]; 6 * rows_per_view] = all_slots_
 
 // A ray as it's seen along one axis. A spot times `factor`, plus the level's base, is how far the
 // middle of the node at that spot is above the line, where 2^64 is 32 cells.
-type View { factor: u64, base: [u64; 2], row: Row }
+type View { factor: u64, base: [u64; 2], row: Row, minor: Axis, slope: Slope }
 
-pub type Line { views: [View; 2] }
+pub type Line { major: Axis, views: [View; 2] }
 
-// The ray starts in the cell at `first`.
-pub inline fn Line.new(from: Point, travel: Travel, first: Spot) -> Line {
+// `start` is the spot of the cell that holds `from`.
+pub inline fn Line.new(from: Point, travel: Travel, start: Spot) -> Line {
   (x, y, z) = (travel[0].abs(), travel[1].abs(), travel[2].abs())
   major: Axis = if z > max(x, y) { 2 } else { Int(y > x) }
 
-  // How far the ray starts from its first cell's low corner.
-  var inset = [0; 3]
-  for axis in 0..3 {
-    is_falling = Int(travel[axis] < 0)
-    inset[axis] = ((from.axes()[axis] - is_falling) & (block_size - 1)) + is_falling
+  inset = [from.x & (block_size - 1), from.y & (block_size - 1), from.z & (block_size - 1)]
+  scale = (1 << (slope_bits + 31)) / max(max(x, y), max(z, 1)) * ((travel[major] >> 63) | 1)
+  var line = Line {
+    major,
+    views: [View { factor: 0, base: [0; 2], row: 0, minor: 0, slope: 0 }; 2],
   }
 
-  scale = (1 << (slope_bits + 31)) / max(max(x, y), max(z, 1)) * ((travel[major] >> 63) | 1)
-  var line = Line { views: [View { factor: 0, base: [0; 2], row: 0 }; 2] }
   for side in 0..2 {
     minor = minor_axis[major][side]
     slope: Slope = (travel[minor] * scale + (1 << 30)) >> 31
     factor = (weights[minor] <<% slope_bits) -% (weights[major] *% u64.wrap(slope))
     height = (inset[minor] << slope_bits) - slope * inset[major]
-    base = 0 -% (first *% factor) -% (u64.wrap(height) <<% (43 - unit_bits))
+    base = 0 -% (start *% factor) -% (u64.wrap(height) <<% (43 - unit_bits))
     to_middle = u64.wrap((1 << slope_bits) - slope) <<% 44
     line.views[side] = View {
       factor,
+      minor,
+      slope,
       base: [base +% to_middle, base +% (to_middle <<% 2)],
       row: (2 * major + side) * rows_per_view
         + ((slope + (1 << slope_bits)) >> (slope_bits - row_bits)),
@@ -76,8 +76,48 @@ const weights: [u64; 3] = [1 << (1 + 2 * field_bits), 1 << (1 + field_bits), 1 <
 pub inline fn Line.slots(self, corner: Spot, level: LowLevel) -> u64 {
   var slots = u64.max_value()
   for view in @views {
-    height = (corner *% view.factor +% view.base[level]) <<% (2 - 2 * level)
-    slots &= slots_near_line[view.row][height >> (64 - column_bits)]
+    slots &= view.slots(corner *% view.factor +% view.base[level], level)
+  }
+
+  slots
+}
+
+inline fn View.slots(self, height: u64, level: LowLevel) -> u64 {
+  slots_near_line[@row][(height <<% (2 - 2 * level)) >> (64 - column_bits)]
+}
+
+// The path of a box. In each view it lies between `line` and another that's `thickness` below it.
+// Lines that are a slot apart meet every slot between them, and `counts` says how many more that
+// takes at each level.
+pub type Band { line: Line, thickness: [u64; 2], counts: [Int; 2] }
+
+// The box has to be less than 16 cells wide.
+pub inline fn Band.new(low: Point, size: Travel, travel: Travel, start: Spot) -> Band {
+  var line = Line(low, travel, start), thickness = [u64(0); 2]
+  for side in 0..2 {
+    edit view = line.views[side]
+    (up, along) = (size[view.minor] << slope_bits, view.slope * size[line.major])
+    rise = u64(up + max(-along, 0)) <<% (43 - unit_bits)
+    view.base = [view.base[0] -% rise, view.base[1] -% rise]
+    thickness[side] = u64(up + along.abs()) <<% (43 - unit_bits)
+  }
+
+  most = max(thickness[0], thickness[1])
+  Band { line, thickness, counts: [Int(most >> 59), Int(most >> 61)] }
+}
+
+// The slots that the box may pass through, in the node whose lowest cell is at `corner`.
+pub inline fn Band.slots(self, corner: Spot, level: LowLevel) -> u64 {
+  var slots = u64.max_value()
+  for side in 0..2 {
+    view = @line.views[side]
+    height = corner *% view.factor +% view.base[level]
+    var near = view.slots(height, level) | view.slots(height +% @thickness[side], level)
+    for n in 1..=@counts[level] {
+      near |= view.slots(height +% min(u64(n) <<% (59 + 2 * level), @thickness[side]), level)
+    }
+
+    slots &= near
   }
 
   slots

@@ -42,7 +42,7 @@ simd fn is_each_leaf_clear(tree: Tree, from: Point, to: Point, first: Spot, last
   window = tree.window
   travel = travel_between(from, to)
   (forward, backward) = (octant_of(travel), octant_of(travel) ^ 7)
-  line = Line(from, travel, first)
+  line = Line(from, travel, window.spot_holding(from))
 
   // List the chunks that have leaves near the ray.
   var corners = [u64(0); max_chunks + 1], near = [u64(0); max_chunks + 1], count = 0, leaf_count = 0

@@ -85,6 +85,12 @@ pub fn Point.to_blocks(self) -> (F64, F64, F64) { (in_blocks(@x), in_blocks(@y),
 
 pub fn Point.axes(self) -> [Int; 3] { [@x, @y, @z] }
 
+// The coordinates of the cell that a point is in, which is outside the world for one on its top
+// edge.
+internal inline fn cell_holding(point: Point) -> [Int; 3] {
+  [point.x >> unit_bits, point.y >> unit_bits, point.z >> unit_bits]
+}
+
 // The point after a motion. It fails if that's outside the world.
 pub fn Point.moved(self, motion: Motion) -> Point fails OutsideWorld {
   claim if succeeds {

@@ -3,54 +3,65 @@
 // A box can't reach a block before it reaches the nodes around that block. So the search goes down
 // the tree, nearer slots first, and skips each one that the box misses or reaches too late.
 
-import ./crossing { Crossing, Hit, Travel, entry, hit_at }
+part window_sweep
+
+import ./crossing { Crossing, Hit, Travel, entry, hit_at, travel_between }
+import ./lines { Band }
 import ./masks { Digit, flip_for, flipped, slots_between }
-import ./space { Block, Hitbox, Motion, OutsideWorld, block_size, unit_bits }
-import ./tree { Key, Level, Node, Slot, Tree, cell_of, key_offset, slot_corner, slot_width }
+import ./space {
+  Block, Cell, Coordinate, Hitbox, Motion, OutsideWorld, block_size, cell_holding, unit_bits,
+}
+import ./tree { Level, Node, Slot, Tree, key_offset, slot_corner, slot_width }
+import ./window { Region, Spot, field_bits, field_of, spot_of_slot }
 
 // Where a box ended up, and what stopped it, if anything did.
 pub data Sweep { box: Hitbox, hit: Hit? }
 
 // When the box starts to overlap a cube, which is none if it does from the start.
-data Contact { crossing: Crossing?, corner: Key }
+data Contact { crossing: Crossing?, corner: [Int; 3] }
 
-// Positions are in units, and are offset as keys are.
 type Search {
-  low: [Int; 3],
-  high: [Int; 3],
+  low: [Coordinate; 3],
+  high: [Coordinate; 3],
   travel: Travel,
-  first_cell: Key,  // These bound all the cells that the box could overlap on its way.
-  last_cell: Key,
+  // These bound all the cells that the box could overlap on its way.
+  first_cell: [Int; 3] = [0; 3],
+  last_cell: [Int; 3] = [0; 3],
   nearest: (Contact, Block)? = none,
 }
 
-pub fn sweep(tree: Tree, box: Hitbox, motion: Motion) -> Sweep fails OutsideWorld {
+pub simd fn sweep(tree: Tree, box: Hitbox, motion: Motion) -> Sweep fails OutsideWorld {
   destination = box.moved(motion)
-  var search = Search(box, [motion.x, motion.y, motion.z])
-  search.visit(tree, tree.root(), tree.corner, tree.root_level)
+  Hitbox { low, high } = box
+  var search = Search {
+    low: [low.x, low.y, low.z],
+    high: [high.x, high.y, high.z],
+    travel: travel_between(low, destination.low),
+  }
+
+  search.bound_cells(search.travel)
+  if not search.visit_window(tree, box) {
+    corner = [tree.corner[0] - key_offset, tree.corner[1] - key_offset, tree.corner[2] - key_offset]
+    search.visit(tree, tree.root(), corner, tree.root_level)
+  }
+
   (contact, block) = search.nearest else return Sweep { box: destination, hit: none }
 
   // Rounding can't push the box into a block. Blocks start and end on whole units, so a box that's
   // between two units already overlaps each cell that it would at either of them.
-  hit = hit_at(box.low, search.travel, contact.crossing, cell_of(contact.corner), block)
-  Sweep { box: box.moved(box.low.motion_to(hit.point)), hit }
+  cell = Cell(contact.corner[0], contact.corner[1], contact.corner[2])
+  hit = hit_at(low, search.travel, contact.crossing, cell, block)
+  Sweep { box: box.moved(low.motion_to(hit.point)), hit }
 }
 
-fn Search.new(box: Hitbox, travel: Travel) -> Search {
-  var search = Search { low: [0; 3], high: [0; 3], travel, first_cell: [0; 3], last_cell: [0; 3] }
+inline fn Search.bound_cells(edit self, travel: Travel) {
   for axis in 0..3 {
-    low = box.low.axes()[axis] + key_offset * block_size
-    high = box.high.axes()[axis] + key_offset * block_size
-    search.low[axis] = low
-    search.high[axis] = high
-    search.first_cell[axis] = (low + min(travel[axis], 0)) >> unit_bits
-    search.last_cell[axis] = (high + max(travel[axis], 0) - 1) >> unit_bits
+    @first_cell[axis] = (@low[axis] + min(travel[axis], 0)) >> unit_bits
+    @last_cell[axis] = (@high[axis] + max(travel[axis], 0) - 1) >> unit_bits
   }
-
-  search
 }
 
-fn Search.visit(edit self, tree: Tree, node: Node, corner: Key, level: Level) {
+simd fn Search.visit(edit self, tree: Tree, node: Node, corner: [Int; 3], level: Level) {
   decreases level
 
   flip = flip_for(@travel)
@@ -69,7 +80,7 @@ fn Search.visit(edit self, tree: Tree, node: Node, corner: Key, level: Level) {
 }
 
 // The slots of a node that have any cell from `first_cell` to `last_cell`.
-inline fn Search.slots_in_reach(self, corner: Key, level: Level) -> u64 {
+inline fn Search.slots_in_reach(self, corner: [Int; 3], level: Level) -> u64 {
   var low: [Digit; 3] = [0; 3], high: [Digit; 3] = [0; 3]
   for axis in 0..3 {
     first = (@first_cell[axis] - corner[axis]) >> (2 * level)
@@ -84,21 +95,20 @@ inline fn Search.slots_in_reach(self, corner: Key, level: Level) -> u64 {
 
 // The cube has to be in reach, so that on each axis the box overlaps it at some time. Then they
 // meet unless the box has passed it on one axis by the time that it arrives on another.
-inline fn Search.contact(self, corner: Key, cells: Int) -> Contact? {
+inline fn Search.contact(self, corner: [Int; 3], cells: Int) -> Contact? {
   cube = [corner[0] * block_size, corner[1] * block_size, corner[2] * block_size]
   width = cells * block_size
-  arrival = entry(@low, @high, @travel, cube, width) else return Contact { crossing: none, corner }
+  low: [Int; 3] = [@low[0], @low[1], @low[2]]
+  high: [Int; 3] = [@high[0], @high[1], @high[2]]
+  arrival = entry(low, high, @travel, cube, width) else return Contact { crossing: none, corner }
+  var has_passed = false
   for axis in 0..3 {
-    to_leave = if @travel[axis] > 0 {
-      cube[axis] + width - @low[axis]
-    } else {
-      @high[axis] - cube[axis]
-    }
-
-    if to_leave * arrival.speed <= arrival.distance * @travel[axis].abs() { return none }
+    (if_rising, if_falling) = (cube[axis] + width - low[axis], high[axis] - cube[axis])
+    to_leave = if @travel[axis] > 0 { if_rising } else { if_falling }
+    has_passed |= to_leave * arrival.speed <= arrival.distance * @travel[axis].abs()
   }
 
-  Contact { crossing: arrival, corner }
+  if has_passed { none } else { Contact { crossing: arrival, corner } }
 }
 
 // Of the blocks that are reached at one crossing, the one with the lowest x, then y, then z is

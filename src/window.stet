@@ -5,9 +5,9 @@
 // away, and adding a leaf moves no others. The rest of the tree links to these chunks, and holds
 // any others.
 
-import ./masks { Digit, slots_between }
+import ./masks { Digit, slots_between, slots_onward }
 import ./paint { Mixes, Paint, store }
-import ./space { Axis, Block, Cell, CellCoordinate, world_radius }
+import ./space { Axis, Block, Cell, CellCoordinate, Point, cell_holding, world_radius }
 import ./tree { Node, Slot, bit }
 
 pub const chunk_width = 16
@@ -132,9 +132,7 @@ const borrows: u64 = every_field << (field_bits - 1)
 pub data Region { low: Spot, high: Spot }
 
 pub inline fn Region.between(a: Spot, b: Spot) -> Region {
-  is_rising = ((b | borrows) -% a) & borrows
-  swapped = (a ^ b) & (is_rising - (is_rising >> (field_bits - 1)))
-  Region { low: b ^ swapped, high: a ^ swapped }
+  Region { low: a -% excess(a, b), high: b +% excess(a, b) }
 }
 
 // Takes in the whole of each chunk that the region is in.
@@ -144,6 +142,22 @@ pub inline fn Region.widened(self) -> Region {
 
 pub inline fn Region.has(self, spot: Spot) -> Bool {
   (((spot -% @low) | (@high -% spot)) & borrows) == 0
+}
+
+// The slots that the region has any of, in the node whose lowest cell is at `corner`.
+pub inline fn Region.slots(self, corner: Spot, level: LowLevel) -> u64 {
+  far_corner = corner | (((u64(4) << (2 * level)) - 1) * every_field)
+  is_apart = (((far_corner -% @low) | (@high -% corner)) & borrows) != 0
+  slots = slots_onward(0, slot_at(excess(@low, corner), level))
+    & slots_onward(7, slot_at(excess(far_corner, @high), level) ^ 63)
+  if is_apart { 0 } else { slots }
+}
+
+// In each field, how much larger a is than b, or else 0.
+inline fn excess(a: Spot, b: Spot) -> Spot {
+  difference = (a | borrows) -% b
+  is_larger = difference & borrows
+  difference & (is_larger -% (is_larger >> (field_bits - 1)))
 }
 
 // For each axis, the slots from each position up, and from each position down.
@@ -207,6 +221,12 @@ pub inline fn Window.spot_of(self, cell: [Int; 3]) -> Spot? {
   } else {
     none
   }
+}
+
+// The spot of the cell that holds a point, even if that's just outside the window.
+pub inline fn Window.spot_holding(self, point: Point) -> Spot {
+  cell = cell_holding(point)
+  spot_at(cell[0] - @low[0], cell[1] - @low[1], cell[2] - @low[2])
 }
 
 // The nearest spot to a cell. The window has to be open.

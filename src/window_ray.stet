@@ -64,7 +64,7 @@ simd fn walk_chunks(tree: Tree, from: Point, to: Point, first: Spot) -> Outcome 
   travel = travel_between(from, to)
   last = window.spot_nearest(first_cell(to, from))
   flip = flip_for(travel)
-  line = Line(from, travel, first)
+  line = Line(from, travel, window.spot_holding(from))
   region = Region.between(first, last)
   chunks = region.widened()
   var course = Course(from, travel, first, 4)
