@@ -49,13 +49,13 @@ fn Tree.move_window(edit self, start: Bounds, blocks: Int) {
 fn Tree.resize_window(edit self, bounds: Bounds) {
   @window.resize(bounds)
   for (at, corner) in @chunks_in(bounds) {
-    index = @window.index_of(@window.spot_of(corner.axes()) else panic("it's within the bounds"))
-    packed = replace(edit @nodes.items[at], link_to(index))
+    spot = @window.spot_of(corner.axes()) else panic("it's within the bounds")
+    packed = replace(edit @nodes.items[at], link_to(@window.index_of(spot)))
     if packed.is_link() { continue }
     for slot in 0..64 {
       if not packed.has(slot) { continue }
       leaf = @child(packed, slot)
-      @window.add_leaf(index, slot, leaf)
+      @window.add_leaf(spot + 4 * spot_of_slot(slot), leaf)
       @loose_count -= leaf.mask.count_ones()
     }
 

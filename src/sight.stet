@@ -75,7 +75,7 @@ simd fn is_each_leaf_clear(tree: Tree, from: Point, to: Point, first: Spot, last
     var cells = line.slots(corner, 0)
     cells &= if corner == corner_of(first, 0) { after_start } else { u64.max_value() }
     cells &= if corner == corner_of(last, 0) { before_end } else { u64.max_value() }
-    cells &= window.mask(window.chunk_at(corner), leaf)
+    cells &= window.mask(window.chunk_at(corner), corner)
     if cells != 0 and meets_any(from, to, first, last, corner, cells) { return false }
   }
 

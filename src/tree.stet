@@ -10,7 +10,7 @@ import ./masks { slots_between }
 import ./paint { Mixes }
 import ./pool { Length, Pool }
 import ./space { Block, Cell, world_radius }
-import ./window { Bounds, Spot, Window, max_chunks, slot_at }
+import ./window { Bounds, Spot, Window, max_chunks, slot_at, spot_of_slot }
 
 // A cell's coordinates, each with `key_offset` added.
 pub type Key = [Int; 3]
@@ -119,7 +119,8 @@ pub fn Tree.root(self) -> Node { @nodes.items[0] }
 pub inline fn Tree.child(self, node: Node, slot: Slot) -> Node {
   if node.contents >= 0 { return @followed(@nodes.items[node.index_of(slot)]) }
   chunk = @window.chunk(~node.contents)
-  Node { mask: @window.mask(chunk, slot), contents: @window.paint(chunk, slot) }
+  spot = 4 * spot_of_slot(slot)
+  Node { mask: @window.mask(chunk, spot), contents: @window.paint(chunk, spot) }
 }
 
 inline fn Tree.followed(self, node: Node) -> Node {
@@ -198,7 +199,7 @@ fn Tree.add_leaf(edit self, spot: Spot, cells: u64, block: Block) {
     @nodes.items[at] = link_to(index)
   }
 
-  @window.add_leaf(index, slot_at(spot, 1), Node { mask: cells, contents: block })
+  @window.add_leaf(spot, Node { mask: cells, contents: block })
   @node_count += 1
 }
 

@@ -105,6 +105,13 @@ pub inline fn slot_at(spot: Spot, level: LowLevel) -> Slot {
   Int(((spot & ((3 * every_field) << (2 * level))) *% (gather >> (2 * level))) >> 58)
 }
 
+// Where a spot's leaf is in its chunk's rows. That's x + 4z + 16y, so that the leaves along level
+// ground share as few cache lines as they can.
+inline fn place_of(spot: Spot) -> Slot {
+  gather = (u64(1) << 56) + (u64(1) << (60 - field_bits)) + (u64(1) << (58 - 2 * field_bits))
+  Int(((spot & (12 * every_field)) *% gather) >> 58)
+}
+
 // The lowest cell of a spot's leaf or chunk.
 pub inline fn corner_of(spot: Spot, level: LowLevel) -> Spot {
   spot & ~(((u64(4) << (2 * level)) - 1) * every_field)
@@ -252,12 +259,17 @@ pub inline fn Window.chunk(self, index: Int) -> Chunk { @chunks[index] }
 
 pub inline fn Window.chunk_at(self, spot: Spot) -> Chunk { @chunks[@index_of(spot)] }
 
-pub inline fn Window.mask(self, chunk: Chunk, slot: Slot) -> u64 { @masks[chunk.masks][slot] }
+// The mask and the paint of the leaf in this chunk that a spot is in.
+pub inline fn Window.mask(self, chunk: Chunk, spot: Spot) -> u64 {
+  @masks[chunk.masks][place_of(spot)]
+}
 
-pub inline fn Window.paint(self, chunk: Chunk, slot: Slot) -> Paint { @paints[chunk.paints][slot] }
+pub inline fn Window.paint(self, chunk: Chunk, spot: Spot) -> Paint {
+  @paints[chunk.paints][place_of(spot)]
+}
 
 // The mask of the leaf that a spot is in.
-pub inline fn Window.mask_at(self, spot: Spot) -> u64 { @mask(@chunk_at(spot), slot_at(spot, 1)) }
+pub inline fn Window.mask_at(self, spot: Spot) -> u64 { @mask(@chunk_at(spot), spot) }
 
 pub inline fn Window.is_solid(self, spot: Spot) -> Bool {
   ((@mask_at(spot) >> slot_at(spot, 0)) & 1) == 1
@@ -265,7 +277,7 @@ pub inline fn Window.is_solid(self, spot: Spot) -> Bool {
 
 // The block in a solid cell.
 pub inline fn Window.block(self, mixes: Mixes, spot: Spot) -> Block {
-  mixes.block(@paint(@chunk_at(spot), slot_at(spot, 1)), slot_at(spot, 0))
+  mixes.block(@paint(@chunk_at(spot), spot), slot_at(spot, 0))
 }
 
 // Makes the window cover new bounds, which hold its old ones.
@@ -303,25 +315,26 @@ pub inline fn Window.put(
   block: Block,
 ) -> Bool {
   (chunk, slot) = (@chunk_at(spot), slot_at(spot, 1))
-  edit mask = @masks[chunk.masks][slot]
+  edit mask = @masks[chunk.masks][place_of(spot)]
   before = mask
   if before == 0 { return false }
   mask = before | cells
   if (before | cells) == u64.max_value() { @chunks[@index_of(spot)].full |= bit(slot) }
   @block_count += (cells & ~before).count_ones()
-  edit paint = @paints[chunk.paints][slot]
+  edit paint = @paints[chunk.paints][place_of(spot)]
   if paint != block { paint = mixes.painted(paint, before & ~cells, cells, block) }
   true
 }
 
-// Stores a leaf in an empty slot of the chunk at this index.
-pub inline fn Window.add_leaf(edit self, index: Size, slot: Slot, leaf: Node) {
+// Stores a leaf at a spot that has none.
+pub inline fn Window.add_leaf(edit self, spot: Spot, leaf: Node) {
+  (index, slot) = (@index_of(spot), slot_at(spot, 1))
   if @chunks[index].mask == 0 { @add_rows(index) }
   edit chunk = @chunks[index]
   chunk.mask |= bit(slot)
   if leaf.mask == u64.max_value() { chunk.full |= bit(slot) }
-  @masks[chunk.masks][slot] = leaf.mask
-  @paints[chunk.paints][slot] = leaf.contents
+  @masks[chunk.masks][place_of(spot)] = leaf.mask
+  @paints[chunk.paints][place_of(spot)] = leaf.contents
   @block_count += leaf.mask.count_ones()
 }
 
@@ -336,13 +349,13 @@ fn Window.add_rows(edit self, index: Size) {
 pub inline fn Window.erase(edit self, edit mixes: Mixes, spot: Spot) -> Bool {
   (index, slot) = (@index_of(spot), slot_at(spot, 1))
   edit chunk = @chunks[index]
-  edit mask = @masks[chunk.masks][slot]
+  edit mask = @masks[chunk.masks][place_of(spot)]
   mask &= ~bit(slot_at(spot, 0))
   chunk.full &= ~bit(slot)
   @block_count -= 1
   if mask != 0 { return false }
 
-  mixes.release(@paints[chunk.paints][slot])
+  mixes.release(@paints[chunk.paints][place_of(spot)])
   chunk.mask &= ~bit(slot)
   if chunk.mask == 0 {
     @vacant_masks.push(chunk.masks)

@@ -78,7 +78,7 @@ simd fn walk_chunks(tree: Tree, from: Point, to: Point, first: Spot) -> Outcome 
       leaf: Slot = leaves.trailing_zeros() ^ flip
       leaves &= leaves - 1
       corner = course.spot + 4 * spot_of_slot(leaf)
-      var cells = window.mask(chunk, leaf) & line.slots(corner, 0)
+      var cells = window.mask(chunk, corner) & line.slots(corner, 0)
       if cells != 0 { cells = flipped(cells, flip) }
       while cells != 0 {
         spot = corner + spot_of_slot(cells.trailing_zeros() ^ flip)
