@@ -10,15 +10,15 @@ import ./space { Axis, Point, block_size, unit_bits }
 import ./window { LowLevel, Spot, field_bits }
 import ./masks
 
-// A slope is rounded to this many bits after the point, which moves a line by less than a 24th of a
-// cell in `max_chunk_steps`. The table allows a 16th.
-const slope_bits = 16
+// A slope is rounded to this many bits after the point, and 2 fewer for chunks. That moves a line
+// by less than an 80th of a slot in `max_chunk_steps`, and the table allows a 64th.
+const slope_bits = 18
 pub const max_chunk_steps = 128
 
 type Slope = Int where -(1 << slope_bits) <= it <= 1 << slope_bits
 
-// The table has rows for slopes from -1 to 1, in steps of an eighth.
-const row_bits = 3
+// The table has rows for slopes from -1 to 1, in steps of a 16th.
+const row_bits = 4
 const rows_per_view = (2 << row_bits) + 1
 
 // A row's columns are for heights from 0 to 8 slots. A line that's more than 4 from a node's middle
@@ -29,92 +29,109 @@ type Row = Int where 0 <= it < 6 * rows_per_view
 
 const slots_near_line: [[u64; 1 << column_bits]; 6 * rows_per_view] = all_slots_near_lines()
 
-// A ray as it's seen along one axis. A spot times `factor`, plus the level's base, is how far the
-// middle of the node at that spot is above the line, where 2^64 is 32 cells.
-type View { factor: u64, base: [u64; 2], row: Row, minor: Axis, slope: Slope }
+// A ray as it's seen along one axis. For each level, a spot times `factor`, plus `base`, is how far
+// the middle of the node at that spot is above the line, where 2^64 is 8 slots.
+type View { factor: [u64; 2], base: [u64; 2], row: Row, slope: Slope }
 
 pub type Line { major: Axis, views: [View; 2] }
 
 // `start` is the spot of the cell that holds `from`.
 pub inline fn Line.new(from: Point, travel: Travel, start: Spot) -> Line {
   (x, y, z) = (travel[0].abs(), travel[1].abs(), travel[2].abs())
-  major: Axis = if z > max(x, y) { 2 } else { Int(y > x) }
+  major: Axis = max(2 * Int(z > max(x, y)), Int(y > x))
+  (run, rises) = split(major, travel[0], travel[1], travel[2])
+  (start_along, start_up) = split(major, from.x, from.y, from.z)
 
-  inset = [from.x & (block_size - 1), from.y & (block_size - 1), from.z & (block_size - 1)]
-  scale = (1 << (slope_bits + 31)) / max(max(x, y), max(z, 1)) * ((travel[major] >> 63) | 1)
-  var line = Line {
-    major,
-    views: [View { factor: 0, base: [0; 2], row: 0, minor: 0, slope: 0 }; 2],
-  }
+  // Multiplying a spot by one of these moves that axis's field to the top 21 bits.
+  (weight_along, weight_up) = split(major, u64(2) << (2 * field_bits), u64(2) << field_bits, u64(2))
 
+  scale = (1 << (slope_bits + 31)) / max(run.abs(), 1) * ((run >> 63) | 1)
+  var line = Line { major, views: [View { factor: [0; 2], base: [0; 2], row: 0, slope: 0 }; 2] }
   for side in 0..2 {
-    minor = minor_axis[major][side]
-    slope: Slope = (travel[minor] * scale + (1 << 30)) >> 31
-    factor = (weights[minor] <<% slope_bits) -% (weights[major] *% u64.wrap(slope))
-    height = (inset[minor] << slope_bits) - slope * inset[major]
-    base = 0 -% (start *% factor) -% (u64.wrap(height) <<% (43 - unit_bits))
+    edit view = line.views[side]
+    slope: Slope = (rises[side] * scale + (1 << 30)) >> 31
+    steepness = (slope + (1 << slope_bits)) >> (slope_bits - row_bits)
+    (view.row, view.slope) = ((2 * major + side) * rows_per_view + steepness, slope)
+
+    // `inset` is how far the line is above the corner of its first cell, and `to_middle` is how
+    // much further above the line a node's middle is than its corner.
+    in_cell = block_size - 1
+    inset = ((start_up[side] & in_cell) << slope_bits) - slope * (start_along & in_cell)
     to_middle = u64.wrap((1 << slope_bits) - slope) <<% 44
-    line.views[side] = View {
-      factor,
-      minor,
-      slope,
-      base: [base +% to_middle, base +% (to_middle <<% 2)],
-      row: (2 * major + side) * rows_per_view
-        + ((slope + (1 << slope_bits)) >> (slope_bits - row_bits)),
+    for level in 0..2 {
+      factor = (weight_up[side] <<% (slope_bits - 2 * level))
+        -% (weight_along *% u64.wrap(slope >> (2 * level)))
+      view.factor[level] = factor
+      view.base[level] = to_middle -% (start *% factor) -% height_of(inset, level)
     }
   }
 
   line
 }
 
-const minor_axis: [[Axis; 2]; 3] = [[1, 2], [0, 2], [0, 1]]
+// Converts a length from units times 2^slope_bits.
+inline fn height_of(length: Int, level: LowLevel) -> u64 {
+  u64.wrap(length) <<% (43 - unit_bits - 2 * level)
+}
 
-// Multiplying by one of these moves that axis's field to the top 21 bits of a word.
-const weights: [u64; 3] = [1 << (1 + 2 * field_bits), 1 << (1 + field_bits), 1 << 1]
+// The value for the major axis, and those for the other two. It takes no array, since indexing one
+// would put it in memory.
+inline fn split<T: Plain>(major: Axis, x: T, y: T, z: T) -> (T, [T; 2]) {
+  x_or_y = if major == 0 { x } else { y }
+  (
+    if major == 2 { z } else { x_or_y },
+    [if major == 0 { y } else { x }, if major == 2 { y } else { z }],
+  )
+}
 
 // The slots that the line may pass through, in the node whose lowest cell is at `corner`.
 pub inline fn Line.slots(self, corner: Spot, level: LowLevel) -> u64 {
   var slots = u64.max_value()
-  for view in @views {
-    slots &= view.slots(corner *% view.factor +% view.base[level], level)
-  }
-
+  for view in @views { slots &= view.slots(view.height(corner, level)) }
   slots
 }
 
-inline fn View.slots(self, height: u64, level: LowLevel) -> u64 {
-  slots_near_line[@row][(height <<% (2 - 2 * level)) >> (64 - column_bits)]
+inline fn View.height(self, corner: Spot, level: LowLevel) -> u64 {
+  corner *% @factor[level] +% @base[level]
+}
+
+inline fn View.slots(self, height: u64) -> u64 {
+  slots_near_line[@row][height >> (64 - column_bits)]
 }
 
 // The path of a box. In each view it lies between `line` and another that's `thickness` below it.
-// Lines that are a slot apart meet every slot between them, and `counts` says how many more that
-// takes at each level.
-pub type Band { line: Line, thickness: [u64; 2], counts: [Int; 2] }
+// Lines that are a slot apart meet every slot between them, so a thick band takes several.
+pub type Band { line: Line, thickness: [Thickness; 2] }
 
-// The box has to be less than 16 cells wide.
+// In units times 2^slope_bits.
+type Thickness = Int where 0 <= it < 1 << 32
+
+// The box has to be less than 8 cells wide.
 pub inline fn Band.new(low: Point, size: Travel, travel: Travel, start: Spot) -> Band {
-  var line = Line(low, travel, start), thickness = [u64(0); 2]
+  var band = Band { line: Line(low, travel, start), thickness: [0; 2] }
+  (length, widths) = split(band.line.major, size[0], size[1], size[2])
   for side in 0..2 {
-    edit view = line.views[side]
-    (up, along) = (size[view.minor] << slope_bits, view.slope * size[line.major])
-    rise = u64(up + max(-along, 0)) <<% (43 - unit_bits)
-    view.base = [view.base[0] -% rise, view.base[1] -% rise]
-    thickness[side] = u64(up + along.abs()) <<% (43 - unit_bits)
+    edit view = band.line.views[side]
+    (up, along) = (widths[side] << slope_bits, view.slope * length)
+    for level in 0..2 { view.base[level] -%= height_of(up + max(-along, 0), level) }
+    band.thickness[side] = up + along.abs()
   }
 
-  most = max(thickness[0], thickness[1])
-  Band { line, thickness, counts: [Int(most >> 59), Int(most >> 61)] }
+  band
 }
 
 // The slots that the box may pass through, in the node whose lowest cell is at `corner`.
 pub inline fn Band.slots(self, corner: Spot, level: LowLevel) -> u64 {
+  slot_width = 1 << (slope_bits + unit_bits + 2 * level)
   var slots = u64.max_value()
   for side in 0..2 {
     view = @line.views[side]
-    height = corner *% view.factor +% view.base[level]
-    var near = view.slots(height, level) | view.slots(height +% @thickness[side], level)
-    for n in 1..=@counts[level] {
-      near |= view.slots(height +% min(u64(n) <<% (59 + 2 * level), @thickness[side]), level)
+    height = view.height(corner, level)
+    var near = view.slots(height), rest: Int = @thickness[side]
+    loop {
+      near |= view.slots(height +% height_of(rest, level))
+      if rest <= slot_width { break }
+      rest -= slot_width
     }
 
     slots &= near
@@ -126,7 +143,7 @@ pub inline fn Band.slots(self, corner: Spot, level: LowLevel) -> u64 {
 fn all_slots_near_lines() -> [[u64; 1 << column_bits]; 6 * rows_per_view] {
   var all = [[u64(0); 1 << column_bits]; 6 * rows_per_view]
   for view in 0..6 {
-    (major, minor) = (view / 2, minor_axis[view / 2][view % 2])
+    (major, minor) = (view / 2, split(view / 2, 0, 1, 2).1[view % 2])
     for square in 0..16 {
       var low: [masks.Digit; 3] = [0; 3], high: [masks.Digit; 3] = [3; 3]
       (low[major], high[major], low[minor], high[minor]) =
@@ -155,5 +172,5 @@ fn heights_that_meet(along: Int, up: Int, step: Int) -> (Int, Int) {
     }
   }
 
-  (least - 4, most + 3)
+  (least - 1, most)
 }

@@ -120,7 +120,7 @@ pub inline fn Tree.child(self, node: Node, slot: Slot) -> Node {
   if node.contents >= 0 { return @followed(@nodes.items[node.index_of(slot)]) }
   chunk = @window.chunk(~node.contents)
   spot = 4 * spot_of_slot(slot)
-  Node { mask: @window.mask(chunk, spot), contents: @window.paint(chunk, spot) }
+  Node { mask: @window.mask(chunk.masks, spot), contents: @window.paint(chunk.paints, spot) }
 }
 
 inline fn Tree.followed(self, node: Node) -> Node {

@@ -7,7 +7,7 @@
 
 import ./masks { Digit, slots_between, slots_onward }
 import ./paint { Mixes, Paint, store }
-import ./space { Axis, Block, Cell, CellCoordinate, Point, cell_holding, world_radius }
+import ./space { Axis, Block, Cell, CellCoordinate, world_radius }
 import ./tree { Node, Slot, bit }
 
 pub const chunk_width = 16
@@ -42,6 +42,8 @@ pub type Window {
   pub readonly low: [CellCoordinate; 3] = [0; 3],
   pub readonly size: [Span; 3] = [0; 3],
   pub readonly block_count: Size = 0,
+  origin: u64 = 0,               // `low`, in the fields of a Spot.
+  last: Spot = u64.max_value(),  // While it's closed, this is below every spot.
   strides: u64 = 0,
   chunks: List<Chunk> = [],
   masks: List<[u64; 64]> = [],
@@ -220,21 +222,18 @@ pub fn Window.bounds(self) -> Bounds {
 
 pub fn Window.storage_bytes(self) -> Int { 24 * @chunks.size + 512 * (@masks.size + @paints.size) }
 
-// The spot of the cell at these coordinates, if it's in the window.
+// The spot of the cell at these coordinates, which may be up to a few cells outside the world.
 pub inline fn Window.spot_of(self, cell: [Int; 3]) -> Spot? {
-  (x, y, z) = (cell[0] - @low[0], cell[1] - @low[1], cell[2] - @low[2])
-  if 0 <= x < @size[0] and 0 <= y < @size[1] and 0 <= z < @size[2] {
-    spot_at(x, y, z)
-  } else {
-    none
-  }
+  spot = @spot_in(cell)
+  if @has(spot) { spot } else { none }
 }
 
-// The spot of the cell that holds a point, even if that's just outside the window.
-pub inline fn Window.spot_holding(self, point: Point) -> Spot {
-  cell = cell_holding(point)
-  spot_at(cell[0] - @low[0], cell[1] - @low[1], cell[2] - @low[2])
+// The same, without asking whether it's in the window.
+pub inline fn Window.spot_in(self, cell: [Int; 3]) -> Spot {
+  spot_at(cell[0], cell[1], cell[2]) -% @origin
 }
+
+pub inline fn Window.has(self, spot: Spot) -> Bool { Region { low: 0, high: @last }.has(spot) }
 
 // The nearest spot to a cell. The window has to be open.
 pub inline fn Window.spot_nearest(self, cell: [Int; 3]) -> Spot {
@@ -259,17 +258,13 @@ pub inline fn Window.chunk(self, index: Int) -> Chunk { @chunks[index] }
 
 pub inline fn Window.chunk_at(self, spot: Spot) -> Chunk { @chunks[@index_of(spot)] }
 
-// The mask and the paint of the leaf in this chunk that a spot is in.
-pub inline fn Window.mask(self, chunk: Chunk, spot: Spot) -> u64 {
-  @masks[chunk.masks][place_of(spot)]
-}
+// The mask or the paint of a spot's leaf, given its chunk's row of those.
+pub inline fn Window.mask(self, row: u32, spot: Spot) -> u64 { @masks[row][place_of(spot)] }
 
-pub inline fn Window.paint(self, chunk: Chunk, spot: Spot) -> Paint {
-  @paints[chunk.paints][place_of(spot)]
-}
+pub inline fn Window.paint(self, row: u32, spot: Spot) -> Paint { @paints[row][place_of(spot)] }
 
 // The mask of the leaf that a spot is in.
-pub inline fn Window.mask_at(self, spot: Spot) -> u64 { @mask(@chunk_at(spot), spot) }
+pub inline fn Window.mask_at(self, spot: Spot) -> u64 { @mask(@chunk_at(spot).masks, spot) }
 
 pub inline fn Window.is_solid(self, spot: Spot) -> Bool {
   ((@mask_at(spot) >> slot_at(spot, 0)) & 1) == 1
@@ -277,7 +272,7 @@ pub inline fn Window.is_solid(self, spot: Spot) -> Bool {
 
 // The block in a solid cell.
 pub inline fn Window.block(self, mixes: Mixes, spot: Spot) -> Block {
-  mixes.block(@paint(@chunk_at(spot), spot), slot_at(spot, 0))
+  mixes.block(@paint(@chunk_at(spot).paints, spot), slot_at(spot, 0))
 }
 
 // Makes the window cover new bounds, which hold its old ones.
@@ -293,13 +288,15 @@ pub fn Window.resize(edit self, bounds: Bounds) {
 
   (rows, columns) = (@size[1] / chunk_width, @size[2] / chunk_width)
   @strides = spot_at(1, columns, rows * columns) <<% 1
+  @origin = spot_at(@low[0], @low[1], @low[2])
+  @last = spot_at(@size[0] - 1, @size[1] - 1, @size[2] - 1)
   @chunks = List.filled(bounds.chunk_count(), Chunk {})
 
   var from = 0
   length = (before.high[2] - before.low[2]) / chunk_width
   for x in before.low[0]..before.high[0] by chunk_width {
     for y in before.low[1]..before.high[1] by chunk_width {
-      to = @index_of(spot_at(x - @low[0], y - @low[1], before.low[2] - @low[2]))
+      to = @index_of(spot_at(x, y, before.low[2]) -% @origin)
       @chunks[to..to + length].copy_from(old_chunks[from..from + length])
       from += length
     }

@@ -10,7 +10,7 @@ pub fn expect_tidy(window: Window) {
 
     rows += 1
     for slot in 0..64 {
-      mask = window.mask(chunk, 4 * spot_of_slot(slot))
+      mask = window.mask(chunk.masks, 4 * spot_of_slot(slot))
       expect (mask != 0) == ((chunk.mask & bit(slot)) != 0)
       expect (mask == u64.max_value()) == ((chunk.full & bit(slot)) != 0)
       blocks += mask.count_ones()

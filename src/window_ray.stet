@@ -4,12 +4,12 @@
 // in each of those, another gives the cells. So it seldom has to look at a cell that it doesn't
 // hit.
 
-import ./course { Course, first_cell }
+import ./course { Course, first_cell, passes }
 import ./crossing { Hit, entry, hit_at, travel_between }
 import ./lines { Line, max_chunk_steps }
 import ./masks { flip_for, flipped, octant_of, slots_onward }
 import ./ray
-import ./space { Point, block_size }
+import ./space { Point, block_size, cell_holding }
 import ./tree { Slot, Tree }
 import ./window { Region, Spot, Window, slot_at, spot_of_slot }
 
@@ -64,7 +64,7 @@ simd fn walk_chunks(tree: Tree, from: Point, to: Point, first: Spot) -> Outcome 
   travel = travel_between(from, to)
   last = window.spot_nearest(first_cell(to, from))
   flip = flip_for(travel)
-  line = Line(from, travel, window.spot_holding(from))
+  line = Line(from, travel, window.spot_in(cell_holding(from)))
   region = Region.between(first, last)
   chunks = region.widened()
   var course = Course(from, travel, first, 4)
@@ -78,12 +78,12 @@ simd fn walk_chunks(tree: Tree, from: Point, to: Point, first: Spot) -> Outcome 
       leaf: Slot = leaves.trailing_zeros() ^ flip
       leaves &= leaves - 1
       corner = course.spot + 4 * spot_of_slot(leaf)
-      var cells = window.mask(chunk, corner) & line.slots(corner, 0)
+      var cells = window.mask(chunk.masks, corner) & line.slots(corner, 0)
       if cells != 0 { cells = flipped(cells, flip) }
       while cells != 0 {
         spot = corner + spot_of_slot(cells.trailing_zeros() ^ flip)
         cells &= cells - 1
-        if region.has(spot) and Course(from, travel, first, 0).passes(spot) { return :hit(spot) }
+        if region.has(spot) and passes(from, travel, window.cell_at(spot)) { return :hit(spot) }
       }
     }
 
