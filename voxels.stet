@@ -41,7 +41,7 @@ pub fn World.new() -> World { World { tree: Tree.new() } }
 pub fn World.get(self, cell: Cell) -> Block? { @tree.get(cell) }
 
 // Puts a block in a cell, in place of any that was there.
-pub fn World.set(edit self, cell: Cell, block: Block) { @tree.set(cell, block) }
+pub simd fn World.set(edit self, cell: Cell, block: Block) { @tree.set(cell, block) }
 
 // Sets every cell of the cuboid that has these two cells at opposite corners.
 pub fn World.fill(edit self, corner: Cell, opposite: Cell, block: Block) {
@@ -52,7 +52,7 @@ pub fn World.fill(edit self, corner: Cell, opposite: Cell, block: Block) {
 
 // Empties a cell, and returns the block that was there. Each region that this leaves empty has its
 // node freed.
-pub fn World.erase(edit self, cell: Cell) -> Block? { @tree.erase(cell) }
+pub simd fn World.erase(edit self, cell: Cell) -> Block? { @tree.erase(cell) }
 
 // Visits every block once, as for saving or drawing the world. It stops if `visit` fails.
 pub fn World.each<E>(self, visit: fn(Cell, Block) fails E) fails E { @tree.each(visit) }
@@ -92,7 +92,7 @@ pub fn World.slide(self, box: Hitbox, motion: Motion) -> Slide fails OutsideWorl
 pub fn World.block_count(self) -> Size { @tree.block_count() }
 
 // How many nodes the tree has. Each stands for a region with at least one block in it.
-pub fn World.node_count(self) -> Size { @tree.node_count }
+pub fn World.node_count(self) -> Size { @tree.node_count() }
 
 // The room that nodes and blocks have taken, including what erasing has freed for later edits. The
 // lists that hold them may have reserved more.

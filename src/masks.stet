@@ -1,6 +1,7 @@
 // Works on all 64 slots of a node at once. Bit x + 4y + 16z of a mask stands for slot (x, y, z).
 
 import ./crossing { Travel }
+import ./space { Axis }
 import ./tree { Slot }
 
 // A slot's position along one axis.
@@ -64,6 +65,13 @@ pub inline fn octant_of(travel: Travel) -> Octant {
 
 // A slot, and all those that a move could go on to from it.
 pub inline fn slots_onward(octant: Octant, slot: Slot) -> u64 { onward[octant][slot] }
+
+// The slots whose position along one axis is at least `digit`, and those where it's at most that.
+pub inline fn slots_from(axis: Axis, digit: Digit) -> u64 { onward[0][digit << (2 * axis)] }
+
+pub inline fn slots_up_to(axis: Axis, digit: Digit) -> u64 {
+  onward[7][63 - ((3 - digit) << (2 * axis))]
+}
 
 const onward: [[u64; 64]; 8] = all_slots_onward()
 

@@ -17,8 +17,8 @@ const speck_bits = 23
 
 type Speck = Int where 0 <= it < 1 << speck_bits
 
-// Up to four kinds. A cell's bits in `low` and `high` are the index of its kind.
-data Few { kinds: [Block; 4], low: u64 = 0, high: u64 = 0 }
+// Up to four kinds, in 16 bits each. A cell's bits in `low` and `high` are the index of its kind.
+data Few { kinds: u64, low: u64 = 0, high: u64 = 0 }
 
 type Many = [Block; 64]
 
@@ -56,7 +56,7 @@ pub inline fn Mixes.block(self, paint: Paint, slot: Slot) -> Block {
 
   if not is_few(paint) { return @many[index_of(paint)][slot] }
   few = @few[index_of(paint)]
-  few.kinds[Int((few.low >> slot) & 1) + 2 * Int((few.high >> slot) & 1)]
+  u16.wrap(few.kinds >> (16 * ((few.low >> slot) & 1) + 32 * ((few.high >> slot) & 1)))
 }
 
 // Returns a leaf's paint after a block is put in `cells`. `others` are the rest of its solid cells.
@@ -110,7 +110,11 @@ inline fn Mixes.with_specks(
   if (cell_of(first) & others) == 0 { (first, second) = (second, 0) }
   if block != base {
     if second != 0 or not cells.is_power_of_two() {
-      var few = Few { kinds: [base, block_of(first), block_of(second), block] }
+      var few = Few { kinds: 0 }
+      for kind, each_block in [base, block_of(first), block_of(second), block] {
+        few.name(kind, each_block)
+      }
+
       _ = few.reuse(cell_of(first), block_of(first))
       _ = few.reuse(cell_of(second), block_of(second))
       _ = few.reuse(cells, block)
@@ -144,11 +148,17 @@ type Kind = Int where 0 <= it < 4
 
 // Gives `cells` the first of the kinds that's this block, if any is.
 inline fn Few.reuse(edit self, cells: u64, block: Block) -> Bool {
-  var matches: u8 = 0
-  for kind in 0..4 { matches |= u8(@kinds[kind] == block) << kind }
+  // Subtracting 1 from each kind borrows first in the lowest one that's 0.
+  each_kind: u64 = 0x0001_0001_0001_0001
+  differences = @kinds ^ (u64(block) * each_kind)
+  matches = (differences -% each_kind) & ~differences & (each_kind << 15)
   if matches == 0 { return false }
-  @assign(cells, matches.trailing_zeros())
+  @assign(cells, matches.trailing_zeros() >> 4)
   true
+}
+
+inline fn Few.name(edit self, kind: Kind, block: Block) {
+  @kinds = (@kinds & ~(u64(0xffff) << (16 * kind))) | (u64(block) << (16 * kind))
 }
 
 inline fn Few.assign(edit self, cells: u64, kind: Kind) {
@@ -162,7 +172,7 @@ fn Few.replace_unused(edit self, others: u64, cells: u64, block: Block) -> Bool 
     low = if (kind & 1) == 1 { @low } else { ~@low }
     high = if kind >= 2 { @high } else { ~@high }
     if (low & high & others) == 0 {
-      @kinds[kind] = block
+      @name(kind, block)
       @assign(cells, kind)
       return true
     }

@@ -22,7 +22,7 @@ fn Tree.consider_window(edit self, low: Cell, high: Cell, count: Int) {
   // Start again here if most of the world is outside. That takes a pass over the tree, so wait
   // until twice as much is outside as after the last time, and don't bother for a world of dust.
   outside = @loose_count + count
-  if outside >= @next_move and outside > 2 * @window.block_count and blocks > 2 * @node_count {
+  if outside >= @next_move and outside > 2 * @window.block_count and blocks > 2 * @node_count() {
     @move_window(Bounds.around(low, high), blocks)
   }
 }
@@ -52,6 +52,8 @@ fn Tree.resize_window(edit self, bounds: Bounds) {
     spot = @window.spot_of(corner.axes()) else panic("it's within the bounds")
     packed = replace(edit @nodes.items[at], link_to(@window.index_of(spot)))
     if packed.is_link() { continue }
+    @window.add_chunk(spot)
+    @packed_count -= packed.length()
     for slot in 0..64 {
       if not packed.has(slot) { continue }
       leaf = @child(packed, slot)
@@ -79,6 +81,7 @@ fn Tree.close_window(edit self) {
   }
 
   @loose_count += @window.block_count
+  @packed_count += @window.leaf_count
   @window = Window.closed()
 }
 

@@ -4,10 +4,10 @@
 // own leaf. A range of cells is then a range of slots that may wrap around.
 
 import ./crossing { Crossing, Travel }
-import ./masks { Digit, slots_between }
+import ./masks { Digit, slots_between, slots_from }
 import ./slide { Slide, stop_bit }
 import ./space { Axis, Hitbox, Motion, Point, block_size, unit_bits }
-import ./window { Spot, Window, field_bits, slots_from }
+import ./window { Spot, Window, field_bits, field_of }
 
 // Returns none if the motion or the box is too large, or isn't within the window.
 pub inline fn slide(window: Window, box: Hitbox, motion: Motion) -> Slide? {
@@ -42,7 +42,7 @@ inline fn solid_between(window: Window, first: Spot, last: Spot) -> u64 {
 inline fn blend(first: Spot, last: Spot, axis: Axis, mask_at: fn(Spot) -> u64) -> u64 {
   field = ((u64(1) << field_bits) - 1) << (field_bits * axis)
   (near, far) = (mask_at(first), mask_at(first ^ ((first ^ last) & field)))
-  far ^ ((near ^ far) & slots_from[axis][(first >> (field_bits * axis)) & 3])
+  far ^ ((near ^ far) & slots_from(axis, field_of(first, axis) & 3))
 }
 
 inline fn Mover.cells_in_reach(self, axis: Axis) -> (Int, Int) {

@@ -10,7 +10,7 @@ import ./masks { slots_between }
 import ./paint { Mixes }
 import ./pool { Length, Pool }
 import ./space { Block, Cell, world_radius }
-import ./window { Bounds, Spot, Window, max_chunks, slot_at, spot_of_slot }
+import ./window { Bounds, Spot, Window, field_bits, field_of, max_chunks, slot_at, spot_of_slot }
 
 // A cell's coordinates, each with `key_offset` added.
 pub type Key = [Int; 3]
@@ -40,7 +40,7 @@ pub type Tree {
   pub readonly window: Window,        // It's only open while the root is above the chunks.
   pub readonly corner: Key = [0; 3],  // The root's lowest cell.
   pub readonly root_level: Level = 0,
-  pub readonly node_count: Size = 0,
+  packed_count: Size = 0,              // How many nodes there are, apart from the window's leaves.
   pub readonly loose_count: Size = 0,  // How many blocks are outside the window.
   next_move: Int = fewest_for_window,  // The window isn't moved until this many are.
 }
@@ -130,6 +130,8 @@ inline fn Tree.followed(self, node: Node) -> Node {
 // The block in an occupied slot of a leaf.
 pub fn Tree.block(self, leaf: Node, slot: Slot) -> Block { @mixes.block(leaf.contents, slot) }
 
+pub fn Tree.node_count(self) -> Size { @packed_count + @window.leaf_count }
+
 pub fn Tree.block_count(self) -> Size { @loose_count + @window.block_count }
 
 // The room that the nodes and blocks have taken, including what's waiting to be used again.
@@ -156,15 +158,28 @@ fn Tree.get_loose(self, key: Key) -> Block? {
 }
 
 pub inline fn Tree.set(edit self, cell: Cell, block: Block) {
-  spot = @window.spot_of(cell.axes()) else return @fill_anywhere(cell, cell, block)
-  @put(spot, bit(slot_at(spot, 0)), block)
+  if @window.spot_of(cell.axes()) is some(spot) and @window.set(edit @mixes, spot, block) { return }
+  @fill(cell, cell, block)
 }
 
 // Sets every cell from `low` to `high`, a leaf at a time.
-pub fn Tree.fill(edit self, low: Cell, high: Cell, block: Block) {
+pub simd fn Tree.fill(edit self, low: Cell, high: Cell, block: Block) {
   first = @window.spot_of(low.axes()) else return @fill_anywhere(low, high, block)
   last = @window.spot_of(high.axes()) else return @fill_anywhere(low, high, block)
-  window.each_leaf(first, last, (spot, cells) => @put(spot, cells, block))
+  window.each_column(first, last, (foot, cells) => {
+    // Counted from the bottom of the chunk that `spot` is in, the heights from `bottom` up to
+    // `top`.
+    var spot = foot
+    var bottom = field_of(foot, 1) & 15
+    var top = field_of(last, 1) - (field_of(foot, 1) & -16)
+    loop {
+      levels = (u16(0xffff) >> (15 - min(top, 15))) & (u16(0xffff) <<% bottom)
+      @put(spot, levels >> (bottom & 12), cells, block)
+      if top < 16 { break }
+      spot = (spot | (u64(15) << field_bits)) +% (u64(1) << field_bits)
+      (bottom, top) = (0, top - 16)
+    }
+  })
 }
 
 fn Tree.fill_anywhere(edit self, low: Cell, high: Cell, block: Block) {
@@ -179,7 +194,7 @@ fn Tree.fill_anywhere(edit self, low: Cell, high: Cell, block: Block) {
 
         if @window.spot_of([x, y, z]) is none { @consider_window(low, high, count) }
         match @window.spot_of([x, y, z]) {
-          some(spot) => @put(spot, cells, block)
+          some(spot) => @put(spot, 15, cells, block)
           none => @put_loose(key_of(Cell(x, y, z)), cells, block)
         }
       }
@@ -187,20 +202,16 @@ fn Tree.fill_anywhere(edit self, low: Cell, high: Cell, block: Block) {
   }
 }
 
-// Puts a block in some cells of a leaf that's in the window.
-inline fn Tree.put(edit self, spot: Spot, cells: u64, block: Block) {
-  if not @window.put(edit @mixes, spot, cells, block) { @add_leaf(spot, cells, block) }
+// Does what `Window.put` does, and first adds the chunk if it's missing.
+inline fn Tree.put(edit self, spot: Spot, levels: u16, cells: u64, block: Block) {
+  if @window.chunk_at(spot).mask == 0 { @add_chunk(spot) }
+  @window.put(edit @mixes, spot, levels, cells, block)
 }
 
-fn Tree.add_leaf(edit self, spot: Spot, cells: u64, block: Block) {
-  index = @window.index_of(spot)
-  if @window.chunk(index).mask == 0 {
-    at = @reach(key_of(@window.cell_at(spot)), 1)
-    @nodes.items[at] = link_to(index)
-  }
-
-  @window.add_leaf(spot, Node { mask: cells, contents: block })
-  @node_count += 1
+fn Tree.add_chunk(edit self, spot: Spot) {
+  at = @reach(key_of(@window.cell_at(spot)), 1)
+  @nodes.items[at] = link_to(@window.index_of(spot))
+  @window.add_chunk(spot)
 }
 
 // Puts a block in some cells of the leaf that holds `key`, which is outside the window.
@@ -214,9 +225,9 @@ fn Tree.put_loose(edit self, key: Key, cells: u64, block: Block) {
 
 // Returns the index of a cell's node at one level, and adds any nodes that are missing on the way.
 fn Tree.reach(edit self, key: Key, goal: Level) -> Size {
-  if @node_count == 0 {
+  if @packed_count == 0 {
     @corner = node_corner(key, 0)
-    @node_count = 1
+    @packed_count = 1
   }
 
   while not @covers(key) { @raise_root() }
@@ -228,7 +239,7 @@ fn Tree.reach(edit self, key: Key, goal: Level) -> Size {
     if not node.has(slot) {
       node = node.adding(edit @nodes, slot, Node {})
       @nodes.items[at] = node
-      @node_count += 1
+      @packed_count += 1
     }
 
     at = node.index_of(slot)
@@ -246,7 +257,7 @@ fn Tree.raise_root(edit self) {
   root = Node {}.adding(edit @nodes, slot_of(@corner, @root_level), old_root)
   @nodes.items[0] = root
   @corner = node_corner(@corner, @root_level)
-  @node_count += 1
+  @packed_count += 1
 }
 
 // Empties a cell, and returns the block that was there.
@@ -254,11 +265,7 @@ pub inline fn Tree.erase(edit self, cell: Cell) -> Block? {
   spot = @window.spot_of(cell.axes()) else return @erase_loose(key_of(cell))
   if not @window.is_solid(spot) { return none }
   block = @window.block(@mixes, spot)
-  if @window.erase(edit @mixes, spot) {
-    @node_count -= 1
-    if @window.chunk_at(spot).mask == 0 { @unlink(key_of(cell)) }
-  }
-
+  if @window.erase(edit @mixes, spot) { @unlink(key_of(cell)) }
   block
 }
 
@@ -311,7 +318,7 @@ fn Tree.prune(edit self, key: Key, path: [Size; max_levels], lowest: Level) {
     parent = @nodes.items[path[level]]
     pruned = parent.removing(edit @nodes, slot_of(key, level))
     @nodes.items[path[level]] = pruned
-    @node_count -= 1
+    @packed_count -= 1
   }
 
   while @root_level > 0 and @root().length() == 1 { @lower_root() }
@@ -326,7 +333,7 @@ fn Tree.lower_root(edit self) {
   _ = old_root.removing(edit @nodes, slot)
   @corner = slot_corner(@corner, @root_level, slot)
   @root_level -= 1
-  @node_count -= 1
+  @packed_count -= 1
 }
 
 // Visits every block, and stops if `visit` fails.

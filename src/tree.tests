@@ -46,7 +46,7 @@ fn expect_same(tree: Tree, model: Map<Cell, Block>) {
 
   expect visited == model and visits == model.size and tree.block_count() == model.size
   expect model.all((cell, block) => tree.get(cell) == block)
-  expect tree.node_count == nodes_needed(model.keys())
+  expect tree.node_count() == nodes_needed(model.keys())
 
   // Whatever the tree can't reach has gone back to its pool.
   (nodes, records) = room_needed(tree, tree.root(), tree.root_level)
@@ -126,8 +126,9 @@ test "edits match a Map wherever the window is, and as it grows, moves and close
     near = places[rng.below(places.size)]
     low = Cell(near + rng.between(-8, 8), rng.between(-8, 8), near + rng.between(-8, 8))
     high = Cell(low.x + rng.below(20), low.y + rng.below(3), low.z + rng.below(12))
+    tall = Cell(low.x + 1, low.y + rng.below(50), low.z + rng.below(2))
     block = u16(rng.below(7))
-    match rng.below(6) {
+    match rng.below(7) {
       0 => force_window(edit tree, low, high)
       1 => for cell in model.keys() {
         if cell.x >= low.x { expect tree.erase(cell) == model.swap_remove(cell) }
@@ -135,6 +136,10 @@ test "edits match a Map wherever the window is, and as it grows, moves and close
       2 => for cell in model.keys().first_items(40) {
         model[cell] = u16(rng.below(7))
         tree.set(cell, model[cell])
+      }
+      3 => {
+        tree.fill(low, tall, block)
+        fill_model(edit model, low, tall, block)
       }
       else => {
         tree.fill(low, high, block)
@@ -181,4 +186,21 @@ test "building and erasing large regions in new places takes no more memory" {
   }
 
   expect sizes[39] == sizes[25]
+}
+
+test "full chunks share their masks, until a cell is erased" {
+  var tree = Tree.new(), model = Map<Cell, Block>()
+  for (low, high, block) in [
+    (Cell(0, -3, 0), Cell(31, 17, 15), u16(1)),
+    (Cell(2, 1, 2), Cell(3, 9, 2), u16(2)),
+  ] {
+    tree.fill(low, high, block)
+    fill_model(edit model, low, high, block)
+  }
+
+  expect tree.erase(Cell(2, 5, 2)) == model.swap_remove(Cell(2, 5, 2))
+  expect_same(tree, model)
+  tree.set(Cell(2, 5, 2), 3)
+  expect tree.get(Cell(2, 5, 2)) == 3
+  expect_tidy(tree.window)
 }

@@ -5,7 +5,7 @@
 // away, and adding a leaf moves no others. The rest of the tree links to these chunks, and holds
 // any others.
 
-import ./masks { Digit, slots_between, slots_onward }
+import ./masks { slots_from, slots_onward, slots_up_to }
 import ./paint { Mixes, Paint, store }
 import ./space { Axis, Block, Cell, CellCoordinate, world_radius }
 import ./tree { Node, Slot, bit }
@@ -38,10 +38,14 @@ pub data Chunk { mask: u64 = 0, full: u64 = 0, masks: u32 = empty_row, paints: u
 // Every empty chunk has this row of masks, so a query needn't ask whether a chunk is there.
 const empty_row = 0
 
+// Every full chunk has this one, until a cell of it is erased.
+const full_row = 1
+
 pub type Window {
   pub readonly low: [CellCoordinate; 3] = [0; 3],
   pub readonly size: [Span; 3] = [0; 3],
   pub readonly block_count: Size = 0,
+  pub readonly leaf_count: Size = 0,
   origin: u64 = 0,               // `low`, in the fields of a Spot.
   last: Spot = u64.max_value(),  // While it's closed, this is below every spot.
   strides: u64 = 0,
@@ -169,39 +173,25 @@ inline fn excess(a: Spot, b: Spot) -> Spot {
   difference & (is_larger -% (is_larger >> (field_bits - 1)))
 }
 
-// For each axis, the slots from each position up, and from each position down.
-pub const slots_from: [[u64; 4]; 3] = slots_beyond(true)
-const slots_up_to: [[u64; 4]; 3] = slots_beyond(false)
-
-fn slots_beyond(is_upward: Bool) -> [[u64; 4]; 3] {
-  var all = [[u64(0); 4]; 3]
-  for axis in 0..3 {
-    for digit in 0..4 {
-      var low: [Digit; 3] = [0; 3], high: [Digit; 3] = [3; 3]
-      if is_upward { low[axis] = digit } else { high[axis] = digit }
-      all[axis][digit] = slots_between(low, high)
-    }
-  }
-
-  all
-}
-
-// Visits each leaf of the cuboid from `first` to `last`, with the mask of its cells that are in it.
-pub inline fn each_leaf(first: Spot, last: Spot, visit: fn(Spot, u64)) {
-  each_slab(first, last, 2, u64.max_value(), (slab, in_slab) => {
-    each_slab(slab, last, 0, in_slab, (column, in_column) => {
-      each_slab(column, last, 1, in_column, visit)
-    })
-  })
+// Visits each column of leaves in the cuboid from `first` to `last`. It passes the column's lowest
+// spot, and the mask of the cells that are in the cuboid along x and z.
+pub inline fn each_column(first: Spot, last: Spot, visit: fn(Spot, u64)) {
+  each_slab(
+    first,
+    last,
+    2,
+    u64.max_value(),
+    (slab, cells) => each_slab(slab, last, 0, cells, visit),
+  )
 }
 
 // Steps from leaf to leaf along one axis.
 inline fn each_slab(first: Spot, last: Spot, axis: Axis, cells: u64, visit: fn(Spot, u64)) {
   shift = field_bits * axis
-  var spot = first, rest = cells & slots_from[axis][(first >> shift) & 3]
+  var spot = first, rest = cells & slots_from(axis, field_of(first, axis) & 3)
   loop {
     is_last = ((spot ^ last) & (u64(0xf_fffc) << shift)) == 0
-    visit(spot, if is_last { rest & slots_up_to[axis][(last >> shift) & 3] } else { rest })
+    visit(spot, if is_last { rest & slots_up_to(axis, field_of(last, axis) & 3) } else { rest })
     if is_last { return }
     spot +%= u64(4) << shift
     rest = cells
@@ -280,7 +270,7 @@ pub fn Window.resize(edit self, bounds: Bounds) {
   require bounds.chunk_count() <= max_chunks
 
   (before, old_chunks) = (@bounds(), @chunks.take())
-  if @masks.is_empty() { @masks.push([0; 64]) }
+  if @masks.is_empty() { @masks = [[0; 64], [u64.max_value(); 64]] }
   for axis in 0..3 {
     @low[axis] = bounds.low[axis]
     @size[axis] = bounds.high[axis] - bounds.low[axis]
@@ -303,62 +293,112 @@ pub fn Window.resize(edit self, bounds: Bounds) {
   }
 }
 
-// Puts a block in some cells of a spot's leaf. Returns false, and does nothing, if there's no leaf.
+// Puts a block in the leaves of one chunk from a spot's upward. `levels` has four bits for each
+// leaf, which choose among its `cells` by their y. The chunk has to have its rows.
 pub inline fn Window.put(
   edit self,
   edit mixes: Mixes,
   spot: Spot,
+  levels: u16,
   cells: u64,
   block: Block,
-) -> Bool {
-  (chunk, slot) = (@chunk_at(spot), slot_at(spot, 1))
-  edit mask = @masks[chunk.masks][place_of(spot)]
-  before = mask
-  if before == 0 { return false }
-  mask = before | cells
-  if (before | cells) == u64.max_value() { @chunks[@index_of(spot)].full |= bit(slot) }
-  @block_count += (cells & ~before).count_ones()
-  edit paint = @paints[chunk.paints][place_of(spot)]
-  if paint != block { paint = mixes.painted(paint, before & ~cells, cells, block) }
+) {
+  edit chunk = @chunks[@index_of(spot)]
+  edit masks = @masks[chunk.masks]
+  edit paints = @paints[chunk.paints]
+  var place: Slot = place_of(spot), leaf = bit(slot_at(spot, 1)), rest = levels
+  var leaves = chunk.mask, full = chunk.full, added = 0
+  loop {
+    (before, put) = (masks[place], cells & cells_at_levels[rest & 15])
+    if paints[place] != block {
+      paints[place] = mixes.painted(paints[place], before & ~put, put, block)
+    }
+
+    masks[place] = before | put
+    added += (put & ~before).count_ones()
+    leaves |= leaf
+    if (before | put) == u64.max_value() { full |= leaf }
+    rest >>= 4
+    if rest == 0 { break }
+    place += 16
+    leaf <<%= 4
+  }
+
+  @block_count += added
+  if leaves != chunk.mask or full != chunk.full { @mark(spot, leaves, full) }
+}
+
+// Puts a block in one cell. Returns false, and does nothing, if that would add a leaf or fill one.
+pub inline fn Window.set(edit self, edit mixes: Mixes, spot: Spot, block: Block) -> Bool {
+  (chunk, place, cell) = (@chunk_at(spot), place_of(spot), bit(slot_at(spot, 0)))
+  edit mask = @masks[chunk.masks][place]
+  if mask == 0 or mask == ~cell { return false }
+  edit paint = @paints[chunk.paints][place]
+  if paint != block { paint = mixes.painted(paint, mask & ~cell, cell, block) }
+  @block_count += Int((mask & cell) == 0)
+  mask |= cell
   true
 }
 
-// Stores a leaf at a spot that has none.
-pub inline fn Window.add_leaf(edit self, spot: Spot, leaf: Node) {
-  (index, slot) = (@index_of(spot), slot_at(spot, 1))
-  if @chunks[index].mask == 0 { @add_rows(index) }
-  edit chunk = @chunks[index]
-  chunk.mask |= bit(slot)
-  if leaf.mask == u64.max_value() { chunk.full |= bit(slot) }
-  @masks[chunk.masks][place_of(spot)] = leaf.mask
-  @paints[chunk.paints][place_of(spot)] = leaf.contents
-  @block_count += leaf.mask.count_ones()
+const cells_at_levels: [u64; 16] = all_cells_at_levels()
+
+fn all_cells_at_levels() -> [u64; 16] {
+  var all = [u64(0); 16]
+  for levels in 0..16 {
+    for y in 0..4 {
+      if ((levels >> y) & 1) == 1 { all[levels] |= slots_from(1, y) & slots_up_to(1, y) }
+    }
+  }
+
+  all
 }
 
-fn Window.add_rows(edit self, index: Size) {
-  @chunks[index] = Chunk {
+// Gives a spot's chunk more leaves, or more full ones. A full chunk gives up its row of masks.
+fn Window.mark(edit self, spot: Spot, leaves: u64, full: u64) {
+  edit chunk = @chunks[@index_of(spot)]
+  @leaf_count += (leaves & ~chunk.mask).count_ones()
+  (chunk.mask, chunk.full) = (leaves, full)
+  if full == u64.max_value() { @vacant_masks.push(replace(edit chunk.masks, full_row)) }
+}
+
+// Gives an empty chunk its rows. It mustn't be left with no leaves.
+pub fn Window.add_chunk(edit self, spot: Spot) {
+  @chunks[@index_of(spot)] = Chunk {
     masks: u32(store(edit @masks, edit @vacant_masks, [0; 64])),
     paints: u32(store(edit @paints, edit @vacant_paints, [0; 64])),
   }
 }
 
-// Empties a solid cell. Returns true if that was the last in its leaf, which is then freed.
+// Stores a leaf at a spot that has none, in a chunk that has its rows.
+pub fn Window.add_leaf(edit self, spot: Spot, leaf: Node) {
+  (chunk, slot) = (@chunk_at(spot), bit(slot_at(spot, 1)))
+  @masks[chunk.masks][place_of(spot)] = leaf.mask
+  @paints[chunk.paints][place_of(spot)] = leaf.contents
+  @block_count += leaf.mask.count_ones()
+  @mark(spot, chunk.mask | slot, chunk.full | (slot * u64(leaf.mask == u64.max_value())))
+}
+
+// Empties a solid cell. Returns true if that was the last in its chunk, which is then freed.
 pub inline fn Window.erase(edit self, edit mixes: Mixes, spot: Spot) -> Bool {
   (index, slot) = (@index_of(spot), slot_at(spot, 1))
   edit chunk = @chunks[index]
+  if chunk.masks == full_row {
+    chunk.masks = u32(store(edit @masks, edit @vacant_masks, [u64.max_value(); 64]))
+  }
+
   edit mask = @masks[chunk.masks][place_of(spot)]
   mask &= ~bit(slot_at(spot, 0))
   chunk.full &= ~bit(slot)
   @block_count -= 1
   if mask != 0 { return false }
 
-  mixes.release(@paints[chunk.paints][place_of(spot)])
+  mixes.release(replace(edit @paints[chunk.paints][place_of(spot)], 0))
   chunk.mask &= ~bit(slot)
-  if chunk.mask == 0 {
-    @vacant_masks.push(chunk.masks)
-    @vacant_paints.push(chunk.paints)
-    chunk = Chunk {}
-  }
+  @leaf_count -= 1
+  if chunk.mask != 0 { return false }
 
+  @vacant_masks.push(chunk.masks)
+  @vacant_paints.push(chunk.paints)
+  chunk = Chunk {}
   true
 }

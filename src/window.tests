@@ -1,7 +1,7 @@
 // Checks that each chunk's mask matches its leaves, and that the empty ones have given up their
 // rows.
 pub fn expect_tidy(window: Window) {
-  var rows = 0, blocks = 0
+  var rows = 0, full_rows = 0, blocks = 0
   for chunk in window.chunks {
     if chunk.mask == 0 {
       expect chunk == Chunk {}
@@ -9,6 +9,7 @@ pub fn expect_tidy(window: Window) {
     }
 
     rows += 1
+    full_rows += Int(chunk.full == u64.max_value())
     for slot in 0..64 {
       mask = window.mask(chunk.masks, 4 * spot_of_slot(slot))
       expect (mask != 0) == ((chunk.mask & bit(slot)) != 0)
@@ -20,7 +21,8 @@ pub fn expect_tidy(window: Window) {
   expect blocks == window.block_count and rows == window.paints.size - window.vacant_paints.size
   if window.is_open() {
     expect window.masks[empty_row] == [0; 64]
-    expect rows + 1 == window.masks.size - window.vacant_masks.size
+    expect window.masks[full_row] == [u64.max_value(); 64]
+    expect rows - full_rows + 2 == window.masks.size - window.vacant_masks.size
   }
 }
 
