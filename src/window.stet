@@ -141,6 +141,8 @@ pub inline fn field_of(spot: Spot, axis: Axis) -> Span {
 // The top bit of each field, which a subtraction sets if it goes below 0.
 const borrows: u64 = every_field << (field_bits - 1)
 
+pub inline fn halfway(a: Spot, b: Spot) -> Spot { ((a +% b) >> 1) & ~borrows }
+
 // A cuboid of spots, which includes both of its corners.
 pub data Region { low: Spot, high: Spot }
 
@@ -258,6 +260,11 @@ pub inline fn Window.mask_at(self, spot: Spot) -> u64 { @mask(@chunk_at(spot).ma
 
 pub inline fn Window.is_solid(self, spot: Spot) -> Bool {
   ((@mask_at(spot) >> slot_at(spot, 0)) & 1) == 1
+}
+
+// Starts to fetch the paint of a spot's leaf, whose block may soon be needed.
+pub inline fn Window.prefetch_paint(self, chunk: Chunk, spot: Spot) {
+  if @paints.get(chunk.paints) is some(row) { row.prefetch(place_of(spot)) }
 }
 
 // The block in a solid cell.

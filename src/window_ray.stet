@@ -11,7 +11,7 @@ import ./masks { flip_for, flipped, octant_of, slots_onward }
 import ./ray
 import ./space { Point, block_size, cell_holding }
 import ./tree { Slot, Tree }
-import ./window { Region, Spot, Window, slot_at, spot_of_slot }
+import ./window { Region, Spot, Window, halfway, slot_at, spot_of_slot }
 
 // A ray that's shorter than this on every axis just looks at each of its cells.
 const short_ray = 8 * block_size
@@ -22,6 +22,9 @@ pub simd fn cast(tree: Tree, from: Point, to: Point) -> Hit? {
   first = window.spot_of(first_cell(from, to)) else return ray.cast(tree, from, to)
   is_short = (travel[0].abs() | travel[1].abs() | travel[2].abs()) < short_ray
   spot = if is_short and window.spot_of(first_cell(to, from)) is some(last) {
+    // Any hit is near the middle, and its paint would otherwise be a longer wait than the walk.
+    middle = halfway(first, last)
+    window.prefetch_paint(window.chunk_at(middle), middle)
     try walk_cells(window, Course(from, travel, first, 0), last)
   } else {
     match walk_chunks(tree, from, to, first) {
@@ -78,6 +81,7 @@ simd fn walk_chunks(tree: Tree, from: Point, to: Point, first: Spot) -> Outcome 
       leaf: Slot = leaves.trailing_zeros() ^ flip
       leaves &= leaves - 1
       corner = course.spot + 4 * spot_of_slot(leaf)
+      window.prefetch_paint(chunk, corner)
       var cells = window.mask(chunk.masks, corner) & line.slots(corner, 0)
       if cells != 0 { cells = flipped(cells, flip) }
       while cells != 0 {

@@ -50,6 +50,7 @@ inline fn Search.visit_window(edit self, tree: Tree, box: Hitbox) -> Bool {
           leaf: Slot = leaves.trailing_zeros() ^ flip
           leaves &= leaves - 1
           inner = at + 4 * spot_of_slot(leaf)
+          window.prefetch_paint(chunk, inner)
           cells = window.mask(chunk.masks, inner) & band.slots(inner, 0) & reach.slots(inner, 0)
           if cells != 0 and @visit_cells(tree, inner, cells, edit reach) {
             leaves &= flipped(reach.slots(at, 1), flip)
