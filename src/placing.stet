@@ -42,8 +42,10 @@ fn Tree.move_window(edit self, start: Bounds, blocks: Int) {
   }
 
   @resize_window(bounds)
-  @next_move = max(2 * @loose_count, fewest_for_window)
+  @put_off_moving()
 }
+
+fn Tree.put_off_moving(edit self) { @next_move = max(2 * @loose_count, fewest_for_window) }
 
 // Gives the window new bounds, and takes in the chunks that it now covers.
 fn Tree.resize_window(edit self, bounds: Bounds) {

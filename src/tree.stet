@@ -326,7 +326,11 @@ fn Tree.prune(edit self, key: Key, path: [Size; max_levels], lowest: Level) {
 
 // Replaces the root with its only child.
 fn Tree.lower_root(edit self) {
-  if @root_level == 2 { @close_window() }
+  if @root_level == 2 {
+    @close_window()
+    @put_off_moving()
+  }
+
   old_root = @root()
   slot = old_root.mask.trailing_zeros()
   @nodes.items[0] = @child(old_root, slot)

@@ -191,3 +191,29 @@ test "a short slide among crowded blocks agrees with sweeping again and again" (
     expect_slide(world, blocks, box, Motion { x: travel[0], y: travel[1], z: travel[2] })
   }
 }
+
+// The masks for a box's path are rounded, so this has a corner of the box graze a corner of a
+// block.
+test "a long sweep in the window agrees with asking every block where it grazes one" (seed: Int) {
+  var rng = random.new(seed), world = World.new(), blocks = plain.Blocks()
+  for cell in [[0, 0, 0], [0, 200, 0]] {
+    blocks[cell] = 1
+    world.set(Cell(cell[0], cell[1], cell[2]), 1)
+  }
+
+  open_window(edit world, Cell(-90, -90, -90), Cell(90, 90, 90))
+  for _ in 0..40 {
+    var low = [0; 3], high = [0; 3], travel = [0; 3]
+    for axis in 0..3 {
+      size = pick(edit rng, [1, 256, 1024, 1843, 4096])
+      half = rng.between(-41_000, 41_000) / pick(edit rng, [1, 1, 10])
+      low[axis] = pick(edit rng, [-size, 1024]) - half + rng.between(-1, 1)
+      (high[axis], travel[axis]) = (low[axis] + size, 2 * half)
+    }
+
+    box = Hitbox { low: point_near(low), high: point_near(high) }
+    motion = Motion { x: travel[0], y: travel[1], z: travel[2] }
+    stop = plain.sweep(blocks, box, travel)
+    expect_hit(world.sweep(box, motion).hit, stop, blocks, box.low, box.low.moved(motion))
+  }
+}
