@@ -13,10 +13,11 @@
 5. A cell holds what I last put there, and the very next query sees the edit.
 6. Erasing a region's last block frees its node, so building and erasing over and over takes no more memory.
 7. A query's time depends on the blocks near its path, and not on how much empty space it crosses.
+8. Where the window is (README.md, Speed) changes only time and memory, and never an answer, a count of nodes or the order of `each`.
 
 ## Other rules
 - A hit's point, and the place where a box stops, are rounded toward the start of the move. They're exact on the axis of the face that was hit.
 - A ray of no length hits the block that its point is in. A point on a plane is in the cell on the high side.
 - `sweep` and `slide` refuse a motion that would end outside the world, even if a block would have stopped it first.
-- The room that erasing frees is kept for later edits. It goes back to the system when the world's last block is erased.
+- The room that erasing frees is kept for later edits. In the built-up part of the world, a 4 x 4 x 4 region's 16 bytes can only be used elsewhere once the 16 x 16 x 16 region around it is empty too. It goes back to the system when the world's last block is erased.
 - `each` visits blocks in the tree's order, which is the same for any two worlds with the same cells.

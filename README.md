@@ -32,7 +32,7 @@ demo/main.stet is a longer example, which also draws its world. Run it with `ste
 | Call on a World | What it does |
 |-|-|
 | `get(cell)`, `set(cell, block)`, `erase(cell)` | Reads or changes one cell. A block is any u16, and an empty cell is `none`. |
-| `fill(corner, opposite, block)` | Sets every cell of a cuboid, one at a time. |
+| `fill(corner, opposite, block)` | Sets every cell of a cuboid, up to 64 at a time. |
 | `each(visit)` | Visits every block. |
 | `cast(from, to)` | Returns the first `Hit` between two points: the cell, block, face, distance and point. |
 | `can_see(from, to)` | Says whether `cast` would hit nothing. |
@@ -52,31 +52,38 @@ A `Cell` is counted in blocks, from -524,288 to 524,287 on each axis. A `Point` 
 - **Starting inside a block** is a hit at distance 0, with no face. A box like that doesn't move, so ask `player.overlaps(cell)` before you build.
 
 ## Speed
-bench/main.stet times calls at random places in a landscape of 8.6 million blocks, which takes 25 MB and half a second to build. Build it with `stet build bench/main.stet`. On one core of a shared server:
+bench/game/main.stet builds a landscape of 50 million blocks with caves, ore, trees and houses, and plays 600 ticks in it with 2,000 players. The world takes 0.3 s to build and 20 MB to hold, and a tick takes under 2 ms. Build it with `stet build bench/game/main.stet`. On one core of a shared server, including the game's own work:
 
-| Call | Calls a second |
-|-|-:|
-| Pick within 6 blocks | 2,000,000 |
-| Pick, and then dig and build on a hit | 1,300,000 |
-| Line of sight within 64 blocks | 1,000,000 |
-| Ray of up to 1,000 blocks | 650,000 |
-| Slide a player within 2 blocks | 1,300,000 |
-| Sweep a player within 64 blocks | 270,000 |
-| Ray across the whole world, among 100,000 scattered blocks | 220,000 |
-| Sweep across the same | 60,000 |
+| Call | Calls in a tick | Time for each |
+|-|-:|-:|
+| Slide a player by a fraction of a block | 2,000 | 100 ns |
+| Pick within 6 blocks, with an edit for every four | 2,000 | 165 ns |
+| Line of sight within 64 blocks | 5,000 | 150 ns |
+| Ray of up to 1,000 blocks | 500 | 490 ns |
+| Sweep a small box up to 32 blocks | 500 | 500 ns |
+
+Those times come from the *window*, a grid that leads straight to the tree's lowest nodes. It covers one built-up cuboid of the world, and grows and moves by itself as you build. Some calls go down from the tree's root, which gives the same answers in two to five times as long:
+- Any that starts outside the window, as in a world of scattered blocks, or on all but one of several distant islands.
+- A ray that has gone about 2,000 blocks in the window, and a ray or a sweep that leaves it when there are blocks outside.
+- A sweep of a box that's over 4 blocks wide, or that moves over 80.
+
+bench/main.stet times some unusual worlds. Among 100,000 blocks that are scattered through the whole world, a ray across it takes 4 µs and a sweep 12 µs.
+
+Memory depends on how mixed the blocks are. In the window, each 16 x 16 x 16 region with any block takes 1 KB, or half that if it's full. A 4 x 4 x 4 region takes no more for one kind of block and two stray ones, 24 bytes more for up to four kinds, and 128 for any others.
 
 ## What's proved, and what's tested
 Proved, for every input:
-- The rule for ties puts the three axes in one order, and a ray's way back crosses tied planes in the opposite order.
+- The rule for ties puts the three axes in one order, and a ray's way back crosses tied planes in the opposite order. That the queries follow this rule is only tested.
 - The masks that select a range of a node's slots, and that mirror a node, have exactly the right bits.
 - Moving a point is exact, and fails just when it would leave the world.
 
 The compiler also checks that `cast`, `can_see`, `sweep` and `slide` never allocate.
 
-The queries and the tree themselves are only tested, on generated worlds that are full of ties:
+The queries and the tree themselves are only tested, on generated worlds that are full of ties, with the window around all, some or none of their blocks, and on a small landscape:
 - Rays give the same block, face, point and distance as a plain walk through every cell, and sight is mutual.
-- Sweeps give the same answers as asking every block. A box never ends in a block or passes through one, and doesn't catch on seams.
+- Sweeps and slides give the same answers as asking every block. A box never ends in a block or passes through one, and doesn't catch on seams.
 - Edits match a Map. After them the tree has just the nodes that its blocks need, and all other room is free to be used again.
 - Rays and sweeps across the whole world skip its empty space.
+- test/game.stet plays the whole benchmark, and compares a checksum of its answers with the one from before the window was added.
 
 Indexes and arithmetic that the compiler can't prove safe are checked at run time.

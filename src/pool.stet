@@ -1,4 +1,4 @@
-// Keeps many short runs of items in one list. Each node of the tree has a run, with an item for
+// Keeps many short runs of items in one list. A packed node of the tree has a run, with a child for
 // each bit of its mask, so that absent children take no room.
 //
 // A run's capacity is its length rounded up to a power of two. Its owner knows that length from the

@@ -1,5 +1,5 @@
-// Says whether any block is on a ray. Since any will do, it needn't look in order, and is arranged
-// to take few branches and to wait for memory just once.
+// Says whether any block is on a ray. Since any will do, it tries a few cells first, and then looks
+// at the rest in whatever order takes the fewest branches.
 
 import ./course { Course, first_cell, passes }
 import ./crossing { Travel, travel_between }

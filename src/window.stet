@@ -141,6 +141,7 @@ pub inline fn field_of(spot: Spot, axis: Axis) -> Span {
 // The top bit of each field, which a subtraction sets if it goes below 0.
 const borrows: u64 = every_field << (field_bits - 1)
 
+// The spot in the middle of two others, rounded down.
 pub inline fn halfway(a: Spot, b: Spot) -> Spot { ((a +% b) >> 1) & ~borrows }
 
 // A cuboid of spots, which includes both of its corners.
