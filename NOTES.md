@@ -11,7 +11,7 @@
 3. A swept box never enters a solid block, however fast it moves.
 4. A box is stopped only by a block that's in its way, and never catches on a seam in a flat floor or wall.
 5. A cell holds what I last put there, and the very next query sees the edit.
-6. Erasing a region's last block frees its node, so building and erasing over and over takes no more memory.
+6. Erasing a region's last block frees its node, so building and erasing over and over takes no more memory, even if the place keeps moving. Only blocks that are left behind can stretch the window, and its grid never takes over 1.5 bytes for each block of the most that the world has held.
 7. A query's time depends on the blocks near its path, and not on how much empty space it crosses.
 8. Where the window is (README.md, Speed) changes only time and memory, and never an answer, a count of nodes or the order of `each`.
 

@@ -10,12 +10,17 @@ const blocks_per_chunk = 32
 // With fewer blocks than this, a window would be most of a world's memory.
 const fewest_for_window = 256
 
+// Looking for room that the window no longer needs takes a pass over it. Each chunk that has been
+// emptied pays for this many chunks of that pass.
+const chunks_per_emptied = 64
+
 // Called before `count` cells from `low` to `high` are set, if some are outside the window.
 fn Tree.consider_window(edit self, low: Cell, high: Cell, count: Int) {
   if @root_level < 2 { return }
   blocks = @block_count() + count
   if @window.is_open() {
-    grown = @window.bounds().grown_to(Bounds.around(low, high))
+    wanted = Bounds.around(low, high)
+    grown = (@bounds_to_keep() else wanted).grown_to(wanted)
     if is_worth_it(grown, blocks) { return @resize_window(grown) }
   }
 
@@ -25,6 +30,22 @@ fn Tree.consider_window(edit self, low: Cell, high: Cell, count: Int) {
   if outside >= @next_move and outside > 2 * @window.block_count and blocks > 2 * @node_count() {
     @move_window(Bounds.around(low, high), blocks)
   }
+}
+
+// The part of the window to keep as it grows. Leaving out what has been erased lets it follow
+// ground that's built ahead and erased behind, and not stretch over all the places that it has
+// been.
+fn Tree.bounds_to_keep(edit self) -> Bounds? {
+  whole = @window.bounds()
+  if @emptied_count <= whole.chunk_count() / chunks_per_emptied { return whole }
+  @emptied_count = 0
+  var used: Bounds? = none
+  for (_, corner) in @chunks_in(whole) {
+    chunk = Bounds.around(corner, corner)
+    used = chunk.joined(used else chunk)
+  }
+
+  used
 }
 
 fn is_worth_it(bounds: Bounds, blocks: Int) -> Bool {

@@ -43,6 +43,7 @@ pub type Tree {
   packed_count: Size = 0,              // How many nodes there are, apart from the window's leaves.
   pub readonly loose_count: Size = 0,  // How many blocks are outside the window.
   next_move: Int = fewest_for_window,  // The window isn't moved until this many are.
+  emptied_count: Int = 0,              // How many chunks it has lost since it was last trimmed.
 }
 
 pub fn key_of(cell: Cell) -> Key {
@@ -271,6 +272,7 @@ pub inline fn Tree.erase(edit self, cell: Cell) -> Block? {
 
 // Frees the link to a chunk in the window that's now empty.
 fn Tree.unlink(edit self, key: Key) {
+  @emptied_count += 1
   @prune(key, @path_to(key, 1) else panic("each chunk in the window has a link"), 1)
 }
 

@@ -188,6 +188,43 @@ test "building and erasing large regions in new places takes no more memory" {
   expect sizes[39] == sizes[25]
 }
 
+test "the window keeps its size and its blocks as it follows ground in any direction" (seed: Int) {
+  var rng = random.new(seed), tree = Tree.new(), model = Map<Cell, Block>()
+  way = [rng.between(-16, 16), rng.between(-16, 16), 16 * (2 * rng.below(2) - 1)]
+  turn = rng.below(3)
+  var patches = Deque<Cell>()
+  for step in 0..30 {
+    low = Cell(step * way[turn], step * way[(turn + 1) % 3], step * way[(turn + 2) % 3])
+    high = Cell(low.x + 9, low.y + 9, low.z + 9)
+    tree.fill(low, high, u16(step))
+    fill_model(edit model, low, high, u16(step))
+    patches.push_back(low)
+    if patches.size > 2 and patches.pop_front() is some(oldest) {
+      for n in 0..1000 {
+        cell = Cell(oldest.x + n % 10, oldest.y + n / 10 % 10, oldest.z + n / 100)
+        expect tree.erase(cell) == model.swap_remove(cell)
+      }
+    }
+
+    expect tree.window.size.all(cells => cells <= 6 * 16)
+  }
+
+  expect_same(tree, model)
+}
+
+test "a window that's stretched over an empty gap takes at most 1.5 bytes for each block" {
+  var tree = Tree.new(), widest = 0
+  tree.fill(Cell(0, 0, 0), Cell(39, 9, 9), 1)
+  for step in 0..400 {
+    tree.set(Cell(16 * step, 10, 0), 1)
+    expect 24 * tree.window.bounds().chunk_count() <= tree.block_count() * 3 / 2
+    widest = max(widest, tree.window.size[0])
+    _ = tree.erase(Cell(16 * step, 10, 0))
+  }
+
+  expect widest > 1000
+}
+
 test "full chunks share their masks, until a cell is erased" {
   var tree = Tree.new(), model = Map<Cell, Block>()
   for (low, high, block) in [

@@ -273,7 +273,7 @@ pub inline fn Window.block(self, mixes: Mixes, spot: Spot) -> Block {
   mixes.block(@paint(@chunk_at(spot).paints, spot), slot_at(spot, 0))
 }
 
-// Makes the window cover new bounds, which hold its old ones.
+// Makes the window cover new bounds, which hold all of its blocks.
 pub fn Window.resize(edit self, bounds: Bounds) {
   require bounds.chunk_count() <= max_chunks
 
@@ -291,12 +291,13 @@ pub fn Window.resize(edit self, bounds: Bounds) {
   @chunks = List.filled(bounds.chunk_count(), Chunk {})
 
   var from = 0
-  length = (before.high[2] - before.low[2]) / chunk_width
   for x in before.low[0]..before.high[0] by chunk_width {
     for y in before.low[1]..before.high[1] by chunk_width {
-      to = @index_of(spot_at(x, y, before.low[2]) -% @origin)
-      @chunks[to..to + length].copy_from(old_chunks[from..from + length])
-      from += length
+      for z in before.low[2]..before.high[2] by chunk_width {
+        chunk = old_chunks[from]
+        if chunk.mask != 0 { @chunks[@index_of(@spot_in([x, y, z]))] = chunk }
+        from += 1
+      }
     }
   }
 }
