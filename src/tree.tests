@@ -37,14 +37,28 @@ fn room_needed(tree: Tree, node: Node, level: Int) -> (Int, Int) {
   (nodes, records)
 }
 
+// Whether one cell comes before another in the tree's order. In the smallest region that has both,
+// their slots are compared by z, then y, then x.
+fn comes_before(a: Cell, b: Cell) -> Bool {
+  var (mine, theirs) = (key_of(a), key_of(b))
+  while 3.any_below(axis => mine[axis] / 4 != theirs[axis] / 4) {
+    for axis in 0..3 {
+      (mine[axis], theirs[axis]) = (mine[axis] / 4, theirs[axis] / 4)
+    }
+  }
+
+  (mine[2], mine[1], mine[0]) < (theirs[2], theirs[1], theirs[0])
+}
+
 fn expect_same(tree: Tree, model: Map<Cell, Block>) {
-  var visited = Map<Cell, Block>(), visits = 0
+  var visited = Map<Cell, Block>(), previous: Cell? = none
   tree.each((cell, block) => {
     visited[cell] = block
-    visits += 1
+    if previous is some(earlier) { expect comes_before(earlier, cell) }
+    previous = cell
   })
 
-  expect visited == model and visits == model.size and tree.block_count() == model.size
+  expect visited == model and tree.block_count() == model.size
   expect model.all((cell, block) => tree.get(cell) == block)
   expect tree.node_count() == nodes_needed(model.keys())
 

@@ -1,7 +1,7 @@
 // Random worlds and points, chosen so that edges and corners are met all the time.
 
 import random { Rng }
-import voxels { Cell, Face, Hit, Hitbox, Motion, Point, World, world_radius }
+import voxels { Cell, Face, Hit, Hitbox, Motion, Point, Slide, World, world_radius }
 import ../voxels { open_window }
 import ./plain { Blocks, Slid, Stop, face_at }
 
@@ -71,7 +71,7 @@ fn set(edit scene: Scene, near: [Int; 3], block: u16) {
   scene.blocks[cell] = block
 }
 
-fn cell_near(center: [Int; 3], offset: Int) -> Cell {
+pub fn cell_near(center: [Int; 3], offset: Int) -> Cell {
   axes = center.map(n => (n + offset).clamp(-world_radius, world_radius - 1))
   Cell(axes[0], axes[1], axes[2])
 }
@@ -144,8 +144,10 @@ pub fn expect_hit(actual: Hit?, expected: Stop?, blocks: Blocks, from: Point, to
 
 // Checks everything in a slide against the plain version's.
 pub fn expect_slide(world: World, blocks: Blocks, box: Hitbox, motion: Motion) {
-  slid = world.slide(box, motion)
+  expect described(world.slide(box, motion)) == plain.slide(blocks, box, motion.axes())
+}
+
+pub fn described(slid: Slide) -> Slid {
   faces = Face.all.filter(face => slid.was_stopped_by(face))
-  expect Slid { box: slid.box, faces, is_stuck: slid.is_stuck }
-    == plain.slide(blocks, box, motion.axes())
+  Slid { box: slid.box, faces, is_stuck: slid.is_stuck }
 }
