@@ -2,7 +2,8 @@
 
 import parallel
 import random
-import voxels { Cell, Hitbox, Motion, Point, World, world_radius }
+import voxels { Cell, Face, Hitbox, Motion, Point, World, world_radius }
+import ../voxels { open_window }
 import ./plain { Blocks }
 import ./scenes { expect_hit, point_near, random_box_move, random_move, random_scene }
 
@@ -80,6 +81,38 @@ test "empty space is skipped" {
     box = Hitbox { low: from, high: from.moved(Motion { x: 1, y: 1, z: 1 }) }
     expect world.cast(from, to)?.cell == Cell(524_287, 524_287, 524_287)
     expect world.sweep(box, from.motion_to(to)).hit?.cell == Cell(524_287, 524_287, 524_287)
+    expect not world.can_see(from, to) and world.slide(box, from.motion_to(to)).box.low != to
+  }
+}
+
+// A sweep that visited each chunk within its reach would run out of time here.
+// test/empty_space.stet times the others.
+test "every query crosses a window that's as long as the world, or a large cuboid" {
+  axis = each(0..3)
+  var low = [0; 3], high = [31; 3]
+  if each(true, false) {
+    (low[axis], high[axis]) = (-world_radius, world_radius - 1)
+  } else {
+    high = [1023; 3]
+    high[axis] = 4095
+  }
+
+  (near, far) = (Cell(low[0], low[1], low[2]), Cell(high[0], high[1], high[2]))
+  var world = World.new()
+  for cell in [near, far] { world.set(cell, 1) }
+
+  // A ray that leaves the window goes on differently if there are blocks outside it.
+  if each(false, true) { world.set(Cell(-9, -9, -9), 1) }
+  open_window(edit world, near, far)
+  for n in 0..2000 {
+    (start, goal, inward) = if n % 2 == 0 { (near, far, 1) } else { (far, near, -1) }
+    from = start.center().moved(Motion { x: inward * 1024, y: inward * (1024 + n / 2), z: 0 })
+    to = goal.center()
+    box = Hitbox { low: from, high: from.moved(Motion { x: 1, y: 1, z: 1 }) }
+    expect world.cast(from, to)?.cell == goal and not world.can_see(from, to)
+    expect world.sweep(box, from.motion_to(to)).hit?.cell == goal
+    slid = world.slide(box, from.motion_to(to))
+    expect Face.all.any(face => slid.was_stopped_by(face))
   }
 }
 
