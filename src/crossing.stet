@@ -27,7 +27,10 @@ pub data Hit {
 
 // Reaching a plane that's `distance` units ahead along an axis, on which the whole move is `speed`
 // units long. That happens distance / speed of the way through the move.
-pub data Crossing { axis: Axis, distance: Int, speed: Speed }
+pub data Crossing { axis: Axis, distance: Distance, speed: Speed }
+
+// The way to a plane of some node, which may be outside the world, in units.
+pub type Distance = Int where -4 * world_width <= it <= 4 * world_width
 
 // The rule for edges and corners: if planes on two axes are reached at the same moment, is the one
 // on `axis` crossed first?
@@ -39,7 +42,26 @@ pub fn wins_tie(travel: Travel, axis: Axis, other: Axis) -> Bool {
   if axis < other { travel[axis] > 0 } else { axis > other and travel[other] <= 0 }
 }
 
+// Whether a plane that's `gap` units ahead on one axis is crossed before one that's `other_gap`
+// ahead on another. Each query has its own quick way to work this out, and claims that it agrees.
+pub spec fn crosses_first(
+  travel: Travel,
+  axis: Axis,
+  gap: Int,
+  other: Axis,
+  other_gap: Int,
+) -> Bool {
+  (mine, theirs) = (gap * speed_of(travel, other), other_gap * speed_of(travel, axis))
+  mine < theirs or (mine == theirs and wins_tie(travel, axis, other))
+}
+
+pub spec fn speed_of(travel: Travel, axis: Axis) -> Int { max(travel[axis], -travel[axis]) }
+
 pub fn Crossing.is_before(self, other: Crossing, travel: Travel) -> Bool {
+  claim if @speed == speed_of(travel, @axis) and other.speed == speed_of(travel, other.axis) {
+    result == crosses_first(travel, @axis, @distance, other.axis, other.distance)
+  }
+
   @distance * other.speed < other.distance * @speed + Int(wins_tie(travel, @axis, other.axis))
 }
 
@@ -53,6 +75,26 @@ pub inline fn entry(
   cube: [Int; 3],
   width: Int,
 ) -> Crossing? {
+  claim (result is none) == every axis in 0..3 {
+    travel[axis] == 0 or gap_to(low[axis], high[axis], travel[axis], cube[axis], width) < 0
+  }
+
+  claim if result is some(last) {
+    last.speed == speed_of(travel, last.axis) > 0
+      and last.distance
+        == gap_to(low[last.axis], high[last.axis], travel[last.axis], cube[last.axis], width)
+        >= 0
+  }
+
+  claim if result is some(last) {
+    every axis in 0..3 {
+      gap = gap_to(low[axis], high[axis], travel[axis], cube[axis], width)
+      axis == last.axis
+        or travel[axis] == 0
+        or crosses_first(travel, axis, gap, last.axis, last.distance)
+    }
+  }
+
   // These only choose between values, since a branch on the direction would often be mispredicted.
   var last = Crossing { axis: 0, distance: -1, speed: 0 }, last_lost_tie = 1
   for axis in 0..3 {
@@ -68,6 +110,11 @@ pub inline fn entry(
   }
 
   if last.distance >= 0 { last } else { none }
+}
+
+// How far a box has to go along one axis to touch a cube. It's negative if it's there already.
+pub spec fn gap_to(low: Int, high: Int, travel: Int, cube: Int, width: Int) -> Int {
+  if travel > 0 { cube - high } else { low - cube - width }
 }
 
 // Describes a move from `start` that was stopped by a block, at a crossing or else where it began.
@@ -94,6 +141,10 @@ pub inline fn hit_at(
 // How far a move has gone on each axis at this crossing, rounded toward its start.
 pub inline fn Crossing.gone(self, travel: Travel) -> Travel {
   require 0 <= @distance < @speed
+  claim every axis in 0..3 {
+    whole = if travel[axis] < 0 { -result[axis] } else { result[axis] }
+    whole >= 0 and whole * @speed <= speed_of(travel, axis) * @distance < (whole + 1) * @speed
+  }
 
   // Dividing is quicker without the sign.
   var gone: Travel = [0; 3]
@@ -125,4 +176,17 @@ pub proof fn corners_are_settled(travel: Travel, a: Axis, b: Axis, c: Axis) {
 pub proof fn ties_reverse(there: Travel, back: Travel, a: Axis, b: Axis) {
   require there[a] != 0, there[b] != 0, back[a] == -there[a], back[b] == -there[b]
   claim wins_tie(there, a, b) == wins_tie(back, b, a)
+}
+
+// The rule is the order in which a nudged path crosses the planes, whenever the nudge along the
+// earlier axis is large enough to decide. A nudge leaves less of the way to go if the path is
+// rising.
+pub proof fn ties_follow_the_nudge(travel: Travel, a: Axis, b: Axis, nudge_a: Size, nudge_b: Size) {
+  require a < b, travel[a] != 0, travel[b] != 0
+  require nudge_a * speed_of(travel, b) > nudge_b * speed_of(travel, a)
+
+  spec more_on_a = if travel[a] > 0 { -nudge_a } else { nudge_a }
+  spec more_on_b = if travel[b] > 0 { -nudge_b } else { nudge_b }
+  claim wins_tie(travel, a, b)
+    == (more_on_a * speed_of(travel, b) < more_on_b * speed_of(travel, a))
 }
