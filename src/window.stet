@@ -100,7 +100,13 @@ pub fn Bounds.chunk_count(self) -> Int {
   count
 }
 
+pub spec fn packed(x: Int, y: Int, z: Int) -> Spot {
+  u64.wrap(x + (y << field_bits) + (z << (2 * field_bits)))
+}
+
 pub inline fn spot_at(x: Int, y: Int, z: Int) -> Spot {
+  claim result == packed(x, y, z)
+
   u64.wrap(x) +% (u64.wrap(y) <<% field_bits) +% (u64.wrap(z) <<% (2 * field_bits))
 }
 
