@@ -10,7 +10,7 @@ pub type Digit = Int where 0 <= it < 4
 // The slots whose position is from `low` to `high` on every axis.
 pub fn slots_between(low: [Digit; 3], high: [Digit; 3]) -> u64 {
   claim every slot in 0..64 {
-    has(result, slot)
+    has_bit(result, slot)
       == (low[0] <= slot % 4 <= high[0]
         and low[1] <= slot / 4 % 4 <= high[1]
         and low[2] <= slot / 16 <= high[2])
@@ -45,7 +45,7 @@ const bit_is_clear: [u64; 6] = [
 
 // Moves each slot's bit to slot ^ flip.
 pub fn flipped(mask: u64, flip: Slot) -> u64 {
-  claim every slot in 0..64 { has(result, slot ^ flip) == has(mask, slot) } by bits
+  claim every slot in 0..64 { has_bit(result, slot ^ flip) == has_bit(mask, slot) } by bits
 
   var moved = mask
   for n in 0..6 {
@@ -64,13 +64,29 @@ pub inline fn octant_of(travel: Travel) -> Octant {
 }
 
 // A slot, and all those that a move could go on to from it.
-pub inline fn slots_onward(octant: Octant, slot: Slot) -> u64 { onward[octant][slot] }
+pub inline fn slots_onward(octant: Octant, slot: Slot) -> u64 {
+  claim every other in 0..64 { has_bit(result, other) == is_onward(octant, slot, other) }
+
+  prove is_onward_right
+  prove is_each_onward(onward)
+  onward[octant][slot]
+}
 
 // The slots whose position along one axis is at least `digit`, and those where it's at most that.
-pub inline fn slots_from(axis: Axis, digit: Digit) -> u64 { onward[0][digit << (2 * axis)] }
+pub inline fn slots_from(axis: Axis, digit: Digit) -> u64 {
+  claim every slot in 0..64 { has_bit(result, slot) == (digit_of(slot, axis) >= digit) } by {
+    cases axis
+  }
+
+  slots_onward(0, digit << (2 * axis))
+}
 
 pub inline fn slots_up_to(axis: Axis, digit: Digit) -> u64 {
-  onward[7][63 - ((3 - digit) << (2 * axis))]
+  claim every slot in 0..64 { has_bit(result, slot) == (digit_of(slot, axis) <= digit) } by {
+    cases axis
+  }
+
+  slots_onward(7, 63 - ((3 - digit) << (2 * axis)))
 }
 
 const onward: [[u64; 64]; 8] = all_slots_onward()
@@ -88,4 +104,28 @@ fn all_slots_onward() -> [[u64; 64]; 8] {
   all
 }
 
-spec fn has(mask: u64, slot: Slot) -> Bool { ((mask >> slot) & 1) == 1 }
+const is_onward_right: Bool = is_each_onward(onward)
+
+fn is_each_onward(all: [[u64; 64]; 8]) -> Bool {
+  every octant in 0..8 {
+    every slot in 0..64 {
+      every other in 0..64 {
+        (((all[octant][slot] >> other) & 1) == 1) == is_onward(octant, slot, other)
+      }
+    }
+  }
+}
+
+pub fn is_onward(octant: Octant, slot: Slot, other: Slot) -> Bool {
+  (if octant % 2 == 1 { other % 4 <= slot % 4 } else { other % 4 >= slot % 4 })
+    and (if octant / 2 % 2 == 1 {
+      other / 4 % 4 <= slot / 4 % 4
+    } else {
+      other / 4 % 4 >= slot / 4 % 4
+    })
+    and (if octant >= 4 { other / 16 <= slot / 16 } else { other / 16 >= slot / 16 })
+}
+
+pub spec fn digit_of(slot: Slot, axis: Axis) -> Digit {
+  if axis == 0 { slot % 4 } else if axis == 1 { slot / 4 % 4 } else { slot / 16 }
+}

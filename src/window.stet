@@ -5,7 +5,9 @@
 // away, and adding a leaf moves no others. The rest of the tree links to these chunks, and holds
 // any others.
 
-import ./masks { slots_from, slots_onward, slots_up_to }
+part proofs/spots
+
+import ./masks { digit_of, slots_from, slots_onward, slots_up_to }
 import ./paint { Mixes, Paint, store }
 import ./space { Axis, Block, Cell, CellCoordinate, world_radius }
 import ./tree { Node, Slot, bit }
@@ -28,8 +30,11 @@ pub type LowLevel = Int where 0 <= it <= 1
 // `index_of` needs a chunk's index to fit in one field.
 pub const max_chunks = 1 << field_bits
 
-// The cells from `low` up to but not including `high`, which are on the planes between chunks.
-pub data Bounds { low: [Int; 3], high: [Int; 3] }
+// A coordinate of a plane between chunks.
+type Plane = Int where -world_radius <= it <= world_radius and it % chunk_width == 0
+
+// The cells from `low` up to but not including `high`.
+pub data Bounds { low: [Plane; 3], high: [Plane; 3] }
 
 // `full` marks the leaves that have no empty cell. `masks` and `paints` number the chunk's rows in
 // the window's lists of those.
@@ -55,17 +60,41 @@ pub type Window {
   vacant_masks: List<Size> = [],
   vacant_paints: List<Size> = [],
 }
+  claim is_placed(@low, @size, @origin, @last)
+  claim @chunks.size == (@size[0] / 16) * (@size[1] / 16) * (@size[2] / 16) <= max_chunks
+  claim @size[0] == 0
+    or @strides == packed(1, @size[2] / 16, (@size[1] / 16) * (@size[2] / 16)) <<% 1
+  claim @size[0] == 0 or @masks.size >= 2
+  claim every row in @vacant_masks { row < @masks.size }
+  claim every chunk in @chunks { chunk.masks < @masks.size }
+
+spec fn is_placed(low: [CellCoordinate; 3], size: [Span; 3], origin: u64, last: Spot) -> Bool {
+  origin == packed(low[0], low[1], low[2])
+    and last
+      == (if size[0] == 0 {
+        u64.max_value()
+      } else {
+        packed(size[0] - 1, size[1] - 1, size[2] - 1)
+      })
+    and every axis in 0..3 {
+      low[axis] % 16 == 0
+        and size[axis] % 16 == 0
+        and (size[axis] > 0) == (size[0] > 0)
+        and low[axis] + size[axis] <= world_radius
+    }
+}
 
 // The smallest bounds that hold these two corners.
 pub fn Bounds.around(low: Cell, high: Cell) -> Bounds {
-  var bounds = Bounds { low: low.axes(), high: high.axes() }
-  for axis in 0..3 {
-    bounds.low[axis] &= -chunk_width
-    bounds.high[axis] = (bounds.high[axis] & -chunk_width) + chunk_width
+  Bounds {
+    low: [plane_below(low.x), plane_below(low.y), plane_below(low.z)],
+    high: [plane_above(high.x), plane_above(high.y), plane_above(high.z)],
   }
-
-  bounds
 }
+
+fn plane_below(cell: CellCoordinate) -> Plane { (cell >> 4) * chunk_width }
+
+fn plane_above(cell: CellCoordinate) -> Plane { ((cell >> 4) + 1) * chunk_width }
 
 pub fn Bounds.joined(self, other: Bounds) -> Bounds {
   var both = self
@@ -81,7 +110,7 @@ pub fn Bounds.joined(self, other: Bounds) -> Bounds {
 pub fn Bounds.grown_to(self, other: Bounds) -> Bounds {
   var grown = @joined(other)
   for axis in 0..3 {
-    spare = ((@high[axis] - @low[axis]) / 4) & -chunk_width
+    spare = @chunks_along(axis) / 4 * chunk_width
     if grown.low[axis] < @low[axis] {
       grown.low[axis] = max(grown.low[axis] - spare, -world_radius)
     }
@@ -94,10 +123,17 @@ pub fn Bounds.grown_to(self, other: Bounds) -> Bounds {
   grown
 }
 
-pub fn Bounds.chunk_count(self) -> Int {
-  var count = 1
-  for axis in 0..3 { count *= (@high[axis] - @low[axis]) >> 4 }
-  count
+pub fn Bounds.chunk_count(self) -> Int { @chunks_along(0) * @chunks_along(1) * @chunks_along(2) }
+
+fn Bounds.chunks_along(self, axis: Axis) -> Int { (@high[axis] - @low[axis]) / chunk_width }
+
+// No field has overflowed.
+pub spec fn is_spot(spot: Spot) -> Bool { (spot & (borrows | (u64(1) << 63))) == 0 }
+
+pub spec fn Region.is_valid(self) -> Bool {
+  is_spot(@low)
+    and is_spot(@high)
+    and every axis in 0..3 { field_of(@low, axis) <= field_of(@high, axis) }
 }
 
 pub spec fn packed(x: Int, y: Int, z: Int) -> Spot {
@@ -113,6 +149,10 @@ pub inline fn spot_at(x: Int, y: Int, z: Int) -> Spot {
 // The slot that a spot is in, in its leaf (level 0) or its chunk (level 1). The multiplication
 // moves two bits of each field to the top of the word.
 pub inline fn slot_at(spot: Spot, level: LowLevel) -> Slot {
+  claim every axis in 0..3 {
+    digit_of(result, axis) == (field_of(spot, axis) >> (2 * level)) % 4
+  } by bits
+
   gather = ((u64(1) << 58) + (u64(1) << (60 - field_bits)) + (u64(1) << (62 - 2 * field_bits)))
   Int(((spot & ((3 * every_field) << (2 * level))) *% (gather >> (2 * level))) >> 58)
 }
@@ -126,11 +166,23 @@ inline fn place_of(spot: Spot) -> Slot {
 
 // The lowest cell of a spot's leaf or chunk.
 pub inline fn corner_of(spot: Spot, level: LowLevel) -> Spot {
+  claim is_spot(result) == is_spot(spot)
+  claim every axis in 0..3 {
+    field_of(result, axis)
+      == field_of(spot, axis) - field_of(spot, axis) % (if level == 0 { 4 } else { 16 })
+  } by bits
+
   spot & ~(((u64(4) << (2 * level)) - 1) * every_field)
 }
 
 // How far a slot of a leaf is from the leaf's lowest cell. In a chunk it's 4 times as far.
-pub inline fn spot_of_slot(slot: Slot) -> Spot { slot_spots[slot] }
+pub inline fn spot_of_slot(slot: Slot) -> Spot {
+  claim result == slot % 4 + ((slot / 4 % 4) << field_bits) + ((slot / 16) << (2 * field_bits)) by {
+    cases slot
+  }
+
+  slot_spots[slot]
+}
 
 const slot_spots: [Spot; 64] = all_slot_spots()
 
@@ -154,11 +206,25 @@ pub inline fn halfway(a: Spot, b: Spot) -> Spot { ((a +% b) >> 1) & ~borrows }
 pub data Region { low: Spot, high: Spot }
 
 pub inline fn Region.between(a: Spot, b: Spot) -> Region {
+  claim if is_spot(a) and is_spot(b) {
+    result.is_valid() and every axis in 0..3 {
+      field_of(result.low, axis) == min(field_of(a, axis), field_of(b, axis))
+        and field_of(result.high, axis) == max(field_of(a, axis), field_of(b, axis))
+    }
+  } by bits
+
   Region { low: a -% excess(a, b), high: b +% excess(a, b) }
 }
 
 // Takes in the whole of each chunk that the region is in.
 pub inline fn Region.widened(self) -> Region {
+  claim if @is_valid() {
+    result.is_valid() and every axis in 0..3 {
+      field_of(result.low, axis) == field_of(@low, axis) / 16 * 16
+        and field_of(result.high, axis) == field_of(@high, axis) / 16 * 16 + 15
+    }
+  } by bits
+
   Region { low: corner_of(@low, 1), high: @high | (15 * every_field) }
 }
 
@@ -177,6 +243,12 @@ pub inline fn Region.slots(self, corner: Spot, level: LowLevel) -> u64 {
 
 // In each field, how much larger a is than b, or else 0.
 inline fn excess(a: Spot, b: Spot) -> Spot {
+  claim if is_spot(a) and is_spot(b) {
+    is_spot(result) and every axis in 0..3 {
+      field_of(result, axis) == max(field_of(a, axis) - field_of(b, axis), 0)
+    }
+  } by bits
+
   difference = (a | borrows) -% b
   is_larger = difference & borrows
   difference & (is_larger -% (is_larger >> (field_bits - 1)))
@@ -221,14 +293,105 @@ pub fn Window.bounds(self) -> Bounds {
 
 pub fn Window.storage_bytes(self) -> Int { 24 * @chunks.size + 512 * (@masks.size + @paints.size) }
 
+// The words below say what the window holds, for the claims of the queries.
+pub spec fn Window.covers(self, cell: [Int; 3]) -> Bool {
+  @low[0] <= cell[0] < @low[0] + @size[0]
+    and @low[1] <= cell[1] < @low[1] + @size[1]
+    and @low[2] <= cell[2] < @low[2] + @size[2]
+}
+
+pub spec fn Window.spot_for(self, cell: [Int; 3]) -> Spot {
+  opaque
+
+  packed(cell[0] - @low[0], cell[1] - @low[1], cell[2] - @low[2])
+}
+
+// Whether a spot is in the window, and stands for this cell.
+pub spec fn Window.is_at(self, spot: Spot, cell: [Int; 3]) -> Bool {
+  @covers(cell)
+    and is_spot(spot)
+    and field_of(spot, 0) == cell[0] - @low[0]
+    and field_of(spot, 1) == cell[1] - @low[1]
+    and field_of(spot, 2) == cell[2] - @low[2]
+}
+
+pub spec fn Window.chunk_of(self, cell: [Int; 3]) -> Chunk {
+  opaque
+
+  @chunks.get(@index_of(@spot_for(cell))) else Chunk {}
+}
+
+pub spec fn Window.leaf_of(self, cell: [Int; 3]) -> u64 {
+  opaque
+
+  row = @masks.get(@chunk_of(cell).masks) else return 0
+  row[place_of(@spot_for(cell))]
+}
+
+pub spec fn Window.has_block(self, cell: [Int; 3]) -> Bool {
+  @covers(cell) and has_bit(@leaf_of(cell), slot_in(cell, 0))
+}
+
+// Each chunk's masks agree with its leaves. The edits are only tested to keep this so.
+pub spec fn Window.is_tidy(self) -> Bool {
+  opaque
+
+  every cell: [Int; 3] {
+    if @covers(cell) {
+      (if @has_block(cell) { has_bit(@chunk_of(cell).mask, slot_in(cell, 1)) })
+        and (if has_bit(@chunk_of(cell).full, slot_in(cell, 1)) { @has_block(cell) })
+    }
+  }
+}
+
+// The slot that a cell is in, in its leaf (level 0) or its chunk (level 1).
+pub spec fn slot_in(cell: [Int; 3], level: LowLevel) -> Slot {
+  opaque
+
+  claim every axis in 0..3 { digit_of(result, axis) == digit_in(cell[axis], level) }
+
+  digit_in(cell[0], level) + 4 * digit_in(cell[1], level) + 16 * digit_in(cell[2], level)
+}
+
+pub spec fn digit_in(coordinate: Int, level: LowLevel) -> Int {
+  (if level == 0 { coordinate } else { coordinate >> 2 }) & 3
+}
+
+// Whether a cell is in the leaf or the chunk whose lowest cell is `corner`.
+pub spec fn is_in_node(cell: [Int; 3], corner: [Int; 3], level: LowLevel) -> Bool {
+  if level == 0 {
+    corner[0] == (cell[0] >> 2) * 4
+      and corner[1] == (cell[1] >> 2) * 4
+      and corner[2] == (cell[2] >> 2) * 4
+  } else {
+    corner[0] == (cell[0] >> 4) * 16
+      and corner[1] == (cell[1] >> 4) * 16
+      and corner[2] == (cell[2] >> 4) * 16
+  }
+}
+
+// A cell is in the world, or just beside it.
+pub spec fn is_near_world(cell: [Int; 3]) -> Bool {
+  -world_radius - 16 <= cell[0] <= world_radius
+    and -world_radius - 16 <= cell[1] <= world_radius
+    and -world_radius - 16 <= cell[2] <= world_radius
+}
+
 // The spot of the cell at these coordinates, which may be up to a few cells outside the world.
 pub inline fn Window.spot_of(self, cell: [Int; 3]) -> Spot? {
+  claim if is_near_world(cell) { (result is not none) == @covers(cell) }
+  claim if result is some(spot) { spot == @spot_for(cell) and @has(spot) }
+
   spot = @spot_in(cell)
+  proof if is_near_world(cell) { spot_is_right(self, cell) }
   if @has(spot) { spot } else { none }
 }
 
 // The same, without asking whether it's in the window.
 pub inline fn Window.spot_in(self, cell: [Int; 3]) -> Spot {
+  claim result == @spot_for(cell)
+
+  proof unfold @spot_for(cell)
   spot_at(cell[0], cell[1], cell[2]) -% @origin
 }
 
@@ -236,6 +399,12 @@ pub inline fn Window.has(self, spot: Spot) -> Bool { Region { low: 0, high: @las
 
 // The nearest spot to a cell. The window has to be open.
 pub inline fn Window.spot_nearest(self, cell: [Int; 3]) -> Spot {
+  claim if @is_open() {
+    is_spot(result) and every axis in 0..3 {
+      field_of(result, axis) == min(max(cell[axis] - @low[axis], 0), @size[axis] - 1)
+    }
+  }
+
   spot_at(
     min(max(cell[0] - @low[0], 0), @size[0] - 1),
     min(max(cell[1] - @low[1], 0), @size[1] - 1),
@@ -250,6 +419,9 @@ pub inline fn Window.cell_at(self, spot: Spot) -> Cell {
 // Where a spot's chunk is in the grid. The product's top field is the sum of each coordinate times
 // its stride.
 pub inline fn Window.index_of(self, spot: Spot) -> Size {
+  claim if @has(spot) { result < @chunks.size }
+
+  proof if @has(spot) { index_is_in_grid(self, spot) }
   Int((((spot >> 4) & (0xffff * every_field)) *% @strides) >> (64 - field_bits))
 }
 
@@ -281,10 +453,13 @@ pub inline fn Window.block(self, mixes: Mixes, spot: Spot) -> Block {
 
 // Makes the window cover new bounds, which hold all of its blocks.
 pub fn Window.resize(edit self, bounds: Bounds) {
+  require bounds.low[0] < bounds.high[0],
+    bounds.low[1] < bounds.high[1],
+    bounds.low[2] < bounds.high[2]
   require bounds.chunk_count() <= max_chunks
 
   (before, old_chunks) = (@bounds(), @chunks.take())
-  if @masks.is_empty() { @masks = [[0; 64], [u64.max_value(); 64]] }
+  if @masks.size < 2 { @masks = [[0; 64], [u64.max_value(); 64]] }
   for axis in 0..3 {
     @low[axis] = bounds.low[axis]
     @size[axis] = bounds.high[axis] - bounds.low[axis]

@@ -28,7 +28,7 @@ pub fn expect_tidy(window: Window) {
 
 test "each chunk has its own index, even in the largest windows" {
   counts = each([1, 1, 1], [65_536, 32, 1], [1, 32, 65_536], [2, 65_536, 16], [128, 128, 128])
-  low = [-world_radius; 3]
+  low: [Plane; 3] = [-world_radius; 3]
   var window = Window.closed()
   window.resize(Bounds {
     low,

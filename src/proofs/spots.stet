@@ -1,0 +1,249 @@
+// What the tricks on packed spots mean for their coordinates.
+
+part of window
+
+const field_limit = 1 << (field_bits - 1)
+
+pub proof fn packing_keeps_fields(x: Int, y: Int, z: Int) {
+  require 0 <= x < field_limit, 0 <= y < field_limit, 0 <= z < field_limit
+
+  spec spot = packed(x, y, z)
+  claim is_spot(spot)
+    and field_of(spot, 0) == x
+    and field_of(spot, 1) == y
+    and field_of(spot, 2) == z
+  claim spot == x + (y << field_bits) + (z << (2 * field_bits))
+}
+
+pub proof fn spot_is_its_fields(spot: Spot) {
+  require is_spot(spot)
+  claim spot == packed(field_of(spot, 0), field_of(spot, 1), field_of(spot, 2))
+}
+
+// A place that's outside the window is noticed too, though it borrows from the next field.
+pub proof fn region_has_its_cuboid(region: Region, x: Int, y: Int, z: Int) {
+  require region.is_valid()
+  require -field_limit <= x <= field_limit,
+    -field_limit <= y <= field_limit,
+    -field_limit <= z <= field_limit
+  claim region.has(packed(x, y, z))
+    == (field_of(region.low, 0) <= x <= field_of(region.high, 0)
+      and field_of(region.low, 1) <= y <= field_of(region.high, 1)
+      and field_of(region.low, 2) <= z <= field_of(region.high, 2)) by bits
+}
+
+pub proof fn region_has_its_slots(region: Region, corner: Spot, level: LowLevel, slot: Slot) {
+  require region.is_valid(), is_spot(corner), corner == corner_of(corner, level)
+
+  spec width = if level == 0 { 1 } else { 4 }
+  claim has_bit(region.slots(corner, level), slot)
+    == (is_level_with(region, corner, width, slot, 0)
+      and is_level_with(region, corner, width, slot, 1)
+      and is_level_with(region, corner, width, slot, 2))
+
+  spec far = corner | (((u64(4) << (2 * level)) - 1) * every_field)
+  spec is_apart = (((far -% region.low) | (region.high -% corner)) & borrows) != 0
+  prove is_spot(far)
+    and (every axis in 0..3 {
+      field_of(far, axis) == field_of(corner, axis) + 4 * width - 1
+    })
+    and is_apart == any axis in 0..3 {
+      field_of(far, axis) < field_of(region.low, axis)
+        or field_of(region.high, axis) < field_of(corner, axis)
+    } by bits
+
+  spec (first, last) =
+    (slot_at(excess(region.low, corner), level), slot_at(excess(far, region.high), level) ^ 63)
+  if not is_apart {
+    prove every axis in 0..3 { digit_of(last, axis) == 3 - digit_of(last ^ 63, axis) } by bits
+    prove every axis in 0..3 {
+      width * digit_of(first, axis)
+        <= max(field_of(region.low, axis) - field_of(corner, axis), 0)
+        < width * (digit_of(first, axis) + 1)
+    } by {
+      cases level
+    }
+
+    prove every axis in 0..3 {
+      width * (3 - digit_of(last, axis))
+        <= max(field_of(far, axis) - field_of(region.high, axis), 0)
+        < width * (4 - digit_of(last, axis))
+    } by {
+      cases level
+    }
+
+    prove every axis in 0..3 {
+      is_level_with(region, corner, width, slot, axis)
+        == (digit_of(first, axis) <= digit_of(slot, axis) <= digit_of(last, axis))
+    } by {
+      cases level
+    }
+
+    prove has_bit(region.slots(corner, level), slot)
+      == (has_bit(slots_onward(0, first), slot) and has_bit(slots_onward(7, last), slot))
+  }
+}
+
+pub spec fn is_level_with(
+  region: Region,
+  corner: Spot,
+  width: Int,
+  slot: Slot,
+  axis: Axis,
+) -> Bool {
+  low = field_of(corner, axis) + width * digit_of(slot, axis)
+  field_of(region.low, axis) < low + width and low <= field_of(region.high, axis)
+}
+
+proof fn window_has_its_cuboid(window: Window, spot: Spot) {
+  claim if window.has(spot) {
+    window.is_open() and every axis in 0..3 { field_of(spot, axis) < window.size[axis] }
+  }
+
+  if window.is_open() {
+    packing_keeps_fields(window.size[0] - 1, window.size[1] - 1, window.size[2] - 1)
+    prove if window.has(spot) {
+      every axis in 0..3 { field_of(spot, axis) <= field_of(window.last, axis) }
+    } by bits
+  }
+}
+
+pub proof fn spot_is_right(window: Window, cell: [Int; 3]) {
+  require is_near_world(cell)
+
+  spec spot = window.spot_for(cell)
+  claim window.has(spot) == window.covers(cell)
+  claim if window.covers(cell) { window.is_at(spot, cell) }
+  claim if window.covers(cell) {
+    slot_at(spot, 0) == slot_in(cell, 0) and slot_at(spot, 1) == slot_in(cell, 1)
+  }
+
+  unfold window.spot_for(cell)
+  spec (x, y, z) = (cell[0] - window.low[0], cell[1] - window.low[1], cell[2] - window.low[2])
+  window_has_its_cuboid(window, spot)
+  if window.is_open() {
+    packing_keeps_fields(window.size[0] - 1, window.size[1] - 1, window.size[2] - 1)
+    region_has_its_cuboid(Region { low: 0, high: window.last }, x, y, z)
+  }
+
+  if window.covers(cell) {
+    packing_keeps_fields(x, y, z)
+    prove every axis in 0..3 {
+      digit_of(slot_at(spot, 0), axis) == digit_of(slot_in(cell, 0), axis)
+    } by {
+      cases axis
+    }
+
+    prove every axis in 0..3 {
+      digit_of(slot_at(spot, 1), axis) == digit_of(slot_in(cell, 1), axis)
+    } by {
+      cases axis
+    }
+
+    digits_decide(slot_at(spot, 0), slot_in(cell, 0))
+    digits_decide(slot_at(spot, 1), slot_in(cell, 1))
+  }
+}
+
+pub proof fn digits_decide(a: Slot, b: Slot) {
+  require digit_of(a, 0) == digit_of(b, 0),
+    digit_of(a, 1) == digit_of(b, 1),
+    digit_of(a, 2) == digit_of(b, 2)
+  claim a == b
+}
+
+// Steps between cells are steps between their spots.
+pub proof fn spots_add(window: Window, cell: [Int; 3], other: [Int; 3]) {
+  claim window.spot_for(other)
+    == window.spot_for(cell) +% packed(other[0] - cell[0], other[1] - cell[1], other[2] - cell[2])
+
+  unfold window.spot_for(cell)
+  unfold window.spot_for(other)
+}
+
+// A cell has the chunk and the leaf of its node's corner.
+pub proof fn node_is_shared(window: Window, cell: [Int; 3], corner: [Int; 3], level: LowLevel) {
+  require is_in_node(cell, corner, level), window.covers(cell) or window.covers(corner)
+  claim window.covers(cell) and window.covers(corner)
+  claim window.spot_for(corner) == corner_of(window.spot_for(cell), level)
+  claim window.chunk_of(cell) == window.chunk_of(corner)
+  claim if level == 0 { window.leaf_of(cell) == window.leaf_of(corner) }
+
+  prove window.covers(cell) and window.covers(corner) by { cases level }
+
+  spot_is_right(window, cell)
+  spot_is_right(window, corner)
+  spec (spot, first) = (window.spot_for(cell), window.spot_for(corner))
+  prove every axis in 0..3 {
+    field_of(first, axis) == field_of(corner_of(spot, level), axis)
+  } by {
+    cases axis
+    cases level
+  }
+
+  spot_is_its_fields(first)
+  spot_is_its_fields(corner_of(spot, level))
+  prove first == corner_of(spot, level)
+  prove (first >> 4) & (0xffff * every_field) == (spot >> 4) & (0xffff * every_field) by bits
+  prove if level == 0 { place_of(first) == place_of(spot) } by bits
+  unfold window.chunk_of(cell)
+  unfold window.chunk_of(corner)
+  unfold window.leaf_of(cell)
+  unfold window.leaf_of(corner)
+}
+
+// What the code reads for a cell is what the claims call its chunk and its leaf.
+pub proof fn reading_is_right(window: Window, cell: [Int; 3]) {
+  require window.covers(cell)
+
+  spec spot = window.spot_for(cell)
+  claim window.has(spot) and window.is_at(spot, cell)
+  claim window.chunk_at(spot) == window.chunk_of(cell)
+  claim window.has_row(window.chunk_of(cell).masks)
+  claim window.mask(window.chunk_of(cell).masks, spot) == window.leaf_of(cell)
+  claim window.is_solid(spot) == window.has_block(cell)
+  claim window.cell_at(spot).axes() == cell
+
+  spot_is_right(window, cell)
+  unfold window.chunk_of(cell)
+  unfold window.leaf_of(cell)
+}
+
+pub spec fn Window.has_row(self, row: u32) -> Bool { row < @masks.size }
+
+proof fn index_is_in_grid(window: Window, spot: Spot) {
+  require window.has(spot)
+  claim (((spot >> 4) & (0xffff * every_field)) *% window.strides) >> (64 - field_bits)
+    < window.chunks.size
+
+  window_has_its_cuboid(window, spot)
+  spec (x, y, z) = (field_of(spot, 0) / 16, field_of(spot, 1) / 16, field_of(spot, 2) / 16)
+  prove (spot >> 4) & (0xffff * every_field)
+    == x + (y << field_bits) + (z << (2 * field_bits)) by bits
+  product_is_index(x, y, z, window.size[0] / 16, window.size[1] / 16, window.size[2] / 16)
+}
+
+proof fn product_is_index(x: Int, y: Int, z: Int, layers: Int, rows: Int, columns: Int) {
+  require 0 <= x < layers <= 65_536, 0 <= y < rows <= 65_536, 0 <= z < columns <= 65_536
+  require layers * rows * columns <= max_chunks
+
+  spec chunk = u64(x + (y << field_bits) + (z << (2 * field_bits)))
+  spec index = (x * rows + y) * columns + z
+  claim (chunk *% (packed(1, columns, rows * columns) <<% 1)) >> (64 - field_bits) == index
+  claim index < layers * rows * columns
+
+  prove x * rows + y <= layers * rows - 1
+  prove index < layers * rows * columns
+  prove x * columns + y < max_chunks
+  prove rows * columns <= max_chunks
+  spec strides = 2 + (columns << 22) + ((rows * columns) << 43)
+  spec below = 2 * x + ((x * columns + y) << 22)
+  spec above = y * rows * columns + z * columns + ((z * rows * columns) << 21)
+  prove chunk * strides == below + (index << 43) + (above << 64)
+  prove packed(1, columns, rows * columns) <<% 1 == u64.wrap(strides)
+  wrapping_keeps_products(chunk, strides)
+}
+
+pub proof fn wrapping_keeps_products(a: Int, b: Int) {
+  claim u64.wrap(a) *% u64.wrap(b) == u64.wrap(a * b)
+}
