@@ -5,13 +5,18 @@
 // node's middle. The masks have every slot that the ray passes through, and a few that it only
 // passes near, so the cells that they find still have to be checked.
 
-import ./crossing { Travel }
-import ./space { Axis, Point, block_size, unit_bits }
-import ./window { LowLevel, Spot, field_bits }
-import ./masks
+part proofs/lines
 
-// A slope is rounded to this many bits after the point, and 2 fewer for chunks. That moves a line
-// by less than an 80th of a slot in `max_chunk_steps`, and the table allows a 64th.
+import ./crossing { Travel }
+import ./path { Ray }
+import ./space { Axis, Point, block_size, cell_holding, unit_bits }
+import ./window { LowLevel, Spot, field_bits, is_in_node, packed, slot_in, wrapping_keeps_products }
+import ./tree { Slot }
+import ./masks { digit_of }
+
+// A slope is rounded to this many bits after the point, and 2 fewer for chunks. In
+// `max_chunk_steps` that moves a line by less than the 64th of a slot that the table allows, as
+// `line_has_cell` proves.
 const slope_bits = 18
 pub const max_chunk_steps = 128
 
@@ -25,6 +30,11 @@ const rows_per_view = (2 << row_bits) + 1
 // misses it, so heights are only kept modulo 8.
 const column_bits = 6
 
+// Which of a line's two views it is.
+type Side = Int where 0 <= it < 2
+
+type Scale = Int where -(1 << (slope_bits + 31)) <= it <= 1 << (slope_bits + 31)
+
 type Row = Int where 0 <= it < 6 * rows_per_view
 
 const slots_near_line: [[u64; 1 << column_bits]; 6 * rows_per_view] = all_slots_near_lines()
@@ -37,40 +47,83 @@ pub type Line { major: Axis, views: [View; 2] }
 
 // `start` is the spot of the cell that holds `from`.
 pub inline fn Line.new(from: Point, travel: Travel, start: Spot) -> Line {
+  claim result.follows(from, travel, start)
+
   (x, y, z) = (travel[0].abs(), travel[1].abs(), travel[2].abs())
   major: Axis = max(2 * Int(z > max(x, y)), Int(y > x))
-  (run, rises) = split(major, travel[0], travel[1], travel[2])
+  run = split(major, travel[0], travel[1], travel[2]).0
+  scale = (1 << (slope_bits + 31)) / max(run.abs(), 1) * ((run >> 63) | 1)
+  proof {
+    slope_is_close(run, travel[up_axis(major, 0)], scale)
+    slope_is_close(run, travel[up_axis(major, 1)], scale)
+  }
+
+  Line {
+    major,
+    views: [View(from, travel, start, major, 0, scale), View(from, travel, start, major, 1, scale)],
+  }
+}
+
+// Multiplying by `scale` divides by the run along the major axis.
+inline fn View.new(
+  from: Point,
+  travel: Travel,
+  start: Spot,
+  major: Axis,
+  side: Side,
+  scale: Scale,
+) -> View {
+  spec rise = travel[up_axis(major, side)]
+  proved require is_slope(rounded_slope(rise, scale), travel[major], rise)
+  claim result.follows(from, travel, start, major, side, 0)
+
+  rises = split(major, travel[0], travel[1], travel[2]).1
   (start_along, start_up) = split(major, from.x, from.y, from.z)
 
   // Multiplying a spot by one of these moves that axis's field to the top 21 bits.
   (weight_along, weight_up) = split(major, u64(2) << (2 * field_bits), u64(2) << field_bits, u64(2))
 
-  scale = (1 << (slope_bits + 31)) / max(run.abs(), 1) * ((run >> 63) | 1)
-  var line = Line { major, views: [View { factor: [0; 2], base: [0; 2], row: 0, slope: 0 }; 2] }
-  for side in 0..2 {
-    edit view = line.views[side]
-    slope: Slope = (rises[side] * scale + (1 << 30)) >> 31
-    steepness = (slope + (1 << slope_bits)) >> (slope_bits - row_bits)
-    (view.row, view.slope) = ((2 * major + side) * rows_per_view + steepness, slope)
+  slope: Slope = (rises[side] * scale + (1 << 30)) >> 31
+  steepness = (slope + (1 << slope_bits)) >> (slope_bits - row_bits)
+  row = (2 * major + side) * rows_per_view + steepness
 
-    // `inset` is how far the line is above the corner of its first cell, and `to_middle` is how
-    // much further above the line a node's middle is than its corner.
-    in_cell = block_size - 1
-    inset = ((start_up[side] & in_cell) << slope_bits) - slope * (start_along & in_cell)
-    to_middle = u64.wrap((1 << slope_bits) - slope) <<% 44
-    for level in 0..2 {
-      factor = (weight_up[side] <<% (slope_bits - 2 * level))
-        -% (weight_along *% u64.wrap(slope >> (2 * level)))
-      view.factor[level] = factor
-      view.base[level] = to_middle -% (start *% factor) -% height_of(inset, level)
-    }
+  // `inset` is how far the line is above the corner of its first cell, and `to_middle` is how much
+  // further above the line a node's middle is than its corner.
+  in_cell = block_size - 1
+  inset = ((start_up[side] & in_cell) << slope_bits) - slope * (start_along & in_cell)
+  to_middle = u64.wrap((1 << slope_bits) - slope) <<% 44
+  factor = [
+    factor_of(weight_along, weight_up[side], slope, 0),
+    factor_of(weight_along, weight_up[side], slope, 1),
+  ]
+  base = [
+    base_of(to_middle, start, factor[0], inset, 0),
+    base_of(to_middle, start, factor[1], inset, 1),
+  ]
+
+  View { factor, base, row, slope }
+}
+
+inline fn factor_of(weight_along: u64, weight_up: u64, slope: Slope, level: LowLevel) -> u64 {
+  claim result
+      == u64.wrap(weight_up * (one >> (2 * level)) - weight_along * (slope >> (2 * level))) by {
+    wrapping_keeps_products(weight_along, slope >> (2 * level))
+    cases level
   }
 
-  line
+  (weight_up <<% (slope_bits - 2 * level)) -% (weight_along *% u64.wrap(slope >> (2 * level)))
+}
+
+inline fn base_of(to_middle: u64, start: Spot, factor: u64, inset: Int, level: LowLevel) -> u64 {
+  claim result == u64.wrap(to_middle - start * factor - inset * per_unit(level))
+
+  to_middle -% (start *% factor) -% height_of(inset, level)
 }
 
 // Converts a length from units times 2^slope_bits.
 inline fn height_of(length: Int, level: LowLevel) -> u64 {
+  claim result == u64.wrap(length * per_unit(level)) by { cases level }
+
   u64.wrap(length) <<% (43 - unit_bits - 2 * level)
 }
 
@@ -86,9 +139,8 @@ inline fn split<T: Plain>(major: Axis, x: T, y: T, z: T) -> (T, [T; 2]) {
 
 // The slots that the line may pass through, in the node whose lowest cell is at `corner`.
 pub inline fn Line.slots(self, corner: Spot, level: LowLevel) -> u64 {
-  var slots = u64.max_value()
-  for view in @views { slots &= view.slots(view.height(corner, level)) }
-  slots
+  @views[0].slots(@views[0].height(corner, level))
+    & @views[1].slots(@views[1].height(corner, level))
 }
 
 inline fn View.height(self, corner: Spot, level: LowLevel) -> u64 {
@@ -161,9 +213,11 @@ fn all_slots_near_lines() -> [[u64; 1 << column_bits]; 6 * rows_per_view] {
   all
 }
 
+type SlopeStep = Int where -(1 << row_bits) <= it <= 1 << row_bits
+
 // How far a node's middle can be above a line that touches one of its slots, in 64ths of a slot, if
 // the line's slope is from `step` to `step + 1` of the table's steps.
-fn heights_that_meet(along: Int, up: Int, step: Int) -> (Int, Int) {
+fn heights_that_meet(along: masks.Digit, up: masks.Digit, step: SlopeStep) -> (Int, Int) {
   var least = Int.max_value(), most = Int.min_value()
   for slope in [step << (6 - row_bits), (step + 1) << (6 - row_bits)] {
     for corner in 0..4 {

@@ -67,7 +67,6 @@ pub inline fn octant_of(travel: Travel) -> Octant {
 pub inline fn slots_onward(octant: Octant, slot: Slot) -> u64 {
   claim every other in 0..64 { has_bit(result, other) == is_onward(octant, slot, other) }
 
-  prove is_onward_right
   prove is_each_onward(onward)
   onward[octant][slot]
 }
@@ -104,8 +103,7 @@ fn all_slots_onward() -> [[u64; 64]; 8] {
   all
 }
 
-const is_onward_right: Bool = is_each_onward(onward)
-
+// The prover runs this on the table.
 fn is_each_onward(all: [[u64; 64]; 8]) -> Bool {
   every octant in 0..8 {
     every slot in 0..64 {
