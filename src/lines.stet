@@ -5,11 +5,12 @@
 // node's middle. The masks have every slot that the ray passes through, and a few that it only
 // passes near, so the cells that they find still have to be checked.
 
-part proofs/lines
+part proofs/lines, proofs/bands
 
 import ./crossing { Travel }
+import ./moves { Move, Time, move_of }
 import ./path { Ray }
-import ./space { Axis, Point, block_size, cell_holding, unit_bits }
+import ./space { Axis, Hitbox, Point, block_size, unit_bits }
 import ./window { LowLevel, Spot, field_bits, is_in_node, packed, slot_in, wrapping_keeps_products }
 import ./tree { Slot }
 import ./masks { digit_of }
@@ -158,38 +159,60 @@ pub type Band { line: Line, thickness: [Thickness; 2] }
 // In units times 2^slope_bits.
 type Thickness = Int where 0 <= it < 1 << 32
 
-// The box has to be less than 8 cells wide.
-pub inline fn Band.new(low: Point, size: Travel, travel: Travel, start: Spot) -> Band {
-  var band = Band { line: Line(low, travel, start), thickness: [0; 2] }
-  (length, widths) = split(band.line.major, size[0], size[1], size[2])
-  for side in 0..2 {
-    edit view = band.line.views[side]
-    (up, along) = (widths[side] << slope_bits, view.slope * length)
-    for level in 0..2 { view.base[level] -%= height_of(up + max(-along, 0), level) }
-    band.thickness[side] = up + along.abs()
-  }
+// How wide a box is on one axis. It has to be less than 8 cells.
+pub type Width = Int where 0 <= it < 8 * block_size
 
-  band
+pub inline fn Band.new(low: Point, size: [Width; 3], travel: Travel, start: Spot) -> Band {
+  claim result.follows(low, size, travel, start)
+
+  line = Line(low, travel, start)
+  proof unfold line.follows(low, travel, start)
+  (length, widths) = split(line.major, size[0], size[1], size[2])
+  (first, second) = (line.views[0], line.views[1])
+  Band {
+    line: Line {
+      major: line.major,
+      views: [first.raised(length, widths[0]), second.raised(length, widths[1])],
+    },
+    thickness: [first.thickness(length, widths[0]), second.thickness(length, widths[1])],
+  }
+}
+
+// The view of the highest line along a box's path, given that of its low corner.
+inline fn View.raised(self, length: Width, width: Width) -> View {
+  lift = (width << slope_bits) + max(-@slope * length, 0)
+  View { ..self, base: [@base[0] -% height_of(lift, 0), @base[1] -% height_of(lift, 1)] }
+}
+
+inline fn View.thickness(self, length: Width, width: Width) -> Thickness {
+  (width << slope_bits) + (@slope * length).abs()
 }
 
 // The slots that the box may pass through, in the node whose lowest cell is at `corner`.
 pub inline fn Band.slots(self, corner: Spot, level: LowLevel) -> u64 {
+  claim result == @slots_in_view(0, corner, level) & @slots_in_view(1, corner, level)
+
+  @line.views[0].slots_across(corner, @thickness[0], level)
+    & @line.views[1].slots_across(corner, @thickness[1], level)
+}
+
+inline fn View.slots_across(self, corner: Spot, thickness: Thickness, level: LowLevel) -> u64 {
+  claim result
+    == @slots(@height(corner, level)) | @slots_below(@height(corner, level), thickness, level)
+
   slot_width = 1 << (slope_bits + unit_bits + 2 * level)
-  var slots = u64.max_value()
-  for side in 0..2 {
-    view = @line.views[side]
-    height = view.height(corner, level)
-    var near = view.slots(height), rest: Int = @thickness[side]
-    loop {
-      near |= view.slots(height +% height_of(rest, level))
-      if rest <= slot_width { break }
-      rest -= slot_width
-    }
+  prove slot_width == one * slot_units(level) by { cases level }
+  height = @height(corner, level)
+  var near = @slots(height), rest: Thickness = thickness
+  loop {
+    invariant near | @slots_below(height, rest, level)
+      == @slots(height) | @slots_below(height, thickness, level)
 
-    slots &= near
+    proof unfold @slots_below(height, rest, level)
+    near |= @slots(height +% height_of(rest, level))
+    if rest <= slot_width { return near }
+    rest -= slot_width
   }
-
-  slots
 }
 
 fn all_slots_near_lines() -> [[u64; 1 << column_bits]; 6 * rows_per_view] {

@@ -22,7 +22,7 @@ inline fn Search.visit_window(edit self, tree: Tree, box: Hitbox) -> Bool {
     return false
   }
 
-  band = Band(box.low, size, @travel, start)
+  band = Band(box.low, [size[0], size[1], size[2]], @travel, start)
   var reach = Region {
     low: window.spot_nearest(@first_cell),
     high: window.spot_nearest(@last_cell),
