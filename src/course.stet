@@ -11,9 +11,7 @@ type Gap = Int where 0 < it <= 16 * block_size
 // The cell that a ray is in just after it starts. Given its ends the other way around, it's the
 // cell that it's in just before it ends.
 pub inline fn first_cell(from: Point, to: Point) -> [Int; 3] {
-  claim every axis in 0..3 {
-    0 < ray_between(from, to).to_leave(result, 1, axis) <= block_size
-  }
+  claim result == ray_between(from, to).first_cell() and result == ray_between(to, from).last_cell()
 
   [
     (from.x - Int(to.x < from.x)) >> unit_bits,

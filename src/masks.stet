@@ -127,3 +127,37 @@ pub fn is_onward(octant: Octant, slot: Slot, other: Slot) -> Bool {
 pub spec fn digit_of(slot: Slot, axis: Axis) -> Digit {
   if axis == 0 { slot % 4 } else if axis == 1 { slot / 4 % 4 } else { slot / 16 }
 }
+
+// The slot that the lowest bit of a mirrored mask stands for.
+pub spec fn lowest_slot(mask: u64, flip: Slot) -> Slot { (mask.trailing_zeros() & 63) ^ flip }
+
+pub proof fn lowest_comes_off(mask: u64, slot: Slot) {
+  require mask != 0
+
+  spec lowest = mask.trailing_zeros()
+  claim lowest < 64 and has_bit(mask, lowest) and if has_bit(mask, slot) { slot >= lowest } by bits
+  claim has_bit(mask & (mask - 1), slot) == (has_bit(mask, slot) and slot != lowest) by bits
+}
+
+// A slot that's no further along on any axis has the lower mirrored number.
+pub proof fn digits_keep_order(travel: Travel, slot: Slot, later: Slot) {
+  require every axis in 0..3 {
+    if travel[axis] < 0 {
+      digit_of(slot, axis) >= digit_of(later, axis)
+    } else {
+      digit_of(slot, axis) <= digit_of(later, axis)
+    }
+  }
+
+  claim is_onward(octant_of(travel), slot, later) and is_onward(octant_of(travel) ^ 7, later, slot)
+  claim slot ^ flip_for(travel) <= later ^ flip_for(travel)
+
+  cases travel[0] < 0, travel[1] < 0, travel[2] < 0
+}
+
+pub proof fn lowest_slot_mirrors(mask: u64, flip: Slot) {
+  require mask != 0
+  claim lowest_slot(mask, flip) == mask.trailing_zeros() ^ flip
+    and lowest_slot(mask, flip) ^ flip == mask.trailing_zeros() by bits
+  claim has_bit(mask, mask.trailing_zeros()) by bits
+}

@@ -4,7 +4,7 @@
 // leaves and chunks alike.
 
 import ./crossing { Travel, crosses_first, speed_of, travel_between }
-import ./space { Axis, Point, block_size }
+import ./space { Axis, Point, block_size, unit_bits }
 
 pub spec data Ray { from: Point, travel: Travel }
 
@@ -52,6 +52,19 @@ pub spec fn Ray.is_abreast(self, cube: [Int; 3], width: Int) -> Bool {
 // Whether the ray passes through a cube.
 pub spec fn Ray.meets(self, cube: [Int; 3], width: Int) -> Bool {
   @spans(cube, width) and @is_abreast(cube, width)
+}
+
+// The cells that the ray is in just after it starts, and just before it ends.
+pub spec fn Ray.first_cell(self) -> [Int; 3] { [@first_along(0), @first_along(1), @first_along(2)] }
+
+pub spec fn Ray.last_cell(self) -> [Int; 3] { [@last_along(0), @last_along(1), @last_along(2)] }
+
+spec fn Ray.first_along(self, axis: Axis) -> Int {
+  (@from.axes()[axis] - Int(@travel[axis] < 0)) >> unit_bits
+}
+
+spec fn Ray.last_along(self, axis: Axis) -> Int {
+  (@from.axes()[axis] + @travel[axis] - Int(@travel[axis] > 0)) >> unit_bits
 }
 
 // One cube is no further along the ray than another, on any axis.
@@ -241,4 +254,90 @@ pub proof fn by_pairs(ray: Ray, cube: [Int; 3], width: Int) {
       and ray.enters_first(cube, width, 2, 1))
 
   unfold ray.is_abreast(cube, width)
+}
+
+pub proof fn level_is_between(ray: Ray, cube: [Int; 3], width: Int, axis: Axis) {
+  spec (first, last) = (ray.first_cell()[axis], ray.last_cell()[axis])
+  claim ray.is_level(cube, width, axis)
+    == (min(first, last) < cube[axis] + width and cube[axis] <= max(first, last))
+  claim if ray.travel[axis] < 0 { first >= last } else { first <= last }
+
+  cases axis
+}
+
+pub proof fn span_is_between_ends(ray: Ray, cell: [Int; 3]) {
+  claim ray.spans(cell, 1)
+    == (ray.is_no_later(ray.first_cell(), cell) and ray.is_no_later(cell, ray.last_cell()))
+
+  level_is_between(ray, cell, 1, 0)
+  level_is_between(ray, cell, 1, 1)
+  level_is_between(ray, cell, 1, 2)
+}
+
+pub proof fn ends_are_met(ray: Ray) {
+  spec (first, last) = (ray.first_cell(), ray.last_cell())
+  claim ray.meets(first, 1) and ray.meets(last, 1)
+
+  prove every axis in 0..3 {
+    ray.to_enter(first, 1, axis) <= 0 < ray.to_leave(first, 1, axis)
+  } by {
+    cases axis
+  }
+
+  prove every axis in 0..3 {
+    ray.is_level(last, 1, axis) and ray.to_leave(last, 1, axis) >= speed_of(ray.travel, axis)
+  } by {
+    cases axis
+  }
+
+  prove every a in 0..3 {
+    every b in 0..3 { ray.enters_first(first, 1, a, b) }
+  }
+
+  prove every a in 0..3 {
+    every b in 0..3 { ray.enters_first(last, 1, a, b) }
+  } by {
+    prove ray.is_level(last, 1, a) and ray.to_leave(last, 1, b) >= speed_of(ray.travel, b)
+  }
+}
+
+// A ray that meets a cell meets each cube around it.
+pub proof fn meets_around(ray: Ray, cell: [Int; 3], cube: [Int; 3], width: Int) {
+  require ray.meets(cell, 1), every axis in 0..3 { cube[axis] <= cell[axis] < cube[axis] + width }
+  claim ray.meets(cube, width)
+
+  prove every axis in 0..3 {
+    ray.to_enter(cube, width, axis) <= ray.to_enter(cell, 1, axis)
+      and ray.to_leave(cell, 1, axis) <= ray.to_leave(cube, width, axis)
+  }
+
+  prove every a in 0..3 {
+    every b in 0..3 { ray.enters_first(cube, width, a, b) }
+  } by {
+    prove ray.enters_first(cell, 1, a, b)
+    prove ray.to_enter(cube, width, a) <= ray.to_enter(cell, 1, a)
+      and ray.to_leave(cell, 1, b) <= ray.to_leave(cube, width, b)
+  }
+}
+
+// A ray's cells are in one order, so "the first" has only one meaning.
+pub proof fn cells_are_in_order(ray: Ray, cell: [Int; 3], other: [Int; 3]) {
+  require ray.meets(cell, 1), ray.meets(other, 1)
+  claim ray.is_no_later(cell, other) or ray.is_no_later(other, cell)
+
+  prove every a in 0..3 {
+    every b in 0..3 {
+      ray.to_leave(cell, 1, a) <= ray.to_leave(other, 1, a)
+        or ray.to_leave(other, 1, b) <= ray.to_leave(cell, 1, b)
+    }
+  } by {
+    prove ray.enters_first(cell, 1, a, b) and ray.enters_first(other, 1, b, a)
+    prove ray.is_level(cell, 1, a) and ray.is_level(other, 1, a) by { cases a }
+    prove ray.is_level(cell, 1, b) and ray.is_level(other, 1, b) by { cases b }
+    prove ray.to_enter(cell, 1, a) >= ray.to_leave(other, 1, a)
+      and ray.to_enter(other, 1, b) >= ray.to_leave(cell, 1, b)
+    prove a != b and ray.travel[a] != 0 and ray.travel[b] != 0
+    prove crosses_first(ray.travel, a, ray.to_leave(other, 1, a), b, ray.to_leave(cell, 1, b))
+    prove crosses_first(ray.travel, b, ray.to_leave(cell, 1, b), a, ray.to_leave(other, 1, a))
+  }
 }

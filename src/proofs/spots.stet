@@ -247,3 +247,58 @@ proof fn product_is_index(x: Int, y: Int, z: Int, layers: Int, rows: Int, column
 pub proof fn wrapping_keeps_products(a: Int, b: Int) {
   claim u64.wrap(a) *% u64.wrap(b) == u64.wrap(a * b)
 }
+
+// The lowest cell of a slot of a leaf or a chunk.
+pub spec fn inner(node: [Int; 3], slot: Slot, level: LowLevel) -> [Int; 3] {
+  require is_near_world(node)
+
+  if level == 0 {
+    [node[0] + digit_of(slot, 0), node[1] + digit_of(slot, 1), node[2] + digit_of(slot, 2)]
+  } else {
+    [
+      node[0] + 4 * digit_of(slot, 0),
+      node[1] + 4 * digit_of(slot, 1),
+      node[2] + 4 * digit_of(slot, 2),
+    ]
+  }
+}
+
+pub proof fn slot_has_its_cells(cell: [Int; 3], node: [Int; 3], slot: Slot, level: LowLevel) {
+  require is_near_world(node), is_in_node(node, node, level)
+
+  spec child = inner(node, slot, level)
+  claim (is_in_node(cell, node, level) and slot_in(cell, level) == slot)
+    == if level == 0 { cell == child } else { is_in_node(cell, child, 0) }
+
+  prove every axis in 0..3 {
+    digit_of(slot_in(cell, level), axis) == digit_in(cell[axis], level)
+  }
+
+  if every axis in 0..3 { digit_of(slot, axis) == digit_in(cell[axis], level) } {
+    digits_decide(slot, slot_in(cell, level))
+  }
+
+  cases level
+}
+
+// Adding a slot's spot to its node's gives that of its lowest cell.
+pub proof fn slot_is_inner(window: Window, node: [Int; 3], slot: Slot, level: LowLevel) {
+  require window.covers(node), is_in_node(node, node, level)
+
+  spec child = inner(node, slot, level)
+  claim window.covers(child) and is_in_node(child, node, level) and slot_in(child, level) == slot
+  claim level == 0 or is_in_node(child, child, 0)
+  claim window.spot_for(child)
+    == window.spot_for(node) + (if level == 0 { 1 } else { 4 }) * spot_of_slot(slot)
+  claim window.chunk_of(child) == window.chunk_of(node)
+    and (level == 1 or window.leaf_of(child) == window.leaf_of(node))
+
+  prove level == 0 or is_in_node(child, child, 0)
+  slot_has_its_cells(child, node, slot, level)
+  node_is_shared(window, child, node, level)
+  unfold window.spot_for(child)
+  unfold window.spot_for(node)
+  packing_keeps_fields(node[0] - window.low[0], node[1] - window.low[1], node[2] - window.low[2])
+  packing_keeps_fields(child[0] - window.low[0], child[1] - window.low[1], child[2] - window.low[2])
+  cases level
+}

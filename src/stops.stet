@@ -1,0 +1,380 @@
+// What the rays in the window have to find, and the lemmas that their walks share. It has no code.
+
+import ./lines { Line, is_in_reach, line_has_cell, spot_from }
+import ./masks {
+  digit_of, digits_keep_order, lowest_comes_off, lowest_slot, lowest_slot_mirrors, flip_for,
+  flipped, is_onward, octant_of, slots_onward,
+}
+import ./path { Ray, level_is_between, meets_around, span_is_between_ends, step_skips_nothing }
+import ./space { cell_holding }
+import ./tree { Slot }
+import ./window {
+  LowLevel, inner, slot_has_its_cells, Region, Spot, Window, digits_decide, field_of, is_in_node,
+  is_near_world, node_is_shared, region_has_its_cuboid, slot_in, spot_is_right, spot_of_slot,
+  spots_add, packing_keeps_fields, is_spot,
+}
+
+// A block of the window is on the ray.
+pub spec fn stops(window: Window, ray: Ray, cell: [Int; 3]) -> Bool {
+  ray.meets(cell, 1) and window.has_block(cell)
+}
+
+pub spec fn is_clear_in(window: Window, ray: Ray, node: [Int; 3], level: LowLevel) -> Bool {
+  every cell: [Int; 3] {
+    not (is_in_node(cell, node, level) and stops(window, ray, cell))
+  }
+}
+
+// No other block of a node is on the ray before this cell.
+pub spec fn is_first_in(
+  window: Window,
+  ray: Ray,
+  node: [Int; 3],
+  level: LowLevel,
+  first: [Int; 3],
+) -> Bool {
+  every cell: [Int; 3] {
+    if is_in_node(cell, node, level) and stops(window, ray, cell) and ray.is_no_later(cell, first) {
+      cell == first
+    }
+  }
+}
+
+// A mask, whose slots are mirrored by `flip`, has each block of a node that's on the ray.
+pub spec fn has_stops(
+  window: Window,
+  ray: Ray,
+  node: [Int; 3],
+  level: LowLevel,
+  mask: u64,
+  flip: Slot,
+) -> Bool {
+  every cell: [Int; 3] {
+    if is_in_node(cell, node, level) and stops(window, ray, cell) {
+      has_bit(mask, slot_in(cell, level) ^ flip)
+    }
+  }
+}
+
+// The region is the part of the window that's between the ray's ends.
+pub spec fn is_span(window: Window, ray: Ray, region: Region) -> Bool {
+  region.is_valid() and window.covers(ray.first_cell()) and every axis in 0..3 {
+    (first, last) =
+      (ray.first_cell()[axis] - window.low[axis], ray.last_cell()[axis] - window.low[axis])
+    field_of(region.low, axis) == max(min(first, last), 0)
+      and field_of(region.high, axis) == min(max(first, last), window.size[axis] - 1)
+  }
+}
+
+pub proof fn span_has_cell(window: Window, ray: Ray, region: Region, cell: [Int; 3]) {
+  require is_span(window, ray, region), window.covers(cell)
+  claim region.has(window.spot_for(cell)) == ray.spans(cell, 1)
+
+  unfold window.spot_for(cell)
+  region_has_its_cuboid(
+    region,
+    cell[0] - window.low[0],
+    cell[1] - window.low[1],
+    cell[2] - window.low[2],
+  )
+  prove every axis in 0..3 {
+    ray.is_level(cell, 1, axis)
+      == (field_of(region.low, axis)
+        <= cell[axis] - window.low[axis]
+        <= field_of(region.high, axis))
+  } by {
+    cases axis
+  }
+}
+
+pub proof fn span_has_chunk(window: Window, ray: Ray, region: Region, chunk: [Int; 3]) {
+  require is_span(window, ray, region), is_near_world(chunk), is_in_node(chunk, chunk, 1)
+  claim region.widened().has(window.spot_for(chunk))
+    == (window.covers(chunk) and ray.spans(chunk, 16))
+
+  spec wide = region.widened()
+  unfold window.spot_for(chunk)
+  region_has_its_cuboid(
+    wide,
+    chunk[0] - window.low[0],
+    chunk[1] - window.low[1],
+    chunk[2] - window.low[2],
+  )
+  prove every axis in 0..3 {
+    (ray.is_level(chunk, 16, axis) and 0 <= chunk[axis] - window.low[axis] < window.size[axis])
+      == (field_of(wide.low, axis) <= chunk[axis] - window.low[axis] <= field_of(wide.high, axis))
+  } by {
+    level_is_between(ray, chunk, 16, axis)
+    cases axis
+  }
+}
+
+// The line's mask has each block of a node that's on the ray, and so does the node's own mask.
+pub proof fn masks_have_stops(
+  window: Window,
+  ray: Ray,
+  line: Line,
+  node: [Int; 3],
+  level: LowLevel,
+) {
+  require line.follows(ray.from, ray.travel, window.spot_for(cell_holding(ray.from)))
+  require is_in_reach(ray.from, node), level == 0 or window.is_tidy()
+
+  spec mask = if level == 0 { window.leaf_of(node) } else { window.chunk_of(node).mask }
+  spec near = line.slots(window.spot_for(node), level)
+  claim has_stops(window, ray, node, level, mask & near, 0)
+
+  spec start = window.spot_for(cell_holding(ray.from))
+  spots_add(window, cell_holding(ray.from), node)
+  prove window.spot_for(node) == spot_from(ray.from, start, node)
+  prove every cell: [Int; 3] {
+    if is_in_node(cell, node, level) and stops(window, ray, cell) {
+      has_bit(mask & near, slot_in(cell, level))
+    }
+  } by {
+    line_has_cell(line, ray, start, cell, node, level)
+    node_is_shared(window, cell, node, level)
+    prove has_bit(mask, slot_in(cell, level)) by { unfold window.is_tidy() }
+  }
+}
+
+pub proof fn masks_join(window: Window, ray: Ray, node: [Int; 3], level: LowLevel, a: u64, b: u64) {
+  require has_stops(window, ray, node, level, a, 0), has_stops(window, ray, node, level, b, 0)
+  claim has_stops(window, ray, node, level, a & b, 0)
+}
+
+pub proof fn flipping_keeps_stops(
+  window: Window,
+  ray: Ray,
+  node: [Int; 3],
+  level: LowLevel,
+  mask: u64,
+  flip: Slot,
+) {
+  require has_stops(window, ray, node, level, mask, 0)
+  claim has_stops(window, ray, node, level, if mask == 0 { 0 } else { flipped(mask, flip) }, flip)
+}
+
+// The ray's blocks in a chunk are all onward from its first cell, and before its last.
+pub proof fn onward_has_stops(window: Window, ray: Ray, chunk: [Int; 3]) {
+  spec octant = octant_of(ray.travel)
+  claim if is_in_node(ray.first_cell(), chunk, 1) {
+    has_stops(window, ray, chunk, 1, slots_onward(octant, slot_in(ray.first_cell(), 1)), 0)
+  }
+
+  claim if is_in_node(ray.last_cell(), chunk, 1) {
+    has_stops(window, ray, chunk, 1, slots_onward(octant ^ 7, slot_in(ray.last_cell(), 1)), 0)
+  }
+
+  prove every cell: [Int; 3] {
+    if is_in_node(cell, chunk, 1) and stops(window, ray, cell) {
+      (if is_in_node(ray.first_cell(), chunk, 1) {
+        is_onward(octant, slot_in(ray.first_cell(), 1), slot_in(cell, 1))
+      })
+        and (if is_in_node(ray.last_cell(), chunk, 1) {
+          is_onward(octant ^ 7, slot_in(ray.last_cell(), 1), slot_in(cell, 1))
+        })
+    }
+  } by {
+    span_is_between_ends(ray, cell)
+    if is_in_node(ray.first_cell(), chunk, 1) {
+      slots_keep_order(ray, ray.first_cell(), cell, chunk, 1)
+    }
+
+    if is_in_node(ray.last_cell(), chunk, 1) {
+      slots_keep_order(ray, cell, ray.last_cell(), chunk, 1)
+    }
+  }
+}
+
+// Of two cells in a node, the earlier one has the earlier slot.
+pub proof fn slots_keep_order(
+  ray: Ray,
+  cell: [Int; 3],
+  later: [Int; 3],
+  node: [Int; 3],
+  level: LowLevel,
+) {
+  require is_in_node(cell, node, level),
+    is_in_node(later, node, level),
+    ray.is_no_later(cell, later)
+
+  spec (mine, theirs) = (slot_in(cell, level), slot_in(later, level))
+  claim is_onward(octant_of(ray.travel), mine, theirs)
+    and is_onward(octant_of(ray.travel) ^ 7, theirs, mine)
+  claim mine ^ flip_for(ray.travel) <= theirs ^ flip_for(ray.travel)
+
+  prove every axis in 0..3 {
+    if ray.travel[axis] < 0 {
+      digit_of(mine, axis) >= digit_of(theirs, axis)
+    } else {
+      digit_of(mine, axis) <= digit_of(theirs, axis)
+    }
+  } by {
+    cases axis, level
+  }
+
+  digits_keep_order(ray.travel, mine, theirs)
+}
+
+// Taking the lowest slot off a mask loses nothing if that slot is clear.
+pub proof fn clear_slot_comes_off(
+  window: Window,
+  ray: Ray,
+  node: [Int; 3],
+  level: LowLevel,
+  mask: u64,
+  flip: Slot,
+) {
+  require mask != 0,
+    has_stops(window, ray, node, level, mask, flip),
+    window.covers(node),
+    is_in_node(node, node, level)
+
+  spec child = inner(node, lowest_slot(mask, flip), level)
+
+  require if level == 0 {
+    not stops(window, ray, child)
+  } else {
+    is_clear_in(window, ray, child, 0)
+  }
+
+  claim has_stops(window, ray, node, level, mask & (mask - 1), flip)
+
+  prove every cell: [Int; 3] {
+    if is_in_node(cell, node, level) and stops(window, ray, cell) {
+      has_bit(mask & (mask - 1), slot_in(cell, level) ^ flip)
+    }
+  } by {
+    lowest_comes_off(mask, slot_in(cell, level) ^ flip)
+    slot_has_its_cells(cell, node, lowest_slot(mask, flip), level)
+  }
+}
+
+// The first block in the lowest slot of a mirrored mask is the first in the node.
+pub proof fn lowest_slot_is_first(
+  window: Window,
+  ray: Ray,
+  node: [Int; 3],
+  level: LowLevel,
+  mask: u64,
+  first: [Int; 3],
+) {
+  spec flip = flip_for(ray.travel)
+
+  require mask != 0,
+    has_stops(window, ray, node, level, mask, flip),
+    window.covers(node),
+    is_in_node(node, node, level)
+
+  spec child = inner(node, lowest_slot(mask, flip), level)
+
+  require if level == 0 {
+    first == child
+  } else {
+    is_in_node(first, child, 0) and is_first_in(window, ray, child, 0, first)
+  }
+
+  claim is_first_in(window, ray, node, level, first)
+
+  slot_has_its_cells(first, node, lowest_slot(mask, flip), level)
+  prove every cell: [Int; 3] {
+    if is_in_node(cell, node, level) and stops(window, ray, cell) and ray.is_no_later(cell, first) {
+      cell == first
+    }
+  } by {
+    slots_keep_order(ray, cell, first, node, level)
+    lowest_comes_off(mask, slot_in(cell, level) ^ flip)
+    prove slot_in(cell, level) ^ flip == mask.trailing_zeros() by {
+      lowest_slot_mirrors(mask, flip)
+    }
+
+    prove slot_in(cell, level) == lowest_slot(mask, flip) by bits
+    slot_has_its_cells(cell, node, lowest_slot(mask, flip), level)
+  }
+}
+
+// No block of the window is on the ray before it comes to this chunk.
+pub spec fn is_clear_before(window: Window, ray: Ray, chunk: [Int; 3]) -> Bool {
+  every cell: [Int; 3] {
+    if stops(window, ray, cell) { ray.is_no_later(chunk, chunk_around(cell)) }
+  }
+}
+
+pub spec fn chunk_around(cell: [Int; 3]) -> [Int; 3] {
+  [(cell[0] >> 4) * 16, (cell[1] >> 4) * 16, (cell[2] >> 4) * 16]
+}
+
+pub spec fn is_all_clear(window: Window, ray: Ray) -> Bool {
+  every cell: [Int; 3] { not stops(window, ray, cell) }
+}
+
+pub spec fn is_first_stop(window: Window, ray: Ray, first: [Int; 3]) -> Bool {
+  every cell: [Int; 3] {
+    if stops(window, ray, cell) and ray.is_no_later(cell, first) { cell == first }
+  }
+}
+
+pub proof fn first_chunk_is_first(window: Window, ray: Ray, chunk: [Int; 3]) {
+  require is_in_node(chunk, chunk, 1)
+  require every axis in 0..3 {
+    ray.to_enter(chunk, 16, axis) <= 0 < ray.to_leave(chunk, 16, axis)
+  }
+
+  claim is_in_node(ray.first_cell(), chunk, 1) and ray.spans(chunk, 16)
+  claim is_clear_before(window, ray, chunk)
+
+  prove every axis in 0..3 { chunk[axis] == (ray.first_cell()[axis] >> 4) * 16 } by { cases axis }
+  prove every cell: [Int; 3] {
+    if stops(window, ray, cell) { ray.is_no_later(chunk, chunk_around(cell)) }
+  } by {
+    span_is_between_ends(ray, cell)
+    chunks_keep_order(ray, ray.first_cell(), cell)
+  }
+}
+
+pub proof fn chunks_keep_order(ray: Ray, cell: [Int; 3], later: [Int; 3]) {
+  require ray.is_no_later(cell, later)
+  claim ray.is_no_later(chunk_around(cell), chunk_around(later))
+}
+
+pub proof fn clear_chunk_is_passed(window: Window, ray: Ray, chunk: [Int; 3], next: [Int; 3]) {
+  require window.covers(chunk),
+    is_in_node(chunk, chunk, 1),
+    ray.meets(chunk, 16),
+    ray.steps_to(chunk, 16, next)
+  require is_clear_before(window, ray, chunk), is_clear_in(window, ray, chunk, 1)
+  claim is_clear_before(window, ray, next)
+  claim (window.covers(next) and ray.spans(next, 16)) or is_all_clear(window, ray)
+
+  prove every cell: [Int; 3] {
+    if stops(window, ray, cell) {
+      ray.is_no_later(next, chunk_around(cell)) and window.covers(next) and ray.spans(next, 16)
+    }
+  } by {
+    spec later = chunk_around(cell)
+    prove is_in_node(cell, later, 1)
+    node_is_shared(window, cell, later, 1)
+    meets_around(ray, cell, later, 16)
+    step_skips_nothing(ray, chunk, 16, next, later)
+    prove every axis in 0..3 {
+      min(chunk[axis], later[axis]) <= next[axis] <= max(chunk[axis], later[axis])
+    }
+  }
+}
+
+pub proof fn first_in_chunk_is_first(window: Window, ray: Ray, chunk: [Int; 3], first: [Int; 3]) {
+  require is_clear_before(window, ray, chunk),
+    is_in_node(first, chunk, 1),
+    is_first_in(window, ray, chunk, 1, first)
+  claim is_first_stop(window, ray, first)
+
+  prove every cell: [Int; 3] {
+    if stops(window, ray, cell) and ray.is_no_later(cell, first) { cell == first }
+  } by {
+    chunks_keep_order(ray, cell, first)
+    prove ray.is_no_later(chunk, chunk_around(cell)) and chunk == chunk_around(first)
+    prove every axis in 0..3 { chunk[axis] == chunk_around(cell)[axis] }
+    prove is_in_node(cell, chunk, 1)
+  }
+}
