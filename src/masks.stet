@@ -161,3 +161,22 @@ pub proof fn lowest_slot_mirrors(mask: u64, flip: Slot) {
     and lowest_slot(mask, flip) ^ flip == mask.trailing_zeros() by bits
   claim has_bit(mask, mask.trailing_zeros()) by bits
 }
+
+// Each slot of a mirrored mask is in another mask.
+pub spec fn is_part(part: u64, whole: u64, flip: Slot) -> Bool {
+  every slot in 0..64 {
+    if has_bit(part, slot ^ flip) { has_bit(whole, slot) }
+  }
+}
+
+pub proof fn flipping_keeps_part(part: u64, whole: u64, flip: Slot) {
+  require part & ~whole == 0
+  claim is_part(if part == 0 { 0 } else { flipped(part, flip) }, whole, flip)
+}
+
+pub proof fn lowest_is_in_whole(part: u64, whole: u64, flip: Slot) {
+  require part != 0, is_part(part, whole, flip)
+  claim has_bit(whole, lowest_slot(part, flip)) and is_part(part & (part - 1), whole, flip)
+
+  lowest_slot_mirrors(part, flip)
+}

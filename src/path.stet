@@ -67,6 +67,12 @@ spec fn Ray.last_along(self, axis: Axis) -> Int {
   (@from.axes()[axis] + @travel[axis] - Int(@travel[axis] > 0)) >> unit_bits
 }
 
+// How many faces there are between a cell and the ray's last.
+pub spec fn Ray.steps_to_end(self, cell: [Int; 3]) -> Int {
+  (x, y, z) = (cell[0] - @last_along(0), cell[1] - @last_along(1), cell[2] - @last_along(2))
+  max(x, -x) + max(y, -y) + max(z, -z)
+}
+
 // One cube is no further along the ray than another, on any axis.
 pub spec fn Ray.is_no_later(self, cube: [Int; 3], other: [Int; 3]) -> Bool {
   every axis in 0..3 {

@@ -5,7 +5,9 @@ import ./masks {
   digit_of, digits_keep_order, lowest_comes_off, lowest_slot, lowest_slot_mirrors, flip_for,
   flipped, is_onward, octant_of, slots_onward,
 }
-import ./path { Ray, level_is_between, meets_around, span_is_between_ends, step_skips_nothing }
+import ./path {
+  Ray, ends_are_met, level_is_between, meets_around, span_is_between_ends, step_skips_nothing,
+}
 import ./space { cell_holding }
 import ./tree { Slot }
 import ./window {
@@ -15,13 +17,13 @@ import ./window {
 }
 
 // A block of the window is on the ray.
-pub spec fn stops(window: Window, ray: Ray, cell: [Int; 3]) -> Bool {
+pub spec fn blocks(window: Window, ray: Ray, cell: [Int; 3]) -> Bool {
   ray.meets(cell, 1) and window.has_block(cell)
 }
 
 pub spec fn is_clear_in(window: Window, ray: Ray, node: [Int; 3], level: LowLevel) -> Bool {
   every cell: [Int; 3] {
-    not (is_in_node(cell, node, level) and stops(window, ray, cell))
+    not (is_in_node(cell, node, level) and blocks(window, ray, cell))
   }
 }
 
@@ -34,7 +36,9 @@ pub spec fn is_first_in(
   first: [Int; 3],
 ) -> Bool {
   every cell: [Int; 3] {
-    if is_in_node(cell, node, level) and stops(window, ray, cell) and ray.is_no_later(cell, first) {
+    if is_in_node(cell, node, level)
+        and blocks(window, ray, cell)
+        and ray.is_no_later(cell, first) {
       cell == first
     }
   }
@@ -50,7 +54,7 @@ pub spec fn has_stops(
   flip: Slot,
 ) -> Bool {
   every cell: [Int; 3] {
-    if is_in_node(cell, node, level) and stops(window, ray, cell) {
+    if is_in_node(cell, node, level) and blocks(window, ray, cell) {
       has_bit(mask, slot_in(cell, level) ^ flip)
     }
   }
@@ -128,7 +132,7 @@ pub proof fn masks_have_stops(
   spots_add(window, cell_holding(ray.from), node)
   prove window.spot_for(node) == spot_from(ray.from, start, node)
   prove every cell: [Int; 3] {
-    if is_in_node(cell, node, level) and stops(window, ray, cell) {
+    if is_in_node(cell, node, level) and blocks(window, ray, cell) {
       has_bit(mask & near, slot_in(cell, level))
     }
   } by {
@@ -167,7 +171,7 @@ pub proof fn onward_has_stops(window: Window, ray: Ray, chunk: [Int; 3]) {
   }
 
   prove every cell: [Int; 3] {
-    if is_in_node(cell, chunk, 1) and stops(window, ray, cell) {
+    if is_in_node(cell, chunk, 1) and blocks(window, ray, cell) {
       (if is_in_node(ray.first_cell(), chunk, 1) {
         is_onward(octant, slot_in(ray.first_cell(), 1), slot_in(cell, 1))
       })
@@ -234,7 +238,7 @@ pub proof fn clear_slot_comes_off(
   spec child = inner(node, lowest_slot(mask, flip), level)
 
   require if level == 0 {
-    not stops(window, ray, child)
+    not blocks(window, ray, child)
   } else {
     is_clear_in(window, ray, child, 0)
   }
@@ -242,7 +246,7 @@ pub proof fn clear_slot_comes_off(
   claim has_stops(window, ray, node, level, mask & (mask - 1), flip)
 
   prove every cell: [Int; 3] {
-    if is_in_node(cell, node, level) and stops(window, ray, cell) {
+    if is_in_node(cell, node, level) and blocks(window, ray, cell) {
       has_bit(mask & (mask - 1), slot_in(cell, level) ^ flip)
     }
   } by {
@@ -279,7 +283,9 @@ pub proof fn lowest_slot_is_first(
 
   slot_has_its_cells(first, node, lowest_slot(mask, flip), level)
   prove every cell: [Int; 3] {
-    if is_in_node(cell, node, level) and stops(window, ray, cell) and ray.is_no_later(cell, first) {
+    if is_in_node(cell, node, level)
+        and blocks(window, ray, cell)
+        and ray.is_no_later(cell, first) {
       cell == first
     }
   } by {
@@ -297,7 +303,7 @@ pub proof fn lowest_slot_is_first(
 // No block of the window is on the ray before it comes to this chunk.
 pub spec fn is_clear_before(window: Window, ray: Ray, chunk: [Int; 3]) -> Bool {
   every cell: [Int; 3] {
-    if stops(window, ray, cell) { ray.is_no_later(chunk, chunk_around(cell)) }
+    if blocks(window, ray, cell) { ray.is_no_later(chunk, chunk_around(cell)) }
   }
 }
 
@@ -306,12 +312,12 @@ pub spec fn chunk_around(cell: [Int; 3]) -> [Int; 3] {
 }
 
 pub spec fn is_all_clear(window: Window, ray: Ray) -> Bool {
-  every cell: [Int; 3] { not stops(window, ray, cell) }
+  every cell: [Int; 3] { not blocks(window, ray, cell) }
 }
 
 pub spec fn is_first_stop(window: Window, ray: Ray, first: [Int; 3]) -> Bool {
   every cell: [Int; 3] {
-    if stops(window, ray, cell) and ray.is_no_later(cell, first) { cell == first }
+    if blocks(window, ray, cell) and ray.is_no_later(cell, first) { cell == first }
   }
 }
 
@@ -326,7 +332,7 @@ pub proof fn first_chunk_is_first(window: Window, ray: Ray, chunk: [Int; 3]) {
 
   prove every axis in 0..3 { chunk[axis] == (ray.first_cell()[axis] >> 4) * 16 } by { cases axis }
   prove every cell: [Int; 3] {
-    if stops(window, ray, cell) { ray.is_no_later(chunk, chunk_around(cell)) }
+    if blocks(window, ray, cell) { ray.is_no_later(chunk, chunk_around(cell)) }
   } by {
     span_is_between_ends(ray, cell)
     chunks_keep_order(ray, ray.first_cell(), cell)
@@ -348,7 +354,7 @@ pub proof fn clear_chunk_is_passed(window: Window, ray: Ray, chunk: [Int; 3], ne
   claim (window.covers(next) and ray.spans(next, 16)) or is_all_clear(window, ray)
 
   prove every cell: [Int; 3] {
-    if stops(window, ray, cell) {
+    if blocks(window, ray, cell) {
       ray.is_no_later(next, chunk_around(cell)) and window.covers(next) and ray.spans(next, 16)
     }
   } by {
@@ -370,11 +376,65 @@ pub proof fn first_in_chunk_is_first(window: Window, ray: Ray, chunk: [Int; 3], 
   claim is_first_stop(window, ray, first)
 
   prove every cell: [Int; 3] {
-    if stops(window, ray, cell) and ray.is_no_later(cell, first) { cell == first }
+    if blocks(window, ray, cell) and ray.is_no_later(cell, first) { cell == first }
   } by {
     chunks_keep_order(ray, cell, first)
     prove ray.is_no_later(chunk, chunk_around(cell)) and chunk == chunk_around(first)
     prove every axis in 0..3 { chunk[axis] == chunk_around(cell)[axis] }
     prove is_in_node(cell, chunk, 1)
+  }
+}
+
+// No block of the window is on the ray before this cell.
+pub spec fn is_clear_up_to(window: Window, ray: Ray, first: [Int; 3]) -> Bool {
+  every cell: [Int; 3] {
+    if blocks(window, ray, cell) { ray.is_no_later(first, cell) }
+  }
+}
+
+pub proof fn first_cell_is_first(window: Window, ray: Ray, first: [Int; 3]) {
+  require every axis in 0..3 {
+    ray.to_enter(first, 1, axis) <= 0 < ray.to_leave(first, 1, axis)
+  }
+
+  claim first == ray.first_cell() and ray.spans(first, 1) and is_clear_up_to(window, ray, first)
+
+  prove every axis in 0..3 { first[axis] == ray.first_cell()[axis] } by { cases axis }
+  prove every cell: [Int; 3] {
+    if blocks(window, ray, cell) { ray.is_no_later(first, cell) }
+  } by {
+    span_is_between_ends(ray, cell)
+  }
+}
+
+pub proof fn clear_cell_is_passed(window: Window, ray: Ray, cell: [Int; 3], next: [Int; 3]) {
+  require ray.meets(cell, 1), ray.steps_to(cell, 1, next), cell != ray.last_cell()
+  require is_clear_up_to(window, ray, cell), not window.has_block(cell)
+  require window.covers(cell), window.covers(ray.last_cell())
+  claim is_clear_up_to(window, ray, next) and ray.spans(next, 1) and window.covers(next)
+  claim 0 <= ray.steps_to_end(next) < ray.steps_to_end(cell)
+
+  ends_are_met(ray)
+  span_is_between_ends(ray, cell)
+  step_skips_nothing(ray, cell, 1, next, ray.last_cell())
+  prove every axis in 0..3 {
+    min(cell[axis], ray.last_cell()[axis]) <= next[axis] <= max(cell[axis], ray.last_cell()[axis])
+  }
+
+  prove every later: [Int; 3] {
+    if blocks(window, ray, later) { ray.is_no_later(next, later) }
+  } by {
+    step_skips_nothing(ray, cell, 1, next, later)
+  }
+}
+
+pub proof fn last_cell_is_last(window: Window, ray: Ray) {
+  require is_clear_up_to(window, ray, ray.last_cell()), not window.has_block(ray.last_cell())
+  claim is_all_clear(window, ray)
+
+  prove every cell: [Int; 3] { not blocks(window, ray, cell) } by {
+    span_is_between_ends(ray, cell)
+    prove every axis in 0..3 { cell[axis] == ray.last_cell()[axis] }
+    prove cell == ray.last_cell()
   }
 }

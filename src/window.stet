@@ -306,6 +306,10 @@ pub spec fn Window.spot_for(self, cell: [Int; 3]) -> Spot {
   packed(cell[0] - @low[0], cell[1] - @low[1], cell[2] - @low[2])
 }
 
+pub spec fn Window.cell_for(self, spot: Spot) -> [Int; 3] {
+  [@low[0] + field_of(spot, 0), @low[1] + field_of(spot, 1), @low[2] + field_of(spot, 2)]
+}
+
 // Whether a spot is in the window, and stands for this cell.
 pub spec fn Window.is_at(self, spot: Spot, cell: [Int; 3]) -> Bool {
   @covers(cell)

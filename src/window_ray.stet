@@ -5,13 +5,21 @@
 // hit.
 
 import ./course { Course, first_cell, passes }
-import ./crossing { Hit, entry, hit_at, travel_between }
-import ./lines { Line, max_chunk_steps }
-import ./masks { flip_for, flipped, octant_of, slots_onward }
+import ./crossing { Hit, Travel, entry, hit_at, travel_between }
+import ./lines { Line, is_in_reach, max_chunk_steps }
+import ./masks { flip_for, flipped, lowest_slot_mirrors, octant_of, slots_onward }
+import ./path { Ray, ends_are_met, ray_between, span_is_between_ends, step_skips_nothing }
 import ./ray
 import ./space { Point, block_size, cell_holding }
+import ./stops {
+  has_stops, is_all_clear, is_clear_before, is_clear_in, is_first_in, is_first_stop, is_span,
+  blocks,
+}
 import ./tree { Slot, Tree }
-import ./window { Region, Spot, Window, halfway, slot_at, spot_of_slot }
+import ./window {
+  Chunk, Region, Spot, Window, halfway, inner, is_in_node, node_is_shared, slot_has_its_cells,
+  spot_is_right, reading_is_right, slot_at, slot_is_inner, spot_of_slot, spots_add,
+}
 
 // A ray that's shorter than this on every axis just looks at each of its cells.
 const short_ray = 8 * block_size
@@ -25,7 +33,7 @@ pub simd fn cast(tree: Tree, from: Point, to: Point) -> Hit? {
     // Any hit is near the middle, and its paint would otherwise be a longer wait than the walk.
     middle = halfway(first, last)
     window.prefetch_paint(window.chunk_at(middle), middle)
-    try walk_cells(window, Course(from, travel, first, 0), last)
+    try walk_cells(window, from, to, first, last)
   } else {
     match walk_chunks(tree, from, to, first) {
       :hit(spot) => spot
@@ -49,12 +57,41 @@ pub fn is_clear(tree: Tree, from: Point, to: Point) -> Bool {
   }
 }
 
-inline fn walk_cells(window: Window, start: Course, last: Spot) -> Spot? {
-  var course = start
+// Whether a spot is that of the first block of the window that's on a ray.
+spec fn is_hit(window: Window, ray: Ray, spot: Spot) -> Bool {
+  cell = window.cell_for(spot)
+  spot == window.spot_for(cell) and blocks(window, ray, cell) and is_first_stop(window, ray, cell)
+}
+
+inline fn walk_cells(window: Window, from: Point, to: Point, first: Spot, last: Spot) -> Spot? {
+  spec path = ray_between(from, to)
+  spec end = path.last_cell()
+  proved require window.covers(path.first_cell()) and first == window.spot_for(path.first_cell())
+  proved require window.covers(end) and last == window.spot_for(end)
+  claim if result is some(spot) { is_hit(window, path, spot) } else { is_all_clear(window, path) }
+
+  var course = Course(from, travel_between(from, to), first, 0)
+  proof stops.first_cell_is_first(window, path, course.cube)
   loop {
+    invariant course.ray == path and course.width == 1 and path.spans(course.cube, 1)
+    invariant window.covers(course.cube) and course.spot == window.spot_for(course.cube)
+    invariant stops.is_clear_up_to(window, path, course.cube)
+    decreases path.steps_to_end(course.cube)
+
+    spec cell = course.cube
+    proof reading_is_right(window, cell)
     if window.is_solid(course.spot) { return course.spot }
-    if course.spot == last { return none }
+    proof reading_is_right(window, end)
+    if course.spot == last {
+      proof stops.last_cell_is_last(window, path)
+      return none
+    }
+
     course.step()
+    proof {
+      stops.clear_cell_is_passed(window, path, cell, course.cube)
+      spots_add(window, cell, course.cube)
+    }
   }
 }
 
@@ -63,35 +100,68 @@ inline fn walk_cells(window: Window, start: Course, last: Spot) -> Spot? {
 type Outcome = hit(Spot) | clear | unknown
 
 simd fn walk_chunks(tree: Tree, from: Point, to: Point, first: Spot) -> Outcome {
+  spec path = ray_between(from, to)
+  proved require tree.window.covers(path.first_cell())
+    and first == tree.window.spot_for(path.first_cell())
+  claim if result is :hit(spot) { is_stop(tree.window, path, spot) }
+  claim if tree.window.is_tidy() and result is :hit(spot) { is_hit(tree.window, path, spot) }
+  claim if tree.window.is_tidy() and result is :clear { is_all_clear(tree.window, path) }
+  claim if result is :clear {
+    tree.loose_count == 0 or tree.window.covers(path.last_cell())
+  }
+
   window = tree.window
   travel = travel_between(from, to)
   last = window.spot_nearest(first_cell(to, from))
-  flip = flip_for(travel)
-  line = Line(from, travel, window.spot_in(cell_holding(from)))
-  region = Region.between(first, last)
-  chunks = region.widened()
+  proof reading_is_right(window, path.first_cell())
+  scan = Scan {
+    from,
+    travel,
+    flip: flip_for(travel),
+    line: Line(from, travel, window.spot_in(cell_holding(from))),
+    region: Region.between(first, last),
+  }
+
+  prove is_span(window, path, scan.region)
+  chunks = scan.region.widened()
   var course = Course(from, travel, first, 4)
   var ahead = slots_onward(octant_of(travel), slot_at(first, 1))
-  for _ in 0..max_chunk_steps {
-    chunk = window.chunk_at(course.spot)
-    var leaves = chunk.mask & ahead & line.slots(course.spot, 1)
+  proof {
+    stops.first_chunk_is_first(window, path, course.cube)
+    stops.onward_has_stops(window, path, course.cube)
+    node_is_shared(window, path.first_cell(), course.cube, 1)
+    spot_is_right(window, path.first_cell())
+  }
+
+  for steps in 0..max_chunk_steps {
+    invariant course.ray == path and course.width == 16 and path.spans(course.cube, 16)
+    invariant window.covers(course.cube) and course.spot == window.spot_for(course.cube)
+    invariant every axis in 0..3 {
+      -16 * (steps + 1) <= course.cube[axis] - cell_holding(from)[axis] <= 16 * (steps + 1)
+    }
+
+    invariant has_stops(window, path, course.cube, 1, ahead, 0)
+    invariant if window.is_tidy() { is_clear_before(window, path, course.cube) }
+
+    spec chunk = course.cube
+    if scan.first_in_chunk(window, course.spot, ahead, proof_only(chunk)) is some(spot) {
+      proof if window.is_tidy() {
+        stops.first_in_chunk_is_first(window, path, chunk, window.cell_for(spot))
+      }
+
+      return :hit(spot)
+    }
+
     ahead = u64.max_value()
-    if leaves != 0 { leaves = flipped(leaves, flip) }
-    while leaves != 0 {
-      leaf: Slot = leaves.trailing_zeros() ^ flip
-      leaves &= leaves - 1
-      corner = course.spot + 4 * spot_of_slot(leaf)
-      window.prefetch_paint(chunk, corner)
-      var cells = window.mask(chunk.masks, corner) & line.slots(corner, 0)
-      if cells != 0 { cells = flipped(cells, flip) }
-      while cells != 0 {
-        spot = corner + spot_of_slot(cells.trailing_zeros() ^ flip)
-        cells &= cells - 1
-        if region.has(spot) and passes(from, travel, window.cell_at(spot)) { return :hit(spot) }
+    course.step()
+    proof {
+      spots_add(window, chunk, course.cube)
+      stops.span_has_chunk(window, path, scan.region, course.cube)
+      if window.is_tidy() {
+        stops.clear_chunk_is_passed(window, path, chunk, course.cube)
       }
     }
 
-    course.step()
     if not chunks.has(course.spot) {
       is_all_seen = tree.loose_count == 0 or window.spot_of(first_cell(to, from)) is not none
       return if is_all_seen { :clear } else { :unknown }
@@ -99,4 +169,148 @@ simd fn walk_chunks(tree: Tree, from: Point, to: Point, first: Spot) -> Outcome 
   }
 
   :unknown
+}
+
+// What stays the same all along a ray. `region` is the part of the window that's between its ends.
+type Scan { from: Point, travel: Travel, flip: Slot, line: Line, region: Region }
+
+spec fn Scan.path(self) -> Ray { Ray { from: @from, travel: @travel } }
+
+spec fn Scan.is_for(self, window: Window) -> Bool {
+  @flip == flip_for(@travel)
+    and is_span(window, @path(), @region)
+    and @line.follows(@from, @travel, window.spot_for(cell_holding(@from)))
+}
+
+spec fn is_stop(window: Window, ray: Ray, spot: Spot) -> Bool {
+  spot == window.spot_for(window.cell_for(spot)) and blocks(window, ray, window.cell_for(spot))
+}
+
+// The first block on the ray in the chunk at `corner`, whose leaves before `ahead` are skipped.
+inline fn Scan.first_in_chunk(
+  self,
+  window: Window,
+  corner: Spot,
+  ahead: u64,
+  node: ProofOnly<[Int; 3]>,
+) -> Spot? {
+  spec path = @path()
+  proved require @is_for(window),
+    window.covers(node),
+    is_in_node(node, node, 1),
+    corner == window.spot_for(node)
+  proved require has_stops(window, path, node, 1, ahead, 0)
+  proved require every axis in 0..3 {
+    -16 * max_chunk_steps <= node[axis] - cell_holding(@from)[axis] <= 16 * max_chunk_steps
+  }
+
+  claim if result is some(spot) {
+    is_stop(window, path, spot) and is_in_node(window.cell_for(spot), node, 1)
+  }
+
+  claim if window.is_tidy() {
+    if result is some(spot) {
+      is_first_in(window, path, node, 1, window.cell_for(spot))
+    } else {
+      is_clear_in(window, path, node, 1)
+    }
+  }
+
+  proof reading_is_right(window, node)
+  chunk = window.chunk_at(corner)
+  near = chunk.mask & @line.slots(corner, 1)
+  var leaves = near & ahead
+  proof if window.is_tidy() {
+    stops.masks_have_stops(window, path, @line, node, 1)
+    stops.masks_join(window, path, node, 1, near, ahead)
+    stops.flipping_keeps_stops(window, path, node, 1, leaves, @flip)
+  }
+
+  if leaves != 0 { leaves = flipped(leaves, @flip) }
+  while leaves != 0 {
+    invariant if window.is_tidy() { has_stops(window, path, node, 1, leaves, @flip) }
+
+    slot: Slot = leaves.trailing_zeros() ^ @flip
+    spec leaf = inner(node, slot, 1)
+    proof {
+      lowest_slot_mirrors(leaves, @flip)
+      slot_is_inner(window, node, slot, 1)
+    }
+
+    if @first_in_leaf(window, chunk, corner + 4 * spot_of_slot(slot), proof_only(leaf))
+        is some(spot) {
+      proof slot_has_its_cells(window.cell_for(spot), node, slot, 1)
+      proof if window.is_tidy() {
+        stops.lowest_slot_is_first(window, path, node, 1, leaves, window.cell_for(spot))
+      }
+
+      return spot
+    }
+
+    proof if window.is_tidy() {
+      stops.clear_slot_comes_off(window, path, node, 1, leaves, @flip)
+    }
+
+    leaves &= leaves - 1
+  }
+
+  none
+}
+
+inline fn Scan.first_in_leaf(
+  self,
+  window: Window,
+  chunk: Chunk,
+  corner: Spot,
+  node: ProofOnly<[Int; 3]>,
+) -> Spot? {
+  spec path = @path()
+  proved require @is_for(window),
+    window.covers(node),
+    is_in_node(node, node, 0),
+    corner == window.spot_for(node)
+  proved require chunk == window.chunk_of(node), is_in_reach(@from, node)
+  claim if result is some(spot) {
+    is_stop(window, path, spot)
+      and is_in_node(window.cell_for(spot), node, 0)
+      and is_first_in(window, path, node, 0, window.cell_for(spot))
+  } else {
+    is_clear_in(window, path, node, 0)
+  }
+
+  proof reading_is_right(window, node)
+  window.prefetch_paint(chunk, corner)
+  var cells = window.mask(chunk.masks, corner) & @line.slots(corner, 0)
+  proof {
+    stops.masks_have_stops(window, path, @line, node, 0)
+    stops.flipping_keeps_stops(window, path, node, 0, cells, @flip)
+    masks.flipping_keeps_part(cells, window.leaf_of(node), @flip)
+  }
+
+  if cells != 0 { cells = flipped(cells, @flip) }
+  while cells != 0 {
+    invariant has_stops(window, path, node, 0, cells, @flip)
+    invariant masks.is_part(cells, window.leaf_of(node), @flip)
+
+    slot: Slot = cells.trailing_zeros() ^ @flip
+    spec cell = inner(node, slot, 0)
+    proof {
+      lowest_slot_mirrors(cells, @flip)
+      masks.lowest_is_in_whole(cells, window.leaf_of(node), @flip)
+      slot_is_inner(window, node, slot, 0)
+      reading_is_right(window, cell)
+      stops.span_has_cell(window, path, @region, cell)
+    }
+
+    spot = corner + spot_of_slot(slot)
+    if @region.has(spot) and passes(@from, @travel, window.cell_at(spot)) {
+      proof stops.lowest_slot_is_first(window, path, node, 0, cells, cell)
+      return spot
+    }
+
+    proof stops.clear_slot_comes_off(window, path, node, 0, cells, @flip)
+    cells &= cells - 1
+  }
+
+  none
 }

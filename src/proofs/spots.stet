@@ -197,7 +197,7 @@ pub proof fn reading_is_right(window: Window, cell: [Int; 3]) {
   require window.covers(cell)
 
   spec spot = window.spot_for(cell)
-  claim window.has(spot) and window.is_at(spot, cell)
+  claim window.has(spot) and window.is_at(spot, cell) and window.cell_for(spot) == cell
   claim window.chunk_at(spot) == window.chunk_of(cell)
   claim window.has_row(window.chunk_of(cell).masks)
   claim window.mask(window.chunk_of(cell).masks, spot) == window.leaf_of(cell)
