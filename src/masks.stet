@@ -180,3 +180,7 @@ pub proof fn lowest_is_in_whole(part: u64, whole: u64, flip: Slot) {
 
   lowest_slot_mirrors(part, flip)
 }
+
+pub proof fn lowest_is_counted(mask: u64) {
+  claim mask == 0 or mask.count_ones() == (mask & (mask - 1)).count_ones() + 1
+}

@@ -67,6 +67,17 @@ spec fn Ray.last_along(self, axis: Axis) -> Int {
   (@from.axes()[axis] + @travel[axis] - Int(@travel[axis] > 0)) >> unit_bits
 }
 
+// The cell that holds the point that's `count` quarters of the way along the ray.
+pub spec fn Ray.quarter(self, count: Int) -> [Int; 3] {
+  require 0 <= count <= 4
+
+  [
+    (4 * @from.x + count * @travel[0]) >> (unit_bits + 2),
+    (4 * @from.y + count * @travel[1]) >> (unit_bits + 2),
+    (4 * @from.z + count * @travel[2]) >> (unit_bits + 2),
+  ]
+}
+
 // How many faces there are between a cell and the ray's last.
 pub spec fn Ray.steps_to_end(self, cell: [Int; 3]) -> Int {
   (x, y, z) = (cell[0] - @last_along(0), cell[1] - @last_along(1), cell[2] - @last_along(2))
@@ -346,4 +357,34 @@ pub proof fn cells_are_in_order(ray: Ray, cell: [Int; 3], other: [Int; 3]) {
     prove crosses_first(ray.travel, a, ray.to_leave(other, 1, a), b, ray.to_leave(cell, 1, b))
     prove crosses_first(ray.travel, b, ray.to_leave(cell, 1, b), a, ray.to_leave(other, 1, a))
   }
+}
+
+// A point between a ray's ends is in one of its cells, even if it's on an edge or a corner.
+pub proof fn quarter_is_met(ray: Ray, count: Int) {
+  require 1 <= count <= 3
+
+  spec cell = ray.quarter(count)
+  claim ray.meets(cell, 1)
+
+  prove every axis in 0..3 { is_at_quarter(ray, cell, count, axis) } by { cases axis, count }
+  prove every axis in 0..3 { ray.is_level(cell, 1, axis) } by {
+    prove is_at_quarter(ray, cell, count, axis)
+    cases count
+  }
+
+  prove every a in 0..3 {
+    every b in 0..3 { ray.enters_first(cell, 1, a, b) }
+  } by {
+    prove is_at_quarter(ray, cell, count, a) and is_at_quarter(ray, cell, count, b)
+    cases count, ray.travel[a] < 0, ray.travel[b] < 0
+  }
+}
+
+spec fn is_at_quarter(ray: Ray, cell: [Int; 3], count: Int, axis: Axis) -> Bool {
+  (enter, leave, gone) = (
+    4 * ray.to_enter(cell, 1, axis),
+    4 * ray.to_leave(cell, 1, axis),
+    count * speed_of(ray.travel, axis),
+  )
+  if ray.travel[axis] < 0 { enter < gone <= leave } else { enter <= gone < leave }
 }

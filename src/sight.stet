@@ -1,13 +1,24 @@
 // Says whether any block is on a ray. Since any will do, it tries a few cells first, and then looks
 // at the rest in whatever order takes the fewest branches.
 
+part proofs/sight
+
 import ./course { Course, first_cell, passes }
-import ./crossing { Travel, travel_between }
-import ./lines { Line }
-import ./masks { octant_of, slots_onward }
+import ./crossing { Travel, speed_of, travel_between }
+import ./lines { Line, is_in_reach, spot_from }
+import ./masks { lowest_slot_mirrors, octant_of, slots_onward }
+import ./path {
+  Ray, ends_are_met, level_is_between, meets_around, step_skips_nothing, quarter_is_met,
+  ray_between, span_is_between_ends,
+}
 import ./space { Point, block_size, cell_holding, unit_bits }
-import ./tree { Tree }
-import ./window { Region, Spot, Window, corner_of, every_field, slot_at, spot_at, spot_of_slot }
+import ./stops { blocks, has_stops, is_all_clear, is_clear_in, is_span }
+import ./tree { Slot, Tree }
+import ./window {
+  Region, Spot, Window, corner_of, every_field, inner, is_in_node, node_is_shared, packed,
+  packing_keeps_fields, slot_in, reading_is_right, slot_at, slot_is_inner, spot_at, spot_is_right,
+  spot_of_slot, spots_add,
+}
 import ./window_ray
 
 // A longer ray, on any axis, is better off stopping at its first hit.
@@ -25,76 +36,272 @@ pub simd fn is_clear(tree: Tree, from: Point, to: Point) -> Bool {
     return window_ray.is_clear(tree, from, to)
   }
 
-  // Most rays that are blocked go deep into the ground, where the chunks alone show it, and those
-  // are likelier than the leaves to be in the cache.
-  not any_quarter(from, travel, start, spot => window.chunk_at(spot).full >> slot_at(spot, 1))
-    and not any_quarter(from, travel, start, spot => window.mask_at(spot) >> slot_at(spot, 0))
-    and is_each_leaf_clear(window, from, to)
-}
-
-// Whether `is_solid` sets the low bit for the cell at any quarter of the way along a ray. A point
-// between a ray's ends is always in one of its cells.
-inline fn any_quarter(from: Point, travel: Travel, start: Spot, is_solid: fn(Spot) -> u64) -> Bool {
-  // The points are packed like spots, in quarters of a unit from a corner that's below them all.
-  corner = start -% (u64(longest / block_size) * every_field)
-  in_cell = block_size - 1
-  inset = spot_at(from.x & in_cell, from.y & in_cell, from.z & in_cell)
-  var at = (inset +% (u64(longest) * every_field)) <<% 2, found: u64 = 0
-  for _ in 0..3 {
-    at +%= spot_at(travel[0], travel[1], travel[2])
-    found |= is_solid(corner +% ((at >> (unit_bits + 2)) & (0xff * every_field)))
+  proof {
+    spot_is_right(window, cell_holding(from))
+    spot_is_right(window, cell_holding(to))
   }
 
-  (found & 1) == 1
+  not is_any_quarter_solid(window, from, to) and is_each_leaf_clear(window, from, to)
+}
+
+// The ray is short enough, and both of its ends are in the window.
+spec fn is_suitable(window: Window, from: Point, to: Point) -> Bool {
+  window.covers(cell_holding(from))
+    and window.covers(cell_holding(to))
+    and every axis in 0..3 { speed_of(travel_between(from, to), axis) < longest }
+}
+
+// Whether there's a block at any quarter of the way along a ray.
+inline fn is_any_quarter_solid(window: Window, from: Point, to: Point) -> Bool {
+  spec path = ray_between(from, to)
+  proved require is_suitable(window, from, to)
+  claim if window.is_tidy() and result { not is_all_clear(window, path) }
+
+  spots = quarters(from, travel_between(from, to), window.spot_in(cell_holding(from)))
+  proof {
+    quarter_is_read(window, from, to, 1)
+    quarter_is_read(window, from, to, 2)
+    quarter_is_read(window, from, to, 3)
+  }
+
+  // Most rays that are blocked go deep into the ground, where the chunks alone show it, and those
+  // are likelier than the leaves to be in the cache.
+  any_low_bit(spots, spot => window.chunk_at(spot).full >> slot_at(spot, 1))
+    or any_low_bit(spots, spot => window.mask_at(spot) >> slot_at(spot, 0))
+}
+
+inline fn any_low_bit(spots: [Spot; 3], bits: fn(Spot) -> u64) -> Bool {
+  ((bits(spots[0]) | bits(spots[1]) | bits(spots[2])) & 1) == 1
+}
+
+// The cells at each quarter of the way along a ray. `start` is the one that holds `from`.
+inline fn quarters(from: Point, travel: Travel, start: Spot) -> [Spot; 3] {
+  spec path = Ray { from, travel }
+  proved require every axis in 0..3 { speed_of(travel, axis) < longest }
+  claim result[0] == spot_from(from, start, path.quarter(1))
+  claim result[1] == spot_from(from, start, path.quarter(2))
+  claim result[2] == spot_from(from, start, path.quarter(3))
+
+  // The points are packed like spots, in quarters of a unit from a corner that's below them all.
+  in_cell = block_size - 1
+  inset = spot_at(from.x & in_cell, from.y & in_cell, from.z & in_cell)
+  step = spot_at(travel[0], travel[1], travel[2])
+  first = ((inset +% (u64(longest) * every_field)) <<% 2) +% step
+  proof {
+    quarter_is_packed(path, start, first, 1)
+    quarter_is_packed(path, start, first +% step, 2)
+    quarter_is_packed(path, start, first +% step +% step, 3)
+  }
+
+  [unpacked(start, first), unpacked(start, first +% step), unpacked(start, first +% step +% step)]
+}
+
+inline fn unpacked(start: Spot, point: u64) -> Spot {
+  corner = start -% (u64(longest / block_size) * every_field)
+  corner +% ((point >> (unit_bits + 2)) & (0xff * every_field))
+}
+
+// The chunks that have leaves near a ray, with those leaves and their rows of masks. The one at
+// `last` is the ray's last chunk, which may have none.
+type Listing {
+  corners: [Spot; max_chunks + 1] = [0; max_chunks + 1],
+  near: [u64; max_chunks + 1] = [0; max_chunks + 1],
+  rows: [u32; max_chunks + 1] = [0; max_chunks + 1],
+  last: Int = 0,
+  leaf_count: Int = 0,
 }
 
 simd fn is_each_leaf_clear(window: Window, from: Point, to: Point) -> Bool {
-  travel = travel_between(from, to)
-  line = Line(from, travel, window.spot_in(cell_holding(from)))
-  (first, last) = (window.spot_in(first_cell(from, to)), window.spot_in(first_cell(to, from)))
-  octant = octant_of(travel)
+  spec path = ray_between(from, to)
+  proved require is_suitable(window, from, to)
+  claim if window.is_tidy() { result == is_all_clear(window, path) }
 
-  // List the chunks that have leaves near the ray, with their rows of masks.
-  var corners = [u64(0); max_chunks + 1]
-  var near = [u64(0); max_chunks + 1]
-  var rows = [u32(0); max_chunks + 1]
-  var count = 0, leaf_count = 0
-  var course = Course(from, travel, first, 4), ahead = slots_onward(octant, slot_at(first, 1))
-  loop {
-    chunk = window.chunk_at(course.spot)
-    var leaves = chunk.mask & ahead & line.slots(course.spot, 1)
-    is_last = course.spot == corner_of(last, 1)
-    if is_last { leaves &= slots_onward(octant ^ 7, slot_at(last, 1)) }
-    (corners[count], near[count], rows[count]) = (course.spot, leaves, chunk.masks)
-    leaf_count += leaves.count_ones()
-    if is_last { break }
-    count += Int(leaves != 0)
-    ahead = u64.max_value()
-    course.step()
-  }
+  line = Line(from, travel_between(from, to), window.spot_in(cell_holding(from)))
+  list = chunks_near(window, line, from, to)
 
   // One loop visits all of those leaves, where a loop for each chunk would often be mispredicted.
-  var at = 0, leaves = near[0]
-  for _ in 0..leaf_count {
-    corner = corners[at] +% (spot_of_slot(leaves.trailing_zeros()) <<% 2)
-    cells = line.slots(corner, 0) & window.mask(rows[at], corner)
-    if cells != 0 and meets_any(window, from, to, corner, cells) { return false }
+  var at = 0, leaves = list.near[0]
+  for done in 0..list.leaf_count {
+    invariant 0 <= at <= list.last + 1 and (leaves != 0 or at >= list.last)
+    invariant list.leaf_count - done
+      == if at > list.last {
+        0
+      } else {
+        leaves.count_ones() + leaves_in(list.near, at + 1, list.last + 1)
+      }
+
+    invariant if window.is_tidy() {
+      (at > list.last or has_stops(window, path, list.node(window, at), 1, leaves, 0))
+        and every earlier in 0..at { is_clear_in(window, path, list.node(window, earlier), 1) }
+    }
+
+    prove at <= list.last and leaves != 0 and list.is_entry(window, path, at)
+    slot: Slot = leaves.trailing_zeros()
+    spec node = list.node(window, at)
+    spec leaf = inner(node, slot, 1)
+    proof {
+      lowest_slot_mirrors(leaves, 0)
+      masks.lowest_is_counted(leaves)
+      slot_is_inner(window, node, slot, 1)
+      reading_is_right(window, leaf)
+      stops.masks_have_stops(window, path, line, leaf, 0)
+    }
+
+    corner = list.corners[at] +% (spot_of_slot(slot) <<% 2)
+    prove corner == window.spot_for(leaf)
+    cells = line.slots(corner, 0) & window.mask(list.rows[at], corner)
+    if cells != 0 and meets_any(window, from, to, corner, cells, proof_only(leaf)) { return false }
+    proof if window.is_tidy() { stops.clear_slot_comes_off(window, path, node, 1, leaves, 0) }
     leaves &= leaves - 1
     at += Int(leaves == 0)
-    next = near[at]
+    next = list.near[at]
     leaves = if leaves == 0 { next } else { leaves }
+    prove at > list.last or list.is_entry(window, path, at)
+  }
+
+  prove at > list.last or leaves == 0 by { masks.lowest_is_counted(leaves) }
+  prove if window.is_tidy() {
+    every each_at in 0..list.last + 1 { is_clear_in(window, path, list.node(window, each_at), 1) }
   }
 
   true
 }
 
-// Whether a ray passes through any of these cells of the leaf at `corner`.
-simd fn meets_any(window: Window, from: Point, to: Point, corner: Spot, cells: u64) -> Bool {
+inline fn chunks_near(window: Window, line: Line, from: Point, to: Point) -> Listing {
+  spec path = ray_between(from, to)
+  proved require is_suitable(window, from, to)
+  proved require line.follows(from, path.travel, window.spot_for(cell_holding(from)))
+  claim 0 <= result.last < max_chunks
+    and result.leaf_count == leaves_in(result.near, 0, result.last + 1)
+  claim every at in 0..result.last + 1 { result.is_entry(window, path, at) }
+  claim every at in 0..result.last { result.near[at] != 0 }
+  claim if window.is_tidy() {
+    every cell: [Int; 3] {
+      if blocks(window, path, cell) { result.has(window, cell, result.last + 1) }
+    }
+  }
+
+  travel = travel_between(from, to)
   (first, last) = (window.spot_in(first_cell(from, to)), window.spot_in(first_cell(to, from)))
-  var rest = cells & Region.between(first, last).slots(corner, 0)
+  octant = octant_of(travel)
+  var list = Listing {}
+  var course = Course(from, travel, first, 4), ahead = slots_onward(octant, slot_at(first, 1))
+  spec end = stops.chunk_around(path.last_cell())
+  proof {
+    ends_are_covered(window, from, to)
+    stops.first_chunk_is_first(window, path, course.cube)
+    stops.onward_has_stops(window, path, course.cube)
+    node_is_shared(window, path.first_cell(), course.cube, 1)
+    node_is_shared(window, path.last_cell(), end, 1)
+    spot_is_right(window, path.first_cell())
+    spot_is_right(window, path.last_cell())
+    reading_is_right(window, end)
+  }
+
+  loop {
+    invariant course.ray == path and course.width == 16 and path.spans(course.cube, 16)
+    invariant window.covers(course.cube) and course.spot == window.spot_for(course.cube)
+    invariant has_stops(window, path, course.cube, 1, ahead, 0)
+    invariant 0 <= list.last and 16 * list.last + steps_between(course.cube, end) < 16 * max_chunks
+    invariant list.leaf_count == leaves_in(list.near, 0, list.last)
+    invariant every at in 0..list.last { list.is_entry(window, path, at) and list.near[at] != 0 }
+    invariant if window.is_tidy() { list.has_all_before(window, path, course.cube) }
+    decreases steps_between(course.cube, end)
+
+    spec (node, before) = (course.cube, list)
+    proof {
+      reading_is_right(window, node)
+      short_ray_is_near(path, node)
+    }
+
+    chunk = window.chunk_at(course.spot)
+    near = chunk.mask & line.slots(course.spot, 1)
+    var leaves = near & ahead
+    proof if window.is_tidy() {
+      stops.masks_have_stops(window, path, line, node, 1)
+      stops.masks_join(window, path, node, 1, near, ahead)
+    }
+
+    is_last = course.spot == corner_of(last, 1)
+    prove is_last == (node == end)
+    if is_last {
+      behind = slots_onward(octant ^ 7, slot_at(last, 1))
+      proof if window.is_tidy() {
+        stops.onward_has_stops(window, path, node)
+        stops.masks_join(window, path, node, 1, leaves, behind)
+      }
+
+      leaves &= behind
+    }
+
+    at = list.last
+    (list.corners[at], list.near[at], list.rows[at]) = (course.spot, leaves, chunk.masks)
+    list.leaf_count += leaves.count_ones()
+    proof entry_is_added(window, path, before, list, node)
+    if is_last {
+      proof if window.is_tidy() { last_chunk_is_last(window, path, list, node) }
+      return list
+    }
+
+    spec added = list
+    list.last += Int(leaves != 0)
+    ahead = u64.max_value()
+    course.step()
+    proof {
+      spots_add(window, node, course.cube)
+      chunk_is_passed(window, path, added, list, node, course.cube)
+    }
+  }
+}
+
+// Whether a ray passes through any of these cells of the leaf at `corner`.
+simd fn meets_any(
+  window: Window,
+  from: Point,
+  to: Point,
+  corner: Spot,
+  cells: u64,
+  node: ProofOnly<[Int; 3]>,
+) -> Bool {
+  spec path = ray_between(from, to)
+  proved require is_suitable(window, from, to), window.covers(node), is_in_node(node, node, 0)
+  proved require corner == window.spot_for(node), cells & ~window.leaf_of(node) == 0
+  proved require has_stops(window, path, node, 0, cells, 0)
+  claim if result { not is_all_clear(window, path) } else { is_clear_in(window, path, node, 0) }
+
+  (first, last) = (window.spot_in(first_cell(from, to)), window.spot_in(first_cell(to, from)))
+  region = Region.between(first, last)
+  proof {
+    ends_are_covered(window, from, to)
+    reading_is_right(window, path.first_cell())
+    reading_is_right(window, path.last_cell())
+    prove is_span(window, path, region)
+    stops.span_has_stops(window, path, region, node)
+    stops.masks_join(window, path, node, 0, cells, region.slots(corner, 0))
+  }
+
+  var rest = cells & region.slots(corner, 0)
   while rest != 0 {
-    spot = corner + spot_of_slot(rest.trailing_zeros())
-    if passes(from, travel_between(from, to), window.cell_at(spot)) { return true }
+    invariant has_stops(window, path, node, 0, rest, 0)
+    invariant rest & ~window.leaf_of(node) == 0 and rest & ~region.slots(corner, 0) == 0
+
+    slot: Slot = rest.trailing_zeros()
+    spec cell = inner(node, slot, 0)
+    proof {
+      lowest_slot_mirrors(rest, 0)
+      slot_is_inner(window, node, slot, 0)
+      reading_is_right(window, cell)
+      stops.span_has_slot(window, path, region, cell, node)
+      prove has_bit(window.leaf_of(node), slot) and has_bit(region.slots(corner, 0), slot)
+    }
+
+    spot = corner + spot_of_slot(slot)
+    if passes(from, travel_between(from, to), window.cell_at(spot)) {
+      prove blocks(window, path, cell)
+      return true
+    }
+
+    proof stops.clear_slot_comes_off(window, path, node, 0, rest, 0)
     rest &= rest - 1
   }
 

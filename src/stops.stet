@@ -11,9 +11,9 @@ import ./path {
 import ./space { cell_holding }
 import ./tree { Slot }
 import ./window {
-  LowLevel, inner, slot_has_its_cells, Region, Spot, Window, digits_decide, field_of, is_in_node,
-  is_near_world, node_is_shared, region_has_its_cuboid, slot_in, spot_is_right, spot_of_slot,
-  spots_add, packing_keeps_fields, is_spot,
+  LowLevel, is_level_with, region_has_its_slots, inner, slot_has_its_cells, Region, Spot, Window,
+  digits_decide, field_of, is_in_node, is_near_world, node_is_shared, region_has_its_cuboid,
+  slot_in, spot_is_right, spot_of_slot, spots_add, packing_keeps_fields, is_spot,
 }
 
 // A block of the window is on the ray.
@@ -88,6 +88,42 @@ pub proof fn span_has_cell(window: Window, ray: Ray, region: Region, cell: [Int;
         <= field_of(region.high, axis))
   } by {
     cases axis
+  }
+}
+
+pub proof fn span_has_slot(
+  window: Window,
+  ray: Ray,
+  region: Region,
+  cell: [Int; 3],
+  leaf: [Int; 3],
+) {
+  require is_span(window, ray, region), window.covers(leaf), is_in_node(cell, leaf, 0)
+  claim has_bit(region.slots(window.spot_for(leaf), 0), slot_in(cell, 0)) == ray.spans(cell, 1)
+
+  spec corner = window.spot_for(leaf)
+  node_is_shared(window, cell, leaf, 0)
+  node_is_shared(window, leaf, leaf, 0)
+  spot_is_right(window, leaf)
+  region_has_its_slots(region, corner, 0, slot_in(cell, 0))
+  prove every axis in 0..3 {
+    ray.is_level(cell, 1, axis) == is_level_with(region, corner, 1, slot_in(cell, 0), axis)
+  } by {
+    level_is_between(ray, cell, 1, axis)
+    cases axis
+  }
+}
+
+pub proof fn span_has_stops(window: Window, ray: Ray, region: Region, leaf: [Int; 3]) {
+  require is_span(window, ray, region), window.covers(leaf)
+
+  spec slots = region.slots(window.spot_for(leaf), 0)
+  claim has_stops(window, ray, leaf, 0, slots, 0)
+
+  prove every cell: [Int; 3] {
+    if is_in_node(cell, leaf, 0) and blocks(window, ray, cell) { has_bit(slots, slot_in(cell, 0)) }
+  } by {
+    span_has_slot(window, ray, region, cell, leaf)
   }
 }
 
