@@ -4,13 +4,16 @@
 // No node is empty, and the root is the smallest one that holds every block. So the shape of the
 // tree depends only on which cells are solid, and a small world has a shallow tree wherever it is.
 
-part placing
+part contents, placing
 
-import ./masks { slots_between }
+import ./masks { digit_of, slots_between }
 import ./paint { Mixes }
 import ./pool { Length, Pool }
-import ./space { Block, Cell, world_radius }
-import ./window { Bounds, Spot, Window, field_bits, field_of, max_chunks, slot_at, spot_of_slot }
+import ./space { Axis, Block, Cell, world_radius }
+import ./window {
+  Bounds, Chunk, Spot, reading_is_right, Window, field_bits, field_of, max_chunks, slot_at,
+  spot_of_slot,
+}
 
 // A cell's coordinates, each with `key_offset` added.
 pub type Key = [Int; 3]
@@ -45,6 +48,7 @@ pub type Tree {
   next_move: Int = fewest_for_window,  // The window isn't moved until this many are.
   emptied_count: Int = 0,              // How many chunks it has lost since it was last trimmed.
 }
+  claim is_corner(@corner, @root_level)
 
 pub fn key_of(cell: Cell) -> Key {
   [cell.x + key_offset, cell.y + key_offset, cell.z + key_offset]
@@ -68,6 +72,12 @@ pub fn slot_of(key: Key, level: Level) -> Slot {
 
 // The lowest cell of a slot, given its node's.
 pub fn slot_corner(corner: Key, level: Level, slot: Slot) -> Key {
+  claim every axis in 0..3 {
+    result[axis] == corner[axis] + digit_of(slot, axis) * slot_width(level)
+  } by {
+    cases axis
+  }
+
   width = slot_width(level)
   [
     corner[0] + (slot & 3) * width,
@@ -78,6 +88,12 @@ pub fn slot_corner(corner: Key, level: Level, slot: Slot) -> Key {
 
 // The lowest cell of the node at this level that holds a cell.
 fn node_corner(key: Key, level: Level) -> Key {
+  claim if is_key(key) {
+    is_corner(result, level) and is_within(key, result, node_width(level))
+  } by {
+    cases level
+  }
+
   high_bits = -node_width(level)
   [key[0] & high_bits, key[1] & high_bits, key[2] & high_bits]
 }
@@ -114,10 +130,17 @@ pub fn Tree.new() -> Tree {
 }
 
 // In a tree with no blocks, this has no bits set and doesn't count as a node.
-pub fn Tree.root(self) -> Node { @nodes.items[0] }
+pub fn Tree.root(self) -> Node {
+  claim result == @top()
+
+  @nodes.items[0]
+}
 
 // The node in an occupied slot above level 0.
 pub inline fn Tree.child(self, node: Node, slot: Slot) -> Node {
+  claim result == @child_of(node, slot)
+
+  proof unfold @child_of(node, slot)
   if node.contents >= 0 { return @followed(@nodes.items[node.index_of(slot)]) }
   chunk = @window.chunk(~node.contents)
   spot = 4 * spot_of_slot(slot)
@@ -141,14 +164,25 @@ pub fn Tree.storage_bytes(self) -> Int {
 }
 
 pub inline fn Tree.get(self, cell: Cell) -> Block? {
+  claim if @is_sound() { (result is not none) == @has_block(cell.axes()) }
+
+  proof if @is_sound() { window_agrees(self, cell.axes()) }
   spot = @window.spot_of(cell.axes()) else return @get_loose(key_of(cell))
+  proof reading_is_right(@window, cell.axes())
   if @window.is_solid(spot) { @window.block(@mixes, spot) } else { none }
 }
 
 fn Tree.get_loose(self, key: Key) -> Block? {
+  proved require is_key(key)
+  claim (result is not none) == @holds(key)
+
+  proof corner_is_unique(key, @corner, node_corner(key, @root_level), @root_level)
   if not @covers(key) { return none }
   var node = @root()
   for level in reverse 1..@root_level + 1 {
+    invariant node == @node_at(key, level - 1)
+
+    proof if @holds(key) { block_has_nodes(self, key, level) }
     slot = slot_of(key, level)
     if not node.has(slot) { return none }
     node = @child(node, slot)
@@ -217,6 +251,8 @@ fn Tree.add_chunk(edit self, spot: Spot) {
 
 // Puts a block in some cells of the leaf that holds `key`, which is outside the window.
 fn Tree.put_loose(edit self, key: Key, cells: u64, block: Block) {
+  proved require is_key(key)
+
   at = @reach(key, 0)
   edit leaf = @nodes.items[at]
   leaf.contents = @mixes.painted(leaf.contents, leaf.mask & ~cells, cells, block)
@@ -226,8 +262,10 @@ fn Tree.put_loose(edit self, key: Key, cells: u64, block: Block) {
 
 // Returns the index of a cell's node at one level, and adds any nodes that are missing on the way.
 fn Tree.reach(edit self, key: Key, goal: Level) -> Size {
+  proved require is_key(key)
+
   if @packed_count == 0 {
-    @corner = node_corner(key, 0)
+    @corner = node_corner(key, @root_level)
     @packed_count = 1
   }
 
@@ -337,6 +375,7 @@ fn Tree.lower_root(edit self) {
   slot = old_root.mask.trailing_zeros()
   @nodes.items[0] = @child(old_root, slot)
   _ = old_root.removing(edit @nodes, slot)
+  proof slot_is_cube(@corner, @root_level, slot, @corner)
   @corner = slot_corner(@corner, @root_level, slot)
   @root_level -= 1
   @packed_count -= 1

@@ -332,6 +332,16 @@ pub spec fn Window.leaf_of(self, cell: [Int; 3]) -> u64 {
   row[place_of(@spot_for(cell))]
 }
 
+pub spec fn Window.chunk_or_none(self, index: Int) -> Chunk { @chunks.get(index) else Chunk {} }
+
+// The leaf at a spot of the chunk that has this index.
+pub spec fn Window.leaf_in(self, index: Int, spot: Spot) -> Node {
+  chunk = @chunk_or_none(index)
+  masks = @masks.get(chunk.masks) else return Node {}
+  paints = @paints.get(chunk.paints) else return Node {}
+  Node { mask: masks[place_of(spot)], contents: paints[place_of(spot)] }
+}
+
 pub spec fn Window.has_block(self, cell: [Int; 3]) -> Bool {
   @covers(cell) and has_bit(@leaf_of(cell), slot_in(cell, 0))
 }

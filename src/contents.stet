@@ -1,0 +1,230 @@
+// Says which cells the tree holds, for the claims of the queries. It has no code.
+
+part of tree
+
+// Whether a cell has a block, going by the tree's nodes from its root down.
+pub spec fn Tree.has_block(self, cell: [Int; 3]) -> Bool {
+  is_in_world(cell) and @holds([cell[0] + key_offset, cell[1] + key_offset, cell[2] + key_offset])
+}
+
+// What the queries take for granted about how the blocks are stored. The edits are only tested to
+// keep it so, by `expect_same` in tree.tests.
+pub spec fn Tree.is_sound(self) -> Bool {
+  opaque
+
+  @window.is_tidy() and every cell: [Int; 3] {
+    if @window.covers(cell) {
+      @has_block(cell) == @window.has_block(cell)
+    } else {
+      @loose_count > 0 or not @has_block(cell)
+    }
+  }
+}
+
+pub proof fn window_agrees(tree: Tree, cell: [Int; 3]) {
+  require tree.is_sound()
+  claim tree.window.is_tidy()
+  claim if tree.window.covers(cell) { tree.has_block(cell) == tree.window.has_block(cell) }
+  claim if tree.has_block(cell) { tree.window.covers(cell) or tree.loose_count > 0 }
+
+  unfold tree.is_sound()
+}
+
+pub spec fn is_in_world(cell: [Int; 3]) -> Bool {
+  -world_radius <= cell[0] < world_radius
+    and -world_radius <= cell[1] < world_radius
+    and -world_radius <= cell[2] < world_radius
+}
+
+pub spec fn Tree.holds(self, key: Key) -> Bool {
+  is_within(key, @corner, node_width(@root_level)) and @node_at(key, 0).has(slot_of(key, 0))
+}
+
+// The node at one level on the way to a key. It's empty if the tree has none there.
+pub spec fn Tree.node_at(self, key: Key, level: Level) -> Node {
+  decreases max_levels - level
+
+  if level >= @root_level { return @top() }
+  (parent, slot) = (@node_at(key, level + 1), slot_of(key, level + 1))
+  if parent.has(slot) { @child_of(parent, slot) } else { Node {} }
+}
+
+// These two are `root` and `child`, with an empty node wherever those would panic.
+pub spec fn Tree.top(self) -> Node { @nodes.items.get(0) else Node {} }
+
+pub spec fn Tree.child_of(self, node: Node, slot: Slot) -> Node {
+  opaque
+
+  if node.contents < 0 {
+    return @window.leaf_in(~node.contents, 4 * spot_of_slot(slot))
+  }
+
+  child = @nodes.items.get(node.contents + node.rank(slot)) else return Node {}
+  if child.is_link() {
+    Node { ..child, mask: @window.chunk_or_none(~child.contents).mask }
+  } else {
+    child
+  }
+}
+
+const key_limit = 1 << (2 * max_levels)
+
+pub spec fn is_key(key: Key) -> Bool {
+  0 <= key[0] < key_limit and 0 <= key[1] < key_limit and 0 <= key[2] < key_limit
+}
+
+// Whether a key is the lowest of some node at this level.
+pub spec fn is_corner(key: Key, level: Level) -> Bool {
+  is_key(key) and every axis in 0..3 {
+    is_multiple(key[axis], level) and key[axis] + node_width(level) <= key_limit
+  }
+}
+
+pub spec fn is_multiple(n: Int, level: Level) -> Bool {
+  opaque
+
+  n % node_width(level) == 0
+}
+
+pub spec fn is_within(key: Key, corner: Key, width: Int) -> Bool {
+  corner[0] <= key[0] < corner[0] + width
+    and corner[1] <= key[1] < corner[1] + width
+    and corner[2] <= key[2] < corner[2] + width
+}
+
+proof fn corner_is_unique(key: Key, corner: Key, other: Key, level: Level) {
+  require is_corner(corner, level),
+    is_corner(other, level),
+    is_within(key, other, node_width(level))
+  claim is_within(key, corner, node_width(level)) == (corner == other)
+
+  prove every axis in 0..3 {
+    corner[axis] == other[axis] or not corner[axis] <= key[axis] < corner[axis] + node_width(level)
+  } by {
+    prove corner[axis] % node_width(level) == 0 and other[axis] % node_width(level) == 0
+    prove other[axis] <= key[axis] < other[axis] + node_width(level)
+    cases level
+  }
+}
+
+// The digit of a key's coordinate at one level.
+pub spec fn digit_at(n: Int, level: Level) -> Int {
+  opaque
+
+  claim 0 <= result < 4
+
+  (n >> (2 * level)) & 3
+}
+
+pub proof fn slot_has_digits(key: Key, level: Level) {
+  claim every axis in 0..3 {
+    digit_of(slot_of(key, level), axis) == digit_at(key[axis], level)
+  } by {
+    unfold digit_at(key[axis], level)
+    cases axis
+  }
+}
+
+pub proof fn digit_is_place(corner: Int, n: Int, level: Level) {
+  require is_multiple(corner, level), corner <= n < corner + node_width(level)
+
+  spec low = corner + digit_at(n, level) * slot_width(level)
+  claim low <= n < low + slot_width(level)
+
+  unfold digit_at(n, level)
+  unfold is_multiple(corner, level)
+  cases level
+}
+
+// A slot's cube has just the keys of its node that are in that slot.
+pub proof fn slot_is_cube(corner: Key, level: Level, slot: Slot, key: Key) {
+  require is_corner(corner, level)
+
+  spec (inner, width) = (slot_corner(corner, level, slot), slot_width(level))
+  claim is_within(key, inner, width)
+    == (is_within(key, corner, node_width(level)) and slot_of(key, level) == slot)
+  claim is_key(inner)
+    and if level > 0 {
+      is_corner(inner, level - 1) and node_width(level - 1) == width
+    }
+
+  claim width > 0 and node_width(level) == 4 * width
+
+  prove width > 0 and node_width(level) == 4 * width by { cases level }
+  prove every axis in 0..3 { corner[axis] <= inner[axis] <= corner[axis] + 3 * width }
+  slot_has_digits(key, level)
+  if is_within(key, corner, node_width(level)) {
+    prove every axis in 0..3 {
+      (inner[axis] <= key[axis] < inner[axis] + width)
+        == (digit_of(slot, axis) == digit_at(key[axis], level))
+    } by {
+      digit_is_place(corner[axis], key[axis], level)
+    }
+
+    if is_within(key, inner, width) { window.digits_decide(slot, slot_of(key, level)) }
+  }
+
+  if level > 0 {
+    prove node_width(level - 1) == width by { cases level }
+    prove every axis in 0..3 { is_multiple(inner[axis], level - 1) } by {
+      prove corner[axis] % node_width(level) == 0
+      unfold is_multiple(inner[axis], level - 1)
+      cases level
+    }
+  }
+}
+
+// Whether two keys are in one node at this level.
+pub spec fn share_node(key: Key, other: Key, level: Level) -> Bool {
+  every axis in 0..3 {
+    key[axis] >> (2 * level + 2) == other[axis] >> (2 * level + 2)
+  }
+}
+
+pub proof fn corner_is_shared(key: Key, corner: Key, level: Level) {
+  require is_corner(corner, level), is_within(key, corner, node_width(level))
+  claim share_node(key, corner, level)
+
+  prove every axis in 0..3 {
+    key[axis] >> (2 * level + 2) == corner[axis] >> (2 * level + 2)
+  } by {
+    prove corner[axis] % node_width(level) == 0
+      and corner[axis] <= key[axis] < corner[axis] + node_width(level)
+    cases level
+  }
+}
+
+pub proof fn parent_is_shared(key: Key, other: Key, level: Level) {
+  require share_node(key, other, level), level + 1 < max_levels
+  claim share_node(key, other, level + 1) and slot_of(key, level + 1) == slot_of(other, level + 1)
+
+  prove every axis in 0..3 {
+    key[axis] >> (2 * level + 4) == other[axis] >> (2 * level + 4)
+  } by {
+    prove key[axis] >> (2 * level + 2) == other[axis] >> (2 * level + 2)
+    cases level
+  }
+}
+
+pub proof fn node_is_shared(tree: Tree, key: Key, other: Key, level: Level) {
+  require share_node(key, other, level)
+  decreases max_levels - level
+  claim tree.node_at(key, level) == tree.node_at(other, level)
+
+  if level < tree.root_level {
+    parent_is_shared(key, other, level)
+    node_is_shared(tree, key, other, level + 1)
+  }
+}
+
+// Each node on the way to a block has that block's slot.
+pub proof fn block_has_nodes(tree: Tree, key: Key, level: Level) {
+  require tree.holds(key), level <= tree.root_level
+  decreases level
+  claim tree.node_at(key, level).has(slot_of(key, level))
+
+  if level > 0 {
+    block_has_nodes(tree, key, level - 1)
+    unfold tree.node_at(key, level - 1)
+  }
+}
