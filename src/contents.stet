@@ -3,8 +3,11 @@
 part of tree
 
 // Whether a cell has a block, going by the tree's nodes from its root down.
-pub spec fn Tree.has_block(self, cell: [Int; 3]) -> Bool {
-  is_in_world(cell) and @holds([cell[0] + key_offset, cell[1] + key_offset, cell[2] + key_offset])
+pub spec fn Tree.has_block(self, cell: [Int; 3]) -> Bool { is_in_world(cell) and @holds_cell(cell) }
+
+pub spec fn Tree.holds_cell(self, cell: [Int; 3]) -> Bool {
+  is_within(cell, [-key_offset; 3], key_limit)
+    and @holds([cell[0] + key_offset, cell[1] + key_offset, cell[2] + key_offset])
 }
 
 // What the queries take for granted about how the blocks are stored. The edits are only tested to
@@ -203,6 +206,17 @@ pub proof fn parent_is_shared(key: Key, other: Key, level: Level) {
   } by {
     prove key[axis] >> (2 * level + 2) == other[axis] >> (2 * level + 2)
     cases level
+  }
+}
+
+pub proof fn ancestors_are_shared(key: Key, other: Key, level: Level, above: Level) {
+  require share_node(key, other, level), level <= above
+  decreases above - level
+  claim share_node(key, other, above)
+
+  if level < above {
+    parent_is_shared(key, other, level)
+    ancestors_are_shared(key, other, level + 1, above)
   }
 }
 

@@ -184,3 +184,12 @@ pub proof fn lowest_is_in_whole(part: u64, whole: u64, flip: Slot) {
 pub proof fn lowest_is_counted(mask: u64) {
   claim mask == 0 or mask.count_ones() == (mask & (mask - 1)).count_ones() + 1
 }
+
+pub proof fn flip_mirrors_digits(travel: Travel, slot: Slot) {
+  claim every axis in 0..3 {
+    digit_of(slot ^ flip_for(travel), axis)
+      == if travel[axis] < 0 { 3 - digit_of(slot, axis) } else { digit_of(slot, axis) }
+  } by {
+    cases axis, travel[0] < 0, travel[1] < 0, travel[2] < 0
+  }
+}
