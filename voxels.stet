@@ -3,6 +3,8 @@
 pub module
 
 import ./src/crossing
+import ./src/path { ray_between, way_back_is_the_same }
+import ./src/ray { is_first_hit, is_unblocked }
 import ./src/sight
 import ./src/slide
 import ./src/space
@@ -38,7 +40,11 @@ pub type World { tree: Tree }
 pub fn World.new() -> World { World { tree: Tree.new() } }
 
 // The block in a cell, or none if it's empty.
-pub fn World.get(self, cell: Cell) -> Block? { @tree.get(cell) }
+pub fn World.get(self, cell: Cell) -> Block? {
+  claim if @tree.is_sound() { (result is not none) == @tree.has_block(cell.axes()) }
+
+  @tree.get(cell)
+}
 
 // Puts a block in a cell, in place of any that was there.
 pub simd fn World.set(edit self, cell: Cell, block: Block) { @tree.set(cell, block) }
@@ -62,14 +68,32 @@ pub fn World.each<E>(self, visit: fn(Cell, Block) fails E) fails E { @tree.each(
 pub fn World.cast(self, from: Point, to: Point) -> Hit? {
   claim never allocates
 
+  // It's the first block that the ray passes through, and the face by which the ray enters that.
+  claim if @tree.is_sound() { is_first_hit(@tree, ray_between(from, to), result) }
+
   window_ray.cast(@tree, from, to)
 }
 
 // Whether `cast` would hit nothing. The answer is the same in both directions.
 pub fn World.can_see(self, from: Point, to: Point) -> Bool {
   claim never allocates
+  claim if @tree.is_sound() { result == is_unblocked(@tree, ray_between(from, to)) }
 
   sight.is_clear(@tree, from, to)
+}
+
+// If I can see you, then you can see me.
+pub proof fn sight_is_mutual(world: World, me: Point, you: Point) {
+  require world.tree.is_sound()
+  claim if world.can_see(me, you) returns there and world.can_see(you, me) returns back {
+    there == back
+  }
+
+  prove every cell: [Int; 3] {
+    ray_between(me, you).meets(cell, 1) == ray_between(you, me).meets(cell, 1)
+  } by {
+    way_back_is_the_same(me, you, cell)
+  }
 }
 
 // Moves a box in a straight line until it would enter a block, and leaves it touching that block. A

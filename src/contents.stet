@@ -15,13 +15,17 @@ pub spec fn Tree.holds_cell(self, cell: [Int; 3]) -> Bool {
 pub spec fn Tree.is_sound(self) -> Bool {
   opaque
 
-  @window.is_tidy() and every cell: [Int; 3] {
-    if @window.covers(cell) {
-      @has_block(cell) == @window.has_block(cell)
-    } else {
-      @loose_count > 0 or not @has_block(cell)
+  @window.is_tidy()
+    and (every cell: [Int; 3] {
+      if @holds_cell(cell) { is_in_world(cell) }
+    })
+    and every cell: [Int; 3] {
+      if @window.covers(cell) {
+        @has_block(cell) == @window.has_block(cell)
+      } else {
+        @loose_count > 0 or not @has_block(cell)
+      }
     }
-  }
 }
 
 pub proof fn window_agrees(tree: Tree, cell: [Int; 3]) {

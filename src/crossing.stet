@@ -1,6 +1,8 @@
 // When something that moves in a straight line crosses the planes between cells, and in what order.
 // Rays and boxes both take their rule for edges and corners from here.
 
+must only panic explicitly
+
 import ./space { Axis, Block, Cell, Face, Point, block_size, world_radius }
 
 // A motion that starts and ends in the world, indexed by axis.
@@ -125,10 +127,22 @@ pub inline fn hit_at(
   cell: Cell,
   block: Block,
 ) -> Hit {
+  proved require ends_in_world(start, travel),
+    if stop is some(crossing) { crossing.is_in_move(travel) }
+  claim result.cell == cell and result.block == block
+  claim if stop is some(crossing) {
+    result.face is some(face)
+      and is_face_ahead(face, crossing.axis, travel)
+      and crossing.has_gone(travel, travel_between(start, result.point))
+  } else {
+    result.face is none and result.point == start
+  }
+
   crossing = stop else return Hit { cell, block, face: none, distance: 0.0, point: start }
   (x, y, z) = (F64(travel[0]), F64(travel[1]), F64(travel[2]))
   length = (x * x + y * y + z * z).sqrt() / F64(block_size)
   gone = crossing.gone(travel)
+  proof gone_is_on_the_way(crossing, travel, gone)
   Hit {
     cell,
     block,
@@ -141,10 +155,7 @@ pub inline fn hit_at(
 // How far a move has gone on each axis at this crossing, rounded toward its start.
 pub inline fn Crossing.gone(self, travel: Travel) -> Travel {
   require 0 <= @distance < @speed
-  claim every axis in 0..3 {
-    whole = if travel[axis] < 0 { -result[axis] } else { result[axis] }
-    whole >= 0 and whole * @speed <= speed_of(travel, axis) * @distance < (whole + 1) * @speed
-  }
+  claim @has_gone(travel, result)
 
   // Dividing is quicker without the sign.
   var gone: Travel = [0; 3]
@@ -155,7 +166,50 @@ pub inline fn Crossing.gone(self, travel: Travel) -> Travel {
   gone
 }
 
+pub spec fn Crossing.has_gone(self, travel: Travel, gone: Travel) -> Bool {
+  every axis in 0..3 {
+    whole = if travel[axis] < 0 { -gone[axis] } else { gone[axis] }
+    whole >= 0 and whole * @speed <= speed_of(travel, axis) * @distance < (whole + 1) * @speed
+  }
+}
+
+// The plane is reached before the move ends.
+pub spec fn Crossing.is_in_move(self, travel: Travel) -> Bool {
+  0 <= @distance < @speed and @speed == speed_of(travel, @axis)
+}
+
+pub spec fn ends_in_world(start: Point, travel: Travel) -> Bool {
+  every axis in 0..3 {
+    -world_width <= 2 * (start.axes()[axis] + travel[axis]) <= world_width
+  }
+}
+
+// A stop is short of the move's end, and exact on its own axis.
+pub proof fn gone_is_on_the_way(stop: Crossing, travel: Travel, gone: Travel) {
+  require stop.is_in_move(travel), stop.has_gone(travel, gone)
+  claim every axis in 0..3 {
+    if travel[axis] == 0 {
+      gone[axis] == 0
+    } else if travel[axis] < 0 {
+      travel[axis] < gone[axis] <= 0
+    } else {
+      0 <= gone[axis] < travel[axis]
+    }
+  }
+
+  claim speed_of(gone, stop.axis) == stop.distance
+}
+
+// The face is the one that a move along this axis runs into.
+pub spec fn is_face_ahead(face: Face, axis: Axis, travel: Travel) -> Bool {
+  face.axis == axis and face.outward == if travel[axis] > 0 { -1 } else { 1 }
+}
+
 pub inline fn face_ahead(axis: Axis, is_rising: Bool) -> Face {
+  claim result.axis == axis and result.outward == if is_rising { -1 } else { 1 } by {
+    cases axis, is_rising
+  }
+
   faces_ahead[2 * axis + Int(not is_rising)]
 }
 

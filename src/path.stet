@@ -3,8 +3,8 @@
 // A cube is given by its lowest cell and by its width in cells, so these words serve for cells,
 // leaves and chunks alike.
 
-import ./crossing { Travel, crosses_first, speed_of, travel_between }
-import ./space { Axis, Point, block_size, unit_bits }
+import ./crossing { Travel, crosses_first, is_face_ahead, speed_of, travel_between }
+import ./space { Axis, Face, Point, block_size, unit_bits }
 
 pub spec data Ray { from: Point, travel: Travel }
 
@@ -76,6 +76,21 @@ pub spec fn Ray.quarter(self, count: Int) -> [Int; 3] {
     (4 * @from.y + count * @travel[1]) >> (unit_bits + 2),
     (4 * @from.z + count * @travel[2]) >> (unit_bits + 2),
   ]
+}
+
+// Whether the ray comes into a cell by this face, whose plane is the last of the cell's that it
+// crosses. With no face, it starts in the cell.
+pub spec fn Ray.enters_by(self, cell: [Int; 3], face: Face?) -> Bool {
+  side = face else return every axis in 0..3 { @travel[axis] == 0 or @to_enter(cell, 1, axis) < 0 }
+  distance = @to_enter(cell, 1, side.axis)
+  @travel[side.axis] != 0
+    and is_face_ahead(side, side.axis, @travel)
+    and distance >= 0
+    and every axis in 0..3 {
+      axis == side.axis
+        or @travel[axis] == 0
+        or crosses_first(@travel, axis, @to_enter(cell, 1, axis), side.axis, distance)
+    }
 }
 
 // How many faces there are between a cell and the ray's last.

@@ -9,11 +9,11 @@ must only panic explicitly
 part proofs/ray
 
 import ./crossing {
-  Hit, Speed, Travel, crosses_first, entry, hit_at, speed_of, travel_between, wins_tie,
+  Hit, Speed, Travel, crosses_first, entry, gap_to, hit_at, speed_of, travel_between, wins_tie,
 }
 import ./masks { digit_of, flip_for, is_onward, octant_of, slots_onward }
 import ./path { Ray, crossings_are_ordered, ray_between }
-import ./space { Axis, Point, block_size, unit_bits }
+import ./space { Axis, Block, Cell, Point, block_size, unit_bits }
 import ./tree {
   Key, Level, Node, Slot, Tree, bit, cell_of, digit_at, is_corner, is_in_world, is_within,
   key_offset, max_levels, node_width, share_node, slot_of, slot_width,
@@ -266,7 +266,7 @@ fn first_solid(tree: Tree, from: Point, travel: Travel) -> (Key, Node)? {
       tree.corner[2] + found[2] - key_offset,
     ])
   } else {
-    holds_none(tree, ray)
+    is_unblocked(tree, ray)
   }
 
   walk = Walk(tree, from, travel)
@@ -349,15 +349,54 @@ fn first_solid(tree: Tree, from: Point, travel: Travel) -> (Key, Node)? {
   }
 }
 
+// Whether a hit is at the first block on a ray, and at the face by which the ray enters that.
+pub spec fn is_first_hit(tree: Tree, ray: Ray, hit: Hit?) -> Bool {
+  found = hit else return is_unblocked(tree, ray)
+  is_first_block(tree, ray, found.cell.axes()) and ray.enters_by(found.cell.axes(), found.face)
+}
+
+pub spec fn is_first_block(tree: Tree, ray: Ray, first: [Int; 3]) -> Bool {
+  ray.meets(first, 1) and tree.has_block(first) and every cell: [Int; 3] {
+    if ray.meets(cell, 1) and tree.has_block(cell) { ray.is_no_later(first, cell) }
+  }
+}
+
+pub spec fn is_unblocked(tree: Tree, ray: Ray) -> Bool {
+  every cell: [Int; 3] { not (ray.meets(cell, 1) and tree.has_block(cell)) }
+}
+
 pub fn cast(tree: Tree, from: Point, to: Point) -> Hit? {
-  travel = travel_between(from, to)
-  (found, leaf) = try first_solid(tree, from, travel)
+  claim is_first_hit(tree, ray_between(from, to), result)
+
+  (found, leaf) = try first_solid(tree, from, travel_between(from, to))
   cell = cell_of([tree.corner[0] + found[0], tree.corner[1] + found[1], tree.corner[2] + found[2]])
+  hit_on(from, to, cell, tree.block(leaf, slot_of(found, 0)))
+}
+
+// Describes a ray's hit on a block that it passes through.
+pub inline fn hit_on(from: Point, to: Point, cell: Cell, block: Block) -> Hit {
+  spec ray = ray_between(from, to)
+  proved require ray.spans(cell.axes(), 1)
+  claim result.cell == cell and ray.enters_by(cell.axes(), result.face)
+
+  travel = travel_between(from, to)
   cube = [cell.x * block_size, cell.y * block_size, cell.z * block_size]
   stop = entry(from.axes(), from.axes(), travel, cube, block_size)
-  hit_at(from, travel, stop, cell, tree.block(leaf, slot_of(found, 0)))
+  prove every axis in 0..3 {
+    ray.is_level(cell.axes(), 1, axis)
+      and (travel[axis] == 0
+        or ray.to_enter(cell.axes(), 1, axis)
+          == gap_to(from.axes()[axis], from.axes()[axis], travel[axis], cube[axis], block_size))
+  } by {
+    cases axis
+  }
+
+  hit_at(from, travel, stop, cell, block)
 }
 
 pub fn is_clear(tree: Tree, from: Point, to: Point) -> Bool {
+  claim if tree.is_sound() { result == is_unblocked(tree, ray_between(from, to)) }
+
+  proof unfold tree.is_sound()
   first_solid(tree, from, travel_between(from, to)) is none
 }

@@ -13,6 +13,7 @@ import ./path {
   Ray, ends_are_met, level_is_between, meets_around, step_skips_nothing, quarter_is_met,
   ray_between, span_is_between_ends,
 }
+import ./ray { is_unblocked }
 import ./space { Point, block_size, cell_holding, unit_bits }
 import ./stops { blocks, has_stops, is_all_clear, is_clear_in, is_span }
 import ./tree { Slot, Tree }
@@ -30,6 +31,8 @@ const longest = 128 * block_size
 const max_chunks = 25
 
 pub simd fn is_clear(tree: Tree, from: Point, to: Point) -> Bool {
+  claim if tree.is_sound() { result == is_unblocked(tree, ray_between(from, to)) }
+
   window = tree.window
   travel = travel_between(from, to)
   (start, end) = (window.spot_in(cell_holding(from)), window.spot_in(cell_holding(to)))
@@ -41,6 +44,8 @@ pub simd fn is_clear(tree: Tree, from: Point, to: Point) -> Bool {
   proof {
     spot_is_right(window, cell_holding(from))
     spot_is_right(window, cell_holding(to))
+    ends_are_covered(window, from, to)
+    if tree.is_sound() { stops.clear_in_window_is_clear(tree, ray_between(from, to)) }
   }
 
   not is_any_quarter_solid(window, from, to) and is_each_leaf_clear(window, from, to)

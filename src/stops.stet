@@ -6,14 +6,17 @@ import ./masks {
   flipped, is_onward, octant_of, slots_onward,
 }
 import ./path {
-  Ray, ends_are_met, level_is_between, meets_around, span_is_between_ends, step_skips_nothing,
+  Ray, cells_are_in_order, ends_are_met, level_is_between, meets_around, span_is_between_ends,
+  step_skips_nothing,
 }
 import ./space { cell_holding }
-import ./tree { Slot }
+import ./ray { is_first_block, is_unblocked }
+import ./tree { Slot, Tree, window_agrees }
 import ./window {
-  LowLevel, is_level_with, region_has_its_slots, inner, slot_has_its_cells, Region, Spot, Window,
-  digits_decide, field_of, is_in_node, is_near_world, node_is_shared, region_has_its_cuboid,
-  slot_in, spot_is_right, spot_of_slot, spots_add, packing_keeps_fields, is_spot,
+  LowLevel, spot_is_its_fields, halfway, is_level_with, region_has_its_slots, inner,
+  slot_has_its_cells, Region, Spot, Window, digits_decide, field_of, is_in_node, is_near_world,
+  node_is_shared, region_has_its_cuboid, slot_in, spot_is_right, spot_of_slot, spots_add,
+  packing_keeps_fields, is_spot,
 }
 
 // A block of the window is on the ray.
@@ -472,5 +475,68 @@ pub proof fn last_cell_is_last(window: Window, ray: Ray) {
     span_is_between_ends(ray, cell)
     prove every axis in 0..3 { cell[axis] == ray.last_cell()[axis] }
     prove cell == ray.last_cell()
+  }
+}
+
+pub proof fn middle_is_inside(window: Window, first: [Int; 3], last: [Int; 3]) {
+  require window.covers(first), window.covers(last)
+
+  spec (a, b) = (window.spot_for(first), window.spot_for(last))
+  claim window.has(halfway(a, b))
+
+  spot_is_right(window, first)
+  spot_is_right(window, last)
+  prove is_spot(halfway(a, b)) and every axis in 0..3 {
+    field_of(halfway(a, b), axis) == (field_of(a, axis) + field_of(b, axis)) / 2
+  } by bits
+
+  spec middle = window.cell_for(halfway(a, b))
+  spot_is_right(window, middle)
+  spot_is_its_fields(halfway(a, b))
+  unfold window.spot_for(middle)
+}
+
+// The window's answer is the whole tree's, if the ray can't meet a block outside it.
+pub proof fn clear_in_window_is_clear(tree: Tree, ray: Ray) {
+  require tree.is_sound(), tree.window.covers(ray.first_cell())
+  claim tree.window.is_tidy()
+  claim if is_unblocked(tree, ray) { is_all_clear(tree.window, ray) }
+  claim if is_all_clear(tree.window, ray)
+      and (tree.loose_count == 0 or tree.window.covers(ray.last_cell())) {
+    is_unblocked(tree, ray)
+  }
+
+  window_agrees(tree, ray.first_cell())
+  prove every cell: [Int; 3] {
+    if blocks(tree.window, ray, cell) { tree.has_block(cell) }
+  } by {
+    window_agrees(tree, cell)
+  }
+
+  if tree.loose_count == 0 or tree.window.covers(ray.last_cell()) {
+    prove every cell: [Int; 3] {
+      if ray.meets(cell, 1) and tree.has_block(cell) { blocks(tree.window, ray, cell) }
+    } by {
+      window_agrees(tree, cell)
+      span_is_between_ends(ray, cell)
+    }
+  }
+}
+
+// A ray that starts in the window can't leave it and come back.
+pub proof fn first_in_window_is_first(tree: Tree, ray: Ray, first: [Int; 3]) {
+  require tree.is_sound(), tree.window.covers(ray.first_cell()), blocks(tree.window, ray, first)
+  require if tree.window.is_tidy() { is_first_stop(tree.window, ray, first) }
+  claim is_first_block(tree, ray, first)
+
+  window_agrees(tree, first)
+  prove every cell: [Int; 3] {
+    if ray.meets(cell, 1) and tree.has_block(cell) { ray.is_no_later(first, cell) }
+  } by {
+    cells_are_in_order(ray, first, cell)
+    span_is_between_ends(ray, cell)
+    prove tree.window.covers(cell)
+    window_agrees(tree, cell)
+    prove blocks(tree.window, ray, cell)
   }
 }

@@ -7,15 +7,15 @@
 must only panic explicitly
 
 import ./course { Course, first_cell, passes }
-import ./crossing { Hit, Travel, entry, hit_at, travel_between }
+import ./crossing { Hit, Travel, travel_between }
 import ./lines { Line, is_in_reach, max_chunk_steps }
 import ./masks { flip_for, flipped, lowest_slot_mirrors, octant_of, slots_onward }
 import ./path { Ray, ends_are_met, ray_between, span_is_between_ends, step_skips_nothing }
 import ./ray
 import ./space { Point, block_size, cell_holding }
 import ./stops {
-  has_stops, is_all_clear, is_clear_before, is_clear_in, is_first_in, is_first_stop, is_span,
-  blocks,
+  clear_in_window_is_clear, first_in_window_is_first, has_stops, is_all_clear, is_clear_before,
+  is_clear_in, is_first_in, is_first_stop, is_span, blocks,
 }
 import ./tree { Slot, Tree }
 import ./window {
@@ -27,13 +27,18 @@ import ./window {
 const short_ray = 8 * block_size
 
 pub simd fn cast(tree: Tree, from: Point, to: Point) -> Hit? {
+  spec path = ray_between(from, to)
+  claim if tree.is_sound() { ray.is_first_hit(tree, path, result) }
+
   window = tree.window
   travel = travel_between(from, to)
   first = window.spot_of(first_cell(from, to)) else return ray.cast(tree, from, to)
+  proof if tree.is_sound() { clear_in_window_is_clear(tree, path) }
   is_short = (travel[0].abs() | travel[1].abs() | travel[2].abs()) < short_ray
   spot = if is_short and window.spot_of(first_cell(to, from)) is some(last) {
     // Any hit is near the middle, and its paint would otherwise be a longer wait than the walk.
     middle = halfway(first, last)
+    proof stops.middle_is_inside(window, path.first_cell(), path.last_cell())
     window.prefetch_paint(window.chunk_at(middle), middle)
     try walk_cells(window, from, to, first, last)
   } else {
@@ -44,14 +49,17 @@ pub simd fn cast(tree: Tree, from: Point, to: Point) -> Hit? {
     }
   }
 
-  cell = window.cell_at(spot)
-  cube = [cell.x * block_size, cell.y * block_size, cell.z * block_size]
-  stop = entry(from.axes(), from.axes(), travel, cube, block_size)
-  hit_at(from, travel, stop, cell, window.block(tree.mixes, spot))
+  proof reading_is_right(window, window.cell_for(spot))
+  proof if tree.is_sound() { first_in_window_is_first(tree, path, window.cell_for(spot)) }
+  ray.hit_on(from, to, window.cell_at(spot), window.block(tree.mixes, spot))
 }
 
 pub fn is_clear(tree: Tree, from: Point, to: Point) -> Bool {
+  spec path = ray_between(from, to)
+  claim if tree.is_sound() { result == ray.is_unblocked(tree, path) }
+
   first = tree.window.spot_of(first_cell(from, to)) else return ray.is_clear(tree, from, to)
+  proof if tree.is_sound() { clear_in_window_is_clear(tree, path) }
   match walk_chunks(tree, from, to, first) {
     :hit(_) => false
     :clear => true

@@ -9,10 +9,6 @@ spec fn is_first_held(tree: Tree, ray: Ray, first: [Int; 3]) -> Bool {
   }
 }
 
-spec fn holds_none(tree: Tree, ray: Ray) -> Bool {
-  every cell: [Int; 3] { not (ray.meets(cell, 1) and tree.has_block(cell)) }
-}
-
 spec fn is_mirrored(
   ray: Ray,
   corner: Key,
@@ -1056,7 +1052,7 @@ proof fn block_is_mirrored(tree: Tree, walk: Walk, cell: [Int; 3]) {
 
 proof fn none_is_none(tree: Tree, walk: Walk) {
   require walk.is_in(tree), every cell: [Int; 3] { not walk.is_block(tree, cell) }
-  claim holds_none(tree, walk.ray)
+  claim is_unblocked(tree, walk.ray)
 
   prove every cell: [Int; 3] { not (walk.ray.meets(cell, 1) and tree.has_block(cell)) } by {
     block_is_mirrored(tree, walk, cell)
@@ -1067,7 +1063,7 @@ proof fn root_is_clear(tree: Tree, walk: Walk, inside: [Int; 3]) {
   require walk.is_in(tree),
     walk.is_in_root(inside),
     walk.is_clear_around(tree, inside, walk.root_level + 1)
-  claim holds_none(tree, walk.ray)
+  claim is_unblocked(tree, walk.ray)
 
   prove every cell: [Int; 3] {
     if walk.is_in_root(cell) { coarse(cell, walk.root_level + 1) == [0; 3] }
