@@ -77,6 +77,13 @@ pub inline fn entry(
   cube: [Int; 3],
   width: Int,
 ) -> Crossing? {
+  proved require 0 < width <= world_width,
+    every axis in 0..3 {
+      -world_width <= 2 * low[axis] <= world_width
+        and -world_width <= 2 * high[axis] <= world_width
+        and -2 * world_width <= cube[axis] <= 2 * world_width
+    }
+
   claim (result is none) == every axis in 0..3 {
     travel[axis] == 0 or gap_to(low[axis], high[axis], travel[axis], cube[axis], width) < 0
   }

@@ -193,3 +193,11 @@ pub proof fn flip_mirrors_digits(travel: Travel, slot: Slot) {
     cases axis, travel[0] < 0, travel[1] < 0, travel[2] < 0
   }
 }
+
+pub proof fn other_slot_stays(mask: u64, flip: Slot, slot: Slot) {
+  require mask != 0, slot != lowest_slot(mask, flip), has_bit(mask, slot ^ flip)
+  claim has_bit(mask & (mask - 1), slot ^ flip)
+
+  lowest_comes_off(mask, slot ^ flip)
+  prove (slot ^ flip) ^ flip == slot by bits
+}

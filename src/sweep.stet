@@ -3,16 +3,36 @@
 // A box can't reach a block before it reaches the nodes around that block. So the search goes down
 // the tree, nearer slots first, and skips each one that the box misses or reaches too late.
 
-part window_sweep
+must only panic explicitly
 
-import ./crossing { Crossing, Hit, Travel, entry, hit_at, travel_between }
-import ./lines { Band }
-import ./masks { Digit, flip_for, flipped, slots_between }
-import ./space {
-  Block, Cell, Coordinate, Hitbox, Motion, OutsideWorld, block_size, cell_holding, unit_bits,
+part window_sweep, proofs/sweep, proofs/window_sweep
+
+import ./crossing {
+  Crossing, Hit, Travel, crosses_first, entry, gap_to, gone_is_on_the_way, hit_at, is_face_ahead,
+  speed_of, travel_between,
 }
-import ./tree { Level, Node, Slot, Tree, key_offset, slot_corner, slot_width }
-import ./window { Region, Spot, field_bits, field_of, spot_of_slot }
+import ./lines { Band, Width, band_has_cell, is_in_reach, is_size, spot_from }
+import ./masks {
+  Digit, digit_of, flip_for, flipped, is_part, lowest_comes_off, lowest_slot, lowest_slot_mirrors,
+  slots_between,
+}
+import ./moves {
+  Move, Time, meeting_is_overlap, move_of, one_moment_shows_meeting, overlap_is_meeting,
+  ratios_are_ordered, rounding_adds_no_overlap,
+}
+import ./path { crossings_are_ordered }
+import ./space {
+  Axis, Block, Cell, Coordinate, Hitbox, Motion, OutsideWorld, block_size, cell_holding, unit_bits,
+}
+import ./tree {
+  Key, Level, Node, Slot, Tree, block_has_nodes, corner_is_shared, is_corner, is_in_world,
+  is_within, key_offset, node_width, slot_corner, slot_is_cube, slot_of, slot_width, window_agrees,
+}
+import ./window {
+  Chunk, LowLevel, Region, Spot, Window, field_bits, field_of, inner, is_in_node, is_level_with,
+  is_spot, packed, reading_is_right, region_has_its_slots, slot_has_its_cells, slot_in,
+  slot_is_inner, spot_is_right, spot_of_slot, spots_add,
+}
 
 // Where a box ended up, and what stopped it, if anything did.
 pub data Sweep { box: Hitbox, hit: Hit? }
@@ -31,6 +51,10 @@ type Search {
 }
 
 pub simd fn sweep(tree: Tree, box: Hitbox, motion: Motion) -> Sweep fails OutsideWorld {
+  claim succeeds == (box.moved(motion) succeeds)
+  claim if succeeds { is_short_of_end(box, motion, result) }
+  claim if succeeds and tree.is_sound() { is_sweep(tree, box, motion, result) }
+
   destination = box.moved(motion)
   Hitbox { low, high } = box
   var search = Search {
@@ -43,18 +67,27 @@ pub simd fn sweep(tree: Tree, box: Hitbox, motion: Motion) -> Sweep fails Outsid
   if not search.visit_window(tree, box) {
     corner = [tree.corner[0] - key_offset, tree.corner[1] - key_offset, tree.corner[2] - key_offset]
     search.visit(tree, tree.root(), corner, tree.root_level)
+    prove search.is_done(tree)
   }
 
   (contact, block) = search.nearest else return Sweep { box: destination, hit: none }
-
-  // Rounding can't push the box into a block. Blocks start and end on whole units, so a box that's
-  // between two units already overlaps each cell that it would at either of them.
   cell = Cell(contact.corner[0], contact.corner[1], contact.corner[2])
   hit = hit_at(low, search.travel, contact.crossing, cell, block)
+  proof {
+    if contact.crossing is some(stop) {
+      gone_is_on_the_way(stop, search.travel, travel_between(low, hit.point))
+    }
+
+    if tree.is_sound() { window_agrees(tree, contact.corner) }
+  }
+
   Sweep { box: box.moved(low.motion_to(hit.point)), hit }
 }
 
 inline fn Search.bound_cells(edit self, travel: Travel) {
+  claim self == Search { ..old self, first_cell: @first_cell, last_cell: @last_cell }
+    and @is_bounded_by(travel)
+
   for axis in 0..3 {
     @first_cell[axis] = (@low[axis] + min(travel[axis], 0)) >> unit_bits
     @last_cell[axis] = (@high[axis] + max(travel[axis], 0) - 1) >> unit_bits
@@ -62,25 +95,75 @@ inline fn Search.bound_cells(edit self, travel: Travel) {
 }
 
 simd fn Search.visit(edit self, tree: Tree, node: Node, corner: [Int; 3], level: Level) {
+  proved require @is_valid(tree), @is_bounded_by(@travel), is_node_at(tree, node, corner, level)
   decreases level
+  claim self == Search { ..old self, nearest: @nearest } and @is_valid(tree)
+  claim is_no_worse(@move(), @best(), (old self).best())
+  claim has_no_rival(tree, @move(), @best(), corner, node_width(level))
 
+  spec (move, start) = (@move(), self)
   flip = flip_for(@travel)
-  var rest = flipped(node.mask & @slots_in_reach(corner, level), flip)
+  in_reach = @slots_in_reach(corner, level)
+  var rest = flipped(node.mask & in_reach, flip)
+  proof node_has_rivals(tree, move, @best(), node, corner, level, in_reach, flip)
   while rest != 0 {
+    invariant self == Search { ..start, nearest: @nearest } and @is_valid(tree)
+    invariant is_no_worse(move, @best(), start.best())
+    invariant is_part(rest, node.mask & in_reach, flip)
+    invariant is_in_mask(tree, move, @best(), corner, level, rest, flip)
+
+    spec (before, earlier) = (rest, @best())
     slot: Slot = rest.trailing_zeros() ^ flip
-    rest &= rest - 1
-    contact = @contact(slot_corner(corner, level, slot), slot_width(level)) else continue
-    if @nearest is some((nearest, _)) and not contact.is_before(nearest, @travel) { continue }
-    if level == 0 {
-      @nearest = (contact, tree.block(node, slot))
-    } else {
-      @visit(tree, tree.child(node, slot), contact.corner, level - 1)
+    proof {
+      lowest_slot_mirrors(rest, flip)
+      masks.lowest_is_in_whole(rest, node.mask & in_reach, flip)
     }
+
+    rest &= rest - 1
+    prove node.has(slot) and has_bit(in_reach, slot)
+    @visit_slot(tree, node, corner, level, slot)
+    proof slot_comes_off(tree, move, earlier, @best(), corner, level, before, flip)
+  }
+}
+
+inline fn Search.visit_slot(
+  edit self,
+  tree: Tree,
+  node: Node,
+  corner: [Int; 3],
+  level: Level,
+  slot: Slot,
+) {
+  spec cube = cube_of(corner, level, slot)
+  proved require @is_valid(tree), @is_bounded_by(@travel), is_node_at(tree, node, corner, level)
+  proved require node.has(slot), @move().spans(cube, slot_width(level))
+  claim self == Search { ..old self, nearest: @nearest } and @is_valid(tree)
+  claim is_no_worse(@move(), @best(), (old self).best())
+  claim has_no_rival(tree, @move(), @best(), cube, slot_width(level))
+
+  proof {
+    child_is_node(tree, node, corner, level, slot)
+    cube_stands_for_cells(@move(), @best(), cube, slot_width(level))
+  }
+
+  contact = @nearer_contact(slot_corner(corner, level, slot), slot_width(level)) else return
+  if level == 0 {
+    proof nearer_is_no_worse(@move(), contact, @best())
+    @nearest = (contact, tree.block(node, slot))
+    proof cube_stands_for_cells(@move(), @best(), cube, 1)
+  } else {
+    @visit(tree, tree.child(node, slot), contact.corner, level - 1)
   }
 }
 
 // The slots of a node that have any cell from `first_cell` to `last_cell`.
 inline fn Search.slots_in_reach(self, corner: [Int; 3], level: Level) -> u64 {
+  proved require @is_bounded_by(@travel), is_near_keys(corner)
+  claim every slot in 0..64 {
+    has_bit(result, slot) == @move().spans(cube_of(corner, level, slot), slot_width(level))
+  }
+
+  proof slots_are_spanned(self, corner, level)
   var low: [Digit; 3] = [0; 3], high: [Digit; 3] = [0; 3]
   for axis in 0..3 {
     first = (@first_cell[axis] - corner[axis]) >> (2 * level)
@@ -93,18 +176,60 @@ inline fn Search.slots_in_reach(self, corner: [Int; 3], level: Level) -> u64 {
   slots_between(low, high)
 }
 
+// The box's contact with a cube that's in reach, if it has one that's before the nearest so far.
+inline fn Search.nearer_contact(self, corner: [Int; 3], cells: Int) -> Contact? {
+  proved require @move().is_valid(),
+    is_in_move(@move(), @best()),
+    @move().spans(corner, cells),
+    0 < cells <= 1 << 20
+  claim (result is not none) == beats(@move(), @best(), corner, cells)
+  claim if result is some(contact) {
+    contact.corner == corner and is_contact(@move(), contact, cells)
+  }
+
+  contact = try @contact(corner, cells)
+  proof if @best() is some(best) { contacts_compare(@move(), contact, cells, best) }
+  if @nearest is some((nearest, _)) and not contact.is_before(nearest, @travel) { return none }
+  contact
+}
+
 // The cube has to be in reach, so that on each axis the box overlaps it at some time. Then they
 // meet unless the box has passed it on one axis by the time that it arrives on another.
 inline fn Search.contact(self, corner: [Int; 3], cells: Int) -> Contact? {
+  spec move = @move()
+  proved require move.is_valid(), move.spans(corner, cells), 0 < cells <= 1 << 20
+  claim (result is not none) == move.meets(corner, cells)
+  claim if result is some(contact) {
+    contact.corner == corner and is_contact(move, contact, cells)
+  }
+
+  proof spanned_cube_is_near(move, corner, cells)
   cube = [corner[0] * block_size, corner[1] * block_size, corner[2] * block_size]
   width = cells * block_size
   low: [Int; 3] = [@low[0], @low[1], @low[2]]
   high: [Int; 3] = [@high[0], @high[1], @high[2]]
-  arrival = entry(low, high, @travel, cube, width) else return Contact { crossing: none, corner }
+  crossing = entry(low, high, @travel, cube, width)
+  prove every axis in 0..3 {
+    move.is_level(corner, cells, axis)
+      and move.to_reach(corner, cells, axis)
+        == gap_to(low[axis], high[axis], @travel[axis], cube[axis], width)
+  } by {
+    cases axis
+  }
+
+  proof arrival_decides(move, Contact { crossing, corner }, cells)
+  arrival = crossing else return Contact { crossing: none, corner }
   var has_passed = false
   for axis in 0..3 {
+    invariant has_passed
+      == any earlier in 0..axis { is_cleared(move, corner, cells, arrival, earlier) }
+
     (if_rising, if_falling) = (cube[axis] + width - low[axis], high[axis] - cube[axis])
     to_leave = if @travel[axis] > 0 { if_rising } else { if_falling }
+    prove to_leave == move.to_clear(corner, cells, axis) and 0 < to_leave <= 1 << 32 by {
+      cases axis
+    }
+
     has_passed |= to_leave * arrival.speed <= arrival.distance * @travel[axis].abs()
   }
 
@@ -114,6 +239,11 @@ inline fn Search.contact(self, corner: [Int; 3], cells: Int) -> Contact? {
 // Of the blocks that are reached at one crossing, the one with the lowest x, then y, then z is
 // first. No block comes before a cube that holds it, which is what lets the search skip that cube.
 inline fn Contact.is_before(self, other: Contact, travel: Travel) -> Bool {
+  proved require is_stop(travel, @crossing), is_stop(travel, other.crossing)
+  claim result
+    == (is_earlier(travel, @crossing, other.crossing)
+      or (@crossing == other.crossing and is_lower(@corner, other.corner)))
+
   match (@crossing, other.crossing) {
     (some(mine), some(theirs)) if mine != theirs => mine.is_before(theirs, travel)
     (none, some(_)) => true

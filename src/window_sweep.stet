@@ -10,6 +10,13 @@ const longest_move = 80 * block_size
 
 // Returns false, and does nothing, if the sweep has to be left to the tree.
 inline fn Search.visit_window(edit self, tree: Tree, box: Hitbox) -> Bool {
+  proved require @move() == move_of(box, @travel),
+    @is_valid(tree),
+    @is_bounded_by(@travel),
+    @nearest is none
+  claim if result { @move() == (old self).move() and @is_valid(tree) } else { self == old self }
+  claim if result and tree.is_sound() { @is_done(tree) }
+
   window = tree.window
   size = travel_between(box.low, box.high)
   if not 3.all_below(axis => size[axis] <= widest_box and @travel[axis].abs() <= longest_move) {
@@ -22,51 +29,138 @@ inline fn Search.visit_window(edit self, tree: Tree, box: Hitbox) -> Bool {
     return false
   }
 
+  spec (move, whole) = (@move(), self)
   band = Band(box.low, [size[0], size[1], size[2]], @travel, start)
-  var reach = Region {
-    low: window.spot_nearest(@first_cell),
-    high: window.spot_nearest(@last_cell),
+  var reach = @reach_in(window)
+  prove is_band(window, band, move)
+  grid = Grid(reach, @travel)
+  proof grid_has_rivals(window, self, reach, grid)
+  var layer = grid.corner
+  for z in 0..grid.counts[2] {
+    invariant @move() == move and @is_searching(tree, reach) and layer == grid.spot(0, 0, z)
+    invariant if window.is_tidy() { grid.is_done_before(window, move, @best(), 0, 0, z) }
+
+    var row = layer
+    for y in 0..grid.counts[1] {
+      invariant @move() == move and @is_searching(tree, reach) and row == grid.spot(0, y, z)
+      invariant if window.is_tidy() { grid.is_done_before(window, move, @best(), 0, y, z) }
+
+      var at = row
+      for x in 0..grid.counts[0] {
+        invariant @move() == move and @is_searching(tree, reach) and at == grid.spot(x, y, z)
+        invariant if window.is_tidy() { grid.is_done_before(window, move, @best(), x, y, z) }
+
+        spec earlier = @best()
+        proof chunk_is_in_grid(window, move, grid, x, y, z)
+        @visit_chunk(tree, band, at, edit reach, proof_only(window.cell_for(at)))
+        proof if window.is_tidy() { chunk_is_done(window, move, earlier, @best(), grid, x, y, z) }
+        at +%= grid.steps[0]
+      }
+
+      proof if window.is_tidy() { row_is_done(window, move, @best(), grid, y, z) }
+      row +%= grid.steps[1]
+    }
+
+    proof if window.is_tidy() { layer_is_done(window, move, @best(), grid, z) }
+    layer +%= grid.steps[2]
   }
+
+  proof if tree.is_sound() { grid_is_done(tree, whole, self, grid) }
+  true
+}
+
+// The chunks that a box could reach, from the corner that it comes to first.
+type Grid {
+  corner: Spot,
+  steps: [u64; 3],
+  counts: [Int; 3],
+  reach: ProofOnly<Region>,
+  travel: ProofOnly<Travel>,
+}
+
+inline fn Grid.new(reach: Region, travel: Travel) -> Grid {
+  claim result.reach == reach and result.travel == travel and result.is_laid_out()
 
   var corner = [u64(0); 3], steps = [u64(0); 3], counts = [0; 3]
   for axis in 0..3 {
     (low, high) = (field_of(reach.low, axis) >> 4, field_of(reach.high, axis) >> 4)
-    corner[axis] = u64(if @travel[axis] < 0 { high } else { low }) <<% (field_bits * axis + 4)
-    steps[axis] = u64.wrap((@travel[axis] >> 63) | 1) <<% (field_bits * axis + 4)
+    corner[axis] = u64(if travel[axis] < 0 { high } else { low }) <<% (field_bits * axis + 4)
+    steps[axis] = u64.wrap((travel[axis] >> 63) | 1) <<% (field_bits * axis + 4)
     counts[axis] = high - low + 1
   }
 
+  Grid {
+    corner: corner[0] +% corner[1] +% corner[2],
+    steps,
+    counts,
+    reach: proof_only(reach),
+    travel: proof_only(travel),
+  }
+}
+
+// The part of the window that's from `first_cell` to `last_cell`.
+inline fn Search.reach_in(self, window: Window) -> Region {
+  proved require @has_bounds(), window.covers(@home())
+  claim is_reach(window, self, result)
+
+  Region { low: window.spot_nearest(@first_cell), high: window.spot_nearest(@last_cell) }
+}
+
+inline fn Search.visit_chunk(
+  edit self,
+  tree: Tree,
+  band: Band,
+  corner: Spot,
+  edit reach: Region,
+  node: ProofOnly<[Int; 3]>,
+) {
+  proved require @is_searching(tree, reach),
+    is_band(tree.window, band, @move()),
+    is_node(tree.window, corner, node, 1)
+  proved require is_near(@move(), node, 200)
+  claim @move() == (old self).move()
+    and @is_searching(tree, reach)
+    and is_no_worse(@move(), @best(), (old self).best())
+  claim if tree.window.is_tidy() { has_rivals(tree.window, @move(), @best(), node, 1, 0, 0) }
+
+  window = tree.window
+  spec (move, start) = (@move(), @best())
+  proof reading_is_right(window, node)
   flip = flip_for(@travel)
-  var layer = corner[0] | corner[1] | corner[2]
-  for _ in 0..counts[2] {
-    var row = layer
-    for _ in 0..counts[1] {
-      var at = row
-      for _ in 0..counts[0] {
-        chunk = window.chunk_at(at)
-        var leaves = chunk.mask & band.slots(at, 1) & reach.slots(at, 1)
-        if leaves != 0 { leaves = flipped(leaves, flip) }
-        while leaves != 0 {
-          leaf: Slot = leaves.trailing_zeros() ^ flip
-          leaves &= leaves - 1
-          inner = at + 4 * spot_of_slot(leaf)
-          window.prefetch_paint(chunk, inner)
-          cells = window.mask(chunk.masks, inner) & band.slots(inner, 0) & reach.slots(inner, 0)
-          if cells != 0 and @visit_cells(tree, inner, cells, edit reach) {
-            leaves &= flipped(reach.slots(at, 1), flip)
-          }
-        }
-
-        at +%= steps[0]
-      }
-
-      row +%= steps[1]
-    }
-
-    layer +%= steps[2]
+  chunk = window.chunk_at(corner)
+  var leaves = chunk.mask & band.slots(corner, 1) & reach.slots(corner, 1)
+  proof if window.is_tidy() {
+    masks_have_rivals(window, self, reach, band, node, 1)
+    flipping_keeps_rivals(window, move, @best(), node, 1, leaves, flip)
   }
 
-  true
+  if leaves != 0 { leaves = flipped(leaves, flip) }
+  while leaves != 0 {
+    invariant @move() == move and @is_searching(tree, reach) and is_no_worse(move, @best(), start)
+    invariant if window.is_tidy() { has_rivals(window, move, @best(), node, 1, leaves, flip) }
+
+    spec (before, earlier) = (leaves, @best())
+    slot: Slot = leaves.trailing_zeros() ^ flip
+    spec leaf = inner(node, slot, 1)
+    proof {
+      lowest_slot_mirrors(leaves, flip)
+      slot_is_inner(window, node, slot, 1)
+      reading_is_right(window, leaf)
+      masks_have_rivals(window, self, reach, band, leaf, 0)
+    }
+
+    leaves &= leaves - 1
+    at = corner + 4 * spot_of_slot(slot)
+    window.prefetch_paint(chunk, at)
+    cells = window.mask(chunk.masks, at) & band.slots(at, 0) & reach.slots(at, 0)
+    is_nearer = cells != 0 and @visit_cells(tree, at, cells, edit reach, proof_only(leaf))
+    proof if window.is_tidy() {
+      rival_comes_off(window, move, earlier, @best(), node, 1, before, flip)
+      reach_keeps_rivals(window, self, reach, node, 1, leaves, flip)
+    }
+
+    if is_nearer { leaves &= flipped(reach.slots(corner, 1), flip) }
+  }
 }
 
 // Returns true if one of these cells of a leaf is the nearest so far, and then shortens `reach`.
@@ -76,30 +170,75 @@ simd fn Search.visit_cells(
   corner: Spot,
   cells: u64,
   edit reach: Region,
+  node: ProofOnly<[Int; 3]>,
 ) -> Bool {
+  proved require @is_searching(tree, reach), is_node(tree.window, corner, node, 0)
+  proved require cells & ~tree.window.leaf_of(node) == 0, cells & ~reach.slots(corner, 0) == 0
+  proved require has_rivals(tree.window, @move(), @best(), node, 0, cells, 0)
+  claim @move() == (old self).move()
+    and @is_searching(tree, reach)
+    and is_no_worse(@move(), @best(), (old self).best())
+  claim has_rivals(tree.window, @move(), @best(), node, 0, 0, 0)
+
   window = tree.window
+  spec (move, start, first_reach) = (@move(), self, reach)
   flip = flip_for(@travel)
   var rest = flipped(cells, flip), is_nearer = false
+  proof flipping_keeps_rivals(window, move, @best(), node, 0, cells, flip)
   while rest != 0 {
-    spot = corner + spot_of_slot(rest.trailing_zeros() ^ flip)
-    rest &= rest - 1
-    contact = @contact(window.cell_at(spot).axes(), 1) else continue
-    if @nearest is some((nearest, _)) and not contact.is_before(nearest, @travel) { continue }
-    @nearest = (contact, window.block(tree.mixes, spot))
-    is_nearer = true
+    invariant @move() == move
+      and @is_searching(tree, reach)
+      and is_no_worse(move, @best(), start.best())
+    invariant is_part(rest, cells, flip) and has_rivals(window, move, @best(), node, 0, rest, flip)
 
-    // The extra unit takes in the blocks that the box touches at that moment, which may tie.
-    var travel: Travel = if contact.crossing is some(crossing) {
-      crossing.gone(@travel)
-    } else {
-      [0; 3]
+    spec (before, earlier) = (rest, @best())
+    slot: Slot = rest.trailing_zeros() ^ flip
+    spec cell = inner(node, slot, 0)
+    proof {
+      lowest_slot_mirrors(rest, flip)
+      masks.lowest_is_in_whole(rest, cells, flip)
+      slot_is_inner(window, node, slot, 0)
+      reading_is_right(window, cell)
+      prove has_bit(window.leaf_of(node), slot) and has_bit(first_reach.slots(corner, 0), slot)
+      reach_has_slot(window, start, first_reach, cell, node, 0)
     }
 
-    for axis in 0..3 { travel[axis] += @travel[axis].sign() }
-    @bound_cells(travel)
-    reach = Region { low: window.spot_nearest(@first_cell), high: window.spot_nearest(@last_cell) }
+    spot = corner + spot_of_slot(slot)
+    rest &= rest - 1
+    contact = @nearer_contact(window.cell_at(spot).axes(), 1) else {
+      proof rival_comes_off(window, move, earlier, earlier, node, 0, before, flip)
+      continue
+    }
+
+    proof nearer_is_no_worse(move, contact, earlier)
+    @stop_at(contact, window.block(tree.mixes, spot))
+    is_nearer = true
+    reach = @reach_in(window)
+    proof {
+      rival_comes_off(window, move, earlier, @best(), node, 0, before, flip)
+      reach_keeps_rivals(window, self, reach, node, 0, rest, flip)
+    }
+
     rest &= flipped(reach.slots(corner, 0), flip)
   }
 
   is_nearer
+}
+
+// Makes a block the nearest, and bounds just the cells that could still be nearer.
+inline fn Search.stop_at(edit self, contact: Contact, block: Block) {
+  proved require @move().is_valid(), is_stop(@travel, contact.crossing)
+  claim @move() == (old self).move() and @best() == contact and @has_bounds()
+
+  @nearest = (contact, block)
+
+  // The extra unit takes in the blocks that the box touches at that moment, which may tie.
+  gone: Travel = if contact.crossing is some(crossing) { crossing.gone(@travel) } else { [0; 3] }
+  proof if contact.crossing is some(crossing) { gone_is_on_the_way(crossing, @travel, gone) }
+  @bound_cells([
+    gone[0] + @travel[0].sign(),
+    gone[1] + @travel[1].sign(),
+    gone[2] + @travel[2].sign(),
+  ])
+  proof bounds_have_rivals(self, contact, gone)
 }

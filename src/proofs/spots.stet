@@ -302,3 +302,15 @@ pub proof fn slot_is_inner(window: Window, node: [Int; 3], slot: Slot, level: Lo
   packing_keeps_fields(child[0] - window.low[0], child[1] - window.low[1], child[2] - window.low[2])
   cases level
 }
+
+pub proof fn cell_is_in_slot(cell: [Int; 3], node: [Int; 3], level: LowLevel) {
+  require is_in_node(cell, node, level)
+
+  spec width = if level == 0 { 1 } else { 4 }
+  claim every axis in 0..3 {
+    0 <= cell[axis] - node[axis] - width * digit_of(slot_in(cell, level), axis) < width
+  } by {
+    prove digit_of(slot_in(cell, level), axis) == digit_in(cell[axis], level)
+    cases axis, level
+  }
+}
