@@ -8,7 +8,9 @@ import ./src/ray { is_first_hit, is_unblocked }
 import ./src/sight
 import ./src/slide
 import ./src/space
-import ./src/sweep
+import ./src/sweep {
+  is_in_block, is_short_of_end, is_stop_fair, is_sweep, is_way_clear, stays_in_world, sweep_is_safe,
+}
 import ./src/tree { Tree }
 import ./src/window_ray
 
@@ -101,8 +103,26 @@ pub proof fn sight_is_mutual(world: World, me: Point, you: Point) {
 // motion would take the box outside the world.
 pub fn World.sweep(self, box: Hitbox, motion: Motion) -> Sweep fails OutsideWorld {
   claim never allocates
+  claim succeeds == stays_in_world(box, motion)
 
-  sweep.sweep(@tree, box, motion)
+  // It stops at the first block in its way, by the rules for ties, or else goes all the way.
+  claim if succeeds and @tree.is_sound() {
+    is_sweep(@tree, box, motion, result) and is_short_of_end(box, motion, result)
+  }
+
+  // Unless it starts in a block, it passes through none and ends in none.
+  claim if succeeds and @tree.is_sound() and not is_in_block(@tree, box) {
+    is_way_clear(@tree, box, motion, result) and not is_in_block(@tree, result.box)
+  }
+
+  // It's only stopped by a block that it would enter, and never at a seam.
+  claim if succeeds and @tree.is_sound() and result.hit is some(hit) {
+    is_stop_fair(@tree, box, motion, hit)
+  }
+
+  swept = sweep.sweep(@tree, box, motion)
+  proof if @tree.is_sound() { sweep_is_safe(@tree, box, motion, swept) }
+  swept
 }
 
 // Sweeps a box, and after each hit carries on with the part of the motion that runs along that

@@ -5,7 +5,7 @@
 
 must only panic explicitly
 
-part window_sweep, proofs/sweep, proofs/window_sweep
+part window_sweep, proofs/sweep, proofs/window_sweep, proofs/safety
 
 import ./crossing {
   Crossing, Hit, Travel, crosses_first, entry, gap_to, gone_is_on_the_way, hit_at, is_face_ahead,
@@ -51,7 +51,7 @@ type Search {
 }
 
 pub simd fn sweep(tree: Tree, box: Hitbox, motion: Motion) -> Sweep fails OutsideWorld {
-  claim succeeds == (box.moved(motion) succeeds)
+  claim succeeds == stays_in_world(box, motion)
   claim if succeeds { is_short_of_end(box, motion, result) }
   claim if succeeds and tree.is_sound() { is_sweep(tree, box, motion, result) }
 

@@ -43,6 +43,10 @@ pub spec fn is_short_of_end(box: Hitbox, motion: Motion, swept: Sweep) -> Bool {
     }
 }
 
+pub spec fn stays_in_world(box: Hitbox, motion: Motion) -> Bool {
+  is_travel(motion) and move_of(box, [motion.x, motion.y, motion.z]).is_valid()
+}
+
 pub spec fn is_travel(motion: Motion) -> Bool {
   widest = 1 << 30
   -widest <= motion.x <= widest and -widest <= motion.y <= widest and -widest <= motion.z <= widest
