@@ -6,7 +6,7 @@ import ./src/crossing
 import ./src/path { ray_between, way_back_is_the_same }
 import ./src/ray { is_first_hit, is_unblocked }
 import ./src/sight
-import ./src/slide
+import ./src/slide { is_slide }
 import ./src/space
 import ./src/sweep {
   is_in_block, is_short_of_end, is_stop_fair, is_sweep, is_way_clear, stays_in_world, sweep_is_safe,
@@ -129,6 +129,10 @@ pub fn World.sweep(self, box: Hitbox, motion: Motion) -> Sweep fails OutsideWorl
 // face. This is the call for moving a player. It fails when `sweep` would.
 pub fn World.slide(self, box: Hitbox, motion: Motion) -> Slide fails OutsideWorld {
   claim never allocates
+  claim succeeds == stays_in_world(box, motion)
+
+  // Unless it starts in a block, it ends in none.
+  claim if succeeds and @tree.is_sound() { is_slide(@tree, box, motion, result) }
 
   slide.slide(@tree, box, motion)
 }

@@ -3,46 +3,107 @@
 // All the cells that it could reach fit in one mask, if each goes in the slot that it has in its
 // own leaf. A range of cells is then a range of slots that may wrap around.
 
-import ./crossing { Crossing, Travel }
-import ./masks { Digit, slots_between, slots_from }
-import ./slide { Slide, stop_bit }
-import ./space { Axis, Hitbox, Motion, Point, block_size, unit_bits }
-import ./window { Spot, Window, field_bits, field_of }
+must only panic explicitly
+
+part proofs/short_slide
+
+import ./crossing { Crossing, Travel, crosses_first, gone_is_on_the_way, speed_of }
+import ./masks { Digit, digit_of, slots_between, slots_from }
+import ./moves {
+  Move, Time, move_of, overlap_is_meeting, ratios_are_ordered, rounding_adds_no_overlap,
+}
+import ./path { crossings_are_ordered }
+import ./slide { Slide, is_slide, stop_bit }
+import ./space { Axis, Coordinate, Hitbox, Motion, Point, block_size, unit_bits }
+import ./sweep { is_in_block, stays_in_world }
+import ./tree { Slot, Tree, window_agrees }
+import ./window {
+  Spot, Window, digits_decide, field_bits, field_of, is_in_node, is_spot, node_is_shared,
+  reading_is_right, slot_in, spot_is_its_fields,
+}
 
 // Returns none if the motion or the box is too large, or isn't within the window.
-pub inline fn slide(window: Window, box: Hitbox, motion: Motion) -> Slide? {
+pub inline fn slide(tree: Tree, box: Hitbox, motion: Motion) -> Slide? {
+  claim if result is some(slid) {
+    stays_in_world(box, motion) and if tree.is_sound() { is_slide(tree, box, motion, slid) }
+  }
+
+  window = tree.window
   rest: Steps = [try Step.of(motion.x), try Step.of(motion.y), try Step.of(motion.z)]
-  var mover = Mover { low: box.low.axes(), high: box.high.axes(), rest }
+  Hitbox { low, high } = box
+  var mover = Mover { low: [low.x, low.y, low.z], high: [high.x, high.y, high.z], rest }
   var first = [0; 3], last = [0; 3]
   for axis in 0..3 {
     (first[axis], last[axis]) = mover.cells_in_reach(axis)
     if last[axis] - first[axis] > 3 { return none }
   }
 
-  solid = solid_between(window, try window.spot_of(first), try window.spot_of(last))
-  mover.slide(solid)
+  spec start = mover
+  solid = solid_between(
+    window,
+    try window.spot_of(first),
+    try window.spot_of(last),
+    proof_only(first),
+    proof_only(last),
+  )
+  slid = mover.slide(solid)
+  proof if tree.is_sound() {
+    mask_stands_for_tree(tree, solid, start, box, motion, slid, first, last)
+  }
+
+  slid
 }
 
 type Step = Int where -block_size <= it <= block_size
 type Steps = [Step; 3]
 
 // `stops` has a bit for each face that has stopped it.
-type Mover { low: [Int; 3], high: [Int; 3], rest: Steps, stops: u8 = 0 }
+type Mover { low: [Coordinate; 3], high: [Coordinate; 3], rest: Steps, stops: u8 = 0 }
 
 // The solid cells from `first` to `last`, which are in at most two leaves along each axis.
-inline fn solid_between(window: Window, first: Spot, last: Spot) -> u64 {
-  blend(
+inline fn solid_between(
+  window: Window,
+  first: Spot,
+  last: Spot,
+  low: ProofOnly<[Int; 3]>,
+  high: ProofOnly<[Int; 3]>,
+) -> u64 {
+  proved require window.covers(low),
+    window.covers(high),
+    first == window.spot_for(low),
+    last == window.spot_for(high)
+  proved require every axis in 0..3 { 0 <= high[axis] - low[axis] <= 3 }
+  claim is_copy_of(window, result, low, high)
+
+  proof corners_are_read(window, low, high)
+  solid = blend(
     first,
     last,
     0,
     in_x => blend(in_x, last, 1, in_y => blend(in_y, last, 2, spot => window.mask_at(spot))),
   )
+
+  prove solid == blended(window, low, high)
+  proof blend_is_copy(window, low, high)
+  solid
 }
 
 inline fn blend(first: Spot, last: Spot, axis: Axis, mask_at: fn(Spot) -> u64) -> u64 {
-  field = ((u64(1) << field_bits) - 1) << (field_bits * axis)
-  (near, far) = (mask_at(first), mask_at(first ^ ((first ^ last) & field)))
-  far ^ ((near ^ far) & slots_from(axis, field_of(first, axis) & 3))
+  merged(mask_at(first), mask_at(with_field(first, last, axis)), axis, field_of(first, axis) & 3)
+}
+
+// A spot, with one of its fields taken from another.
+inline fn with_field(spot: Spot, other: Spot, axis: Axis) -> Spot {
+  spot ^ ((spot ^ other) & (((u64(1) << field_bits) - 1) << (field_bits * axis)))
+}
+
+// The slots of `near` from a digit upward along one axis, and those of `far` below it.
+inline fn merged(near: u64, far: u64, axis: Axis, digit: Digit) -> u64 {
+  claim every slot in 0..64 {
+    has_bit(result, slot) == has_bit(if digit_of(slot, axis) >= digit { near } else { far }, slot)
+  }
+
+  far ^ ((near ^ far) & slots_from(axis, digit))
 }
 
 inline fn Mover.cells_in_reach(self, axis: Axis) -> (Int, Int) {
@@ -58,88 +119,197 @@ inline fn Mover.gap(self, axis: Axis) -> Int {
 }
 
 inline fn Mover.slide(edit self, solid: u64) -> Slide {
+  proved require @is_valid(), @stops == 0
+  claim (old self).leads_to(result.box)
+  claim result.is_stuck == (old self).is_in(solid)
+    and if result.is_stuck { (old self).is_at(result.box, [0; 3]) }
+  claim result.is_stuck or not is_box_in(solid, result.box)
+  claim if not (old self).can_reach(solid) { (old self).is_at(result.box, (old self).travel()) }
+
+  spec start = self
+
   // Each pass but the last ends the motion on an axis that had some.
-  loop {
-    // On each axis, the slots that the box is in now, and those that it's in or will come to.
-    var now = [u64(0); 3], reach = [u64(0); 3]
-    for axis in 0..3 {
-      now[axis] = slots_around(axis, @low[axis] >> unit_bits, (@high[axis] - 1) >> unit_bits)
-      (first, last) = @cells_in_reach(axis)
-      reach[axis] = slots_around(axis, first, last)
+  for pass in 0..4 {
+    invariant @is_valid() and start.has_become(self) and @moving_count() + pass <= 3
+    invariant if pass == 0 {
+      self == start
+    } else {
+      start.can_reach(solid) and not start.is_in(solid) and not @is_in(solid)
     }
+
+    // On each axis, the slots that the box is in now, and those that it's in or will come to.
+    now = [@slots_now(0), @slots_now(1), @slots_now(2)]
+    var reach = [@slots_in_reach(0), @slots_in_reach(1), @slots_in_reach(2)]
+    proof masks_are_exact(self, solid, now, reach)
 
     // A stop never leaves the box in a block, so this can only be so at the start.
     if (solid & now[0] & now[1] & now[2]) != 0 { return Slide.stuck(@box()) }
-
-    // A block that it's pressed against, such as the ground, stops it at once.
-    for axis in 0..3 {
-      ahead = solid & reach[axis] & now[(axis + 1) % 3] & now[(axis + 2) % 3]
-      is_pressed = (ahead != 0) & (@gap(axis) == 0)
-      @stops |= stop_bit(axis, @rest[axis] > 0) * u8(is_pressed)
-      @rest[axis] *= Int(not is_pressed)
-      reach[axis] = if is_pressed { now[axis] } else { reach[axis] }
-    }
-
+    @press(solid, now, edit reach)
+    proof masks_are_exact(self, solid, now, reach)
     is_free = (solid & reach[0] & reach[1] & reach[2]) == 0
     if not is_free and @first_stop(solid, now, reach) is some(stop) {
-      travel: Travel = [@rest[0], @rest[1], @rest[2]]
-      gone = stop.gone(travel)
-      for axis in 0..3 {
-        is_stopped = axis == stop.axis
-        @stops |= stop_bit(axis, @rest[axis] > 0) * u8(is_stopped)
-        @low[axis] += gone[axis]
-        @high[axis] += gone[axis]
-        @rest[axis] = (@rest[axis] - gone[axis]) * Int(not is_stopped)
-      }
-
+      @stop_at(stop, proof_only(solid))
       continue
     }
 
-    for axis in 0..3 {
-      @low[axis] += @rest[axis]
-      @high[axis] += @rest[axis]
-    }
-
+    proof if is_free { unreached_is_clear(self, solid) }
+    @finish(proof_only(solid))
     return Slide.ended(@box(), @stops)
   }
+
+  never
+}
+
+inline fn Mover.slots_now(self, axis: Axis) -> u64 {
+  proved require @is_valid()
+  claim @is_now(result, axis)
+
+  slots_around(axis, @low[axis] >> unit_bits, (@high[axis] - 1) >> unit_bits)
+}
+
+inline fn Mover.slots_in_reach(self, axis: Axis) -> u64 {
+  proved require @is_valid()
+  claim @is_reach(result, axis)
+
+  (first, last) = @cells_in_reach(axis)
+  slots_around(axis, first, last)
+}
+
+// A block that the box is pressed against, such as the ground, stops it at once.
+inline fn Mover.press(edit self, solid: u64, now: [u64; 3], edit reach: [u64; 3]) {
+  proved require @is_valid(), @has_masks(now, reach)
+  claim @low == old @low
+    and @high == old @high
+    and every axis in 0..3 { @rest[axis] == 0 or @rest[axis] == (old @rest)[axis] }
+  claim @has_masks(now, reach)
+  claim if (solid & (old reach)[0] & (old reach)[1] & (old reach)[2]) == 0 { @rest == old @rest }
+
+  spec (start, whole) = (self, reach)
+  proof now_is_in_reach(self, now, reach)
+  for axis in 0..3 {
+    invariant @low == start.low and @high == start.high
+    invariant every one in 0..3 {
+      (@rest[one] == start.rest[one] and reach[one] == whole[one])
+        or (one < axis
+          and @rest[one] == 0
+          and reach[one] == now[one]
+          and (solid & whole[0] & whole[1] & whole[2]) != 0)
+    }
+
+    ahead = solid & reach[axis] & now[(axis + 1) % 3] & now[(axis + 2) % 3]
+    prove ahead == 0 or (solid & whole[0] & whole[1] & whole[2]) != 0 by { cases axis }
+    is_pressed = (ahead != 0) & (@gap(axis) == 0)
+    @stops |= stop_bit(axis, @rest[axis] > 0) * u8(is_pressed)
+    @rest[axis] *= Int(not is_pressed)
+    reach[axis] = if is_pressed { now[axis] } else { reach[axis] }
+  }
+}
+
+// The box only ever moves in these two, and each asks that it's in no block on the way.
+inline fn Mover.stop_at(edit self, stop: Crossing, solid: ProofOnly<u64>) {
+  proved require @is_valid(), stop.is_in_move(@travel()), @is_clear_until(solid, stop)
+  claim @is_valid() and (old self).has_become(self) and not @is_in(solid)
+  claim @moving_count() < (old self).moving_count()
+
+  spec start = self
+  gone = stop.gone([@rest[0], @rest[1], @rest[2]])
+  proof gone_is_on_the_way(stop, @travel(), gone)
+  for axis in 0..3 {
+    is_stopped = axis == stop.axis
+    @stops |= stop_bit(axis, @rest[axis] > 0) * u8(is_stopped)
+    @low[axis] += gone[axis]
+    @high[axis] += gone[axis]
+    @rest[axis] = (@rest[axis] - gone[axis]) * Int(not is_stopped)
+  }
+
+  proof stop_is_clear(start, self, solid, stop, gone)
+}
+
+inline fn Mover.finish(edit self, solid: ProofOnly<u64>) {
+  proved require @is_valid(), @is_clear_until(solid, none)
+  claim every axis in 0..3 {
+    @low[axis] == (old @low)[axis] + (old @rest)[axis]
+      and @high[axis] == (old @high)[axis] + (old @rest)[axis]
+  }
+
+  claim not @is_in(solid)
+
+  spec start = self
+  for axis in 0..3 {
+    @low[axis] += @rest[axis]
+    @high[axis] += @rest[axis]
+  }
+
+  proof end_is_clear(start, self, solid)
 }
 
 // The first crossing at which the box would enter a block. It has at most one on each axis.
 inline fn Mover.first_stop(self, solid: u64, now: [u64; 3], reach: [u64; 3]) -> Crossing? {
+  proved require @is_valid(), @has_masks(now, reach), not @is_in(solid)
+  claim @is_clear_until(solid, result) and if result is some(stop) { stop.is_in_move(@travel()) }
+
   travel: Travel = [@rest[0], @rest[1], @rest[2]]
-  var crossings = [Crossing { axis: 0, distance: 0, speed: 0 }; 3]
-  var to_leave = [0; 3], behind = [u64(0); 3]
-  for axis in 0..3 {
-    crossings[axis] = Crossing { axis, distance: @gap(axis), speed: @rest[axis].abs() }
-    back = if @rest[axis] > 0 { @low[axis] } else { @high[axis] - 1 }
-    to_leave[axis] = ((back ^ -Int(@rest[axis] > 0)) & (block_size - 1)) + 1
-    behind[axis] = slots_around(axis, back >> unit_bits, back >> unit_bits)
-  }
 
   // This is later than any real crossing.
   var first = Crossing { axis: 0, distance: 1, speed: 0 }
   for axis in 0..3 {
-    crossing = crossings[axis]
-    var entered = solid & reach[axis] & ~now[axis]
-    for other in 0..3 {
-      if other == axis { continue }
-      has_left = to_leave[other] * crossing.speed <= crossing.distance * crossings[other].speed
-      entered &= if crossings[other].is_before(crossing, travel) {
-        reach[other]
-      } else {
-        now[other]
-      }
-
-      entered &= ~(behind[other] * u64(has_left))
+    invariant first.is_in_move(travel) or (first.distance == 1 and first.speed == 0)
+    invariant every done in 0..axis {
+      @entered(solid, now, reach, done) == 0 or is_no_later(first, @crossing(done))
     }
 
-    is_first = (entered != 0) & crossing.is_before(first, travel)
+    crossing = @crossing(axis)
+    is_entered = @entered(solid, now, reach, axis) != 0
+    proof entering_is_in_move(self, solid, now, reach, axis)
+    spec earlier = first
+    is_first = is_entered & crossing.is_before(first, travel)
     first.axis = if is_first { axis } else { first.axis }
     first.distance = if is_first { crossing.distance } else { first.distance }
     first.speed = if is_first { crossing.speed } else { first.speed }
+    prove every done in 0..axis {
+      @entered(solid, now, reach, done) == 0 or is_no_later(first, @crossing(done))
+    } by {
+      entering_is_in_move(self, solid, now, reach, done)
+      if is_first {
+        ratios_are_ordered(
+          first.distance,
+          first.speed,
+          earlier.distance,
+          earlier.speed,
+          @crossing(done).distance,
+          @crossing(done).speed,
+        )
+      }
+    }
   }
 
+  proof first_entry_is_first(self, solid, now, reach, first)
   if first.speed > 0 { first } else { none }
+}
+
+// When the box's front would reach the next plane on one axis.
+inline fn Mover.crossing(self, axis: Axis) -> Crossing {
+  Crossing { axis, distance: @gap(axis), speed: @rest[axis].abs() }
+}
+
+// The solid slots that the box enters at that crossing.
+inline fn Mover.entered(self, solid: u64, now: [u64; 3], reach: [u64; 3], axis: Axis) -> u64 {
+  solid
+    & reach[axis]
+    & ~now[axis]
+    & @slots_at(now, reach, axis, (axis + 1) % 3)
+    & @slots_at(now, reach, axis, (axis + 2) % 3)
+}
+
+// The slots that the box is in along another axis, at that crossing.
+inline fn Mover.slots_at(self, now: [u64; 3], reach: [u64; 3], axis: Axis, other: Axis) -> u64 {
+  (crossing, theirs) = (@crossing(axis), @crossing(other))
+  back = if @rest[other] > 0 { @low[other] } else { @high[other] - 1 }
+  to_leave = ((back ^ -Int(@rest[other] > 0)) & (block_size - 1)) + 1
+  has_left = to_leave * crossing.speed <= crossing.distance * theirs.speed
+  behind = slots_around(other, back >> unit_bits, back >> unit_bits)
+  has_arrived = theirs.is_before(crossing, [@rest[0], @rest[1], @rest[2]])
+  (if has_arrived { reach[other] } else { now[other] }) & ~(behind * u64(has_left))
 }
 
 inline fn Mover.box(self) -> Hitbox {
@@ -151,6 +321,9 @@ inline fn Mover.box(self) -> Hitbox {
 
 // The slots of up to four cells along one axis.
 inline fn slots_around(axis: Axis, first: Int, last: Int) -> u64 {
+  claim if 0 <= last - first <= 3 { is_ring(result, axis, first, last) }
+
+  proof rings_are_right(axis, first, last)
   rings[axis][first & 3][last & 3]
 }
 

@@ -1,8 +1,11 @@
 // Moves a box as a player would expect to move: what stops it on one axis leaves the others free.
 
+must only panic explicitly
+
+import ./moves { move_of }
 import ./short_slide
 import ./space { Axis, Face, Hitbox, Motion, OutsideWorld }
-import ./sweep { sweep }
+import ./sweep { is_in_block, is_travel, stays_in_world, sweep, sweep_is_safe }
 import ./tree { Tree }
 
 pub type Slide {
@@ -24,16 +27,70 @@ internal fn Slide.stuck(box: Hitbox) -> Slide { Slide { box, is_stuck: true, sto
 
 internal fn Slide.ended(box: Hitbox, stops: u8) -> Slide { Slide { box, is_stuck: false, stops } }
 
+// A box that starts in a block stays where it is. Any other ends in no block, and goes all the way
+// if there's none in the cuboid around its move.
+pub spec fn is_slide(tree: Tree, box: Hitbox, motion: Motion, slid: Slide) -> Bool {
+  is_part_way(box, motion, slid.box)
+    and slid.is_stuck == is_in_block(tree, box)
+    and (if slid.is_stuck { slid.box == box } else { not is_in_block(tree, slid.box) })
+    and (is_near_block(tree, box, motion) or box.low.motion_to(slid.box.low) == motion)
+}
+
+// The box has kept its size, and has gone no further than its motion on any axis, nor backward.
+spec fn is_part_way(box: Hitbox, motion: Motion, end: Hitbox) -> Bool {
+  every axis in 0..3 {
+    gone = end.low.axes()[axis] - box.low.axes()[axis]
+    end.high.axes()[axis] - box.high.axes()[axis] == gone
+      and min(motion.axes()[axis], 0) <= gone <= max(motion.axes()[axis], 0)
+  }
+}
+
+spec fn is_near_block(tree: Tree, box: Hitbox, motion: Motion) -> Bool {
+  is_travel(motion) and any cell: [Int; 3] {
+    tree.has_block(cell) and move_of(box, [motion.x, motion.y, motion.z]).spans(cell, 1)
+  }
+}
+
 pub simd fn slide(tree: Tree, box: Hitbox, motion: Motion) -> Slide fails OutsideWorld {
-  short_slide.slide(tree.window, box, motion) else slide_by_sweeps(tree, box, motion)
+  claim succeeds == stays_in_world(box, motion)
+  claim if succeeds and tree.is_sound() { is_slide(tree, box, motion, result) }
+
+  short_slide.slide(tree, box, motion) else slide_by_sweeps(tree, box, motion)
 }
 
 fn slide_by_sweeps(tree: Tree, start: Hitbox, motion: Motion) -> Slide fails OutsideWorld {
+  claim succeeds == stays_in_world(start, motion)
+  claim if succeeds and tree.is_sound() { is_slide(tree, start, motion, result) }
+
   var box = start, rest = motion.axes(), stops: u8 = 0
 
   // Each hit ends the motion on an axis that had some, so there are at most three.
-  loop {
-    swept = sweep(tree, box, Motion { x: rest[0], y: rest[1], z: rest[2] })
+  for hits in 0..4 {
+    invariant hits + Int(rest[0] != 0) + Int(rest[1] != 0) + Int(rest[2] != 0) <= 3
+    invariant is_part_way(start, motion, box) and every axis in 0..3 {
+      rest[axis] == 0
+        or box.low.axes()[axis] + rest[axis] == start.low.axes()[axis] + motion.axes()[axis]
+    }
+
+    invariant if hits == 0 {
+      box == start and rest == motion.axes()
+    } else {
+      stays_in_world(start, motion)
+    }
+
+    invariant if hits > 0 and tree.is_sound() {
+      not is_in_block(tree, start)
+        and not is_in_block(tree, box)
+        and is_near_block(tree, start, motion)
+    }
+
+    leg = Motion { x: rest[0], y: rest[1], z: rest[2] }
+    swept = sweep(tree, box, leg)
+    proof if tree.is_sound() { sweep_is_safe(tree, box, leg, swept) }
+    prove if hits == 0 and tree.is_sound() and swept.hit is not none {
+      is_near_block(tree, start, motion)
+    }
+
     gone = box.low.motion_to(swept.box.low).axes()
     box = swept.box
     hit = swept.hit else return Slide.ended(box, stops)
@@ -42,4 +99,6 @@ fn slide_by_sweeps(tree: Tree, start: Hitbox, motion: Motion) -> Slide fails Out
     for axis in 0..3 { rest[axis] -= gone[axis] }
     rest[face.axis] = 0
   }
+
+  never
 }

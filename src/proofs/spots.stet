@@ -201,12 +201,20 @@ pub proof fn reading_is_right(window: Window, cell: [Int; 3]) {
   claim window.chunk_at(spot) == window.chunk_of(cell)
   claim window.has_row(window.chunk_of(cell).masks)
   claim window.mask(window.chunk_of(cell).masks, spot) == window.leaf_of(cell)
+  claim window.reads(spot, window.leaf_of(cell))
   claim window.is_solid(spot) == window.has_block(cell)
   claim window.cell_at(spot).axes() == cell
 
   spot_is_right(window, cell)
   unfold window.chunk_of(cell)
   unfold window.leaf_of(cell)
+}
+
+// `mask_at` finds this mask at a spot.
+pub spec fn Window.reads(self, spot: Spot, mask: u64) -> Bool {
+  @chunks.get(@index_of(spot)) is some(chunk)
+    and @masks.get(chunk.masks) is some(row)
+    and row[place_of(spot)] == mask
 }
 
 pub spec fn Window.has_row(self, row: u32) -> Bool { row < @masks.size }
