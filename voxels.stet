@@ -3,6 +3,7 @@
 pub module
 
 import ./src/crossing
+import ./src/paint { Mixes }
 import ./src/path { ray_between, way_back_is_the_same }
 import ./src/ray { is_first_hit, is_unblocked }
 import ./src/sight
@@ -11,7 +12,8 @@ import ./src/space
 import ./src/sweep {
   is_in_block, is_short_of_end, is_stop_fair, is_sweep, is_way_clear, stays_in_world, sweep_is_safe,
 }
-import ./src/tree { Tree }
+import ./src/tree { Node, Tree, cell_of }
+import ./src/window { Window }
 import ./src/window_ray
 
 // Points are measured in units, and a block is this many of them wide.
@@ -69,6 +71,20 @@ pub fn World.each<E>(self, visit: fn(Cell, Block) fails E) fails E { @tree.each(
 // surface and leaves it doesn't hit that block, and nor does one that ends on its surface.
 pub fn World.cast(self, from: Point, to: Point) -> Hit? {
   claim never allocates
+  claim terminates
+
+  // In all four queries, the exceptions read what the edits stored, which is only tested to be
+  // whole.
+  claim never panics except [
+    Tree.root,
+    Tree.child,
+    Node.index_of,
+    Window.chunk,
+    Window.paint,
+    Tree.block,
+    Mixes.block,
+    cell_of,
+  ]
 
   // It's the first block that the ray passes through, and the face by which the ray enters that.
   claim if @tree.is_sound() { is_first_hit(@tree, ray_between(from, to), result) }
@@ -79,6 +95,8 @@ pub fn World.cast(self, from: Point, to: Point) -> Hit? {
 // Whether `cast` would hit nothing. The answer is the same in both directions.
 pub fn World.can_see(self, from: Point, to: Point) -> Bool {
   claim never allocates
+  claim terminates
+  claim never panics except [Tree.root, Tree.child, Node.index_of, Window.chunk, Window.paint]
   claim if @tree.is_sound() { result == is_unblocked(@tree, ray_between(from, to)) }
 
   sight.is_clear(@tree, from, to)
@@ -103,6 +121,17 @@ pub proof fn sight_is_mutual(world: World, me: Point, you: Point) {
 // motion would take the box outside the world.
 pub fn World.sweep(self, box: Hitbox, motion: Motion) -> Sweep fails OutsideWorld {
   claim never allocates
+  claim terminates
+  claim never panics except [
+    Tree.root,
+    Tree.child,
+    Node.index_of,
+    Window.chunk,
+    Window.paint,
+    Tree.block,
+    Mixes.block,
+    "deep recursion",
+  ]
   claim succeeds == stays_in_world(box, motion)
 
   // It stops at the first block in its way, by the rules for ties, or else goes all the way.
@@ -129,6 +158,17 @@ pub fn World.sweep(self, box: Hitbox, motion: Motion) -> Sweep fails OutsideWorl
 // face. This is the call for moving a player. It fails when `sweep` would.
 pub fn World.slide(self, box: Hitbox, motion: Motion) -> Slide fails OutsideWorld {
   claim never allocates
+  claim terminates
+  claim never panics except [
+    Tree.root,
+    Tree.child,
+    Node.index_of,
+    Window.chunk,
+    Window.paint,
+    Tree.block,
+    Mixes.block,
+    "deep recursion",
+  ]
   claim succeeds == stays_in_world(box, motion)
 
   // Unless it starts in a block, it ends in none.

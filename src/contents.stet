@@ -143,11 +143,22 @@ pub proof fn digit_is_place(corner: Int, n: Int, level: Level) {
   cases level
 }
 
+pub spec fn corner_of_slot(corner: Key, level: Level, slot: Slot) -> Key {
+  require is_key(corner)
+
+  width = slot_width(level)
+  [
+    corner[0] + digit_of(slot, 0) * width,
+    corner[1] + digit_of(slot, 1) * width,
+    corner[2] + digit_of(slot, 2) * width,
+  ]
+}
+
 // A slot's cube has just the keys of its node that are in that slot.
 pub proof fn slot_is_cube(corner: Key, level: Level, slot: Slot, key: Key) {
   require is_corner(corner, level)
 
-  spec (inner, width) = (slot_corner(corner, level, slot), slot_width(level))
+  spec (inner, width) = (corner_of_slot(corner, level, slot), slot_width(level))
   claim is_within(key, inner, width)
     == (is_within(key, corner, node_width(level)) and slot_of(key, level) == slot)
   claim is_key(inner)

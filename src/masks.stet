@@ -1,5 +1,7 @@
 // Works on all 64 slots of a node at once. Bit x + 4y + 16z of a mask stands for slot (x, y, z).
 
+must only panic explicitly
+
 import ./crossing { Travel }
 import ./space { Axis }
 import ./tree { Slot }

@@ -205,15 +205,15 @@ inline fn chunks_near(window: Window, line: Line, from: Point, to: Point) -> Lis
     reading_is_right(window, end)
   }
 
-  loop {
+  for passed in 0..max_chunks {
     invariant course.ray == path and course.width == 16 and path.spans(course.cube, 16)
     invariant window.covers(course.cube) and course.spot == window.spot_for(course.cube)
     invariant has_stops(window, path, course.cube, 1, ahead, 0)
-    invariant 0 <= list.last and 16 * list.last + steps_between(course.cube, end) < 16 * max_chunks
+    invariant 0 <= list.last <= passed
+      and 16 * passed + steps_between(course.cube, end) < 16 * max_chunks
     invariant list.leaf_count == leaves_in(list.near, 0, list.last)
     invariant every at in 0..list.last { list.is_entry(window, path, at) and list.near[at] != 0 }
     invariant if window.is_tidy() { list.has_all_before(window, path, course.cube) }
-    decreases steps_between(course.cube, end)
 
     spec (node, before) = (course.cube, list)
     proof {
@@ -259,6 +259,8 @@ inline fn chunks_near(window: Window, line: Line, from: Point, to: Point) -> Lis
       chunk_is_passed(window, path, added, list, node, course.cube)
     }
   }
+
+  never
 }
 
 // Whether a ray passes through any of these cells of the leaf at `corner`.

@@ -1,5 +1,7 @@
 // Places and directions. Positions are integers, so every query has one exact answer.
 
+must only panic explicitly
+
 pub const unit_bits = 10
 
 // A position is measured in units, and a block is this many of them wide.
@@ -135,7 +137,9 @@ fn add(coordinate: Coordinate, units: Int) -> Coordinate fails OutsideWorld {
   Coordinate.of(sum) else fail OutsideWorld {}
 }
 
-fn to_units(blocks: F64, limit: Int) -> Int fails OutsideWorld {
+fn to_units(blocks: F64, limit: Size) -> Int fails OutsideWorld {
+  claim if succeeds { -limit <= result <= limit }
+
   (blocks * F64(block_size)).round().to_int(-limit, limit) else fail OutsideWorld {}
 }
 

@@ -20,6 +20,7 @@ import ./moves {
   Move, Time, meeting_is_overlap, move_of, one_moment_shows_meeting, overlap_is_meeting,
   ratios_are_ordered, rounding_adds_no_overlap,
 }
+import ./paint { Mixes }
 import ./path { crossings_are_ordered }
 import ./space {
   Axis, Block, Cell, Coordinate, Hitbox, Motion, OutsideWorld, block_size, cell_holding, unit_bits,
@@ -96,7 +97,7 @@ inline fn Search.bound_cells(edit self, travel: Travel) {
 
 simd fn Search.visit(edit self, tree: Tree, node: Node, corner: [Int; 3], level: Level) {
   proved require @is_valid(tree), @is_bounded_by(@travel), is_node_at(tree, node, corner, level)
-  decreases level
+  decreases 2 * level + 1
   claim self == Search { ..old self, nearest: @nearest } and @is_valid(tree)
   claim is_no_worse(@move(), @best(), (old self).best())
   claim has_no_rival(tree, @move(), @best(), corner, node_width(level))
@@ -137,6 +138,7 @@ inline fn Search.visit_slot(
   spec cube = cube_of(corner, level, slot)
   proved require @is_valid(tree), @is_bounded_by(@travel), is_node_at(tree, node, corner, level)
   proved require node.has(slot), @move().spans(cube, slot_width(level))
+  decreases 2 * level
   claim self == Search { ..old self, nearest: @nearest } and @is_valid(tree)
   claim is_no_worse(@move(), @best(), (old self).best())
   claim has_no_rival(tree, @move(), @best(), cube, slot_width(level))

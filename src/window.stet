@@ -413,6 +413,7 @@ pub inline fn Window.has(self, spot: Spot) -> Bool { Region { low: 0, high: @las
 
 // The nearest spot to a cell. The window has to be open.
 pub inline fn Window.spot_nearest(self, cell: [Int; 3]) -> Spot {
+  proved require every axis in 0..3 { -4 * world_radius <= cell[axis] <= 4 * world_radius }
   claim if @is_open() {
     is_spot(result) and every axis in 0..3 {
       field_of(result, axis) == min(max(cell[axis] - @low[axis], 0), @size[axis] - 1)
@@ -457,6 +458,9 @@ pub inline fn Window.is_solid(self, spot: Spot) -> Bool {
 
 // Starts to fetch the paint of a spot's leaf, whose block may soon be needed.
 pub inline fn Window.prefetch_paint(self, chunk: Chunk, spot: Spot) {
+  claim never panics
+  claim terminates
+
   if @paints.get(chunk.paints) is some(row) { row.prefetch(place_of(spot)) }
 }
 

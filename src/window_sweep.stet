@@ -14,13 +14,15 @@ inline fn Search.visit_window(edit self, tree: Tree, box: Hitbox) -> Bool {
     @is_valid(tree),
     @is_bounded_by(@travel),
     @nearest is none
+  claim never panics except [Window.paint, Mixes.block]
+  claim terminates
   claim if result { @move() == (old self).move() and @is_valid(tree) } else { self == old self }
   claim if result and tree.is_sound() { @is_done(tree) }
 
   window = tree.window
   size = travel_between(box.low, box.high)
-  if not 3.all_below(axis => size[axis] <= widest_box and @travel[axis].abs() <= longest_move) {
-    return false
+  for axis in 0..3 {
+    if size[axis] > widest_box or @travel[axis].abs() > longest_move { return false }
   }
 
   start = window.spot_of(cell_holding(box.low)) else return false
@@ -100,7 +102,7 @@ inline fn Grid.new(reach: Region, travel: Travel) -> Grid {
 
 // The part of the window that's from `first_cell` to `last_cell`.
 inline fn Search.reach_in(self, window: Window) -> Region {
-  proved require @has_bounds(), window.covers(@home())
+  proved require @move().is_valid(), @has_bounds(), window.covers(@home())
   claim is_reach(window, self, result)
 
   Region { low: window.spot_nearest(@first_cell), high: window.spot_nearest(@last_cell) }
@@ -118,6 +120,8 @@ inline fn Search.visit_chunk(
     is_band(tree.window, band, @move()),
     is_node(tree.window, corner, node, 1)
   proved require is_near(@move(), node, 200)
+  claim never panics except [Window.paint, Mixes.block]
+  claim terminates
   claim @move() == (old self).move()
     and @is_searching(tree, reach)
     and is_no_worse(@move(), @best(), (old self).best())
@@ -175,6 +179,8 @@ simd fn Search.visit_cells(
   proved require @is_searching(tree, reach), is_node(tree.window, corner, node, 0)
   proved require cells & ~tree.window.leaf_of(node) == 0, cells & ~reach.slots(corner, 0) == 0
   proved require has_rivals(tree.window, @move(), @best(), node, 0, cells, 0)
+  claim never panics except [Window.paint, Mixes.block]
+  claim terminates
   claim @move() == (old self).move()
     and @is_searching(tree, reach)
     and is_no_worse(@move(), @best(), (old self).best())

@@ -198,16 +198,18 @@ pub proof fn reading_is_right(window: Window, cell: [Int; 3]) {
 
   spec spot = window.spot_for(cell)
   claim window.has(spot) and window.is_at(spot, cell) and window.cell_for(spot) == cell
-  claim window.chunk_at(spot) == window.chunk_of(cell)
-  claim window.has_row(window.chunk_of(cell).masks)
-  claim window.mask(window.chunk_of(cell).masks, spot) == window.leaf_of(cell)
-  claim window.reads(spot, window.leaf_of(cell))
-  claim window.is_solid(spot) == window.has_block(cell)
-  claim window.cell_at(spot).axes() == cell
+  claim window.reads_chunk(spot, window.chunk_of(cell))
+    and window.has_row(window.chunk_of(cell).masks)
+  claim window.reads(spot, window.leaf_of(cell)) and slot_at(spot, 0) == slot_in(cell, 0)
 
   spot_is_right(window, cell)
   unfold window.chunk_of(cell)
   unfold window.leaf_of(cell)
+}
+
+// `chunk_at` finds this chunk at a spot.
+pub spec fn Window.reads_chunk(self, spot: Spot, chunk: Chunk) -> Bool {
+  @chunks.get(@index_of(spot)) == chunk
 }
 
 // `mask_at` finds this mask at a spot.

@@ -487,7 +487,7 @@ proof fn child_is_node(world: Tree, node: Node, corner: [Int; 3], level: Level, 
   claim if level == 0 { slot_width(level) == 1 } else { slot_width(level) == node_width(level - 1) }
   claim 0 < slot_width(level) <= 1 << 20
 
-  spec key = slot_corner(key_for(corner), level, slot)
+  spec key = tree.corner_of_slot(key_for(corner), level, slot)
   slot_is_cube(key_for(corner), level, slot, key)
   prove is_near_keys(cube) and key_for(cube) == key
   prove every axis in 0..3 {
