@@ -62,6 +62,9 @@ fn expect_same(tree: Tree, model: Map<Cell, Block>) {
   expect model.all((cell, block) => tree.get(cell) == block)
   expect tree.node_count() == nodes_needed(model.keys())
 
+  // A query that leaves the window stops there if this count is 0.
+  expect tree.loose_count == model.keys().count(cell => tree.window.spot_of(cell.axes()) is none)
+
   // Whatever the tree can't reach has gone back to its pool.
   (nodes, records) = room_needed(tree, tree.root(), tree.root_level)
   expect room_in_use(tree.nodes) == nodes + 1 and records_in_use(tree.mixes) == records
@@ -160,9 +163,10 @@ test "edits match a Map wherever the window is, and as it grows, moves and close
         fill_model(edit model, low, high, block)
       }
     }
+
+    expect_same(tree, model)
   }
 
-  expect_same(tree, model)
   for cell, block in model { expect tree.erase(cell) == block }
   expect_same(tree, Map())
   expect tree.storage_bytes() == Tree.new().storage_bytes()

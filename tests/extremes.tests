@@ -72,6 +72,49 @@ test "a box of any size agrees with asking every block" (
   )
 }
 
+// The claims that no query panics leave out the reading of stored nodes, and so this goes to every
+// kind of node, from anywhere.
+test "any query returns, with the window at any edge of the world" (a: Point, b: Point, seed: Int) {
+  var rng = random.new(seed), low = [0; 3]
+  for axis in 0..3 {
+    low[axis] = [-world_radius, -7, world_radius - 20][rng.below(3)]
+  }
+
+  (near, far) = (Cell(low[0], low[1], low[2]), Cell(low[0] + 19, low[1] + 19, low[2] + 19))
+  var (world, _) = with_corners([])
+  world.fill(near, Cell(far.x, far.y - rng.below(20), far.z), 2)
+  for _ in 0..200 {
+    world.set(Cell(near.x + rng.below(20), far.y - rng.below(4), far.z), u16(rng.below(9)))
+  }
+
+  open_window(edit world, near, far)
+  points = [a, b, near.center(), far.center(), point_near([-edge; 3]), point_near([edge; 3])]
+  for from in points {
+    for to in points {
+      hit = world.cast(from, to)
+      expect world.can_see(from, to) == (hit is none)
+      if hit is some(found) { expect world.get(found.cell) == found.block }
+      (box, goal) = (speck_at(from), speck_at(to))
+      motion = box.low.motion_to(goal.low)
+      (swept, slid) = (world.sweep(box, motion), world.slide(box, motion))
+      if swept.hit is some(found) {
+        expect world.get(found.cell) == found.block
+      } else {
+        expect swept.box == goal and slid.box == goal
+      }
+    }
+  }
+}
+
+// The smallest box, with this point at one of its corners.
+fn speck_at(point: Point) -> Hitbox {
+  low = point.axes().map(n => min(n, edge - 1))
+  Hitbox {
+    low: point_near([low[0], low[1], low[2]]),
+    high: point_near([low[0] + 1, low[1] + 1, low[2] + 1]),
+  }
+}
+
 // Cell by cell, these would take thirty billion steps, and run out of time.
 test "empty space is skipped" {
   (world, _) = with_corners([[0, 0, 7]])
