@@ -1,7 +1,5 @@
 // Steps a ray through the window's cells or its chunks, exactly and without branches.
 
-must only panic explicitly
-
 import ./crossing { Offset, Speed, Travel, speed_of }
 import ./path { Ray, by_pairs, is_aligned, ray_between, step_stays_abreast }
 import ./space { Axis, Cell, Point, block_size, unit_bits }

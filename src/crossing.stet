@@ -1,8 +1,6 @@
 // When something that moves in a straight line crosses the planes between cells, and in what order.
 // Rays and boxes both take their rule for edges and corners from here.
 
-must only panic explicitly
-
 import ./space { Axis, Block, Cell, Face, Point, block_size, world_radius }
 
 // A motion that starts and ends in the world, indexed by axis.

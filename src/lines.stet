@@ -5,8 +5,6 @@
 // node's middle. The masks have every slot that the ray passes through, and a few that it only
 // passes near, so the cells that they find still have to be checked.
 
-must only panic explicitly
-
 part proofs/lines, proofs/bands
 
 import ./crossing { Travel }

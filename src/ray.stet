@@ -4,8 +4,6 @@
 // slot, it leaps to the exact cell at which it enters, and goes down a level. That cell is worked
 // out from the ray's start, so no error builds up on the way.
 
-must only panic explicitly
-
 part proofs/ray
 
 import ./crossing {

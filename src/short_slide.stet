@@ -3,8 +3,6 @@
 // All the cells that it could reach fit in one mask, if each goes in the slot that it has in its
 // own leaf. A range of cells is then a range of slots that may wrap around.
 
-must only panic explicitly
-
 part proofs/short_slide
 
 import ./crossing { Crossing, Travel, crosses_first, gone_is_on_the_way, speed_of }

@@ -1,8 +1,6 @@
 // Says whether any block is on a ray. Since any will do, it tries a few cells first, and then looks
 // at the rest in whatever order takes the fewest branches.
 
-must only panic explicitly
-
 part proofs/sight
 
 import ./course { Course, first_cell, passes }

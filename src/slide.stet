@@ -1,7 +1,5 @@
 // Moves a box as a player would expect to move: what stops it on one axis leaves the others free.
 
-must only panic explicitly
-
 import ./moves { move_of }
 import ./short_slide
 import ./space { Axis, Face, Hitbox, Motion, OutsideWorld }

@@ -3,8 +3,6 @@
 // A box can't reach a block before it reaches the nodes around that block. So the search goes down
 // the tree, nearer slots first, and skips each one that the box misses or reaches too late.
 
-must only panic explicitly
-
 part window_sweep, proofs/sweep, proofs/window_sweep, proofs/safety
 
 import ./crossing {

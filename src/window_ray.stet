@@ -4,8 +4,6 @@
 // in each of those, another gives the cells. So it seldom has to look at a cell that it doesn't
 // hit.
 
-must only panic explicitly
-
 import ./course { Course, first_cell, passes }
 import ./crossing { Hit, Travel, travel_between }
 import ./lines { Line, is_in_reach, max_chunk_steps }

@@ -142,6 +142,7 @@ inline fn Search.visit_chunk(
   while leaves != 0 {
     invariant @move() == move and @is_searching(tree, reach) and is_no_worse(move, @best(), start)
     invariant if window.is_tidy() { has_rivals(window, move, @best(), node, 1, leaves, flip) }
+    decreases leaves.count_ones()
 
     spec (before, earlier) = (leaves, @best())
     slot: Slot = leaves.trailing_zeros() ^ flip
