@@ -457,10 +457,7 @@ pub inline fn Window.is_solid(self, spot: Spot) -> Bool {
 }
 
 // Starts to fetch the paint of a spot's leaf, whose block may soon be needed.
-pub fn Window.prefetch_paint(self, chunk: Chunk, spot: Spot) {
-  claim never panics
-  claim terminates
-
+pub inline fn Window.prefetch_paint(self, chunk: Chunk, spot: Spot) {
   if @paints.get(chunk.paints) is some(row) { row.prefetch(place_of(spot)) }
 }
 

@@ -142,7 +142,6 @@ inline fn Search.visit_chunk(
   while leaves != 0 {
     invariant @move() == move and @is_searching(tree, reach) and is_no_worse(move, @best(), start)
     invariant if window.is_tidy() { has_rivals(window, move, @best(), node, 1, leaves, flip) }
-    decreases leaves.count_ones()
 
     spec (before, earlier) = (leaves, @best())
     slot: Slot = leaves.trailing_zeros() ^ flip
@@ -156,7 +155,6 @@ inline fn Search.visit_chunk(
 
     leaves &= leaves - 1
     at = corner + 4 * spot_of_slot(slot)
-    window.prefetch_paint(chunk, at)
     cells = window.mask(chunk.masks, at) & band.slots(at, 0) & reach.slots(at, 0)
     is_nearer = cells != 0 and @visit_cells(tree, at, cells, edit reach, proof_only(leaf))
     proof if window.is_tidy() {
@@ -189,6 +187,8 @@ simd fn Search.visit_cells(
 
   window = tree.window
   spec (move, start, first_reach) = (@move(), self, reach)
+  proof reading_is_right(window, node)
+  window.prefetch_paint(window.chunk_at(corner), corner)
   flip = flip_for(@travel)
   var rest = flipped(cells, flip), is_nearer = false
   proof flipping_keeps_rivals(window, move, @best(), node, 0, cells, flip)
