@@ -72,18 +72,31 @@ bench/main.stet times some unusual worlds. Among 100,000 blocks that are scatter
 Memory depends on how mixed the blocks are. In the window, each 16 x 16 x 16 region with any block takes 1 KB, or half that if it's full. A 4 x 4 x 4 region takes no more for one kind of block and two stray ones, 24 bytes more for up to four kinds, and 128 for any others.
 
 ## What's proved, and what's tested
-Proved, for every input:
-- The rule for ties puts the three axes in one order, and a ray's way back crosses tied planes in the opposite order. That the queries follow this rule is only tested.
-- The masks that select a range of a node's slots, and that mirror a node, have exactly the right bits.
-- Moving a point is exact, and fails just when it would leave the world.
+The numbers are those of the rules in NOTES.md. The claims are in voxels.stet, and their words are defined in src/contents.stet (which cells have blocks), src/path.stet (which are on a ray) and src/moves.stet (which a box meets).
+
+**The proofs stop at the edits.** What's proved about a query's answer holds for any arguments and wherever the window is, provided that the world is *sound*: the window has the same cells as the tree, no region of it is wrongly marked as empty or as full, no block is outside the world, and the count of blocks outside the window isn't 0 while there are any. That `set`, `fill` and `erase` keep a world sound is only tested.
+
+Proved, for a sound world:
+- `cast` reports the first cell with a block that the ray passes through, and the face by which it enters, or nothing if there's no such cell (1). `can_see` says whether there's none. A cell has a block just when `get` finds one.
+- Both follow the one rule for edges and corners, on every path through the code, and so sight is mutual (2).
+- `sweep` stops at the first block in the box's way, by the same rule, and goes all the way if there's none. A box that starts in no block passes through none, and ends in none, even after its place is rounded (3).
+- `sweep` is only stopped by a block that the box would have entered, and never at a face that another block covers (4).
+- `slide` leaves a box where it is if it starts in a block. Any other box ends in no block (3), goes no further than its motion on any axis, and goes all the way if there's no block in the cuboid around its move.
+
+Proved, for any world:
+- Every query ends. None panics, except perhaps in reading a stored node or block, which the edits would have had to damage, or if a sweep runs out of stack, though it only recurses as deep as the tree.
+- `sweep` and `slide` fail just when the motion would end outside the world. Moving a point is exact, and fails in the same way.
+- The rule for ties is the order in which a ray that's moved by a hair would cross the planes.
 
 The compiler also checks that `cast`, `can_see`, `sweep` and `slide` never allocate.
 
-The queries and the tree themselves are only tested, on generated worlds that are full of ties, with the window around all, some or none of their blocks, and on a small landscape:
-- Rays give the same block, face, point and distance as a plain walk through every cell, and sight is mutual.
-- Sweeps and slides give the same answers as asking every block. A box never ends in a block or passes through one, and doesn't catch on seams.
-- Edits match a Map. After them the tree has just the nodes that its blocks need, and all other room is free to be used again.
-- Rays and sweeps across the whole world skip its empty space.
+The rest is only tested, on generated worlds that are full of ties, with the window around all, some or none of their blocks, and on a small landscape:
+- Which kind of block a hit reports, its distance, and a ray's point. Rays are compared with a plain walk through every cell, and sweeps with asking every block.
+- Just where a slide stops, which faces it reports, and that it doesn't catch on seams (4). It's compared with sweeping again and again.
+- Edits match a Map, and keep the world sound (5). After them the tree has just the nodes that its blocks need, and all other room is free to be used again (6).
+- Ground that's built ahead and erased behind stays within 1% of its first size, over 32,768 blocks of travel. With a block left behind it grows by under a byte for each block, and then levels off (6, in test/streaming.stet).
+- All four queries skip empty space, with a window and without (7, also timed by test/empty_space.stet).
+- Worlds with the same cells give the same answers, count of nodes and order of `each`, wherever their windows are (8).
 - test/game.stet plays the whole benchmark, and compares a checksum of its answers with the one from before the window was added.
 
-Indexes and arithmetic that the compiler can't prove safe are checked at run time.
+In `get`, `each` and the edits, indexes and arithmetic that the compiler can't prove safe are checked at run time, and three loops aren't proved to end. `stet add` counts guards and loops without using any claims, so its numbers also take in those of the queries, which are proved as above.
