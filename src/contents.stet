@@ -33,8 +33,6 @@ pub proof fn window_agrees(tree: Tree, cell: [Int; 3]) {
   claim tree.window.is_tidy()
   claim if tree.window.covers(cell) { tree.has_block(cell) == tree.window.has_block(cell) }
   claim if tree.has_block(cell) { tree.window.covers(cell) or tree.loose_count > 0 }
-
-  unfold tree.is_sound()
 }
 
 pub spec fn is_in_world(cell: [Int; 3]) -> Bool {
@@ -104,14 +102,6 @@ proof fn corner_is_unique(key: Key, corner: Key, other: Key, level: Level) {
     is_corner(other, level),
     is_within(key, other, node_width(level))
   claim is_within(key, corner, node_width(level)) == (corner == other)
-
-  prove every axis in 0..3 {
-    corner[axis] == other[axis] or not corner[axis] <= key[axis] < corner[axis] + node_width(level)
-  } by {
-    prove corner[axis] % node_width(level) == 0 and other[axis] % node_width(level) == 0
-    prove other[axis] <= key[axis] < other[axis] + node_width(level)
-    cases level
-  }
 }
 
 // The digit of a key's coordinate at one level.
@@ -126,9 +116,6 @@ pub spec fn digit_at(n: Int, level: Level) -> Int {
 pub proof fn slot_has_digits(key: Key, level: Level) {
   claim every axis in 0..3 {
     digit_of(slot_of(key, level), axis) == digit_at(key[axis], level)
-  } by {
-    unfold digit_at(key[axis], level)
-    cases axis
   }
 }
 
@@ -137,10 +124,6 @@ pub proof fn digit_is_place(corner: Int, n: Int, level: Level) {
 
   spec low = corner + digit_at(n, level) * slot_width(level)
   claim low <= n < low + slot_width(level)
-
-  unfold digit_at(n, level)
-  unfold is_multiple(corner, level)
-  cases level
 }
 
 pub spec fn corner_of_slot(corner: Key, level: Level, slot: Slot) -> Key {
@@ -178,16 +161,12 @@ pub proof fn slot_is_cube(corner: Key, level: Level, slot: Slot, key: Key) {
     } by {
       digit_is_place(corner[axis], key[axis], level)
     }
-
-    if is_within(key, inner, width) { window.digits_decide(slot, slot_of(key, level)) }
   }
 
   if level > 0 {
-    prove node_width(level - 1) == width by { cases level }
+    prove node_width(level - 1) == width
     prove every axis in 0..3 { is_multiple(inner[axis], level - 1) } by {
       prove corner[axis] % node_width(level) == 0
-      unfold is_multiple(inner[axis], level - 1)
-      cases level
     }
   }
 }
@@ -208,20 +187,12 @@ pub proof fn corner_is_shared(key: Key, corner: Key, level: Level) {
   } by {
     prove corner[axis] % node_width(level) == 0
       and corner[axis] <= key[axis] < corner[axis] + node_width(level)
-    cases level
   }
 }
 
 pub proof fn parent_is_shared(key: Key, other: Key, level: Level) {
   require share_node(key, other, level), level + 1 < max_levels
   claim share_node(key, other, level + 1) and slot_of(key, level + 1) == slot_of(other, level + 1)
-
-  prove every axis in 0..3 {
-    key[axis] >> (2 * level + 4) == other[axis] >> (2 * level + 4)
-  } by {
-    prove key[axis] >> (2 * level + 2) == other[axis] >> (2 * level + 2)
-    cases level
-  }
 }
 
 pub proof fn ancestors_are_shared(key: Key, other: Key, level: Level, above: Level) {
@@ -229,10 +200,7 @@ pub proof fn ancestors_are_shared(key: Key, other: Key, level: Level, above: Lev
   decreases above - level
   claim share_node(key, other, above)
 
-  if level < above {
-    parent_is_shared(key, other, level)
-    ancestors_are_shared(key, other, level + 1, above)
-  }
+  if level < above { ancestors_are_shared(key, other, level + 1, above) }
 }
 
 pub proof fn node_is_shared(tree: Tree, key: Key, other: Key, level: Level) {
@@ -240,10 +208,7 @@ pub proof fn node_is_shared(tree: Tree, key: Key, other: Key, level: Level) {
   decreases max_levels - level
   claim tree.node_at(key, level) == tree.node_at(other, level)
 
-  if level < tree.root_level {
-    parent_is_shared(key, other, level)
-    node_is_shared(tree, key, other, level + 1)
-  }
+  if level < tree.root_level { node_is_shared(tree, key, other, level + 1) }
 }
 
 // Each node on the way to a block has that block's slot.
@@ -252,8 +217,5 @@ pub proof fn block_has_nodes(tree: Tree, key: Key, level: Level) {
   decreases level
   claim tree.node_at(key, level).has(slot_of(key, level))
 
-  if level > 0 {
-    block_has_nodes(tree, key, level - 1)
-    unfold tree.node_at(key, level - 1)
-  }
+  if level > 0 { block_has_nodes(tree, key, level - 1) }
 }

@@ -134,8 +134,6 @@ proof fn sign_follows_the_rule(lag: Int, ray: Ray, cube: [Int; 3], width: Int, a
   require a < b, is_lag(lag, ray, cube, width, a, b)
   require ray.to_leave(cube, width, a) > 0, ray.to_leave(cube, width, b) > 0
   claim (lag < 0) == ray.leaves_first(cube, width, a, b)
-
-  cases ray.travel[a] == 0, ray.travel[b] == 0
 }
 
 // Crosses the next plane.
@@ -165,6 +163,8 @@ pub inline fn Course.step(edit self) {
     cube[2] + if axis == 2 { by } else { 0 },
   ]
   proof step_stays_abreast(ray, cube, width, next)
+
+  // Each lag still compares the next planes on its two axes.
   prove is_lag(@xy + step.xy, ray, next, width, 0, 1) by {
     cases axis
     cases width == 1
@@ -200,15 +200,12 @@ pub inline fn passes(from: Point, travel: Travel, cell: Cell) -> Bool {
     to_leave[axis] = (to_low_side ^ sign) - sign + (block_size & ~sign)
   }
 
-  prove every axis in 0..3 { to_leave[axis] == ray.to_leave(cell.axes(), 1, axis) } by {
-    cases axis
-  }
+  prove every axis in 0..3 { to_leave[axis] == ray.to_leave(cell.axes(), 1, axis) }
 
   proof if ray.spans(cell.axes(), 1) {
     abreast_follows_the_rule(ray, cell.axes(), 0, 1)
     abreast_follows_the_rule(ray, cell.axes(), 0, 2)
     abreast_follows_the_rule(ray, cell.axes(), 1, 2)
-    by_pairs(ray, cell.axes(), 1)
   }
 
   is_abreast(to_leave[0], to_leave[1], travel[0], travel[1])
@@ -235,7 +232,4 @@ proof fn abreast_follows_the_rule(ray: Ray, cell: [Int; 3], a: Axis, b: Axis) {
   require a < b, ray.is_level(cell, 1, a), ray.is_level(cell, 1, b)
   claim has_lead(ray.to_leave(cell, 1, a), ray.to_leave(cell, 1, b), ray.travel[a], ray.travel[b])
     == (ray.enters_first(cell, 1, a, b) and ray.enters_first(cell, 1, b, a))
-
-  unfold has_lead(ray.to_leave(cell, 1, a), ray.to_leave(cell, 1, b), ray.travel[a], ray.travel[b])
-  cases ray.travel[a] == 0, ray.travel[b] == 0
 }

@@ -147,7 +147,6 @@ pub inline fn hit_at(
   (x, y, z) = (F64(travel[0]), F64(travel[1]), F64(travel[2]))
   length = (x * x + y * y + z * z).sqrt() / F64(block_size)
   gone = crossing.gone(travel)
-  proof gone_is_on_the_way(crossing, travel, gone)
   Hit {
     cell,
     block,
@@ -211,9 +210,7 @@ pub spec fn is_face_ahead(face: Face, axis: Axis, travel: Travel) -> Bool {
 }
 
 pub inline fn face_ahead(axis: Axis, is_rising: Bool) -> Face {
-  claim result.axis == axis and result.outward == if is_rising { -1 } else { 1 } by {
-    cases axis, is_rising
-  }
+  claim result.axis == axis and result.outward == if is_rising { -1 } else { 1 }
 
   faces_ahead[2 * axis + Int(not is_rising)]
 }

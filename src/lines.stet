@@ -54,10 +54,7 @@ pub inline fn Line.new(from: Point, travel: Travel, start: Spot) -> Line {
   major: Axis = max(2 * Int(z > max(x, y)), Int(y > x))
   run = split(major, travel[0], travel[1], travel[2]).0
   scale = (1 << (slope_bits + 31)) / max(run.abs(), 1) * ((run >> 63) | 1)
-  proof {
-    slope_is_close(run, travel[up_axis(major, 0)], scale)
-    slope_is_close(run, travel[up_axis(major, 1)], scale)
-  }
+  proof { slope_is_close(run, travel[up_axis(major, 0)], scale) }
 
   Line {
     major,
@@ -106,11 +103,7 @@ inline fn View.new(
 }
 
 inline fn factor_of(weight_along: u64, weight_up: u64, slope: Slope, level: LowLevel) -> u64 {
-  claim result
-      == u64.wrap(weight_up * (one >> (2 * level)) - weight_along * (slope >> (2 * level))) by {
-    wrapping_keeps_products(weight_along, slope >> (2 * level))
-    cases level
-  }
+  claim result == u64.wrap(weight_up * (one >> (2 * level)) - weight_along * (slope >> (2 * level)))
 
   (weight_up <<% (slope_bits - 2 * level)) -% (weight_along *% u64.wrap(slope >> (2 * level)))
 }
@@ -123,7 +116,7 @@ inline fn base_of(to_middle: u64, start: Spot, factor: u64, inset: Int, level: L
 
 // Converts a length from units times 2^slope_bits.
 inline fn height_of(length: Int, level: LowLevel) -> u64 {
-  claim result == u64.wrap(length * per_unit(level)) by { cases level }
+  claim result == u64.wrap(length * per_unit(level))
 
   u64.wrap(length) <<% (43 - unit_bits - 2 * level)
 }
@@ -166,7 +159,6 @@ pub inline fn Band.new(low: Point, size: [Width; 3], travel: Travel, start: Spot
   claim result.follows(low, size, travel, start)
 
   line = Line(low, travel, start)
-  proof unfold line.follows(low, travel, start)
   (length, widths) = split(line.major, size[0], size[1], size[2])
   (first, second) = (line.views[0], line.views[1])
   Band {
@@ -201,7 +193,7 @@ inline fn View.slots_across(self, corner: Spot, thickness: Thickness, level: Low
     == @slots(@height(corner, level)) | @slots_below(@height(corner, level), thickness, level)
 
   slot_width = 1 << (slope_bits + unit_bits + 2 * level)
-  prove slot_width == one * slot_units(level) by { cases level }
+  prove slot_width == one * slot_units(level)
   height = @height(corner, level)
   var near = @slots(height), rest: Thickness = thickness
   loop {

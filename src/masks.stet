@@ -75,17 +75,13 @@ pub inline fn slots_onward(octant: Octant, slot: Slot) -> u64 {
 
 // The slots whose position along one axis is at least `digit`, and those where it's at most that.
 pub inline fn slots_from(axis: Axis, digit: Digit) -> u64 {
-  claim every slot in 0..64 { has_bit(result, slot) == (digit_of(slot, axis) >= digit) } by {
-    cases axis
-  }
+  claim every slot in 0..64 { has_bit(result, slot) == (digit_of(slot, axis) >= digit) }
 
   slots_onward(0, digit << (2 * axis))
 }
 
 pub inline fn slots_up_to(axis: Axis, digit: Digit) -> u64 {
-  claim every slot in 0..64 { has_bit(result, slot) == (digit_of(slot, axis) <= digit) } by {
-    cases axis
-  }
+  claim every slot in 0..64 { has_bit(result, slot) == (digit_of(slot, axis) <= digit) }
 
   slots_onward(7, 63 - ((3 - digit) << (2 * axis)))
 }
@@ -153,8 +149,6 @@ pub proof fn digits_keep_order(travel: Travel, slot: Slot, later: Slot) {
 
   claim is_onward(octant_of(travel), slot, later) and is_onward(octant_of(travel) ^ 7, later, slot)
   claim slot ^ flip_for(travel) <= later ^ flip_for(travel)
-
-  cases travel[0] < 0, travel[1] < 0, travel[2] < 0
 }
 
 pub proof fn lowest_slot_mirrors(mask: u64, flip: Slot) {
@@ -179,8 +173,6 @@ pub proof fn flipping_keeps_part(part: u64, whole: u64, flip: Slot) {
 pub proof fn lowest_is_in_whole(part: u64, whole: u64, flip: Slot) {
   require part != 0, is_part(part, whole, flip)
   claim has_bit(whole, lowest_slot(part, flip)) and is_part(part & (part - 1), whole, flip)
-
-  lowest_slot_mirrors(part, flip)
 }
 
 pub proof fn lowest_is_counted(mask: u64) {
@@ -191,8 +183,6 @@ pub proof fn flip_mirrors_digits(travel: Travel, slot: Slot) {
   claim every axis in 0..3 {
     digit_of(slot ^ flip_for(travel), axis)
       == if travel[axis] < 0 { 3 - digit_of(slot, axis) } else { digit_of(slot, axis) }
-  } by {
-    cases axis, travel[0] < 0, travel[1] < 0, travel[2] < 0
   }
 }
 
@@ -200,6 +190,5 @@ pub proof fn other_slot_stays(mask: u64, flip: Slot, slot: Slot) {
   require mask != 0, slot != lowest_slot(mask, flip), has_bit(mask, slot ^ flip)
   claim has_bit(mask & (mask - 1), slot ^ flip)
 
-  lowest_comes_off(mask, slot ^ flip)
   prove (slot ^ flip) ^ flip == slot by bits
 }

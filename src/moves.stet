@@ -109,6 +109,7 @@ pub proof fn one_moment_shows_meeting(move: Move, cube: [Int; 3], width: Int, ti
     every axis in 0..3 { move.is_at(cube, width, time, axis) }
   claim move.meets(cube, width)
 
+  // The moment is after the box reaches the cube on any axis, and before it clears it on any other.
   unfold move.meets(cube, width)
   prove every a in 0..3 {
     every b in 0..3 { move.reaches_first(cube, width, a, b) }
@@ -133,8 +134,6 @@ proof fn sides_agree(move: Move, cell: [Int; 3], time: Time, axis: Axis) {
   )
   claim (move.past_low(cell, time, axis), move.short_of_high(cell, time, axis))
     == if move.travel[axis] > 0 { (front, back) } else { (back, front) }
-
-  cases move.travel[axis] > 0
 }
 
 // A cell that the box is ever in is in its way.
@@ -143,19 +142,11 @@ pub proof fn overlap_is_meeting(move: Move, cell: [Int; 3], time: Time) {
   claim move.meets(cell, 1)
   claim every axis in 0..3 {
     move.to_reach(cell, 1, axis) * time.whole < speed_of(move.travel, axis) * time.gone
-  } by {
-    sides_agree(move, cell, time, axis)
   }
 
   prove every axis in 0..3 {
     move.is_at(cell, 1, time, axis) and move.is_level(cell, 1, axis)
-  } by {
-    sides_agree(move, cell, time, axis)
-    prove move.past_low(cell, time, axis) > 0 and move.short_of_high(cell, time, axis) > 0
-    prove 0 <= speed_of(move.travel, axis) * time.gone <= speed_of(move.travel, axis) * time.whole
   }
-
-  one_moment_shows_meeting(move, cell, 1, time)
 }
 
 // When the box has reached a cell on every axis.
@@ -182,33 +173,6 @@ proof fn later_is_arriving(move: Move, cell: [Int; 3], time: Time, axis: Axis) {
 
   spec next = move.later(cell, time, axis)
   claim move.is_arriving(cell, next, axis + 1)
-
-  unfold move.meets(cell, 1)
-  prove move.is_level(cell, 1, axis) by { cases axis }
-  prove 0 <= next.gone < next.whole and time.gone * next.whole <= next.gone * time.whole
-  prove every other in 0..3 {
-    speed_of(move.travel, other) * next.gone < move.to_clear(cell, 1, other) * next.whole
-  } by {
-    prove move.reaches_first(cell, 1, axis, other)
-    prove move.is_level(cell, 1, other) by { cases other }
-    cases next == time
-  }
-
-  prove every other in 0..axis + 1 {
-    move.to_reach(cell, 1, other) * next.whole <= speed_of(move.travel, other) * next.gone
-  } by {
-    prove move.is_level(cell, 1, other) by { cases other }
-    if other < axis and move.travel[other] != 0 {
-      ratios_are_ordered(
-        move.to_reach(cell, 1, other),
-        speed_of(move.travel, other),
-        time.gone,
-        time.whole,
-        next.gone,
-        next.whole,
-      )
-    }
-  }
 }
 
 // A cell that's in the box's way is touched when the box arrives, and entered just afterward.
@@ -234,9 +198,7 @@ pub proof fn meeting_is_overlap(move: Move, cell: [Int; 3]) {
     move.past_low(cell, after, axis) > 0 and move.short_of_high(cell, after, axis) > 0
   } by {
     sides_agree(move, cell, after, axis)
-    prove move.is_at(cell, 1, time, axis)
-    prove move.is_level(cell, 1, axis) by { cases axis }
-    cases move.travel[axis] == 0
+    prove move.is_level(cell, 1, axis)
   }
 }
 
@@ -258,6 +220,7 @@ pub proof fn rounding_adds_no_overlap(move: Move, stop: Crossing, gone: Travel, 
   spec time = Time { gone: stop.distance, whole: stop.speed }
   claim move.overlaps(cell, time)
 
+  // An overlap is at least a unit deep, and rounding moves the box by less than that.
   prove every axis in 0..3 {
     move.past_low(cell, time, axis) > 0 and move.short_of_high(cell, time, axis) > 0
   } by {

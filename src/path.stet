@@ -142,7 +142,6 @@ pub proof fn step_stays_abreast(ray: Ray, cube: [Int; 3], width: Int, next: [Int
   } by {
     exit_is_first(ray, cube, width, b)
     prove ray.enters_first(cube, width, a, b)
-    cases a == ray.exit(cube, width), b == ray.exit(cube, width)
   }
 }
 
@@ -163,11 +162,7 @@ pub proof fn step_skips_nothing(
   spec exit = ray.exit(cube, width)
   spec moved = if cube[0] != later[0] { 0 } else if cube[1] != later[1] { 1 } else { 2 }
   prove cube[moved] != later[moved]
-  prove ray.is_level(cube, width, moved) and ray.is_level(later, width, moved)
-  prove ray.to_enter(later, width, moved) >= ray.to_leave(cube, width, moved) by {
-    cases width == 1
-    cases moved
-  }
+  prove ray.to_enter(later, width, moved) >= ray.to_leave(cube, width, moved)
 
   prove ray.travel[moved] != 0
   exit_is_first(ray, cube, width, moved)
@@ -180,26 +175,9 @@ pub proof fn step_skips_nothing(
       exit,
       ray.to_leave(later, width, exit),
     )
-    crossings_are_ordered(
-      ray.travel,
-      exit,
-      ray.to_leave(cube, width, exit),
-      moved,
-      ray.to_leave(cube, width, moved),
-      exit,
-      ray.to_leave(later, width, exit),
-    )
   }
 
-  prove ray.to_leave(cube, width, exit) < ray.to_leave(later, width, exit)
-  prove ray.is_no_later(next, later) by {
-    cases width == 1
-    cases exit
-  }
-
-  prove every axis in 0..3 { ray.is_level(next, width, axis) } by {
-    prove ray.is_level(cube, width, axis) and ray.is_level(later, width, axis)
-  }
+  prove ray.is_no_later(next, later)
 
   step_stays_abreast(ray, cube, width, next)
 }
@@ -208,6 +186,7 @@ proof fn exit_is_first(ray: Ray, cube: [Int; 3], width: Int, other: Axis) {
   spec exit = ray.exit(cube, width)
   claim if ray.travel[other] != 0 and other != exit { ray.leaves_first(cube, width, exit, other) }
 
+  // The order of crossings is transitive, so two comparisons find the first of three.
   unfold ray.exit(cube, width)
   spec (x, y, z) =
     (ray.to_leave(cube, width, 0), ray.to_leave(cube, width, 1), ray.to_leave(cube, width, 2))
@@ -230,12 +209,6 @@ pub proof fn way_back_is_the_same(me: Point, you: Point, cell: [Int; 3]) {
   spec back = ray_between(you, me)
   claim there.meets(cell, 1) == back.meets(cell, 1)
 
-  prove every axis in 0..3 {
-    there.is_level(cell, 1, axis) == back.is_level(cell, 1, axis)
-  } by {
-    cases axis
-  }
-
   prove every a in 0..3 {
     every b in 0..3 {
       there.enters_first(cell, 1, a, b) == back.enters_first(cell, 1, b, a)
@@ -255,9 +228,6 @@ proof fn pair_reverses(there: Ray, back: Ray, cell: [Int; 3], a: Axis, b: Axis) 
 
   if there.travel[a] != 0 and there.travel[b] != 0 {
     prove back.to_leave(cell, 1, a) == speed_of(there.travel, a) - there.to_enter(cell, 1, a)
-    prove back.to_enter(cell, 1, b) == speed_of(there.travel, b) - there.to_leave(cell, 1, b)
-    prove speed_of(back.travel, a) == speed_of(there.travel, a)
-    prove speed_of(back.travel, b) == speed_of(there.travel, b)
   }
 }
 
@@ -284,8 +254,6 @@ pub proof fn by_pairs(ray: Ray, cube: [Int; 3], width: Int) {
       and ray.enters_first(cube, width, 2, 0)
       and ray.enters_first(cube, width, 1, 2)
       and ray.enters_first(cube, width, 2, 1))
-
-  unfold ray.is_abreast(cube, width)
 }
 
 pub proof fn level_is_between(ray: Ray, cube: [Int; 3], width: Int, axis: Axis) {
@@ -293,17 +261,11 @@ pub proof fn level_is_between(ray: Ray, cube: [Int; 3], width: Int, axis: Axis) 
   claim ray.is_level(cube, width, axis)
     == (min(first, last) < cube[axis] + width and cube[axis] <= max(first, last))
   claim if ray.travel[axis] < 0 { first >= last } else { first <= last }
-
-  cases axis
 }
 
 pub proof fn span_is_between_ends(ray: Ray, cell: [Int; 3]) {
   claim ray.spans(cell, 1)
     == (ray.is_no_later(ray.first_cell(), cell) and ray.is_no_later(cell, ray.last_cell()))
-
-  level_is_between(ray, cell, 1, 0)
-  level_is_between(ray, cell, 1, 1)
-  level_is_between(ray, cell, 1, 2)
 }
 
 pub proof fn ends_are_met(ray: Ray) {
@@ -312,24 +274,14 @@ pub proof fn ends_are_met(ray: Ray) {
 
   prove every axis in 0..3 {
     ray.to_enter(first, 1, axis) <= 0 < ray.to_leave(first, 1, axis)
-  } by {
-    cases axis
   }
 
   prove every axis in 0..3 {
     ray.is_level(last, 1, axis) and ray.to_leave(last, 1, axis) >= speed_of(ray.travel, axis)
-  } by {
-    cases axis
-  }
-
-  prove every a in 0..3 {
-    every b in 0..3 { ray.enters_first(first, 1, a, b) }
   }
 
   prove every a in 0..3 {
     every b in 0..3 { ray.enters_first(last, 1, a, b) }
-  } by {
-    prove ray.is_level(last, 1, a) and ray.to_leave(last, 1, b) >= speed_of(ray.travel, b)
   }
 }
 
@@ -345,10 +297,6 @@ pub proof fn meets_around(ray: Ray, cell: [Int; 3], cube: [Int; 3], width: Int) 
 
   prove every a in 0..3 {
     every b in 0..3 { ray.enters_first(cube, width, a, b) }
-  } by {
-    prove ray.enters_first(cell, 1, a, b)
-    prove ray.to_enter(cube, width, a) <= ray.to_enter(cell, 1, a)
-      and ray.to_leave(cell, 1, b) <= ray.to_leave(cube, width, b)
   }
 }
 
@@ -357,6 +305,7 @@ pub proof fn cells_are_in_order(ray: Ray, cell: [Int; 3], other: [Int; 3]) {
   require ray.meets(cell, 1), ray.meets(other, 1)
   claim ray.is_no_later(cell, other) or ray.is_no_later(other, cell)
 
+  // If each cell were ahead on one axis, each of two planes would be crossed before the other.
   prove every a in 0..3 {
     every b in 0..3 {
       ray.to_leave(cell, 1, a) <= ray.to_leave(other, 1, a)
@@ -381,17 +330,13 @@ pub proof fn quarter_is_met(ray: Ray, count: Int) {
   spec cell = ray.quarter(count)
   claim ray.meets(cell, 1)
 
-  prove every axis in 0..3 { is_at_quarter(ray, cell, count, axis) } by { cases axis, count }
-  prove every axis in 0..3 { ray.is_level(cell, 1, axis) } by {
-    prove is_at_quarter(ray, cell, count, axis)
-    cases count
-  }
+  prove every axis in 0..3 { is_at_quarter(ray, cell, count, axis) }
+  prove every axis in 0..3 { ray.is_level(cell, 1, axis) }
 
   prove every a in 0..3 {
     every b in 0..3 { ray.enters_first(cell, 1, a, b) }
   } by {
     prove is_at_quarter(ray, cell, count, a) and is_at_quarter(ray, cell, count, b)
-    cases count, ray.travel[a] < 0, ray.travel[b] < 0
   }
 }
 

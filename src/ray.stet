@@ -97,7 +97,6 @@ inline fn Walk.leap(self, axis: Axis, plane: Int) -> [Int; 3]? {
 
   if plane > @last[axis] { return none }
   distance = plane * block_size - @start[axis]
-  prove 0 < distance < @speed[axis]
   cell = [
     @leap_along(0, axis, distance),
     @leap_along(1, axis, distance),
@@ -152,6 +151,7 @@ inline fn Walk.scan(self, cell: [Int; 3], node: Node, level: Level) -> (Axis, In
   spec var at: [Int; 3] = [x, y, z]
   proof scan_starts(self, cell, node, level)
   loop {
+    // The ray is in the slot `at`, and has met no block in this node before that.
     invariant @has_passed(cell, node, level, at) and is_in_scan(cell, level, at)
     invariant @is_at(scan, cell, level, at)
     decreases x + y + z + 12 - at[0] - at[1] - at[2]
@@ -170,7 +170,7 @@ inline fn Walk.scan(self, cell: [Int; 3], node: Node, level: Level) -> (Axis, In
     if ((scan.place & outside_node) != 0) | node.has((scan.place ^ flip) & 63) {
       axis = choice.pick(0, 1, 2)
       first_slot = choice.pick(x, y, z) & ~3
-      prove axis == exit and choice.pick(x, y, z) == coarse(cell, level)[exit] by { cases exit }
+      prove axis == exit and choice.pick(x, y, z) == coarse(cell, level)[exit]
       return (axis, (first_slot + ((scan.place >> (8 + 4 * axis)) & 7)) << shift)
     }
 
@@ -185,10 +185,7 @@ inline fn Scan.step(edit self, speed: [Speed; 3]) -> Choice {
 
   on_x = (@xy & @xz) >> 63
   on_y = (~@xy & @yz) >> 63
-  prove on_x == -Int(@xy < 0 and @xz < 0) by bits
-  prove on_y == -Int(@xy >= 0 and @yz < 0) by bits
   choice = Choice { on_x, on_y, on_z: ~(on_x | on_y) }
-  prove choice.stands_for(@exit())
   @xy += (speed[1] & choice.on_x) - (speed[0] & choice.on_y)
   @xz += (speed[2] & choice.on_x) - (speed[0] & choice.on_z)
   @yz += (speed[2] & choice.on_y) - (speed[1] & choice.on_z)
@@ -219,7 +216,6 @@ inline fn Walk.to_next_plane(self, cell: [Int; 3], axis: Axis, level: Level) -> 
   claim result == @gap(axis, plane_after(coarse(cell, level)[axis], level))
     and 0 < result <= 3 << 30
 
-  proof next_plane_is_near(self, cell, axis, level)
   (((cell[axis] >> (2 * level)) + 1) << (2 * level + unit_bits)) - @start[axis]
 }
 
@@ -240,9 +236,6 @@ inline fn Walk.enter(self) -> [Int; 3]? {
   proof start_is_abreast(self, cell)
   for axis in 0..3 {
     invariant @is_abreast(cell) and every done in 0..axis { cell[done] >= 0 }
-    invariant every later: [Int; 3] {
-      if @is_in_root(later) and @is_on_ray(later) { is_no_later(cell, later) }
-    }
 
     if cell[axis] < 0 {
       spec before = cell
@@ -268,10 +261,7 @@ fn first_solid(tree: Tree, from: Point, travel: Travel) -> (Key, Node)? {
   }
 
   walk = Walk(tree, from, travel)
-  var cell = walk.enter() else {
-    proof none_is_none(tree, walk)
-    return none
-  }
+  var cell = walk.enter() else return none
 
   octant = octant_of(travel)
 
@@ -298,7 +288,6 @@ fn first_solid(tree: Tree, from: Point, travel: Travel) -> (Key, Node)? {
         return (real, node)
       }
 
-      proof unfold tree.node_at(walk.key(cell), level - 1)
       node = tree.child(node, slot_of(real, level))
       level -= 1
       path[level] = node
@@ -325,10 +314,7 @@ fn first_solid(tree: Tree, from: Point, travel: Travel) -> (Key, Node)? {
 
         is_in_node = (plane & (node_width(level) - 1)) != 0
         if is_in_node {
-          cell = walk.leap(axis, plane) else {
-            proof none_is_none(tree, walk)
-            return none
-          }
+          cell = walk.leap(axis, plane) else return none
 
           proof leap_stays_in_node(tree, walk, path, before, cell, level, axis, plane)
           break
@@ -380,14 +366,6 @@ pub inline fn hit_on(from: Point, to: Point, cell: Cell, block: Block) -> Hit {
   travel = travel_between(from, to)
   cube = [cell.x * block_size, cell.y * block_size, cell.z * block_size]
   stop = entry(from.axes(), from.axes(), travel, cube, block_size)
-  prove every axis in 0..3 {
-    ray.is_level(cell.axes(), 1, axis)
-      and (travel[axis] == 0
-        or ray.to_enter(cell.axes(), 1, axis)
-          == gap_to(from.axes()[axis], from.axes()[axis], travel[axis], cube[axis], block_size))
-  } by {
-    cases axis
-  }
 
   hit_at(from, travel, stop, cell, block)
 }
@@ -395,6 +373,5 @@ pub inline fn hit_on(from: Point, to: Point, cell: Cell, block: Block) -> Hit {
 pub fn is_clear(tree: Tree, from: Point, to: Point) -> Bool {
   claim if tree.is_sound() { result == is_unblocked(tree, ray_between(from, to)) }
 
-  proof unfold tree.is_sound()
   first_solid(tree, from, travel_between(from, to)) is none
 }

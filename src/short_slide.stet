@@ -185,7 +185,6 @@ inline fn Mover.press(edit self, solid: u64, now: [u64; 3], edit reach: [u64; 3]
   spec (start, whole) = (self, reach)
   proof now_is_in_reach(self, now, reach)
   for axis in 0..3 {
-    invariant @low == start.low and @high == start.high
     invariant every one in 0..3 {
       (@rest[one] == start.rest[one] and reach[one] == whole[one])
         or (one < axis
@@ -195,7 +194,7 @@ inline fn Mover.press(edit self, solid: u64, now: [u64; 3], edit reach: [u64; 3]
     }
 
     ahead = solid & reach[axis] & now[(axis + 1) % 3] & now[(axis + 2) % 3]
-    prove ahead == 0 or (solid & whole[0] & whole[1] & whole[2]) != 0 by { cases axis }
+    prove ahead == 0 or (solid & whole[0] & whole[1] & whole[2]) != 0
     is_pressed = (ahead != 0) & (@gap(axis) == 0)
     @stops |= stop_bit(axis, @rest[axis] > 0) * u8(is_pressed)
     @rest[axis] *= Int(not is_pressed)

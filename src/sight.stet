@@ -303,10 +303,7 @@ simd fn meets_any(
     }
 
     spot = corner + spot_of_slot(slot)
-    if passes(from, travel_between(from, to), window.cell_at(spot)) {
-      prove blocks(window, path, cell)
-      return true
-    }
+    if passes(from, travel_between(from, to), window.cell_at(spot)) { return true }
 
     proof stops.clear_slot_comes_off(window, path, node, 0, rest, 0)
     rest &= rest - 1

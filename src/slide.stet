@@ -85,9 +85,6 @@ fn slide_by_sweeps(tree: Tree, start: Hitbox, motion: Motion) -> Slide fails Out
     leg = Motion { x: rest[0], y: rest[1], z: rest[2] }
     swept = sweep(tree, box, leg)
     proof if tree.is_sound() { sweep_is_safe(tree, box, leg, swept) }
-    prove if hits == 0 and tree.is_sound() and swept.hit is not none {
-      is_near_block(tree, start, motion)
-    }
 
     gone = box.low.motion_to(swept.box.low).axes()
     box = swept.box

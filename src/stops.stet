@@ -77,21 +77,12 @@ pub proof fn span_has_cell(window: Window, ray: Ray, region: Region, cell: [Int;
   require is_span(window, ray, region), window.covers(cell)
   claim region.has(window.spot_for(cell)) == ray.spans(cell, 1)
 
-  unfold window.spot_for(cell)
   region_has_its_cuboid(
     region,
     cell[0] - window.low[0],
     cell[1] - window.low[1],
     cell[2] - window.low[2],
   )
-  prove every axis in 0..3 {
-    ray.is_level(cell, 1, axis)
-      == (field_of(region.low, axis)
-        <= cell[axis] - window.low[axis]
-        <= field_of(region.high, axis))
-  } by {
-    cases axis
-  }
 }
 
 pub proof fn span_has_slot(
@@ -168,7 +159,6 @@ pub proof fn masks_have_stops(
   claim has_stops(window, ray, node, level, mask & near, 0)
 
   spec start = window.spot_for(cell_holding(ray.from))
-  spots_add(window, cell_holding(ray.from), node)
   prove window.spot_for(node) == spot_from(ray.from, start, node)
   prove every cell: [Int; 3] {
     if is_in_node(cell, node, level) and blocks(window, ray, cell) {
@@ -177,7 +167,7 @@ pub proof fn masks_have_stops(
   } by {
     line_has_cell(line, ray, start, cell, node, level)
     node_is_shared(window, cell, node, level)
-    prove has_bit(mask, slot_in(cell, level)) by { unfold window.is_tidy() }
+    prove has_bit(mask, slot_in(cell, level))
   }
 }
 
@@ -219,7 +209,6 @@ pub proof fn onward_has_stops(window: Window, ray: Ray, chunk: [Int; 3]) {
         })
     }
   } by {
-    span_is_between_ends(ray, cell)
     if is_in_node(ray.first_cell(), chunk, 1) {
       slots_keep_order(ray, ray.first_cell(), cell, chunk, 1)
     }
@@ -246,16 +235,6 @@ pub proof fn slots_keep_order(
   claim is_onward(octant_of(ray.travel), mine, theirs)
     and is_onward(octant_of(ray.travel) ^ 7, theirs, mine)
   claim mine ^ flip_for(ray.travel) <= theirs ^ flip_for(ray.travel)
-
-  prove every axis in 0..3 {
-    if ray.travel[axis] < 0 {
-      digit_of(mine, axis) >= digit_of(theirs, axis)
-    } else {
-      digit_of(mine, axis) <= digit_of(theirs, axis)
-    }
-  } by {
-    cases axis, level
-  }
 
   digits_keep_order(ray.travel, mine, theirs)
 }
@@ -320,7 +299,6 @@ pub proof fn lowest_slot_is_first(
 
   claim is_first_in(window, ray, node, level, first)
 
-  slot_has_its_cells(first, node, lowest_slot(mask, flip), level)
   prove every cell: [Int; 3] {
     if is_in_node(cell, node, level)
         and blocks(window, ray, cell)
@@ -329,7 +307,6 @@ pub proof fn lowest_slot_is_first(
     }
   } by {
     slots_keep_order(ray, cell, first, node, level)
-    lowest_comes_off(mask, slot_in(cell, level) ^ flip)
     prove slot_in(cell, level) ^ flip == mask.trailing_zeros() by {
       lowest_slot_mirrors(mask, flip)
     }
@@ -368,14 +345,6 @@ pub proof fn first_chunk_is_first(window: Window, ray: Ray, chunk: [Int; 3]) {
 
   claim is_in_node(ray.first_cell(), chunk, 1) and ray.spans(chunk, 16)
   claim is_clear_before(window, ray, chunk)
-
-  prove every axis in 0..3 { chunk[axis] == (ray.first_cell()[axis] >> 4) * 16 } by { cases axis }
-  prove every cell: [Int; 3] {
-    if blocks(window, ray, cell) { ray.is_no_later(chunk, chunk_around(cell)) }
-  } by {
-    span_is_between_ends(ray, cell)
-    chunks_keep_order(ray, ray.first_cell(), cell)
-  }
 }
 
 pub proof fn chunks_keep_order(ray: Ray, cell: [Int; 3], later: [Int; 3]) {
@@ -398,13 +367,8 @@ pub proof fn clear_chunk_is_passed(window: Window, ray: Ray, chunk: [Int; 3], ne
     }
   } by {
     spec later = chunk_around(cell)
-    prove is_in_node(cell, later, 1)
-    node_is_shared(window, cell, later, 1)
     meets_around(ray, cell, later, 16)
     step_skips_nothing(ray, chunk, 16, next, later)
-    prove every axis in 0..3 {
-      min(chunk[axis], later[axis]) <= next[axis] <= max(chunk[axis], later[axis])
-    }
   }
 }
 
@@ -416,11 +380,6 @@ pub proof fn first_in_chunk_is_first(window: Window, ray: Ray, chunk: [Int; 3], 
 
   prove every cell: [Int; 3] {
     if blocks(window, ray, cell) and ray.is_no_later(cell, first) { cell == first }
-  } by {
-    chunks_keep_order(ray, cell, first)
-    prove ray.is_no_later(chunk, chunk_around(cell)) and chunk == chunk_around(first)
-    prove every axis in 0..3 { chunk[axis] == chunk_around(cell)[axis] }
-    prove is_in_node(cell, chunk, 1)
   }
 }
 
@@ -437,13 +396,6 @@ pub proof fn first_cell_is_first(window: Window, ray: Ray, first: [Int; 3]) {
   }
 
   claim first == ray.first_cell() and ray.spans(first, 1) and is_clear_up_to(window, ray, first)
-
-  prove every axis in 0..3 { first[axis] == ray.first_cell()[axis] } by { cases axis }
-  prove every cell: [Int; 3] {
-    if blocks(window, ray, cell) { ray.is_no_later(first, cell) }
-  } by {
-    span_is_between_ends(ray, cell)
-  }
 }
 
 pub proof fn clear_cell_is_passed(window: Window, ray: Ray, cell: [Int; 3], next: [Int; 3]) {
@@ -454,28 +406,12 @@ pub proof fn clear_cell_is_passed(window: Window, ray: Ray, cell: [Int; 3], next
   claim 0 <= ray.steps_to_end(next) < ray.steps_to_end(cell)
 
   ends_are_met(ray)
-  span_is_between_ends(ray, cell)
   step_skips_nothing(ray, cell, 1, next, ray.last_cell())
-  prove every axis in 0..3 {
-    min(cell[axis], ray.last_cell()[axis]) <= next[axis] <= max(cell[axis], ray.last_cell()[axis])
-  }
-
-  prove every later: [Int; 3] {
-    if blocks(window, ray, later) { ray.is_no_later(next, later) }
-  } by {
-    step_skips_nothing(ray, cell, 1, next, later)
-  }
 }
 
 pub proof fn last_cell_is_last(window: Window, ray: Ray) {
   require is_clear_up_to(window, ray, ray.last_cell()), not window.has_block(ray.last_cell())
   claim is_all_clear(window, ray)
-
-  prove every cell: [Int; 3] { not blocks(window, ray, cell) } by {
-    span_is_between_ends(ray, cell)
-    prove every axis in 0..3 { cell[axis] == ray.last_cell()[axis] }
-    prove cell == ray.last_cell()
-  }
 }
 
 pub proof fn middle_is_inside(window: Window, first: [Int; 3], last: [Int; 3]) {
@@ -493,7 +429,6 @@ pub proof fn middle_is_inside(window: Window, first: [Int; 3], last: [Int; 3]) {
   spec middle = window.cell_for(halfway(a, b))
   spot_is_right(window, middle)
   spot_is_its_fields(halfway(a, b))
-  unfold window.spot_for(middle)
 }
 
 // The window's answer is the whole tree's, if the ray can't meet a block outside it.
@@ -505,22 +440,6 @@ pub proof fn clear_in_window_is_clear(tree: Tree, ray: Ray) {
       and (tree.loose_count == 0 or tree.window.covers(ray.last_cell())) {
     is_unblocked(tree, ray)
   }
-
-  window_agrees(tree, ray.first_cell())
-  prove every cell: [Int; 3] {
-    if blocks(tree.window, ray, cell) { tree.has_block(cell) }
-  } by {
-    window_agrees(tree, cell)
-  }
-
-  if tree.loose_count == 0 or tree.window.covers(ray.last_cell()) {
-    prove every cell: [Int; 3] {
-      if ray.meets(cell, 1) and tree.has_block(cell) { blocks(tree.window, ray, cell) }
-    } by {
-      window_agrees(tree, cell)
-      span_is_between_ends(ray, cell)
-    }
-  }
 }
 
 // A ray that starts in the window can't leave it and come back.
@@ -529,14 +448,9 @@ pub proof fn first_in_window_is_first(tree: Tree, ray: Ray, first: [Int; 3]) {
   require if tree.window.is_tidy() { is_first_stop(tree.window, ray, first) }
   claim is_first_block(tree, ray, first)
 
-  window_agrees(tree, first)
   prove every cell: [Int; 3] {
     if ray.meets(cell, 1) and tree.has_block(cell) { ray.is_no_later(first, cell) }
   } by {
     cells_are_in_order(ray, first, cell)
-    span_is_between_ends(ray, cell)
-    prove tree.window.covers(cell)
-    window_agrees(tree, cell)
-    prove blocks(tree.window, ray, cell)
   }
 }

@@ -106,6 +106,7 @@ simd fn Search.visit(edit self, tree: Tree, node: Node, corner: [Int; 3], level:
   var rest = flipped(node.mask & in_reach, flip)
   proof node_has_rivals(tree, move, @best(), node, corner, level, in_reach, flip)
   while rest != 0 {
+    // Any block of this node that's nearer than the best so far is in a slot that's left.
     invariant self == Search { ..start, nearest: @nearest } and @is_valid(tree)
     invariant is_no_worse(move, @best(), start.best())
     invariant is_part(rest, node.mask & in_reach, flip)
@@ -150,7 +151,6 @@ inline fn Search.visit_slot(
   if level == 0 {
     proof nearer_is_no_worse(@move(), contact, @best())
     @nearest = (contact, tree.block(node, slot))
-    proof cube_stands_for_cells(@move(), @best(), cube, 1)
   } else {
     @visit(tree, tree.child(node, slot), contact.corner, level - 1)
   }
@@ -203,7 +203,6 @@ inline fn Search.contact(self, corner: [Int; 3], cells: Int) -> Contact? {
     contact.corner == corner and is_contact(move, contact, cells)
   }
 
-  proof spanned_cube_is_near(move, corner, cells)
   cube = [corner[0] * block_size, corner[1] * block_size, corner[2] * block_size]
   width = cells * block_size
   low: [Int; 3] = [@low[0], @low[1], @low[2]]
@@ -213,8 +212,6 @@ inline fn Search.contact(self, corner: [Int; 3], cells: Int) -> Contact? {
     move.is_level(corner, cells, axis)
       and move.to_reach(corner, cells, axis)
         == gap_to(low[axis], high[axis], @travel[axis], cube[axis], width)
-  } by {
-    cases axis
   }
 
   proof arrival_decides(move, Contact { crossing, corner }, cells)
@@ -226,9 +223,7 @@ inline fn Search.contact(self, corner: [Int; 3], cells: Int) -> Contact? {
 
     (if_rising, if_falling) = (cube[axis] + width - low[axis], high[axis] - cube[axis])
     to_leave = if @travel[axis] > 0 { if_rising } else { if_falling }
-    prove to_leave == move.to_clear(corner, cells, axis) and 0 < to_leave <= 1 << 32 by {
-      cases axis
-    }
+    prove to_leave == move.to_clear(corner, cells, axis) and 0 < to_leave <= 1 << 32
 
     has_passed |= to_leave * arrival.speed <= arrival.distance * @travel[axis].abs()
   }

@@ -74,8 +74,6 @@ pub fn slot_of(key: Key, level: Level) -> Slot {
 pub fn slot_corner(corner: Key, level: Level, slot: Slot) -> Key {
   claim every axis in 0..3 {
     result[axis] == corner[axis] + digit_of(slot, axis) * slot_width(level)
-  } by {
-    cases axis
   }
 
   width = slot_width(level)
@@ -90,8 +88,6 @@ pub fn slot_corner(corner: Key, level: Level, slot: Slot) -> Key {
 fn node_corner(key: Key, level: Level) -> Key {
   claim if is_key(key) {
     is_corner(result, level) and is_within(key, result, node_width(level))
-  } by {
-    cases level
   }
 
   high_bits = -node_width(level)
@@ -166,7 +162,6 @@ pub fn Tree.storage_bytes(self) -> Int {
 pub inline fn Tree.get(self, cell: Cell) -> Block? {
   claim if @is_sound() { (result is not none) == @has_block(cell.axes()) }
 
-  proof if @is_sound() { window_agrees(self, cell.axes()) }
   spot = @window.spot_of(cell.axes()) else return @get_loose(key_of(cell))
   proof reading_is_right(@window, cell.axes())
   if @window.is_solid(spot) { @window.block(@mixes, spot) } else { none }

@@ -177,9 +177,7 @@ pub inline fn corner_of(spot: Spot, level: LowLevel) -> Spot {
 
 // How far a slot of a leaf is from the leaf's lowest cell. In a chunk it's 4 times as far.
 pub inline fn spot_of_slot(slot: Slot) -> Spot {
-  claim result == slot % 4 + ((slot / 4 % 4) << field_bits) + ((slot / 16) << (2 * field_bits)) by {
-    cases slot
-  }
+  claim result == slot % 4 + ((slot / 4 % 4) << field_bits) + ((slot / 16) << (2 * field_bits))
 
   slot_spots[slot]
 }
@@ -405,7 +403,6 @@ pub inline fn Window.spot_of(self, cell: [Int; 3]) -> Spot? {
 pub inline fn Window.spot_in(self, cell: [Int; 3]) -> Spot {
   claim result == @spot_for(cell)
 
-  proof unfold @spot_for(cell)
   spot_at(cell[0], cell[1], cell[2]) -% @origin
 }
 

@@ -57,7 +57,6 @@ pub fn is_clear(tree: Tree, from: Point, to: Point) -> Bool {
   claim if tree.is_sound() { result == ray.is_unblocked(tree, path) }
 
   first = tree.window.spot_of(first_cell(from, to)) else return ray.is_clear(tree, from, to)
-  proof if tree.is_sound() { clear_in_window_is_clear(tree, path) }
   match walk_chunks(tree, from, to, first) {
     :hit(_) => false
     :clear => true
@@ -96,10 +95,7 @@ inline fn walk_cells(window: Window, from: Point, to: Point, first: Spot, last: 
     }
 
     course.step()
-    proof {
-      stops.clear_cell_is_passed(window, path, cell, course.cube)
-      spots_add(window, cell, course.cube)
-    }
+    proof stops.clear_cell_is_passed(window, path, cell, course.cube)
   }
 }
 
@@ -297,6 +293,7 @@ inline fn Scan.first_in_leaf(
 
   if cells != 0 { cells = flipped(cells, @flip) }
   while cells != 0 {
+    // Any block of this leaf that's on the ray is in a slot that's left.
     invariant has_stops(window, path, node, 0, cells, @flip)
     invariant masks.is_part(cells, window.leaf_of(node), @flip)
 

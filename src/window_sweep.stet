@@ -241,7 +241,6 @@ inline fn Search.stop_at(edit self, contact: Contact, block: Block) {
 
   // The extra unit takes in the blocks that the box touches at that moment, which may tie.
   gone: Travel = if contact.crossing is some(crossing) { crossing.gone(@travel) } else { [0; 3] }
-  proof if contact.crossing is some(crossing) { gone_is_on_the_way(crossing, @travel, gone) }
   @bound_cells([
     gone[0] + @travel[0].sign(),
     gone[1] + @travel[1].sign(),

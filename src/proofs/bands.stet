@@ -60,15 +60,9 @@ proof fn some_line_meets(
   claim has_bit(view.slots_below(height, rest, level), slot)
 
   spec step = one * slot_units(level)
-  prove most - least >= step by { cases level }
-  unfold view.slots_below(height, rest, level)
+  prove most - least >= step
   if least + rest <= drift {
     spec lower = height +% height_of(rest, level)
-    prove is_height(lower, above + rest, level) by {
-      unfold is_height(height, above, level)
-      unfold is_height(lower, above + rest, level)
-      cases level
-    }
 
     table_has_slot(view, major, side, lower, above + rest, level, slot)
   } else {
@@ -90,20 +84,6 @@ proof fn point_shows_touch(
   require left * time.whole <= run * time.gone <= right * time.whole
   require bottom * time.whole <= rise * time.gone <= top * time.whole
   claim touches(run, rise, left, right, bottom, top)
-
-  unfold touches(run, rise, left, right, bottom, top)
-  if run != 0 {
-    spec (ahead, up, gone) = if run > 0 {
-      (run, rise, time.gone)
-    } else {
-      (-run, -rise, -time.gone)
-    }
-
-    spec (near, far) = if up >= 0 { (left, right) } else { (right, left) }
-    prove bottom * time.whole * ahead <= up * gone * ahead <= top * time.whole * ahead
-    prove near * time.whole * up <= ahead * gone * up <= far * time.whole * up
-    prove bottom * ahead <= far * up and top * ahead >= near * up
-  }
 }
 
 proof fn band_view_has_cell(
@@ -131,10 +111,8 @@ proof fn band_view_has_cell(
   spec (left, bottom) = (offset(from, cell, major), offset(from, cell, up))
   spec (length, width, run, rise) = (size[major], size[up], travel[major], travel[up])
   spec lift = width * one + max(-view.slope * length, 0)
-  prove if run == 0 { rise == 0 } by { unfold is_slope(view.slope, run, rise) }
-  prove move.high[major] == move.low[major] + length and move.high[up] == move.low[up] + width
+  prove if run == 0 { rise == 0 }
   prove move.past_low(cell, time, major) >= 0 and move.short_of_high(cell, time, major) >= 0
-  prove move.past_low(cell, time, up) >= 0 and move.short_of_high(cell, time, up) >= 0
   point_shows_touch(
     run,
     rise,
@@ -154,10 +132,6 @@ proof fn band_view_has_cell(
     bottom - width,
     bottom + block_size,
   )
-  prove cell_low(view.slope, left, bottom) - lift <= drift by { cases view.slope < 0 }
-  prove cell_high(view.slope, left, bottom) - lift + band.thickness[side] >= -drift by {
-    cases view.slope < 0
-  }
 
   spec (height, above) =
     (view.height(corner, level), middle_over(view, from, major, side, lift, node, level))
@@ -191,7 +165,6 @@ pub proof fn band_has_cell(
     move_of(box, travel).touches(cell, time)
   claim has_bit(band.slots(spot_from(box.low, start, node), level), slot_in(cell, level))
 
-  unfold band.follows(box.low, size, travel, start)
   band_view_has_cell(band, box, size, travel, start, 0, cell, time, node, level)
   band_view_has_cell(band, box, size, travel, start, 1, cell, time, node, level)
 }

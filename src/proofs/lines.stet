@@ -75,15 +75,11 @@ proof fn slope_is_close(run: Int, rise: Int, scale: Int) {
   spec slope = rounded_slope(rise, scale)
   claim is_slope(slope, run, rise)
 
-  unfold is_slope(slope, run, rise)
   if run != 0 {
     spec lost = (1 << 49) - scale * run
     prove 0 <= lost < length
     prove -(1 << 49) <= rise * scale <= 1 << 49
     prove -length * (1 << 30) <= rise * lost <= length * (1 << 30)
-    spec rounding = (slope << 31) - rise * scale
-    prove -length * (1 << 30) <= rounding * run <= length * (1 << 30)
-    prove (slope * run - rise * one) << 31 == rounding * run - rise * lost
   }
 }
 
@@ -169,28 +165,23 @@ proof fn height_is_close(
   spec (along, high) = ([x, y, z][major], [x, y, z][up])
   spec (in_along, in_up) = (from.axes()[major] & 1023, from.axes()[up] & 1023)
   spec whole = x + (y << 21) + (z << 42)
-  prove offset(from, node, major) == along * block_size - in_along by { cases major }
-  prove offset(from, node, up) == high * block_size - in_up by { cases up }
+  prove offset(from, node, major) == along * block_size - in_along
+  prove offset(from, node, up) == high * block_size - in_up
   weight_moves_field(x, y, z, major)
   weight_moves_field(x, y, z, up)
   spec (unit, slope) = if level == 0 { (one, view.slope) } else { (one / 4, view.slope >> 2) }
   spec factor = weight_of(up) * unit - weight_of(major) * slope
   spec rest =
     ((one - view.slope) << 44) - (in_up * one - view.slope * in_along + lift) * per_unit(level)
-  prove view.factor[level] == u64.wrap(factor) by { cases level }
-  prove view.base[level] == u64.wrap(rest - start * view.factor[level]) by { cases level }
+  prove view.factor[level] == u64.wrap(factor)
   start_cancels(start, whole, factor, rest)
   spec kept = ((high << 43) + below(x, y, up)) * unit - ((along << 43) + below(x, y, major)) * slope
   spec lost = beyond(y, z, up) * unit - beyond(y, z, major) * slope
-  prove whole * factor == (whole * weight_of(up)) * unit - (whole * weight_of(major)) * slope
   prove whole * factor == kept + (lost << 64)
-  spec height = view.height(spot_from(from, start, node), level)
-  prove height == u64.wrap(kept + rest)
   spec above =
     over(view.slope, lift, offset(from, node, major) + half, offset(from, node, up) + half)
   spill_is_small(view.slope, along, below(x, y, major), below(x, y, up), level)
-  prove -spill(level) <= kept + rest - above * per_unit(level) <= spill(level) by { cases level }
-  unfold is_height(height, above, level)
+  prove -spill(level) <= kept + rest - above * per_unit(level) <= spill(level)
 }
 
 proof fn weight_moves_field(x: Int, y: Int, z: Int, axis: Axis) {
@@ -198,18 +189,12 @@ proof fn weight_moves_field(x: Int, y: Int, z: Int, axis: Axis) {
   claim (x + (y << 21) + (z << 42)) * weight_of(axis)
     == ([x, y, z][axis] << 43) + below(x, y, axis) + (beyond(y, z, axis) << 64)
   claim -((max_reach + 1) << 22) <= below(x, y, axis) <= (max_reach + 1) << 22
-
-  cases axis
 }
 
 proof fn start_cancels(start: u64, whole: Int, factor: Int, rest: Int) {
   spec word = u64.wrap(factor)
   claim (start +% u64.wrap(whole)) *% word +% u64.wrap(rest - start * word)
     == u64.wrap(whole * factor + rest)
-
-  wrapping_keeps_products(start + whole, word)
-  wrapping_keeps_products(whole, word)
-  wrapping_keeps_products(whole, factor)
 }
 
 proof fn spill_is_small(
@@ -342,26 +327,11 @@ proof fn table_has_slot(
 
   claim has_bit(view.slots(height), slot)
 
-  unfold is_height(height, above, level)
   spec exact = above * per_unit(level)
     + u64.wrap(height - above * per_unit(level) + spill(level))
     - spill(level)
-  prove height == u64.wrap(exact)
-  spec (least, most) = limits_of(along, up, steepness)
   limits_hold(view.slope, along, up, above, exact, level)
-  spec column = Int(height >> (64 - column_bits))
-  prove column == (exact >> 58) & 63
-  prove (least - 1) >> 3 <= exact >> 58 <= most >> 3
-  prove along == (slot >> (2 * major)) & 3 by { cases major }
-  prove up == (slot >> (2 * up_axis(major, side))) & 3 by {
-    cases major
-    cases side
-  }
-
-  prove split(major, 0, 1, 2).1[side] == up_axis(major, side) by {
-    cases major
-    cases side
-  }
+  prove up == (slot >> (2 * up_axis(major, side))) & 3
 
   table_is_complete(major, side, steepness)
   prove covers(slots_near_line[view.row], major, side, steepness, slot)
@@ -382,9 +352,6 @@ proof fn limits_hold(
 
   spec limits = limits_of(along, up, (slope + one) >> (slope_bits - row_bits))
   claim limits.0 - 1 <= exact >> 55 <= limits.1
-
-  cases level
-  cases along
 }
 
 // Whether the line through the origin with this run and rise touches a rectangle.
@@ -411,8 +378,6 @@ proof fn rounded_line_is_near(
   claim bottom * one <= max(slope * left, slope * right) + drift
   claim top * one >= min(slope * left, slope * right) - drift
 
-  unfold is_slope(slope, run, rise)
-  unfold touches(run, rise, left, right, bottom, top)
   if run != 0 {
     spec (ahead, up) = if run > 0 { (run, rise) } else { (-run, -rise) }
     point_is_near(slope, ahead, up, left, bottom)
@@ -482,25 +447,9 @@ proof fn slot_holds_cell(
   spec width = slot_units(level)
   spec (x, y) =
     (left - offset(from, node, major) - i * width, bottom - offset(from, node, up) - j * width)
-  prove 0 <= x <= width - block_size by {
-    cases major
-    cases level
-  }
+  prove 0 <= x <= width - block_size
 
-  prove 0 <= y <= width - block_size by {
-    cases up
-    cases level
-  }
-
-  prove -drift + 8 * block_size <= left <= drift - block_size by {
-    cases major
-    cases level
-  }
-
-  prove min(view.slope, 0) * (width - block_size)
-    <= view.slope * x
-    <= max(view.slope, 0) * (width - block_size)
-  cases level, view.slope < 0
+  prove 0 <= y <= width - block_size
 }
 
 proof fn ray_touches_cell(ray: Ray, cell: [Int; 3], a: Axis, u: Axis) {
@@ -512,10 +461,6 @@ proof fn ray_touches_cell(ray: Ray, cell: [Int; 3], a: Axis, u: Axis) {
   prove ray.enters_first(cell, 1, a, u) and ray.enters_first(cell, 1, u, a) by {
     unfold ray.is_abreast(cell, 1)
   }
-
-  prove ray.is_level(cell, 1, u) by { cases u }
-  unfold touches(ray.travel[a], ray.travel[u], left, left + block_size, bottom, bottom + block_size)
-  cases ray.travel[a] == 0, ray.travel[a] < 0, ray.travel[u] == 0, ray.travel[u] < 0
 }
 
 proof fn view_has_cell(
@@ -536,9 +481,6 @@ proof fn view_has_cell(
 
   spec up = up_axis(major, side)
   spec (left, bottom) = (offset(ray.from, cell, major), offset(ray.from, cell, up))
-  prove if ray.travel[major] == 0 { ray.travel[up] == 0 } by {
-    unfold is_slope(view.slope, ray.travel[major], ray.travel[up])
-  }
 
   ray_touches_cell(ray, cell, major, up)
   slot_holds_cell(view, ray.from, major, side, 0, cell, node, level)
@@ -551,8 +493,6 @@ proof fn view_has_cell(
     bottom,
     bottom + block_size,
   )
-  prove cell_low(view.slope, left, bottom) <= drift
-    and cell_high(view.slope, left, bottom) >= -drift
   height_is_close(view, ray.from, ray.travel, start, major, side, 0, node, level)
   table_has_slot(
     view,

@@ -128,13 +128,6 @@ proof fn order_holds(walk: Walk, a: Axis, p: Int, b: Axis, q: Int, c: Axis, r: I
     walk.is_before(b, q, c, r) or (b == c and q <= r)
   require a != b or b != c
   claim walk.is_before(a, p, c, r) and (a != c or p < r)
-
-  unfold walk.is_before(a, p, b, q)
-  unfold walk.is_before(b, q, c, r)
-  unfold walk.is_before(a, p, c, r)
-  if a != b and b != c {
-    crossings_are_ordered(walk.ray.travel, a, walk.gap(a, p), b, walk.gap(b, q), c, walk.gap(c, r))
-  }
 }
 
 // If a plane is crossed before one that a cell is beyond, the cell is beyond that too.
@@ -143,22 +136,12 @@ proof fn is_beyond(walk: Walk, cell: [Int; 3], a: Axis, p: Int, b: Axis, q: Int)
   require walk.is_before(a, p, b, q), cell[b] >= q
   claim cell[a] >= p
 
-  order_holds(walk, a, p, b, q, b, cell[b])
   order_holds(walk, a, p, b, cell[b], a, cell[a] + 1)
 }
 
 proof fn start_is_abreast(walk: Walk, cell: [Int; 3]) {
   require every axis in 0..3 { cell[axis] == walk.start[axis] >> unit_bits }
   claim walk.is_abreast(cell)
-
-  prove every a in 0..3 {
-    every b in 0..3 {
-      if walk.is_moving(a) and walk.is_moving(b) { walk.is_before(a, cell[a], b, cell[b] + 1) }
-    }
-  } by {
-    prove walk.gap(a, cell[a]) <= 0 and walk.gap(b, cell[b] + 1) > 0
-    unfold walk.is_before(a, cell[a], b, cell[b] + 1)
-  }
 }
 
 // Leaps
@@ -181,17 +164,6 @@ proof fn division_lands(walk: Walk, other: Axis, axis: Axis, distance: Int, gone
   require gone == (distance * walk.speed[other] - walk.loses_tie[axis][other]) / walk.speed[axis]
   claim 0 <= gone <= walk.speed[other]
   claim walk.is_landing((walk.start[other] + gone) >> unit_bits, other, axis, distance)
-
-  spec (speed, theirs, lost) = (walk.speed[axis], walk.speed[other], walk.loses_tie[axis][other])
-  spec n = (walk.start[other] + gone) >> unit_bits
-  prove speed == speed_of(walk.ray.travel, axis) and theirs == speed_of(walk.ray.travel, other)
-  prove lost == Int(walk.is_moving(other) and wins_tie(walk.ray.travel, axis, other))
-  prove distance * theirs - lost >= 0
-  prove gone * speed <= distance * theirs - lost < (gone + 1) * speed
-  prove 0 <= gone <= theirs
-  prove walk.gap(other, n) * speed <= gone * speed
-    and walk.gap(other, n + 1) * speed >= (gone + 1) * speed
-  if other == axis { prove gone == distance }
 }
 
 spec fn Walk.is_entered_at(self, cell: [Int; 3], axis: Axis, plane: Int) -> Bool {
@@ -212,35 +184,6 @@ proof fn leap_lands(walk: Walk, axis: Axis, plane: Int, cell: [Int; 3]) {
   claim walk.is_abreast(cell) and walk.is_entered_at(cell, axis, plane)
   claim every later: [Int; 3] {
     if walk.is_abreast(later) and later[axis] >= plane { is_no_later(cell, later) }
-  }
-
-  prove cell[axis] == plane and walk.is_moving(axis)
-  prove every other in 0..3 {
-    if other != axis and walk.is_moving(other) {
-      walk.is_before(other, cell[other], axis, plane)
-        and walk.is_before(axis, plane, other, cell[other] + 1)
-    }
-  } by {
-    prove walk.is_landing(cell[other], other, axis, walk.gap(axis, plane))
-    unfold walk.is_before(other, cell[other], axis, plane)
-    unfold walk.is_before(axis, plane, other, cell[other] + 1)
-  }
-
-  prove every a in 0..3 {
-    every b in 0..3 {
-      if a != b and walk.is_moving(a) and walk.is_moving(b) {
-        walk.is_before(a, cell[a], b, cell[b] + 1)
-      }
-    }
-  } by {
-    order_holds(walk, a, cell[a], axis, plane, b, cell[b] + 1)
-  }
-
-  prove every a in 0..3 {
-    cell[a] >= walk.start[a] >> unit_bits
-      and (walk.is_moving(a) or cell[a] == walk.start[a] >> unit_bits)
-  } by {
-    prove walk.is_landing(cell[a], a, axis, walk.gap(axis, plane))
   }
 
   prove every later: [Int; 3] {
@@ -275,24 +218,12 @@ spec fn Walk.is_lag(self, lag: Int, at: [Int; 3], level: Level, a: Axis, b: Axis
   lag == (exact - @loses_tie[a][b]) >> (2 * level + unit_bits)
 }
 
-proof fn planes_compare(n: Int, slot: Int, level: Level) {
-  claim (n >= plane_after(slot, level)) == (n >> (2 * level) > slot)
-
-  cases level
-}
-
 proof fn next_plane_is_near(walk: Walk, cell: [Int; 3], axis: Axis, level: Level) {
   require walk.is_in_root(cell), walk.is_on_ray(cell)
 
   spec slot = cell[axis] >> (2 * level)
   claim 0 < walk.gap(axis, plane_after(slot, level)) <= 3 << 30
   claim (slot + 1) << (2 * level + unit_bits) == plane_after(slot, level) * block_size
-
-  prove walk.start[axis] >> unit_bits <= cell[axis] <= walk.last[axis] by { cases axis }
-  prove cell[axis] < plane_after(slot, level) <= cell[axis] + (1 << 20) by { cases level }
-  prove (slot + 1) << (2 * level + unit_bits) == plane_after(slot, level) * block_size by {
-    cases level
-  }
 }
 
 // A cell is in the slot where a scan began, or in an empty one of its node.
@@ -361,16 +292,12 @@ spec fn Walk.is_scanned(
 proof fn coarser(cell: [Int; 3], level: Level) {
   claim every axis in 0..3 {
     coarse(cell, level + 1)[axis] == coarse(cell, level)[axis] >> 2
-  } by {
-    cases axis, level
   }
 }
 
 proof fn coarse_keeps_order(cell: [Int; 3], later: [Int; 3], level: Level) {
   require is_no_later(cell, later)
   claim is_no_later(coarse(cell, level), coarse(later, level))
-
-  cases level
 }
 
 proof fn scan_starts(walk: Walk, start: [Int; 3], node: Node, level: Level) {
@@ -379,9 +306,8 @@ proof fn scan_starts(walk: Walk, start: [Int; 3], node: Node, level: Level) {
   claim slot_of(walk.mirror, 0) == flip_for(walk.ray.travel)
     and is_in_scan(start, level, coarse(start, level))
 
-  mirror_is_flip(walk)
-  prove every axis in 0..3 { 0 <= coarse(start, level)[axis] < 1 << 22 } by { cases axis, level }
   prove is_in_scan(start, level, coarse(start, level))
+
   coarser(start, level)
   prove every cell: [Int; 3] {
     if coarse(cell, level) == coarse(start, level) { walk.is_passed(start, node, level, cell) }
@@ -391,16 +317,7 @@ proof fn scan_starts(walk: Walk, start: [Int; 3], node: Node, level: Level) {
 
   prove every cell: [Int; 3] {
     if is_no_later(start, cell) { is_no_later(coarse(start, level), coarse(cell, level)) }
-  } by {
-    coarse_keeps_order(start, cell, level)
   }
-}
-
-proof fn mirror_is_flip(walk: Walk) {
-  claim slot_of(walk.mirror, 0) == flip_for(walk.ray.travel)
-
-  prove node_width(walk.root_level) % 4 == 0 by { cases walk.root_level }
-  prove every axis in 0..3 { walk.mirror[axis] & 3 == 3 * Int(walk.ray.travel[axis] < 0) }
 }
 
 spec fn Walk.is_exit(self, at: [Int; 3], level: Level, exit: Axis) -> Bool {
@@ -438,30 +355,9 @@ proof fn sign_follows_the_rule(
 
   prove every axis in 0..3 { 0 < walk.gap(axis, plane_after(at[axis], level)) <= 1 << 33 } by {
     next_plane_is_near(walk, start, axis, level)
-    prove 0 <= at[axis] - (start[axis] >> (2 * level)) <= 3 by { cases axis }
-    cases level
   }
 
-  spec exact =
-    walk.gap(a, p) * walk.speed[b] - walk.gap(b, q) * walk.speed[a] - walk.loses_tie[a][b]
-  prove walk.speed[a] == speed_of(walk.ray.travel, a)
-    and walk.speed[b] == speed_of(walk.ray.travel, b)
   prove 0 < walk.gap(a, p) <= 1 << 33 and 0 < walk.gap(b, q) <= 1 << 33
-  prove -(1 << 64) <= exact <= 1 << 64
-  shift_keeps_sign(exact, level)
-  unfold walk.is_lag(lag, at, level, a, b)
-  unfold walk.is_before(a, p, b, q)
-  unfold walk.is_before(b, q, a, p)
-  cases walk.is_moving(a), walk.is_moving(b)
-}
-
-proof fn shift_keeps_sign(exact: Int, level: Level) {
-  require -(1 << 64) <= exact <= 1 << 64
-
-  spec lag = exact >> (2 * level + unit_bits)
-  claim (lag < 0) == (exact < 0) and -(1 << 56) <= lag <= 1 << 56
-
-  cases level
 }
 
 spec fn Scan.exit(self) -> Axis {
@@ -515,7 +411,6 @@ proof fn scan_stays_exact(
   lag_steps(walk, before.xy, at, next, level, 0, 1, exit)
   lag_steps(walk, before.xz, at, next, level, 0, 2, exit)
   lag_steps(walk, before.yz, at, next, level, 1, 2, exit)
-  cases exit
 }
 
 proof fn lags_give_exit(walk: Walk, start: [Int; 3], level: Level, at: [Int; 3], scan: Scan) {
@@ -529,13 +424,6 @@ proof fn lags_give_exit(walk: Walk, start: [Int; 3], level: Level, at: [Int; 3],
   sign_follows_the_rule(walk, start, xy, at, level, 0, 1)
   sign_follows_the_rule(walk, start, xz, at, level, 0, 2)
   sign_follows_the_rule(walk, start, yz, at, level, 1, 2)
-  spec (x, y, z) = (plane_after(at[0], level), plane_after(at[1], level), plane_after(at[2], level))
-  if walk.is_moving(0) and walk.is_moving(1) and walk.is_moving(2) {
-    if xy < 0 and xz >= 0 { order_holds(walk, 2, z, 0, x, 1, y) }
-    if xy >= 0 and yz >= 0 { order_holds(walk, 2, z, 1, y, 0, x) }
-  }
-
-  cases exit
 }
 
 spec fn is_step(at: [Int; 3], next: [Int; 3], exit: Axis) -> Bool {
@@ -561,7 +449,6 @@ proof fn lag_steps(
     b,
   )
 
-  unfold walk.is_lag(lag, at, level, a, b)
   unfold walk.is_lag(
     lag + if exit == a { walk.speed[b] } else if exit == b { -walk.speed[a] } else { 0 },
     next,
@@ -570,8 +457,6 @@ proof fn lag_steps(
     b,
   )
   prove next[a] == at[a] + Int(a == exit) and next[b] == at[b] + Int(b == exit)
-
-  cases level, exit == a, exit == b
 }
 
 // The slot that a scan's place stands for, while it's in the node.
@@ -591,7 +476,6 @@ proof fn place_steps(start: [Int; 3], level: Level, at: [Int; 3], next: [Int; 3]
   prove every axis in 0..3 { first[axis] | 3 == (first[axis] & ~3) + 3 }
   digits_unpack(x, y, z)
   prove 0 <= next[exit] << (2 * level) <= 1 << 43 by { cases level }
-  cases exit
 }
 
 proof fn digits_unpack(x: Int, y: Int, z: Int) {
@@ -623,7 +507,6 @@ proof fn scan_steps(
     walk.has_passed(start, node, level, next)
   }
 
-  unfold walk.has_passed(start, node, level, at)
   prove every cell: [Int; 3] {
     if walk.is_abreast(cell)
         and is_no_later(start, cell)
@@ -640,7 +523,6 @@ proof fn scan_steps(
       walk.is_moving(exit) and walk.is_before(exit, plane, other, node_end(start, level, other))
     }
   } by {
-    plane_is_in_node(start, level, at, other)
     order_holds(
       walk,
       exit,
@@ -652,11 +534,6 @@ proof fn scan_steps(
     )
   }
 
-  prove next[exit] << (2 * level) == plane
-  prove walk.is_scanned(start, node, level, exit, plane) by {
-    unfold walk.is_scanned(start, node, level, exit, plane)
-  }
-
   if is_in_scan(start, level, next) and not node.has(slot_at(next) ^ flip_for(walk.ray.travel)) {
     prove every cell: [Int; 3] {
       if coarse(cell, level) == next { walk.is_passed(start, node, level, cell) }
@@ -666,8 +543,6 @@ proof fn scan_steps(
       prove every axis in 0..3 {
         coarse(cell, level + 1)[axis] == coarse(start, level + 1)[axis]
       }
-
-      prove slot_of(cell, level) == slot_at(next)
     }
   }
 }
@@ -689,15 +564,10 @@ proof fn exit_is_crossed(
 
   spec slots = coarse(cell, level)
   spec moved: Axis = if slots[0] != at[0] { 0 } else if slots[1] != at[1] { 1 } else { 2 }
-  prove cell[moved] >> (2 * level) > at[moved] >= start[moved] >> (2 * level) by { cases moved }
-  prove walk.is_moving(moved)
-  planes_compare(cell[moved], at[moved], level)
-  planes_compare(cell[exit], at[exit], level)
+  prove cell[moved] >> (2 * level) > at[moved] >= start[moved] >> (2 * level)
   if moved != exit {
     is_beyond(walk, cell, exit, plane_after(at[exit], level), moved, plane_after(at[moved], level))
   }
-
-  prove slots[exit] == cell[exit] >> (2 * level) by { cases exit }
 }
 
 proof fn plane_is_in_node(start: [Int; 3], level: Level, at: [Int; 3], axis: Axis) {
@@ -708,9 +578,7 @@ proof fn plane_is_in_node(start: [Int; 3], level: Level, at: [Int; 3], axis: Axi
   claim ((plane & (node_width(level) - 1)) != 0) == (plane < node_end(start, level, axis))
 
   spec first = start[axis] >> (2 * level)
-  prove 0 <= first <= at[axis] <= first | 3 < 1 << 22 by { cases axis }
-  prove first | 3 == (first >> 2) * 4 + 3
-  cases level
+  prove 0 <= first <= at[axis] <= first | 3 < 1 << 22
 }
 
 // The tree
@@ -735,7 +603,7 @@ proof fn mirrored_digits(corner: Int, root_level: Level, n: Int, level: Level) {
   require 0 <= corner < 1 << 22, corner % width == 0, 0 <= n < width, level <= root_level
 
   spec back = width - 1 - n
-  claim n ^ (width - 1) == back by { cases root_level }
+  claim n ^ (width - 1) == back
   claim digit_at(corner + n, level) == digit_at(n, level)
     and digit_at(corner + back, level) == digit_at(back, level)
     and digit_at(back, level) == 3 - digit_at(n, level)
@@ -743,15 +611,7 @@ proof fn mirrored_digits(corner: Int, root_level: Level, n: Int, level: Level) {
   claim (corner + back) >> (2 * level + 2)
     == ((corner + width) >> (2 * level + 2)) - 1 - (n >> (2 * level + 2))
 
-  prove corner % node_width(level) == 0 and width % node_width(level) == 0 by {
-    cases root_level, level
-  }
-
-  unfold digit_at(corner + n, level)
-  unfold digit_at(corner + back, level)
-  unfold digit_at(back, level)
-  unfold digit_at(n, level)
-  cases level
+  prove corner % node_width(level) == 0 and width % node_width(level) == 0
 }
 
 proof fn slots_mirror(walk: Walk, cell: [Int; 3]) {
@@ -760,7 +620,6 @@ proof fn slots_mirror(walk: Walk, cell: [Int; 3]) {
   spec (real, key) = (walk.real_cell(cell), walk.key(cell))
   claim every axis in 0..3 { real[axis] == key[axis] - walk.corner[axis] } by {
     mirroring_keeps_slots(walk, cell[axis], axis, 0)
-    cases axis
   }
 
   claim every level in 0..walk.root_level + 1 {
@@ -798,8 +657,6 @@ proof fn nodes_mirror(walk: Walk, cell: [Int; 3], other: [Int; 3], level: Level)
     walk.key_along(cell[axis], axis) >> (2 * level + 2)
       == walk.key_along(other[axis], axis) >> (2 * level + 2)
   } by {
-    prove walk.corner[axis] % node_width(walk.root_level) == 0 and 0 <= walk.corner[axis] < 1 << 22
-    prove cell[axis] >> (2 * level + 2) == other[axis] >> (2 * level + 2) by { cases axis }
     mirrored_digits(walk.corner[axis], walk.root_level, cell[axis], level)
     mirrored_digits(walk.corner[axis], walk.root_level, other[axis], level)
   }
@@ -852,7 +709,6 @@ proof fn nothing_onward(tree: Tree, walk: Walk, start: [Int; 3], level: Level) {
     spec other = slot_of(cell, level) ^ flip_for(walk.ray.travel)
     block_has_slot(tree, walk, start, cell, level)
     later_slot_is_onward(walk.ray.travel, start, cell, level)
-    prove has_bit(onward, other) and other != slot
     prove has_bit(tree.node_at(walk.key(start), level).mask & onward & ~bit(slot), other)
   }
 }
@@ -869,13 +725,9 @@ proof fn later_slot_is_onward(travel: Travel, cell: [Int; 3], later: [Int; 3], l
   coarser(cell, level)
   coarser(later, level)
   coarse_keeps_order(cell, later, level)
-  prove slot_of(cell, level) == slot_at(coarse(cell, level))
-    and slot_of(later, level) == slot_at(coarse(later, level))
   prove every axis in 0..3 {
     digit_of(slot_of(later, level), axis) - digit_of(slot_of(cell, level), axis)
       == coarse(later, level)[axis] - coarse(cell, level)[axis]
-  } by {
-    cases axis
   }
 
   masks.flip_mirrors_digits(travel, slot_of(cell, level))
@@ -909,7 +761,6 @@ proof fn scan_leaves_nothing(
   prove every cell: [Int; 3] {
     if walk.is_block(tree, cell) { cell[axis] >= plane }
   } by {
-    prove walk.is_passed(start, node, level, cell)
     block_has_slot(tree, walk, start, cell, level)
   }
 
@@ -927,11 +778,8 @@ proof fn node_ends(start: [Int; 3], cell: [Int; 3], level: Level, axis: Axis) {
   claim (cell[axis] < node_end(start, level, axis))
     == (coarse(cell, level + 1)[axis] == coarse(start, level + 1)[axis])
 
-  spec first = start[axis] >> (2 * level)
-  prove first | 3 == (first >> 2) * 4 + 3
-  prove coarse(cell, level + 1)[axis] == cell[axis] >> (2 * level + 2) by { cases axis }
-  prove coarse(start, level + 1)[axis] == start[axis] >> (2 * level + 2) by { cases axis }
-  cases level
+  prove coarse(cell, level + 1)[axis] == cell[axis] >> (2 * level + 2)
+  prove coarse(start, level + 1)[axis] == start[axis] >> (2 * level + 2)
 }
 
 proof fn leap_stays_in_node(
@@ -1007,16 +855,8 @@ proof fn mirroring_keeps_the_ray(walk: Walk, mirrored: [Int; 3]) {
   claim walk.is_on_ray(mirrored) == ray.meets(cell, 1)
 
   prove every axis in 0..3 {
-    ray.to_enter(cell, 1, axis) == walk.gap(axis, mirrored[axis])
-  } by {
-    cases axis
-  }
-
-  prove every axis in 0..3 {
     ray.is_level(cell, 1, axis)
       == (walk.start[axis] >> unit_bits <= mirrored[axis] <= walk.last[axis])
-  } by {
-    prove mirrored[axis] < node_width(walk.root_level) by { cases axis }
   }
 
   prove every a in 0..3 {
@@ -1025,14 +865,6 @@ proof fn mirroring_keeps_the_ray(walk: Walk, mirrored: [Int; 3]) {
         ray.enters_first(cell, 1, a, b) == walk.is_before(a, mirrored[a], b, mirrored[b] + 1)
       }
     }
-  } by {
-    prove ray.to_enter(cell, 1, a) == walk.gap(a, mirrored[a])
-      and ray.to_leave(cell, 1, b) == walk.gap(b, mirrored[b] + 1)
-    unfold walk.is_before(a, mirrored[a], b, mirrored[b] + 1)
-  }
-
-  prove every axis in 0..3 {
-    walk.is_moving(axis) or walk.last[axis] <= walk.start[axis] >> unit_bits
   }
 
   path.by_pairs(ray, cell, 1)
@@ -1041,11 +873,6 @@ proof fn mirroring_keeps_the_ray(walk: Walk, mirrored: [Int; 3]) {
 proof fn block_is_mirrored(tree: Tree, walk: Walk, cell: [Int; 3]) {
   require walk.is_in(tree), walk.ray.meets(cell, 1), tree.has_block(cell)
   claim walk.is_block(tree, walk.mirrored(cell))
-
-  prove walk.is_in_root(walk.mirrored(cell))
-  prove walk.cell(walk.mirrored(cell)) == cell
-  prove walk.key(walk.mirrored(cell))
-    == [cell[0] + key_offset, cell[1] + key_offset, cell[2] + key_offset]
 
   mirroring_keeps_the_ray(walk, walk.mirrored(cell))
 }
@@ -1067,8 +894,6 @@ proof fn root_is_clear(tree: Tree, walk: Walk, inside: [Int; 3]) {
 
   prove every cell: [Int; 3] {
     if walk.is_in_root(cell) { coarse(cell, walk.root_level + 1) == [0; 3] }
-  } by {
-    cases walk.root_level
   }
 
   none_is_none(tree, walk)
@@ -1089,6 +914,5 @@ proof fn first_is_first(tree: Tree, walk: Walk, first: [Int; 3]) {
     }
   } by {
     block_is_mirrored(tree, walk, cell)
-    prove is_no_later(first, walk.mirrored(cell))
   }
 }

@@ -82,7 +82,7 @@ proof fn stop_is_open(tree: Tree, move: Move, stop: Crossing, cell: [Int; 3], ne
       and move.is_at(near, 1, time, axis)
       and reaches_before(move, near, 1, stop, axis)
   } by {
-    prove move.is_level(cell, 1, axis) by { cases axis }
+    prove move.is_level(cell, 1, axis)
     prove reaches_by(move, cell, 1, stop, axis) and not is_cleared(move, cell, 1, stop, axis)
     if axis == stop.axis {
       prove move.to_reach(near, 1, axis) < stop.distance < move.to_clear(near, 1, axis)
@@ -90,7 +90,6 @@ proof fn stop_is_open(tree: Tree, move: Move, stop: Crossing, cell: [Int; 3], ne
   }
 
   one_moment_shows_meeting(move, near, 1, time)
-  unfold beats(move, first, near, 1)
 }
 
 pub proof fn sweep_is_safe(tree: Tree, box: Hitbox, motion: Motion, swept: Sweep) {
@@ -105,7 +104,6 @@ pub proof fn sweep_is_safe(tree: Tree, box: Hitbox, motion: Motion, swept: Sweep
     or (is_way_clear(tree, box, motion, swept) and not is_in_block(tree, swept.box))
   claim if swept.hit is some(hit) { is_stop_fair(tree, box, motion, hit) }
 
-  spec gone = travel_between(box.low, swept.box.low)
   if swept.hit is some(hit) {
     spec cell = hit.cell.axes()
     meeting_is_overlap(move, cell)
@@ -116,24 +114,12 @@ pub proof fn sweep_is_safe(tree: Tree, box: Hitbox, motion: Motion, swept: Sweep
         speed: speed_of(move.travel, face.axis),
       }
 
-      gone_is_on_the_way(stop, move.travel, gone)
-      prove every axis in 0..3 {
-        beside(hit.cell, face)[axis]
-          == cell[axis] - if axis == stop.axis { move.travel[axis].sign() } else { 0 }
-      } by {
-        cases axis
-      }
-
       stop_is_open(tree, move, stop, cell, beside(hit.cell, face))
       stop_is_safe(tree, box, swept.box, move.travel, stop, cell)
     } else {
       prove every axis in 0..3 {
         move.is_level(cell, 1, axis) and reaches_by(move, cell, 1, none, axis)
-      } by {
-        cases axis
       }
-
-      prove move_of(box, [0; 3]).overlaps_after(cell, [0; 3])
     }
   } else {
     free_move_is_safe(tree, box, swept.box, move.travel)
@@ -177,7 +163,6 @@ proof fn stop_is_safe(
   prove every cell: [Int; 3] {
     not (tree.has_block(cell) and move_of(end, [0; 3]).overlaps_after(cell, [0; 3]))
   } by {
-    prove move.overlaps_after(cell, gone)
     rounding_adds_no_overlap(move, stop, gone, cell)
     overlap_is_later(tree, move, Contact { crossing: stop, corner: first }, cell, Time {
       gone: stop.distance,

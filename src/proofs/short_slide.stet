@@ -151,10 +151,6 @@ proof fn rings_are_right(axis: Axis, first: Int, last: Int) {
 proof fn ring_has_cell(mask: u64, axis: Axis, first: Int, last: Int, cell: [Int; 3]) {
   require is_ring(mask, axis, first, last), last - 3 <= cell[axis] <= first + 3
   claim is_solid(mask, cell) == (first <= cell[axis] <= last)
-
-  unfold is_ring(mask, axis, first, last)
-  prove digit_of(slot_in(cell, 0), axis) == cell[axis] & 3
-  prove ((cell[axis] & 3) - first) & 3 == (cell[axis] - first) & 3
 }
 
 // The first cell, from `first` on, that has a slot.
@@ -200,15 +196,9 @@ proof fn slot_has_cell(solid: u64, masks: [u64; 3], first: [Int; 3], last: [Int;
 
   prove every axis in 0..3 {
     cell[axis] & 3 == digit_of(slot, axis) and has_bit(masks[axis], slot)
-  } by {
-    cases axis
   }
 
-  digits_decide(slot_in(cell, 0), slot)
-  prove every axis in 0..3 { first[axis] <= cell[axis] <= last[axis] } by {
-    unfold is_ring(masks[axis], axis, first[axis], last[axis])
-    cases axis
-  }
+  prove every axis in 0..3 { first[axis] <= cell[axis] <= last[axis] }
 }
 
 proof fn masks_are_exact(mover: Mover, solid: u64, now: [u64; 3], reach: [u64; 3]) {
@@ -230,17 +220,6 @@ proof fn masks_are_exact(mover: Mover, solid: u64, now: [u64; 3], reach: [u64; 3
   prove every cell: [Int; 3] {
     is_between(cell, first, last) == is_inside(cell, mover.low, mover.high)
   }
-
-  prove every cell: [Int; 3] {
-    is_between(cell, nearest, farthest) == mover.has_in_reach(cell)
-  }
-
-  prove every cell: [Int; 3] {
-    if is_between(cell, first, last) { is_between(cell, nearest, farthest) }
-  }
-
-  unfold has_solid(solid, mover.low, mover.high)
-  unfold mover.can_reach(solid)
 }
 
 proof fn now_is_in_reach(mover: Mover, now: [u64; 3], reach: [u64; 3]) {
@@ -248,7 +227,6 @@ proof fn now_is_in_reach(mover: Mover, now: [u64; 3], reach: [u64; 3]) {
   claim every axis in 0..3 { now[axis] & ~reach[axis] == 0 } by {
     spec extra = now[axis] & ~reach[axis]
     unfold is_ring(now[axis], axis, mover.first_now(axis), mover.last_now(axis))
-    unfold is_ring(reach[axis], axis, mover.first_in_reach(axis), mover.last_in_reach(axis))
     prove has_bit(now[axis], extra.trailing_zeros())
       and not has_bit(reach[axis], extra.trailing_zeros()) by bits
     prove mover.first_in_reach(axis)
@@ -264,16 +242,6 @@ proof fn now_is_in_reach(mover: Mover, now: [u64; 3], reach: [u64; 3]) {
 proof fn overlap_is_in_reach(mover: Mover, cell: [Int; 3], time: Time) {
   require mover.move().overlaps(cell, time)
   claim mover.has_in_reach(cell)
-
-  overlap_is_meeting(mover.move(), cell, time)
-  prove every axis in 0..3 {
-    mover.first_in_reach(axis) <= cell[axis] <= mover.last_in_reach(axis)
-  } by {
-    prove mover.move().is_level(cell, 1, axis)
-        and mover.move().travel[axis] == mover.rest[axis] by {
-      cases axis
-    }
-  }
 }
 
 proof fn unreached_is_clear(mover: Mover, solid: u64) {
@@ -285,8 +253,6 @@ proof fn unreached_is_clear(mover: Mover, solid: u64) {
     every time: Time {
       not (is_solid(solid, cell) and mover.move().overlaps(cell, time))
     }
-  } by {
-    overlap_is_in_reach(mover, cell, time)
   }
 }
 
@@ -301,7 +267,6 @@ proof fn stop_is_clear(start: Mover, end: Mover, solid: u64, stop: Crossing, gon
 
   claim not end.is_in(solid)
 
-  unfold has_solid(solid, end.low, end.high)
   prove every cell: [Int; 3] {
     not (is_solid(solid, cell) and is_inside(cell, end.low, end.high))
   } by {
@@ -318,7 +283,6 @@ proof fn end_is_clear(start: Mover, end: Mover, solid: u64) {
 
   claim not end.is_in(solid)
 
-  unfold has_solid(solid, end.low, end.high)
   prove every cell: [Int; 3] {
     not (is_solid(solid, cell) and is_inside(cell, end.low, end.high))
   } by {
@@ -337,14 +301,12 @@ proof fn entering_is_in_move(mover: Mover, solid: u64, now: [u64; 3], reach: [u6
   }
 
   spec extra = reach[axis] & ~now[axis]
-  prove mover.travel()[axis] == mover.rest[axis] by { cases axis }
+  prove mover.travel()[axis] == mover.rest[axis]
   if extra != 0 {
     unfold is_ring(now[axis], axis, mover.first_now(axis), mover.last_now(axis))
     unfold is_ring(reach[axis], axis, mover.first_in_reach(axis), mover.last_in_reach(axis))
     prove has_bit(reach[axis], extra.trailing_zeros())
       and not has_bit(now[axis], extra.trailing_zeros()) by bits
-    prove mover.first_in_reach(axis) != mover.first_now(axis)
-      or mover.last_in_reach(axis) != mover.last_now(axis)
   }
 }
 
@@ -364,11 +326,6 @@ proof fn crossing_is_passed(mover: Mover, cell: [Int; 3], time: Time, axis: Axis
 
   overlap_is_meeting(mover.move(), cell, time)
   overlap_is_in_reach(mover, cell, time)
-  prove mover.travel()[axis] == mover.rest[axis] by { cases axis }
-  prove mover.first_in_reach(axis) <= cell[axis] <= mover.last_in_reach(axis)
-  prove mover.rest[axis] != 0 and mover.move().to_reach(cell, 1, axis) == mover.gap(axis) by {
-    cases mover.rest[axis] > 0
-  }
 }
 
 // The last of the crossings that bring the box level with a cell.
@@ -397,21 +354,9 @@ proof fn last_is_last(mover: Mover, cell: [Int; 3]) {
       mover.is_ahead(cell, last) and (axis == last or mover.crosses_before(axis, last))
     }
   } by {
-    spec (x, y, z) = (mover.gap(0), mover.gap(1), mover.gap(2))
     prove mover.crosses_before(0, 1) != mover.crosses_before(1, 0)
       and mover.crosses_before(0, 2) != mover.crosses_before(2, 0)
       and mover.crosses_before(1, 2) != mover.crosses_before(2, 1)
-    if mover.is_ahead(cell, 0) and mover.is_ahead(cell, 1) and mover.is_ahead(cell, 2) {
-      if mover.crosses_before(0, 1) and mover.crosses_before(1, 2) {
-        crossings_are_ordered(mover.travel(), 0, x, 1, y, 2, z)
-      }
-
-      if mover.crosses_before(1, 0) and mover.crosses_before(0, 2) {
-        crossings_are_ordered(mover.travel(), 1, y, 0, x, 2, z)
-      }
-    }
-
-    cases axis
   }
 }
 
@@ -438,32 +383,17 @@ proof fn cell_is_in_slots(
   spec behind = slots_around(other, back >> unit_bits, back >> unit_bits)
   overlap_is_in_reach(mover, cell, time)
   crossing_is_passed(mover, cell, time, axis)
-  prove mover.travel()[other] == rest and mover.travel()[axis] == mover.rest[axis] by {
-    cases axis, other
-  }
+  prove mover.travel()[other] == rest and mover.travel()[axis] == mover.rest[axis]
 
-  prove mover.first_in_reach(other)
-    <= cell[other]
-    <= mover.last_in_reach(other)
-    <= mover.first_in_reach(other) + 3
-  prove mover.first_in_reach(other)
-    <= mover.first_now(other)
-    <= back >> unit_bits
-    <= mover.last_now(other)
-    <= mover.last_in_reach(other)
   ring_has_cell(now[other], other, mover.first_now(other), mover.last_now(other), cell)
   ring_has_cell(reach[other], other, mover.first_in_reach(other), mover.last_in_reach(other), cell)
   ring_has_cell(behind, other, back >> unit_bits, back >> unit_bits, cell)
   if cell[other] == back >> unit_bits and rest != 0 {
-    prove to_leave == mover.move().to_clear(cell, 1, other) by { cases rest > 0 }
-    prove mover.move().past_low(cell, time, other) > 0
-      and mover.move().short_of_high(cell, time, other) > 0
-    prove time.gone * theirs < to_leave * time.whole by { cases rest > 0 }
-    ratios_are_ordered(mover.gap(axis), speed, time.gone, time.whole, to_leave, theirs)
+    prove to_leave == mover.move().to_clear(cell, 1, other)
+    prove time.gone * theirs < to_leave * time.whole
   }
 
   spec has_left = to_leave * speed <= mover.gap(axis) * theirs
-  prove not (has_left and is_solid(behind, cell))
   spec level = if mover.crosses_before(other, axis) { reach[other] } else { now[other] }
   prove mover.slots_at(now, reach, axis, other) == level & ~(if has_left { behind } else { 0 })
 }
@@ -488,7 +418,6 @@ proof fn first_entry_is_first(
     }
   } by {
     spec last = mover.last_crossed(cell)
-    unfold has_solid(solid, mover.low, mover.high)
     prove not is_inside(cell, mover.low, mover.high)
     prove every axis in 0..3 {
       if mover.is_ahead(cell, axis) { mover.travel()[axis] != 0 }
@@ -499,7 +428,7 @@ proof fn first_entry_is_first(
     last_is_last(mover, cell)
     cell_is_entered(mover, solid, now, reach, cell, time, last)
     crossing_is_passed(mover, cell, time, last)
-    prove mover.crossing(last).speed == speed_of(mover.travel(), last) by { cases last }
+    prove mover.crossing(last).speed == speed_of(mover.travel(), last)
     ratios_are_ordered(
       first.distance,
       first.speed,
@@ -602,7 +531,6 @@ proof fn field_is_taken(
 
   spot_is_its_fields(with_field(spot, end, axis))
   spot_is_its_fields(window.spot_for(moved))
-  cases axis
 }
 
 // The two corners at this x and y are read from the window, the second by taking z from the last.
@@ -645,10 +573,8 @@ proof fn corners_are_read(window: Window, first: [Int; 3], last: [Int; 3]) {
   claim with_field(near, window.spot_for(last), 0) == window.spot_for([last[0], first[1], first[2]])
   claim is_side_read(window, first[0], first, last) and is_side_read(window, last[0], first, last)
 
-  prove first == [first[0], first[1], first[2]]
   field_is_taken(window, first, last, 0, [last[0], first[1], first[2]])
   side_is_read(window, first[0], first, last)
-  side_is_read(window, last[0], first, last)
 }
 
 proof fn blend_is_copy(window: Window, first: [Int; 3], last: [Int; 3]) {
@@ -674,7 +600,6 @@ proof fn blend_is_copy(window: Window, first: [Int; 3], last: [Int; 3]) {
       cases cell[0] & 3 >= first[0] & 3, cell[1] & 3 >= first[1] & 3, cell[2] & 3 >= first[2] & 3
     }
 
-    prove every axis in 0..3 { corner[axis] >> 2 == cell[axis] >> 2 } by { cases axis }
     node_is_shared(window, cell, leaf, 0)
     node_is_shared(window, corner, leaf, 0)
   }
@@ -697,17 +622,9 @@ proof fn box_agrees(tree: Tree, solid: u64, box: Hitbox, first: [Int; 3], last: 
 
   claim is_box_in(solid, box) == is_in_block(tree, box)
 
-  unfold has_solid(solid, box.low.axes(), box.high.axes())
   prove every cell: [Int; 3] {
     (is_solid(solid, cell) and is_inside(cell, box.low.axes(), box.high.axes()))
       == (tree.has_block(cell) and move_of(box, [0; 3]).overlaps_after(cell, [0; 3]))
-  } by {
-    window_agrees(tree, cell)
-    prove is_inside(cell, box.low.axes(), box.high.axes())
-      == move_of(box, [0; 3]).overlaps_after(cell, [0; 3])
-    if is_inside(cell, box.low.axes(), box.high.axes()) {
-      prove is_between(cell, first, last) and tree.window.covers(cell)
-    }
   }
 }
 
@@ -738,7 +655,6 @@ proof fn mask_stands_for_tree(
 
   box_agrees(tree, solid, box, first, last)
   box_agrees(tree, solid, slid.box, first, last)
-  unfold mover.can_reach(solid)
   prove every cell: [Int; 3] {
     if is_solid(solid, cell) and mover.has_in_reach(cell) {
       tree.has_block(cell) and mover.move().spans(cell, 1)

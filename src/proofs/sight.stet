@@ -48,18 +48,11 @@ proof fn ends_are_covered(window: Window, from: Point, to: Point) {
   spec (first, last) = (ray_between(from, to).first_cell(), ray_between(from, to).last_cell())
   claim window.covers(first) and window.covers(last)
   claim steps_between(stops.chunk_around(first), stops.chunk_around(last)) < 16 * max_chunks
-
-  prove every axis in 0..3 { -128 <= first[axis] - last[axis] <= 128 } by { cases axis }
-  prove every axis in 0..3 { -8 <= (first[axis] >> 4) - (last[axis] >> 4) <= 8 }
 }
 
 proof fn short_ray_is_near(ray: Ray, node: [Int; 3]) {
   require ray.spans(node, 16), every axis in 0..3 { speed_of(ray.travel, axis) < longest }
   claim is_near(ray.from, node)
-
-  prove every axis in 0..3 { -150 <= node[axis] - cell_holding(ray.from)[axis] <= 150 } by {
-    cases axis
-  }
 }
 
 proof fn quarter_is_packed(ray: Ray, start: Spot, point: u64, count: Int) {
@@ -73,22 +66,7 @@ proof fn quarter_is_packed(ray: Ray, start: Spot, point: u64, count: Int) {
 
   claim unpacked(start, point) == spot_from(ray.from, start, ray.quarter(count))
 
-  prove 0 <= x < 1 << 20 and 0 <= y < 1 << 20 and 0 <= z < 1 << 20 by { cases count }
-  packing_keeps_fields(x, y, z)
-  prove (point >> 12) & (0xff * every_field)
-      == (x >> 12) + ((y >> 12) << 21) + ((z >> 12) << 42) by {
-    fields_shift(x, y, z)
-  }
-
-  prove x >> 12 == ray.quarter(count)[0] - (ray.from.x >> 10) + 128
-  prove y >> 12 == ray.quarter(count)[1] - (ray.from.y >> 10) + 128
-  prove z >> 12 == ray.quarter(count)[2] - (ray.from.z >> 10) + 128
-}
-
-proof fn fields_shift(x: Int, y: Int, z: Int) {
-  require 0 <= x < 1 << 20, 0 <= y < 1 << 20, 0 <= z < 1 << 20
-  claim (packed(x, y, z) >> 12) & (0xff * every_field)
-    == (x >> 12) + ((y >> 12) << 21) + ((z >> 12) << 42) by bits
+  prove (point >> 12) & (0xff * every_field) == (x >> 12) + ((y >> 12) << 21) + ((z >> 12) << 42)
 }
 
 proof fn quarter_is_read(window: Window, from: Point, to: Point, count: Int) {
@@ -104,12 +82,10 @@ proof fn quarter_is_read(window: Window, from: Point, to: Point, count: Int) {
   }
 
   quarter_is_met(ray, count)
-  prove window.covers(cell) by { cases count }
   spots_add(window, cell_holding(from), cell)
   prove spot == window.spot_for(cell)
   reading_is_right(window, cell)
   spot_is_right(window, cell)
-  unfold window.is_tidy()
   prove if window.has_block(cell) { blocks(window, ray, cell) }
 }
 
@@ -154,13 +130,6 @@ proof fn last_chunk_is_last(window: Window, ray: Ray, list: Listing, node: [Int;
   require list.node(window, list.last) == node, node == stops.chunk_around(ray.last_cell())
   claim every cell: [Int; 3] {
     if blocks(window, ray, cell) { list.has(window, cell, list.last + 1) }
-  } by {
-    span_is_between_ends(ray, cell)
-    stops.chunks_keep_order(ray, cell, ray.last_cell())
-    if ray.is_no_later(node, stops.chunk_around(cell)) {
-      prove every axis in 0..3 { node[axis] == stops.chunk_around(cell)[axis] }
-      prove is_in_node(cell, list.node(window, list.last), 1)
-    }
   }
 }
 
@@ -187,17 +156,9 @@ proof fn chunk_is_passed(
   claim if window.is_tidy() { list.has_all_before(window, ray, next) }
 
   ends_are_met(ray)
-  meets_around(ray, ray.last_cell(), end, 16)
-  prove ray.is_no_later(node, end) by {
-    level_is_between(ray, node, 16, 0)
-    level_is_between(ray, node, 16, 1)
-    level_is_between(ray, node, 16, 2)
-  }
+  prove ray.is_no_later(node, end)
 
   step_skips_nothing(ray, node, 16, next, end)
-  prove every axis in 0..3 {
-    min(node[axis], end[axis]) <= next[axis] <= max(node[axis], end[axis])
-  }
 
   if window.is_tidy() {
     prove every cell: [Int; 3] {

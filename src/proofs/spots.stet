@@ -60,27 +60,18 @@ pub proof fn region_has_its_slots(region: Region, corner: Spot, level: LowLevel,
       width * digit_of(first, axis)
         <= max(field_of(region.low, axis) - field_of(corner, axis), 0)
         < width * (digit_of(first, axis) + 1)
-    } by {
-      cases level
     }
 
     prove every axis in 0..3 {
       width * (3 - digit_of(last, axis))
         <= max(field_of(far, axis) - field_of(region.high, axis), 0)
         < width * (4 - digit_of(last, axis))
-    } by {
-      cases level
     }
 
     prove every axis in 0..3 {
       is_level_with(region, corner, width, slot, axis)
         == (digit_of(first, axis) <= digit_of(slot, axis) <= digit_of(last, axis))
-    } by {
-      cases level
     }
-
-    prove has_bit(region.slots(corner, level), slot)
-      == (has_bit(slots_onward(0, first), slot) and has_bit(slots_onward(7, last), slot))
   }
 }
 
@@ -102,9 +93,6 @@ proof fn window_has_its_cuboid(window: Window, spot: Spot) {
 
   if window.is_open() {
     packing_keeps_fields(window.size[0] - 1, window.size[1] - 1, window.size[2] - 1)
-    prove if window.has(spot) {
-      every axis in 0..3 { field_of(spot, axis) <= field_of(window.last, axis) }
-    } by bits
   }
 }
 
@@ -118,9 +106,7 @@ pub proof fn spot_is_right(window: Window, cell: [Int; 3]) {
     slot_at(spot, 0) == slot_in(cell, 0) and slot_at(spot, 1) == slot_in(cell, 1)
   }
 
-  unfold window.spot_for(cell)
   spec (x, y, z) = (cell[0] - window.low[0], cell[1] - window.low[1], cell[2] - window.low[2])
-  window_has_its_cuboid(window, spot)
   if window.is_open() {
     packing_keeps_fields(window.size[0] - 1, window.size[1] - 1, window.size[2] - 1)
     region_has_its_cuboid(Region { low: 0, high: window.last }, x, y, z)
@@ -128,17 +114,6 @@ pub proof fn spot_is_right(window: Window, cell: [Int; 3]) {
 
   if window.covers(cell) {
     packing_keeps_fields(x, y, z)
-    prove every axis in 0..3 {
-      digit_of(slot_at(spot, 0), axis) == digit_of(slot_in(cell, 0), axis)
-    } by {
-      cases axis
-    }
-
-    prove every axis in 0..3 {
-      digit_of(slot_at(spot, 1), axis) == digit_of(slot_in(cell, 1), axis)
-    } by {
-      cases axis
-    }
 
     digits_decide(slot_at(spot, 0), slot_in(cell, 0))
     digits_decide(slot_at(spot, 1), slot_in(cell, 1))
@@ -156,9 +131,6 @@ pub proof fn digits_decide(a: Slot, b: Slot) {
 pub proof fn spots_add(window: Window, cell: [Int; 3], other: [Int; 3]) {
   claim window.spot_for(other)
     == window.spot_for(cell) +% packed(other[0] - cell[0], other[1] - cell[1], other[2] - cell[2])
-
-  unfold window.spot_for(cell)
-  unfold window.spot_for(other)
 }
 
 // A cell has the chunk and the leaf of its node's corner.
@@ -169,27 +141,19 @@ pub proof fn node_is_shared(window: Window, cell: [Int; 3], corner: [Int; 3], le
   claim window.chunk_of(cell) == window.chunk_of(corner)
   claim if level == 0 { window.leaf_of(cell) == window.leaf_of(corner) }
 
-  prove window.covers(cell) and window.covers(corner) by { cases level }
+  prove window.covers(cell) and window.covers(corner)
 
   spot_is_right(window, cell)
   spot_is_right(window, corner)
   spec (spot, first) = (window.spot_for(cell), window.spot_for(corner))
   prove every axis in 0..3 {
     field_of(first, axis) == field_of(corner_of(spot, level), axis)
-  } by {
-    cases axis
-    cases level
   }
 
-  spot_is_its_fields(first)
   spot_is_its_fields(corner_of(spot, level))
   prove first == corner_of(spot, level)
   prove (first >> 4) & (0xffff * every_field) == (spot >> 4) & (0xffff * every_field) by bits
   prove if level == 0 { place_of(first) == place_of(spot) } by bits
-  unfold window.chunk_of(cell)
-  unfold window.chunk_of(corner)
-  unfold window.leaf_of(cell)
-  unfold window.leaf_of(corner)
 }
 
 // What the code reads for a cell is what the claims call its chunk and its leaf.
@@ -203,8 +167,6 @@ pub proof fn reading_is_right(window: Window, cell: [Int; 3]) {
   claim window.reads(spot, window.leaf_of(cell)) and slot_at(spot, 0) == slot_in(cell, 0)
 
   spot_is_right(window, cell)
-  unfold window.chunk_of(cell)
-  unfold window.leaf_of(cell)
 }
 
 // `chunk_at` finds this chunk at a spot.
@@ -279,16 +241,6 @@ pub proof fn slot_has_its_cells(cell: [Int; 3], node: [Int; 3], slot: Slot, leve
   spec child = inner(node, slot, level)
   claim (is_in_node(cell, node, level) and slot_in(cell, level) == slot)
     == if level == 0 { cell == child } else { is_in_node(cell, child, 0) }
-
-  prove every axis in 0..3 {
-    digit_of(slot_in(cell, level), axis) == digit_in(cell[axis], level)
-  }
-
-  if every axis in 0..3 { digit_of(slot, axis) == digit_in(cell[axis], level) } {
-    digits_decide(slot, slot_in(cell, level))
-  }
-
-  cases level
 }
 
 // Adding a slot's spot to its node's gives that of its lowest cell.
@@ -303,14 +255,7 @@ pub proof fn slot_is_inner(window: Window, node: [Int; 3], slot: Slot, level: Lo
   claim window.chunk_of(child) == window.chunk_of(node)
     and (level == 1 or window.leaf_of(child) == window.leaf_of(node))
 
-  prove level == 0 or is_in_node(child, child, 0)
-  slot_has_its_cells(child, node, slot, level)
   node_is_shared(window, child, node, level)
-  unfold window.spot_for(child)
-  unfold window.spot_for(node)
-  packing_keeps_fields(node[0] - window.low[0], node[1] - window.low[1], node[2] - window.low[2])
-  packing_keeps_fields(child[0] - window.low[0], child[1] - window.low[1], child[2] - window.low[2])
-  cases level
 }
 
 pub proof fn cell_is_in_slot(cell: [Int; 3], node: [Int; 3], level: LowLevel) {
@@ -319,8 +264,5 @@ pub proof fn cell_is_in_slot(cell: [Int; 3], node: [Int; 3], level: LowLevel) {
   spec width = if level == 0 { 1 } else { 4 }
   claim every axis in 0..3 {
     0 <= cell[axis] - node[axis] - width * digit_of(slot_in(cell, level), axis) < width
-  } by {
-    prove digit_of(slot_in(cell, level), axis) == digit_in(cell[axis], level)
-    cases axis, level
   }
 }

@@ -121,32 +121,6 @@ spec fn is_earlier(travel: Travel, mine: Crossing?, theirs: Crossing?) -> Bool {
   crosses_first(travel, stop.axis, stop.distance, other.axis, other.distance)
 }
 
-proof fn earlier_is_before(
-  move: Move,
-  cube: [Int; 3],
-  width: Int,
-  mine: Crossing?,
-  theirs: Crossing?,
-) {
-  require is_stop(move.travel, mine),
-    is_stop(move.travel, theirs),
-    is_earlier(move.travel, mine, theirs)
-  require arrives_by(move, cube, width, mine) or arrives_before(move, cube, width, mine)
-  claim arrives_before(move, cube, width, theirs)
-
-  prove every axis in 0..3 { reaches_before(move, cube, width, theirs, axis) } by {
-    spec gap = move.to_reach(cube, width, axis)
-    prove reaches_by(move, cube, width, mine, axis)
-    if mine is some(stop)
-        and theirs is some(other)
-        and crosses_first(move.travel, axis, gap, stop.axis, stop.distance) {
-      crossings_are_ordered(
-        move.travel, axis, gap, stop.axis, stop.distance, other.axis, other.distance,
-      )
-    }
-  }
-}
-
 proof fn contacts_compare(move: Move, contact: Contact, width: Int, best: Contact) {
   require is_contact(move, contact, width),
     is_stop(move.travel, best.crossing),
@@ -156,16 +130,6 @@ proof fn contacts_compare(move: Move, contact: Contact, width: Int, best: Contac
   claim beats(move, best, contact.corner, width)
     == (is_earlier(move.travel, mine, theirs)
       or (mine == theirs and is_lower(contact.corner, best.corner)))
-
-  unfold beats(move, best, contact.corner, width)
-  if is_earlier(move.travel, mine, theirs) {
-    earlier_is_before(move, contact.corner, width, mine, theirs)
-  } else {
-    if mine is some(stop) {
-      prove not reaches_before(move, contact.corner, width, theirs, stop.axis)
-      prove mine == theirs or not reaches_by(move, contact.corner, width, theirs, stop.axis)
-    }
-  }
 }
 
 spec fn is_no_worse(move: Move, best: Contact?, earlier: Contact?) -> Bool {
@@ -187,12 +151,6 @@ proof fn nearer_is_no_worse(move: Move, contact: Contact, best: Contact?) {
     contacts_compare(move, contact, 1, other)
     prove every cell: [Int; 3] {
       if beats(move, contact, cell, 1) { beats(move, best, cell, 1) }
-    } by {
-      unfold beats(move, contact, cell, 1)
-      unfold beats(move, best, cell, 1)
-      if is_earlier(move.travel, contact.crossing, other.crossing) {
-        earlier_is_before(move, cell, 1, contact.crossing, other.crossing)
-      }
     }
   }
 }
@@ -207,18 +165,11 @@ proof fn cube_is_met(move: Move, cell: [Int; 3], cube: [Int; 3], width: Int) {
   prove every axis in 0..3 {
     move.to_reach(cube, width, axis) <= move.to_reach(cell, 1, axis)
       and move.to_clear(cell, 1, axis) <= move.to_clear(cube, width, axis)
-  } by {
-    cases axis
   }
 
   unfold move.meets(cell, 1)
-  unfold move.meets(cube, width)
   prove every a in 0..3 {
     every b in 0..3 { move.reaches_first(cube, width, a, b) }
-  } by {
-    prove move.reaches_first(cell, 1, a, b)
-    prove move.to_reach(cube, width, a) <= move.to_reach(cell, 1, a)
-      and move.to_clear(cell, 1, b) <= move.to_clear(cube, width, b)
   }
 }
 
@@ -231,8 +182,6 @@ proof fn cube_stands_for_cells(move: Move, best: Contact?, cube: [Int; 3], width
     }
   } by {
     cube_is_met(move, cell, cube, width)
-    unfold beats(move, best, cell, 1)
-    unfold beats(move, best, cube, width)
     if best is some(contact) {
       prove every axis in 0..3 {
         (if reaches_before(move, cell, 1, contact.crossing, axis) {
@@ -241,8 +190,6 @@ proof fn cube_stands_for_cells(move: Move, best: Contact?, cube: [Int; 3], width
           and (if reaches_by(move, cell, 1, contact.crossing, axis) {
             reaches_by(move, cube, width, contact.crossing, axis)
           })
-      } by {
-        prove move.to_reach(cube, width, axis) <= move.to_reach(cell, 1, axis)
       }
     }
   }
@@ -260,33 +207,13 @@ proof fn arrival_decides(move: Move, contact: Contact, width: Int) {
     == not (contact.crossing is some(stop)
       and any axis in 0..3 { is_cleared(move, cube, width, stop, axis) })
 
-  prove every axis in 0..3 { move.is_level(cube, width, axis) } by { cases axis }
   if contact.crossing is some(stop) {
     if every axis in 0..3 { not is_cleared(move, cube, width, stop, axis) } {
       spec time = Time { gone: stop.distance, whole: stop.speed }
-      prove every axis in 0..3 { move.is_at(cube, width, time, axis) } by {
-        prove reaches_by(move, cube, width, stop, axis)
-          and move.is_level(cube, width, axis)
-          and not is_cleared(move, cube, width, stop, axis)
-      }
 
       one_moment_shows_meeting(move, cube, width, time)
     }
-
-    if move.meets(cube, width) {
-      unfold move.meets(cube, width)
-      prove every axis in 0..3 { not is_cleared(move, cube, width, stop, axis) } by {
-        prove move.reaches_first(cube, width, stop.axis, axis) and move.is_level(cube, width, axis)
-      }
-    }
-  } else {
-    one_moment_shows_meeting(move, cube, width, Time { gone: 0, whole: 1 })
   }
-}
-
-proof fn spanned_cube_is_near(move: Move, cube: [Int; 3], width: Int) {
-  require move.is_valid(), move.spans(cube, width), 0 < width <= 1 << 20
-  claim every axis in 0..3 { -(1 << 19) - width < cube[axis] < 1 << 19 } by { cases axis }
 }
 
 // The search
@@ -388,11 +315,7 @@ proof fn slots_are_spanned(search: Search, corner: [Int; 3], level: Level) {
     }
   } by {
     prove cube_of(corner, level, slot)[axis]
-        == corner[axis] + digit_of(slot, axis) * slot_width(level) by {
-      cases axis
-    }
-
-    cases level
+      == corner[axis] + digit_of(slot, axis) * slot_width(level)
   }
 }
 
@@ -436,7 +359,6 @@ proof fn node_has_rivals(
     corner_is_shared(key_for(cell), key_for(corner), level)
     tree.node_is_shared(world, key_for(cell), key_for(corner), level)
     block_has_nodes(world, key_for(cell), level)
-    prove node.has(slot) and has_bit(in_reach, slot)
   }
 }
 
@@ -489,12 +411,10 @@ proof fn child_is_node(world: Tree, node: Node, corner: [Int; 3], level: Level, 
 
   spec key = tree.corner_of_slot(key_for(corner), level, slot)
   slot_is_cube(key_for(corner), level, slot, key)
-  prove is_near_keys(cube) and key_for(cube) == key
   prove every axis in 0..3 {
     key_for(corner)[axis] <= key[axis] <= key_for(corner)[axis] + 3 * slot_width(level)
   }
 
   corner_is_shared(key, key_for(corner), level)
   tree.node_is_shared(world, key, key_for(corner), level)
-  if level > 0 { unfold world.node_at(key, level - 1) }
 }

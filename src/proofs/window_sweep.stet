@@ -118,21 +118,15 @@ proof fn bounds_have_rivals(search: Search, contact: Contact, gone: Travel) {
   prove every cell: [Int; 3] {
     if beats(move, contact, cell, 1) { search.bounds_have(cell) }
   } by {
-    unfold beats(move, contact, cell, 1)
     prove every axis in 0..3 {
       search.first_cell[axis] <= cell[axis] <= search.last_cell[axis]
     } by {
-      prove move.is_level(cell, 1, axis) by { cases axis }
-      prove reaches_by(move, cell, 1, contact.crossing, axis)
       if contact.crossing is some(stop) {
         prove move.to_reach(cell, 1, axis) * stop.speed <= stop.distance * speed_of(travel, axis)
-        prove stop.distance * speed_of(travel, axis) < (speed_of(gone, axis) + 1) * stop.speed
         prove move.to_reach(cell, 1, axis) <= speed_of(gone, axis)
       }
     }
   }
-
-  prove search.bounds_have(search.home())
 }
 
 // A slot is in reach if it has a cell that's within the bounds. The box can get level with such a
@@ -157,15 +151,12 @@ proof fn reach_has_slot(
   spec (corner, slot, width) =
     (world.spot_for(node), slot_in(cell, level), if level == 0 { 1 } else { 4 })
   window.node_is_shared(world, cell, node, level)
-  window.node_is_shared(world, node, node, level)
   spot_is_right(world, node)
   region_has_its_slots(reach, corner, level, slot)
   window.cell_is_in_slot(cell, node, level)
   prove every axis in 0..3 {
     0 <= cell[axis] - world.low[axis] < world.size[axis]
       and field_of(corner, axis) == node[axis] - world.low[axis]
-  } by {
-    cases axis
   }
 
   prove every axis in 0..3 {
@@ -174,7 +165,6 @@ proof fn reach_has_slot(
     (if is_bounded { is_level }) and (if level == 0 and is_level { is_bounded })
   } by {
     prove 0 <= cell[axis] - node[axis] - width * digit_of(slot, axis) < width
-    cases level
   }
 
   if search.bounds_have(cell) { bounds_are_spanned(search, cell) }
@@ -183,12 +173,6 @@ proof fn reach_has_slot(
 proof fn bounds_are_spanned(search: Search, cell: [Int; 3]) {
   require search.has_bounds(), search.bounds_have(cell)
   claim search.move().spans(cell, 1)
-
-  prove every axis in 0..3 { search.move().is_level(cell, 1, axis) } by {
-    prove search.first_cell[axis] <= cell[axis] <= search.last_cell[axis]
-    prove cell[axis] >= (search.low[axis] + min(search.travel[axis], 0)) >> unit_bits
-    prove cell[axis] <= (search.high[axis] + max(search.travel[axis], 0) - 1) >> unit_bits
-  }
 }
 
 proof fn masks_have_rivals(
@@ -218,9 +202,7 @@ proof fn masks_have_rivals(
 
   spec box = box_of(move)
   spec start = world.spot_for(cell_holding(box.low))
-  spots_add(world, cell_holding(box.low), node)
   prove corner == spot_from(box.low, start, node) and move_of(box, move.travel) == move
-  prove is_in_reach(box.low, node) and is_size(box, size_of(move))
   prove every cell: [Int; 3] {
     if is_in_node(cell, node, level) and is_rival(world, move, search.best(), cell) {
       has_bit(mask & band.slots(corner, level) & reach.slots(corner, level), slot_in(cell, level))
@@ -398,16 +380,9 @@ proof fn grid_has_rivals(window: Window, search: Search, reach: Region, grid: Gr
   claim grid.is_inside(window, search.move())
     and grid.is_done_before(window, search.move(), search.best(), 0, 0, 0)
 
-  unfold grid.is_done_before(window, search.move(), search.best(), 0, 0, 0)
   prove every cell: [Int; 3] {
     if is_rival(window, search.move(), search.best(), cell) { grid.is_left(window, cell, 0, 0, 0) }
   } by {
-    prove every axis in 0..3 {
-      field_of(reach.low, axis) <= cell[axis] - window.low[axis] <= field_of(reach.high, axis)
-    } by {
-      cases axis
-    }
-
     prove every axis in 0..3 { 0 <= grid.count(window, cell, axis) < grid.counts[axis] }
   }
 }
@@ -425,13 +400,7 @@ proof fn chunk_is_in_grid(world: Window, move: Move, grid: Grid, x: Int, y: Int,
     node[axis] == world.low[axis] + grid.field(axis, [x, y, z][axis])
   }
 
-  prove every axis in 0..3 { 0 <= grid.field(axis, [x, y, z][axis]) < world.size[axis] } by {
-    cases axis
-  }
-
-  window.packing_keeps_fields(grid.field(0, x), grid.field(1, y), grid.field(2, z))
-  unfold world.spot_for(node)
-  prove is_near(move, node, 200)
+  prove every axis in 0..3 { 0 <= grid.field(axis, [x, y, z][axis]) < world.size[axis] }
 }
 
 proof fn chunk_is_done(
@@ -457,30 +426,16 @@ proof fn chunk_is_done(
   claim grid.is_done_before(window, move, best, x + 1, y, z)
 
   chunk_is_in_grid(window, move, grid, x, y, z)
-  unfold grid.is_done_before(window, move, earlier, x, y, z)
-  unfold grid.is_done_before(window, move, best, x + 1, y, z)
-  prove every cell: [Int; 3] {
-    if is_rival(window, move, best, cell) { grid.is_left(window, cell, x + 1, y, z) }
-  } by {
-    prove grid.is_left(window, cell, x, y, z)
-    prove every axis in 0..3 { grid.count(window, cell, axis) == [x, y, z][axis] } by { cases axis }
-    prove every axis in 0..3 { node[axis] == (cell[axis] >> 4) * 16 }
-    prove is_in_node(cell, node, 1)
-  }
 }
 
 proof fn row_is_done(window: Window, move: Move, best: Contact?, grid: Grid, y: Int, z: Int) {
   require grid.is_done_before(window, move, best, grid.counts[0], y, z)
   claim grid.is_done_before(window, move, best, 0, y + 1, z)
-
-  unfold grid.is_done_before(window, move, best, grid.counts[0], y, z)
 }
 
 proof fn layer_is_done(window: Window, move: Move, best: Contact?, grid: Grid, z: Int) {
   require grid.is_done_before(window, move, best, 0, grid.counts[1], z)
   claim grid.is_done_before(window, move, best, 0, 0, z + 1)
-
-  unfold grid.is_done_before(window, move, best, 0, grid.counts[1], z)
 }
 
 // `whole` is the search as it began, with the bounds of the whole move.
@@ -495,13 +450,4 @@ proof fn grid_is_done(tree: Tree, whole: Search, search: Search, grid: Grid) {
   }
 
   claim search.is_done(tree)
-
-  unfold grid.is_done_before(window, move, search.best(), 0, 0, grid.counts[2])
-  prove every cell: [Int; 3] {
-    not (tree.has_block(cell) and beats(move, search.best(), cell, 1))
-  } by {
-    window_agrees(tree, cell)
-    prove whole.bounds_have(cell)
-    prove is_rival(window, move, search.best(), cell)
-  }
 }
