@@ -206,24 +206,45 @@ test "building and erasing large regions in new places takes no more memory" {
   expect sizes[39] == sizes[25]
 }
 
-test "the window keeps its size and its blocks as it follows ground in any direction" (seed: Int) {
+// Sets or erases some cells that are too far from the origin to share a window with it.
+fn edit_far_away(edit tree: Tree, edit model: Map<Cell, Block>, edit rng: random.Rng) {
+  near = [-world_radius, -70_000, 90_000][rng.below(3)]
+  low = Cell(near + rng.below(20), near + rng.below(20), rng.below(20))
+  high = Cell(low.x + rng.below(2) * rng.below(30), low.y + rng.below(2), low.z + rng.below(3))
+  tree.fill(low, high, 1)
+  fill_model(edit model, low, high, 1)
+  if rng.chance(0.5) { erase_cuboid(edit tree, edit model, low, high) }
+}
+
+fn erase_cuboid(edit tree: Tree, edit model: Map<Cell, Block>, low: Cell, high: Cell) {
+  for x in low.x..=high.x {
+    for y in low.y..=high.y {
+      for z in low.z..=high.z {
+        expect tree.erase(Cell(x, y, z)) == model.swap_remove(Cell(x, y, z))
+      }
+    }
+  }
+}
+
+test "the window keeps its size and its blocks as it follows ground, whatever else is edited" (
+  seed: Int,
+) {
   var rng = random.new(seed), tree = Tree.new(), model = Map<Cell, Block>()
   way = [rng.between(-16, 16), rng.between(-16, 16), 16 * (2 * rng.below(2) - 1)]
-  turn = rng.below(3)
-  var patches = Deque<Cell>()
+  (turn, far_chance) = (rng.below(3), [0.0, 0.5, 1.0][rng.below(3)])
+  var patches = Deque<(Cell, Cell)>()
   for step in 0..30 {
     low = Cell(step * way[turn], step * way[(turn + 1) % 3], step * way[(turn + 2) % 3])
     high = Cell(low.x + 9, low.y + 9, low.z + 9)
     tree.fill(low, high, u16(step))
     fill_model(edit model, low, high, u16(step))
-    patches.push_back(low)
-    if patches.size > 2 and patches.pop_front() is some(oldest) {
-      for n in 0..1000 {
-        cell = Cell(oldest.x + n % 10, oldest.y + n / 10 % 10, oldest.z + n / 100)
-        expect tree.erase(cell) == model.swap_remove(cell)
-      }
+    patches.push_back((low, high))
+    if rng.chance(far_chance) { edit_far_away(edit tree, edit model, edit rng) }
+    if patches.size > 2 and patches.pop_front() is some((first, last)) {
+      erase_cuboid(edit tree, edit model, first, last)
     }
 
+    if rng.chance(far_chance) { edit_far_away(edit tree, edit model, edit rng) }
     expect tree.window.size.all(cells => cells <= 6 * 16)
   }
 
