@@ -19,8 +19,9 @@ fn Tree.consider_window(edit self, low: Cell, high: Cell, count: Int) {
   if @root_level < 2 { return }
   blocks = @block_count() + count
   if @window.is_open() {
+    @trim_window()
     wanted = Bounds.around(low, high)
-    grown = (@bounds_to_keep() else wanted).grown_to(wanted)
+    grown = if @window.block_count == 0 { wanted } else { @window.bounds().grown_to(wanted) }
     if is_worth_it(grown, blocks) { return @resize_window(grown) }
   }
 
@@ -32,12 +33,11 @@ fn Tree.consider_window(edit self, low: Cell, high: Cell, count: Int) {
   }
 }
 
-// The part of the window to keep as it grows. Leaving out what has been erased lets it follow
-// ground that's built ahead and erased behind, and not stretch over all the places that it has
-// been.
-fn Tree.bounds_to_keep(edit self) -> Bounds? {
+// Shrinks the window to its blocks, if enough has been erased. That lets it follow ground that's
+// built ahead and erased behind, and not stretch over all the places that it has been.
+fn Tree.trim_window(edit self) {
   whole = @window.bounds()
-  if @emptied_count <= whole.chunk_count() / chunks_per_emptied { return whole }
+  if @emptied_count <= whole.chunk_count() / chunks_per_emptied { return }
   @emptied_count = 0
   var used: Bounds? = none
   for (_, corner) in @chunks_in(whole) {
@@ -45,7 +45,7 @@ fn Tree.bounds_to_keep(edit self) -> Bounds? {
     used = chunk.joined(used else chunk)
   }
 
-  used
+  if used is some(bounds) and bounds != whole { @resize_window(bounds) }
 }
 
 fn is_worth_it(bounds: Bounds, blocks: Int) -> Bool {

@@ -64,15 +64,16 @@ test "building and erasing in one new place after another takes no more memory" 
 
 test "moving ground takes no more memory while a distant block is built and erased too" {
   var world = World.new()
-  world.fill(Cell(0, 0, 0), Cell(63, 3, 63), 1)
+
+  // Ground takes more nodes while it's across a plane between large ones, so it begins near 1,376.
+  start = 1280
+  world.fill(Cell(start, 0, 0), Cell(start + 63, 3, 63), 1)
   sizes = List.filled_by(100, step => {
     world.set(Cell(0, 0, 100_000), 1)
     _ = world.erase(Cell(0, 0, 100_000))
-    world.fill(Cell(16 * step + 64, 0, 0), Cell(16 * step + 79, 3, 63), 1)
-    for n in 0..16 * 4 * 64 {
-      _ = world.erase(Cell(16 * step + n % 16, n / 16 % 4, n / 64))
-    }
-
+    back = start + 16 * step
+    world.fill(Cell(back + 64, 0, 0), Cell(back + 79, 3, 63), 1)
+    for n in 0..16 * 4 * 64 { _ = world.erase(Cell(back + n % 16, n / 16 % 4, n / 64)) }
     world.storage_bytes()
   })
 
