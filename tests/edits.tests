@@ -80,6 +80,27 @@ test "moving ground takes no more memory while a distant block is built and eras
   expect sizes.max() == sizes[..10].max()
 }
 
+test "building in several kinds of block and erasing them, all over a floor, takes no more memory" {
+  var world = World.new()
+  world.fill(Cell(0, 0, 0), Cell(63, 0, 63), 1)
+  kind_count = each(3, 4)
+  sizes = List.filled_by(256, place => {
+    (x, z) = (place % 16 * 4, place / 16 * 4)
+    for n in 0..kind_count { world.set(Cell(x + n, 1, z), u16(2 + n)) }
+    for n in 0..kind_count { _ = world.erase(Cell(x + n, 1, z)) }
+    world.storage_bytes()
+  })
+
+  expect sizes[255] == sizes[0]
+}
+
+test "a stray block takes no room, even if it's set before the others" {
+  var world = World.new()
+  world.set(Cell(0, 0, 0), 2)
+  for x in 1..4 { world.fill(Cell(x, 0, 0), Cell(x, 3, 3), 1) }
+  expect world.storage_bytes() == World.new().storage_bytes()
+}
+
 data Found { cell: Cell }
 
 test "each stops at its closure's first failure" {
