@@ -7,6 +7,18 @@ pub fn records_in_use(mixes: Mixes) -> Int {
 
 pub fn records_for(paint: Paint) -> Int { Int(paint >= mixed) }
 
+pub fn bytes_in_use(mixes: Mixes) -> Int {
+  mixes.storage_bytes() - 24 * mixes.vacant_few.size - 128 * mixes.vacant_many.size
+}
+
+// What README.md allows a leaf that has these blocks, however it came by them.
+pub fn bytes_needed(blocks: [Block]) -> Int {
+  var counts = Map<Block, Int>()
+  for block in blocks { counts.increment(block) }
+  strays = blocks.size - (counts.values().max() else 0)
+  if strays <= 2 { 0 } else if counts.size <= 4 { 24 } else { 128 }
+}
+
 data Leaf { solid: u64 = 0, paint: Paint = 0, model: [Block; 64] = [0; 64] }
 
 test "paints behave like a block for each cell, and no record is lost" (seed: Int) {

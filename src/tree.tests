@@ -1,5 +1,5 @@
 import random
-import ./paint { records_for, records_in_use }
+import ./paint { bytes_in_use, bytes_needed, records_for, records_in_use }
 import ./pool { capacity_for, room_in_use }
 import ./window { expect_tidy }
 
@@ -37,6 +37,16 @@ fn room_needed(tree: Tree, node: Node, level: Int) -> (Int, Int) {
   (nodes, records)
 }
 
+// The bytes that it takes to say which kind each of these blocks is.
+fn paint_needed(model: Map<Cell, Block>) -> Int {
+  var leaves = Map<(Int, Int, Int), List<Block>>()
+  for cell, block in model {
+    leaves.get_or_insert((cell.x >> 2, cell.y >> 2, cell.z >> 2), []).push(block)
+  }
+
+  leaves.values().sum(blocks => bytes_needed(blocks))
+}
+
 // Whether one cell comes before another in the tree's order. In the smallest region that has both,
 // their slots are compared by z, then y, then x.
 fn comes_before(a: Cell, b: Cell) -> Bool {
@@ -68,6 +78,7 @@ fn expect_same(tree: Tree, model: Map<Cell, Block>) {
   // Whatever the tree can't reach has gone back to its pool.
   (nodes, records) = room_needed(tree, tree.root(), tree.root_level)
   expect room_in_use(tree.nodes) == nodes + 1 and records_in_use(tree.mixes) == records
+  expect bytes_in_use(tree.mixes) == paint_needed(model)
   expect_tidy(tree.window)
 }
 
@@ -126,6 +137,39 @@ test "a fill sets just the cells of its cuboid" (seed: Int) {
   }
 
   expect_same(tree, model)
+}
+
+test "a leaf takes just the room that its kinds need, as they come and go" (seed: Int) {
+  var rng = random.new(seed), tree = Tree.new(), model = Map<Cell, Block>()
+
+  // These make the tree tall enough for a window.
+  for cell in [Cell(-99, 0, 0), Cell(99, 0, 0)] {
+    tree.set(cell, 1)
+    model[cell] = 1
+  }
+
+  if rng.chance(0.5) { force_window(edit tree, Cell(0, 0, 0), Cell(0, 0, 0)) }
+  kinds: [Block; 7] = [0, 65_535, 1, 64, 32_768, 7, 8]
+  (kind_count, depth) = (rng.between(2, 7), rng.between(1, 4))
+  for _ in 0..60 {
+    low = Cell(rng.below(4), rng.below(depth), rng.below(depth))
+    high = Cell(rng.between(low.x, 3), rng.between(low.y, depth - 1), rng.between(low.z, depth - 1))
+    block = kinds[rng.below(kind_count)]
+    match rng.below(8) {
+      0 => erase_cuboid(edit tree, edit model, low, high)
+      1 => erase_cuboid(edit tree, edit model, low, low)
+      2 => {
+        tree.fill(low, high, block)
+        fill_model(edit model, low, high, block)
+      }
+      else => {
+        tree.set(low, block)
+        model[low] = block
+      }
+    }
+
+    expect_same(tree, model)
+  }
 }
 
 fn fill_model(edit model: Map<Cell, Block>, low: Cell, high: Cell, block: Block) {
