@@ -1,9 +1,9 @@
 // Says which block each solid cell of a leaf holds. Most leaves have one kind, or a speck or two of
-// another, and that fits in one word. What a paint says about an empty cell means nothing, so
-// erasing a cell leaves the paint alone.
+// another, and that fits in one word. A leaf's paint always takes as little room as its blocks
+// allow, and what it says about an empty cell means nothing.
 
 import ./space { Block }
-import ./tree { Slot }
+import ./tree { Slot, bit }
 
 // Below `mixed`, the low 16 bits are the block in every cell, apart from up to two specks in the
 // bits above them. So a block is also the paint of a leaf that has no other kind. From `mixed` up,
@@ -41,6 +41,12 @@ inline fn specks_of(paint: Paint) -> (Speck, Speck) {
 // The mask of the cell that a speck is in.
 inline fn cell_of(speck: Speck) -> u64 { u64(speck >> 22) << ((speck >> 16) & 63) }
 
+inline fn speck_of(slot: Slot, block: Block) -> Speck { ((64 + slot) << 16) + block }
+
+inline fn speckled(base: Block, first: Speck, second: Speck) -> Paint {
+  base + (first << 16) + (second << (16 + speck_bits))
+}
+
 inline fn block_of(bits: Int) -> Block { u16(bits & 0xffff) }
 
 inline fn index_of(paint: Paint) -> Int { (paint & (mixed - 1)) >> 1 }
@@ -55,20 +61,46 @@ pub inline fn Mixes.block(self, paint: Paint, slot: Slot) -> Block {
   }
 
   if not is_few(paint) { return @many[index_of(paint)][slot] }
-  few = @few[index_of(paint)]
-  u16.wrap(few.kinds >> (16 * ((few.low >> slot) & 1) + 32 * ((few.high >> slot) & 1)))
+  @few[index_of(paint)].block(slot)
 }
 
-// Returns a leaf's paint after a block is put in `cells`. `others` are the rest of its solid cells.
+// Returns a leaf's paint after a block is put in `cells`. `solid` are the cells that had one.
 pub inline fn Mixes.painted(
   edit self,
   paint: Paint,
-  others: u64,
+  solid: u64,
   cells: u64,
   block: Block,
 ) -> Paint {
-  if is_few(paint) and others != 0 and @few[index_of(paint)].reuse(cells, block) { return paint }
-  @with_new_kind(paint, others, cells, block)
+  others = solid & ~cells
+  is_reused = is_few(paint) and others != 0 and @few[index_of(paint)].reuse(cells, block)
+  result = if is_reused { paint } else { @with_new_kind(paint, others, cells, block) }
+
+  // A leaf that only gains cells never needs less room.
+  if others == solid { result } else { @shrunk(result, solid | cells) }
+}
+
+// Returns the smallest paint for a leaf that has just these cells left, and frees any record that
+// it no longer needs.
+pub inline fn Mixes.shrunk(edit self, paint: Paint, solid: u64) -> Paint {
+  if paint < mixed { paint } else { @shrunk_record(paint, solid) }
+}
+
+simd fn Mixes.shrunk_record(edit self, paint: Paint, solid: u64) -> Paint {
+  index = index_of(paint)
+  few = if is_few(paint) { @few[index] } else { Few.of(@many[index], solid) else return paint }
+  if few.as_specks(solid) is some(specks) {
+    @release(paint)
+    return specks
+  }
+
+  if is_few(paint) { return paint }
+  @release(paint)
+  @stored(few)
+}
+
+fn Mixes.stored(edit self, few: Few) -> Paint {
+  mixed + 2 * store(edit @few, edit @vacant_few, few)
 }
 
 fn Mixes.with_new_kind(edit self, paint: Paint, others: u64, cells: u64, block: Block) -> Paint {
@@ -118,13 +150,15 @@ inline fn Mixes.with_specks(
       _ = few.reuse(cell_of(first), block_of(first))
       _ = few.reuse(cell_of(second), block_of(second))
       _ = few.reuse(cells, block)
-      return mixed + 2 * store(edit @few, edit @vacant_few, few)
+
+      // Most of the cells may now be of some other kind than `base`.
+      return few.as_specks(others | cells) else @stored(few)
     }
 
-    (first, second) = (((64 + cells.trailing_zeros()) << 16) + block, first)
+    (first, second) = (speck_of(cells.trailing_zeros(), block), first)
   }
 
-  base + (first << 16) + (second << (16 + speck_bits))
+  speckled(base, first, second)
 }
 
 // Frees what a paint refers to, when its leaf no longer needs it.
@@ -145,6 +179,50 @@ pub fn store<T: Plain>(edit items: List<T>, edit vacant: List<Size>, item: T) ->
 }
 
 type Kind = Int where 0 <= it < 4
+
+// The blocks in the `solid` cells, unless they're of more than four kinds.
+inline fn Few.of(many: Many, solid: u64) -> Few? {
+  var few = Few { kinds: 0 }, rest = solid
+  while rest != 0 {
+    slot: Slot = rest.trailing_zeros()
+    (cell, block) = (bit(slot), many[slot])
+    if not few.reuse(cell, block) and not few.replace_unused(solid & ~rest, cell, block) {
+      return none
+    }
+
+    rest &= rest - 1
+  }
+
+  few
+}
+
+inline fn Few.block(self, slot: Slot) -> Block {
+  u16.wrap(@kinds >> (16 * ((@low >> slot) & 1) + 32 * ((@high >> slot) & 1)))
+}
+
+inline fn Few.cells_of(self, kind: Kind) -> u64 {
+  (if (kind & 1) == 1 { @low } else { ~@low }) & (if kind >= 2 { @high } else { ~@high })
+}
+
+// A paint that needs no record, if all but two of the `solid` cells are of one kind.
+inline fn Few.as_specks(self, solid: u64) -> Paint? {
+  for kind in 0..4 {
+    strays = solid & ~@cells_of(kind)
+    if strays.count_ones() <= 2 {
+      base = u16.wrap(@kinds >> (16 * kind))
+      return speckled(base, @first_speck(strays), @first_speck(strays & (strays -% 1)))
+    }
+  }
+
+  none
+}
+
+// A speck for the first of these cells, or 0 if there are none.
+inline fn Few.first_speck(self, cells: u64) -> Speck {
+  if cells == 0 { return 0 }
+  slot: Slot = cells.trailing_zeros()
+  speck_of(slot, @block(slot))
+}
 
 // Gives `cells` the first of the kinds that's this block, if any is.
 inline fn Few.reuse(edit self, cells: u64, block: Block) -> Bool {
@@ -169,9 +247,7 @@ inline fn Few.assign(edit self, cells: u64, kind: Kind) {
 // Gives `cells` a kind that none of the others have, if there is one, and makes it this block.
 fn Few.replace_unused(edit self, others: u64, cells: u64, block: Block) -> Bool {
   for kind in 0..4 {
-    low = if (kind & 1) == 1 { @low } else { ~@low }
-    high = if kind >= 2 { @high } else { ~@high }
-    if (low & high & others) == 0 {
+    if (@cells_of(kind) & others) == 0 {
       @name(kind, block)
       @assign(cells, kind)
       return true

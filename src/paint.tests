@@ -35,9 +35,10 @@ test "paints behave like a block for each cell, and no record is lost" (seed: In
 
     if rng.chance(0.25) {
       leaf.solid &= ~cells
+      leaf.paint = mixes.shrunk(leaf.paint, leaf.solid)
     } else {
       block = kinds[rng.below(kind_count)]
-      leaf.paint = mixes.painted(leaf.paint, leaf.solid & ~cells, cells, block)
+      leaf.paint = mixes.painted(leaf.paint, leaf.solid, cells, block)
       leaf.solid |= cells
       for slot in 0..64 {
         if ((cells >> slot) & 1) == 1 { leaf.model[slot] = block }

@@ -250,7 +250,7 @@ fn Tree.put_loose(edit self, key: Key, cells: u64, block: Block) {
 
   at = @reach(key, 0)
   edit leaf = @nodes.items[at]
-  leaf.contents = @mixes.painted(leaf.contents, leaf.mask & ~cells, cells, block)
+  leaf.contents = @mixes.painted(leaf.contents, leaf.mask, cells, block)
   @loose_count += (cells & ~leaf.mask).count_ones()
   leaf.mask |= cells
 }
@@ -320,11 +320,14 @@ fn Tree.erase_loose(edit self, key: Key) -> Block? {
     return block
   }
 
-  @nodes.items[path[0]].mask &= ~bit(slot)
+  rest = leaf.mask & ~bit(slot)
+  @nodes.items[path[0]].mask = rest
   @loose_count -= 1
-  if leaf.mask == bit(slot) {
+  if rest == 0 {
     @mixes.release(leaf.contents)
     @prune(key, path, 0)
+  } else {
+    @nodes.items[path[0]].contents = @mixes.shrunk(leaf.contents, rest)
   }
 
   block

@@ -513,7 +513,7 @@ pub inline fn Window.put(
   loop {
     (before, put) = (masks[place], cells & cells_at_levels[rest & 15])
     if paints[place] != block {
-      paints[place] = mixes.painted(paints[place], before & ~put, put, block)
+      paints[place] = mixes.painted(paints[place], before, put, block)
     }
 
     masks[place] = before | put
@@ -536,7 +536,7 @@ pub inline fn Window.set(edit self, edit mixes: Mixes, spot: Spot, block: Block)
   edit mask = @masks[chunk.masks][place]
   if mask == 0 or mask == ~cell { return false }
   edit paint = @paints[chunk.paints][place]
-  if paint != block { paint = mixes.painted(paint, mask & ~cell, cell, block) }
+  if paint != block { paint = mixes.painted(paint, mask, cell, block) }
   @block_count += Int((mask & cell) == 0)
   mask |= cell
   true
@@ -592,9 +592,13 @@ pub inline fn Window.erase(edit self, edit mixes: Mixes, spot: Spot) -> Bool {
   mask &= ~bit(slot_at(spot, 0))
   chunk.full &= ~bit(slot)
   @block_count -= 1
-  if mask != 0 { return false }
+  edit paint = @paints[chunk.paints][place_of(spot)]
+  if mask != 0 {
+    paint = mixes.shrunk(paint, mask)
+    return false
+  }
 
-  mixes.release(replace(edit @paints[chunk.paints][place_of(spot)], 0))
+  mixes.release(replace(edit paint, 0))
   chunk.mask &= ~bit(slot)
   @leaf_count -= 1
   if chunk.mask != 0 { return false }
