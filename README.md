@@ -72,7 +72,7 @@ bench/main.stet times some unusual worlds. Among 100,000 blocks that are scatter
 Memory depends on how mixed the blocks are. In the window, each 16 x 16 x 16 region with any block takes 1 KB, or half that if it's full. A 4 x 4 x 4 region takes no more for one kind of block and two stray ones, 24 bytes more for up to four kinds, and 128 for any others.
 
 ## What's proved, and what's tested
-The numbers are those of the rules in NOTES.md. The claims are in voxels.stet, and their words are defined in src/contents.stet (which cells have blocks), src/path.stet (which are on a ray) and src/moves.stet (which a box meets).
+The numbers are those of the rules in NOTES.md. The claims are in voxels.stet, and their words are defined in src/contents.stet (which cells have blocks), src/path.stet (which are on a ray), src/moves.stet (which a box meets) and src/routes.stet (where a box can get to).
 
 **The proofs stop at the edits.** What's proved about a query's answer holds for any arguments and wherever the window is, provided that the world is *sound*: the window has the same cells as the tree, no region of it is wrongly marked as empty or as full, no block is outside the world, and the count of blocks outside the window isn't 0 while there are any. That `set`, `fill` and `erase` keep a world sound is only tested.
 
@@ -81,7 +81,7 @@ Proved, for a sound world:
 - Both follow the one rule for edges and corners, on every path through the code, and so sight is mutual (2).
 - `sweep` stops at the first block in the box's way, by the same rule, and goes all the way if there's none. A box that starts in no block passes through none, and ends in none, even after its place is rounded (3).
 - `sweep` is only stopped by a block that the box would have entered, and never at a face that another block covers (4).
-- `slide` leaves a box where it is if it starts in a block. Any other box ends in no block (3), goes no further than its motion on any axis, and goes all the way if there's no block in the cuboid around its move.
+- `slide` leaves a box where it is if it starts in a block. Any other box passes through no block and ends in none (3): it can reach its end by at most four straight legs that are clear, and that never go against its motion. It goes no further than its motion on any axis, and goes all the way if there's no block in the cuboid around its move.
 
 Proved, for any world:
 - Every query ends. None panics, except perhaps in reading a stored node or block, which the edits would have had to damage, or if a sweep runs out of stack, though it only recurses as deep as the tree.

@@ -171,7 +171,7 @@ pub fn World.slide(self, box: Hitbox, motion: Motion) -> Slide fails OutsideWorl
   ]
   claim succeeds == stays_in_world(box, motion)
 
-  // Unless it starts in a block, it ends in none.
+  // Unless it starts in a block, it passes through none and ends in none.
   claim if succeeds and @tree.is_sound() { is_slide(@tree, box, motion, result) }
 
   slide.slide(@tree, box, motion)

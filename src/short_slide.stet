@@ -11,6 +11,10 @@ import ./moves {
   Move, Time, move_of, overlap_is_meeting, ratios_are_ordered, rounding_adds_no_overlap,
 }
 import ./path { crossings_are_ordered }
+import ./routes {
+  Place, has_clear_way, has_route, max_legs, place_of, route_goes_on, route_starts, stop_is_rounded,
+  time_of,
+}
 import ./slide { Slide, is_slide, stop_bit }
 import ./space { Axis, Coordinate, Hitbox, Motion, Point, block_size, unit_bits }
 import ./sweep { is_in_block, stays_in_world }
@@ -44,7 +48,7 @@ pub inline fn slide(tree: Tree, box: Hitbox, motion: Motion) -> Slide? {
     proof_only(first),
     proof_only(last),
   )
-  slid = mover.slide(solid)
+  slid = mover.slide(solid, proof_only(tree))
   proof if tree.is_sound() {
     mask_stands_for_tree(tree, solid, start, box, motion, slid, first, last)
   }
@@ -116,15 +120,19 @@ inline fn Mover.gap(self, axis: Axis) -> Int {
   (if @rest[axis] > 0 { -@high[axis] } else { @low[axis] }) & (block_size - 1)
 }
 
-inline fn Mover.slide(edit self, solid: u64) -> Slide {
+inline fn Mover.slide(edit self, solid: u64, tree: ProofOnly<Tree>) -> Slide {
   proved require @is_valid(), @stops == 0
   claim (old self).leads_to(result.box)
   claim result.is_stuck == (old self).is_in(solid)
     and if result.is_stuck { (old self).is_at(result.box, [0; 3]) }
   claim result.is_stuck or not is_box_in(solid, result.box)
   claim if not (old self).can_reach(solid) { (old self).is_at(result.box, (old self).travel()) }
+  claim if (old self).knows_blocks(tree, solid) {
+    has_clear_way(tree, (old self).travel(), (old self).place(), place_of(result.box))
+  }
 
   spec start = self
+  proof route_starts(tree, @travel(), @place())
 
   // Each pass but the last ends the motion on an axis that had some.
   for pass in 0..4 {
@@ -133,6 +141,10 @@ inline fn Mover.slide(edit self, solid: u64) -> Slide {
       self == start
     } else {
       start.can_reach(solid) and not start.is_in(solid) and not @is_in(solid)
+    }
+
+    invariant if start.knows_blocks(tree, solid) {
+      has_route(tree, start.travel(), start.place(), @place(), pass)
     }
 
     // On each axis, the slots that the box is in now, and those that it's in or will come to.
@@ -144,14 +156,17 @@ inline fn Mover.slide(edit self, solid: u64) -> Slide {
     if (solid & now[0] & now[1] & now[2]) != 0 { return Slide.stuck(@box()) }
     @press(solid, now, edit reach)
     proof masks_are_exact(self, solid, now, reach)
+    spec turn = self
     is_free = (solid & reach[0] & reach[1] & reach[2]) == 0
     if not is_free and @first_stop(solid, now, reach) is some(stop) {
       @stop_at(stop, proof_only(solid))
+      proof move_is_leg(tree, solid, start, pass, turn, stop, self)
       continue
     }
 
     proof if is_free { unreached_is_clear(self, solid) }
     @finish(proof_only(solid))
+    proof move_is_leg(tree, solid, start, pass, turn, none, self)
     return Slide.ended(@box(), @stops)
   }
 
@@ -207,6 +222,7 @@ inline fn Mover.stop_at(edit self, stop: Crossing, solid: ProofOnly<u64>) {
   proved require @is_valid(), stop.is_in_move(@travel()), @is_clear_until(solid, stop)
   claim @is_valid() and (old self).has_become(self) and not @is_in(solid)
   claim @moving_count() < (old self).moving_count()
+  claim routes.is_rounded_to((old self).move(), time_of(stop), @place())
 
   spec start = self
   gone = stop.gone([@rest[0], @rest[1], @rest[2]])
@@ -220,6 +236,7 @@ inline fn Mover.stop_at(edit self, stop: Crossing, solid: ProofOnly<u64>) {
   }
 
   proof stop_is_clear(start, self, solid, stop, gone)
+  proof stop_is_rounded(start.move(), stop, gone, @place())
 }
 
 inline fn Mover.finish(edit self, solid: ProofOnly<u64>) {

@@ -1,9 +1,17 @@
 // Moves a box as a player would expect to move: what stops it on one axis leaves the others free.
 
+import ./crossing { Crossing, speed_of, travel_between }
 import ./moves { move_of }
+import ./routes {
+  Place, has_clear_way, has_route, max_legs, place_of, route_goes_on, route_starts, stop_is_rounded,
+  time_of,
+}
 import ./short_slide
 import ./space { Axis, Face, Hitbox, Motion, OutsideWorld }
-import ./sweep { is_in_block, is_travel, stays_in_world, sweep, sweep_is_safe }
+import ./sweep {
+  Sweep, is_in_block, is_short_of_end, is_sweep, is_travel, is_way_clear, stays_in_world, sweep,
+  sweep_is_safe,
+}
 import ./tree { Tree }
 
 pub type Slide {
@@ -25,10 +33,11 @@ internal fn Slide.stuck(box: Hitbox) -> Slide { Slide { box, is_stuck: true, sto
 
 internal fn Slide.ended(box: Hitbox, stops: u8) -> Slide { Slide { box, is_stuck: false, stops } }
 
-// A box that starts in a block stays where it is. Any other ends in no block, and goes all the way
-// if there's none in the cuboid around its move.
+// A box that starts in a block stays where it is. Any other passes through none and ends in none,
+// and goes all the way if there's none in the cuboid around its move.
 pub spec fn is_slide(tree: Tree, box: Hitbox, motion: Motion, slid: Slide) -> Bool {
   is_part_way(box, motion, slid.box)
+    and has_clear_way(tree, motion.axes(), place_of(box), place_of(slid.box))
     and slid.is_stuck == is_in_block(tree, box)
     and (if slid.is_stuck { slid.box == box } else { not is_in_block(tree, slid.box) })
     and (is_near_block(tree, box, motion) or box.low.motion_to(slid.box.low) == motion)
@@ -62,6 +71,8 @@ fn slide_by_sweeps(tree: Tree, start: Hitbox, motion: Motion) -> Slide fails Out
 
   var box = start, rest = motion.axes(), stops: u8 = 0
 
+  proof route_starts(tree, motion.axes(), place_of(start))
+
   // Each hit ends the motion on an axis that had some, so there are at most three.
   for hits in 0..4 {
     invariant hits + Int(rest[0] != 0) + Int(rest[1] != 0) + Int(rest[2] != 0) <= 3
@@ -82,9 +93,18 @@ fn slide_by_sweeps(tree: Tree, start: Hitbox, motion: Motion) -> Slide fails Out
         and is_near_block(tree, start, motion)
     }
 
+    invariant if tree.is_sound() {
+      has_route(tree, motion.axes(), place_of(start), place_of(box), hits)
+    }
+
     leg = Motion { x: rest[0], y: rest[1], z: rest[2] }
     swept = sweep(tree, box, leg)
-    proof if tree.is_sound() { sweep_is_safe(tree, box, leg, swept) }
+    proof if tree.is_sound() {
+      sweep_is_safe(tree, box, leg, swept)
+      if not swept.is_stuck() {
+        sweep_is_leg(tree, motion.axes(), place_of(start), hits, box, leg, swept)
+      }
+    }
 
     gone = box.low.motion_to(swept.box.low).axes()
     box = swept.box
@@ -96,4 +116,39 @@ fn slide_by_sweeps(tree: Tree, start: Hitbox, motion: Motion) -> Slide fails Out
   }
 
   never
+}
+
+proof fn sweep_is_leg(
+  tree: Tree,
+  way: routes.Way,
+  start: Place,
+  legs: Int,
+  box: Hitbox,
+  motion: Motion,
+  swept: Sweep,
+) {
+  require 0 <= legs < max_legs,
+    has_route(tree, way, start, place_of(box), legs),
+    not swept.is_stuck()
+  require is_travel(motion), routes.is_along([motion.x, motion.y, motion.z], way)
+  require is_short_of_end(box, motion, swept),
+    is_sweep(tree, box, motion, swept),
+    is_way_clear(tree, box, motion, swept)
+  claim has_route(tree, way, start, place_of(swept.box), legs + 1)
+
+  spec (move, end) = (move_of(box, [motion.x, motion.y, motion.z]), place_of(swept.box))
+  if swept.hit is some(hit) and hit.face is some(face) {
+    spec stop = Crossing {
+      axis: face.axis,
+      distance: move.to_reach(hit.cell.axes(), 1, face.axis),
+      speed: speed_of(move.travel, face.axis),
+    }
+
+    spec gone = travel_between(box.low, swept.box.low)
+    crossing.gone_is_on_the_way(stop, move.travel, gone)
+    stop_is_rounded(move, stop, gone, end)
+    route_goes_on(tree, way, start, legs, move, time_of(stop), end)
+  } else {
+    route_goes_on(tree, way, start, legs, move, time_of(none), end)
+  }
 }

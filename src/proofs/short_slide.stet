@@ -13,6 +13,8 @@ spec fn Mover.travel(self) -> Travel { [@rest[0], @rest[1], @rest[2]] }
 
 spec fn Mover.move(self) -> Move { Move { low: @low, high: @high, travel: @travel() } }
 
+spec fn Mover.place(self) -> Place { Place { low: @low, high: @high } }
+
 spec fn Mover.first_now(self, axis: Axis) -> Int { @low[axis] >> unit_bits }
 spec fn Mover.last_now(self, axis: Axis) -> Int { (@high[axis] - 1) >> unit_bits }
 
@@ -66,6 +68,7 @@ spec fn Mover.has_become(self, later: Mover) -> Bool {
     gone = later.low[axis] - @low[axis]
     later.high[axis] - @high[axis] == gone
       and is_part_way(gone, @rest[axis])
+      and is_part_way(later.rest[axis], @rest[axis])
       and is_part_way(gone + later.rest[axis], @rest[axis])
   }
 }
@@ -473,6 +476,56 @@ proof fn cell_is_entered(
 
 // The real world
 
+// The mask has every block that the box could reach.
+spec fn Mover.knows_blocks(self, tree: Tree, solid: u64) -> Bool {
+  opaque
+
+  every cell: [Int; 3] {
+    if @has_in_reach(cell) and tree.has_block(cell) { is_solid(solid, cell) }
+  }
+}
+
+// A move from `turn` to `end` that's clear of the mask is clear of the tree's blocks too.
+proof fn move_is_leg(
+  tree: Tree,
+  solid: u64,
+  start: Mover,
+  legs: Int,
+  turn: Mover,
+  stop: Crossing?,
+  end: Mover,
+) {
+  require 0 <= legs < max_legs, start.has_become(turn), turn.is_clear_until(solid, stop)
+  require time_of(stop).is_in_move(), routes.is_rounded_to(turn.move(), time_of(stop), end.place())
+  claim if start.knows_blocks(tree, solid)
+      and has_route(tree, start.travel(), start.place(), turn.place(), legs) {
+    has_route(tree, start.travel(), start.place(), end.place(), legs + 1)
+  }
+
+  if start.knows_blocks(tree, solid)
+      and has_route(tree, start.travel(), start.place(), turn.place(), legs) {
+    unfold start.knows_blocks(tree, solid)
+    prove every cell: [Int; 3] {
+      every time: Time {
+        if tree.has_block(cell) and turn.move().overlaps(cell, time) { is_solid(solid, cell) }
+      }
+    } by {
+      overlap_is_in_reach(turn, cell, time)
+      prove start.has_in_reach(cell)
+    }
+
+    route_goes_on(
+      tree,
+      start.travel(),
+      start.place(),
+      legs,
+      turn.move(),
+      time_of(stop),
+      end.place(),
+    )
+  }
+}
+
 spec fn is_copy_of(window: Window, solid: u64, first: [Int; 3], last: [Int; 3]) -> Bool {
   every cell: [Int; 3] {
     if is_between(cell, first, last) { is_solid(solid, cell) == window.has_block(cell) }
@@ -651,7 +704,21 @@ proof fn mask_stands_for_tree(
   require if slid.is_stuck { mover.is_at(slid.box, [0; 3]) },
     slid.is_stuck or not is_box_in(solid, slid.box)
   require mover.can_reach(solid) or mover.is_at(slid.box, mover.travel())
+  require if mover.knows_blocks(tree, solid) {
+    has_clear_way(tree, mover.travel(), mover.place(), place_of(slid.box))
+  }
+
   claim is_slide(tree, box, motion, slid)
+
+  prove mover.knows_blocks(tree, solid) by {
+    unfold mover.knows_blocks(tree, solid)
+    prove every cell: [Int; 3] {
+      if mover.has_in_reach(cell) and tree.has_block(cell) { is_solid(solid, cell) }
+    } by {
+      prove is_between(cell, first, last) and tree.window.covers(cell)
+      window_agrees(tree, cell)
+    }
+  }
 
   box_agrees(tree, solid, box, first, last)
   box_agrees(tree, solid, slid.box, first, last)

@@ -1,0 +1,176 @@
+// Says when a box can get from one place to another without passing through a block, for the claims
+// of slides. It has no code.
+
+import ./crossing { Crossing, Travel }
+import ./moves { Move, Time }
+import ./space { Hitbox }
+import ./tree { Tree }
+
+// Where a box is.
+pub spec data Place { low: [Int; 3], high: [Int; 3] }
+
+pub spec fn place_of(box: Hitbox) -> Place { Place { low: box.low.axes(), high: box.high.axes() } }
+
+// A slide's whole motion, which none of its legs goes against or beyond on any axis.
+pub type Way = [Int; 3]
+
+pub spec fn is_along(travel: Travel, way: Way) -> Bool {
+  every axis in 0..3 { min(way[axis], 0) <= travel[axis] <= max(way[axis], 0) }
+}
+
+// A slide has a leg for each axis on which it's stopped, and one more for the rest of its motion.
+pub const max_legs = 4
+
+pub spec fn has_clear_way(tree: Tree, way: Way, start: Place, end: Place) -> Bool {
+  any legs in 0..=max_legs { has_route(tree, way, start, end, legs) }
+}
+
+// The box gets from start to end in this many straight legs, each of which is clear.
+pub spec fn has_route(tree: Tree, way: Way, start: Place, end: Place, legs: Int) -> Bool {
+  opaque
+
+  any places: [Place] { is_route(tree, way, start, end, legs, places) }
+}
+
+spec fn is_route(
+  tree: Tree,
+  way: Way,
+  start: Place,
+  end: Place,
+  legs: Int,
+  places: [Place],
+) -> Bool {
+  places.size == legs + 1
+    and legs >= 0
+    and places[0] == start
+    and places[legs] == end
+    and every leg in 0..legs { has_leg(tree, way, places[leg], places[leg + 1]) }
+}
+
+// A leg is the first part of some move. The box is in no block at any moment of that part, and its
+// place is then rounded by less than a unit.
+spec fn has_leg(tree: Tree, way: Way, start: Place, end: Place) -> Bool {
+  opaque
+
+  any travel: Travel {
+    any until: Time {
+      move = Move { low: start.low, high: start.high, travel }
+      is_along(travel, way)
+        and is_clear_until(tree, move, until)
+        and is_rounded_to(move, until, end)
+    }
+  }
+}
+
+pub spec fn is_clear_until(tree: Tree, move: Move, until: Time) -> Bool {
+  until.is_in_move() and every cell: [Int; 3] {
+    every time: Time {
+      if tree.has_block(cell) and move.overlaps(cell, time) {
+        until.gone * time.whole < time.gone * until.whole
+      }
+    }
+  }
+}
+
+pub spec fn is_rounded_to(move: Move, time: Time, end: Place) -> Bool {
+  every axis in 0..3 {
+    gone = end.low[axis] - move.low[axis]
+    end.high[axis] - move.high[axis] == gone
+      and -time.whole < move.travel[axis] * time.gone - gone * time.whole < time.whole
+  }
+}
+
+// When a move reaches its stop, or with none, its end.
+pub spec fn time_of(stop: Crossing?) -> Time {
+  crossing = stop else return Time { gone: 1, whole: 1 }
+  Time { gone: crossing.distance, whole: crossing.speed }
+}
+
+proof fn route_is_known(
+  tree: Tree,
+  way: Way,
+  start: Place,
+  end: Place,
+  legs: Int,
+  places: [Place],
+) {
+  require is_route(tree, way, start, end, legs, places)
+  claim has_route(tree, way, start, end, legs)
+
+  unfold has_route(tree, way, start, end, legs)
+}
+
+proof fn route_is_longer(
+  tree: Tree,
+  way: Way,
+  start: Place,
+  turn: Place,
+  end: Place,
+  legs: Int,
+  places: [Place],
+) {
+  require legs < max_legs,
+    is_route(tree, way, start, turn, legs, places),
+    has_leg(tree, way, turn, end)
+  claim has_route(tree, way, start, end, legs + 1)
+
+  spec longer = places + [end]
+  prove every leg in 0..legs + 1 { has_leg(tree, way, longer[leg], longer[leg + 1]) } by {
+    if leg < legs { prove has_leg(tree, way, places[leg], places[leg + 1]) }
+  }
+
+  route_is_known(tree, way, start, end, legs + 1, longer)
+}
+
+pub proof fn route_starts(tree: Tree, way: Way, start: Place) {
+  claim has_route(tree, way, start, start, 0)
+
+  route_is_known(tree, way, start, start, 0, [start])
+}
+
+pub proof fn route_goes_on(
+  tree: Tree,
+  way: Way,
+  start: Place,
+  legs: Int,
+  move: Move,
+  until: Time,
+  end: Place,
+) {
+  spec turn = Place { low: move.low, high: move.high }
+
+  require 0 <= legs < max_legs, has_route(tree, way, start, turn, legs)
+  require is_along(move.travel, way),
+    is_clear_until(tree, move, until),
+    is_rounded_to(move, until, end)
+
+  claim has_route(tree, way, start, end, legs + 1)
+
+  prove has_leg(tree, way, turn, end) by {
+    unfold has_leg(tree, way, turn, end)
+    prove move == Move { low: turn.low, high: turn.high, travel: move.travel }
+  }
+
+  unfold has_route(tree, way, start, turn, legs)
+  prove every places: [Place] {
+    if is_route(tree, way, start, turn, legs, places) { has_route(tree, way, start, end, legs + 1) }
+  } by {
+    route_is_longer(tree, way, start, turn, end, legs, places)
+  }
+}
+
+// A box that stops at a crossing is within a unit of its exact place.
+pub proof fn stop_is_rounded(move: Move, stop: Crossing, gone: Travel, end: Place) {
+  require stop.is_in_move(move.travel), stop.has_gone(move.travel, gone)
+  require every axis in 0..3 {
+    end.low[axis] == move.low[axis] + gone[axis] and end.high[axis] == move.high[axis] + gone[axis]
+  }
+
+  claim is_rounded_to(move, time_of(stop), end)
+
+  prove every axis in 0..3 {
+    -stop.speed < move.travel[axis] * stop.distance - gone[axis] * stop.speed < stop.speed
+  } by {
+    cases move.travel[axis] < 0
+  }
+}
