@@ -74,10 +74,10 @@ Memory depends on how mixed the blocks are. In the window, each 16 x 16 x 16 reg
 ## What's proved, and what's tested
 The numbers are those of the rules in NOTES.md. The claims are in voxels.stet, and their words are defined in src/contents.stet (which cells have blocks), src/path.stet (which are on a ray), src/moves.stet (which a box meets) and src/routes.stet (where a box can get to).
 
-**The proofs stop at the edits.** What's proved about a query's answer holds for any arguments and wherever the window is, provided that the world is *sound*: the window has the same cells as the tree, no region of it is wrongly marked as empty or as full, no block is outside the world, and the count of blocks outside the window isn't 0 while there are any. That `set`, `fill` and `erase` keep a world sound is only tested.
+**The proofs stop at the edits.** What's proved about a query's answer holds for any arguments and wherever the window is, provided that the world is *sound*: the window has the same cells as the tree, no region of it is wrongly marked as empty or as full, no block is outside the world, and the count of blocks outside the window isn't 0 while there are any. A new world is proved to be sound. That `set`, `fill` and `erase` keep it so is only tested.
 
 Proved, for a sound world:
-- `cast` reports the first cell with a block that the ray passes through, and the face by which it enters, or nothing if there's no such cell (1). `can_see` says whether there's none. A cell has a block just when `get` finds one.
+- `cast` reports the first cell with a block that the ray passes through, and the face and the point at which it enters, or nothing if there's no such cell (1). `can_see` says whether there's none. A cell has a block just when `get` finds one.
 - Both follow the one rule for edges and corners, on every path through the code, and so sight is mutual (2).
 - `sweep` stops at the first block in the box's way, by the same rule, and goes all the way if there's none. A box that starts in no block passes through none, and ends in none, even after its place is rounded (3).
 - `sweep` is only stopped by a block that the box would have entered, and never at a face that another block covers (4).
@@ -91,7 +91,7 @@ Proved, for any world:
 The compiler also checks that `cast`, `can_see`, `sweep` and `slide` never allocate.
 
 The rest is only tested, on generated worlds that are full of ties, with the window around all, some or none of their blocks, and on a small landscape:
-- Which kind of block a hit reports, its distance, and a ray's point. Rays are compared with a plain walk through every cell, and sweeps with asking every block.
+- Which kind of block a hit reports, and its distance. Rays are compared with a plain walk through every cell, and sweeps with asking every block.
 - Just where a slide stops, which faces it reports, and that it doesn't catch on seams (4). It's compared with sweeping again and again.
 - Edits match a Map, and keep the world sound (5). After them the tree has just the nodes that its blocks need, and all other room is free to be used again (6).
 - Ground that's built ahead and erased behind stays within 1% of its first size, over 32,768 blocks of travel. With a block left behind it grows by under a byte for each block, and then levels off (6, in test/streaming.stet).

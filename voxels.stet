@@ -41,7 +41,11 @@ pub type Sweep = sweep.Sweep
 pub type World { tree: Tree }
 
 // A world with no blocks.
-pub fn World.new() -> World { World { tree: Tree.new() } }
+pub fn World.new() -> World {
+  claim result.tree.is_sound() and every cell: [Int; 3] { not result.tree.has_block(cell) }
+
+  World { tree: Tree.new() }
+}
 
 // The block in a cell, or none if it's empty.
 pub fn World.get(self, cell: Cell) -> Block? {
@@ -86,7 +90,7 @@ pub fn World.cast(self, from: Point, to: Point) -> Hit? {
     cell_of,
   ]
 
-  // It's the first block that the ray passes through, and the face by which the ray enters that.
+  // It's the first block that the ray passes through, and the face and point where it enters that.
   claim if @tree.is_sound() { is_first_hit(@tree, ray_between(from, to), result) }
 
   window_ray.cast(@tree, from, to)

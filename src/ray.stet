@@ -7,7 +7,8 @@
 part proofs/ray
 
 import ./crossing {
-  Hit, Speed, Travel, crosses_first, entry, gap_to, hit_at, speed_of, travel_between, wins_tie,
+  Crossing, Hit, Speed, Travel, crosses_first, entry, gap_to, hit_at, speed_of, travel_between,
+  wins_tie,
 }
 import ./masks { digit_of, flip_for, is_onward, octant_of, slots_onward }
 import ./path { Ray, crossings_are_ordered, ray_between }
@@ -333,10 +334,20 @@ fn first_solid(tree: Tree, from: Point, travel: Travel) -> (Key, Node)? {
   }
 }
 
-// Whether a hit is at the first block on a ray, and at the face by which the ray enters that.
+// Whether a hit is at the first block on a ray, and at the face and the point where the ray enters
+// that.
 pub spec fn is_first_hit(tree: Tree, ray: Ray, hit: Hit?) -> Bool {
   found = hit else return is_unblocked(tree, ray)
-  is_first_block(tree, ray, found.cell.axes()) and ray.enters_by(found.cell.axes(), found.face)
+  is_first_block(tree, ray, found.cell.axes()) and is_entry(ray, found)
+}
+
+// The ray enters the hit's cell by its face, and at its point, which is rounded toward the start.
+spec fn is_entry(ray: Ray, hit: Hit) -> Bool {
+  if not ray.enters_by(hit.cell.axes(), hit.face) { return false }
+  face = hit.face else return hit.point == ray.from
+  distance = ray.to_enter(hit.cell.axes(), 1, face.axis)
+  stop = Crossing { axis: face.axis, distance, speed: speed_of(ray.travel, face.axis) }
+  stop.has_gone(ray.travel, travel_between(ray.from, hit.point))
 }
 
 pub spec fn is_first_block(tree: Tree, ray: Ray, first: [Int; 3]) -> Bool {
@@ -361,7 +372,7 @@ pub fn cast(tree: Tree, from: Point, to: Point) -> Hit? {
 pub inline fn hit_on(from: Point, to: Point, cell: Cell, block: Block) -> Hit {
   spec ray = ray_between(from, to)
   proved require ray.spans(cell.axes(), 1)
-  claim result.cell == cell and ray.enters_by(cell.axes(), result.face)
+  claim result.cell == cell and is_entry(ray, result)
 
   travel = travel_between(from, to)
   cube = [cell.x * block_size, cell.y * block_size, cell.z * block_size]
