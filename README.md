@@ -84,7 +84,7 @@ Proved, for a sound world:
 - `slide` leaves a box where it is if it starts in a block. Any other box passes through no block and ends in none (3): it can reach its end by at most four straight legs that are clear, and that never go against its motion. It goes no further than its motion on any axis, and goes all the way if there's no block in the cuboid around its move.
 
 Proved, for any world:
-- Every query ends. None panics, except perhaps in reading a stored node or block, which the edits would have had to damage, or if a sweep runs out of stack, though it only recurses as deep as the tree.
+- Every query and every edit ends. No query panics, except perhaps in reading a stored node or block, which the edits would have had to damage, or if a sweep runs out of stack, though it only recurses as deep as the tree.
 - `sweep` and `slide` fail just when the motion would end outside the world. Moving a point is exact, and fails in the same way.
 - The rule for ties is the order in which a ray that's moved by a hair would cross the planes.
 
@@ -99,4 +99,4 @@ The rest is only tested, on generated worlds that are full of ties, with the win
 - Worlds with the same cells give the same answers, count of nodes and order of `each`, wherever their windows are (8).
 - test/game.stet plays the whole benchmark, and compares a checksum of its answers with the one from before the window was added.
 
-In `get`, `each` and the edits, indexes and arithmetic that the compiler can't prove safe are checked at run time, and three loops aren't proved to end. `stet add` counts guards and loops without using any claims, so its numbers also take in those of the queries, which are proved as above.
+In `get`, `each` and the edits, indexes and arithmetic that the compiler can't prove safe are checked at run time. `stet add` counts guards and loops without using any claims, so its numbers also take in some that are proved as above.

@@ -55,10 +55,16 @@ pub fn World.get(self, cell: Cell) -> Block? {
 }
 
 // Puts a block in a cell, in place of any that was there.
-pub simd fn World.set(edit self, cell: Cell, block: Block) { @tree.set(cell, block) }
+pub simd fn World.set(edit self, cell: Cell, block: Block) {
+  claim terminates
+
+  @tree.set(cell, block)
+}
 
 // Sets every cell of the cuboid that has these two cells at opposite corners.
 pub fn World.fill(edit self, corner: Cell, opposite: Cell, block: Block) {
+  claim terminates
+
   low = Cell(min(corner.x, opposite.x), min(corner.y, opposite.y), min(corner.z, opposite.z))
   high = Cell(max(corner.x, opposite.x), max(corner.y, opposite.y), max(corner.z, opposite.z))
   @tree.fill(low, high, block)
@@ -66,7 +72,11 @@ pub fn World.fill(edit self, corner: Cell, opposite: Cell, block: Block) {
 
 // Empties a cell, and returns the block that was there. Each region that this leaves empty has its
 // node freed.
-pub simd fn World.erase(edit self, cell: Cell) -> Block? { @tree.erase(cell) }
+pub simd fn World.erase(edit self, cell: Cell) -> Block? {
+  claim terminates
+
+  @tree.erase(cell)
+}
 
 // Visits every block once, as for saving or drawing the world. It stops if `visit` fails.
 pub fn World.each<E>(self, visit: fn(Cell, Block) fails E) fails E { @tree.each(visit) }

@@ -264,7 +264,11 @@ fn Tree.reach(edit self, key: Key, goal: Level) -> Size {
     @packed_count = 1
   }
 
-  while not @covers(key) { @raise_root() }
+  while not @covers(key) {
+    decreases max_levels - @root_level
+
+    @raise_root()
+  }
 
   var at: Size = 0
   for level in reverse goal + 1..@root_level + 1 {
@@ -359,7 +363,11 @@ fn Tree.prune(edit self, key: Key, path: [Size; max_levels], lowest: Level) {
     @packed_count -= 1
   }
 
-  while @root_level > 0 and @root().length() == 1 { @lower_root() }
+  while @root_level > 0 and @root().length() == 1 {
+    decreases @root_level
+
+    @lower_root()
+  }
 }
 
 // Replaces the root with its only child.

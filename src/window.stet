@@ -269,12 +269,26 @@ inline fn each_slab(first: Spot, last: Spot, axis: Axis, cells: u64, visit: fn(S
   shift = field_bits * axis
   var spot = first, rest = cells & slots_from(axis, field_of(first, axis) & 3)
   loop {
+    decreases leaves_until(spot, last, axis)
+
     is_last = ((spot ^ last) & (u64(0xf_fffc) << shift)) == 0
     visit(spot, if is_last { rest & slots_up_to(axis, field_of(last, axis) & 3) } else { rest })
     if is_last { return }
+    proof step_nears_last(spot, last, axis)
     spot +%= u64(4) << shift
     rest = cells
   }
+}
+
+spec fn leaves_until(spot: Spot, last: Spot, axis: Axis) -> u64 {
+  shift = field_bits * axis + 2
+  ((last >> shift) -% (spot >> shift)) & 0x3_ffff
+}
+
+proof fn step_nears_last(spot: Spot, last: Spot, axis: Axis) {
+  spec shift = field_bits * axis
+  claim ((spot ^ last) & (u64(0xf_fffc) << shift)) == 0
+    or leaves_until(spot +% (u64(4) << shift), last, axis) < leaves_until(spot, last, axis) by bits
 }
 
 // A window that holds no cells.
