@@ -4,6 +4,9 @@
 - **How large and how fine is the world?** SPEC.md gives no sizes, but exact answers in 64-bit integers need some. The world reaches 524,288 blocks from the origin each way, and positions are in 1,024ths of a block.
 - **Which rule for edges and corners?** SPEC.md asks for one fixed rule, and doesn't say which. A ray goes as if it were moved a hair toward +x, far less toward +y, and less still toward +z. Unlike "x always goes first", that gives the same cells in both directions.
 - **What does a box do if a block is built inside it?** It stays where it is, and the sweep reports that block with no face. Letting it walk out would also let it move deeper in.
+- **Which face does a ray hit if it starts on a seam, or between two blocks?** The rule for ties picks it, even if another block covers it. From a seam in a floor, a ray down and toward -x hits the buried +x face of a floor block, and one toward +x hits the top. Preferring an open face would suit building, but the face would then depend on the blocks around it.
+- **Should `fill` have a limit?** It has none, and stores every region that it's given. So a floor as wide as the world runs out of memory, which the caller can't catch.
+- **Is one window enough?** It's only placed as blocks are built. One block left far behind moving ground stretches it, to about four times the ground's memory in test/streaming.stet. If the island that it's on is erased, it starts again at the next edit, and only takes in another island as edits spread over that. Until then, queries there take the slower way. A call that places the window would let a game choose.
 
 ## Rules that must always hold
 1. A ray reports the same block and face as a walk through every cell would.
@@ -11,7 +14,7 @@
 3. A swept box never enters a solid block, however fast it moves.
 4. A box is stopped only by a block that's in its way, and never catches on a seam in a flat floor or wall.
 5. A cell holds what I last put there, and the very next query sees the edit.
-6. Erasing a region's last block frees its node, so building and erasing over and over takes no more memory, even if the place keeps moving. Only blocks that are left behind can stretch the window, and its grid never takes over 1.5 bytes for each block of the most that the world has held.
+6. Erasing a region's last block frees its node, and erasing a kind of block frees the room that it took. So building and erasing over and over takes no more memory, even if the place keeps moving and other places are edited too. The window can be stretched over the gap between blocks, but its grid never takes over 1.5 bytes for each block of the most that the world has held.
 7. A query's time depends on the blocks near its path, and not on how much empty space it crosses.
 8. Where the window is (README.md, Speed) changes only time and memory, and never an answer, a count of nodes or the order of `each`.
 

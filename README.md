@@ -47,8 +47,9 @@ A `Cell` is counted in blocks, from -524,288 to 524,287 on each axis. A `Point` 
 
 ## Edges and corners
 - **A ray goes as if it were moved a hair toward +x, far less toward +y, and less still toward +z.** So it always passes from cell to cell through a face, can't slip between blocks that share an edge, and meets the same cells in both directions. One that runs along a plane is in the cells on the high side.
-- **A ray's two ends may touch a surface.** Leaving a block's surface, or ending on it, isn't a hit. Heading into it is a hit at distance 0.
+- **A ray's two ends may touch a surface.** Leaving a block's surface, or ending on it, isn't a hit. Heading into it is a hit at distance 0. Only then may another block cover the face that's hit, as when the ray starts on a seam or between two blocks, so ask `get` before you build there.
 - **A box may touch blocks,** and slide along them or through a gap of just its size. When it meets an edge or a corner head on, the rays' rule picks the face. If it meets several blocks at that face, the one with the lowest x, then y, then z is reported.
+- **A slide that's stopped on an axis goes no further along it.** So a box that lands and then slides off a ledge ends in the air, though `was_stopped_by(:high_y)` is true. It falls in the next slide.
 - **Starting inside a block** is a hit at distance 0, with no face. A box like that doesn't move, so ask `player.overlaps(cell)` before you build.
 
 ## Speed
@@ -69,7 +70,7 @@ Those times come from the *window*, a grid that leads straight to the tree's low
 
 bench/main.stet times some unusual worlds. Among 100,000 blocks that are scattered through the whole world, a ray across it takes 4 µs and a sweep 12 µs.
 
-Memory depends on how mixed the blocks are. In the window, each 16 x 16 x 16 region with any block takes 1 KB, or half that if it's full. A 4 x 4 x 4 region takes no more for one kind of block and two stray ones, 24 bytes more for up to four kinds, and 128 for any others.
+Memory depends on how mixed the blocks are. In the window, each 16 x 16 x 16 region with any block takes 1 KB, or half that if it's full. A 4 x 4 x 4 region takes no more for one kind of block and two stray ones, 24 bytes more for up to four kinds, and 128 for any others. It gives that room back as kinds are erased or replaced.
 
 ## What's proved, and what's tested
 The numbers are those of the rules in NOTES.md. The claims are in voxels.stet, and their words are defined in src/contents.stet (which cells have blocks), src/path.stet (which are on a ray), src/moves.stet (which a box meets) and src/routes.stet (where a box can get to).
@@ -93,8 +94,8 @@ The compiler also checks that `cast`, `can_see`, `sweep` and `slide` never alloc
 The rest is only tested, on generated worlds that are full of ties, with the window around all, some or none of their blocks, and on a small landscape:
 - Which kind of block a hit reports, and its distance. Rays are compared with a plain walk through every cell, and sweeps with asking every block.
 - Just where a slide stops, which faces it reports, and that it doesn't catch on seams (4). It's compared with sweeping again and again.
-- Edits match a Map, and keep the world sound (5). After them the tree has just the nodes that its blocks need, and all other room is free to be used again (6).
-- Ground that's built ahead and erased behind stays within 1% of its first size, over 32,768 blocks of travel. With a block left behind it grows by under a byte for each block, and then levels off (6, in test/streaming.stet).
+- Edits match a Map, and keep the world sound (5). After them the tree has just the nodes that its blocks need, each region has just the room that its kinds need, and all other room is free to be used again (6).
+- Ground that's built ahead and erased behind stays within 1% of its first size, over 32,768 blocks of travel. With a block left behind it grows by under a byte for each block, and then levels off (6, in test/streaming.stet). Smaller tests show that edits far away don't change this.
 - All four queries skip empty space, with a window and without (7, also timed by test/empty_space.stet).
 - Worlds with the same cells give the same answers, count of nodes and order of `each`, wherever their windows are (8).
 - test/game.stet plays the whole benchmark, and compares a checksum of its answers with the one from before the window was added.

@@ -20,7 +20,8 @@ pub type Slide {
   stops: u8,                    // A `stop_bit` for each way that it was stopped.
 }
 
-// Whether it ran into this side of some block. If y is up, :high_y means that it's on the ground.
+// Whether it ran into this side of some block. If y is up, :high_y means that it met the ground,
+// though it may then have slid off a ledge.
 pub fn Slide.was_stopped_by(self, face: Face) -> Bool {
   (@stops & stop_bit(face.axis, face.outward < 0)) != 0
 }

@@ -48,6 +48,34 @@ test "a ray may start or end on a surface" {
     and hit.distance == 0.0
 }
 
+// NOTES.md asks the owner about this.
+test "a ray that starts on a seam and heads into the floor may report a covered face" {
+  world = world_of([Cell(-1, -1, 0), Cell(0, -1, 0)])
+  (x, cell, face) = each((1.0, Cell(0, -1, 0), Face.high_y), (-1.0, Cell(-1, -1, 0), Face.high_x))
+  start = at(0.0, 0.0, 0.5)
+  expect world.cast(start, at(x, -1.0, 0.5))
+    == Hit { cell, block: 1, face, distance: 0.0, point: start }
+}
+
+test "a ray that starts between two blocks hits the one ahead, by the face that they share" {
+  world = world_of([Cell(0, 0, 0), Cell(0, 1, 0)])
+  start = at(0.5, 1.0, 0.25)
+  expect world.cast(start, at(0.5, -0.25, 1.5))
+    == Hit { cell: Cell(0, 0, 0), block: 1, face: :high_y, distance: 0.0, point: start }
+}
+
+test "there's room to build on any face that's hit, unless the ray starts on it" (seed: Int) {
+  var rng = random.new(seed)
+  scene = random_scene(edit rng)
+  for _ in 0..200 {
+    (from, to) = random_move(scene, edit rng)
+    hit = scene.world.cast(from, to) else continue
+    face = hit.face else continue
+    if hit.distance == 0.0 { continue }
+    if hit.cell.neighbor(face) is some(cell) { expect not scene.blocks.has(cell.axes()) }
+  }
+}
+
 test "a ray along a plane is in the cells above it" {
   world = world_of([Cell(0, 0, 0)])
   expect world.can_see(at(-2.0, 1.0, 0.5), at(2.0, 1.0, 0.5))

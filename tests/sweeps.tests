@@ -72,6 +72,13 @@ test "a box slides into a corner, and rests against all three sides" {
   expect Face.all.filter(face => slid.was_stopped_by(face)) == [:low_x, :high_y, :high_z]
 }
 
+test "a box that slides off a ledge stays at that height, and was stopped by the ground" {
+  var world = World.new()
+  world.set(Cell(0, -1, 0), 1)
+  slid = world.slide(cube_at(0.0, 0.0, 0.0), by(5.0, -1.0, 0.0))
+  expect slid.box == cube_at(5.0, 0.0, 0.0) and slid.was_stopped_by(:high_y)
+}
+
 test "a box never catches on a seam in a flat floor, wall or ceiling" {
   face = each(Face.all)
   (u, v) = ((face.axis + 1) % 3, (face.axis + 2) % 3)
