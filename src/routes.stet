@@ -96,8 +96,6 @@ proof fn route_is_known(
 ) {
   require is_route(tree, way, start, end, legs, places)
   claim has_route(tree, way, start, end, legs)
-
-  unfold has_route(tree, way, start, end, legs)
 }
 
 proof fn route_is_longer(
@@ -115,11 +113,7 @@ proof fn route_is_longer(
   claim has_route(tree, way, start, end, legs + 1)
 
   spec longer = places + [end]
-  prove every leg in 0..legs + 1 { has_leg(tree, way, longer[leg], longer[leg + 1]) } by {
-    if leg < legs { prove has_leg(tree, way, places[leg], places[leg + 1]) }
-  }
-
-  route_is_known(tree, way, start, end, legs + 1, longer)
+  prove every leg in 0..legs + 1 { has_leg(tree, way, longer[leg], longer[leg + 1]) }
 }
 
 pub proof fn route_starts(tree: Tree, way: Way, start: Place) {
@@ -146,12 +140,6 @@ pub proof fn route_goes_on(
 
   claim has_route(tree, way, start, end, legs + 1)
 
-  prove has_leg(tree, way, turn, end) by {
-    unfold has_leg(tree, way, turn, end)
-    prove move == Move { low: turn.low, high: turn.high, travel: move.travel }
-  }
-
-  unfold has_route(tree, way, start, turn, legs)
   prove every places: [Place] {
     if is_route(tree, way, start, turn, legs, places) { has_route(tree, way, start, end, legs + 1) }
   } by {
@@ -167,10 +155,4 @@ pub proof fn stop_is_rounded(move: Move, stop: Crossing, gone: Travel, end: Plac
   }
 
   claim is_rounded_to(move, time_of(stop), end)
-
-  prove every axis in 0..3 {
-    -stop.speed < move.travel[axis] * stop.distance - gone[axis] * stop.speed < stop.speed
-  } by {
-    cases move.travel[axis] < 0
-  }
 }

@@ -167,6 +167,10 @@ inline fn Mover.slide(edit self, solid: u64, tree: ProofOnly<Tree>) -> Slide {
     proof if is_free { unreached_is_clear(self, solid) }
     @finish(proof_only(solid))
     proof move_is_leg(tree, solid, start, pass, turn, none, self)
+    prove if start.knows_blocks(tree, solid) {
+      has_clear_way(tree, start.travel(), start.place(), @place())
+    }
+
     return Slide.ended(@box(), @stops)
   }
 

@@ -94,6 +94,7 @@ fn slide_by_sweeps(tree: Tree, start: Hitbox, motion: Motion) -> Slide fails Out
         and is_near_block(tree, start, motion)
     }
 
+    // Each hit so far has ended a clear leg.
     invariant if tree.is_sound() {
       has_route(tree, motion.axes(), place_of(start), place_of(box), hits)
     }
@@ -146,7 +147,6 @@ proof fn sweep_is_leg(
     }
 
     spec gone = travel_between(box.low, swept.box.low)
-    crossing.gone_is_on_the_way(stop, move.travel, gone)
     stop_is_rounded(move, stop, gone, end)
     route_goes_on(tree, way, start, legs, move, time_of(stop), end)
   } else {

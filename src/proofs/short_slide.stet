@@ -511,7 +511,6 @@ proof fn move_is_leg(
       }
     } by {
       overlap_is_in_reach(turn, cell, time)
-      prove start.has_in_reach(cell)
     }
 
     route_goes_on(
