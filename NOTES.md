@@ -1,12 +1,7 @@
 # Notes
 
 ## Open questions
-- **How large and how fine is the world?** SPEC.md gives no sizes, but exact answers in 64-bit integers need some. The world reaches 524,288 blocks from the origin each way, and positions are in 1,024ths of a block.
-- **Which rule for edges and corners?** SPEC.md asks for one fixed rule, and doesn't say which. A ray goes as if it were moved a hair toward +x, far less toward +y, and less still toward +z. Unlike "x always goes first", that gives the same cells in both directions.
-- **What does a box do if a block is built inside it?** It stays where it is, and the sweep reports that block with no face. Letting it walk out would also let it move deeper in.
-- **Which face does a ray hit if it starts on a seam, or between two blocks?** The rule for ties picks it, even if another block covers it. From a seam in a floor, a ray down and toward -x hits the buried +x face of a floor block, and one toward +x hits the top. Preferring an open face would suit building, but the face would then depend on the blocks around it.
-- **Should `fill` have a limit?** It has none, and stores every region that it's given. So a floor as wide as the world runs out of memory, which the caller can't catch.
-- **Is one window enough?** It's only placed as blocks are built. One block left far behind moving ground stretches it, to about four times the ground's memory in test/streaming.stet. If the island that it's on is erased, it starts again at the next edit, and only takes in another island as edits spread over that. Until then, queries there take the slower way. A call that places the window would let a game choose.
+None.
 
 ## Rules that must always hold
 1. A ray reports the same block and face as a walk through every cell would.
@@ -19,6 +14,14 @@
 8. Where the window is (README.md, Speed) changes only time and memory, and never an answer, a count of nodes or the order of `each`.
 
 ## Other rules
+The owner has decided these, and README.md gives the details:
+- The world reaches 524,288 blocks from the origin each way, and positions are in 1,024ths of a block.
+- A ray goes as if it were moved a hair toward +x, far less toward +y, and less still toward +z. That also picks the face that it hits, even if another block covers that face.
+- A box that has a block inside it stays where it is.
+- `fill` has no limit, and running out of memory ends the program.
+- The package places the window, and a game can't. A block that's left behind may stretch it, within rule 6.
+
+README.md doesn't give these:
 - A hit's point, and the place where a box stops, are rounded toward the start of the move. They're exact on the axis of the face that was hit.
 - A ray of no length hits the block that its point is in. A point on a plane is in the cell on the high side.
 - `sweep` and `slide` refuse a motion that would end outside the world, even if a block would have stopped it first.
