@@ -227,6 +227,19 @@ test "the window follows a landscape as it's built, even if the first blocks wer
   expect tree.loose_count == 400 and tree.window.spot_of([9000, 0, 0]) is none
 }
 
+test "the window goes to a land that was built before the old one was erased" {
+  var tree = Tree.new(), model = Map<Cell, Block>()
+  for near in [0, 20_000] {
+    (low, high) = (Cell(near, 0, near), Cell(near + 39, 1, near + 39))
+    tree.fill(low, high, 1)
+    fill_model(edit model, low, high, 1)
+  }
+
+  erase_cuboid(edit tree, edit model, Cell(0, 0, 0), Cell(39, 1, 39))
+  expect tree.loose_count == 0
+  expect_same(tree, model)
+}
+
 test "scattered blocks aren't given a window" {
   var tree = Tree.new()
   for n in 0..1000 {

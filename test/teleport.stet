@@ -1,0 +1,182 @@
+// Builds a land in a new place and then erases the old one, as a game does for a teleport. Queries
+// there have to be about as fast as in a new world that has just that land.
+
+import random
+import voxels { Cell, Hitbox, Motion, Point, World, block_size }
+
+const width = 256
+
+// The lowest x and z of a land.
+data Place { x: Int, z: Int }
+
+const home = Place { x: 0, z: 0 }
+const away = Place { x: 20_000, z: 20_000 }
+
+type Query = cast | can_see | sweep | slide
+
+data Move { from: Point, motion: Motion }
+
+data Wrong { what: Text }
+
+fn check(is_right: Bool, what: Str) {
+  if not is_right { fail Wrong { what } }
+}
+
+fn build(edit world: World, land: Place) {
+  for z in land.z..land.z + width by 16 {
+    for x in land.x..land.x + width by 16 {
+      world.fill(Cell(x, 0, z), Cell(x + 15, 19, z + 15), 1)
+      world.fill(Cell(x + 3, 20, z + 5), Cell(x + 3, 25, z + 5), 2)
+    }
+  }
+}
+
+// Erases the blocks of a land that have this z, counted from its edge.
+fn erase_row(edit world: World, land: Place, row: Int) {
+  for y in 0..=25 {
+    for x in land.x..land.x + width { _ = world.erase(Cell(x, y, land.z + row)) }
+  }
+}
+
+fn teleport(edit world: World, from: Place, to: Place) {
+  build(edit world, to)
+  for row in 0..width { erase_row(edit world, from, row) }
+}
+
+fn world_with(land: Place) -> World {
+  var world = World.new()
+  build(edit world, land)
+  world
+}
+
+// Moves that are 50 blocks long, just above the ground.
+fn level_moves(land: Place) -> List<Move> {
+  var rng = random.new(1)
+  List.filled_by(500, _ => Move {
+    from: Cell(land.x + rng.between(40, 210), 21, land.z + rng.between(40, 210)).center(),
+    motion: Motion {
+      x: (80 * rng.below(2) - 40) * block_size,
+      z: (60 * rng.below(2) - 30) * block_size,
+    },
+  })
+}
+
+fn is_stopped(world: World, query: Query, move: Move) -> Bool {
+  Move { from, motion } = move
+  box = Hitbox { low: from, high: from.moved(Motion { x: 600, y: 1800, z: 600 }) }
+  match query {
+    :cast => world.cast(from, from.moved(motion)) is not none
+    :can_see => not world.can_see(from, from.moved(motion))
+    :sweep => world.sweep(box, motion).hit is not none
+    :slide => world.slide(box, motion).box.low != from.moved(motion)
+  }
+}
+
+// Returns how long the moves took, and how many were stopped.
+fn time(world: World, query: Query, moves: [Move]) -> (Duration, Int) {
+  began = Clock.monotonic()
+  stops = moves.count(move => is_stopped(world, query, move))
+  (Clock.monotonic() - began, stops)
+}
+
+// It takes the best of many short runs, in turns, so that a busy machine doesn't matter.
+fn check_fast(world: World, land: Place, moves: [Move], when: Str) {
+  fresh = world_with(land)
+  for query in Query.all {
+    var best = 1h, best_fresh = 1h
+    for _ in 0..40 {
+      (here, there) = (time(world, query, moves), time(fresh, query, moves))
+      check(here.1 == there.1, "{query} has other answers {when}")
+      (best, best_fresh) = (min(best, here.0), min(best_fresh, there.0))
+    }
+
+    check(
+      best * 2 <= best_fresh * 3,
+      "{query} takes {best} {when}, and {best_fresh} in a new world",
+    )
+  }
+}
+
+fn teleport_once() {
+  var world = world_with(home)
+  teleport(edit world, home, away)
+  check(world.block_count() == 1_312_256 and world.node_count() == 21_525, "the counts")
+  hit = world.cast(
+    Point.from_blocks(20003.5, 30.0, 20005.5),
+    Point.from_blocks(20003.5, 0.0, 20005.5),
+  )
+  check(hit?.cell == Cell(20_003, 25, 20_005) and hit?.block == 2, "the post that's hit")
+  check(hit?.face == :high_y and hit?.distance == 4.0, "where the post is hit")
+  miss = world.cast(Point.from_blocks(3.5, 30.0, 5.5), Point.from_blocks(3.5, 0.0, 5.5))
+  check(miss is none, "a ray where the old land was")
+  check_fast(world, away, level_moves(away), "after a teleport")
+}
+
+// Returns `storage_bytes` after each of 20 hops.
+fn hop(place_after: fn(Int) -> Place) -> List<Int> {
+  var world = world_with(home), sizes = List<Int>()
+  for hops in 1..=20 {
+    land = place_after(hops)
+    teleport(edit world, place_after(hops - 1), land)
+    check_fast(world, land, level_moves(land), "after hop {hops}, to {land}")
+    sizes.push(world.storage_bytes())
+  }
+
+  sizes
+}
+
+fn most(sizes: [Int]) -> Int { sizes.max() else panic("there was a hop") }
+
+fn teleport_often() {
+  diagonal = hop(n => Place { x: 20_000 * n, z: 20_000 * n })
+  check((diagonal[19] - most(diagonal[..4])).abs() * 20 <= most(diagonal[..4]), "sizes {diagonal}")
+  straight = hop(n => Place { x: 20_000 * n, z: 0 })
+  check(most(straight) < 3_000_000, "sizes {straight}")
+  to_and_fro = hop(n => Place { x: 4000 * (n % 2), z: 4000 * (n % 2) })
+  check(most(to_and_fro) * 20 <= most(to_and_fro[..4]) * 21, "sizes {to_and_fro}")
+}
+
+fn leave_a_block() {
+  var world = World.new()
+  world.set(Cell(5, 40, 5), 3)
+  build(edit world, home)
+  teleport(edit world, home, away)
+  check(world.get(Cell(5, 40, 5)) == 3, "the block that was left")
+  check(world.block_count() == 1_312_257 and world.node_count() == 21_535, "the counts with it")
+  check_fast(world, away, level_moves(away), "with a block left behind")
+}
+
+fn time_edits(take start: World) -> Duration {
+  var world = start
+  began = Clock.monotonic()
+  for _ in 0..100_000 {
+    for cell in [Cell(200, 30, 200), Cell(20_200, 30, 20_200)] {
+      world.set(cell, 1)
+      _ = world.erase(cell)
+    }
+  }
+
+  Clock.monotonic() - began
+}
+
+fn edit_both_lands() {
+  var world = world_with(home)
+  build(edit world, away)
+  for rows in 0..=width {
+    if rows % 8 == 0 {
+      check(
+        any _ in 0..3 { time_edits(copy world) < 500ms },
+        "edits are slow with {rows} rows erased",
+      )
+    }
+
+    if rows < width { erase_row(edit world, home, rows) }
+  }
+}
+
+fn main() {
+  teleport_once()
+  teleport_often()
+  leave_a_block()
+  edit_both_lands()
+}
