@@ -337,3 +337,86 @@ test "full chunks share their masks, until a cell is erased" {
   expect tree.get(Cell(2, 5, 2)) == 3
   expect_tidy(tree.window)
 }
+
+// Some blocks that are near each other, in patches that each have a chunk to themselves.
+type Site { corner: [Int; 3], patches_across: Int, patch_count: Int = 0, cells: Set<Cell> = Set() }
+
+fn Site.build(edit self, edit tree: Tree, edit rng: random.Rng) {
+  n = @patch_count % 48
+  @patch_count += 1
+  low = Cell(
+    @corner[0] + n % @patches_across * 16,
+    @corner[1] + n / 24 * 16,
+    @corner[2] + n % 24 / @patches_across * 16,
+  )
+
+  is_by_fill = rng.chance(0.7)
+  if is_by_fill { tree.fill(low, Cell(low.x + 7, low.y + 1, low.z + 7), 1) }
+  for k in 0..128 {
+    cell = Cell(low.x + k % 8, low.y + k / 64, low.z + k / 8 % 8)
+    if not is_by_fill { tree.set(cell, 2) }
+    @cells.add(cell)
+  }
+}
+
+// Erases in any order, and may leave a few blocks or many.
+fn Site.erase(edit self, edit tree: Tree, edit rng: random.Rng) {
+  var cells = @cells.keys()
+  if rng.chance(0.5) { cells.reverse() }
+  if rng.chance(0.3) { rng.shuffle(edit cells) }
+  left = [0, 0, 1, 20, cells.size / 10, cells.size / 2][rng.below(6)]
+  for cell in cells.first_items(max(cells.size - left, 0)) {
+    expect tree.erase(cell) is not none
+    _ = @cells.swap_remove(cell)
+  }
+}
+
+// If a site is built up and has nearly all of the blocks, the window has all of that site.
+fn expect_window_on_main_site(tree: Tree, sites: [Site]) {
+  for site in sites {
+    cells = site.cells
+    if cells.size < 256 or 8 * cells.size < 7 * tree.block_count() { continue }
+    var (low, high) = ([world_radius; 3], [-world_radius; 3])
+    for cell in cells {
+      for axis, n in cell.axes() {
+        (low[axis], high[axis]) = (min(low[axis], n >> 4), max(high[axis], n >> 4))
+      }
+    }
+
+    chunk_count = (high[0] - low[0] + 1) * (high[1] - low[1] + 1) * (high[2] - low[2] + 1)
+    if chunk_count > 1 and cells.size >= 64 * chunk_count {
+      expect cells.count(cell => tree.window.spot_of(cell.axes()) is none) == 0
+    }
+  }
+}
+
+test "an area with nearly all of the blocks is in the window, whatever came before" (seed: Int) {
+  var rng = random.new(seed), tree = Tree.new()
+
+  // A window can be stretched over some of these gaps, and part of the way over others.
+  corners = [[0, 0, 0], [480, 0, 0], [0, 0, -1280], [4000, 0, 4000], [-world_radius, 9600, 48]]
+  var sites = corners.map(corner => Site { corner, patches_across: [2, 3, 6, 12][rng.below(4)] })
+  for _ in 0..12 {
+    at = rng.below(sites.size)
+    match rng.below(6) {
+      0 => sites[at].erase(edit tree, edit rng)
+      1 => {
+        var stray = copy sites[at].corner
+        stray[rng.between(1, 2)] -= rng.between(20, 900)
+        tree.set(Cell(stray[0], stray[1], stray[2]), 3)
+      }
+      kind => {
+        for _ in 0..rng.between(1, 30) { sites[at].build(edit tree, edit rng) }
+        if kind > 3 {
+          for other in 0..sites.size {
+            if other != at { sites[other].erase(edit tree, edit rng) }
+          }
+        }
+      }
+    }
+
+    expect_window_on_main_site(tree, sites)
+  }
+
+  expect_tidy(tree.window)
+}
