@@ -3,10 +3,6 @@
 
 part of tree
 
-// A chunk in the window takes a kilobyte, even for one block. So the window only spans a chunk for
-// each 32 blocks in the world, and scattered blocks stay packed in the tree.
-const blocks_per_chunk = 32
-
 // With fewer blocks than this, a window would be most of a world's memory.
 const fewest_for_window = 256
 
@@ -46,10 +42,6 @@ fn Tree.trim_window(edit self) {
   }
 
   if used is some(bounds) and bounds != whole { @resize_window(bounds) }
-}
-
-fn is_worth_it(bounds: Bounds, blocks: Int) -> Bool {
-  bounds.chunk_count() <= min(blocks / blocks_per_chunk, max_chunks)
 }
 
 // Puts the window around these bounds, and as many other chunks as are worth it.

@@ -6,13 +6,13 @@
 
 part contents, placing
 
+import ./areas { is_worth_it }
 import ./masks { digit_of, slots_between }
 import ./paint { Mixes }
 import ./pool { Length, Pool }
 import ./space { Axis, Block, Cell, world_radius }
 import ./window {
-  Bounds, Chunk, Spot, reading_is_right, Window, field_bits, field_of, max_chunks, slot_at,
-  spot_of_slot,
+  Bounds, Chunk, Spot, reading_is_right, Window, field_bits, field_of, slot_at, spot_of_slot,
 }
 
 // A cell's coordinates, each with `key_offset` added.
