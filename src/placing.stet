@@ -44,14 +44,13 @@ fn Tree.trim_window(edit self) {
   if used is some(bounds) and bounds != whole { @resize_window(bounds) }
 }
 
-// Puts the window around these bounds, and as many other chunks as are worth it.
+// Puts the window around these bounds, and other chunks too while that leaves it room to double.
+// Only the chunks that leave it are packed, so a small move takes little time and memory.
 fn Tree.move_window(edit self, start: Bounds, blocks: Int) {
   if not is_worth_it(start, blocks) { return }
-  @close_window()
-  var bounds = start
-  for (_, corner) in @chunks_in(Bounds { low: [-world_radius; 3], high: [world_radius; 3] }) {
-    wider = bounds.joined(Bounds.around(corner, corner))
-    if is_worth_it(wider, blocks) { bounds = wider }
+  bounds = widened(start, @tallies(), blocks / 2)
+  for (at, corner) in @chunks_in(@window.bounds()) {
+    if not bounds.has(corner.axes()) { @pack_chunk(at, corner) }
   }
 
   @resize_window(bounds)
@@ -80,24 +79,37 @@ fn Tree.resize_window(edit self, bounds: Bounds) {
   }
 }
 
-// Packs the window's chunks back into the tree.
 fn Tree.close_window(edit self) {
-  if not @window.is_open() { return }
-  for (at, _) in @chunks_in(@window.bounds()) {
-    spread = @followed(@nodes.items[at])
-    var packed = Node {}
-    for slot in 0..64 {
-      if spread.has(slot) {
-        packed = packed.adding(edit @nodes, slot, @child(spread, slot))
-      }
-    }
+  for (at, corner) in @chunks_in(@window.bounds()) { @pack_chunk(at, corner) }
+  @window = Window.closed()
+}
 
-    @nodes.items[at] = packed
+// Moves one of the window's chunks back into the tree.
+fn Tree.pack_chunk(edit self, at: Size, corner: Cell) {
+  spread = @followed(@nodes.items[at])
+  var packed = Node {}
+  for slot in 0..64 {
+    if spread.has(slot) {
+      packed = packed.adding(edit @nodes, slot, @child(spread, slot))
+    }
   }
 
-  @loose_count += @window.block_count
-  @packed_count += @window.leaf_count
-  @window = Window.closed()
+  @nodes.items[at] = packed
+  @packed_count += packed.length()
+  @loose_count += @window.remove_chunk(@window.spot_in(corner.axes()))
+}
+
+// Every chunk in the world, with its count of blocks.
+fn Tree.tallies(self) -> List<Tally> {
+  @chunks_in(whole_world).map(((at, corner)) => {
+    chunk = @followed(@nodes.items[at])
+    var block_count = 0
+    for slot in 0..64 {
+      if chunk.has(slot) { block_count += @child(chunk, slot).mask.count_ones() }
+    }
+
+    Tally { corner, block_count }
+  })
 }
 
 // The index and the lowest cell of each chunk that's within some bounds.

@@ -6,13 +6,14 @@
 
 part contents, placing
 
-import ./areas { is_worth_it }
+import ./areas { Tally, is_worth_it, widened }
 import ./masks { digit_of, slots_between }
 import ./paint { Mixes }
 import ./pool { Length, Pool }
 import ./space { Axis, Block, Cell, world_radius }
 import ./window {
   Bounds, Chunk, Spot, reading_is_right, Window, field_bits, field_of, slot_at, spot_of_slot,
+  whole_world,
 }
 
 // A cell's coordinates, each with `key_offset` added.

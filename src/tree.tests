@@ -321,6 +321,20 @@ test "a window that's stretched over an empty gap takes at most 1.5 bytes for ea
   expect widest > 1000
 }
 
+test "a window that moves keeps the chunks that it still covers, and packs the others" {
+  var tree = Tree.new(), model = Map<Cell, Block>()
+  for (low, high) in [(Cell(0, 0, 0), Cell(15, 17, 15)), (Cell(3200, 0, 0), Cell(3200, 2, 20))] {
+    tree.fill(low, high, 1)
+    fill_model(edit model, low, high, 1)
+  }
+
+  force_window(edit tree, Cell(0, 0, 0), Cell(3200, 17, 20))
+  (kept, packed) = each((Cell(0, 0, 0), 63), (Cell(3200, 0, 0), 4608))
+  tree.move_window(Bounds.around(kept, kept), tree.block_count())
+  expect tree.loose_count == packed
+  expect_same(tree, model)
+}
+
 test "full chunks share their masks, until a cell is erased" {
   var tree = Tree.new(), model = Map<Cell, Block>()
   for (low, high, block) in [

@@ -36,6 +36,8 @@ type Plane = Int where -world_radius <= it <= world_radius and it % chunk_width 
 // The cells from `low` up to but not including `high`.
 pub data Bounds { low: [Plane; 3], high: [Plane; 3] }
 
+pub const whole_world = Bounds { low: [-world_radius; 3], high: [world_radius; 3] }
+
 // `full` marks the leaves that have no empty cell. `masks` and `paints` number the chunk's rows in
 // the window's lists of those.
 pub data Chunk { mask: u64 = 0, full: u64 = 0, masks: u32 = empty_row, paints: u32 = 0 }
@@ -95,6 +97,10 @@ pub fn Bounds.around(low: Cell, high: Cell) -> Bounds {
 fn plane_below(cell: CellCoordinate) -> Plane { (cell >> 4) * chunk_width }
 
 fn plane_above(cell: CellCoordinate) -> Plane { ((cell >> 4) + 1) * chunk_width }
+
+pub inline fn Bounds.has(self, cell: [Int; 3]) -> Bool {
+  @low[0] <= cell[0] < @high[0] and @low[1] <= cell[1] < @high[1] and @low[2] <= cell[2] < @high[2]
+}
 
 pub fn Bounds.joined(self, other: Bounds) -> Bounds {
   var both = self
@@ -583,6 +589,17 @@ pub fn Window.add_chunk(edit self, spot: Spot) {
     masks: u32(store(edit @masks, edit @vacant_masks, [0; 64])),
     paints: u32(store(edit @paints, edit @vacant_paints, [0; 64])),
   }
+}
+
+// Frees the rows of a chunk whose leaves are now kept elsewhere. Returns how many blocks it had.
+pub fn Window.remove_chunk(edit self, spot: Spot) -> Int {
+  chunk = replace(edit @chunks[@index_of(spot)], Chunk {})
+  blocks = @masks[chunk.masks].sum(mask => mask.count_ones())
+  @block_count -= blocks
+  @leaf_count -= chunk.mask.count_ones()
+  if chunk.masks != full_row { @vacant_masks.push(chunk.masks) }
+  @vacant_paints.push(chunk.paints)
+  blocks
 }
 
 // Stores a leaf at a spot that has none, in a chunk that has its rows.
