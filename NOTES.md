@@ -9,9 +9,10 @@ None.
 3. A swept box never enters a solid block, however fast it moves.
 4. A box is stopped only by a block that's in its way, and never catches on a seam in a flat floor or wall.
 5. A cell holds what I last put there, and the very next query sees the edit.
-6. Erasing a region's last block frees its node, and erasing a kind of block frees the room that it took. So building and erasing over and over takes no more memory, even if the place keeps moving and other places are edited too. The window can be stretched over the gap between blocks, but its grid never takes over 1.5 bytes for each block of the most that the world has held.
+6. Erasing a region's last block frees its node, and erasing a kind of block frees the room that it took. So building and erasing over and over takes no more memory, even if the place keeps moving or jumps, and other places are edited too. The window can be stretched over the gap between blocks, but its grid never takes over 1.5 bytes for each block of the most that the world has held.
 7. A query's time depends on the blocks near its path, and not on how much empty space it crosses.
 8. Where the window is (README.md, Speed) changes only time and memory, and never an answer, a count of nodes or the order of `each`.
+9. Once one built-up area has seven eighths of the blocks, queries there are about as fast as if it had been built first, whatever came before and with no further edit. README.md, Speed, gives the limits. Going back and forth between two areas stays cheap, whatever their sizes.
 
 ## Other rules
 The owner has decided these, and README.md gives the details:

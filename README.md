@@ -63,10 +63,16 @@ bench/game/main.stet builds a landscape of 50 million blocks with caves, ore, tr
 | Ray of up to 1,000 blocks | 500 | 490 ns |
 | Sweep a small box up to 32 blocks | 500 | 500 ns |
 
-Those times come from the *window*, a grid that leads straight to the tree's lowest nodes. It covers one built-up cuboid of the world, and grows and moves by itself as you build. Some calls go down from the tree's root, which gives the same answers in two to five times as long:
+Those times come from the *window*, a grid that leads straight to the tree's lowest nodes. It covers one cuboid of the world, and grows and moves by itself as you build and erase. Some calls go down from the tree's root, which gives the same answers in two to five times as long:
 - Any that starts outside the window, as in a world of scattered blocks, or on all but one of several distant islands.
 - A ray that has gone about 2,000 blocks in the window, and a ray or a sweep that leaves it when there are blocks outside.
 - A sweep of a box that's over 4 blocks wide, or that moves over 80.
+
+**An area that has seven eighths of the world's blocks is the fast one,** whatever was built and erased before. An area is a group of blocks with no gap of over 256 in it. So for a teleport, load the new land and erase the old in either order, and there's nothing else to do. Until one area has that much, any of them may be slower, and the window doesn't go back and forth with your edits. The rule has these limits:
+- The area has to be built up: at least 256 blocks, in more than one 16 x 16 x 16 region, and on average 64 for each region of the cuboid around it. A thin tower or road that takes it past that may be left out. The world as a whole needs over two blocks for each node, which only a great deal of dust would spoil.
+- If stray blocks have stretched the window as far as it goes, it drops them when the area grows. But if that keeps happening, a few of the area's newest blocks may have to wait for more edits.
+
+To keep the rule, an edit now and then takes a pass over the tree: when the world has doubled, when a seventh of it has been erased, or when the window can't grow. That takes about 0.1 ms for each million blocks of solid land, and never happens while every block is in the window.
 
 bench/main.stet times some unusual worlds. Among 100,000 blocks that are scattered through the whole world, a ray across it takes 4 µs and a sweep 12 µs.
 
@@ -100,6 +106,7 @@ The rest is only tested, on generated worlds that are full of ties, with the win
 - Ground that's built ahead and erased behind stays within 1% of its first size, over 32,768 blocks of travel. With a block left behind it grows by under a byte for each block, and then levels off (6, in test/streaming.stet). Smaller tests show that edits far away don't change this.
 - All four queries skip empty space, with a window and without (7, also timed by test/empty_space.stet).
 - Worlds with the same cells give the same answers, count of nodes and order of `each`, wherever their windows are (8).
+- The area with seven eighths of the blocks is in the window after any drawn history of edits. test/teleport.stet times all four queries after teleports, and edits that go back and forth, and checks that the memory levels off (6, 9).
 - test/game.stet plays the whole benchmark, and compares a checksum of its answers with the one from before the window was added.
 
 In `get`, `each` and the edits, indexes and arithmetic that the compiler can't prove safe are checked at run time. `stet add` counts guards and loops without using any claims, so its numbers also take in some that are proved as above.

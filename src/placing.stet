@@ -10,23 +10,75 @@ const fewest_for_window = 256
 // emptied pays for this many chunks of that pass.
 const chunks_per_emptied = 64
 
+// A review of the window's place takes a pass over the tree, so the next is due once as many blocks
+// have been added as there were, or a seventh as many erased. An area that now has 7/8 of them
+// therefore had over 3/4 at the last review, which is enough to be found and given the window.
+const erase_weight = 7
+
 // Called before `count` cells from `low` to `high` are set, if some are outside the window.
 fn Tree.consider_window(edit self, low: Cell, high: Cell, count: Int) {
   if @root_level < 2 { return }
-  blocks = @block_count() + count
+  (wanted, blocks) = (Bounds.around(low, high), @block_count() + count)
   if @window.is_open() {
     @trim_window()
-    wanted = Bounds.around(low, high)
     grown = if @window.block_count == 0 { wanted } else { @window.bounds().grown_to(wanted) }
     if is_worth_it(grown, blocks) { return @resize_window(grown) }
   }
 
-  // Start again here if most of the world is outside. That takes a pass over the tree, so wait
-  // until twice as much is outside as after the last time, and don't bother for a world of dust.
-  outside = @loose_count + count
-  if outside >= @next_move and outside > 2 * @window.block_count and blocks > 2 * @node_count() {
-    @move_window(Bounds.around(low, high), blocks)
+  // A fill that will be most of the world goes straight into the window.
+  if count >= fewest_for_window and count > 2 * @block_count() and is_worth_it(wanted, blocks) {
+    @move_window(wanted, blocks)
   }
+}
+
+// Called after each edit.
+inline fn Tree.review_if_due(edit self) {
+  if @loose_count > 0 and @turnover() >= @next_review and @can_have_window() {
+    @next_review = @turnover() + @block_count()
+    (@missed_count, @missed_limit) = (0, 0)
+    @review_window()
+  }
+}
+
+// Counts all the blocks that have ever been added, and by their weight those that were erased.
+fn Tree.turnover(self) -> Int { @block_count() + (1 + erase_weight) * @erased_count }
+
+// Called after `count` blocks from `low` to `high` were added outside the window. If they're beside
+// it, they may be the main area's, and only left out because it's stretched to some stray block.
+// That may not be so, and each early review therefore waits for more of them than the last.
+fn Tree.review_early(edit self, low: Cell, high: Cell, count: Int) {
+  is_missed = not @window.is_open()
+    or (@window.is_stretched() and @window.bounds().gap_to(Bounds.around(low, high)) <= widest_gap)
+  if not is_missed or not @can_have_window() { return }
+  @missed_count += count
+  if @missed_count > @missed_limit {
+    (@missed_count, @missed_limit) = (0, 4 * @missed_limit + 1)
+    @review_window()
+  }
+}
+
+// A tiny world has no use for one, and nor has a world of dust.
+fn Tree.can_have_window(self) -> Bool {
+  @root_level >= 2 and @block_count() >= fewest_for_window and @block_count() > 2 * @node_count()
+}
+
+// Gives the window to the main area, if that has over twice the blocks that would lose it. So it
+// doesn't go to and fro between areas of about the same size.
+fn Tree.review_window(edit self) {
+  chunks = @tallies()
+  area = main_area(chunks) else return
+  current = @window.bounds()
+  if current.joined(area) == current { return }
+  var served = 0, displaced = 0
+  for chunk in chunks {
+    if area.has(chunk.corner.axes()) {
+      served += chunk.block_count
+    } else if current.has(chunk.corner.axes()) {
+      displaced += chunk.block_count
+    }
+  }
+
+  if served > 2 * displaced { @move_window(area, @block_count()) }
 }
 
 // Shrinks the window to its blocks, if enough has been erased. That lets it follow ground that's
@@ -47,17 +99,13 @@ fn Tree.trim_window(edit self) {
 // Puts the window around these bounds, and other chunks too while that leaves it room to double.
 // Only the chunks that leave it are packed, so a small move takes little time and memory.
 fn Tree.move_window(edit self, start: Bounds, blocks: Int) {
-  if not is_worth_it(start, blocks) { return }
   bounds = widened(start, @tallies(), blocks / 2)
   for (at, corner) in @chunks_in(@window.bounds()) {
     if not bounds.has(corner.axes()) { @pack_chunk(at, corner) }
   }
 
   @resize_window(bounds)
-  @put_off_moving()
 }
-
-fn Tree.put_off_moving(edit self) { @next_move = max(2 * @loose_count, fewest_for_window) }
 
 // Gives the window new bounds, and takes in the chunks that it now covers.
 fn Tree.resize_window(edit self, bounds: Bounds) {
@@ -103,9 +151,10 @@ fn Tree.pack_chunk(edit self, at: Size, corner: Cell) {
 fn Tree.tallies(self) -> List<Tally> {
   @chunks_in(whole_world).map(((at, corner)) => {
     chunk = @followed(@nodes.items[at])
-    var block_count = 0
-    for slot in 0..64 {
-      if chunk.has(slot) { block_count += @child(chunk, slot).mask.count_ones() }
+    var block_count = 0, rest = chunk.mask
+    while rest != 0 {
+      block_count += @child(chunk, rest.trailing_zeros()).mask.count_ones()
+      rest &= rest - 1
     }
 
     Tally { corner, block_count }

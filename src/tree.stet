@@ -6,7 +6,7 @@
 
 part contents, placing
 
-import ./areas { Tally, is_worth_it, widened }
+import ./areas { Tally, is_worth_it, main_area, widened, widest_gap }
 import ./masks { digit_of, slots_between }
 import ./paint { Mixes }
 import ./pool { Length, Pool }
@@ -44,10 +44,13 @@ pub type Tree {
   pub readonly window: Window,        // It's only open while the root is above the chunks.
   pub readonly corner: Key = [0; 3],  // The root's lowest cell.
   pub readonly root_level: Level = 0,
-  packed_count: Size = 0,              // How many nodes there are, apart from the window's leaves.
+  packed_count: Size = 0,  // How many nodes there are, apart from the window's leaves.
   pub readonly loose_count: Size = 0,  // How many blocks are outside the window.
-  next_move: Int = fewest_for_window,  // The window isn't moved until this many are.
-  emptied_count: Int = 0,              // How many chunks it has lost since it was last trimmed.
+  emptied_count: Int = 0,  // How many chunks it has lost since it was last trimmed.
+  erased_count: Int = 0,  // How many blocks have been erased in all.
+  next_review: Int = 0,  // The `turnover` at which the window's place is next reviewed.
+  missed_count: Int = 0,  // How many blocks it has failed to grow to since a review.
+  missed_limit: Int = 0,  // With more than this, a review comes early.
 }
   claim is_corner(@corner, @root_level)
 
@@ -189,8 +192,11 @@ fn Tree.get_loose(self, key: Key) -> Block? {
 }
 
 pub inline fn Tree.set(edit self, cell: Cell, block: Block) {
-  if @window.spot_of(cell.axes()) is some(spot) and @window.set(edit @mixes, spot, block) { return }
-  @fill(cell, cell, block)
+  if @window.spot_of(cell.axes()) is some(spot) and @window.set(edit @mixes, spot, block) {
+    @review_if_due()
+  } else {
+    @fill(cell, cell, block)
+  }
 }
 
 // Sets every cell from `low` to `high`, a leaf at a time.
@@ -211,9 +217,12 @@ pub simd fn Tree.fill(edit self, low: Cell, high: Cell, block: Block) {
       (bottom, top) = (0, top - 16)
     }
   })
+
+  @review_if_due()
 }
 
 fn Tree.fill_anywhere(edit self, low: Cell, high: Cell, block: Block) {
+  loose_before = @loose_count
   count = (high.x - low.x + 1) * (high.y - low.y + 1) * (high.z - low.z + 1)
   for z in (low.z & -4)..=high.z by 4 {
     for x in (low.x & -4)..=high.x by 4 {
@@ -231,6 +240,9 @@ fn Tree.fill_anywhere(edit self, low: Cell, high: Cell, block: Block) {
       }
     }
   }
+
+  @review_if_due()
+  if @loose_count > loose_before { @review_early(low, high, @loose_count - loose_before) }
 }
 
 // Does what `Window.put` does, and first adds the chunk if it's missing.
@@ -305,6 +317,8 @@ pub inline fn Tree.erase(edit self, cell: Cell) -> Block? {
   if not @window.is_solid(spot) { return none }
   block = @window.block(@mixes, spot)
   if @window.erase(edit @mixes, spot) { @unlink(key_of(cell)) }
+  @erased_count += 1
+  @review_if_due()
   block
 }
 
@@ -335,6 +349,8 @@ fn Tree.erase_loose(edit self, key: Key) -> Block? {
     @nodes.items[path[0]].contents = @mixes.shrunk(leaf.contents, rest)
   }
 
+  @erased_count += 1
+  @review_if_due()
   block
 }
 
@@ -373,11 +389,7 @@ fn Tree.prune(edit self, key: Key, path: [Size; max_levels], lowest: Level) {
 
 // Replaces the root with its only child.
 fn Tree.lower_root(edit self) {
-  if @root_level == 2 {
-    @close_window()
-    @put_off_moving()
-  }
-
+  if @root_level == 2 { @close_window() }
   old_root = @root()
   slot = old_root.mask.trailing_zeros()
   @nodes.items[0] = @child(old_root, slot)

@@ -434,3 +434,49 @@ test "an area with nearly all of the blocks is in the window, whatever came befo
 
   expect_tidy(tree.window)
 }
+
+test "a stray block that has stretched the window gives way when the land needs the room" {
+  var tree = Tree.new()
+  tree.fill(Cell(0, 0, 0), Cell(63, 3, 63), 1)
+  for n in 1..=each(0, 30) { tree.set(Cell(0, 0, 64 + 16 * n), 2) }
+  stray = Cell(each(200, 1900), 0, 0)
+  tree.set(stray, 3)
+  for y in 1..=3 {
+    tree.fill(Cell(0, 16 * y, 0), Cell(15, 16 * y, 15), 1)
+    expect tree.window.bounds().has([0, 0, 0]) and tree.window.bounds().has([63, 16 * y, 63])
+  }
+
+  expect tree.get(stray) == 3
+}
+
+test "moving ground stays in the window, however far behind a block is left" {
+  var tree = Tree.new()
+  tree.set(Cell(-1, 0, 0), 2)
+  for step in 0..120 {
+    tree.fill(Cell(16 * step, 0, 0), Cell(16 * step + 15, 0, 15), 1)
+    if step < 12 { continue }
+    for n in 0..256 { _ = tree.erase(Cell(16 * (step - 12) + n % 16, 0, n / 16)) }
+    expect tree.loose_count <= 1
+  }
+
+  expect tree.loose_count == 1
+}
+
+test "going back and forth between two lands of any sizes moves the window at most once" (
+  seed: Int,
+) {
+  var rng = random.new(seed), tree = Tree.new(), moves = 0
+  for near in [0, 20_000] {
+    tree.fill(Cell(near, 0, near), Cell(near + 19, 0, near + rng.between(6, 40)), 1)
+  }
+
+  count = [1, 1, 8][rng.below(3)]
+  for turn in 0..200 {
+    (near, before) = (turn % 2 * 20_000, tree.window.bounds())
+    tree.fill(Cell(near, 1, near), Cell(near + count - 1, 1, near), 1)
+    for n in 0..count { _ = tree.erase(Cell(near + n, 1, near)) }
+    moves += Int(tree.window.bounds() != before)
+  }
+
+  expect moves <= 1
+}

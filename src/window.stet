@@ -129,6 +129,15 @@ pub fn Bounds.grown_to(self, other: Bounds) -> Bounds {
   grown
 }
 
+// How many cells are between them, on the axis where that's most. It's negative if they overlap.
+pub fn Bounds.gap_to(self, other: Bounds) -> Int {
+  max(@gap_along(other, 0), max(@gap_along(other, 1), @gap_along(other, 2)))
+}
+
+fn Bounds.gap_along(self, other: Bounds, axis: Axis) -> Int {
+  max(other.low[axis] - @high[axis], @low[axis] - other.high[axis])
+}
+
 pub fn Bounds.chunk_count(self) -> Int { @chunks_along(0) * @chunks_along(1) * @chunks_along(2) }
 
 fn Bounds.chunks_along(self, axis: Axis) -> Int { (@high[axis] - @low[axis]) / chunk_width }
@@ -301,6 +310,9 @@ proof fn step_nears_last(spot: Spot, last: Spot, axis: Axis) {
 pub fn Window.closed() -> Window { Window {} }
 
 pub fn Window.is_open(self) -> Bool { @size[0] > 0 }
+
+// Whether most of its chunks are empty.
+pub fn Window.is_stretched(self) -> Bool { @chunks.size > 2 * (@paints.size - @vacant_paints.size) }
 
 pub fn Window.bounds(self) -> Bounds {
   Bounds {
