@@ -61,6 +61,20 @@ fn level_moves(land: Place) -> List<Move> {
   })
 }
 
+// Moves that start at one height over a land, and go any way, even into the sky or past its edge.
+fn any_moves(land: Place, y: Int, reach: Int) -> List<Move> {
+  var rng = random.new(1)
+  units = reach * block_size
+  List.filled_by(500, _ => Move {
+    from: Cell(land.x + rng.below(width), y, land.z + rng.below(width)).center(),
+    motion: Motion {
+      x: rng.between(-units, units),
+      y: rng.between(-units, units) / 2,
+      z: rng.between(-units, units),
+    },
+  })
+}
+
 fn is_stopped(world: World, query: Query, move: Move) -> Bool {
   Move { from, motion } = move
   box = Hitbox { low: from, high: from.moved(Motion { x: 600, y: 1800, z: 600 }) }
@@ -144,6 +158,9 @@ fn leave_a_block() {
   check(world.get(Cell(5, 40, 5)) == 3, "the block that was left")
   check(world.block_count() == 1_312_257 and world.node_count() == 21_535, "the counts with it")
   check_fast(world, away, level_moves(away), "with a block left behind")
+  for (y, reach) in [(21, 1), (21, 60), (21, 1000), (32, 1), (40, 30)] {
+    check_fast(world, away, any_moves(away, y, reach), "from y = {y}, for up to {reach} blocks")
+  }
 }
 
 fn time_edits(take start: World) -> Duration {
