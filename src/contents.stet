@@ -23,7 +23,7 @@ pub spec fn Tree.is_sound(self) -> Bool {
       if @window.covers(cell) {
         @has_block(cell) == @window.has_block(cell)
       } else {
-        @loose_count > 0 or not @has_block(cell)
+        not @has_block(cell) or (@loose_count > 0 and not @clearing.has(cell))
       }
     }
 }
@@ -32,7 +32,9 @@ pub proof fn window_agrees(tree: Tree, cell: [Int; 3]) {
   require tree.is_sound()
   claim tree.window.is_tidy()
   claim if tree.window.covers(cell) { tree.has_block(cell) == tree.window.has_block(cell) }
-  claim if tree.has_block(cell) { tree.window.covers(cell) or tree.loose_count > 0 }
+  claim if tree.has_block(cell) {
+    tree.window.covers(cell) or (tree.loose_count > 0 and not tree.clearing.has(cell))
+  }
 }
 
 pub spec fn is_in_world(cell: [Int; 3]) -> Bool {

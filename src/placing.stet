@@ -66,6 +66,7 @@ fn Tree.can_have_window(self) -> Bool {
 // doesn't go to and fro between areas of about the same size.
 fn Tree.review_window(edit self) {
   chunks = @tallies()
+  @find_clearing(chunks)
   area = main_area(chunks) else return
   current = @window.bounds()
   if current.joined(area) == current { return }
@@ -99,12 +100,29 @@ fn Tree.trim_window(edit self) {
 // Puts the window around these bounds, and other chunks too while that leaves it room to double.
 // Only the chunks that leave it are packed, so a small move takes little time and memory.
 fn Tree.move_window(edit self, start: Bounds, blocks: Int) {
-  bounds = widened(start, @tallies(), blocks / 2)
+  chunks = @tallies()
+  bounds = widened(start, chunks, blocks / 2)
   for (at, corner) in @chunks_in(@window.bounds()) {
     if not bounds.has(corner.axes()) { @pack_chunk(at, corner) }
   }
 
   @resize_window(bounds)
+  @find_clearing(chunks)
+}
+
+// Widens the clearing again, as far as the chunks outside the window allow.
+fn Tree.find_clearing(edit self, chunks: [Tally]) {
+  @clearing = whole_world
+  for chunk in chunks {
+    if not @window.bounds().has(chunk.corner.axes()) { @narrow_clearing(chunk.corner) }
+  }
+}
+
+// Leaves a cell's chunk out of the clearing.
+fn Tree.narrow_clearing(edit self, cell: Cell) {
+  if @clearing.has(cell.axes()) {
+    @clearing = @clearing.without(Bounds.around(cell, cell), @window.bounds())
+  }
 }
 
 // Gives the window new bounds, and takes in the chunks that it now covers.
@@ -145,6 +163,7 @@ fn Tree.pack_chunk(edit self, at: Size, corner: Cell) {
   @nodes.items[at] = packed
   @packed_count += packed.length()
   @loose_count += @window.remove_chunk(@window.spot_in(corner.axes()))
+  @narrow_clearing(corner)
 }
 
 // Every chunk in the world, with its count of blocks.

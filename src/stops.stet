@@ -437,7 +437,8 @@ pub proof fn clear_in_window_is_clear(tree: Tree, ray: Ray) {
   claim tree.window.is_tidy()
   claim if is_unblocked(tree, ray) { is_all_clear(tree.window, ray) }
   claim if is_all_clear(tree.window, ray)
-      and (tree.loose_count == 0 or tree.window.covers(ray.last_cell())) {
+      and (tree.is_all_in_window(ray.first_cell(), ray.last_cell())
+        or tree.window.covers(ray.last_cell())) {
     is_unblocked(tree, ray)
   }
 }

@@ -46,6 +46,7 @@ pub type Tree {
   pub readonly root_level: Level = 0,
   packed_count: Size = 0,  // How many nodes there are, apart from the window's leaves.
   pub readonly loose_count: Size = 0,  // How many blocks are outside the window.
+  pub readonly clearing: Bounds = whole_world,  // None of those is within these bounds.
   emptied_count: Int = 0,  // How many chunks it has lost since it was last trimmed.
   erased_count: Int = 0,  // How many blocks have been erased in all.
   next_review: Int = 0,  // The `turnover` at which the window's place is next reviewed.
@@ -158,6 +159,11 @@ pub fn Tree.node_count(self) -> Size { @packed_count + @window.leaf_count }
 
 pub fn Tree.block_count(self) -> Size { @loose_count + @window.block_count }
 
+// Whether the window is known to have every block in the cuboid between two cells.
+pub inline fn Tree.is_all_in_window(self, first: [Int; 3], last: [Int; 3]) -> Bool {
+  @loose_count == 0 or (@clearing.has(first) and @clearing.has(last))
+}
+
 // The room that the nodes and blocks have taken, including what's waiting to be used again.
 pub fn Tree.storage_bytes(self) -> Int {
   16 * @nodes.items.size + @mixes.storage_bytes() + @window.storage_bytes()
@@ -235,7 +241,7 @@ fn Tree.fill_anywhere(edit self, low: Cell, high: Cell, block: Block) {
         if @window.spot_of([x, y, z]) is none { @consider_window(low, high, count) }
         match @window.spot_of([x, y, z]) {
           some(spot) => @put(spot, 15, cells, block)
-          none => @put_loose(key_of(Cell(x, y, z)), cells, block)
+          none => @put_loose(Cell(x, y, z), cells, block)
         }
       }
     }
@@ -257,11 +263,11 @@ fn Tree.add_chunk(edit self, spot: Spot) {
   @window.add_chunk(spot)
 }
 
-// Puts a block in some cells of the leaf that holds `key`, which is outside the window.
-fn Tree.put_loose(edit self, key: Key, cells: u64, block: Block) {
-  proved require is_key(key)
-
-  at = @reach(key, 0)
+// Puts a block in some cells of the leaf that holds `cell`, which is outside the window.
+fn Tree.put_loose(edit self, cell: Cell, cells: u64, block: Block) {
+  if @loose_count == 0 { @clearing = whole_world }
+  @narrow_clearing(cell)
+  at = @reach(key_of(cell), 0)
   edit leaf = @nodes.items[at]
   leaf.contents = @mixes.painted(leaf.contents, leaf.mask, cells, block)
   @loose_count += (cells & ~leaf.mask).count_ones()

@@ -8,6 +8,7 @@ pub fn force_window(edit tree: Tree, low: Cell, high: Cell) {
   if tree.root_level < 2 { return }
   tree.close_window()
   tree.resize_window(Bounds.around(low, high))
+  tree.find_clearing(tree.tallies())
 }
 
 // The nodes that these cells need: one for each region that has any, at every size up to the first
@@ -72,8 +73,9 @@ fn expect_same(tree: Tree, model: Map<Cell, Block>) {
   expect model.all((cell, block) => tree.get(cell) == block)
   expect tree.node_count() == nodes_needed(model.keys())
 
-  // A query that leaves the window stops there if this count is 0.
-  expect tree.loose_count == model.keys().count(cell => tree.window.spot_of(cell.axes()) is none)
+  // A query that leaves the window stops there if this count is 0, or if it stays in the clearing.
+  loose = model.keys().filter(cell => tree.window.spot_of(cell.axes()) is none)
+  expect tree.loose_count == loose.size and not loose.any(cell => tree.clearing.has(cell.axes()))
 
   // Whatever the tree can't reach has gone back to its pool.
   (nodes, records) = room_needed(tree, tree.root(), tree.root_level)

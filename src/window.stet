@@ -134,6 +134,22 @@ pub fn Bounds.gap_to(self, other: Bounds) -> Int {
   max(@gap_along(other, 0), max(@gap_along(other, 1), @gap_along(other, 2)))
 }
 
+// Cuts off one side, so as to leave out `other` and keep as much as it can around `center`.
+pub fn Bounds.without(self, other: Bounds, center: Bounds) -> Bounds {
+  var axis: Axis = 0, rest = self
+  for wider in 1..3 {
+    if center.gap_along(other, wider) > center.gap_along(other, axis) { axis = wider }
+  }
+
+  if other.low[axis] >= center.high[axis] {
+    rest.high[axis] = min(@high[axis], other.low[axis])
+  } else {
+    rest.low[axis] = max(@low[axis], other.high[axis])
+  }
+
+  rest
+}
+
 fn Bounds.gap_along(self, other: Bounds, axis: Axis) -> Int {
   max(other.low[axis] - @high[axis], @low[axis] - other.high[axis])
 }

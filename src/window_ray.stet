@@ -111,7 +111,8 @@ simd fn walk_chunks(tree: Tree, from: Point, to: Point, first: Spot) -> Outcome 
   claim if tree.window.is_tidy() and result is :hit(spot) { is_hit(tree.window, path, spot) }
   claim if tree.window.is_tidy() and result is :clear { is_all_clear(tree.window, path) }
   claim if result is :clear {
-    tree.loose_count == 0 or tree.window.covers(path.last_cell())
+    tree.is_all_in_window(path.first_cell(), path.last_cell())
+      or tree.window.covers(path.last_cell())
   }
 
   window = tree.window
@@ -167,7 +168,8 @@ simd fn walk_chunks(tree: Tree, from: Point, to: Point, first: Spot) -> Outcome 
     }
 
     if not chunks.has(course.spot) {
-      is_all_seen = tree.loose_count == 0 or window.spot_of(first_cell(to, from)) is not none
+      is_all_seen = tree.is_all_in_window(first_cell(from, to), first_cell(to, from))
+        or window.spot_of(first_cell(to, from)) is not none
       return if is_all_seen { :clear } else { :unknown }
     }
   }

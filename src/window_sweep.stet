@@ -26,7 +26,7 @@ inline fn Search.visit_window(edit self, tree: Tree, box: Hitbox) -> Bool {
   }
 
   start = window.spot_of(cell_holding(box.low)) else return false
-  if tree.loose_count > 0
+  if not tree.is_all_in_window(@first_cell, @last_cell)
       and (window.spot_of(@first_cell) is none or window.spot_of(@last_cell) is none) {
     return false
   }

@@ -443,7 +443,7 @@ proof fn grid_is_done(tree: Tree, whole: Search, search: Search, grid: Grid) {
   spec (window, move) = (tree.window, search.move())
 
   require tree.is_sound(), whole.move() == move, whole.is_bounded_by(whole.travel)
-  require tree.loose_count == 0
+  require tree.is_all_in_window(whole.first_cell, whole.last_cell)
     or (window.covers(whole.first_cell) and window.covers(whole.last_cell))
   require if window.is_tidy() {
     grid.is_done_before(window, move, search.best(), 0, 0, grid.counts[2])
