@@ -64,8 +64,9 @@ bench/game/main.stet builds a landscape of 50 million blocks with caves, ore, tr
 | Sweep a small box up to 32 blocks | 500 | 500 ns |
 
 Those times come from the *window*, a grid that leads straight to the tree's lowest nodes. It covers one cuboid of the world, and grows and moves by itself as you build and erase. Some calls go down from the tree's root, which gives the same answers in two to five times as long:
-- Any that starts outside the window, as in a world of scattered blocks, or on all but one of several distant islands.
-- A ray that has gone about 2,000 blocks in the window, and a ray or a sweep that leaves it when there are blocks outside.
+- Any in a world of scattered blocks, or on all but one of several distant islands.
+- A ray that starts outside the window, or has gone about 2,000 blocks in it.
+- A ray or a sweep that's partly outside the window, and reaches as far out as some other block that's there, or lately was.
 - A sweep of a box that's over 4 blocks wide, or that moves over 80.
 
 **An area that has seven eighths of the world's blocks is the fast one,** whatever was built and erased before. An area is a group of blocks with no gap of over 256 in it. So for a teleport, load the new land and erase the old in either order, and there's nothing else to do. Until one area has that much, any of them may be slower, and the window doesn't go back and forth with your edits. The rule has these limits:
@@ -83,7 +84,7 @@ Memory depends on how mixed the blocks are. In the window, each 16 x 16 x 16 reg
 ## What's proved, and what's tested
 The numbers are those of the rules in NOTES.md. The claims are in voxels.stet, and their words are defined in src/contents.stet (which cells have blocks), src/path.stet (which are on a ray), src/moves.stet (which a box meets) and src/routes.stet (where a box can get to).
 
-**The proofs stop at the edits.** What's proved about a query's answer holds for any arguments and wherever the window is, provided that the world is *sound*: the window has the same cells as the tree, no region of it is wrongly marked as empty or as full, no block is outside the world, and the count of blocks outside the window isn't 0 while there are any. A new world is proved to be sound. That `set`, `fill` and `erase` keep it so is only tested.
+**The proofs stop at the edits.** What's proved about a query's answer holds for any arguments and wherever the window is, provided that the world is *sound*: the window has the same cells as the tree, no region of it is wrongly marked as empty or as full, no block is outside the world, the count of blocks outside the window isn't 0 while there are any, and none of those is in the space around it that's recorded as clear. A new world is proved to be sound. That `set`, `fill` and `erase` keep it so is only tested.
 
 Proved, for a sound world:
 - `cast` reports the first cell with a block that the ray passes through, and the face and the point at which it enters, or nothing if there's no such cell (1). `can_see` says whether there's none. A cell has a block just when `get` finds one.
@@ -106,7 +107,7 @@ The rest is only tested, on generated worlds that are full of ties, with the win
 - Ground that's built ahead and erased behind stays within 1% of its first size, over 32,768 blocks of travel. With a block left behind it grows by under a byte for each block, and then levels off (6, in test/streaming.stet). Smaller tests show that edits far away don't change this.
 - All four queries skip empty space, with a window and without (7, also timed by test/empty_space.stet).
 - Worlds with the same cells give the same answers, count of nodes and order of `each`, wherever their windows are (8).
-- The area with seven eighths of the blocks is in the window after any drawn history of edits. test/teleport.stet times all four queries after teleports, and edits that go back and forth, and checks that the memory levels off (6, 9).
+- The area with seven eighths of the blocks is in the window after each drawn history of edits, and distant blocks don't send its queries to the tree's root. test/teleport.stet times all four queries after teleports, and edits that go back and forth, and checks that the memory levels off (6, 9).
 - test/game.stet plays the whole benchmark, and compares a checksum of its answers with the one from before the window was added.
 
 In `get`, `each` and the edits, indexes and arithmetic that the compiler can't prove safe are checked at run time. `stet add` counts guards and loops without using any claims, so its numbers also take in some that are proved as above.

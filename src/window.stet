@@ -456,6 +456,13 @@ pub inline fn Window.spot_in(self, cell: [Int; 3]) -> Spot {
 
 pub inline fn Window.has(self, spot: Spot) -> Bool { Region { low: 0, high: @last }.has(spot) }
 
+// Whether it has any cell of the cuboid from `first` to `last`.
+pub inline fn Window.overlaps(self, first: [Int; 3], last: [Int; 3]) -> Bool {
+  @is_open() and every axis in 0..3 {
+    first[axis] < @low[axis] + @size[axis] and last[axis] >= @low[axis]
+  }
+}
+
 // The nearest spot to a cell. The window has to be open.
 pub inline fn Window.spot_nearest(self, cell: [Int; 3]) -> Spot {
   proved require every axis in 0..3 { -4 * world_radius <= cell[axis] <= 4 * world_radius }

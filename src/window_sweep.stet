@@ -25,13 +25,16 @@ inline fn Search.visit_window(edit self, tree: Tree, box: Hitbox) -> Bool {
     if size[axis] > widest_box or @travel[axis].abs() > longest_move { return false }
   }
 
-  start = window.spot_of(cell_holding(box.low)) else return false
   if not tree.is_all_in_window(@first_cell, @last_cell)
       and (window.spot_of(@first_cell) is none or window.spot_of(@last_cell) is none) {
     return false
   }
 
+  // The box needn't start in the window, and if it can't get there, nothing is in its way.
+  if not window.overlaps(@first_cell, @last_cell) { return true }
+
   spec (move, whole) = (@move(), self)
+  start = window.spot_in(cell_holding(box.low))
   band = Band(box.low, [size[0], size[1], size[2]], @travel, start)
   var reach = @reach_in(window)
   prove is_band(window, band, move)
@@ -102,7 +105,7 @@ inline fn Grid.new(reach: Region, travel: Travel) -> Grid {
 
 // The part of the window that's from `first_cell` to `last_cell`.
 inline fn Search.reach_in(self, window: Window) -> Region {
-  proved require @move().is_valid(), @has_bounds(), window.covers(@home())
+  proved require @move().is_valid(), @has_bounds(), window.overlaps(@first_cell, @last_cell)
   claim is_reach(window, self, result)
 
   Region { low: window.spot_nearest(@first_cell), high: window.spot_nearest(@last_cell) }
@@ -234,8 +237,11 @@ simd fn Search.visit_cells(
 
 // Makes a block the nearest, and bounds just the cells that could still be nearer.
 inline fn Search.stop_at(edit self, contact: Contact, block: Block) {
-  proved require @move().is_valid(), is_stop(@travel, contact.crossing)
+  proved require @move().is_valid(),
+    is_contact(@move(), contact, 1),
+    @move().meets(contact.corner, 1)
   claim @move() == (old self).move() and @best() == contact and @has_bounds()
+  claim @bounds_have(contact.corner)
 
   @nearest = (contact, block)
 

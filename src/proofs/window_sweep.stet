@@ -59,7 +59,7 @@ spec fn is_reach(window: Window, search: Search, reach: Region) -> Bool {
 spec fn Search.is_searching(self, tree: Tree, reach: Region) -> Bool {
   @is_valid(tree)
     and @has_bounds()
-    and tree.window.covers(@home())
+    and tree.window.overlaps(@first_cell, @last_cell)
     and is_reach(tree.window, self, reach)
 }
 
@@ -103,7 +103,8 @@ spec fn is_band(window: Window, band: Band, move: Move) -> Bool {
 proof fn bounds_have_rivals(search: Search, contact: Contact, gone: Travel) {
   spec (move, travel) = (search.move(), search.travel)
 
-  require move.is_valid(), search.best() == contact, is_stop(travel, contact.crossing)
+  require move.is_valid(), search.best() == contact, is_contact(move, contact, 1)
+  require move.meets(contact.corner, 1)
   require if contact.crossing is some(stop) { stop.has_gone(travel, gone) } else { gone == [0; 3] }
   require every axis in 0..3 {
     search.first_cell[axis]
@@ -112,11 +113,11 @@ proof fn bounds_have_rivals(search: Search, contact: Contact, gone: Travel) {
         == (search.high[axis] + max(gone[axis] + travel[axis].sign(), 0) - 1) >> unit_bits
   }
 
-  claim search.has_bounds()
+  claim search.has_bounds() and search.bounds_have(contact.corner)
 
   if contact.crossing is some(stop) { gone_is_on_the_way(stop, travel, gone) }
   prove every cell: [Int; 3] {
-    if beats(move, contact, cell, 1) { search.bounds_have(cell) }
+    if beats(move, contact, cell, 1) or cell == contact.corner { search.bounds_have(cell) }
   } by {
     prove every axis in 0..3 {
       search.first_cell[axis] <= cell[axis] <= search.last_cell[axis]
