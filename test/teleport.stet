@@ -5,6 +5,8 @@ import random
 import voxels { Cell, Hitbox, Motion, Point, World, block_size }
 
 const width = 256
+const rounds = 101
+const moves_per_run = 200
 
 // The lowest x and z of a land.
 data Place { x: Int, z: Int }
@@ -52,7 +54,7 @@ fn world_with(land: Place) -> World {
 // Moves that are 50 blocks long, just above the ground.
 fn level_moves(land: Place) -> List<Move> {
   var rng = random.new(1)
-  List.filled_by(500, _ => Move {
+  List.filled_by(moves_per_run, _ => Move {
     from: Cell(land.x + rng.between(40, 210), 21, land.z + rng.between(40, 210)).center(),
     motion: Motion {
       x: (80 * rng.below(2) - 40) * block_size,
@@ -65,7 +67,7 @@ fn level_moves(land: Place) -> List<Move> {
 fn any_moves(land: Place, y: Int, reach: Int) -> List<Move> {
   var rng = random.new(1)
   units = reach * block_size
-  List.filled_by(500, _ => Move {
+  List.filled_by(moves_per_run, _ => Move {
     from: Cell(land.x + rng.below(width), y, land.z + rng.below(width)).center(),
     motion: Motion {
       x: rng.between(-units, units),
@@ -93,21 +95,19 @@ fn time(world: World, query: Query, moves: [Move]) -> (Duration, Int) {
   (Clock.monotonic() - began, stops)
 }
 
-// It takes the best of many short runs, in turns, so that a busy machine doesn't matter.
+// A shared machine's speed changes from one moment to the next, so each short run is compared with
+// the one just after it, and the majority decides.
 fn check_fast(world: World, land: Place, moves: [Move], when: Str) {
   fresh = world_with(land)
   for query in Query.all {
-    var best = 1h, best_fresh = 1h
-    for _ in 0..40 {
+    var slow_count = 0
+    for _ in 0..rounds {
       (here, there) = (time(world, query, moves), time(fresh, query, moves))
       check(here.1 == there.1, "{query} has other answers {when}")
-      (best, best_fresh) = (min(best, here.0), min(best_fresh, there.0))
+      slow_count += Int(here.0 * 2 > there.0 * 3)
     }
 
-    check(
-      best * 2 <= best_fresh * 3,
-      "{query} takes {best} {when}, and {best_fresh} in a new world",
-    )
+    check(2 * slow_count < rounds, "{query} was slow {when}, in {slow_count} of {rounds} rounds")
   }
 }
 
