@@ -26,5 +26,5 @@ README.md doesn't give these:
 - A hit's point, and the place where a box stops, are rounded toward the start of the move. They're exact on the axis of the face that was hit.
 - A ray of no length hits the block that its point is in. A point on a plane is in the cell on the high side.
 - `sweep` and `slide` refuse a motion that would end outside the world, even if a block would have stopped it first.
-- The room that erasing frees is kept for later edits. In the built-up part of the world, a 4 x 4 x 4 region's 16 bytes can only be used elsewhere once the 16 x 16 x 16 region around it is empty too. It goes back to the system when the world's last block is erased.
+- The room that erasing frees is kept for later edits. In the built-up part of the world, a 4 x 4 x 4 region's 16 bytes can only be used elsewhere once the 16 x 16 x 16 region around it is empty too. It goes back to the system when the world's last block is erased, and the window's part of it does when the window leaves for another area.
 - `each` visits blocks in the tree's order, which is the same for any two worlds with the same cells.

@@ -73,7 +73,7 @@ Those times come from the *window*, a grid that leads straight to the tree's low
 - The area has to be built up: at least 256 blocks, in more than one 16 x 16 x 16 region, and on average 64 for each region of the cuboid around it. A thin tower or road that takes it past that may be left out. The world as a whole needs over two blocks for each node, which only a great deal of dust would spoil.
 - If stray blocks have stretched the window as far as it goes, it drops them when the area grows. But if that keeps happening, a few of the area's newest blocks may have to wait for more edits.
 
-To keep the rule, an edit now and then takes a pass over the tree: when the world has doubled, when a seventh of it has been erased, or when the window can't grow. That takes about 0.1 ms for each million blocks of solid land, and never happens while every block is in the window.
+To keep the rule, an edit now and then takes a pass over the tree: when the world has doubled, when a seventh of it has been erased, or when the window can't grow. That takes about 0.1 ms for each million blocks of solid land, or up to 1 ms if the window then moves. It never happens while every block is in the window.
 
 bench/main.stet times some unusual worlds. Among 100,000 blocks that are scattered through the whole world, a ray across it takes 4 µs and a sweep 12 µs.
 

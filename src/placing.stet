@@ -106,6 +106,8 @@ fn Tree.move_window(edit self, start: Bounds, blocks: Int) {
     if not bounds.has(corner.axes()) { @pack_chunk(at, corner) }
   }
 
+  // A window that starts afresh gives up its old rows, which may be far more than it needs.
+  if @window.block_count == 0 { @window = Window.closed() }
   @resize_window(bounds)
   @find_clearing(chunks)
 }

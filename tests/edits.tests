@@ -68,6 +68,15 @@ test "building and erasing in one new place after another takes no more memory" 
   expect sizes[39] == sizes[25]
 }
 
+test "a teleport to a small land gives up the room that the window had on a large one" {
+  var world = World.new()
+  world.fill(Cell(0, 0, 0), Cell(159, 0, 159), 1)
+  before = world.storage_bytes()
+  world.fill(Cell(20_000, 0, 20_000), Cell(20_031, 0, 20_031), 1)
+  for n in 0..160 * 160 { _ = world.erase(Cell(n % 160, 0, n / 160)) }
+  expect world.storage_bytes() < before / 10
+}
+
 test "moving ground takes no more memory while a distant block is built and erased too" {
   var world = World.new()
 
