@@ -5,20 +5,25 @@ None.
 
 ## Rules that must always hold
 1. A ray reports the same block and face as a walk through every cell would.
-2. One rule settles every edge and corner, so no ray slips between two blocks that share an edge, and if I can see you then you can see me.
-3. A swept box never enters a solid block, however fast it moves.
+2. One rule settles every edge and corner, so no ray slips between two blocks that share an edge, and with any one filter or none, if I can see you then you can see me.
+3. A swept box that starts in no block that counts never enters one, however fast it moves.
 4. A box is stopped only by a block that's in its way, and never catches on a seam in a flat floor or wall.
 5. A cell holds what I last put there, and the very next query sees the edit.
 6. Erasing a region's last block frees its node, and erasing a kind of block frees the room that it took. So building and erasing over and over takes no more memory, even if the place keeps moving or jumps, and other places are edited too. The window can be stretched over the gap between blocks, but its grid never takes over 1.5 bytes for each block of the most that the world has held.
-7. A query's time depends on the blocks near its path, and not on how much empty space it crosses.
-8. Where the window is (README.md, Speed) changes only time and memory, and never an answer, a count of nodes or the order of `each`.
+7. A query's time depends on the blocks near its path or in its box, even those that it passes, and not on how much empty space is there.
+8. Where the window is (README.md, Speed) changes only time and memory, and never an answer, a count of nodes or the order of `each` or `each_in`.
 9. Once one built-up area has seven eighths of the blocks, queries there are about as fast as if it had been built first, whatever came before and with no further edit. README.md, Speed, gives the limits. Going back and forth between two areas stays cheap, whatever their sizes.
+10. A query with a filter answers exactly as if the passed blocks had been erased. So rules 1, 2 and 4 apply among the blocks that count. Using a filter changes neither it nor the world.
+11. `sweep`, `slide`, `overlaps` and `each_in` agree on whether a box starts in a block. Touching a block isn't overlapping it.
 
 ## Other rules
 The owner has decided these, and README.md gives the details:
 - The world reaches 524,288 blocks from the origin each way, and positions are in 1,024ths of a block.
 - A ray goes as if it were moved a hair toward +x, far less toward +y, and less still toward +z. That also picks the face that it hits, even if another block covers that face.
-- A box that has a block inside it stays where it is.
+- A box that has a block that counts inside it stays where it is.
+- A filter passes the kinds on a list, or counts only those. The list may be empty, have repeats or hold every kind.
+- `each_in` visits each block that counts in a box once, in the order of `each`, and can be stopped in the same way. The box may be as large as the world.
+- No query allocates. With a filter that passes leaves, the game's tick takes at most twice as long as with none. A ray through 50 blocks of passed water, or a swimmer's slide, takes at most ten times as long as in air. `overlaps` on a player's box is about as quick as a slide.
 - `fill` has no limit, and running out of memory ends the program.
 - The package places the window, and a game can't. A block that's left behind may stretch it, within rule 6.
 
