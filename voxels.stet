@@ -3,6 +3,7 @@
 pub module
 
 import ./src/crossing
+import ./src/filter
 import ./src/paint { Mixes }
 import ./src/path { ray_between, way_back_is_the_same }
 import ./src/ray { is_first_hit, is_unblocked }
@@ -28,6 +29,7 @@ pub type Cell = space.Cell
 pub type CellCoordinate = space.CellCoordinate
 pub type Coordinate = space.Coordinate
 pub type Face = space.Face
+pub type Filter = filter.Filter
 pub type Hit = crossing.Hit
 pub type Hitbox = space.Hitbox
 pub type Motion = space.Motion
