@@ -2,6 +2,7 @@
 // another, and that fits in one word. A leaf's paint always takes as little room as its blocks
 // allow, and what it says about an empty cell means nothing.
 
+import ./filter { Filter }
 import ./space { Block }
 import ./tree { Slot, bit }
 
@@ -53,16 +54,76 @@ inline fn index_of(paint: Paint) -> Int { (paint & (mixed - 1)) >> 1 }
 
 inline fn is_few(paint: Paint) -> Bool { (paint & (mixed + 1)) == mixed }
 
-pub inline fn Mixes.block(self, paint: Paint, slot: Slot) -> Block {
-  if paint < mixed {
-    (first, second) = specks_of(paint)
-    under = if second >> 16 == 64 + slot { second } else { paint }
-    return block_of(if first >> 16 == 64 + slot { first } else { under })
+// This is `block`, with 0 wherever that would panic.
+pub spec fn Mixes.block_in(self, paint: Int, slot: Slot) -> Block {
+  opaque
+
+  if not 0 <= paint <= Int.max_value() { return 0 }
+  if paint < mixed { return speckled_block(paint, slot) }
+  if is_few(paint) {
+    return (@few.get(index_of(paint)) else Few { kinds: 0 }).block(slot)
   }
 
+  many = @many.get(index_of(paint)) else return 0
+  many[slot]
+}
+
+pub inline fn Mixes.block(self, paint: Paint, slot: Slot) -> Block {
+  claim result == @block_in(paint, slot)
+
+  if paint < mixed { return speckled_block(paint, slot) }
   if not is_few(paint) { return @many[index_of(paint)][slot] }
   @few[index_of(paint)].block(slot)
 }
+
+inline fn speckled_block(paint: Paint, slot: Slot) -> Block {
+  (first, second) = specks_of(paint)
+  under = if second >> 16 == 64 + slot { second } else { paint }
+  block_of(if first >> 16 == 64 + slot { first } else { under })
+}
+
+// Those of a leaf's solid `cells` whose blocks count.
+pub inline fn Mixes.counted(self, paint: Paint, cells: u64, filter: Filter) -> u64 {
+  claim @is_counted(result, paint, cells, filter)
+
+  if paint < 1 << 16 { return cells & all_if(filter.counts(block_of(paint))) }
+  @counted_in_mix(paint, cells, filter)
+}
+
+pub spec fn Mixes.is_counted(self, counted: u64, paint: Int, cells: u64, filter: Filter) -> Bool {
+  every slot in 0..64 {
+    has_bit(counted, slot) == (has_bit(cells, slot) and filter.counts(@block_in(paint, slot)))
+  }
+}
+
+// It asks the filter once for each kind, unless there are many.
+simd fn Mixes.counted_in_mix(self, paint: Paint, cells: u64, filter: Filter) -> u64 {
+  claim @is_counted(result, paint, cells, filter)
+
+  if paint < mixed {
+    (first, second) = specks_of(paint)
+    base = all_if(filter.counts(block_of(paint)))
+    return cells & with_speck(with_speck(base, second, filter), first, filter)
+  }
+
+  if is_few(paint) and @few.get(index_of(paint)) is some(few) { return cells & few.counted(filter) }
+  var counted: u64 = 0, rest = cells
+  while rest != 0 {
+    invariant rest & ~cells == 0 and @is_counted(counted, paint, cells & ~rest, filter)
+
+    slot: Slot = rest.trailing_zeros()
+    counted |= u64(filter.counts(@block(paint, slot))) << slot
+    rest &= rest - 1
+  }
+
+  counted
+}
+
+inline fn with_speck(counted: u64, speck: Speck, filter: Filter) -> u64 {
+  (counted & ~cell_of(speck)) | (cell_of(speck) & all_if(filter.counts(block_of(speck))))
+}
+
+inline fn all_if(is_so: Bool) -> u64 { u64.wrap(-Int(is_so)) }
 
 // Returns a leaf's paint after a block is put in `cells`. `solid` are the cells that had one.
 pub inline fn Mixes.painted(
@@ -202,6 +263,15 @@ inline fn Few.block(self, slot: Slot) -> Block {
 
 inline fn Few.cells_of(self, kind: Kind) -> u64 {
   (if (kind & 1) == 1 { @low } else { ~@low }) & (if kind >= 2 { @high } else { ~@high })
+}
+
+inline fn Few.counted(self, filter: Filter) -> u64 {
+  var counted: u64 = 0
+  for kind in 0..4 {
+    counted |= @cells_of(kind) & all_if(filter.counts(u16.wrap(@kinds >> (16 * kind))))
+  }
+
+  counted
 }
 
 // A paint that needs no record, if all but two of the `solid` cells are of one kind.

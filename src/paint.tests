@@ -25,8 +25,11 @@ test "paints behave like a block for each cell, and no record is lost" (seed: In
   var rng = random.new(seed), mixes = Mixes.new(), leaves = [Leaf {}; 2]
   kinds: [Block; 7] = [0, 65_535, 1, 64, 32_768, 7, 8]
   (kind_count, reach) = (rng.between(2, 7), if rng.chance(0.5) { 4 } else { 64 })
+  passed = kinds.filter(_ => rng.chance(0.5))
+  filter = Filter.passing(passed)
   for _ in 0..60 {
-    edit leaf = leaves[rng.below(2)]
+    which = rng.below(2)
+    edit leaf = leaves[which]
     cells = match rng.below(8) {
       0 => rng.next() | 1
       1 => (rng.next() & rng.next() & rng.next()) | 2
@@ -50,6 +53,13 @@ test "paints behave like a block for each cell, and no record is lost" (seed: In
       ((each_leaf.solid >> slot) & 1) == 0
         or mixes.block(each_leaf.paint, slot) == each_leaf.model[slot]
     }))
+
+    Leaf { solid, paint, model } = leaves[which]
+    asked = solid & (rng.next() | rng.next())
+    counted = mixes.counted(paint, asked, filter)
+    expect 64.all_below(slot => {
+      ((counted >> slot) & 1) == ((asked >> slot) & u64(not passed.has(model[slot])))
+    })
   }
 }
 
