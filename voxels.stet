@@ -3,7 +3,8 @@
 pub module
 
 import ./src/crossing
-import ./src/filter
+import ./src/filter { no_filter }
+import ./src/filtered { Filtered }
 import ./src/paint { Mixes }
 import ./src/path { ray_between, way_back_is_the_same }
 import ./src/ray { is_first_hit, is_unblocked }
@@ -83,9 +84,14 @@ pub simd fn World.erase(edit self, cell: Cell) -> Block? {
 // Visits every block once, as for saving or drawing the world. It stops if `visit` fails.
 pub fn World.each<E>(self, visit: fn(Cell, Block) fails E) fails E { @tree.each(visit) }
 
+// Each query below can be given a filter. It then answers as if the blocks that the filter passes
+// had been erased.
+inline fn World.view(self, filter: Filter) -> Filtered { Filtered { tree: @tree, filter } }
+
 // The first block on the straight line from one point to another. A ray that starts on a block's
 // surface and leaves it doesn't hit that block, and nor does one that ends on its surface.
-pub fn World.cast(self, from: Point, to: Point) -> Hit? {
+pub fn World.cast(self, from: Point, to: Point, filter: Filter = no_filter) -> Hit? {
+  spec view = @view(filter)
   claim never allocates
   claim terminates
 
@@ -103,25 +109,44 @@ pub fn World.cast(self, from: Point, to: Point) -> Hit? {
   ]
 
   // It's the first block that the ray passes through, and the face and point where it enters that.
-  claim if @tree.is_sound() { is_first_hit(@tree, ray_between(from, to), result) }
+  claim if view.is_sound() { is_first_hit(view, ray_between(from, to), result) }
 
-  window_ray.cast(@tree, from, to)
+  window_ray.cast(@view(filter), from, to)
 }
 
 // Whether `cast` would hit nothing. The answer is the same in both directions.
-pub fn World.can_see(self, from: Point, to: Point) -> Bool {
+pub fn World.can_see(self, from: Point, to: Point, filter: Filter = no_filter) -> Bool {
+  spec view = @view(filter)
   claim never allocates
   claim terminates
-  claim never panics except [Tree.root, Tree.child, Node.index_of, Window.chunk, Window.paint]
-  claim if @tree.is_sound() { result == is_unblocked(@tree, ray_between(from, to)) }
+  claim never panics except [
+    Tree.root,
+    Tree.child,
+    Node.index_of,
+    Window.chunk,
+    Window.paint,
+    Mixes.block,
+  ]
+  claim if view.is_sound() { result == is_unblocked(view, ray_between(from, to)) }
 
-  sight.is_clear(@tree, from, to)
+  sight.is_clear(@view(filter), from, to)
 }
 
 // If I can see you, then you can see me.
 pub proof fn sight_is_mutual(world: World, me: Point, you: Point) {
   require world.tree.is_sound()
   claim if world.can_see(me, you) returns there and world.can_see(you, me) returns back {
+    there == back
+  }
+
+  filtered_sight_is_mutual(world, me, you, no_filter)
+}
+
+// The same is so with any one filter.
+pub proof fn filtered_sight_is_mutual(world: World, me: Point, you: Point, filter: Filter) {
+  require world.view(filter).is_sound()
+  claim if world.can_see(me, you, filter) returns there
+      and world.can_see(you, me, filter) returns back {
     there == back
   }
 

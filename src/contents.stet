@@ -10,6 +10,16 @@ pub spec fn Tree.holds_cell(self, cell: [Int; 3]) -> Bool {
     and @holds([cell[0] + key_offset, cell[1] + key_offset, cell[2] + key_offset])
 }
 
+// The kind of a cell's block, if it has one.
+pub spec fn Tree.block_at(self, cell: [Int; 3]) -> Block {
+  if not is_within(cell, [-key_offset; 3], key_limit) { return 0 }
+  @block_with([cell[0] + key_offset, cell[1] + key_offset, cell[2] + key_offset])
+}
+
+pub spec fn Tree.block_with(self, key: Key) -> Block {
+  @mixes.block_in(@node_at(key, 0).contents, slot_of(key, 0))
+}
+
 // What the queries take for granted about how the blocks are stored. The edits are only tested to
 // keep it so, by `expect_same` in tree.tests.
 pub spec fn Tree.is_sound(self) -> Bool {
@@ -26,6 +36,15 @@ pub spec fn Tree.is_sound(self) -> Bool {
         not @has_block(cell) or (@loose_count > 0 and not @clearing.has(cell))
       }
     }
+}
+
+// What a query with a filter also takes for granted, which is tested in the same way.
+pub spec fn Tree.kinds_agree(self) -> Bool {
+  opaque
+
+  every cell: [Int; 3] {
+    if @window.has_block(cell) { @block_at(cell) == @window.block_at(@mixes, cell) }
+  }
 }
 
 pub proof fn window_agrees(tree: Tree, cell: [Int; 3]) {

@@ -10,6 +10,7 @@ import ./crossing {
   Crossing, Hit, Speed, Travel, crosses_first, entry, gap_to, hit_at, speed_of, travel_between,
   wins_tie,
 }
+import ./filtered { Filtered }
 import ./masks { digit_of, flip_for, is_onward, octant_of, slots_onward }
 import ./path { Ray, crossings_are_ordered, ray_between }
 import ./space { Axis, Block, Cell, Point, block_size, unit_bits }
@@ -249,18 +250,19 @@ inline fn Walk.enter(self) -> [Int; 3]? {
 }
 
 // Returns the first solid cell, counted from the root's corner, and the leaf that it's in.
-fn first_solid(tree: Tree, from: Point, travel: Travel) -> (Key, Node)? {
+fn first_solid(view: Filtered, from: Point, travel: Travel) -> (Key, Node)? {
   spec ray = Ray { from, travel }
   claim if result is some((found, _)) {
-    is_within(found, [0; 3], node_width(tree.root_level)) and is_first_held(tree, ray, [
-      tree.corner[0] + found[0] - key_offset,
-      tree.corner[1] + found[1] - key_offset,
-      tree.corner[2] + found[2] - key_offset,
+    is_within(found, [0; 3], node_width(view.tree.root_level)) and is_first_held(view, ray, [
+      view.tree.corner[0] + found[0] - key_offset,
+      view.tree.corner[1] + found[1] - key_offset,
+      view.tree.corner[2] + found[2] - key_offset,
     ])
   } else {
-    is_unblocked(tree, ray)
+    is_unblocked(view, ray)
   }
 
+  tree = view.tree
   walk = Walk(tree, from, travel)
   var cell = walk.enter() else return none
 
@@ -268,10 +270,10 @@ fn first_solid(tree: Tree, from: Point, travel: Travel) -> (Key, Node)? {
 
   // The nodes that hold the cell, from `level` up.
   var path = [Node {}; max_levels], level: Level = tree.root_level
-  path[level] = tree.root()
+  path[level] = view.sifted(tree.root(), level)
   loop {
-    invariant walk.is_in_root(cell) and walk.is_on_ray(cell) and walk.is_clear_up_to(tree, cell)
-    invariant level <= tree.root_level and walk.is_path(tree, path, cell, level)
+    invariant walk.is_in_root(cell) and walk.is_on_ray(cell) and walk.is_clear_up_to(view, cell)
+    invariant level <= tree.root_level and walk.is_path(view, path, cell, level)
     decreases walk.last[0] + walk.last[1] + walk.last[2] - cell[0] - cell[1] - cell[2]
 
     // Go down to the largest empty slot around the cell.
@@ -280,36 +282,36 @@ fn first_solid(tree: Tree, from: Point, travel: Travel) -> (Key, Node)? {
     proof slots_mirror(walk, cell)
     while node.has(slot_of(real, level)) {
       invariant level <= tree.root_level
-        and walk.is_path(tree, path, cell, level)
+        and walk.is_path(view, path, cell, level)
         and node == path[level]
       decreases level
 
       if level == 0 {
-        proof first_is_first(tree, walk, cell)
+        proof first_is_first(view, walk, cell)
         return (real, node)
       }
 
-      node = tree.child(node, slot_of(real, level))
+      node = view.sifted(tree.child(node, slot_of(real, level)), level - 1)
       level -= 1
       path[level] = node
     }
 
     // Go up to the first node in which the ray meets another occupied slot, and leap there.
-    proof empty_slot_is_clear(tree, walk, cell, level)
+    proof empty_slot_is_clear(view, walk, cell, level)
     spec before = cell
     loop {
       invariant cell == before
         and level <= tree.root_level
-        and walk.is_path(tree, path, cell, level)
-      invariant walk.is_clear_around(tree, cell, level)
+        and walk.is_path(view, path, cell, level)
+      invariant walk.is_clear_around(view, cell, level)
       decreases max_levels - level
 
       slot = slot_of(real, level)
       if (path[level].mask & slots_onward(octant, slot) & ~bit(slot)) != 0 {
         (axis, plane) = walk.scan(cell, path[level], level)
-        proof scan_leaves_nothing(tree, walk, cell, level, axis, plane)
+        proof scan_leaves_nothing(view, walk, cell, level, axis, plane)
         if plane > walk.last[axis] {
-          proof none_is_none(tree, walk)
+          proof none_is_none(view, walk)
           return none
         }
 
@@ -317,15 +319,15 @@ fn first_solid(tree: Tree, from: Point, travel: Travel) -> (Key, Node)? {
         if is_in_node {
           cell = walk.leap(axis, plane) else return none
 
-          proof leap_stays_in_node(tree, walk, path, before, cell, level, axis, plane)
+          proof leap_stays_in_node(view, walk, path, before, cell, level, axis, plane)
           break
         }
       } else {
-        proof nothing_onward(tree, walk, cell, level)
+        proof nothing_onward(view, walk, cell, level)
       }
 
       if level == tree.root_level {
-        proof root_is_clear(tree, walk, cell)
+        proof root_is_clear(view, walk, cell)
         return none
       }
 
@@ -336,9 +338,9 @@ fn first_solid(tree: Tree, from: Point, travel: Travel) -> (Key, Node)? {
 
 // Whether a hit is at the first block on a ray, and at the face and the point where the ray enters
 // that.
-pub spec fn is_first_hit(tree: Tree, ray: Ray, hit: Hit?) -> Bool {
-  found = hit else return is_unblocked(tree, ray)
-  is_first_block(tree, ray, found.cell.axes()) and is_entry(ray, found)
+pub spec fn is_first_hit(view: Filtered, ray: Ray, hit: Hit?) -> Bool {
+  found = hit else return is_unblocked(view, ray)
+  is_first_block(view, ray, found.cell.axes()) and is_entry(ray, found)
 }
 
 // The ray enters the hit's cell by its face, and at its point, which is rounded toward the start.
@@ -350,20 +352,21 @@ spec fn is_entry(ray: Ray, hit: Hit) -> Bool {
   stop.has_gone(ray.travel, travel_between(ray.from, hit.point))
 }
 
-pub spec fn is_first_block(tree: Tree, ray: Ray, first: [Int; 3]) -> Bool {
-  ray.meets(first, 1) and tree.has_block(first) and every cell: [Int; 3] {
-    if ray.meets(cell, 1) and tree.has_block(cell) { ray.is_no_later(first, cell) }
+pub spec fn is_first_block(view: Filtered, ray: Ray, first: [Int; 3]) -> Bool {
+  ray.meets(first, 1) and view.has_block(first) and every cell: [Int; 3] {
+    if ray.meets(cell, 1) and view.has_block(cell) { ray.is_no_later(first, cell) }
   }
 }
 
-pub spec fn is_unblocked(tree: Tree, ray: Ray) -> Bool {
-  every cell: [Int; 3] { not (ray.meets(cell, 1) and tree.has_block(cell)) }
+pub spec fn is_unblocked(view: Filtered, ray: Ray) -> Bool {
+  every cell: [Int; 3] { not (ray.meets(cell, 1) and view.has_block(cell)) }
 }
 
-pub fn cast(tree: Tree, from: Point, to: Point) -> Hit? {
-  claim is_first_hit(tree, ray_between(from, to), result)
+pub fn cast(view: Filtered, from: Point, to: Point) -> Hit? {
+  claim is_first_hit(view, ray_between(from, to), result)
 
-  (found, leaf) = try first_solid(tree, from, travel_between(from, to))
+  tree = view.tree
+  (found, leaf) = try first_solid(view, from, travel_between(from, to))
   cell = cell_of([tree.corner[0] + found[0], tree.corner[1] + found[1], tree.corner[2] + found[2]])
   hit_on(from, to, cell, tree.block(leaf, slot_of(found, 0)))
 }
@@ -381,8 +384,8 @@ pub inline fn hit_on(from: Point, to: Point, cell: Cell, block: Block) -> Hit {
   hit_at(from, travel, stop, cell, block)
 }
 
-pub fn is_clear(tree: Tree, from: Point, to: Point) -> Bool {
-  claim if tree.is_sound() { result == is_unblocked(tree, ray_between(from, to)) }
+pub fn is_clear(view: Filtered, from: Point, to: Point) -> Bool {
+  claim if view.is_sound() { result == is_unblocked(view, ray_between(from, to)) }
 
-  first_solid(tree, from, travel_between(from, to)) is none
+  first_solid(view, from, travel_between(from, to)) is none
 }

@@ -5,6 +5,7 @@ part proofs/sight
 
 import ./course { Course, first_cell, passes }
 import ./crossing { Travel, speed_of, travel_between }
+import ./filtered { Filtered }
 import ./lines { Line, is_in_reach, spot_from }
 import ./masks { lowest_slot_mirrors, octant_of, slots_onward }
 import ./path {
@@ -14,7 +15,7 @@ import ./path {
 import ./ray { is_unblocked }
 import ./space { Point, block_size, cell_holding, unit_bits }
 import ./stops { blocks, has_stops, is_all_clear, is_clear_in, is_span }
-import ./tree { Slot, Tree }
+import ./tree { Slot }
 import ./window {
   Region, Spot, Window, corner_of, every_field, inner, is_in_node, node_is_shared, packed,
   packing_keeps_fields, slot_in, reading_is_right, slot_at, slot_is_inner, spot_at, spot_is_right,
@@ -28,25 +29,25 @@ const longest = 128 * block_size
 // Such a ray crosses at most 8 planes between chunks on each axis, and so is in 25 chunks.
 const max_chunks = 25
 
-pub simd fn is_clear(tree: Tree, from: Point, to: Point) -> Bool {
-  claim if tree.is_sound() { result == is_unblocked(tree, ray_between(from, to)) }
+pub simd fn is_clear(view: Filtered, from: Point, to: Point) -> Bool {
+  claim if view.is_sound() { result == is_unblocked(view, ray_between(from, to)) }
 
-  window = tree.window
+  window = view.tree.window
   travel = travel_between(from, to)
   (start, end) = (window.spot_in(cell_holding(from)), window.spot_in(cell_holding(to)))
   is_long = (travel[0].abs() | travel[1].abs() | travel[2].abs()) >= longest
   if is_long or not window.has(start) or not window.has(end) {
-    return window_ray.is_clear(tree, from, to)
+    return window_ray.is_clear(view, from, to)
   }
 
   proof {
     spot_is_right(window, cell_holding(from))
     spot_is_right(window, cell_holding(to))
     ends_are_covered(window, from, to)
-    if tree.is_sound() { stops.clear_in_window_is_clear(tree, ray_between(from, to)) }
+    if view.is_sound() { stops.clear_in_window_is_clear(view, ray_between(from, to)) }
   }
 
-  not is_any_quarter_solid(window, from, to) and is_each_leaf_clear(window, from, to)
+  not is_any_quarter_solid(view, from, to) and is_each_leaf_clear(view, from, to)
 }
 
 // The ray is short enough, and both of its ends are in the window.
@@ -57,16 +58,21 @@ spec fn is_suitable(window: Window, from: Point, to: Point) -> Bool {
 }
 
 // Whether there's a block at any quarter of the way along a ray.
-inline fn is_any_quarter_solid(window: Window, from: Point, to: Point) -> Bool {
+inline fn is_any_quarter_solid(view: Filtered, from: Point, to: Point) -> Bool {
   spec path = ray_between(from, to)
-  proved require is_suitable(window, from, to)
-  claim if window.is_tidy() and result { not is_all_clear(window, path) }
+  proved require is_suitable(view.tree.window, from, to)
+  claim if view.tree.window.is_tidy() and result { not is_all_clear(view, path) }
 
+  window = view.tree.window
   spots = quarters(from, travel_between(from, to), window.spot_in(cell_holding(from)))
   proof {
-    quarter_is_read(window, from, to, 1)
-    quarter_is_read(window, from, to, 2)
-    quarter_is_read(window, from, to, 3)
+    quarter_is_read(view, from, to, 1)
+    quarter_is_read(view, from, to, 2)
+    quarter_is_read(view, from, to, 3)
+  }
+
+  if view.filter.may_pass {
+    return view.is_solid(spots[0]) or view.is_solid(spots[1]) or view.is_solid(spots[2])
   }
 
   // Most rays that are blocked go deep into the ground, where the chunks alone show it, and those
@@ -116,13 +122,14 @@ type Listing {
   leaf_count: Int = 0,
 }
 
-simd fn is_each_leaf_clear(window: Window, from: Point, to: Point) -> Bool {
+simd fn is_each_leaf_clear(view: Filtered, from: Point, to: Point) -> Bool {
   spec path = ray_between(from, to)
-  proved require is_suitable(window, from, to)
-  claim if window.is_tidy() { result == is_all_clear(window, path) }
+  proved require is_suitable(view.tree.window, from, to)
+  claim if view.tree.window.is_tidy() { result == is_all_clear(view, path) }
 
+  window = view.tree.window
   line = Line(from, travel_between(from, to), window.spot_in(cell_holding(from)))
-  list = chunks_near(window, line, from, to)
+  list = chunks_near(view, line, from, to)
 
   // One loop visits all of those leaves, where a loop for each chunk would often be mispredicted.
   var at = 0, leaves = list.near[0]
@@ -136,11 +143,11 @@ simd fn is_each_leaf_clear(window: Window, from: Point, to: Point) -> Bool {
       }
 
     invariant if window.is_tidy() {
-      (at > list.last or has_stops(window, path, list.node(window, at), 1, leaves, 0))
-        and every earlier in 0..at { is_clear_in(window, path, list.node(window, earlier), 1) }
+      (at > list.last or has_stops(view, path, list.node(window, at), 1, leaves, 0))
+        and every earlier in 0..at { is_clear_in(view, path, list.node(window, earlier), 1) }
     }
 
-    prove at <= list.last and leaves != 0 and list.is_entry(window, path, at)
+    prove at <= list.last and leaves != 0 and list.is_entry(view, path, at)
     slot: Slot = leaves.trailing_zeros()
     spec node = list.node(window, at)
     spec leaf = inner(node, slot, 1)
@@ -149,43 +156,45 @@ simd fn is_each_leaf_clear(window: Window, from: Point, to: Point) -> Bool {
       masks.lowest_is_counted(leaves)
       slot_is_inner(window, node, slot, 1)
       reading_is_right(window, leaf)
-      stops.masks_have_stops(window, path, line, leaf, 0)
+      stops.masks_have_stops(view, path, line, leaf, 0)
     }
 
     corner = list.corners[at] +% (spot_of_slot(slot) <<% 2)
     prove corner == window.spot_for(leaf)
-    cells = line.slots(corner, 0) & window.mask(list.rows[at], corner)
-    if cells != 0 and meets_any(window, from, to, corner, cells, proof_only(leaf)) { return false }
-    proof if window.is_tidy() { stops.clear_slot_comes_off(window, path, node, 1, leaves, 0) }
+    near = line.slots(corner, 0) & window.mask(list.rows[at], corner)
+    cells = view.counted(corner, near, proof_only(leaf))
+    if cells != 0 and meets_any(view, from, to, corner, cells, proof_only(leaf)) { return false }
+    proof if window.is_tidy() { stops.clear_slot_comes_off(view, path, node, 1, leaves, 0) }
     leaves &= leaves - 1
     at += Int(leaves == 0)
     next = list.near[at]
     leaves = if leaves == 0 { next } else { leaves }
-    prove at > list.last or list.is_entry(window, path, at)
+    prove at > list.last or list.is_entry(view, path, at)
   }
 
   prove at > list.last or leaves == 0 by { masks.lowest_is_counted(leaves) }
   prove if window.is_tidy() {
-    every each_at in 0..list.last + 1 { is_clear_in(window, path, list.node(window, each_at), 1) }
+    every each_at in 0..list.last + 1 { is_clear_in(view, path, list.node(window, each_at), 1) }
   }
 
   true
 }
 
-inline fn chunks_near(window: Window, line: Line, from: Point, to: Point) -> Listing {
+inline fn chunks_near(view: Filtered, line: Line, from: Point, to: Point) -> Listing {
   spec path = ray_between(from, to)
-  proved require is_suitable(window, from, to)
-  proved require line.follows(from, path.travel, window.spot_for(cell_holding(from)))
+  proved require is_suitable(view.tree.window, from, to)
+  proved require line.follows(from, path.travel, view.tree.window.spot_for(cell_holding(from)))
   claim 0 <= result.last < max_chunks
     and result.leaf_count == leaves_in(result.near, 0, result.last + 1)
-  claim every at in 0..result.last + 1 { result.is_entry(window, path, at) }
+  claim every at in 0..result.last + 1 { result.is_entry(view, path, at) }
   claim every at in 0..result.last { result.near[at] != 0 }
-  claim if window.is_tidy() {
+  claim if view.tree.window.is_tidy() {
     every cell: [Int; 3] {
-      if blocks(window, path, cell) { result.has(window, cell, result.last + 1) }
+      if blocks(view, path, cell) { result.has(view.tree.window, cell, result.last + 1) }
     }
   }
 
+  window = view.tree.window
   travel = travel_between(from, to)
   (first, last) = (window.spot_in(first_cell(from, to)), window.spot_in(first_cell(to, from)))
   octant = octant_of(travel)
@@ -194,8 +203,8 @@ inline fn chunks_near(window: Window, line: Line, from: Point, to: Point) -> Lis
   spec end = stops.chunk_around(path.last_cell())
   proof {
     ends_are_covered(window, from, to)
-    stops.first_chunk_is_first(window, path, course.cube)
-    stops.onward_has_stops(window, path, course.cube)
+    stops.first_chunk_is_first(view, path, course.cube)
+    stops.onward_has_stops(view, path, course.cube)
     node_is_shared(window, path.first_cell(), course.cube, 1)
     node_is_shared(window, path.last_cell(), end, 1)
     spot_is_right(window, path.first_cell())
@@ -206,12 +215,12 @@ inline fn chunks_near(window: Window, line: Line, from: Point, to: Point) -> Lis
   for passed in 0..max_chunks {
     invariant course.ray == path and course.width == 16 and path.spans(course.cube, 16)
     invariant window.covers(course.cube) and course.spot == window.spot_for(course.cube)
-    invariant has_stops(window, path, course.cube, 1, ahead, 0)
+    invariant has_stops(view, path, course.cube, 1, ahead, 0)
     invariant 0 <= list.last <= passed
       and 16 * passed + steps_between(course.cube, end) < 16 * max_chunks
     invariant list.leaf_count == leaves_in(list.near, 0, list.last)
-    invariant every at in 0..list.last { list.is_entry(window, path, at) and list.near[at] != 0 }
-    invariant if window.is_tidy() { list.has_all_before(window, path, course.cube) }
+    invariant every at in 0..list.last { list.is_entry(view, path, at) and list.near[at] != 0 }
+    invariant if window.is_tidy() { list.has_all_before(view, path, course.cube) }
 
     spec (node, before) = (course.cube, list)
     proof {
@@ -223,8 +232,8 @@ inline fn chunks_near(window: Window, line: Line, from: Point, to: Point) -> Lis
     near = chunk.mask & line.slots(course.spot, 1)
     var leaves = near & ahead
     proof if window.is_tidy() {
-      stops.masks_have_stops(window, path, line, node, 1)
-      stops.masks_join(window, path, node, 1, near, ahead)
+      stops.masks_have_stops(view, path, line, node, 1)
+      stops.masks_join(view, path, node, 1, near, ahead)
     }
 
     is_last = course.spot == corner_of(last, 1)
@@ -232,8 +241,8 @@ inline fn chunks_near(window: Window, line: Line, from: Point, to: Point) -> Lis
     if is_last {
       behind = slots_onward(octant ^ 7, slot_at(last, 1))
       proof if window.is_tidy() {
-        stops.onward_has_stops(window, path, node)
-        stops.masks_join(window, path, node, 1, leaves, behind)
+        stops.onward_has_stops(view, path, node)
+        stops.masks_join(view, path, node, 1, leaves, behind)
       }
 
       leaves &= behind
@@ -242,9 +251,9 @@ inline fn chunks_near(window: Window, line: Line, from: Point, to: Point) -> Lis
     at = list.last
     (list.corners[at], list.near[at], list.rows[at]) = (course.spot, leaves, chunk.masks)
     list.leaf_count += leaves.count_ones()
-    proof entry_is_added(window, path, before, list, node)
+    proof entry_is_added(view, path, before, list, node)
     if is_last {
-      proof if window.is_tidy() { last_chunk_is_last(window, path, list, node) }
+      proof if window.is_tidy() { last_chunk_is_last(view, path, list, node) }
       return list
     }
 
@@ -254,7 +263,7 @@ inline fn chunks_near(window: Window, line: Line, from: Point, to: Point) -> Lis
     course.step()
     proof {
       spots_add(window, node, course.cube)
-      chunk_is_passed(window, path, added, list, node, course.cube)
+      chunk_is_passed(view, path, added, list, node, course.cube)
     }
   }
 
@@ -263,7 +272,7 @@ inline fn chunks_near(window: Window, line: Line, from: Point, to: Point) -> Lis
 
 // Whether a ray passes through any of these cells of the leaf at `corner`.
 simd fn meets_any(
-  window: Window,
+  view: Filtered,
   from: Point,
   to: Point,
   corner: Spot,
@@ -271,11 +280,15 @@ simd fn meets_any(
   node: ProofOnly<[Int; 3]>,
 ) -> Bool {
   spec path = ray_between(from, to)
-  proved require is_suitable(window, from, to), window.covers(node), is_in_node(node, node, 0)
-  proved require corner == window.spot_for(node), cells & ~window.leaf_of(node) == 0
-  proved require has_stops(window, path, node, 0, cells, 0)
-  claim if result { not is_all_clear(window, path) } else { is_clear_in(window, path, node, 0) }
+  proved require is_suitable(view.tree.window, from, to),
+    view.tree.window.covers(node),
+    is_in_node(node, node, 0)
+  proved require corner == view.tree.window.spot_for(node),
+    cells & ~view.tree.window.leaf_of(node) == 0
+  proved require has_stops(view, path, node, 0, cells, 0)
+  claim if result { not is_all_clear(view, path) } else { is_clear_in(view, path, node, 0) }
 
+  window = view.tree.window
   (first, last) = (window.spot_in(first_cell(from, to)), window.spot_in(first_cell(to, from)))
   region = Region.between(first, last)
   proof {
@@ -283,13 +296,13 @@ simd fn meets_any(
     reading_is_right(window, path.first_cell())
     reading_is_right(window, path.last_cell())
     prove is_span(window, path, region)
-    stops.span_has_stops(window, path, region, node)
-    stops.masks_join(window, path, node, 0, cells, region.slots(corner, 0))
+    stops.span_has_stops(view, path, region, node)
+    stops.masks_join(view, path, node, 0, cells, region.slots(corner, 0))
   }
 
   var rest = cells & region.slots(corner, 0)
   while rest != 0 {
-    invariant has_stops(window, path, node, 0, rest, 0)
+    invariant has_stops(view, path, node, 0, rest, 0)
     invariant rest & ~window.leaf_of(node) == 0 and rest & ~region.slots(corner, 0) == 0
 
     slot: Slot = rest.trailing_zeros()
@@ -305,7 +318,7 @@ simd fn meets_any(
     spot = corner + spot_of_slot(slot)
     if passes(from, travel_between(from, to), window.cell_at(spot)) { return true }
 
-    proof stops.clear_slot_comes_off(window, path, node, 0, rest, 0)
+    proof stops.clear_slot_comes_off(view, path, node, 0, rest, 0)
     rest &= rest - 1
   }
 

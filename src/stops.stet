@@ -1,5 +1,6 @@
 // What the rays in the window have to find, and the lemmas that their walks share. It has no code.
 
+import ./filtered { Filtered, window_agrees }
 import ./lines { Line, is_in_reach, line_has_cell, spot_from }
 import ./masks {
   digit_of, digits_keep_order, lowest_comes_off, lowest_slot, lowest_slot_mirrors, flip_for,
@@ -11,7 +12,7 @@ import ./path {
 }
 import ./space { cell_holding }
 import ./ray { is_first_block, is_unblocked }
-import ./tree { Slot, Tree, window_agrees }
+import ./tree { Slot }
 import ./window {
   LowLevel, spot_is_its_fields, halfway, is_level_with, region_has_its_slots, inner,
   slot_has_its_cells, Region, Spot, Window, digits_decide, field_of, is_in_node, is_near_world,
@@ -19,29 +20,27 @@ import ./window {
   packing_keeps_fields, is_spot,
 }
 
-// A block of the window is on the ray.
-pub spec fn blocks(window: Window, ray: Ray, cell: [Int; 3]) -> Bool {
-  ray.meets(cell, 1) and window.has_block(cell)
+// A block of the window that counts is on the ray.
+pub spec fn blocks(view: Filtered, ray: Ray, cell: [Int; 3]) -> Bool {
+  ray.meets(cell, 1) and view.window_has(cell)
 }
 
-pub spec fn is_clear_in(window: Window, ray: Ray, node: [Int; 3], level: LowLevel) -> Bool {
+pub spec fn is_clear_in(view: Filtered, ray: Ray, node: [Int; 3], level: LowLevel) -> Bool {
   every cell: [Int; 3] {
-    not (is_in_node(cell, node, level) and blocks(window, ray, cell))
+    not (is_in_node(cell, node, level) and blocks(view, ray, cell))
   }
 }
 
 // No other block of a node is on the ray before this cell.
 pub spec fn is_first_in(
-  window: Window,
+  view: Filtered,
   ray: Ray,
   node: [Int; 3],
   level: LowLevel,
   first: [Int; 3],
 ) -> Bool {
   every cell: [Int; 3] {
-    if is_in_node(cell, node, level)
-        and blocks(window, ray, cell)
-        and ray.is_no_later(cell, first) {
+    if is_in_node(cell, node, level) and blocks(view, ray, cell) and ray.is_no_later(cell, first) {
       cell == first
     }
   }
@@ -49,7 +48,7 @@ pub spec fn is_first_in(
 
 // A mask, whose slots are mirrored by `flip`, has each block of a node that's on the ray.
 pub spec fn has_stops(
-  window: Window,
+  view: Filtered,
   ray: Ray,
   node: [Int; 3],
   level: LowLevel,
@@ -57,7 +56,7 @@ pub spec fn has_stops(
   flip: Slot,
 ) -> Bool {
   every cell: [Int; 3] {
-    if is_in_node(cell, node, level) and blocks(window, ray, cell) {
+    if is_in_node(cell, node, level) and blocks(view, ray, cell) {
       has_bit(mask, slot_in(cell, level) ^ flip)
     }
   }
@@ -108,14 +107,16 @@ pub proof fn span_has_slot(
   }
 }
 
-pub proof fn span_has_stops(window: Window, ray: Ray, region: Region, leaf: [Int; 3]) {
+pub proof fn span_has_stops(view: Filtered, ray: Ray, region: Region, leaf: [Int; 3]) {
+  spec window = view.tree.window
+
   require is_span(window, ray, region), window.covers(leaf)
 
   spec slots = region.slots(window.spot_for(leaf), 0)
-  claim has_stops(window, ray, leaf, 0, slots, 0)
+  claim has_stops(view, ray, leaf, 0, slots, 0)
 
   prove every cell: [Int; 3] {
-    if is_in_node(cell, leaf, 0) and blocks(window, ray, cell) { has_bit(slots, slot_in(cell, 0)) }
+    if is_in_node(cell, leaf, 0) and blocks(view, ray, cell) { has_bit(slots, slot_in(cell, 0)) }
   } by {
     span_has_slot(window, ray, region, cell, leaf)
   }
@@ -145,23 +146,25 @@ pub proof fn span_has_chunk(window: Window, ray: Ray, region: Region, chunk: [In
 
 // The line's mask has each block of a node that's on the ray, and so does the node's own mask.
 pub proof fn masks_have_stops(
-  window: Window,
+  view: Filtered,
   ray: Ray,
   line: Line,
   node: [Int; 3],
   level: LowLevel,
 ) {
+  spec window = view.tree.window
+
   require line.follows(ray.from, ray.travel, window.spot_for(cell_holding(ray.from)))
   require is_in_reach(ray.from, node), level == 0 or window.is_tidy()
 
   spec mask = if level == 0 { window.leaf_of(node) } else { window.chunk_of(node).mask }
   spec near = line.slots(window.spot_for(node), level)
-  claim has_stops(window, ray, node, level, mask & near, 0)
+  claim has_stops(view, ray, node, level, mask & near, 0)
 
   spec start = window.spot_for(cell_holding(ray.from))
   prove window.spot_for(node) == spot_from(ray.from, start, node)
   prove every cell: [Int; 3] {
-    if is_in_node(cell, node, level) and blocks(window, ray, cell) {
+    if is_in_node(cell, node, level) and blocks(view, ray, cell) {
       has_bit(mask & near, slot_in(cell, level))
     }
   } by {
@@ -171,36 +174,36 @@ pub proof fn masks_have_stops(
   }
 }
 
-pub proof fn masks_join(window: Window, ray: Ray, node: [Int; 3], level: LowLevel, a: u64, b: u64) {
-  require has_stops(window, ray, node, level, a, 0), has_stops(window, ray, node, level, b, 0)
-  claim has_stops(window, ray, node, level, a & b, 0)
+pub proof fn masks_join(view: Filtered, ray: Ray, node: [Int; 3], level: LowLevel, a: u64, b: u64) {
+  require has_stops(view, ray, node, level, a, 0), has_stops(view, ray, node, level, b, 0)
+  claim has_stops(view, ray, node, level, a & b, 0)
 }
 
 pub proof fn flipping_keeps_stops(
-  window: Window,
+  view: Filtered,
   ray: Ray,
   node: [Int; 3],
   level: LowLevel,
   mask: u64,
   flip: Slot,
 ) {
-  require has_stops(window, ray, node, level, mask, 0)
-  claim has_stops(window, ray, node, level, if mask == 0 { 0 } else { flipped(mask, flip) }, flip)
+  require has_stops(view, ray, node, level, mask, 0)
+  claim has_stops(view, ray, node, level, if mask == 0 { 0 } else { flipped(mask, flip) }, flip)
 }
 
 // The ray's blocks in a chunk are all onward from its first cell, and before its last.
-pub proof fn onward_has_stops(window: Window, ray: Ray, chunk: [Int; 3]) {
+pub proof fn onward_has_stops(view: Filtered, ray: Ray, chunk: [Int; 3]) {
   spec octant = octant_of(ray.travel)
   claim if is_in_node(ray.first_cell(), chunk, 1) {
-    has_stops(window, ray, chunk, 1, slots_onward(octant, slot_in(ray.first_cell(), 1)), 0)
+    has_stops(view, ray, chunk, 1, slots_onward(octant, slot_in(ray.first_cell(), 1)), 0)
   }
 
   claim if is_in_node(ray.last_cell(), chunk, 1) {
-    has_stops(window, ray, chunk, 1, slots_onward(octant ^ 7, slot_in(ray.last_cell(), 1)), 0)
+    has_stops(view, ray, chunk, 1, slots_onward(octant ^ 7, slot_in(ray.last_cell(), 1)), 0)
   }
 
   prove every cell: [Int; 3] {
-    if is_in_node(cell, chunk, 1) and blocks(window, ray, cell) {
+    if is_in_node(cell, chunk, 1) and blocks(view, ray, cell) {
       (if is_in_node(ray.first_cell(), chunk, 1) {
         is_onward(octant, slot_in(ray.first_cell(), 1), slot_in(cell, 1))
       })
@@ -241,7 +244,7 @@ pub proof fn slots_keep_order(
 
 // Taking the lowest slot off a mask loses nothing if that slot is clear.
 pub proof fn clear_slot_comes_off(
-  window: Window,
+  view: Filtered,
   ray: Ray,
   node: [Int; 3],
   level: LowLevel,
@@ -249,22 +252,18 @@ pub proof fn clear_slot_comes_off(
   flip: Slot,
 ) {
   require mask != 0,
-    has_stops(window, ray, node, level, mask, flip),
-    window.covers(node),
+    has_stops(view, ray, node, level, mask, flip),
+    view.tree.window.covers(node),
     is_in_node(node, node, level)
 
   spec child = inner(node, lowest_slot(mask, flip), level)
 
-  require if level == 0 {
-    not blocks(window, ray, child)
-  } else {
-    is_clear_in(window, ray, child, 0)
-  }
+  require if level == 0 { not blocks(view, ray, child) } else { is_clear_in(view, ray, child, 0) }
 
-  claim has_stops(window, ray, node, level, mask & (mask - 1), flip)
+  claim has_stops(view, ray, node, level, mask & (mask - 1), flip)
 
   prove every cell: [Int; 3] {
-    if is_in_node(cell, node, level) and blocks(window, ray, cell) {
+    if is_in_node(cell, node, level) and blocks(view, ray, cell) {
       has_bit(mask & (mask - 1), slot_in(cell, level) ^ flip)
     }
   } by {
@@ -275,7 +274,7 @@ pub proof fn clear_slot_comes_off(
 
 // The first block in the lowest slot of a mirrored mask is the first in the node.
 pub proof fn lowest_slot_is_first(
-  window: Window,
+  view: Filtered,
   ray: Ray,
   node: [Int; 3],
   level: LowLevel,
@@ -285,8 +284,8 @@ pub proof fn lowest_slot_is_first(
   spec flip = flip_for(ray.travel)
 
   require mask != 0,
-    has_stops(window, ray, node, level, mask, flip),
-    window.covers(node),
+    has_stops(view, ray, node, level, mask, flip),
+    view.tree.window.covers(node),
     is_in_node(node, node, level)
 
   spec child = inner(node, lowest_slot(mask, flip), level)
@@ -294,15 +293,13 @@ pub proof fn lowest_slot_is_first(
   require if level == 0 {
     first == child
   } else {
-    is_in_node(first, child, 0) and is_first_in(window, ray, child, 0, first)
+    is_in_node(first, child, 0) and is_first_in(view, ray, child, 0, first)
   }
 
-  claim is_first_in(window, ray, node, level, first)
+  claim is_first_in(view, ray, node, level, first)
 
   prove every cell: [Int; 3] {
-    if is_in_node(cell, node, level)
-        and blocks(window, ray, cell)
-        and ray.is_no_later(cell, first) {
+    if is_in_node(cell, node, level) and blocks(view, ray, cell) and ray.is_no_later(cell, first) {
       cell == first
     }
   } by {
@@ -317,9 +314,9 @@ pub proof fn lowest_slot_is_first(
 }
 
 // No block of the window is on the ray before it comes to this chunk.
-pub spec fn is_clear_before(window: Window, ray: Ray, chunk: [Int; 3]) -> Bool {
+pub spec fn is_clear_before(view: Filtered, ray: Ray, chunk: [Int; 3]) -> Bool {
   every cell: [Int; 3] {
-    if blocks(window, ray, cell) { ray.is_no_later(chunk, chunk_around(cell)) }
+    if blocks(view, ray, cell) { ray.is_no_later(chunk, chunk_around(cell)) }
   }
 }
 
@@ -327,24 +324,24 @@ pub spec fn chunk_around(cell: [Int; 3]) -> [Int; 3] {
   [(cell[0] >> 4) * 16, (cell[1] >> 4) * 16, (cell[2] >> 4) * 16]
 }
 
-pub spec fn is_all_clear(window: Window, ray: Ray) -> Bool {
-  every cell: [Int; 3] { not blocks(window, ray, cell) }
+pub spec fn is_all_clear(view: Filtered, ray: Ray) -> Bool {
+  every cell: [Int; 3] { not blocks(view, ray, cell) }
 }
 
-pub spec fn is_first_stop(window: Window, ray: Ray, first: [Int; 3]) -> Bool {
+pub spec fn is_first_stop(view: Filtered, ray: Ray, first: [Int; 3]) -> Bool {
   every cell: [Int; 3] {
-    if blocks(window, ray, cell) and ray.is_no_later(cell, first) { cell == first }
+    if blocks(view, ray, cell) and ray.is_no_later(cell, first) { cell == first }
   }
 }
 
-pub proof fn first_chunk_is_first(window: Window, ray: Ray, chunk: [Int; 3]) {
+pub proof fn first_chunk_is_first(view: Filtered, ray: Ray, chunk: [Int; 3]) {
   require is_in_node(chunk, chunk, 1)
   require every axis in 0..3 {
     ray.to_enter(chunk, 16, axis) <= 0 < ray.to_leave(chunk, 16, axis)
   }
 
   claim is_in_node(ray.first_cell(), chunk, 1) and ray.spans(chunk, 16)
-  claim is_clear_before(window, ray, chunk)
+  claim is_clear_before(view, ray, chunk)
 }
 
 pub proof fn chunks_keep_order(ray: Ray, cell: [Int; 3], later: [Int; 3]) {
@@ -352,17 +349,20 @@ pub proof fn chunks_keep_order(ray: Ray, cell: [Int; 3], later: [Int; 3]) {
   claim ray.is_no_later(chunk_around(cell), chunk_around(later))
 }
 
-pub proof fn clear_chunk_is_passed(window: Window, ray: Ray, chunk: [Int; 3], next: [Int; 3]) {
+pub proof fn clear_chunk_is_passed(view: Filtered, ray: Ray, chunk: [Int; 3], next: [Int; 3]) {
+  spec window = view.tree.window
+
   require window.covers(chunk),
     is_in_node(chunk, chunk, 1),
     ray.meets(chunk, 16),
     ray.steps_to(chunk, 16, next)
-  require is_clear_before(window, ray, chunk), is_clear_in(window, ray, chunk, 1)
-  claim is_clear_before(window, ray, next)
-  claim (window.covers(next) and ray.spans(next, 16)) or is_all_clear(window, ray)
+  require is_clear_before(view, ray, chunk), is_clear_in(view, ray, chunk, 1)
+
+  claim is_clear_before(view, ray, next)
+  claim (window.covers(next) and ray.spans(next, 16)) or is_all_clear(view, ray)
 
   prove every cell: [Int; 3] {
-    if blocks(window, ray, cell) {
+    if blocks(view, ray, cell) {
       ray.is_no_later(next, chunk_around(cell)) and window.covers(next) and ray.spans(next, 16)
     }
   } by {
@@ -372,46 +372,49 @@ pub proof fn clear_chunk_is_passed(window: Window, ray: Ray, chunk: [Int; 3], ne
   }
 }
 
-pub proof fn first_in_chunk_is_first(window: Window, ray: Ray, chunk: [Int; 3], first: [Int; 3]) {
-  require is_clear_before(window, ray, chunk),
+pub proof fn first_in_chunk_is_first(view: Filtered, ray: Ray, chunk: [Int; 3], first: [Int; 3]) {
+  require is_clear_before(view, ray, chunk),
     is_in_node(first, chunk, 1),
-    is_first_in(window, ray, chunk, 1, first)
-  claim is_first_stop(window, ray, first)
+    is_first_in(view, ray, chunk, 1, first)
+  claim is_first_stop(view, ray, first)
 
   prove every cell: [Int; 3] {
-    if blocks(window, ray, cell) and ray.is_no_later(cell, first) { cell == first }
+    if blocks(view, ray, cell) and ray.is_no_later(cell, first) { cell == first }
   }
 }
 
 // No block of the window is on the ray before this cell.
-pub spec fn is_clear_up_to(window: Window, ray: Ray, first: [Int; 3]) -> Bool {
+pub spec fn is_clear_up_to(view: Filtered, ray: Ray, first: [Int; 3]) -> Bool {
   every cell: [Int; 3] {
-    if blocks(window, ray, cell) { ray.is_no_later(first, cell) }
+    if blocks(view, ray, cell) { ray.is_no_later(first, cell) }
   }
 }
 
-pub proof fn first_cell_is_first(window: Window, ray: Ray, first: [Int; 3]) {
+pub proof fn first_cell_is_first(view: Filtered, ray: Ray, first: [Int; 3]) {
   require every axis in 0..3 {
     ray.to_enter(first, 1, axis) <= 0 < ray.to_leave(first, 1, axis)
   }
 
-  claim first == ray.first_cell() and ray.spans(first, 1) and is_clear_up_to(window, ray, first)
+  claim first == ray.first_cell() and ray.spans(first, 1) and is_clear_up_to(view, ray, first)
 }
 
-pub proof fn clear_cell_is_passed(window: Window, ray: Ray, cell: [Int; 3], next: [Int; 3]) {
+pub proof fn clear_cell_is_passed(view: Filtered, ray: Ray, cell: [Int; 3], next: [Int; 3]) {
+  spec window = view.tree.window
+
   require ray.meets(cell, 1), ray.steps_to(cell, 1, next), cell != ray.last_cell()
-  require is_clear_up_to(window, ray, cell), not window.has_block(cell)
+  require is_clear_up_to(view, ray, cell), not view.window_has(cell)
   require window.covers(cell), window.covers(ray.last_cell())
-  claim is_clear_up_to(window, ray, next) and ray.spans(next, 1) and window.covers(next)
+
+  claim is_clear_up_to(view, ray, next) and ray.spans(next, 1) and window.covers(next)
   claim 0 <= ray.steps_to_end(next) < ray.steps_to_end(cell)
 
   ends_are_met(ray)
   step_skips_nothing(ray, cell, 1, next, ray.last_cell())
 }
 
-pub proof fn last_cell_is_last(window: Window, ray: Ray) {
-  require is_clear_up_to(window, ray, ray.last_cell()), not window.has_block(ray.last_cell())
-  claim is_all_clear(window, ray)
+pub proof fn last_cell_is_last(view: Filtered, ray: Ray) {
+  require is_clear_up_to(view, ray, ray.last_cell()), not view.window_has(ray.last_cell())
+  claim is_all_clear(view, ray)
 }
 
 pub proof fn middle_is_inside(window: Window, first: [Int; 3], last: [Int; 3]) {
@@ -432,25 +435,28 @@ pub proof fn middle_is_inside(window: Window, first: [Int; 3], last: [Int; 3]) {
 }
 
 // The window's answer is the whole tree's, if the ray can't meet a block outside it.
-pub proof fn clear_in_window_is_clear(tree: Tree, ray: Ray) {
-  require tree.is_sound(), tree.window.covers(ray.first_cell())
+pub proof fn clear_in_window_is_clear(view: Filtered, ray: Ray) {
+  spec tree = view.tree
+
+  require view.is_sound(), tree.window.covers(ray.first_cell())
+
   claim tree.window.is_tidy()
-  claim if is_unblocked(tree, ray) { is_all_clear(tree.window, ray) }
-  claim if is_all_clear(tree.window, ray)
+  claim if is_unblocked(view, ray) { is_all_clear(view, ray) }
+  claim if is_all_clear(view, ray)
       and (tree.is_all_in_window(ray.first_cell(), ray.last_cell())
         or tree.window.covers(ray.last_cell())) {
-    is_unblocked(tree, ray)
+    is_unblocked(view, ray)
   }
 }
 
 // A ray that starts in the window can't leave it and come back.
-pub proof fn first_in_window_is_first(tree: Tree, ray: Ray, first: [Int; 3]) {
-  require tree.is_sound(), tree.window.covers(ray.first_cell()), blocks(tree.window, ray, first)
-  require if tree.window.is_tidy() { is_first_stop(tree.window, ray, first) }
-  claim is_first_block(tree, ray, first)
+pub proof fn first_in_window_is_first(view: Filtered, ray: Ray, first: [Int; 3]) {
+  require view.is_sound(), view.tree.window.covers(ray.first_cell()), blocks(view, ray, first)
+  require if view.tree.window.is_tidy() { is_first_stop(view, ray, first) }
+  claim is_first_block(view, ray, first)
 
   prove every cell: [Int; 3] {
-    if ray.meets(cell, 1) and tree.has_block(cell) { ray.is_no_later(first, cell) }
+    if ray.meets(cell, 1) and view.has_block(cell) { ray.is_no_later(first, cell) }
   } by {
     cells_are_in_order(ray, first, cell)
   }

@@ -378,6 +378,18 @@ pub spec fn Window.leaf_of(self, cell: [Int; 3]) -> u64 {
   row[place_of(@spot_for(cell))]
 }
 
+pub spec fn Window.paint_of(self, cell: [Int; 3]) -> Paint {
+  opaque
+
+  row = @paints.get(@chunk_of(cell).paints) else return 0
+  row[place_of(@spot_for(cell))]
+}
+
+// The kind of a cell's block, if it has one.
+pub spec fn Window.block_at(self, mixes: Mixes, cell: [Int; 3]) -> Block {
+  mixes.block_in(@paint_of(cell), slot_in(cell, 0))
+}
+
 pub spec fn Window.chunk_or_none(self, index: Int) -> Chunk { @chunks.get(index) else Chunk {} }
 
 // The leaf at a spot of the chunk that has this index.
@@ -504,6 +516,8 @@ pub inline fn Window.paint(self, row: u32, spot: Spot) -> Paint { @paints[row][p
 // The mask of the leaf that a spot is in.
 pub inline fn Window.mask_at(self, spot: Spot) -> u64 { @mask(@chunk_at(spot).masks, spot) }
 
+pub inline fn Window.paint_at(self, spot: Spot) -> Paint { @paint(@chunk_at(spot).paints, spot) }
+
 pub inline fn Window.is_solid(self, spot: Spot) -> Bool {
   ((@mask_at(spot) >> slot_at(spot, 0)) & 1) == 1
 }
@@ -515,7 +529,7 @@ pub inline fn Window.prefetch_paint(self, chunk: Chunk, spot: Spot) {
 
 // The block in a solid cell.
 pub inline fn Window.block(self, mixes: Mixes, spot: Spot) -> Block {
-  mixes.block(@paint(@chunk_at(spot).paints, spot), slot_at(spot, 0))
+  mixes.block(@paint_at(spot), slot_at(spot, 0))
 }
 
 // Makes the window cover new bounds, which hold all of its blocks.

@@ -6,6 +6,7 @@
 
 import ./course { Course, first_cell, passes }
 import ./crossing { Hit, Travel, travel_between }
+import ./filtered { Filtered }
 import ./lines { Line, is_in_reach, max_chunk_steps }
 import ./masks { flip_for, flipped, lowest_slot_mirrors, octant_of, slots_onward }
 import ./path { Ray, ends_are_met, ray_between, span_is_between_ends, step_skips_nothing }
@@ -15,7 +16,7 @@ import ./stops {
   clear_in_window_is_clear, first_in_window_is_first, has_stops, is_all_clear, is_clear_before,
   is_clear_in, is_first_in, is_first_stop, is_span, blocks,
 }
-import ./tree { Slot, Tree }
+import ./tree { Slot }
 import ./window {
   Chunk, Region, Spot, Window, halfway, inner, is_in_node, node_is_shared, slot_has_its_cells,
   spot_is_right, reading_is_right, slot_at, slot_is_inner, spot_of_slot, spots_add,
@@ -24,78 +25,82 @@ import ./window {
 // A ray that's shorter than this on every axis just looks at each of its cells.
 const short_ray = 8 * block_size
 
-pub simd fn cast(tree: Tree, from: Point, to: Point) -> Hit? {
+pub simd fn cast(view: Filtered, from: Point, to: Point) -> Hit? {
   spec path = ray_between(from, to)
-  claim if tree.is_sound() { ray.is_first_hit(tree, path, result) }
+  claim if view.is_sound() { ray.is_first_hit(view, path, result) }
 
-  window = tree.window
+  window = view.tree.window
   travel = travel_between(from, to)
-  first = window.spot_of(first_cell(from, to)) else return ray.cast(tree, from, to)
-  proof if tree.is_sound() { clear_in_window_is_clear(tree, path) }
+  first = window.spot_of(first_cell(from, to)) else return ray.cast(view, from, to)
+  proof if view.is_sound() { clear_in_window_is_clear(view, path) }
   is_short = (travel[0].abs() | travel[1].abs() | travel[2].abs()) < short_ray
   spot = if is_short and window.spot_of(first_cell(to, from)) is some(last) {
     // Any hit is near the middle, and its paint would otherwise be a longer wait than the walk.
     middle = halfway(first, last)
     proof stops.middle_is_inside(window, path.first_cell(), path.last_cell())
     window.prefetch_paint(window.chunk_at(middle), middle)
-    try walk_cells(window, from, to, first, last)
+    try walk_cells(view, from, to, first, last)
   } else {
-    match walk_chunks(tree, from, to, first) {
+    match walk_chunks(view, from, to, first) {
       :hit(spot) => spot
       :clear => return none
-      :unknown => return ray.cast(tree, from, to)
+      :unknown => return ray.cast(view, from, to)
     }
   }
 
   proof reading_is_right(window, window.cell_for(spot))
-  proof if tree.is_sound() { first_in_window_is_first(tree, path, window.cell_for(spot)) }
-  ray.hit_on(from, to, window.cell_at(spot), window.block(tree.mixes, spot))
+  proof if view.is_sound() { first_in_window_is_first(view, path, window.cell_for(spot)) }
+  ray.hit_on(from, to, window.cell_at(spot), window.block(view.tree.mixes, spot))
 }
 
-pub fn is_clear(tree: Tree, from: Point, to: Point) -> Bool {
+pub fn is_clear(view: Filtered, from: Point, to: Point) -> Bool {
   spec path = ray_between(from, to)
-  claim if tree.is_sound() { result == ray.is_unblocked(tree, path) }
+  claim if view.is_sound() { result == ray.is_unblocked(view, path) }
 
-  first = tree.window.spot_of(first_cell(from, to)) else return ray.is_clear(tree, from, to)
-  match walk_chunks(tree, from, to, first) {
+  first = view.tree.window.spot_of(first_cell(from, to)) else return ray.is_clear(view, from, to)
+  match walk_chunks(view, from, to, first) {
     :hit(_) => false
     :clear => true
-    :unknown => ray.is_clear(tree, from, to)
+    :unknown => ray.is_clear(view, from, to)
   }
 }
 
 // Whether a spot is that of the first block of the window that's on a ray.
-spec fn is_hit(window: Window, ray: Ray, spot: Spot) -> Bool {
-  cell = window.cell_for(spot)
-  spot == window.spot_for(cell) and blocks(window, ray, cell) and is_first_stop(window, ray, cell)
+spec fn is_hit(view: Filtered, ray: Ray, spot: Spot) -> Bool {
+  cell = view.tree.window.cell_for(spot)
+  spot == view.tree.window.spot_for(cell)
+    and blocks(view, ray, cell)
+    and is_first_stop(view, ray, cell)
 }
 
-inline fn walk_cells(window: Window, from: Point, to: Point, first: Spot, last: Spot) -> Spot? {
+inline fn walk_cells(view: Filtered, from: Point, to: Point, first: Spot, last: Spot) -> Spot? {
   spec path = ray_between(from, to)
   spec end = path.last_cell()
-  proved require window.covers(path.first_cell()) and first == window.spot_for(path.first_cell())
-  proved require window.covers(end) and last == window.spot_for(end)
-  claim if result is some(spot) { is_hit(window, path, spot) } else { is_all_clear(window, path) }
+  proved require view.tree.window.covers(path.first_cell())
+    and first == view.tree.window.spot_for(path.first_cell())
+  proved require view.tree.window.covers(end) and last == view.tree.window.spot_for(end)
+  claim if result is some(spot) { is_hit(view, path, spot) } else { is_all_clear(view, path) }
 
+  window = view.tree.window
   var course = Course(from, travel_between(from, to), first, 0)
-  proof stops.first_cell_is_first(window, path, course.cube)
+  proof stops.first_cell_is_first(view, path, course.cube)
   loop {
     invariant course.ray == path and course.width == 1 and path.spans(course.cube, 1)
     invariant window.covers(course.cube) and course.spot == window.spot_for(course.cube)
-    invariant stops.is_clear_up_to(window, path, course.cube)
+    invariant stops.is_clear_up_to(view, path, course.cube)
     decreases path.steps_to_end(course.cube)
 
     spec cell = course.cube
     proof reading_is_right(window, cell)
-    if window.is_solid(course.spot) { return course.spot }
+    if view.is_solid(course.spot) { return course.spot }
     proof reading_is_right(window, end)
     if course.spot == last {
-      proof stops.last_cell_is_last(window, path)
+      proof stops.last_cell_is_last(view, path)
       return none
     }
 
     course.step()
-    proof stops.clear_cell_is_passed(window, path, cell, course.cube)
+    proof stops.clear_cell_is_passed(view, path, cell, course.cube)
   }
 }
 
@@ -103,19 +108,19 @@ inline fn walk_cells(window: Window, from: Point, to: Point, first: Spot, last: 
 // window.
 type Outcome = hit(Spot) | clear | unknown
 
-simd fn walk_chunks(tree: Tree, from: Point, to: Point, first: Spot) -> Outcome {
+simd fn walk_chunks(view: Filtered, from: Point, to: Point, first: Spot) -> Outcome {
   spec path = ray_between(from, to)
-  proved require tree.window.covers(path.first_cell())
-    and first == tree.window.spot_for(path.first_cell())
-  claim if result is :hit(spot) { is_stop(tree.window, path, spot) }
-  claim if tree.window.is_tidy() and result is :hit(spot) { is_hit(tree.window, path, spot) }
-  claim if tree.window.is_tidy() and result is :clear { is_all_clear(tree.window, path) }
+  proved require view.tree.window.covers(path.first_cell())
+    and first == view.tree.window.spot_for(path.first_cell())
+  claim if result is :hit(spot) { is_stop(view, path, spot) }
+  claim if view.tree.window.is_tidy() and result is :hit(spot) { is_hit(view, path, spot) }
+  claim if view.tree.window.is_tidy() and result is :clear { is_all_clear(view, path) }
   claim if result is :clear {
-    tree.is_all_in_window(path.first_cell(), path.last_cell())
-      or tree.window.covers(path.last_cell())
+    view.tree.is_all_in_window(path.first_cell(), path.last_cell())
+      or view.tree.window.covers(path.last_cell())
   }
 
-  window = tree.window
+  window = view.tree.window
   travel = travel_between(from, to)
   last = window.spot_nearest(first_cell(to, from))
   proof reading_is_right(window, path.first_cell())
@@ -132,8 +137,8 @@ simd fn walk_chunks(tree: Tree, from: Point, to: Point, first: Spot) -> Outcome 
   var course = Course(from, travel, first, 4)
   var ahead = slots_onward(octant_of(travel), slot_at(first, 1))
   proof {
-    stops.first_chunk_is_first(window, path, course.cube)
-    stops.onward_has_stops(window, path, course.cube)
+    stops.first_chunk_is_first(view, path, course.cube)
+    stops.onward_has_stops(view, path, course.cube)
     node_is_shared(window, path.first_cell(), course.cube, 1)
     spot_is_right(window, path.first_cell())
   }
@@ -145,13 +150,13 @@ simd fn walk_chunks(tree: Tree, from: Point, to: Point, first: Spot) -> Outcome 
       -16 * (steps + 1) <= course.cube[axis] - cell_holding(from)[axis] <= 16 * (steps + 1)
     }
 
-    invariant has_stops(window, path, course.cube, 1, ahead, 0)
-    invariant if window.is_tidy() { is_clear_before(window, path, course.cube) }
+    invariant has_stops(view, path, course.cube, 1, ahead, 0)
+    invariant if window.is_tidy() { is_clear_before(view, path, course.cube) }
 
     spec chunk = course.cube
-    if scan.first_in_chunk(window, course.spot, ahead, proof_only(chunk)) is some(spot) {
+    if scan.first_in_chunk(view, course.spot, ahead, proof_only(chunk)) is some(spot) {
       proof if window.is_tidy() {
-        stops.first_in_chunk_is_first(window, path, chunk, window.cell_for(spot))
+        stops.first_in_chunk_is_first(view, path, chunk, window.cell_for(spot))
       }
 
       return :hit(spot)
@@ -162,13 +167,11 @@ simd fn walk_chunks(tree: Tree, from: Point, to: Point, first: Spot) -> Outcome 
     proof {
       spots_add(window, chunk, course.cube)
       stops.span_has_chunk(window, path, scan.region, course.cube)
-      if window.is_tidy() {
-        stops.clear_chunk_is_passed(window, path, chunk, course.cube)
-      }
+      if window.is_tidy() { stops.clear_chunk_is_passed(view, path, chunk, course.cube) }
     }
 
     if not chunks.has(course.spot) {
-      is_all_seen = tree.is_all_in_window(first_cell(from, to), first_cell(to, from))
+      is_all_seen = view.tree.is_all_in_window(first_cell(from, to), first_cell(to, from))
         or window.spot_of(first_cell(to, from)) is not none
       return if is_all_seen { :clear } else { :unknown }
     }
@@ -188,53 +191,55 @@ spec fn Scan.is_for(self, window: Window) -> Bool {
     and @line.follows(@from, @travel, window.spot_for(cell_holding(@from)))
 }
 
-spec fn is_stop(window: Window, ray: Ray, spot: Spot) -> Bool {
-  spot == window.spot_for(window.cell_for(spot)) and blocks(window, ray, window.cell_for(spot))
+spec fn is_stop(view: Filtered, ray: Ray, spot: Spot) -> Bool {
+  window = view.tree.window
+  spot == window.spot_for(window.cell_for(spot)) and blocks(view, ray, window.cell_for(spot))
 }
 
 // The first block on the ray in the chunk at `corner`, whose leaves before `ahead` are skipped.
 inline fn Scan.first_in_chunk(
   self,
-  window: Window,
+  view: Filtered,
   corner: Spot,
   ahead: u64,
   node: ProofOnly<[Int; 3]>,
 ) -> Spot? {
   spec path = @path()
-  proved require @is_for(window),
-    window.covers(node),
+  proved require @is_for(view.tree.window),
+    view.tree.window.covers(node),
     is_in_node(node, node, 1),
-    corner == window.spot_for(node)
-  proved require has_stops(window, path, node, 1, ahead, 0)
+    corner == view.tree.window.spot_for(node)
+  proved require has_stops(view, path, node, 1, ahead, 0)
   proved require every axis in 0..3 {
     -16 * max_chunk_steps <= node[axis] - cell_holding(@from)[axis] <= 16 * max_chunk_steps
   }
 
   claim if result is some(spot) {
-    is_stop(window, path, spot) and is_in_node(window.cell_for(spot), node, 1)
+    is_stop(view, path, spot) and is_in_node(view.tree.window.cell_for(spot), node, 1)
   }
 
-  claim if window.is_tidy() {
+  claim if view.tree.window.is_tidy() {
     if result is some(spot) {
-      is_first_in(window, path, node, 1, window.cell_for(spot))
+      is_first_in(view, path, node, 1, view.tree.window.cell_for(spot))
     } else {
-      is_clear_in(window, path, node, 1)
+      is_clear_in(view, path, node, 1)
     }
   }
 
+  window = view.tree.window
   proof reading_is_right(window, node)
   chunk = window.chunk_at(corner)
   near = chunk.mask & @line.slots(corner, 1)
   var leaves = near & ahead
   proof if window.is_tidy() {
-    stops.masks_have_stops(window, path, @line, node, 1)
-    stops.masks_join(window, path, node, 1, near, ahead)
-    stops.flipping_keeps_stops(window, path, node, 1, leaves, @flip)
+    stops.masks_have_stops(view, path, @line, node, 1)
+    stops.masks_join(view, path, node, 1, near, ahead)
+    stops.flipping_keeps_stops(view, path, node, 1, leaves, @flip)
   }
 
   if leaves != 0 { leaves = flipped(leaves, @flip) }
   while leaves != 0 {
-    invariant if window.is_tidy() { has_stops(window, path, node, 1, leaves, @flip) }
+    invariant if window.is_tidy() { has_stops(view, path, node, 1, leaves, @flip) }
 
     slot: Slot = leaves.trailing_zeros() ^ @flip
     spec leaf = inner(node, slot, 1)
@@ -243,18 +248,18 @@ inline fn Scan.first_in_chunk(
       slot_is_inner(window, node, slot, 1)
     }
 
-    if @first_in_leaf(window, chunk, corner + 4 * spot_of_slot(slot), proof_only(leaf))
+    if @first_in_leaf(view, chunk, corner + 4 * spot_of_slot(slot), proof_only(leaf))
         is some(spot) {
       proof slot_has_its_cells(window.cell_for(spot), node, slot, 1)
       proof if window.is_tidy() {
-        stops.lowest_slot_is_first(window, path, node, 1, leaves, window.cell_for(spot))
+        stops.lowest_slot_is_first(view, path, node, 1, leaves, window.cell_for(spot))
       }
 
       return spot
     }
 
     proof if window.is_tidy() {
-      stops.clear_slot_comes_off(window, path, node, 1, leaves, @flip)
+      stops.clear_slot_comes_off(view, path, node, 1, leaves, @flip)
     }
 
     leaves &= leaves - 1
@@ -265,45 +270,48 @@ inline fn Scan.first_in_chunk(
 
 inline fn Scan.first_in_leaf(
   self,
-  window: Window,
+  view: Filtered,
   chunk: Chunk,
   corner: Spot,
   node: ProofOnly<[Int; 3]>,
 ) -> Spot? {
   spec path = @path()
-  proved require @is_for(window),
-    window.covers(node),
+  proved require @is_for(view.tree.window),
+    view.tree.window.covers(node),
     is_in_node(node, node, 0),
-    corner == window.spot_for(node)
-  proved require chunk == window.chunk_of(node), is_in_reach(@from, node)
+    corner == view.tree.window.spot_for(node)
+  proved require chunk == view.tree.window.chunk_of(node), is_in_reach(@from, node)
   claim if result is some(spot) {
-    is_stop(window, path, spot)
-      and is_in_node(window.cell_for(spot), node, 0)
-      and is_first_in(window, path, node, 0, window.cell_for(spot))
+    is_stop(view, path, spot)
+      and is_in_node(view.tree.window.cell_for(spot), node, 0)
+      and is_first_in(view, path, node, 0, view.tree.window.cell_for(spot))
   } else {
-    is_clear_in(window, path, node, 0)
+    is_clear_in(view, path, node, 0)
   }
 
+  window = view.tree.window
   proof reading_is_right(window, node)
   window.prefetch_paint(chunk, corner)
-  var cells = window.mask(chunk.masks, corner) & @line.slots(corner, 0)
+  near = window.mask(chunk.masks, corner) & @line.slots(corner, 0)
+  counted = view.counted(corner, near, node)
+  var cells = counted
   proof {
-    stops.masks_have_stops(window, path, @line, node, 0)
-    stops.flipping_keeps_stops(window, path, node, 0, cells, @flip)
-    masks.flipping_keeps_part(cells, window.leaf_of(node), @flip)
+    stops.masks_have_stops(view, path, @line, node, 0)
+    stops.flipping_keeps_stops(view, path, node, 0, cells, @flip)
+    masks.flipping_keeps_part(cells, counted, @flip)
   }
 
   if cells != 0 { cells = flipped(cells, @flip) }
   while cells != 0 {
     // Any block of this leaf that's on the ray is in a slot that's left.
-    invariant has_stops(window, path, node, 0, cells, @flip)
-    invariant masks.is_part(cells, window.leaf_of(node), @flip)
+    invariant has_stops(view, path, node, 0, cells, @flip)
+    invariant masks.is_part(cells, counted, @flip)
 
     slot: Slot = cells.trailing_zeros() ^ @flip
     spec cell = inner(node, slot, 0)
     proof {
       lowest_slot_mirrors(cells, @flip)
-      masks.lowest_is_in_whole(cells, window.leaf_of(node), @flip)
+      masks.lowest_is_in_whole(cells, counted, @flip)
       slot_is_inner(window, node, slot, 0)
       reading_is_right(window, cell)
       stops.span_has_cell(window, path, @region, cell)
@@ -311,11 +319,11 @@ inline fn Scan.first_in_leaf(
 
     spot = corner + spot_of_slot(slot)
     if @region.has(spot) and passes(@from, @travel, window.cell_at(spot)) {
-      proof stops.lowest_slot_is_first(window, path, node, 0, cells, cell)
+      proof stops.lowest_slot_is_first(view, path, node, 0, cells, cell)
       return spot
     }
 
-    proof stops.clear_slot_comes_off(window, path, node, 0, cells, @flip)
+    proof stops.clear_slot_comes_off(view, path, node, 0, cells, @flip)
     cells &= cells - 1
   }
 

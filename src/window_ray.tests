@@ -1,6 +1,8 @@
 import random
+import ./filter { no_filter }
 import ./space { Cell, Hitbox, Motion }
 import ./sweep { is_swept_in_window }
+import ./tree { Tree }
 
 // A cell that's at least 2,000 from the origin on some axis.
 fn distant_cell(edit rng: random.Rng) -> Cell {
@@ -34,7 +36,7 @@ test "distant blocks never send a query at the main area down from the tree's ro
     from = Cell(rng.below(48), rng.below(16), rng.below(48)).center()
     to = from.moved(offset(edit rng, 1000))
     first = tree.window.spot_of(first_cell(from, to)) else panic("the area is in the window")
-    expect walk_chunks(tree, from, to, first) is not :unknown
+    expect walk_chunks(Filtered { tree, filter: no_filter }, from, to, first) is not :unknown
 
     low = from.moved(offset(edit rng, 20))
     box = Hitbox { low, high: low.moved(Motion { x: 600, y: 1800, z: 600 }) }

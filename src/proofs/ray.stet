@@ -3,9 +3,9 @@
 part of ray
 
 // The tree holds this cell, which is on the ray, and none that's before it.
-spec fn is_first_held(tree: Tree, ray: Ray, first: [Int; 3]) -> Bool {
-  ray.meets(first, 1) and tree.holds_cell(first) and every cell: [Int; 3] {
-    if ray.meets(cell, 1) and tree.has_block(cell) { ray.is_no_later(first, cell) }
+spec fn is_first_held(view: Filtered, ray: Ray, first: [Int; 3]) -> Bool {
+  ray.meets(first, 1) and view.holds_cell(first) and every cell: [Int; 3] {
+    if ray.meets(cell, 1) and view.has_block(cell) { ray.is_no_later(first, cell) }
   }
 }
 
@@ -76,22 +76,22 @@ spec fn is_no_later(cell: [Int; 3], other: [Int; 3]) -> Bool {
   cell[0] <= other[0] and cell[1] <= other[1] and cell[2] <= other[2]
 }
 
-spec fn Walk.is_block(self, tree: Tree, cell: [Int; 3]) -> Bool {
-  @is_in_root(cell) and @is_on_ray(cell) and tree.holds(@key(cell))
+spec fn Walk.is_block(self, view: Filtered, cell: [Int; 3]) -> Bool {
+  @is_in_root(cell) and @is_on_ray(cell) and view.holds_cell(@cell(cell))
 }
 
-spec fn Walk.is_clear_up_to(self, tree: Tree, first: [Int; 3]) -> Bool {
+spec fn Walk.is_clear_up_to(self, view: Filtered, first: [Int; 3]) -> Bool {
   every cell: [Int; 3] {
-    if @is_block(tree, cell) { is_no_later(first, cell) }
+    if @is_block(view, cell) { is_no_later(first, cell) }
   }
 }
 
 // No block on the ray is in the same slot as this cell, at this level.
-spec fn Walk.is_clear_around(self, tree: Tree, inside: [Int; 3], level: Int) -> Bool {
+spec fn Walk.is_clear_around(self, view: Filtered, inside: [Int; 3], level: Int) -> Bool {
   require 0 <= level <= max_levels
 
   every cell: [Int; 3] {
-    if @is_block(tree, cell) { coarse(cell, level) != coarse(inside, level) }
+    if @is_block(view, cell) { coarse(cell, level) != coarse(inside, level) }
   }
 }
 
@@ -111,13 +111,14 @@ spec fn node_end(cell: [Int; 3], level: Level, axis: Axis) -> Int {
 
 spec fn Walk.is_path(
   self,
-  tree: Tree,
+  view: Filtered,
   path: [Node; max_levels],
   cell: [Int; 3],
   lowest: Level,
 ) -> Bool {
-  @is_in_root(cell)
-    and every level in lowest..@root_level + 1 { path[level] == tree.node_at(@key(cell), level) }
+  @is_in_root(cell) and every level in lowest..@root_level + 1 {
+    view.is_sifted(path[level], view.tree.node_at(@key(cell), level), level)
+  }
 }
 
 // The order of crossings
@@ -663,12 +664,21 @@ proof fn nodes_mirror(walk: Walk, cell: [Int; 3], other: [Int; 3], level: Level)
 }
 
 // A block that's in a cell's node has its slot there.
-proof fn block_has_slot(world: Tree, walk: Walk, inside: [Int; 3], cell: [Int; 3], level: Level) {
-  require walk.is_in(world),
+proof fn block_has_slot(
+  view: Filtered,
+  walk: Walk,
+  inside: [Int; 3],
+  cell: [Int; 3],
+  level: Level,
+) {
+  spec world = view.tree
+
+  require walk.is_in(view.tree),
     walk.is_in_root(inside),
-    walk.is_block(world, cell),
+    walk.is_block(view, cell),
     level <= walk.root_level
   require coarse(cell, level + 1) == coarse(inside, level + 1)
+
   claim world.node_at(walk.key(inside), level).has(slot_of(cell, level) ^ flip_for(walk.ray.travel))
 
   nodes_mirror(walk, cell, inside, level)
@@ -677,39 +687,39 @@ proof fn block_has_slot(world: Tree, walk: Walk, inside: [Int; 3], cell: [Int; 3
   slot_mirrors(walk, cell, level)
 }
 
-proof fn empty_slot_is_clear(tree: Tree, walk: Walk, inside: [Int; 3], level: Level) {
-  require walk.is_in(tree), walk.is_in_root(inside), level <= walk.root_level
-  require not tree.node_at(walk.key(inside), level)
+proof fn empty_slot_is_clear(view: Filtered, walk: Walk, inside: [Int; 3], level: Level) {
+  require walk.is_in(view.tree), walk.is_in_root(inside), level <= walk.root_level
+  require not view.tree.node_at(walk.key(inside), level)
     .has(slot_of(inside, level) ^ flip_for(walk.ray.travel))
-  claim walk.is_clear_around(tree, inside, level)
+  claim walk.is_clear_around(view, inside, level)
 
   prove every cell: [Int; 3] {
-    if walk.is_block(tree, cell) { coarse(cell, level) != coarse(inside, level) }
+    if walk.is_block(view, cell) { coarse(cell, level) != coarse(inside, level) }
   } by {
     coarser(cell, level)
     coarser(inside, level)
-    block_has_slot(tree, walk, inside, cell, level)
+    block_has_slot(view, walk, inside, cell, level)
   }
 }
 
-proof fn nothing_onward(tree: Tree, walk: Walk, start: [Int; 3], level: Level) {
-  require walk.is_in(tree), walk.is_in_root(start), level <= walk.root_level
-  require walk.is_clear_up_to(tree, start), walk.is_clear_around(tree, start, level)
+proof fn nothing_onward(view: Filtered, walk: Walk, start: [Int; 3], level: Level) {
+  require walk.is_in(view.tree), walk.is_in_root(start), level <= walk.root_level
+  require walk.is_clear_up_to(view, start), walk.is_clear_around(view, start, level)
 
   spec slot = slot_of(start, level) ^ flip_for(walk.ray.travel)
   spec onward = slots_onward(octant_of(walk.ray.travel), slot)
 
-  require tree.node_at(walk.key(start), level).mask & onward & ~bit(slot) == 0
+  require view.tree.node_at(walk.key(start), level).mask & onward & ~bit(slot) == 0
 
-  claim walk.is_clear_around(tree, start, level + 1)
+  claim walk.is_clear_around(view, start, level + 1)
 
   prove every cell: [Int; 3] {
-    if walk.is_block(tree, cell) { coarse(cell, level + 1) != coarse(start, level + 1) }
+    if walk.is_block(view, cell) { coarse(cell, level + 1) != coarse(start, level + 1) }
   } by {
     spec other = slot_of(cell, level) ^ flip_for(walk.ray.travel)
-    block_has_slot(tree, walk, start, cell, level)
+    block_has_slot(view, walk, start, cell, level)
     later_slot_is_onward(walk.ray.travel, start, cell, level)
-    prove has_bit(tree.node_at(walk.key(start), level).mask & onward & ~bit(slot), other)
+    prove has_bit(view.tree.node_at(walk.key(start), level).mask & onward & ~bit(slot), other)
   }
 }
 
@@ -736,37 +746,40 @@ proof fn later_slot_is_onward(travel: Travel, cell: [Int; 3], later: [Int; 3], l
 }
 
 proof fn scan_leaves_nothing(
-  tree: Tree,
+  view: Filtered,
   walk: Walk,
   start: [Int; 3],
   level: Level,
   axis: Axis,
   plane: Int,
 ) {
-  require walk.is_in(tree), walk.is_in_root(start), walk.is_on_ray(start), level <= walk.root_level
-  require walk.is_clear_up_to(tree, start), walk.is_clear_around(tree, start, level)
+  require walk.is_in(view.tree),
+    walk.is_in_root(start),
+    walk.is_on_ray(start),
+    level <= walk.root_level
+  require walk.is_clear_up_to(view, start), walk.is_clear_around(view, start, level)
 
-  spec node = tree.node_at(walk.key(start), level)
+  spec node = view.tree.node_at(walk.key(start), level)
 
   require walk.is_scanned(start, node, level, axis, plane)
 
   claim plane > start[axis]
   claim every cell: [Int; 3] {
-    if walk.is_block(tree, cell) { cell[axis] >= plane }
+    if walk.is_block(view, cell) { cell[axis] >= plane }
   }
 
-  claim if (plane & (node_width(level) - 1)) == 0 { walk.is_clear_around(tree, start, level + 1) }
+  claim if (plane & (node_width(level) - 1)) == 0 { walk.is_clear_around(view, start, level + 1) }
 
   unfold walk.is_scanned(start, node, level, axis, plane)
   prove every cell: [Int; 3] {
-    if walk.is_block(tree, cell) { cell[axis] >= plane }
+    if walk.is_block(view, cell) { cell[axis] >= plane }
   } by {
-    block_has_slot(tree, walk, start, cell, level)
+    block_has_slot(view, walk, start, cell, level)
   }
 
   if plane == node_end(start, level, axis) {
     prove every cell: [Int; 3] {
-      if walk.is_block(tree, cell) { coarse(cell, level + 1) != coarse(start, level + 1) }
+      if walk.is_block(view, cell) { coarse(cell, level + 1) != coarse(start, level + 1) }
     } by {
       node_ends(start, cell, level, axis)
     }
@@ -783,7 +796,7 @@ proof fn node_ends(start: [Int; 3], cell: [Int; 3], level: Level, axis: Axis) {
 }
 
 proof fn leap_stays_in_node(
-  world: Tree,
+  view: Filtered,
   walk: Walk,
   path: [Node; max_levels],
   start: [Int; 3],
@@ -792,16 +805,19 @@ proof fn leap_stays_in_node(
   axis: Axis,
   plane: Int,
 ) {
-  require walk.is_in(world),
+  spec world = view.tree
+
+  require walk.is_in(view.tree),
     walk.is_on_ray(start),
     level <= walk.root_level,
-    walk.is_path(world, path, start, level)
+    walk.is_path(view, path, start, level)
   require walk.is_scanned(start, path[level], level, axis, plane),
     (plane & (node_width(level) - 1)) != 0
   require walk.is_on_ray(cell), walk.is_entered_at(cell, axis, plane)
+
   claim is_no_later(start, cell)
     and start[axis] < cell[axis]
-    and walk.is_path(world, path, cell, level)
+    and walk.is_path(view, path, cell, level)
 
   unfold walk.is_scanned(start, path[level], level, axis, plane)
   leap_goes_forward(walk, start, cell, axis, plane)
@@ -870,49 +886,49 @@ proof fn mirroring_keeps_the_ray(walk: Walk, mirrored: [Int; 3]) {
   path.by_pairs(ray, cell, 1)
 }
 
-proof fn block_is_mirrored(tree: Tree, walk: Walk, cell: [Int; 3]) {
-  require walk.is_in(tree), walk.ray.meets(cell, 1), tree.has_block(cell)
-  claim walk.is_block(tree, walk.mirrored(cell))
+proof fn block_is_mirrored(view: Filtered, walk: Walk, cell: [Int; 3]) {
+  require walk.is_in(view.tree), walk.ray.meets(cell, 1), view.has_block(cell)
+  claim walk.is_block(view, walk.mirrored(cell))
 
   mirroring_keeps_the_ray(walk, walk.mirrored(cell))
 }
 
-proof fn none_is_none(tree: Tree, walk: Walk) {
-  require walk.is_in(tree), every cell: [Int; 3] { not walk.is_block(tree, cell) }
-  claim is_unblocked(tree, walk.ray)
+proof fn none_is_none(view: Filtered, walk: Walk) {
+  require walk.is_in(view.tree), every cell: [Int; 3] { not walk.is_block(view, cell) }
+  claim is_unblocked(view, walk.ray)
 
-  prove every cell: [Int; 3] { not (walk.ray.meets(cell, 1) and tree.has_block(cell)) } by {
-    block_is_mirrored(tree, walk, cell)
+  prove every cell: [Int; 3] { not (walk.ray.meets(cell, 1) and view.has_block(cell)) } by {
+    block_is_mirrored(view, walk, cell)
   }
 }
 
-proof fn root_is_clear(tree: Tree, walk: Walk, inside: [Int; 3]) {
-  require walk.is_in(tree),
+proof fn root_is_clear(view: Filtered, walk: Walk, inside: [Int; 3]) {
+  require walk.is_in(view.tree),
     walk.is_in_root(inside),
-    walk.is_clear_around(tree, inside, walk.root_level + 1)
-  claim is_unblocked(tree, walk.ray)
+    walk.is_clear_around(view, inside, walk.root_level + 1)
+  claim is_unblocked(view, walk.ray)
 
   prove every cell: [Int; 3] {
     if walk.is_in_root(cell) { coarse(cell, walk.root_level + 1) == [0; 3] }
   }
 
-  none_is_none(tree, walk)
+  none_is_none(view, walk)
 }
 
-proof fn first_is_first(tree: Tree, walk: Walk, first: [Int; 3]) {
-  require walk.is_in(tree),
+proof fn first_is_first(view: Filtered, walk: Walk, first: [Int; 3]) {
+  require walk.is_in(view.tree),
     walk.is_in_root(first),
     walk.is_on_ray(first),
-    walk.is_clear_up_to(tree, first)
-  require tree.node_at(walk.key(first), 0).has(slot_of(walk.key(first), 0))
-  claim is_first_held(tree, walk.ray, walk.cell(first))
+    walk.is_clear_up_to(view, first)
+  require view.tree.node_at(walk.key(first), 0).has(slot_of(walk.key(first), 0))
+  claim is_first_held(view, walk.ray, walk.cell(first))
 
   mirroring_keeps_the_ray(walk, first)
   prove every cell: [Int; 3] {
-    if walk.ray.meets(cell, 1) and tree.has_block(cell) {
+    if walk.ray.meets(cell, 1) and view.has_block(cell) {
       walk.ray.is_no_later(walk.cell(first), cell)
     }
   } by {
-    block_is_mirrored(tree, walk, cell)
+    block_is_mirrored(view, walk, cell)
   }
 }

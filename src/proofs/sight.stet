@@ -9,18 +9,19 @@ spec fn Listing.node(self, window: Window, at: Int) -> [Int; 3] {
   window.cell_for(@corners[at])
 }
 
-spec fn Listing.is_entry(self, window: Window, ray: Ray, at: Int) -> Bool {
-  0 <= at <= max_chunks and is_entry(window, ray, @corners[at], @near[at], @rows[at])
+spec fn Listing.is_entry(self, view: Filtered, ray: Ray, at: Int) -> Bool {
+  0 <= at <= max_chunks and is_entry(view, ray, @corners[at], @near[at], @rows[at])
 }
 
-spec fn is_entry(window: Window, ray: Ray, corner: Spot, near: u64, row: u32) -> Bool {
+spec fn is_entry(view: Filtered, ray: Ray, corner: Spot, near: u64, row: u32) -> Bool {
+  window = view.tree.window
   node = window.cell_for(corner)
   window.covers(node)
     and is_in_node(node, node, 1)
     and corner == window.spot_for(node)
     and row == window.chunk_of(node).masks
     and is_near(ray.from, node)
-    and if window.is_tidy() { has_stops(window, ray, node, 1, near, 0) }
+    and if window.is_tidy() { has_stops(view, ray, node, 1, near, 0) }
 }
 
 // Whether a cell is in one of the first `count` chunks.
@@ -69,16 +70,18 @@ proof fn quarter_is_packed(ray: Ray, start: Spot, point: u64, count: Int) {
   prove (point >> 12) & (0xff * every_field) == (x >> 12) + ((y >> 12) << 21) + ((z >> 12) << 42)
 }
 
-proof fn quarter_is_read(window: Window, from: Point, to: Point, count: Int) {
+proof fn quarter_is_read(view: Filtered, from: Point, to: Point, count: Int) {
+  spec window = view.tree.window
+
   require is_suitable(window, from, to), 1 <= count <= 3
 
   spec ray = ray_between(from, to)
   spec cell = ray.quarter(count)
   spec spot = spot_from(from, window.spot_for(cell_holding(from)), cell)
   claim window.has(spot) and window.has_row(window.chunk_at(spot).masks)
-  claim if has_bit(window.mask_at(spot), slot_at(spot, 0)) { not is_all_clear(window, ray) }
+  claim if has_bit(window.mask_at(spot), slot_at(spot, 0)) { not is_all_clear(view, ray) }
   claim if window.is_tidy() and has_bit(window.chunk_at(spot).full, slot_at(spot, 1)) {
-    not is_all_clear(window, ray)
+    not is_all_clear(view, ray)
   }
 
   quarter_is_met(ray, count)
@@ -86,16 +89,17 @@ proof fn quarter_is_read(window: Window, from: Point, to: Point, count: Int) {
   prove spot == window.spot_for(cell)
   reading_is_right(window, cell)
   spot_is_right(window, cell)
-  prove if window.has_block(cell) { blocks(window, ray, cell) }
+  prove if view.window_has(cell) { blocks(view, ray, cell) }
 }
 
 // Writing the entry after the others leaves those as they were.
-proof fn entry_is_added(window: Window, ray: Ray, before: Listing, list: Listing, node: [Int; 3]) {
+proof fn entry_is_added(view: Filtered, ray: Ray, before: Listing, list: Listing, node: [Int; 3]) {
+  spec window = view.tree.window
   spec last = before.last
 
   require 0 <= last < max_chunks,
     list.last == last,
-    list.is_entry(window, ray, last),
+    list.is_entry(view, ray, last),
     list.node(window, last) == node
   require every at in 0..last {
     list.corners[at] == before.corners[at]
@@ -103,9 +107,9 @@ proof fn entry_is_added(window: Window, ray: Ray, before: Listing, list: Listing
       and list.rows[at] == before.rows[at]
   }
 
-  require every at in 0..last { before.is_entry(window, ray, at) }
+  require every at in 0..last { before.is_entry(view, ray, at) }
 
-  claim every at in 0..last + 1 { list.is_entry(window, ray, at) }
+  claim every at in 0..last + 1 { list.is_entry(view, ray, at) }
   claim every cell: [Int; 3] {
     list.has(window, cell, last) == before.has(window, cell, last)
   }
@@ -117,43 +121,45 @@ proof fn entry_is_added(window: Window, ray: Ray, before: Listing, list: Listing
   prove list.near[0..last] == before.near[0..last]
 }
 
-spec fn Listing.has_all_before(self, window: Window, ray: Ray, node: [Int; 3]) -> Bool {
+spec fn Listing.has_all_before(self, view: Filtered, ray: Ray, node: [Int; 3]) -> Bool {
   every cell: [Int; 3] {
-    if blocks(window, ray, cell) {
-      ray.is_no_later(node, stops.chunk_around(cell)) or @has(window, cell, @last)
+    if blocks(view, ray, cell) {
+      ray.is_no_later(node, stops.chunk_around(cell)) or @has(view.tree.window, cell, @last)
     }
   }
 }
 
-proof fn last_chunk_is_last(window: Window, ray: Ray, list: Listing, node: [Int; 3]) {
-  require 0 <= list.last < max_chunks, list.has_all_before(window, ray, node)
-  require list.node(window, list.last) == node, node == stops.chunk_around(ray.last_cell())
+proof fn last_chunk_is_last(view: Filtered, ray: Ray, list: Listing, node: [Int; 3]) {
+  require 0 <= list.last < max_chunks, list.has_all_before(view, ray, node)
+  require list.node(view.tree.window, list.last) == node,
+    node == stops.chunk_around(ray.last_cell())
   claim every cell: [Int; 3] {
-    if blocks(window, ray, cell) { list.has(window, cell, list.last + 1) }
+    if blocks(view, ray, cell) { list.has(view.tree.window, cell, list.last + 1) }
   }
 }
 
 proof fn chunk_is_passed(
-  window: Window,
+  view: Filtered,
   ray: Ray,
   before: Listing,
   list: Listing,
   node: [Int; 3],
   next: [Int; 3],
 ) {
+  spec window = view.tree.window
   spec end = stops.chunk_around(ray.last_cell())
   spec last = before.last
 
   require 0 <= last < max_chunks,
-    before.is_entry(window, ray, last),
+    before.is_entry(view, ray, last),
     before.node(window, last) == node
   require list.corners == before.corners, list.last == last + Int(before.near[last] != 0)
   require ray.meets(node, 16), ray.steps_to(node, 16, next), node != end, window.covers(end)
-  require if window.is_tidy() { before.has_all_before(window, ray, node) }
+  require if window.is_tidy() { before.has_all_before(view, ray, node) }
 
   claim window.covers(next) and ray.spans(next, 16)
   claim 0 <= steps_between(next, end) == steps_between(node, end) - 16
-  claim if window.is_tidy() { list.has_all_before(window, ray, next) }
+  claim if window.is_tidy() { list.has_all_before(view, ray, next) }
 
   ends_are_met(ray)
   prove ray.is_no_later(node, end)
@@ -162,7 +168,7 @@ proof fn chunk_is_passed(
 
   if window.is_tidy() {
     prove every cell: [Int; 3] {
-      if blocks(window, ray, cell) {
+      if blocks(view, ray, cell) {
         ray.is_no_later(next, stops.chunk_around(cell)) or list.has(window, cell, list.last)
       }
     } by {
