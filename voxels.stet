@@ -160,7 +160,9 @@ pub proof fn filtered_sight_is_mutual(world: World, me: Point, you: Point, filte
 // Moves a box in a straight line until it would enter a block, and leaves it touching that block. A
 // box that already overlaps a block doesn't move, and its hit has no face. It fails if the whole
 // motion would take the box outside the world.
-pub fn World.sweep(self, box: Hitbox, motion: Motion) -> Sweep fails OutsideWorld {
+pub fn World.sweep(self, box: Hitbox, motion: Motion, filter: Filter = no_filter) -> Sweep
+    fails OutsideWorld {
+  spec view = @view(filter)
   claim never allocates
   claim terminates
   claim never panics except [
@@ -176,28 +178,30 @@ pub fn World.sweep(self, box: Hitbox, motion: Motion) -> Sweep fails OutsideWorl
   claim succeeds == stays_in_world(box, motion)
 
   // It stops at the first block in its way, by the rules for ties, or else goes all the way.
-  claim if succeeds and @tree.is_sound() {
-    is_sweep(@tree, box, motion, result) and is_short_of_end(box, motion, result)
+  claim if succeeds and view.is_sound() {
+    is_sweep(view, box, motion, result) and is_short_of_end(box, motion, result)
   }
 
   // Unless it starts in a block, it passes through none and ends in none.
-  claim if succeeds and @tree.is_sound() and not is_in_block(@tree, box) {
-    is_way_clear(@tree, box, motion, result) and not is_in_block(@tree, result.box)
+  claim if succeeds and view.is_sound() and not is_in_block(view, box) {
+    is_way_clear(view, box, motion, result) and not is_in_block(view, result.box)
   }
 
   // It's only stopped by a block that it would enter, and never at a seam.
-  claim if succeeds and @tree.is_sound() and result.hit is some(hit) {
-    is_stop_fair(@tree, box, motion, hit)
+  claim if succeeds and view.is_sound() and result.hit is some(hit) {
+    is_stop_fair(view, box, motion, hit)
   }
 
-  swept = sweep.sweep(@tree, box, motion)
-  proof if @tree.is_sound() { sweep_is_safe(@tree, box, motion, swept) }
+  swept = sweep.sweep(@view(filter), box, motion)
+  proof if view.is_sound() { sweep_is_safe(view, box, motion, swept) }
   swept
 }
 
 // Sweeps a box, and after each hit carries on with the part of the motion that runs along that
 // face. This is the call for moving a player. It fails when `sweep` would.
-pub fn World.slide(self, box: Hitbox, motion: Motion) -> Slide fails OutsideWorld {
+pub fn World.slide(self, box: Hitbox, motion: Motion, filter: Filter = no_filter) -> Slide
+    fails OutsideWorld {
+  spec view = @view(filter)
   claim never allocates
   claim terminates
   claim never panics except [
@@ -213,9 +217,9 @@ pub fn World.slide(self, box: Hitbox, motion: Motion) -> Slide fails OutsideWorl
   claim succeeds == stays_in_world(box, motion)
 
   // Unless it starts in a block, it passes through none and ends in none.
-  claim if succeeds and @tree.is_sound() { is_slide(@tree, box, motion, result) }
+  claim if succeeds and view.is_sound() { is_slide(view, box, motion, result) }
 
-  slide.slide(@tree, box, motion)
+  slide.slide(@view(filter), box, motion)
 }
 
 pub fn World.block_count(self) -> Size { @tree.block_count() }

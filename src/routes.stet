@@ -2,9 +2,9 @@
 // of slides. It has no code.
 
 import ./crossing { Crossing, Travel }
+import ./filtered { Filtered }
 import ./moves { Move, Time }
 import ./space { Hitbox }
-import ./tree { Tree }
 
 // Where a box is.
 pub spec data Place { low: [Int; 3], high: [Int; 3] }
@@ -21,19 +21,19 @@ pub spec fn is_along(travel: Travel, way: Way) -> Bool {
 // A slide has a leg for each axis on which it's stopped, and one more for the rest of its motion.
 pub const max_legs = 4
 
-pub spec fn has_clear_way(tree: Tree, way: Way, start: Place, end: Place) -> Bool {
-  any legs in 0..=max_legs { has_route(tree, way, start, end, legs) }
+pub spec fn has_clear_way(view: Filtered, way: Way, start: Place, end: Place) -> Bool {
+  any legs in 0..=max_legs { has_route(view, way, start, end, legs) }
 }
 
 // The box gets from start to end in this many straight legs, each of which is clear.
-pub spec fn has_route(tree: Tree, way: Way, start: Place, end: Place, legs: Int) -> Bool {
+pub spec fn has_route(view: Filtered, way: Way, start: Place, end: Place, legs: Int) -> Bool {
   opaque
 
-  any places: [Place] { is_route(tree, way, start, end, legs, places) }
+  any places: [Place] { is_route(view, way, start, end, legs, places) }
 }
 
 spec fn is_route(
-  tree: Tree,
+  view: Filtered,
   way: Way,
   start: Place,
   end: Place,
@@ -44,28 +44,28 @@ spec fn is_route(
     and legs >= 0
     and places[0] == start
     and places[legs] == end
-    and every leg in 0..legs { has_leg(tree, way, places[leg], places[leg + 1]) }
+    and every leg in 0..legs { has_leg(view, way, places[leg], places[leg + 1]) }
 }
 
 // A leg is the first part of some move. The box is in no block at any moment of that part, and its
 // place is then rounded by less than a unit.
-spec fn has_leg(tree: Tree, way: Way, start: Place, end: Place) -> Bool {
+spec fn has_leg(view: Filtered, way: Way, start: Place, end: Place) -> Bool {
   opaque
 
   any travel: Travel {
     any until: Time {
       move = Move { low: start.low, high: start.high, travel }
       is_along(travel, way)
-        and is_clear_until(tree, move, until)
+        and is_clear_until(view, move, until)
         and is_rounded_to(move, until, end)
     }
   }
 }
 
-pub spec fn is_clear_until(tree: Tree, move: Move, until: Time) -> Bool {
+pub spec fn is_clear_until(view: Filtered, move: Move, until: Time) -> Bool {
   until.is_in_move() and every cell: [Int; 3] {
     every time: Time {
-      if tree.has_block(cell) and move.overlaps(cell, time) {
+      if view.has_block(cell) and move.overlaps(cell, time) {
         until.gone * time.whole < time.gone * until.whole
       }
     }
@@ -87,19 +87,19 @@ pub spec fn time_of(stop: Crossing?) -> Time {
 }
 
 proof fn route_is_known(
-  tree: Tree,
+  view: Filtered,
   way: Way,
   start: Place,
   end: Place,
   legs: Int,
   places: [Place],
 ) {
-  require is_route(tree, way, start, end, legs, places)
-  claim has_route(tree, way, start, end, legs)
+  require is_route(view, way, start, end, legs, places)
+  claim has_route(view, way, start, end, legs)
 }
 
 proof fn route_is_longer(
-  tree: Tree,
+  view: Filtered,
   way: Way,
   start: Place,
   turn: Place,
@@ -108,22 +108,22 @@ proof fn route_is_longer(
   places: [Place],
 ) {
   require legs < max_legs,
-    is_route(tree, way, start, turn, legs, places),
-    has_leg(tree, way, turn, end)
-  claim has_route(tree, way, start, end, legs + 1)
+    is_route(view, way, start, turn, legs, places),
+    has_leg(view, way, turn, end)
+  claim has_route(view, way, start, end, legs + 1)
 
   spec longer = places + [end]
-  prove every leg in 0..legs + 1 { has_leg(tree, way, longer[leg], longer[leg + 1]) }
+  prove every leg in 0..legs + 1 { has_leg(view, way, longer[leg], longer[leg + 1]) }
 }
 
-pub proof fn route_starts(tree: Tree, way: Way, start: Place) {
-  claim has_route(tree, way, start, start, 0)
+pub proof fn route_starts(view: Filtered, way: Way, start: Place) {
+  claim has_route(view, way, start, start, 0)
 
-  route_is_known(tree, way, start, start, 0, [start])
+  route_is_known(view, way, start, start, 0, [start])
 }
 
 pub proof fn route_goes_on(
-  tree: Tree,
+  view: Filtered,
   way: Way,
   start: Place,
   legs: Int,
@@ -133,17 +133,17 @@ pub proof fn route_goes_on(
 ) {
   spec turn = Place { low: move.low, high: move.high }
 
-  require 0 <= legs < max_legs, has_route(tree, way, start, turn, legs)
+  require 0 <= legs < max_legs, has_route(view, way, start, turn, legs)
   require is_along(move.travel, way),
-    is_clear_until(tree, move, until),
+    is_clear_until(view, move, until),
     is_rounded_to(move, until, end)
 
-  claim has_route(tree, way, start, end, legs + 1)
+  claim has_route(view, way, start, end, legs + 1)
 
   prove every places: [Place] {
-    if is_route(tree, way, start, turn, legs, places) { has_route(tree, way, start, end, legs + 1) }
+    if is_route(view, way, start, turn, legs, places) { has_route(view, way, start, end, legs + 1) }
   } by {
-    route_is_longer(tree, way, start, turn, end, legs, places)
+    route_is_longer(view, way, start, turn, end, legs, places)
   }
 }
 

@@ -6,6 +6,7 @@
 part proofs/short_slide
 
 import ./crossing { Crossing, Travel, crosses_first, gone_is_on_the_way, speed_of }
+import ./filtered { Filtered, window_agrees }
 import ./masks { Digit, digit_of, slots_between, slots_from }
 import ./moves {
   Move, Time, move_of, overlap_is_meeting, ratios_are_ordered, rounding_adds_no_overlap,
@@ -18,19 +19,19 @@ import ./routes {
 import ./slide { Slide, is_slide, stop_bit }
 import ./space { Axis, Coordinate, Hitbox, Motion, Point, block_size, unit_bits }
 import ./sweep { is_in_block, stays_in_world }
-import ./tree { Slot, Tree, window_agrees }
+import ./tree { Slot }
 import ./window {
-  Spot, Window, digits_decide, field_bits, field_of, is_in_node, is_spot, node_is_shared,
-  reading_is_right, slot_in, spot_is_its_fields,
+  Region, Spot, Window, corner_of, every_field, spot_of_slot, digits_decide, field_bits, field_of,
+  is_in_node, is_spot, node_is_shared, reading_is_right, slot_in, spot_is_its_fields,
 }
 
 // Returns none if the motion or the box is too large, or isn't within the window.
-pub inline fn slide(tree: Tree, box: Hitbox, motion: Motion) -> Slide? {
+pub inline fn slide(view: Filtered, box: Hitbox, motion: Motion) -> Slide? {
   claim if result is some(slid) {
-    stays_in_world(box, motion) and if tree.is_sound() { is_slide(tree, box, motion, slid) }
+    stays_in_world(box, motion) and if view.is_sound() { is_slide(view, box, motion, slid) }
   }
 
-  window = tree.window
+  window = view.tree.window
   rest: Steps = [try Step.of(motion.x), try Step.of(motion.y), try Step.of(motion.z)]
   Hitbox { low, high } = box
   var mover = Mover { low: [low.x, low.y, low.z], high: [high.x, high.y, high.z], rest }
@@ -41,16 +42,16 @@ pub inline fn slide(tree: Tree, box: Hitbox, motion: Motion) -> Slide? {
   }
 
   spec start = mover
-  solid = solid_between(
-    window,
+  solid = counted_between(
+    view,
     try window.spot_of(first),
     try window.spot_of(last),
     proof_only(first),
     proof_only(last),
   )
-  slid = mover.slide(solid, proof_only(tree))
-  proof if tree.is_sound() {
-    mask_stands_for_tree(tree, solid, start, box, motion, slid, first, last)
+  slid = mover.slide(solid, proof_only(view))
+  proof if view.is_sound() {
+    mask_stands_for_tree(view, solid, start, box, motion, slid, first, last)
   }
 
   slid
@@ -62,6 +63,53 @@ type Steps = [Step; 3]
 // `stops` has a bit for each face that has stopped it.
 type Mover { low: [Coordinate; 3], high: [Coordinate; 3], rest: Steps, stops: u8 = 0 }
 
+// The cells from `first` to `last` whose blocks count.
+inline fn counted_between(
+  view: Filtered,
+  first: Spot,
+  last: Spot,
+  low: ProofOnly<[Int; 3]>,
+  high: ProofOnly<[Int; 3]>,
+) -> u64 {
+  proved require is_small_cuboid(view.tree.window, first, last, low, high)
+  claim is_counted_copy(view, result, low, high)
+
+  solid = solid_between(view.tree.window, first, last, low, high)
+  if view.filter.may_pass { sifted_between(view, solid, first, last, low, high) } else { solid }
+}
+
+// Takes the passed cells out of that mask. It only reads the paints of leaves that have any of it.
+simd fn sifted_between(
+  view: Filtered,
+  solid: u64,
+  first: Spot,
+  last: Spot,
+  low: ProofOnly<[Int; 3]>,
+  high: ProofOnly<[Int; 3]>,
+) -> u64 {
+  proved require is_small_cuboid(view.tree.window, first, last, low, high)
+  proved require is_copy_of(view.tree.window, solid, low, high)
+  claim is_counted_copy(view, result, low, high)
+
+  var rest = solid, counted: u64 = 0
+  for axis in 0..3 {
+    rest &= slots_around(axis, field_of(first, axis), field_of(last, axis))
+  }
+
+  while rest != 0 {
+    slot: Slot = rest.trailing_zeros()
+    spot = first
+      +% ((spot_of_slot(slot) +% (4 * every_field) -% (first & (3 * every_field)))
+        & (3 * every_field))
+    corner = corner_of(spot, 0)
+    cells = rest & Region { low: first, high: last }.slots(corner, 0)
+    counted |= view.counted(corner, cells, proof_only(view.tree.window.cell_for(corner)))
+    rest &= ~cells
+  }
+
+  counted
+}
+
 // The solid cells from `first` to `last`, which are in at most two leaves along each axis.
 inline fn solid_between(
   window: Window,
@@ -70,11 +118,7 @@ inline fn solid_between(
   low: ProofOnly<[Int; 3]>,
   high: ProofOnly<[Int; 3]>,
 ) -> u64 {
-  proved require window.covers(low),
-    window.covers(high),
-    first == window.spot_for(low),
-    last == window.spot_for(high)
-  proved require every axis in 0..3 { 0 <= high[axis] - low[axis] <= 3 }
+  proved require is_small_cuboid(window, first, last, low, high)
   claim is_copy_of(window, result, low, high)
 
   proof corners_are_read(window, low, high)
@@ -120,19 +164,19 @@ inline fn Mover.gap(self, axis: Axis) -> Int {
   (if @rest[axis] > 0 { -@high[axis] } else { @low[axis] }) & (block_size - 1)
 }
 
-inline fn Mover.slide(edit self, solid: u64, tree: ProofOnly<Tree>) -> Slide {
+inline fn Mover.slide(edit self, solid: u64, view: ProofOnly<Filtered>) -> Slide {
   proved require @is_valid(), @stops == 0
   claim (old self).leads_to(result.box)
   claim result.is_stuck == (old self).is_in(solid)
     and if result.is_stuck { (old self).is_at(result.box, [0; 3]) }
   claim result.is_stuck or not is_box_in(solid, result.box)
   claim if not (old self).can_reach(solid) { (old self).is_at(result.box, (old self).travel()) }
-  claim if (old self).knows_blocks(tree, solid) {
-    has_clear_way(tree, (old self).travel(), (old self).place(), place_of(result.box))
+  claim if (old self).knows_blocks(view, solid) {
+    has_clear_way(view, (old self).travel(), (old self).place(), place_of(result.box))
   }
 
   spec start = self
-  proof route_starts(tree, @travel(), @place())
+  proof route_starts(view, @travel(), @place())
 
   // Each pass but the last ends the motion on an axis that had some.
   for pass in 0..4 {
@@ -143,8 +187,8 @@ inline fn Mover.slide(edit self, solid: u64, tree: ProofOnly<Tree>) -> Slide {
       start.can_reach(solid) and not start.is_in(solid) and not @is_in(solid)
     }
 
-    invariant if start.knows_blocks(tree, solid) {
-      has_route(tree, start.travel(), start.place(), @place(), pass)
+    invariant if start.knows_blocks(view, solid) {
+      has_route(view, start.travel(), start.place(), @place(), pass)
     }
 
     // On each axis, the slots that the box is in now, and those that it's in or will come to.
@@ -160,15 +204,15 @@ inline fn Mover.slide(edit self, solid: u64, tree: ProofOnly<Tree>) -> Slide {
     is_free = (solid & reach[0] & reach[1] & reach[2]) == 0
     if not is_free and @first_stop(solid, now, reach) is some(stop) {
       @stop_at(stop, proof_only(solid))
-      proof move_is_leg(tree, solid, start, pass, turn, stop, self)
+      proof move_is_leg(view, solid, start, pass, turn, stop, self)
       continue
     }
 
     proof if is_free { unreached_is_clear(self, solid) }
     @finish(proof_only(solid))
-    proof move_is_leg(tree, solid, start, pass, turn, none, self)
-    prove if start.knows_blocks(tree, solid) {
-      has_clear_way(tree, start.travel(), start.place(), @place())
+    proof move_is_leg(view, solid, start, pass, turn, none, self)
+    prove if start.knows_blocks(view, solid) {
+      has_clear_way(view, start.travel(), start.place(), @place())
     }
 
     return Slide.ended(@box(), @stops)

@@ -1,6 +1,7 @@
 // Moves a box as a player would expect to move: what stops it on one axis leaves the others free.
 
 import ./crossing { Crossing, speed_of, travel_between }
+import ./filtered { Filtered }
 import ./moves { move_of }
 import ./routes {
   Place, has_clear_way, has_route, max_legs, place_of, route_goes_on, route_starts, stop_is_rounded,
@@ -12,7 +13,6 @@ import ./sweep {
   Sweep, is_in_block, is_short_of_end, is_sweep, is_travel, is_way_clear, stays_in_world, sweep,
   sweep_is_safe,
 }
-import ./tree { Tree }
 
 pub type Slide {
   pub readonly box: Hitbox,
@@ -36,12 +36,12 @@ internal fn Slide.ended(box: Hitbox, stops: u8) -> Slide { Slide { box, is_stuck
 
 // A box that starts in a block stays where it is. Any other passes through none and ends in none,
 // and goes all the way if there's none in the cuboid around its move.
-pub spec fn is_slide(tree: Tree, box: Hitbox, motion: Motion, slid: Slide) -> Bool {
+pub spec fn is_slide(view: Filtered, box: Hitbox, motion: Motion, slid: Slide) -> Bool {
   is_part_way(box, motion, slid.box)
-    and has_clear_way(tree, motion.axes(), place_of(box), place_of(slid.box))
-    and slid.is_stuck == is_in_block(tree, box)
-    and (if slid.is_stuck { slid.box == box } else { not is_in_block(tree, slid.box) })
-    and (is_near_block(tree, box, motion) or box.low.motion_to(slid.box.low) == motion)
+    and has_clear_way(view, motion.axes(), place_of(box), place_of(slid.box))
+    and slid.is_stuck == is_in_block(view, box)
+    and (if slid.is_stuck { slid.box == box } else { not is_in_block(view, slid.box) })
+    and (is_near_block(view, box, motion) or box.low.motion_to(slid.box.low) == motion)
 }
 
 // The box has kept its size, and has gone no further than its motion on any axis, nor backward.
@@ -53,26 +53,26 @@ spec fn is_part_way(box: Hitbox, motion: Motion, end: Hitbox) -> Bool {
   }
 }
 
-spec fn is_near_block(tree: Tree, box: Hitbox, motion: Motion) -> Bool {
+spec fn is_near_block(view: Filtered, box: Hitbox, motion: Motion) -> Bool {
   is_travel(motion) and any cell: [Int; 3] {
-    tree.has_block(cell) and move_of(box, [motion.x, motion.y, motion.z]).spans(cell, 1)
+    view.has_block(cell) and move_of(box, [motion.x, motion.y, motion.z]).spans(cell, 1)
   }
 }
 
-pub simd fn slide(tree: Tree, box: Hitbox, motion: Motion) -> Slide fails OutsideWorld {
+pub simd fn slide(view: Filtered, box: Hitbox, motion: Motion) -> Slide fails OutsideWorld {
   claim succeeds == stays_in_world(box, motion)
-  claim if succeeds and tree.is_sound() { is_slide(tree, box, motion, result) }
+  claim if succeeds and view.is_sound() { is_slide(view, box, motion, result) }
 
-  short_slide.slide(tree, box, motion) else slide_by_sweeps(tree, box, motion)
+  short_slide.slide(view, box, motion) else slide_by_sweeps(view, box, motion)
 }
 
-fn slide_by_sweeps(tree: Tree, start: Hitbox, motion: Motion) -> Slide fails OutsideWorld {
+fn slide_by_sweeps(view: Filtered, start: Hitbox, motion: Motion) -> Slide fails OutsideWorld {
   claim succeeds == stays_in_world(start, motion)
-  claim if succeeds and tree.is_sound() { is_slide(tree, start, motion, result) }
+  claim if succeeds and view.is_sound() { is_slide(view, start, motion, result) }
 
   var box = start, rest = motion.axes(), stops: u8 = 0
 
-  proof route_starts(tree, motion.axes(), place_of(start))
+  proof route_starts(view, motion.axes(), place_of(start))
 
   // Each hit ends the motion on an axis that had some, so there are at most three.
   for hits in 0..4 {
@@ -88,23 +88,23 @@ fn slide_by_sweeps(tree: Tree, start: Hitbox, motion: Motion) -> Slide fails Out
       stays_in_world(start, motion)
     }
 
-    invariant if hits > 0 and tree.is_sound() {
-      not is_in_block(tree, start)
-        and not is_in_block(tree, box)
-        and is_near_block(tree, start, motion)
+    invariant if hits > 0 and view.is_sound() {
+      not is_in_block(view, start)
+        and not is_in_block(view, box)
+        and is_near_block(view, start, motion)
     }
 
     // Each hit so far has ended a clear leg.
-    invariant if tree.is_sound() {
-      has_route(tree, motion.axes(), place_of(start), place_of(box), hits)
+    invariant if view.is_sound() {
+      has_route(view, motion.axes(), place_of(start), place_of(box), hits)
     }
 
     leg = Motion { x: rest[0], y: rest[1], z: rest[2] }
-    swept = sweep(tree, box, leg)
-    proof if tree.is_sound() {
-      sweep_is_safe(tree, box, leg, swept)
+    swept = sweep(view, box, leg)
+    proof if view.is_sound() {
+      sweep_is_safe(view, box, leg, swept)
       if not swept.is_stuck() {
-        sweep_is_leg(tree, motion.axes(), place_of(start), hits, box, leg, swept)
+        sweep_is_leg(view, motion.axes(), place_of(start), hits, box, leg, swept)
       }
     }
 
@@ -121,7 +121,7 @@ fn slide_by_sweeps(tree: Tree, start: Hitbox, motion: Motion) -> Slide fails Out
 }
 
 proof fn sweep_is_leg(
-  tree: Tree,
+  view: Filtered,
   way: routes.Way,
   start: Place,
   legs: Int,
@@ -130,13 +130,13 @@ proof fn sweep_is_leg(
   swept: Sweep,
 ) {
   require 0 <= legs < max_legs,
-    has_route(tree, way, start, place_of(box), legs),
+    has_route(view, way, start, place_of(box), legs),
     not swept.is_stuck()
   require is_travel(motion), routes.is_along([motion.x, motion.y, motion.z], way)
   require is_short_of_end(box, motion, swept),
-    is_sweep(tree, box, motion, swept),
-    is_way_clear(tree, box, motion, swept)
-  claim has_route(tree, way, start, place_of(swept.box), legs + 1)
+    is_sweep(view, box, motion, swept),
+    is_way_clear(view, box, motion, swept)
+  claim has_route(view, way, start, place_of(swept.box), legs + 1)
 
   spec (move, end) = (move_of(box, [motion.x, motion.y, motion.z]), place_of(swept.box))
   if swept.hit is some(hit) and hit.face is some(face) {
@@ -148,8 +148,8 @@ proof fn sweep_is_leg(
 
     spec gone = travel_between(box.low, swept.box.low)
     stop_is_rounded(move, stop, gone, end)
-    route_goes_on(tree, way, start, legs, move, time_of(stop), end)
+    route_goes_on(view, way, start, legs, move, time_of(stop), end)
   } else {
-    route_goes_on(tree, way, start, legs, move, time_of(none), end)
+    route_goes_on(view, way, start, legs, move, time_of(none), end)
   }
 }

@@ -9,6 +9,7 @@ import ./crossing {
   Crossing, Hit, Travel, crosses_first, entry, gap_to, gone_is_on_the_way, hit_at, is_face_ahead,
   speed_of, travel_between,
 }
+import ./filtered { Filtered, window_agrees }
 import ./lines { Band, Width, band_has_cell, is_in_reach, is_size, spot_from }
 import ./masks {
   Digit, digit_of, flip_for, flipped, is_part, lowest_comes_off, lowest_slot, lowest_slot_mirrors,
@@ -25,7 +26,7 @@ import ./space {
 }
 import ./tree {
   Key, Level, Node, Slot, Tree, block_has_nodes, corner_is_shared, is_corner, is_in_world,
-  is_within, key_offset, node_width, slot_corner, slot_is_cube, slot_of, slot_width, window_agrees,
+  is_within, key_offset, node_width, slot_corner, slot_is_cube, slot_of, slot_width,
 }
 import ./window {
   Chunk, LowLevel, Region, Spot, Window, field_bits, field_of, inner, is_in_node, is_level_with,
@@ -49,11 +50,12 @@ type Search {
   nearest: (Contact, Block)? = none,
 }
 
-pub simd fn sweep(tree: Tree, box: Hitbox, motion: Motion) -> Sweep fails OutsideWorld {
+pub simd fn sweep(view: Filtered, box: Hitbox, motion: Motion) -> Sweep fails OutsideWorld {
   claim succeeds == stays_in_world(box, motion)
   claim if succeeds { is_short_of_end(box, motion, result) }
-  claim if succeeds and tree.is_sound() { is_sweep(tree, box, motion, result) }
+  claim if succeeds and view.is_sound() { is_sweep(view, box, motion, result) }
 
+  tree = view.tree
   destination = box.moved(motion)
   Hitbox { low, high } = box
   var search = Search {
@@ -63,10 +65,10 @@ pub simd fn sweep(tree: Tree, box: Hitbox, motion: Motion) -> Sweep fails Outsid
   }
 
   search.bound_cells(search.travel)
-  if not search.visit_window(tree, box) {
+  if not search.visit_window(view, box) {
     corner = [tree.corner[0] - key_offset, tree.corner[1] - key_offset, tree.corner[2] - key_offset]
-    search.visit(tree, tree.root(), corner, tree.root_level)
-    prove search.is_done(tree)
+    search.visit(view, tree.root(), corner, tree.root_level)
+    prove search.is_done(view)
   }
 
   (contact, block) = search.nearest else return Sweep { box: destination, hit: none }
@@ -77,7 +79,7 @@ pub simd fn sweep(tree: Tree, box: Hitbox, motion: Motion) -> Sweep fails Outsid
       gone_is_on_the_way(stop, search.travel, travel_between(low, hit.point))
     }
 
-    if tree.is_sound() { window_agrees(tree, contact.corner) }
+    if view.is_sound() { window_agrees(view, contact.corner) }
   }
 
   Sweep { box: box.moved(low.motion_to(hit.point)), hit }
@@ -93,55 +95,62 @@ inline fn Search.bound_cells(edit self, travel: Travel) {
   }
 }
 
-simd fn Search.visit(edit self, tree: Tree, node: Node, corner: [Int; 3], level: Level) {
-  proved require @is_valid(tree), @is_bounded_by(@travel), is_node_at(tree, node, corner, level)
+simd fn Search.visit(edit self, view: Filtered, node: Node, corner: [Int; 3], level: Level) {
+  proved require @is_valid(view),
+    @is_bounded_by(@travel),
+    is_node_at(view.tree, node, corner, level)
   decreases 2 * level + 1
-  claim self == Search { ..old self, nearest: @nearest } and @is_valid(tree)
+  claim self == Search { ..old self, nearest: @nearest } and @is_valid(view)
   claim is_no_worse(@move(), @best(), (old self).best())
-  claim has_no_rival(tree, @move(), @best(), corner, node_width(level))
+  claim has_no_rival(view, @move(), @best(), corner, node_width(level))
 
   spec (move, start) = (@move(), self)
   flip = flip_for(@travel)
   in_reach = @slots_in_reach(corner, level)
-  var rest = flipped(node.mask & in_reach, flip)
-  proof node_has_rivals(tree, move, @best(), node, corner, level, in_reach, flip)
+  counted = view.sifted(Node { ..node, mask: node.mask & in_reach }, level).mask
+  var rest = flipped(counted, flip)
+  proof node_has_rivals(view, move, @best(), node, corner, level, in_reach, counted, flip)
   while rest != 0 {
     // Any block of this node that's nearer than the best so far is in a slot that's left.
-    invariant self == Search { ..start, nearest: @nearest } and @is_valid(tree)
+    invariant self == Search { ..start, nearest: @nearest } and @is_valid(view)
     invariant is_no_worse(move, @best(), start.best())
-    invariant is_part(rest, node.mask & in_reach, flip)
-    invariant is_in_mask(tree, move, @best(), corner, level, rest, flip)
+    invariant is_part(rest, counted, flip)
+    invariant is_in_mask(view, move, @best(), corner, level, rest, flip)
 
     spec (before, earlier) = (rest, @best())
     slot: Slot = rest.trailing_zeros() ^ flip
     proof {
       lowest_slot_mirrors(rest, flip)
-      masks.lowest_is_in_whole(rest, node.mask & in_reach, flip)
+      masks.lowest_is_in_whole(rest, counted, flip)
     }
 
     rest &= rest - 1
     prove node.has(slot) and has_bit(in_reach, slot)
-    @visit_slot(tree, node, corner, level, slot)
-    proof slot_comes_off(tree, move, earlier, @best(), corner, level, before, flip)
+    @visit_slot(view, node, corner, level, slot)
+    proof slot_comes_off(view, move, earlier, @best(), corner, level, before, flip)
   }
 }
 
 inline fn Search.visit_slot(
   edit self,
-  tree: Tree,
+  view: Filtered,
   node: Node,
   corner: [Int; 3],
   level: Level,
   slot: Slot,
 ) {
   spec cube = cube_of(corner, level, slot)
-  proved require @is_valid(tree), @is_bounded_by(@travel), is_node_at(tree, node, corner, level)
+  proved require @is_valid(view),
+    @is_bounded_by(@travel),
+    is_node_at(view.tree, node, corner, level)
   proved require node.has(slot), @move().spans(cube, slot_width(level))
+  proved require level > 0 or view.filter.counts(view.tree.mixes.block_in(node.contents, slot))
   decreases 2 * level
-  claim self == Search { ..old self, nearest: @nearest } and @is_valid(tree)
+  claim self == Search { ..old self, nearest: @nearest } and @is_valid(view)
   claim is_no_worse(@move(), @best(), (old self).best())
-  claim has_no_rival(tree, @move(), @best(), cube, slot_width(level))
+  claim has_no_rival(view, @move(), @best(), cube, slot_width(level))
 
+  tree = view.tree
   proof {
     child_is_node(tree, node, corner, level, slot)
     cube_stands_for_cells(@move(), @best(), cube, slot_width(level))
@@ -152,7 +161,7 @@ inline fn Search.visit_slot(
     proof nearer_is_no_worse(@move(), contact, @best())
     @nearest = (contact, tree.block(node, slot))
   } else {
-    @visit(tree, tree.child(node, slot), contact.corner, level - 1)
+    @visit(view, tree.child(node, slot), contact.corner, level - 1)
   }
 }
 

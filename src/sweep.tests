@@ -1,3 +1,5 @@
+import ./filter { no_filter }
+
 // Whether a sweep is answered without going down from the tree's root.
 pub fn is_swept_in_window(tree: Tree, box: Hitbox, motion: Motion) -> Bool {
   Hitbox { low, high } = box
@@ -8,5 +10,5 @@ pub fn is_swept_in_window(tree: Tree, box: Hitbox, motion: Motion) -> Bool {
   }
 
   search.bound_cells(search.travel)
-  search.visit_window(tree, box)
+  search.visit_window(Filtered { tree, filter: no_filter }, box)
 }

@@ -9,23 +9,23 @@ const widest_box = 4 * block_size
 const longest_move = 80 * block_size
 
 // Returns false, and does nothing, if the sweep has to be left to the tree.
-inline fn Search.visit_window(edit self, tree: Tree, box: Hitbox) -> Bool {
+inline fn Search.visit_window(edit self, view: Filtered, box: Hitbox) -> Bool {
   proved require @move() == move_of(box, @travel),
-    @is_valid(tree),
+    @is_valid(view),
     @is_bounded_by(@travel),
     @nearest is none
   claim never panics except [Window.paint, Mixes.block]
   claim terminates
-  claim if result { @move() == (old self).move() and @is_valid(tree) } else { self == old self }
-  claim if result and tree.is_sound() { @is_done(tree) }
+  claim if result { @move() == (old self).move() and @is_valid(view) } else { self == old self }
+  claim if result and view.is_sound() { @is_done(view) }
 
-  window = tree.window
+  window = view.tree.window
   size = travel_between(box.low, box.high)
   for axis in 0..3 {
     if size[axis] > widest_box or @travel[axis].abs() > longest_move { return false }
   }
 
-  if not tree.is_all_in_window(@first_cell, @last_cell)
+  if not view.tree.is_all_in_window(@first_cell, @last_cell)
       and (window.spot_of(@first_cell) is none or window.spot_of(@last_cell) is none) {
     return false
   }
@@ -39,38 +39,38 @@ inline fn Search.visit_window(edit self, tree: Tree, box: Hitbox) -> Bool {
   var reach = @reach_in(window)
   prove is_band(window, band, move)
   grid = Grid(reach, @travel)
-  proof grid_has_rivals(window, self, reach, grid)
+  proof grid_has_rivals(view, self, reach, grid)
   var layer = grid.corner
   for z in 0..grid.counts[2] {
-    invariant @move() == move and @is_searching(tree, reach) and layer == grid.spot(0, 0, z)
-    invariant if window.is_tidy() { grid.is_done_before(window, move, @best(), 0, 0, z) }
+    invariant @move() == move and @is_searching(view, reach) and layer == grid.spot(0, 0, z)
+    invariant if window.is_tidy() { grid.is_done_before(view, move, @best(), 0, 0, z) }
 
     var row = layer
     for y in 0..grid.counts[1] {
-      invariant @move() == move and @is_searching(tree, reach) and row == grid.spot(0, y, z)
-      invariant if window.is_tidy() { grid.is_done_before(window, move, @best(), 0, y, z) }
+      invariant @move() == move and @is_searching(view, reach) and row == grid.spot(0, y, z)
+      invariant if window.is_tidy() { grid.is_done_before(view, move, @best(), 0, y, z) }
 
       var at = row
       for x in 0..grid.counts[0] {
-        invariant @move() == move and @is_searching(tree, reach) and at == grid.spot(x, y, z)
-        invariant if window.is_tidy() { grid.is_done_before(window, move, @best(), x, y, z) }
+        invariant @move() == move and @is_searching(view, reach) and at == grid.spot(x, y, z)
+        invariant if window.is_tidy() { grid.is_done_before(view, move, @best(), x, y, z) }
 
         spec earlier = @best()
         proof chunk_is_in_grid(window, move, grid, x, y, z)
-        @visit_chunk(tree, band, at, edit reach, proof_only(window.cell_for(at)))
-        proof if window.is_tidy() { chunk_is_done(window, move, earlier, @best(), grid, x, y, z) }
+        @visit_chunk(view, band, at, edit reach, proof_only(window.cell_for(at)))
+        proof if window.is_tidy() { chunk_is_done(view, move, earlier, @best(), grid, x, y, z) }
         at +%= grid.steps[0]
       }
 
-      proof if window.is_tidy() { row_is_done(window, move, @best(), grid, y, z) }
+      proof if window.is_tidy() { row_is_done(view, move, @best(), grid, y, z) }
       row +%= grid.steps[1]
     }
 
-    proof if window.is_tidy() { layer_is_done(window, move, @best(), grid, z) }
+    proof if window.is_tidy() { layer_is_done(view, move, @best(), grid, z) }
     layer +%= grid.steps[2]
   }
 
-  proof if tree.is_sound() { grid_is_done(tree, whole, self, grid) }
+  proof if view.is_sound() { grid_is_done(view, whole, self, grid) }
   true
 }
 
@@ -113,38 +113,38 @@ inline fn Search.reach_in(self, window: Window) -> Region {
 
 inline fn Search.visit_chunk(
   edit self,
-  tree: Tree,
+  view: Filtered,
   band: Band,
   corner: Spot,
   edit reach: Region,
   node: ProofOnly<[Int; 3]>,
 ) {
-  proved require @is_searching(tree, reach),
-    is_band(tree.window, band, @move()),
-    is_node(tree.window, corner, node, 1)
+  proved require @is_searching(view, reach),
+    is_band(view.tree.window, band, @move()),
+    is_node(view.tree.window, corner, node, 1)
   proved require is_near(@move(), node, 200)
   claim never panics except [Window.paint, Mixes.block]
   claim terminates
   claim @move() == (old self).move()
-    and @is_searching(tree, reach)
+    and @is_searching(view, reach)
     and is_no_worse(@move(), @best(), (old self).best())
-  claim if tree.window.is_tidy() { has_rivals(tree.window, @move(), @best(), node, 1, 0, 0) }
+  claim if view.tree.window.is_tidy() { has_rivals(view, @move(), @best(), node, 1, 0, 0) }
 
-  window = tree.window
+  window = view.tree.window
   spec (move, start) = (@move(), @best())
   proof reading_is_right(window, node)
   flip = flip_for(@travel)
   chunk = window.chunk_at(corner)
   var leaves = chunk.mask & band.slots(corner, 1) & reach.slots(corner, 1)
   proof if window.is_tidy() {
-    masks_have_rivals(window, self, reach, band, node, 1)
-    flipping_keeps_rivals(window, move, @best(), node, 1, leaves, flip)
+    masks_have_rivals(view, self, reach, band, node, 1)
+    flipping_keeps_rivals(view, move, @best(), node, 1, leaves, flip)
   }
 
   if leaves != 0 { leaves = flipped(leaves, flip) }
   while leaves != 0 {
-    invariant @move() == move and @is_searching(tree, reach) and is_no_worse(move, @best(), start)
-    invariant if window.is_tidy() { has_rivals(window, move, @best(), node, 1, leaves, flip) }
+    invariant @move() == move and @is_searching(view, reach) and is_no_worse(move, @best(), start)
+    invariant if window.is_tidy() { has_rivals(view, move, @best(), node, 1, leaves, flip) }
 
     spec (before, earlier) = (leaves, @best())
     slot: Slot = leaves.trailing_zeros() ^ flip
@@ -153,16 +153,17 @@ inline fn Search.visit_chunk(
       lowest_slot_mirrors(leaves, flip)
       slot_is_inner(window, node, slot, 1)
       reading_is_right(window, leaf)
-      masks_have_rivals(window, self, reach, band, leaf, 0)
+      masks_have_rivals(view, self, reach, band, leaf, 0)
     }
 
     leaves &= leaves - 1
     at = corner + 4 * spot_of_slot(slot)
-    cells = window.mask(chunk.masks, at) & band.slots(at, 0) & reach.slots(at, 0)
-    is_nearer = cells != 0 and @visit_cells(tree, at, cells, edit reach, proof_only(leaf))
+    near = window.mask(chunk.masks, at) & band.slots(at, 0) & reach.slots(at, 0)
+    cells = view.counted(at, near, proof_only(leaf))
+    is_nearer = cells != 0 and @visit_cells(view, at, cells, edit reach, proof_only(leaf))
     proof if window.is_tidy() {
-      rival_comes_off(window, move, earlier, @best(), node, 1, before, flip)
-      reach_keeps_rivals(window, self, reach, node, 1, leaves, flip)
+      rival_comes_off(view, move, earlier, @best(), node, 1, before, flip)
+      reach_keeps_rivals(view, self, reach, node, 1, leaves, flip)
     }
 
     if is_nearer { leaves &= flipped(reach.slots(corner, 1), flip) }
@@ -172,34 +173,34 @@ inline fn Search.visit_chunk(
 // Returns true if one of these cells of a leaf is the nearest so far, and then shortens `reach`.
 simd fn Search.visit_cells(
   edit self,
-  tree: Tree,
+  view: Filtered,
   corner: Spot,
   cells: u64,
   edit reach: Region,
   node: ProofOnly<[Int; 3]>,
 ) -> Bool {
-  proved require @is_searching(tree, reach), is_node(tree.window, corner, node, 0)
-  proved require cells & ~tree.window.leaf_of(node) == 0, cells & ~reach.slots(corner, 0) == 0
-  proved require has_rivals(tree.window, @move(), @best(), node, 0, cells, 0)
+  proved require @is_searching(view, reach), is_node(view.tree.window, corner, node, 0)
+  proved require cells & ~view.tree.window.leaf_of(node) == 0, cells & ~reach.slots(corner, 0) == 0
+  proved require has_rivals(view, @move(), @best(), node, 0, cells, 0)
   claim never panics except [Window.paint, Mixes.block]
   claim terminates
   claim @move() == (old self).move()
-    and @is_searching(tree, reach)
+    and @is_searching(view, reach)
     and is_no_worse(@move(), @best(), (old self).best())
-  claim has_rivals(tree.window, @move(), @best(), node, 0, 0, 0)
+  claim has_rivals(view, @move(), @best(), node, 0, 0, 0)
 
-  window = tree.window
+  window = view.tree.window
   spec (move, start, first_reach) = (@move(), self, reach)
   proof reading_is_right(window, node)
   window.prefetch_paint(window.chunk_at(corner), corner)
   flip = flip_for(@travel)
   var rest = flipped(cells, flip), is_nearer = false
-  proof flipping_keeps_rivals(window, move, @best(), node, 0, cells, flip)
+  proof flipping_keeps_rivals(view, move, @best(), node, 0, cells, flip)
   while rest != 0 {
     invariant @move() == move
-      and @is_searching(tree, reach)
+      and @is_searching(view, reach)
       and is_no_worse(move, @best(), start.best())
-    invariant is_part(rest, cells, flip) and has_rivals(window, move, @best(), node, 0, rest, flip)
+    invariant is_part(rest, cells, flip) and has_rivals(view, move, @best(), node, 0, rest, flip)
 
     spec (before, earlier) = (rest, @best())
     slot: Slot = rest.trailing_zeros() ^ flip
@@ -216,17 +217,17 @@ simd fn Search.visit_cells(
     spot = corner + spot_of_slot(slot)
     rest &= rest - 1
     contact = @nearer_contact(window.cell_at(spot).axes(), 1) else {
-      proof rival_comes_off(window, move, earlier, earlier, node, 0, before, flip)
+      proof rival_comes_off(view, move, earlier, earlier, node, 0, before, flip)
       continue
     }
 
     proof nearer_is_no_worse(move, contact, earlier)
-    @stop_at(contact, window.block(tree.mixes, spot))
+    @stop_at(contact, window.block(view.tree.mixes, spot))
     is_nearer = true
     reach = @reach_in(window)
     proof {
-      rival_comes_off(window, move, earlier, @best(), node, 0, before, flip)
-      reach_keeps_rivals(window, self, reach, node, 0, rest, flip)
+      rival_comes_off(view, move, earlier, @best(), node, 0, before, flip)
+      reach_keeps_rivals(view, self, reach, node, 0, rest, flip)
     }
 
     rest &= flipped(reach.slots(corner, 0), flip)

@@ -1,7 +1,7 @@
 // Worlds with several kinds of block and a filter, beside the same worlds without what it passes.
 
 import random { Rng }
-import voxels { Block, Cell, Filter, World }
+import voxels { Block, Cell, Filter, Hitbox, Motion, Point, World }
 import ./plain
 import ./scenes { Scene, cell_near, pick, random_scene }
 
@@ -58,4 +58,14 @@ pub fn pond() -> World {
   world.fill(Cell(2, 0, -2), Cell(5, 2, 2), 9)
   world.fill(Cell(7, 0, -2), Cell(7, 2, 2), 20)
   world
+}
+
+pub fn player_at(x: F64, y: F64, z: F64) -> Hitbox {
+  Hitbox { low: Point.from_blocks(x, y, z), high: Point.from_blocks(x + 0.5, y + 1.75, z + 0.5) }
+}
+
+// The part of a motion that's within a block on each axis, which `slide` has its own code for.
+pub fn short_step(motion: Motion) -> Motion {
+  axes = motion.axes().map(n => n.clamp(-1024, 1024))
+  Motion { x: axes[0], y: axes[1], z: axes[2] }
 }

@@ -477,17 +477,17 @@ proof fn cell_is_entered(
 // The real world
 
 // The mask has every block that the box could reach.
-spec fn Mover.knows_blocks(self, tree: Tree, solid: u64) -> Bool {
+spec fn Mover.knows_blocks(self, view: Filtered, solid: u64) -> Bool {
   opaque
 
   every cell: [Int; 3] {
-    if @has_in_reach(cell) and tree.has_block(cell) { is_solid(solid, cell) }
+    if @has_in_reach(cell) and view.has_block(cell) { is_solid(solid, cell) }
   }
 }
 
 // A move from `turn` to `end` that's clear of the mask is clear of the tree's blocks too.
 proof fn move_is_leg(
-  tree: Tree,
+  view: Filtered,
   solid: u64,
   start: Mover,
   legs: Int,
@@ -497,24 +497,24 @@ proof fn move_is_leg(
 ) {
   require 0 <= legs < max_legs, start.has_become(turn), turn.is_clear_until(solid, stop)
   require time_of(stop).is_in_move(), routes.is_rounded_to(turn.move(), time_of(stop), end.place())
-  claim if start.knows_blocks(tree, solid)
-      and has_route(tree, start.travel(), start.place(), turn.place(), legs) {
-    has_route(tree, start.travel(), start.place(), end.place(), legs + 1)
+  claim if start.knows_blocks(view, solid)
+      and has_route(view, start.travel(), start.place(), turn.place(), legs) {
+    has_route(view, start.travel(), start.place(), end.place(), legs + 1)
   }
 
-  if start.knows_blocks(tree, solid)
-      and has_route(tree, start.travel(), start.place(), turn.place(), legs) {
-    unfold start.knows_blocks(tree, solid)
+  if start.knows_blocks(view, solid)
+      and has_route(view, start.travel(), start.place(), turn.place(), legs) {
+    unfold start.knows_blocks(view, solid)
     prove every cell: [Int; 3] {
       every time: Time {
-        if tree.has_block(cell) and turn.move().overlaps(cell, time) { is_solid(solid, cell) }
+        if view.has_block(cell) and turn.move().overlaps(cell, time) { is_solid(solid, cell) }
       }
     } by {
       overlap_is_in_reach(turn, cell, time)
     }
 
     route_goes_on(
-      tree,
+      view,
       start.travel(),
       start.place(),
       legs,
@@ -529,6 +529,27 @@ spec fn is_copy_of(window: Window, solid: u64, first: [Int; 3], last: [Int; 3]) 
   every cell: [Int; 3] {
     if is_between(cell, first, last) { is_solid(solid, cell) == window.has_block(cell) }
   }
+}
+
+spec fn is_counted_copy(view: Filtered, solid: u64, first: [Int; 3], last: [Int; 3]) -> Bool {
+  every cell: [Int; 3] {
+    if is_between(cell, first, last) { is_solid(solid, cell) == view.window_has(cell) }
+  }
+}
+
+// The spots are those of two cells of the window, which are at most three apart on each axis.
+spec fn is_small_cuboid(
+  window: Window,
+  first: Spot,
+  last: Spot,
+  low: [Int; 3],
+  high: [Int; 3],
+) -> Bool {
+  window.covers(low)
+    and window.covers(high)
+    and first == window.spot_for(low)
+    and last == window.spot_for(high)
+    and every axis in 0..3 { 0 <= high[axis] - low[axis] <= 3 }
 }
 
 // The mask that `solid_between` makes from the leaves at a cuboid's corners.
@@ -662,26 +683,28 @@ spec fn nearer(cell: Int, first: Int, last: Int) -> Int {
   if cell & 3 >= first & 3 { first } else { last }
 }
 
-proof fn box_agrees(tree: Tree, solid: u64, box: Hitbox, first: [Int; 3], last: [Int; 3]) {
-  require tree.is_sound(),
+proof fn box_agrees(view: Filtered, solid: u64, box: Hitbox, first: [Int; 3], last: [Int; 3]) {
+  spec tree = view.tree
+
+  require view.is_sound(),
     tree.window.covers(first),
     tree.window.covers(last),
-    is_copy_of(tree.window, solid, first, last)
+    is_counted_copy(view, solid, first, last)
   require every axis in 0..3 {
     first[axis] <= box.low.axes()[axis] >> unit_bits
       and (box.high.axes()[axis] - 1) >> unit_bits <= last[axis]
   }
 
-  claim is_box_in(solid, box) == is_in_block(tree, box)
+  claim is_box_in(solid, box) == is_in_block(view, box)
 
   prove every cell: [Int; 3] {
     (is_solid(solid, cell) and is_inside(cell, box.low.axes(), box.high.axes()))
-      == (tree.has_block(cell) and move_of(box, [0; 3]).overlaps_after(cell, [0; 3]))
+      == (view.has_block(cell) and move_of(box, [0; 3]).overlaps_after(cell, [0; 3]))
   }
 }
 
 proof fn mask_stands_for_tree(
-  tree: Tree,
+  view: Filtered,
   solid: u64,
   mover: Mover,
   box: Hitbox,
@@ -690,10 +713,12 @@ proof fn mask_stands_for_tree(
   first: [Int; 3],
   last: [Int; 3],
 ) {
-  require tree.is_sound(),
+  spec tree = view.tree
+
+  require view.is_sound(),
     tree.window.covers(first),
     tree.window.covers(last),
-    is_copy_of(tree.window, solid, first, last)
+    is_counted_copy(view, solid, first, last)
   require mover.low == box.low.axes(), mover.high == box.high.axes(), mover.rest == motion.axes()
   require every axis in 0..3 {
     first[axis] == mover.first_in_reach(axis) and last[axis] == mover.last_in_reach(axis)
@@ -703,31 +728,31 @@ proof fn mask_stands_for_tree(
   require if slid.is_stuck { mover.is_at(slid.box, [0; 3]) },
     slid.is_stuck or not is_box_in(solid, slid.box)
   require mover.can_reach(solid) or mover.is_at(slid.box, mover.travel())
-  require if mover.knows_blocks(tree, solid) {
-    has_clear_way(tree, mover.travel(), mover.place(), place_of(slid.box))
+  require if mover.knows_blocks(view, solid) {
+    has_clear_way(view, mover.travel(), mover.place(), place_of(slid.box))
   }
 
-  claim is_slide(tree, box, motion, slid)
+  claim is_slide(view, box, motion, slid)
 
-  prove mover.knows_blocks(tree, solid) by {
-    unfold mover.knows_blocks(tree, solid)
+  prove mover.knows_blocks(view, solid) by {
+    unfold mover.knows_blocks(view, solid)
     prove every cell: [Int; 3] {
-      if mover.has_in_reach(cell) and tree.has_block(cell) { is_solid(solid, cell) }
+      if mover.has_in_reach(cell) and view.has_block(cell) { is_solid(solid, cell) }
     } by {
       prove is_between(cell, first, last) and tree.window.covers(cell)
-      window_agrees(tree, cell)
+      window_agrees(view, cell)
     }
   }
 
-  box_agrees(tree, solid, box, first, last)
-  box_agrees(tree, solid, slid.box, first, last)
+  box_agrees(view, solid, box, first, last)
+  box_agrees(view, solid, slid.box, first, last)
   prove every cell: [Int; 3] {
     if is_solid(solid, cell) and mover.has_in_reach(cell) {
-      tree.has_block(cell) and mover.move().spans(cell, 1)
+      view.has_block(cell) and mover.move().spans(cell, 1)
     }
   } by {
     prove is_between(cell, first, last) and tree.window.covers(cell)
-    window_agrees(tree, cell)
+    window_agrees(view, cell)
   }
 
   prove mover.move() == move_of(box, [motion.x, motion.y, motion.z])

@@ -4,26 +4,26 @@ part of sweep
 
 // A sweep has the right answer. It stops at the first block in its way, and goes all the way if
 // there's none.
-pub spec fn is_sweep(tree: Tree, box: Hitbox, motion: Motion, swept: Sweep) -> Bool {
+pub spec fn is_sweep(view: Filtered, box: Hitbox, motion: Motion, swept: Sweep) -> Bool {
   if not is_travel(motion) { return false }
   move = move_of(box, [motion.x, motion.y, motion.z])
   gone = travel_between(box.low, swept.box.low)
   hit = swept.hit
-    else return every cell: [Int; 3] { not (tree.has_block(cell) and move.meets(cell, 1)) }
+    else return every cell: [Int; 3] { not (view.has_block(cell) and move.meets(cell, 1)) }
   cell = hit.cell.axes()
-  face = hit.face else return is_first(tree, move, Contact { crossing: none, corner: cell })
+  face = hit.face else return is_first(view, move, Contact { crossing: none, corner: cell })
   distance = move.to_reach(cell, 1, face.axis)
   if not 0 <= distance < speed_of(move.travel, face.axis) { return false }
   stop = Crossing { axis: face.axis, distance, speed: speed_of(move.travel, face.axis) }
-  is_first(tree, move, Contact { crossing: stop, corner: cell })
+  is_first(view, move, Contact { crossing: stop, corner: cell })
     and stop.has_gone(move.travel, gone)
 }
 
-spec fn is_first(tree: Tree, move: Move, first: Contact) -> Bool {
-  tree.has_block(first.corner)
+spec fn is_first(view: Filtered, move: Move, first: Contact) -> Bool {
+  view.has_block(first.corner)
     and move.meets(first.corner, 1)
     and is_contact(move, first, 1)
-    and every cell: [Int; 3] { not (tree.has_block(cell) and beats(move, first, cell, 1)) }
+    and every cell: [Int; 3] { not (view.has_block(cell) and beats(move, first, cell, 1)) }
 }
 
 // The box keeps its size, and goes all the way unless it has a hit. Then it's short of the end on
@@ -225,19 +225,19 @@ spec fn Search.best(self) -> Contact? {
 }
 
 // The nearest so far is a block that's in the box's way.
-spec fn Search.is_valid(self, tree: Tree) -> Bool {
+spec fn Search.is_valid(self, view: Filtered) -> Bool {
   @move().is_valid()
     and if @best() is some(best) {
       is_contact(@move(), best, 1)
         and @move().meets(best.corner, 1)
         and is_in_world(best.corner)
-        and (tree.has_block(best.corner) or tree.window.has_block(best.corner))
+        and (view.has_block(best.corner) or view.window_has(best.corner))
     }
 }
 
-spec fn Search.is_done(self, tree: Tree) -> Bool {
+spec fn Search.is_done(self, view: Filtered) -> Bool {
   every cell: [Int; 3] {
-    not (tree.has_block(cell) and beats(@move(), @best(), cell, 1))
+    not (view.has_block(cell) and beats(@move(), @best(), cell, 1))
   }
 }
 
@@ -279,15 +279,21 @@ spec fn is_node_at(tree: Tree, node: Node, corner: [Int; 3], level: Level) -> Bo
     }
 }
 
-spec fn has_no_rival(tree: Tree, move: Move, best: Contact?, cube: [Int; 3], width: Int) -> Bool {
+spec fn has_no_rival(
+  view: Filtered,
+  move: Move,
+  best: Contact?,
+  cube: [Int; 3],
+  width: Int,
+) -> Bool {
   every cell: [Int; 3] {
-    not (is_within(cell, cube, width) and tree.has_block(cell) and beats(move, best, cell, 1))
+    not (is_within(cell, cube, width) and view.has_block(cell) and beats(move, best, cell, 1))
   }
 }
 
 // A mirrored mask has the slot of each block in a node that beats the best so far.
 spec fn is_in_mask(
-  tree: Tree,
+  view: Filtered,
   move: Move,
   best: Contact?,
   corner: [Int; 3],
@@ -297,7 +303,7 @@ spec fn is_in_mask(
 ) -> Bool {
   every cell: [Int; 3] {
     if is_within(cell, corner, node_width(level))
-        and tree.has_block(cell)
+        and view.has_block(cell)
         and beats(move, best, cell, 1) {
       has_bit(mask, slot_of(key_for(cell), level) ^ flip)
     }
@@ -330,27 +336,35 @@ proof fn cell_is_in_slot(corner: [Int; 3], level: Level, slot: Slot, cell: [Int;
 }
 
 proof fn node_has_rivals(
-  world: Tree,
+  view: Filtered,
   move: Move,
   best: Contact?,
   node: Node,
   corner: [Int; 3],
   level: Level,
   in_reach: u64,
+  counted: u64,
   flip: Slot,
 ) {
+  spec world = view.tree
+
   require is_node_at(world, node, corner, level)
+  require view.is_sifted(
+    Node { ..node, mask: counted },
+    Node { ..node, mask: node.mask & in_reach },
+    level,
+  )
   require every slot in 0..64 {
     has_bit(in_reach, slot) == move.spans(cube_of(corner, level, slot), slot_width(level))
   }
 
-  claim is_in_mask(world, move, best, corner, level, flipped(node.mask & in_reach, flip), flip)
+  claim is_in_mask(view, move, best, corner, level, flipped(counted, flip), flip)
 
   prove every cell: [Int; 3] {
     if is_within(cell, corner, node_width(level))
-        and world.has_block(cell)
+        and view.has_block(cell)
         and beats(move, best, cell, 1) {
-      has_bit(node.mask & in_reach, slot_of(key_for(cell), level))
+      has_bit(counted, slot_of(key_for(cell), level))
     }
   } by {
     spec slot = slot_of(key_for(cell), level)
@@ -363,7 +377,7 @@ proof fn node_has_rivals(
 }
 
 proof fn slot_comes_off(
-  tree: Tree,
+  view: Filtered,
   move: Move,
   earlier: Contact?,
   best: Contact?,
@@ -373,20 +387,20 @@ proof fn slot_comes_off(
   flip: Slot,
 ) {
   require mask != 0, is_near_keys(corner), is_corner(key_for(corner), level)
-  require is_in_mask(tree, move, earlier, corner, level, mask, flip),
+  require is_in_mask(view, move, earlier, corner, level, mask, flip),
     is_no_worse(move, best, earlier)
   require has_no_rival(
-    tree,
+    view,
     move,
     best,
     cube_of(corner, level, lowest_slot(mask, flip)),
     slot_width(level),
   )
-  claim is_in_mask(tree, move, best, corner, level, mask & (mask - 1), flip)
+  claim is_in_mask(view, move, best, corner, level, mask & (mask - 1), flip)
 
   prove every cell: [Int; 3] {
     if is_within(cell, corner, node_width(level))
-        and tree.has_block(cell)
+        and view.has_block(cell)
         and beats(move, best, cell, 1) {
       has_bit(mask & (mask - 1), slot_of(key_for(cell), level) ^ flip)
     }

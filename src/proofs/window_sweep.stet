@@ -3,13 +3,13 @@
 
 part of sweep
 
-spec fn is_rival(window: Window, move: Move, best: Contact?, cell: [Int; 3]) -> Bool {
-  window.has_block(cell) and beats(move, best, cell, 1)
+spec fn is_rival(view: Filtered, move: Move, best: Contact?, cell: [Int; 3]) -> Bool {
+  view.window_has(cell) and beats(move, best, cell, 1)
 }
 
 // A mask, whose slots are mirrored by `flip`, has each rival in a node.
 spec fn has_rivals(
-  window: Window,
+  view: Filtered,
   move: Move,
   best: Contact?,
   node: [Int; 3],
@@ -18,7 +18,7 @@ spec fn has_rivals(
   flip: Slot,
 ) -> Bool {
   every cell: [Int; 3] {
-    if is_in_node(cell, node, level) and is_rival(window, move, best, cell) {
+    if is_in_node(cell, node, level) and is_rival(view, move, best, cell) {
       has_bit(mask, slot_in(cell, level) ^ flip)
     }
   }
@@ -56,11 +56,11 @@ spec fn is_reach(window: Window, search: Search, reach: Region) -> Bool {
   }
 }
 
-spec fn Search.is_searching(self, tree: Tree, reach: Region) -> Bool {
-  @is_valid(tree)
+spec fn Search.is_searching(self, view: Filtered, reach: Region) -> Bool {
+  @is_valid(view)
     and @has_bounds()
-    and tree.window.overlaps(@first_cell, @last_cell)
-    and is_reach(tree.window, self, reach)
+    and view.tree.window.overlaps(@first_cell, @last_cell)
+    and is_reach(view.tree.window, self, reach)
 }
 
 spec fn is_near(move: Move, node: [Int; 3], cells: Int) -> Bool {
@@ -177,13 +177,14 @@ proof fn bounds_are_spanned(search: Search, cell: [Int; 3]) {
 }
 
 proof fn masks_have_rivals(
-  world: Window,
+  view: Filtered,
   search: Search,
   reach: Region,
   band: Band,
   node: [Int; 3],
   level: LowLevel,
 ) {
+  spec world = view.tree.window
   spec move = search.move()
 
   require search.has_bounds(), is_reach(world, search, reach), is_band(world, band, move)
@@ -192,7 +193,7 @@ proof fn masks_have_rivals(
   spec mask = if level == 0 { world.leaf_of(node) } else { world.chunk_of(node).mask }
   spec corner = world.spot_for(node)
   claim has_rivals(
-    world,
+    view,
     move,
     search.best(),
     node,
@@ -205,7 +206,7 @@ proof fn masks_have_rivals(
   spec start = world.spot_for(cell_holding(box.low))
   prove corner == spot_from(box.low, start, node) and move_of(box, move.travel) == move
   prove every cell: [Int; 3] {
-    if is_in_node(cell, node, level) and is_rival(world, move, search.best(), cell) {
+    if is_in_node(cell, node, level) and is_rival(view, move, search.best(), cell) {
       has_bit(mask & band.slots(corner, level) & reach.slots(corner, level), slot_in(cell, level))
     }
   } by {
@@ -228,7 +229,7 @@ proof fn masks_have_rivals(
 }
 
 proof fn flipping_keeps_rivals(
-  window: Window,
+  view: Filtered,
   move: Move,
   best: Contact?,
   node: [Int; 3],
@@ -236,13 +237,13 @@ proof fn flipping_keeps_rivals(
   mask: u64,
   flip: Slot,
 ) {
-  require has_rivals(window, move, best, node, level, mask, 0)
-  claim has_rivals(window, move, best, node, level, flipped(mask, flip), flip)
-  claim if mask == 0 { has_rivals(window, move, best, node, level, 0, flip) }
+  require has_rivals(view, move, best, node, level, mask, 0)
+  claim has_rivals(view, move, best, node, level, flipped(mask, flip), flip)
+  claim if mask == 0 { has_rivals(view, move, best, node, level, 0, flip) }
 }
 
 proof fn reach_keeps_rivals(
-  window: Window,
+  view: Filtered,
   search: Search,
   reach: Region,
   node: [Int; 3],
@@ -250,16 +251,17 @@ proof fn reach_keeps_rivals(
   mask: u64,
   flip: Slot,
 ) {
+  spec window = view.tree.window
   spec (move, best) = (search.move(), search.best())
 
   require search.has_bounds(), is_reach(window, search, reach), window.covers(node)
-  require has_rivals(window, move, best, node, level, mask, flip)
+  require has_rivals(view, move, best, node, level, mask, flip)
 
   spec slots = flipped(reach.slots(window.spot_for(node), level), flip)
-  claim has_rivals(window, move, best, node, level, mask & slots, flip)
+  claim has_rivals(view, move, best, node, level, mask & slots, flip)
 
   prove every cell: [Int; 3] {
-    if is_in_node(cell, node, level) and is_rival(window, move, best, cell) {
+    if is_in_node(cell, node, level) and is_rival(view, move, best, cell) {
       has_bit(slots, slot_in(cell, level) ^ flip)
     }
   } by {
@@ -268,7 +270,7 @@ proof fn reach_keeps_rivals(
 }
 
 proof fn rival_comes_off(
-  window: Window,
+  view: Filtered,
   move: Move,
   earlier: Contact?,
   best: Contact?,
@@ -277,22 +279,21 @@ proof fn rival_comes_off(
   mask: u64,
   flip: Slot,
 ) {
-  require mask != 0, window.covers(node), is_in_node(node, node, level)
-  require has_rivals(window, move, earlier, node, level, mask, flip),
-    is_no_worse(move, best, earlier)
+  require mask != 0, view.tree.window.covers(node), is_in_node(node, node, level)
+  require has_rivals(view, move, earlier, node, level, mask, flip), is_no_worse(move, best, earlier)
 
   spec child = inner(node, lowest_slot(mask, flip), level)
 
   require if level == 0 {
     not beats(move, best, child, 1)
   } else {
-    has_rivals(window, move, best, child, 0, 0, 0)
+    has_rivals(view, move, best, child, 0, 0, 0)
   }
 
-  claim has_rivals(window, move, best, node, level, mask & (mask - 1), flip)
+  claim has_rivals(view, move, best, node, level, mask & (mask - 1), flip)
 
   prove every cell: [Int; 3] {
-    if is_in_node(cell, node, level) and is_rival(window, move, best, cell) {
+    if is_in_node(cell, node, level) and is_rival(view, move, best, cell) {
       has_bit(mask & (mask - 1), slot_in(cell, level) ^ flip)
     }
   } by {
@@ -347,7 +348,7 @@ spec fn Grid.is_left(self, window: Window, cell: [Int; 3], x: Int, y: Int, z: In
 
 spec fn Grid.is_done_before(
   self,
-  window: Window,
+  view: Filtered,
   move: Move,
   best: Contact?,
   x: Int,
@@ -357,7 +358,7 @@ spec fn Grid.is_done_before(
   opaque
 
   every cell: [Int; 3] {
-    if is_rival(window, move, best, cell) { @is_left(window, cell, x, y, z) }
+    if is_rival(view, move, best, cell) { @is_left(view.tree.window, cell, x, y, z) }
   }
 }
 
@@ -372,17 +373,20 @@ spec fn Grid.is_inside(self, window: Window, move: Move) -> Bool {
   }
 }
 
-proof fn grid_has_rivals(window: Window, search: Search, reach: Region, grid: Grid) {
+proof fn grid_has_rivals(view: Filtered, search: Search, reach: Region, grid: Grid) {
+  spec window = view.tree.window
+
   require search.has_bounds(),
     is_reach(window, search, reach),
     is_small(search.move()),
     grid.reach == reach,
     grid.is_laid_out()
+
   claim grid.is_inside(window, search.move())
-    and grid.is_done_before(window, search.move(), search.best(), 0, 0, 0)
+    and grid.is_done_before(view, search.move(), search.best(), 0, 0, 0)
 
   prove every cell: [Int; 3] {
-    if is_rival(window, search.move(), search.best(), cell) { grid.is_left(window, cell, 0, 0, 0) }
+    if is_rival(view, search.move(), search.best(), cell) { grid.is_left(window, cell, 0, 0, 0) }
   } by {
     prove every axis in 0..3 { 0 <= grid.count(window, cell, axis) < grid.counts[axis] }
   }
@@ -405,7 +409,7 @@ proof fn chunk_is_in_grid(world: Window, move: Move, grid: Grid, x: Int, y: Int,
 }
 
 proof fn chunk_is_done(
-  window: Window,
+  view: Filtered,
   move: Move,
   earlier: Contact?,
   best: Contact?,
@@ -414,41 +418,43 @@ proof fn chunk_is_done(
   y: Int,
   z: Int,
 ) {
+  spec window = view.tree.window
+
   require grid.is_inside(window, move),
     0 <= x < grid.counts[0],
     0 <= y < grid.counts[1],
     0 <= z < grid.counts[2]
-  require grid.is_done_before(window, move, earlier, x, y, z), is_no_worse(move, best, earlier)
+  require grid.is_done_before(view, move, earlier, x, y, z), is_no_worse(move, best, earlier)
 
   spec node = window.cell_for(grid.spot(x, y, z))
 
-  require has_rivals(window, move, best, node, 1, 0, 0)
+  require has_rivals(view, move, best, node, 1, 0, 0)
 
-  claim grid.is_done_before(window, move, best, x + 1, y, z)
+  claim grid.is_done_before(view, move, best, x + 1, y, z)
 
   chunk_is_in_grid(window, move, grid, x, y, z)
 }
 
-proof fn row_is_done(window: Window, move: Move, best: Contact?, grid: Grid, y: Int, z: Int) {
-  require grid.is_done_before(window, move, best, grid.counts[0], y, z)
-  claim grid.is_done_before(window, move, best, 0, y + 1, z)
+proof fn row_is_done(view: Filtered, move: Move, best: Contact?, grid: Grid, y: Int, z: Int) {
+  require grid.is_done_before(view, move, best, grid.counts[0], y, z)
+  claim grid.is_done_before(view, move, best, 0, y + 1, z)
 }
 
-proof fn layer_is_done(window: Window, move: Move, best: Contact?, grid: Grid, z: Int) {
-  require grid.is_done_before(window, move, best, 0, grid.counts[1], z)
-  claim grid.is_done_before(window, move, best, 0, 0, z + 1)
+proof fn layer_is_done(view: Filtered, move: Move, best: Contact?, grid: Grid, z: Int) {
+  require grid.is_done_before(view, move, best, 0, grid.counts[1], z)
+  claim grid.is_done_before(view, move, best, 0, 0, z + 1)
 }
 
 // `whole` is the search as it began, with the bounds of the whole move.
-proof fn grid_is_done(tree: Tree, whole: Search, search: Search, grid: Grid) {
-  spec (window, move) = (tree.window, search.move())
+proof fn grid_is_done(view: Filtered, whole: Search, search: Search, grid: Grid) {
+  spec (window, move) = (view.tree.window, search.move())
 
-  require tree.is_sound(), whole.move() == move, whole.is_bounded_by(whole.travel)
-  require tree.is_all_in_window(whole.first_cell, whole.last_cell)
+  require view.is_sound(), whole.move() == move, whole.is_bounded_by(whole.travel)
+  require view.tree.is_all_in_window(whole.first_cell, whole.last_cell)
     or (window.covers(whole.first_cell) and window.covers(whole.last_cell))
   require if window.is_tidy() {
-    grid.is_done_before(window, move, search.best(), 0, 0, grid.counts[2])
+    grid.is_done_before(view, move, search.best(), 0, 0, grid.counts[2])
   }
 
-  claim search.is_done(tree)
+  claim search.is_done(view)
 }
