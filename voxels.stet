@@ -8,6 +8,7 @@ import ./src/filtered { Filtered }
 import ./src/paint { Mixes }
 import ./src/path { ray_between, way_back_is_the_same }
 import ./src/ray { is_first_hit, is_unblocked }
+import ./src/short_slide
 import ./src/sight
 import ./src/slide { is_slide }
 import ./src/space
@@ -220,6 +221,37 @@ pub fn World.slide(self, box: Hitbox, motion: Motion, filter: Filter = no_filter
   claim if succeeds and view.is_sound() { is_slide(view, box, motion, result) }
 
   slide.slide(@view(filter), box, motion)
+}
+
+// Whether a box overlaps any block, as when `sweep` and `slide` find it stuck. Touching a block
+// isn't overlapping it.
+pub simd fn World.overlaps(self, box: Hitbox, filter: Filter = no_filter) -> Bool {
+  spec view = @view(filter)
+
+  claim never allocates
+  claim terminates
+  claim never panics except [
+    Tree.root,
+    Tree.child,
+    Node.index_of,
+    Window.chunk,
+    Window.paint,
+    Mixes.block,
+    "deep recursion",
+  ]
+  claim if view.is_sound() { result == is_in_block(view, box) }
+
+  short_slide.overlaps(@view(filter), box) else sweep.overlaps(@view(filter), box)
+}
+
+// Visits each block that a box overlaps, in the order of `each`. It stops if `visit` fails.
+pub fn World.each_in<E>(
+  self,
+  box: Hitbox,
+  filter: Filter = no_filter,
+  visit: fn(Cell, Block) fails E,
+) fails E {
+  sweep.each_in(@view(filter), box, visit)
 }
 
 pub fn World.block_count(self) -> Size { @tree.block_count() }

@@ -57,6 +57,35 @@ pub inline fn slide(view: Filtered, box: Hitbox, motion: Motion) -> Slide? {
   slid
 }
 
+// Whether a box is in any block. Returns none if it's too large, or isn't within the window.
+pub inline fn overlaps(view: Filtered, box: Hitbox) -> Bool? {
+  claim if view.is_sound() and result is some(is_in) { is_in == is_in_block(view, box) }
+
+  window = view.tree.window
+  Hitbox { low, high } = box
+  mover = Mover { low: [low.x, low.y, low.z], high: [high.x, high.y, high.z], rest: [0; 3] }
+  var first = [0; 3], last = [0; 3]
+  for axis in 0..3 {
+    (first[axis], last[axis]) = mover.cells_in_reach(axis)
+    if last[axis] - first[axis] > 3 { return none }
+  }
+
+  solid = counted_between(
+    view,
+    try window.spot_of(first),
+    try window.spot_of(last),
+    proof_only(first),
+    proof_only(last),
+  )
+  now = [mover.slots_now(0), mover.slots_now(1), mover.slots_now(2)]
+  proof {
+    masks_are_exact(mover, solid, now, now)
+    if view.is_sound() { box_agrees(view, solid, box, first, last) }
+  }
+
+  (solid & now[0] & now[1] & now[2]) != 0
+}
+
 type Step = Int where -block_size <= it <= block_size
 type Steps = [Step; 3]
 

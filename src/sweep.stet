@@ -3,7 +3,7 @@
 // A box can't reach a block before it reaches the nodes around that block. So the search goes down
 // the tree, nearer slots first, and skips each one that the box misses or reaches too late.
 
-part window_sweep, proofs/sweep, proofs/window_sweep, proofs/safety
+part window_sweep, overlap, proofs/sweep, proofs/window_sweep, proofs/safety
 
 import ./crossing {
   Crossing, Hit, Travel, crosses_first, entry, gap_to, gone_is_on_the_way, hit_at, is_face_ahead,
@@ -66,8 +66,7 @@ pub simd fn sweep(view: Filtered, box: Hitbox, motion: Motion) -> Sweep fails Ou
 
   search.bound_cells(search.travel)
   if not search.visit_window(view, box) {
-    corner = [tree.corner[0] - key_offset, tree.corner[1] - key_offset, tree.corner[2] - key_offset]
-    search.visit(view, tree.root(), corner, tree.root_level)
+    search.visit(view, tree.root(), root_cell(tree), tree.root_level)
     prove search.is_done(view)
   }
 
@@ -83,6 +82,11 @@ pub simd fn sweep(view: Filtered, box: Hitbox, motion: Motion) -> Sweep fails Ou
   }
 
   Sweep { box: box.moved(low.motion_to(hit.point)), hit }
+}
+
+// The root's lowest cell, which may be outside the world.
+inline fn root_cell(tree: Tree) -> [Int; 3] {
+  [tree.corner[0] - key_offset, tree.corner[1] - key_offset, tree.corner[2] - key_offset]
 }
 
 inline fn Search.bound_cells(edit self, travel: Travel) {
@@ -106,26 +110,25 @@ simd fn Search.visit(edit self, view: Filtered, node: Node, corner: [Int; 3], le
 
   spec (move, start) = (@move(), self)
   flip = flip_for(@travel)
-  in_reach = @slots_in_reach(corner, level)
-  counted = view.sifted(Node { ..node, mask: node.mask & in_reach }, level).mask
-  var rest = flipped(counted, flip)
-  proof node_has_rivals(view, move, @best(), node, corner, level, in_reach, counted, flip)
+  slots = @slots_to_visit(view, node, corner, level)
+  var rest = flipped(slots, flip)
+  proof node_has_rivals(view, move, @best(), node, corner, level, slots, flip)
   while rest != 0 {
     // Any block of this node that's nearer than the best so far is in a slot that's left.
     invariant self == Search { ..start, nearest: @nearest } and @is_valid(view)
     invariant is_no_worse(move, @best(), start.best())
-    invariant is_part(rest, counted, flip)
+    invariant is_part(rest, slots, flip)
     invariant is_in_mask(view, move, @best(), corner, level, rest, flip)
 
     spec (before, earlier) = (rest, @best())
     slot: Slot = rest.trailing_zeros() ^ flip
     proof {
       lowest_slot_mirrors(rest, flip)
-      masks.lowest_is_in_whole(rest, counted, flip)
+      masks.lowest_is_in_whole(rest, slots, flip)
     }
 
     rest &= rest - 1
-    prove node.has(slot) and has_bit(in_reach, slot)
+    prove has_bit(slots, slot)
     @visit_slot(view, node, corner, level, slot)
     proof slot_comes_off(view, move, earlier, @best(), corner, level, before, flip)
   }
@@ -143,8 +146,7 @@ inline fn Search.visit_slot(
   proved require @is_valid(view),
     @is_bounded_by(@travel),
     is_node_at(view.tree, node, corner, level)
-  proved require node.has(slot), @move().spans(cube, slot_width(level))
-  proved require level > 0 or view.filter.counts(view.tree.mixes.block_in(node.contents, slot))
+  proved require is_to_visit(view, @move(), node, corner, level, slot)
   decreases 2 * level
   claim self == Search { ..old self, nearest: @nearest } and @is_valid(view)
   claim is_no_worse(@move(), @best(), (old self).best())
@@ -163,6 +165,22 @@ inline fn Search.visit_slot(
   } else {
     @visit(view, tree.child(node, slot), contact.corner, level - 1)
   }
+}
+
+// The occupied slots of a node that are in reach. In a leaf, those are just the ones that count.
+inline fn Search.slots_to_visit(
+  self,
+  view: Filtered,
+  node: Node,
+  corner: [Int; 3],
+  level: Level,
+) -> u64 {
+  proved require @is_bounded_by(@travel), is_near_keys(corner)
+  claim every slot in 0..64 {
+    has_bit(result, slot) == is_to_visit(view, @move(), node, corner, level, slot)
+  }
+
+  view.sifted(Node { ..node, mask: node.mask & @slots_in_reach(corner, level) }, level).mask
 }
 
 // The slots of a node that have any cell from `first_cell` to `last_cell`.

@@ -279,6 +279,21 @@ spec fn is_node_at(tree: Tree, node: Node, corner: [Int; 3], level: Level) -> Bo
     }
 }
 
+spec fn is_to_visit(
+  view: Filtered,
+  move: Move,
+  node: Node,
+  corner: [Int; 3],
+  level: Level,
+  slot: Slot,
+) -> Bool {
+  require is_near_keys(corner)
+
+  node.has(slot)
+    and move.spans(cube_of(corner, level, slot), slot_width(level))
+    and (level > 0 or view.filter.counts(view.tree.mixes.block_in(node.contents, slot)))
+}
+
 spec fn has_no_rival(
   view: Filtered,
   move: Move,
@@ -342,29 +357,23 @@ proof fn node_has_rivals(
   node: Node,
   corner: [Int; 3],
   level: Level,
-  in_reach: u64,
-  counted: u64,
+  slots: u64,
   flip: Slot,
 ) {
   spec world = view.tree
 
   require is_node_at(world, node, corner, level)
-  require view.is_sifted(
-    Node { ..node, mask: counted },
-    Node { ..node, mask: node.mask & in_reach },
-    level,
-  )
   require every slot in 0..64 {
-    has_bit(in_reach, slot) == move.spans(cube_of(corner, level, slot), slot_width(level))
+    has_bit(slots, slot) == is_to_visit(view, move, node, corner, level, slot)
   }
 
-  claim is_in_mask(view, move, best, corner, level, flipped(counted, flip), flip)
+  claim is_in_mask(view, move, best, corner, level, flipped(slots, flip), flip)
 
   prove every cell: [Int; 3] {
     if is_within(cell, corner, node_width(level))
         and view.has_block(cell)
         and beats(move, best, cell, 1) {
-      has_bit(counted, slot_of(key_for(cell), level))
+      has_bit(slots, slot_of(key_for(cell), level))
     }
   } by {
     spec slot = slot_of(key_for(cell), level)
