@@ -8,7 +8,7 @@ const stone: Block = 1
 const dirt: Block = 2
 const grass: Block = 3
 const wood: Block = 4
-const leaves: Block = 5
+pub const leaves: Block = 5
 pub const brick: Block = 6
 const first_ore = 7
 

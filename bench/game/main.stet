@@ -1,7 +1,9 @@
 // Builds a game's world of about 50 million blocks, and times 600 ticks of play in it. Every answer
 // goes into the checksum that's printed, so two builds can be compared. The times go to the log.
+// Given the argument `leaves`, every query passes those.
 
 import random
+import voxels { Filter }
 import ./land
 import ./play { Game }
 
@@ -17,6 +19,7 @@ fn main() {
   Console.print("built {world.block_count()} blocks in {world.node_count()} nodes")
 
   var game = Game(world, width, caves, player_count, rng)
+  if Env.args().any(arg => arg == "leaves") { game.filter = Filter.passing([land.leaves]) }
   for tick in 0..tick_count { game.play(tick) }
   for job in play.Job.all {
     tally = game.tallies[Int(job)]

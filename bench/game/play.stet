@@ -1,10 +1,11 @@
 // Players who walk, look, shoot, dig and build.
 
 import random { Rng }
-import voxels { Cell, Hit, Hitbox, Motion, Point, World, block_size }
+import voxels { Cell, Filter, Hit, Hitbox, Motion, Point, World, block_size }
 import ./land
 
 const sight_range = 64 * block_size
+const nothing_passed = Filter.passing([])
 
 pub type Job = slides | picks_and_edits | sights | rays | sweeps | blasts
 
@@ -16,6 +17,7 @@ pub type Game {
   pub readonly world: World,
   pub readonly tallies: [Tally; 6] = [Tally {}; 6],
   pub readonly checksum: u64 = 0,
+  pub filter: Filter = nothing_passed,  // Every query is given this.
   width: Int,
   players: List<Player>,
   neighbors: List<(u16, u16)> = [],  // Pairs of players who were lately within range.
@@ -86,7 +88,7 @@ fn Game.record_hit(edit self, hit: Hit) {
 fn Game.walk(edit self, n: Int) -> Bool {
   edit player = @players[n]
   player.rise = max(player.rise - 80, -900)
-  slid = @world.slide(player.box, Motion { ..player.walk, y: player.rise })
+  slid = @world.slide(player.box, Motion { ..player.walk, y: player.rise }, @filter)
   low = slid.box.low
   is_blocked =
     low.x - player.box.low.x != player.walk.x or low.z - player.box.low.z != player.walk.z
@@ -110,7 +112,7 @@ fn Game.walk(edit self, n: Int) -> Bool {
 // While the tick has edits left, digs out the block that's picked, or builds on it.
 fn Game.pick(edit self, n: Int, edit edits: Int) -> Bool {
   eye = @players[n].eye
-  hit = @world.cast(eye, eye.moved(aim(edit @rng, 6 * block_size))) else return false
+  hit = @world.cast(eye, eye.moved(aim(edit @rng, 6 * block_size)), @filter) else return false
   @record_hit(hit)
   if edits == 0 or hit.cell.y == 0 { return true }
   if edits % 2 == 0 {
@@ -150,7 +152,7 @@ fn Game.look(edit self) -> Bool {
     (me, you) = @neighbors[@rng.below(@neighbors.size)]
     (from, to) = (@players[me].eye, @players[you].eye)
     if not is_in_range(from, to) { continue }
-    is_seen = @world.can_see(from, to)
+    is_seen = @world.can_see(from, to, @filter)
     @record(Int(is_seen))
     return is_seen
   }
@@ -159,7 +161,7 @@ fn Game.look(edit self) -> Bool {
 fn Game.shoot(edit self, n: Int) -> Bool {
   eye = @players[n].eye
   far = aim(edit @rng, 1000 * block_size)
-  hit = @world.cast(eye, eye.moved(Motion { ..far, y: far.y / 2 + 50 * block_size }))
+  hit = @world.cast(eye, eye.moved(Motion { ..far, y: far.y / 2 + 50 * block_size }), @filter)
     else return false
   @record_hit(hit)
   true
@@ -168,7 +170,7 @@ fn Game.shoot(edit self, n: Int) -> Bool {
 fn Game.throw(edit self, n: Int) -> Bool {
   low = @players[n].eye.moved(Motion { x: -128, y: -128, z: -128 })
   box = Hitbox { low, high: low.moved(Motion { x: 256, y: 256, z: 256 }) }
-  hit = @world.sweep(box, aim(edit @rng, 32 * block_size)).hit else return false
+  hit = @world.sweep(box, aim(edit @rng, 32 * block_size), @filter).hit else return false
   @record_hit(hit)
   true
 }
