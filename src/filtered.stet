@@ -70,14 +70,13 @@ pub inline fn Filtered.counted(self, corner: Spot, cells: u64, node: ProofOnly<[
   @tree.mixes.counted(@tree.window.paint_at(corner), cells, @filter)
 }
 
-// Whether a spot has a block that counts.
-pub inline fn Filtered.is_solid(self, spot: Spot) -> Bool {
-  spec cell = @tree.window.cell_for(spot)
-  proved require @tree.window.covers(cell), spot == @tree.window.spot_for(cell)
-  claim result == @window_has(cell)
+// Whether the block in a solid cell of the window counts.
+pub inline fn Filtered.counts_at(self, spot: Spot) -> Bool {
+  spec window = @tree.window
+  spec cell = window.cell_for(spot)
+  proved require window.covers(cell), spot == window.spot_for(cell)
+  claim result == @filter.counts(window.block_at(@tree.mixes, cell))
 
-  window = @tree.window
   proof reading_is_right(window, cell)
-  window.is_solid(spot)
-    and (not @filter.may_pass or @filter.counts(window.block(@tree.mixes, spot)))
+  not @filter.may_pass or @filter.counts(@tree.window.block(@tree.mixes, spot))
 }

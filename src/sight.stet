@@ -71,18 +71,20 @@ inline fn is_any_quarter_solid(view: Filtered, from: Point, to: Point) -> Bool {
     quarter_is_read(view, from, to, 3)
   }
 
-  if view.filter.may_pass {
-    return view.is_solid(spots[0]) or view.is_solid(spots[1]) or view.is_solid(spots[2])
-  }
-
   // Most rays that are blocked go deep into the ground, where the chunks alone show it, and those
   // are likelier than the leaves to be in the cache.
-  any_low_bit(spots, spot => window.chunk_at(spot).full >> slot_at(spot, 1))
-    or any_low_bit(spots, spot => window.mask_at(spot) >> slot_at(spot, 0))
+  solid = with_low_bit(spots, spot => window.chunk_at(spot).full >> slot_at(spot, 1))
+    else with_low_bit(spots, spot => window.mask_at(spot) >> slot_at(spot, 0))
+    else return false
+  view.counts_at(solid)
 }
 
-inline fn any_low_bit(spots: [Spot; 3], bits: fn(Spot) -> u64) -> Bool {
-  ((bits(spots[0]) | bits(spots[1]) | bits(spots[2])) & 1) == 1
+// One of the spots whose `bits` are odd, if there are any.
+inline fn with_low_bit(spots: [Spot; 3], bits: fn(Spot) -> u64) -> Spot? {
+  (first, middle, last) = (bits(spots[0]), bits(spots[1]), bits(spots[2]))
+  if ((first | middle | last) & 1) == 0 { return none }
+  outer = if (first & 1) == 1 { spots[0] } else { spots[2] }
+  if (middle & 1) == 1 { spots[1] } else { outer }
 }
 
 // The cells at each quarter of the way along a ray. `start` is the one that holds `from`.

@@ -92,7 +92,7 @@ inline fn walk_cells(view: Filtered, from: Point, to: Point, first: Spot, last: 
 
     spec cell = course.cube
     proof reading_is_right(window, cell)
-    if view.is_solid(course.spot) { return course.spot }
+    if window.is_solid(course.spot) and view.counts_at(course.spot) { return course.spot }
     proof reading_is_right(window, end)
     if course.spot == last {
       proof stops.last_cell_is_last(view, path)
