@@ -4,7 +4,7 @@
 // always does, and then keeps those that count, a leaf at a time.
 
 import ./filter { Filter }
-import ./tree { Level, Node, Tree, is_in_world }
+import ./tree { Level, Node, Slot, Tree, is_in_world }
 import ./window { Spot, is_in_node, reading_is_right, slot_in }
 
 pub data Filtered { tree: read Tree, filter: read Filter }
@@ -40,21 +40,44 @@ pub proof fn window_agrees(view: Filtered, cell: [Int; 3]) {
   }
 }
 
-// A node of the tree, but a leaf has just its cells that count, which may be none.
-pub inline fn Filtered.sifted(self, node: Node, level: Level) -> Node {
-  claim @is_sifted(result, node, level)
+// Whether a slot of a node is worth going into. Above the chunks, any that's occupied is.
+pub spec fn Filtered.is_filled(self, node: Node, level: Level, slot: Slot) -> Bool {
+  opaque
 
-  if not @filter.may_pass or level > 0 or node.mask == 0 { return node }
-  Node { ..node, mask: @tree.mixes.counted(node.contents, node.mask, @filter) }
+  claim if result { node.has(slot) }
+
+  if not node.has(slot) { return false }
+  if not @filter.may_pass or level > 1 { return true }
+  if level == 0 { return @counts_in(node, slot) }
+  leaf = @tree.child_of(node, slot)
+  any cell in 0..64 { leaf.has(cell) and @counts_in(leaf, cell) }
 }
 
-pub spec fn Filtered.is_sifted(self, sifted: Node, node: Node, level: Level) -> Bool {
-  if level > 0 { return sifted == node }
-  sifted.contents == node.contents
-    and @tree.mixes.is_counted(sifted.mask, node.contents, node.mask, @filter)
+pub spec fn Filtered.counts_in(self, leaf: Node, slot: Slot) -> Bool {
+  @filter.counts(@tree.mixes.block_in(leaf.contents, slot))
 }
 
-// Those of a leaf's solid `cells` whose blocks count. The leaf is at `corner`.
+// Whether an occupied slot is a cell or a leaf whose blocks are all passed.
+pub inline fn Filtered.passes(self, node: Node, level: Level, slot: Slot) -> Bool {
+  proved require node.has(slot)
+  claim result == not @is_filled(node, level, slot)
+
+  if not @filter.may_pass or level > 1 { return false }
+  if level == 0 { return not @filter.counts(@tree.block(node, slot)) }
+  @counted_in(@tree.child(node, slot)) == 0
+}
+
+// The cells of a leaf whose blocks count.
+pub inline fn Filtered.counted_in(self, leaf: Node) -> u64 {
+  claim every slot in 0..64 {
+    has_bit(result, slot) == (leaf.has(slot) and @counts_in(leaf, slot))
+  }
+
+  if leaf.mask == 0 or not @filter.may_pass { return leaf.mask }
+  @tree.mixes.counted(leaf.contents, leaf.mask, @filter)
+}
+
+// The same, among some solid cells of the window's leaf at `corner`.
 pub inline fn Filtered.counted(self, corner: Spot, cells: u64, node: ProofOnly<[Int; 3]>) -> u64 {
   spec window = @tree.window
   proved require window.covers(node), is_in_node(node, node, 0), corner == window.spot_for(node)

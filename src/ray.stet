@@ -135,10 +135,17 @@ type Scan { xy: Int, xz: Int, yz: Int, place: Int }
 type Choice { on_x: Int, on_y: Int, on_z: Int }
 
 // Steps from a cell through the slots of its node at this level, until it comes to one that's
-// occupied or leaves the node. Returns the last plane that it crossed.
-inline fn Walk.scan(self, cell: [Int; 3], node: Node, level: Level) -> (Axis, Int) {
-  proved require @is_in_root(cell), @is_on_ray(cell)
-  claim @is_scanned(cell, node, level, result.0, result.1)
+// occupied and isn't passed, or leaves the node. Returns the last plane that it crossed.
+inline fn Walk.scan(
+  self,
+  view: Filtered,
+  cell: [Int; 3],
+  node: Node,
+  level: Level,
+  may_pass: Bool,
+) -> (Axis, Int) {
+  proved require @is_in_root(cell), @is_on_ray(cell), may_pass == view.filter.may_pass
+  claim @is_scanned(view, cell, node, level, result.0, result.1)
 
   shift = 2 * level
   (x, y, z) = (cell[0] >> shift, cell[1] >> shift, cell[2] >> shift)
@@ -151,10 +158,10 @@ inline fn Walk.scan(self, cell: [Int; 3], node: Node, level: Level) -> (Axis, In
   }
 
   spec var at: [Int; 3] = [x, y, z]
-  proof scan_starts(self, cell, node, level)
+  proof scan_starts(view, self, cell, node, level)
   loop {
     // The ray is in the slot `at`, and has met no block in this node before that.
-    invariant @has_passed(cell, node, level, at) and is_in_scan(cell, level, at)
+    invariant @has_passed(view, cell, node, level, at) and is_in_scan(cell, level, at)
     invariant @is_at(scan, cell, level, at)
     decreases x + y + z + 12 - at[0] - at[1] - at[2]
 
@@ -162,21 +169,22 @@ inline fn Walk.scan(self, cell: [Int; 3], node: Node, level: Level) -> (Axis, In
     spec next: [Int; 3] = [at[0] + Int(exit == 0), at[1] + Int(exit == 1), at[2] + Int(exit == 2)]
     proof {
       lags_give_exit(self, cell, level, at, scan)
-      scan_steps(self, cell, node, level, at, next, exit)
+      scan_steps(view, self, cell, node, level, at, next, exit)
       place_steps(cell, level, at, next, exit)
     }
 
     choice = scan.step(@speed)
     proof scan_stays_exact(self, before, scan, cell, level, at, next)
     spec at = next
-    if ((scan.place & outside_node) != 0) | node.has((scan.place ^ flip) & 63) {
+    (is_outside, slot) = ((scan.place & outside_node) != 0, (scan.place ^ flip) & 63)
+    prove slot == (scan.place & 63) ^ flip by bits
+    if is_outside | node.has(slot) {
+      if may_pass and not is_outside and view.passes(node, level, slot) { continue }
       axis = choice.pick(0, 1, 2)
       first_slot = choice.pick(x, y, z) & ~3
       prove axis == exit and choice.pick(x, y, z) == coarse(cell, level)[exit]
       return (axis, (first_slot + ((scan.place >> (8 + 4 * axis)) & 7)) << shift)
     }
-
-    prove (scan.place ^ flip) & 63 == (scan.place & 63) ^ flip by bits
   }
 }
 
@@ -249,18 +257,18 @@ inline fn Walk.enter(self) -> [Int; 3]? {
   if @is_before_end(cell) { cell } else { none }
 }
 
-// Returns the first solid cell, counted from the root's corner, and the leaf that it's in.
+// Returns the first cell whose block counts, counted from the root's corner, and the leaf that it's
+// in. The walk is built twice, since asking about a filter at each slot adds a quarter to its work.
 fn first_solid(view: Filtered, from: Point, travel: Travel) -> (Key, Node)? {
-  spec ray = Ray { from, travel }
-  claim if result is some((found, _)) {
-    is_within(found, [0; 3], node_width(view.tree.root_level)) and is_first_held(view, ray, [
-      view.tree.corner[0] + found[0] - key_offset,
-      view.tree.corner[1] + found[1] - key_offset,
-      view.tree.corner[2] + found[2] - key_offset,
-    ])
-  } else {
-    is_unblocked(view, ray)
-  }
+  claim is_first_found(view, Ray { from, travel }, result)
+
+  if view.filter.may_pass { return walk_tree(view, from, travel, may_pass: true) }
+  walk_tree(view, from, travel, may_pass: false)
+}
+
+inline fn walk_tree(view: Filtered, from: Point, travel: Travel, may_pass: Bool) -> (Key, Node)? {
+  proved require may_pass == view.filter.may_pass
+  claim is_first_found(view, Ray { from, travel }, result)
 
   tree = view.tree
   walk = Walk(tree, from, travel)
@@ -270,19 +278,20 @@ fn first_solid(view: Filtered, from: Point, travel: Travel) -> (Key, Node)? {
 
   // The nodes that hold the cell, from `level` up.
   var path = [Node {}; max_levels], level: Level = tree.root_level
-  path[level] = view.sifted(tree.root(), level)
+  path[level] = tree.root()
   loop {
     invariant walk.is_in_root(cell) and walk.is_on_ray(cell) and walk.is_clear_up_to(view, cell)
-    invariant level <= tree.root_level and walk.is_path(view, path, cell, level)
+    invariant level <= tree.root_level and walk.is_path(tree, path, cell, level)
     decreases walk.last[0] + walk.last[1] + walk.last[2] - cell[0] - cell[1] - cell[2]
 
-    // Go down to the largest empty slot around the cell.
+    // Go down to the largest slot around the cell that's empty or passed.
     real = walk.real_cell(cell)
     var node = path[level]
     proof slots_mirror(walk, cell)
-    while node.has(slot_of(real, level)) {
+    while node.has(slot_of(real, level))
+        and not (may_pass and view.passes(node, level, slot_of(real, level))) {
       invariant level <= tree.root_level
-        and walk.is_path(view, path, cell, level)
+        and walk.is_path(tree, path, cell, level)
         and node == path[level]
       decreases level
 
@@ -291,7 +300,7 @@ fn first_solid(view: Filtered, from: Point, travel: Travel) -> (Key, Node)? {
         return (real, node)
       }
 
-      node = view.sifted(tree.child(node, slot_of(real, level)), level - 1)
+      node = tree.child(node, slot_of(real, level))
       level -= 1
       path[level] = node
     }
@@ -302,13 +311,13 @@ fn first_solid(view: Filtered, from: Point, travel: Travel) -> (Key, Node)? {
     loop {
       invariant cell == before
         and level <= tree.root_level
-        and walk.is_path(view, path, cell, level)
+        and walk.is_path(tree, path, cell, level)
       invariant walk.is_clear_around(view, cell, level)
       decreases max_levels - level
 
       slot = slot_of(real, level)
       if (path[level].mask & slots_onward(octant, slot) & ~bit(slot)) != 0 {
-        (axis, plane) = walk.scan(cell, path[level], level)
+        (axis, plane) = walk.scan(view, cell, path[level], level, may_pass)
         proof scan_leaves_nothing(view, walk, cell, level, axis, plane)
         if plane > walk.last[axis] {
           proof none_is_none(view, walk)

@@ -103,7 +103,9 @@ inline fn counted_between(
   proved require is_small_cuboid(view.tree.window, first, last, low, high)
   claim is_counted_copy(view, result, low, high)
 
-  solid = solid_between(view.tree.window, first, last, low, high)
+  window = view.tree.window
+  if view.filter.may_pass { window.prefetch_paint(window.chunk_at(first), first) }
+  solid = solid_between(window, first, last, low, high)
   if view.filter.may_pass { sifted_between(view, solid, first, last, low, high) } else { solid }
 }
 

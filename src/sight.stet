@@ -73,18 +73,17 @@ inline fn is_any_quarter_solid(view: Filtered, from: Point, to: Point) -> Bool {
 
   // Most rays that are blocked go deep into the ground, where the chunks alone show it, and those
   // are likelier than the leaves to be in the cache.
-  solid = with_low_bit(spots, spot => window.chunk_at(spot).full >> slot_at(spot, 1))
-    else with_low_bit(spots, spot => window.mask_at(spot) >> slot_at(spot, 0))
-    else return false
-  view.counts_at(solid)
+  is_one_counted(view, spots, spot => window.chunk_at(spot).full >> slot_at(spot, 1))
+    or is_one_counted(view, spots, spot => window.mask_at(spot) >> slot_at(spot, 0))
 }
 
-// One of the spots whose `bits` are odd, if there are any.
-inline fn with_low_bit(spots: [Spot; 3], bits: fn(Spot) -> u64) -> Spot? {
+// A spot is solid if its `bits` are odd. A block's kind is slow to fetch, so only one is tried.
+inline fn is_one_counted(view: Filtered, spots: [Spot; 3], bits: fn(Spot) -> u64) -> Bool {
   (first, middle, last) = (bits(spots[0]), bits(spots[1]), bits(spots[2]))
-  if ((first | middle | last) & 1) == 0 { return none }
+  if ((first | middle | last) & 1) == 0 { return false }
+  if not view.filter.may_pass { return true }
   outer = if (first & 1) == 1 { spots[0] } else { spots[2] }
-  if (middle & 1) == 1 { spots[1] } else { outer }
+  view.counts_at(if (middle & 1) == 1 { spots[1] } else { outer })
 }
 
 // The cells at each quarter of the way along a ray. `start` is the one that holds `from`.

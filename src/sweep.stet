@@ -180,7 +180,8 @@ inline fn Search.slots_to_visit(
     has_bit(result, slot) == is_to_visit(view, @move(), node, corner, level, slot)
   }
 
-  view.sifted(Node { ..node, mask: node.mask & @slots_in_reach(corner, level) }, level).mask
+  slots = node.mask & @slots_in_reach(corner, level)
+  if level == 0 { view.counted_in(Node { ..node, mask: slots }) } else { slots }
 }
 
 // The slots of a node that have any cell from `first_cell` to `last_cell`.

@@ -2,6 +2,16 @@
 
 part of ray
 
+spec fn is_first_found(view: Filtered, ray: Ray, answer: (Key, Node)?) -> Bool {
+  (found, _) = answer else return is_unblocked(view, ray)
+  corner = view.tree.corner
+  is_within(found, [0; 3], node_width(view.tree.root_level)) and is_first_held(view, ray, [
+    corner[0] + found[0] - key_offset,
+    corner[1] + found[1] - key_offset,
+    corner[2] + found[2] - key_offset,
+  ])
+}
+
 // The tree holds this cell, which is on the ray, and none that's before it.
 spec fn is_first_held(view: Filtered, ray: Ray, first: [Int; 3]) -> Bool {
   ray.meets(first, 1) and view.holds_cell(first) and every cell: [Int; 3] {
@@ -111,14 +121,13 @@ spec fn node_end(cell: [Int; 3], level: Level, axis: Axis) -> Int {
 
 spec fn Walk.is_path(
   self,
-  view: Filtered,
+  tree: Tree,
   path: [Node; max_levels],
   cell: [Int; 3],
   lowest: Level,
 ) -> Bool {
-  @is_in_root(cell) and every level in lowest..@root_level + 1 {
-    view.is_sifted(path[level], view.tree.node_at(@key(cell), level), level)
-  }
+  @is_in_root(cell)
+    and every level in lowest..@root_level + 1 { path[level] == tree.node_at(@key(cell), level) }
 }
 
 // The order of crossings
@@ -228,25 +237,39 @@ proof fn next_plane_is_near(walk: Walk, cell: [Int; 3], axis: Axis, level: Level
 }
 
 // A cell is in the slot where a scan began, or in an empty one of its node.
-spec fn Walk.is_passed(self, start: [Int; 3], node: Node, level: Level, cell: [Int; 3]) -> Bool {
+spec fn Walk.is_passed(
+  self,
+  view: Filtered,
+  start: [Int; 3],
+  node: Node,
+  level: Level,
+  cell: [Int; 3],
+) -> Bool {
   coarse(cell, level + 1) == coarse(start, level + 1)
     and (coarse(cell, level) == coarse(start, level)
-      or not node.has(slot_of(cell, level) ^ flip_for(@ray.travel)))
+      or not view.is_filled(node, level, slot_of(cell, level) ^ flip_for(@ray.travel)))
 }
 
 // A scan has come to slot `at`, and every cell on the way is passed, those in that slot too.
-spec fn Walk.has_passed(self, start: [Int; 3], node: Node, level: Level, at: [Int; 3]) -> Bool {
+spec fn Walk.has_passed(
+  self,
+  view: Filtered,
+  start: [Int; 3],
+  node: Node,
+  level: Level,
+  at: [Int; 3],
+) -> Bool {
   opaque
 
   @is_in_root(start)
     and @is_on_ray(start)
     and is_in_scan(start, level, at)
     and (every cell: [Int; 3] {
-      if coarse(cell, level) == at { @is_passed(start, node, level, cell) }
+      if coarse(cell, level) == at { @is_passed(view, start, node, level, cell) }
     })
     and every cell: [Int; 3] {
       if @is_abreast(cell) and is_no_later(start, cell) {
-        is_no_later(at, coarse(cell, level)) or @is_passed(start, node, level, cell)
+        is_no_later(at, coarse(cell, level)) or @is_passed(view, start, node, level, cell)
       }
     }
 }
@@ -268,6 +291,7 @@ spec fn place_of(start: [Int; 3], level: Level, at: [Int; 3]) -> Int {
 // later than the ray leaves the node.
 spec fn Walk.is_scanned(
   self,
+  view: Filtered,
   start: [Int; 3],
   node: Node,
   level: Level,
@@ -285,7 +309,7 @@ spec fn Walk.is_scanned(
     })
     and every cell: [Int; 3] {
       if @is_abreast(cell) and is_no_later(start, cell) {
-        cell[axis] >= plane or @is_passed(start, node, level, cell)
+        cell[axis] >= plane or @is_passed(view, start, node, level, cell)
       }
     }
 }
@@ -301,9 +325,9 @@ proof fn coarse_keeps_order(cell: [Int; 3], later: [Int; 3], level: Level) {
   claim is_no_later(coarse(cell, level), coarse(later, level))
 }
 
-proof fn scan_starts(walk: Walk, start: [Int; 3], node: Node, level: Level) {
+proof fn scan_starts(view: Filtered, walk: Walk, start: [Int; 3], node: Node, level: Level) {
   require walk.is_in_root(start), walk.is_on_ray(start)
-  claim walk.has_passed(start, node, level, coarse(start, level))
+  claim walk.has_passed(view, start, node, level, coarse(start, level))
   claim slot_of(walk.mirror, 0) == flip_for(walk.ray.travel)
     and is_in_scan(start, level, coarse(start, level))
 
@@ -311,7 +335,9 @@ proof fn scan_starts(walk: Walk, start: [Int; 3], node: Node, level: Level) {
 
   coarser(start, level)
   prove every cell: [Int; 3] {
-    if coarse(cell, level) == coarse(start, level) { walk.is_passed(start, node, level, cell) }
+    if coarse(cell, level) == coarse(start, level) {
+      walk.is_passed(view, start, node, level, cell)
+    }
   } by {
     coarser(cell, level)
   }
@@ -489,6 +515,7 @@ proof fn digits_unpack(x: Int, y: Int, z: Int) {
 }
 
 proof fn scan_steps(
+  view: Filtered,
   walk: Walk,
   start: [Int; 3],
   node: Node,
@@ -497,21 +524,21 @@ proof fn scan_steps(
   next: [Int; 3],
   exit: Axis,
 ) {
-  require walk.has_passed(start, node, level, at),
+  require walk.has_passed(view, start, node, level, at),
     walk.is_exit(at, level, exit),
     is_step(at, next, exit)
 
   spec plane = plane_after(at[exit], level)
-  claim walk.is_scanned(start, node, level, exit, next[exit] << (2 * level))
+  claim walk.is_scanned(view, start, node, level, exit, next[exit] << (2 * level))
   claim if is_in_scan(start, level, next)
-      and not node.has(slot_at(next) ^ flip_for(walk.ray.travel)) {
-    walk.has_passed(start, node, level, next)
+      and not view.is_filled(node, level, slot_at(next) ^ flip_for(walk.ray.travel)) {
+    walk.has_passed(view, start, node, level, next)
   }
 
   prove every cell: [Int; 3] {
     if walk.is_abreast(cell)
         and is_no_later(start, cell)
-        and not walk.is_passed(start, node, level, cell) {
+        and not walk.is_passed(view, start, node, level, cell) {
       cell[exit] >= plane and is_no_later(next, coarse(cell, level))
     }
   } by {
@@ -535,9 +562,10 @@ proof fn scan_steps(
     )
   }
 
-  if is_in_scan(start, level, next) and not node.has(slot_at(next) ^ flip_for(walk.ray.travel)) {
+  if is_in_scan(start, level, next)
+      and not view.is_filled(node, level, slot_at(next) ^ flip_for(walk.ray.travel)) {
     prove every cell: [Int; 3] {
-      if coarse(cell, level) == next { walk.is_passed(start, node, level, cell) }
+      if coarse(cell, level) == next { walk.is_passed(view, start, node, level, cell) }
     } by {
       coarser(cell, level)
       coarser(start, level)
@@ -761,7 +789,7 @@ proof fn scan_leaves_nothing(
 
   spec node = view.tree.node_at(walk.key(start), level)
 
-  require walk.is_scanned(start, node, level, axis, plane)
+  require walk.is_scanned(view, start, node, level, axis, plane)
 
   claim plane > start[axis]
   claim every cell: [Int; 3] {
@@ -770,7 +798,7 @@ proof fn scan_leaves_nothing(
 
   claim if (plane & (node_width(level) - 1)) == 0 { walk.is_clear_around(view, start, level + 1) }
 
-  unfold walk.is_scanned(start, node, level, axis, plane)
+  unfold walk.is_scanned(view, start, node, level, axis, plane)
   prove every cell: [Int; 3] {
     if walk.is_block(view, cell) { cell[axis] >= plane }
   } by {
@@ -810,16 +838,16 @@ proof fn leap_stays_in_node(
   require walk.is_in(view.tree),
     walk.is_on_ray(start),
     level <= walk.root_level,
-    walk.is_path(view, path, start, level)
-  require walk.is_scanned(start, path[level], level, axis, plane),
+    walk.is_path(view.tree, path, start, level)
+  require walk.is_scanned(view, start, path[level], level, axis, plane),
     (plane & (node_width(level) - 1)) != 0
   require walk.is_on_ray(cell), walk.is_entered_at(cell, axis, plane)
 
   claim is_no_later(start, cell)
     and start[axis] < cell[axis]
-    and walk.is_path(view, path, cell, level)
+    and walk.is_path(view.tree, path, cell, level)
 
-  unfold walk.is_scanned(start, path[level], level, axis, plane)
+  unfold walk.is_scanned(view, start, path[level], level, axis, plane)
   leap_goes_forward(walk, start, cell, axis, plane)
   prove every other in 0..3 {
     coarse(cell, level + 1)[other] == coarse(start, level + 1)[other]

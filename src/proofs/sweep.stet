@@ -291,7 +291,7 @@ spec fn is_to_visit(
 
   node.has(slot)
     and move.spans(cube_of(corner, level, slot), slot_width(level))
-    and (level > 0 or view.filter.counts(view.tree.mixes.block_in(node.contents, slot)))
+    and (level > 0 or view.counts_in(node, slot))
 }
 
 spec fn has_no_rival(

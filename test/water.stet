@@ -1,0 +1,113 @@
+// Times queries that pass through a lake against the same ones in air, in the window and outside
+// it. Also times `overlaps` against a slide.
+
+import random { Rng }
+import voxels { Block, Cell, Filter, Hitbox, Motion, Point, World }
+
+const water: Block = 9
+const weed: Block = 10
+const width = 128
+const rounds = 101
+const moves_per_run = 500
+
+type Query = cast | can_see | slide | overlaps
+
+data Move { from: Point, motion: Motion }
+
+data Wrong { what: Text }
+
+// It's 32 blocks deep. If it's on an island, a larger land has the window.
+fn basin(is_island: Bool) -> World {
+  var world = World.new()
+  if is_island { world.fill(Cell(9000, 0, 9000), Cell(9511, 31, 9511), 1) }
+  world.fill(Cell(-1, -4, -1), Cell(width, -1, width), 1)
+  for side in [-1, width] {
+    world.fill(Cell(side, 0, -1), Cell(side, 31, width), 1)
+    world.fill(Cell(-1, 0, side), Cell(width, 31, side), 1)
+  }
+
+  world
+}
+
+fn flooded(dry: World, weed_count: Int) -> World {
+  var world = copy dry, rng = random.new(1)
+  world.fill(Cell(0, 0, 0), Cell(width - 1, 31, width - 1), water)
+  for _ in 0..weed_count {
+    world.set(Cell(rng.below(width), rng.below(32), rng.below(width)), weed)
+  }
+
+  world
+}
+
+// It starts near the middle of the basin, and is level enough to stay inside for 50 blocks.
+fn move_of(length: F64, edit rng: Rng) -> Move {
+  (turn, tilt) = (rng.float() * 6.28, rng.float() * 0.4 - 0.2)
+  level = length * tilt.cos()
+  (x, y, z) = (52.0 + rng.float() * 22.0, 12.0 + rng.float() * 8.0, 52.0 + rng.float() * 22.0)
+  Move {
+    from: Point.from_blocks(x, y, z),
+    motion: Motion.from_blocks(level * turn.cos(), length * tilt.sin(), level * turn.sin()),
+  }
+}
+
+fn is_stopped(world: World, filter: Filter, query: Query, move: Move) -> Bool {
+  Move { from, motion } = move
+  box = Hitbox { low: from, high: from.moved(Motion { x: 614, y: 1843, z: 614 }) }
+  match query {
+    :cast => world.cast(from, from.moved(motion), filter) is not none
+    :can_see => not world.can_see(from, from.moved(motion), filter)
+    :slide => world.slide(box, motion, filter).box.low != from.moved(motion)
+    :overlaps => world.overlaps(box, filter)
+  }
+}
+
+fn time(world: World, filter: Filter, query: Query) -> Duration {
+  var rng = random.new(1)
+  length = if query is :cast | :can_see { 50.0 } else { 0.2 }
+  moves = List.filled_by(moves_per_run, _ => move_of(length, edit rng))
+  began = Clock.monotonic()
+  if moves.any(move => is_stopped(world, filter, query, move)) {
+    fail Wrong { what: "{query} was stopped" }
+  }
+
+  Clock.monotonic() - began
+}
+
+// A shared machine's speed changes from one moment to the next, so each short run is compared with
+// the one just after it, and the majority decides.
+fn check_ratio<E>(name: Str, most: F64, pair: fn() -> (Duration, Duration) fails E)
+    fails E | Wrong {
+  var slow_count = 0, best = (1h, 1h)
+  for _ in 0..rounds {
+    (mine, theirs) = pair()
+    slow_count += Int(mine.float_seconds() > most * theirs.float_seconds())
+    best = (min(best.0, mine), min(best.1, theirs))
+  }
+
+  Console.print("{name}: {best.0} against {best.1}, for {moves_per_run}")
+  if 2 * slow_count > rounds {
+    fail Wrong { what: "{name} was slow in {slow_count} rounds" }
+  }
+}
+
+fn main() {
+  (swimming, plain) = (Filter.passing([water, weed]), Filter.passing([]))
+  for (place, is_island) in [("in the window", false), ("on an island", true)] {
+    air = basin(is_island)
+    for weed_count in [0, 20_000] {
+      lake = flooded(air, weed_count)
+      for query in [Query.cast, :can_see, :slide] {
+        name = "{query} in water and in air, {place}, with {weed_count} weeds"
+        check_ratio(name, 10.0, () => (time(lake, swimming, query), time(air, plain, query)))
+      }
+
+      check_ratio("overlaps and slide in that water", 1.25, () => {
+        (time(lake, swimming, :overlaps), time(lake, swimming, :slide))
+      })
+    }
+
+    check_ratio("overlaps and slide in air", 1.25, () => {
+      (time(air, plain, :overlaps), time(air, plain, :slide))
+    })
+  }
+}
