@@ -3,17 +3,26 @@
 
 part of sweep
 
-pub fn overlaps(view: Filtered, box: Hitbox) -> Bool {
+pub simd fn overlaps(view: Filtered, box: Hitbox) -> Bool {
   claim if view.is_sound() { result == is_in_block(view, box) }
 
   tree = view.tree
-  Search.still(box).has_any(view, tree.root(), root_cell(tree), tree.root_level)
+  var search = Search.still(box)
+  if search.visit_window(view, box) { return search.nearest is not none }
+  search.has_any(view, tree.root(), axes_of(tree.corner), tree.root_level)
 }
 
 // Visits each of them once, and stops if `visit` fails.
-pub fn each_in<E>(view: Filtered, box: Hitbox, visit: fn(Cell, Block) fails E) fails E {
+pub simd fn each_in<E>(view: Filtered, box: Hitbox, visit: fn(Cell, Block) fails E) fails E {
   tree = view.tree
-  Search.still(box).each(view, tree.root(), root_cell(tree), tree.root_level, visit)
+  search = Search.still(box)
+  if not search.suits_window(tree, box) {
+    return search.each(view, tree.root(), axes_of(tree.corner), tree.root_level, visit)
+  }
+
+  if not tree.window.overlaps(search.first_cell, search.last_cell) { return }
+  (corner, level) = search.cube_around()
+  search.each_chunk(view, corner, level, visit)
 }
 
 inline fn Search.still(box: Hitbox) -> Search {
@@ -23,6 +32,18 @@ inline fn Search.still(box: Hitbox) -> Search {
   var search = Search { low: [low.x, low.y, low.z], high: [high.x, high.y, high.z], travel: [0; 3] }
   search.bound_cells(search.travel)
   search
+}
+
+// The lowest cell and the level of the smallest node that could have the whole box, from a chunk
+// up.
+inline fn Search.cube_around(self) -> ([Int; 3], Level) {
+  proved require is_in_world(@first_cell), is_in_world(@last_cell)
+  claim is_cube(result.0, result.1)
+
+  (first, last) = (key_of(cell_at(@first_cell)), key_of(cell_at(@last_cell)))
+  differences = (first[0] ^ last[0]) | (first[1] ^ last[1]) | (first[2] ^ last[2])
+  level: Level = ((differences | 15).bit_width() - 1) / 2
+  (axes_of(node_corner(first, level)), level)
 }
 
 simd fn Search.has_any(self, view: Filtered, node: Node, corner: [Int; 3], level: Level) -> Bool {
@@ -41,6 +62,31 @@ simd fn Search.has_any(self, view: Filtered, node: Node, corner: [Int; 3], level
   false
 }
 
+// Goes through the window's chunks in the tree's order. It reads no node above them, since distant
+// blocks would add more of those.
+simd fn Search.each_chunk<E>(
+  self,
+  view: Filtered,
+  corner: [Int; 3],
+  level: Level,
+  visit: fn(Cell, Block) fails E,
+) fails E {
+  proved require @is_bounded_by(@travel), is_cube(corner, level)
+  decreases level
+
+  if level <= 1 {
+    spot = view.tree.window.spot_of(corner) else return
+    return @each(view, view.tree.chunk_at(spot), corner, level, visit)
+  }
+
+  var rest = @slots_in_reach(corner, level)
+  while rest != 0 {
+    slot: Slot = rest.trailing_zeros()
+    @each_chunk(view, slot_corner(corner, level, slot), level - 1, visit)
+    rest &= rest - 1
+  }
+}
+
 simd fn Search.each<E>(
   self,
   view: Filtered,
@@ -49,7 +95,7 @@ simd fn Search.each<E>(
   level: Level,
   visit: fn(Cell, Block) fails E,
 ) fails E {
-  proved require @is_bounded_by(@travel), is_node_at(view.tree, node, corner, level)
+  proved require @is_bounded_by(@travel), is_cube(corner, level)
   decreases level
 
   var rest = @slots_to_visit(view, node, corner, level)
@@ -57,7 +103,7 @@ simd fn Search.each<E>(
     slot: Slot = rest.trailing_zeros()
     inner = slot_corner(corner, level, slot)
     if level == 0 {
-      visit(Cell(inner[0], inner[1], inner[2]), view.tree.block(node, slot))
+      visit(cell_at(inner), view.tree.block(node, slot))
     } else {
       @each(view, view.tree.child(node, slot), inner, level - 1, visit)
     }

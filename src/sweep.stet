@@ -26,7 +26,8 @@ import ./space {
 }
 import ./tree {
   Key, Level, Node, Slot, Tree, block_has_nodes, corner_is_shared, is_corner, is_in_world,
-  is_within, key_offset, node_width, slot_corner, slot_is_cube, slot_of, slot_width,
+  is_within, key_of, key_offset, node_corner, node_width, slot_corner, slot_is_cube, slot_of,
+  slot_width,
 }
 import ./window {
   Chunk, LowLevel, Region, Spot, Window, field_bits, field_of, inner, is_in_node, is_level_with,
@@ -66,12 +67,12 @@ pub simd fn sweep(view: Filtered, box: Hitbox, motion: Motion) -> Sweep fails Ou
 
   search.bound_cells(search.travel)
   if not search.visit_window(view, box) {
-    search.visit(view, tree.root(), root_cell(tree), tree.root_level)
+    search.visit(view, tree.root(), axes_of(tree.corner), tree.root_level)
     prove search.is_done(view)
   }
 
   (contact, block) = search.nearest else return Sweep { box: destination, hit: none }
-  cell = Cell(contact.corner[0], contact.corner[1], contact.corner[2])
+  cell = cell_at(contact.corner)
   hit = hit_at(low, search.travel, contact.crossing, cell, block)
   proof {
     if contact.crossing is some(stop) {
@@ -84,10 +85,12 @@ pub simd fn sweep(view: Filtered, box: Hitbox, motion: Motion) -> Sweep fails Ou
   Sweep { box: box.moved(low.motion_to(hit.point)), hit }
 }
 
-// The root's lowest cell, which may be outside the world.
-inline fn root_cell(tree: Tree) -> [Int; 3] {
-  [tree.corner[0] - key_offset, tree.corner[1] - key_offset, tree.corner[2] - key_offset]
+// The coordinates of a node's lowest cell, which may be outside the world.
+inline fn axes_of(corner: Key) -> [Int; 3] {
+  [corner[0] - key_offset, corner[1] - key_offset, corner[2] - key_offset]
 }
+
+inline fn cell_at(axes: [Int; 3]) -> Cell { Cell(axes[0], axes[1], axes[2]) }
 
 inline fn Search.bound_cells(edit self, travel: Travel) {
   claim self == Search { ..old self, first_cell: @first_cell, last_cell: @last_cell }

@@ -90,7 +90,7 @@ pub fn slot_corner(corner: Key, level: Level, slot: Slot) -> Key {
 }
 
 // The lowest cell of the node at this level that holds a cell.
-fn node_corner(key: Key, level: Level) -> Key {
+pub fn node_corner(key: Key, level: Level) -> Key {
   claim if is_key(key) {
     is_corner(result, level) and is_within(key, result, node_width(level))
   }
@@ -147,6 +147,9 @@ pub inline fn Tree.child(self, node: Node, slot: Slot) -> Node {
   spot = 4 * spot_of_slot(slot)
   Node { mask: @window.mask(chunk.masks, spot), contents: @window.paint(chunk.paints, spot) }
 }
+
+// The node of a spot's chunk, which has no bits set if there's none.
+pub inline fn Tree.chunk_at(self, spot: Spot) -> Node { @followed(link_to(@window.index_of(spot))) }
 
 inline fn Tree.followed(self, node: Node) -> Node {
   if node.is_link() { Node { ..node, mask: @window.chunk(~node.contents).mask } } else { node }

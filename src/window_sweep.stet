@@ -8,6 +8,18 @@ part of sweep
 const widest_box = 4 * block_size
 const longest_move = 80 * block_size
 
+// Whether the box and its move are small enough, and the window has every block that they reach.
+inline fn Search.suits_window(self, tree: Tree, box: Hitbox) -> Bool {
+  size = travel_between(box.low, box.high)
+  for axis in 0..3 {
+    if size[axis] > widest_box or @travel[axis].abs() > longest_move { return false }
+  }
+
+  tree.is_all_in_window(@first_cell, @last_cell)
+    or (tree.window.spot_of(@first_cell) is not none
+      and tree.window.spot_of(@last_cell) is not none)
+}
+
 // Returns false, and does nothing, if the sweep has to be left to the tree.
 inline fn Search.visit_window(edit self, view: Filtered, box: Hitbox) -> Bool {
   proved require @move() == move_of(box, @travel),
@@ -20,20 +32,13 @@ inline fn Search.visit_window(edit self, view: Filtered, box: Hitbox) -> Bool {
   claim if result and view.is_sound() { @is_done(view) }
 
   window = view.tree.window
-  size = travel_between(box.low, box.high)
-  for axis in 0..3 {
-    if size[axis] > widest_box or @travel[axis].abs() > longest_move { return false }
-  }
-
-  if not view.tree.is_all_in_window(@first_cell, @last_cell)
-      and (window.spot_of(@first_cell) is none or window.spot_of(@last_cell) is none) {
-    return false
-  }
+  if not @suits_window(view.tree, box) { return false }
 
   // The box needn't start in the window, and if it can't get there, nothing is in its way.
   if not window.overlaps(@first_cell, @last_cell) { return true }
 
   spec (move, whole) = (@move(), self)
+  size = travel_between(box.low, box.high)
   start = window.spot_in(cell_holding(box.low))
   band = Band(box.low, [size[0], size[1], size[2]], @travel, start)
   var reach = @reach_in(window)

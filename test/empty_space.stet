@@ -6,7 +6,7 @@ import voxels { Cell, Hitbox, Motion, Point, World, world_radius }
 const start = -500_000
 const slowest_ratio = 20
 
-type Query = cast | can_see | sweep | slide
+type Query = cast | can_see | sweep | slide | overlaps | each_in
 
 data Wrong { what: Text }
 
@@ -31,11 +31,18 @@ fn world_with_wall(gap: Int, has_window: Bool) -> World {
 
 fn is_stopped(world: World, query: Query, from: Point, to: Point) -> Bool {
   box = Hitbox { low: from, high: from.moved(Motion { x: 500, y: 500, z: 500 }) }
+  whole_way = Hitbox { low: from, high: to.moved(Motion { y: 500, z: 500 }) }
   match query {
     :cast => world.cast(from, to)?.block == 2
     :can_see => not world.can_see(from, to)
     :sweep => world.sweep(box, from.motion_to(to)).hit?.block == 2
     :slide => world.slide(box, from.motion_to(to)).was_stopped_by(:low_x)
+    :overlaps => world.overlaps(whole_way)
+    :each_in => {
+      var count = 0
+      world.each_in(whole_way, (_, _) => { count += 1 })
+      count == 1
+    }
   }
 }
 

@@ -14,7 +14,7 @@ data Place { x: Int, z: Int }
 const home = Place { x: 0, z: 0 }
 const away = Place { x: 20_000, z: 20_000 }
 
-type Query = cast | can_see | sweep | slide
+type Query = cast | can_see | sweep | slide | overlaps | each_in
 
 data Move { from: Point, motion: Motion }
 
@@ -85,13 +85,22 @@ fn is_stopped(world: World, query: Query, move: Move) -> Bool {
     :can_see => not world.can_see(from, from.moved(motion))
     :sweep => world.sweep(box, motion).hit is not none
     :slide => world.slide(box, motion).box.low != from.moved(motion)
+    :overlaps => world.overlaps(box)
+    :each_in => {
+      var count = 0
+      world.each_in(box, (_, _) => { count += 1 })
+      count > 0
+    }
   }
 }
 
 // Returns how long the moves took, and how many were stopped.
 fn time(world: World, query: Query, moves: [Move]) -> (Duration, Int) {
+  // One pass of these two can take just a microsecond, which is one tick of the clock.
+  passes = if query is :overlaps | :each_in { 10 } else { 1 }
+  var stops = 0
   began = Clock.monotonic()
-  stops = moves.count(move => is_stopped(world, query, move))
+  for _ in 0..passes { stops += moves.count(move => is_stopped(world, query, move)) }
   (Clock.monotonic() - began, stops)
 }
 

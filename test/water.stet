@@ -1,5 +1,5 @@
 // Times queries that pass through a lake against the same ones in air, in the window and outside
-// it. Also times `overlaps` against a slide.
+// it. Also times `overlaps` against a slide, and `each_in` on the largest box.
 
 import random { Rng }
 import voxels { Block, Cell, Filter, Hitbox, Motion, Point, World }
@@ -90,7 +90,33 @@ fn check_ratio<E>(name: Str, most: F64, pair: fn() -> (Duration, Duration) fails
   }
 }
 
+// The pond has 365 blocks.
+fn check_whole_world() {
+  var world = World.new(), best = 1h
+  world.fill(Cell(-8, -1, -8), Cell(8, -1, 8), 1)
+  world.set(Cell(1, 0, 0), 31)
+  world.fill(Cell(2, 0, -2), Cell(5, 2, 2), water)
+  world.fill(Cell(7, 0, -2), Cell(7, 2, 2), 20)
+  edge = F64(voxels.world_radius)
+  box = Hitbox {
+    low: Point.from_blocks(-edge, -edge, -edge),
+    high: Point.from_blocks(edge, edge, edge),
+  }
+
+  for _ in 0..rounds {
+    var count = 0
+    began = Clock.monotonic()
+    world.each_in(box, (_, _) => { count += 1 })
+    best = min(best, Clock.monotonic() - began)
+    if count != 365 { fail Wrong { what: "the count of blocks in the pond" } }
+  }
+
+  Console.print("a box as large as the world: {best}")
+  if best >= 1ms { fail Wrong { what: "a box as large as the world was slow" } }
+}
+
 fn main() {
+  check_whole_world()
   (swimming, plain) = (Filter.passing([water, weed]), Filter.passing([]))
   for (place, is_island) in [("in the window", false), ("on an island", true)] {
     air = basin(is_island)

@@ -267,9 +267,13 @@ spec fn cube_of(corner: [Int; 3], level: Level, slot: Slot) -> [Int; 3] {
   ]
 }
 
+// A node at this level could have this lowest cell.
+spec fn is_cube(corner: [Int; 3], level: Level) -> Bool {
+  is_near_keys(corner) and is_corner(key_for(corner), level)
+}
+
 spec fn is_node_at(tree: Tree, node: Node, corner: [Int; 3], level: Level) -> Bool {
-  is_near_keys(corner)
-    and is_corner(key_for(corner), level)
+  is_cube(corner, level)
     and level <= tree.root_level
     and node == tree.node_at(key_for(corner), level)
     and every axis in 0..3 {
