@@ -47,6 +47,7 @@ pub type World { tree: Tree }
 // A world with no blocks.
 pub fn World.new() -> World {
   claim result.tree.is_sound() and every cell: [Int; 3] { not result.tree.has_block(cell) }
+  claim result.tree.kinds_agree()
 
   World { tree: Tree.new() }
 }
@@ -54,6 +55,7 @@ pub fn World.new() -> World {
 // The block in a cell, or none if it's empty.
 pub fn World.get(self, cell: Cell) -> Block? {
   claim if @tree.is_sound() { (result is not none) == @tree.has_block(cell.axes()) }
+  claim if @tree.kinds_agree() and result is some(block) { block == @tree.block_at(cell.axes()) }
 
   @tree.get(cell)
 }
@@ -96,7 +98,7 @@ pub fn World.cast(self, from: Point, to: Point, filter: Filter = no_filter) -> H
   claim never allocates
   claim terminates
 
-  // In all four queries, the exceptions read what the edits stored, which is only tested to be
+  // In all of these queries, the exceptions read what the edits stored, which is only tested to be
   // whole.
   claim never panics except [
     Tree.root,
@@ -105,6 +107,7 @@ pub fn World.cast(self, from: Point, to: Point, filter: Filter = no_filter) -> H
     Window.chunk,
     Window.paint,
     Tree.block,
+    Tree.counted,
     Mixes.block,
     cell_of,
   ]
@@ -126,8 +129,12 @@ pub fn World.can_see(self, from: Point, to: Point, filter: Filter = no_filter) -
     Node.index_of,
     Window.chunk,
     Window.paint,
+    Tree.counted,
     Mixes.block,
   ]
+
+  // With no filter it reads no kinds, so the last two of those don't apply.
+  claim before Mixes.block(_, _, _) { view.may_pass() }
   claim if view.is_sound() { result == is_unblocked(view, ray_between(from, to)) }
 
   sight.is_clear(@view(filter), from, to)
@@ -173,6 +180,7 @@ pub fn World.sweep(self, box: Hitbox, motion: Motion, filter: Filter = no_filter
     Window.chunk,
     Window.paint,
     Tree.block,
+    Tree.counted,
     Mixes.block,
     "deep recursion",
   ]
@@ -182,6 +190,8 @@ pub fn World.sweep(self, box: Hitbox, motion: Motion, filter: Filter = no_filter
   claim if succeeds and view.is_sound() {
     is_sweep(view, box, motion, result) and is_short_of_end(box, motion, result)
   }
+
+  claim if succeeds and view.is_sound() { result.is_stuck() == is_in_block(view, box) }
 
   // Unless it starts in a block, it passes through none and ends in none.
   claim if succeeds and view.is_sound() and not is_in_block(view, box) {
@@ -212,6 +222,7 @@ pub fn World.slide(self, box: Hitbox, motion: Motion, filter: Filter = no_filter
     Window.chunk,
     Window.paint,
     Tree.block,
+    Tree.counted,
     Mixes.block,
     "deep recursion",
   ]
@@ -236,6 +247,7 @@ pub simd fn World.overlaps(self, box: Hitbox, filter: Filter = no_filter) -> Boo
     Node.index_of,
     Window.chunk,
     Window.paint,
+    Tree.counted,
     Mixes.block,
     "deep recursion",
   ]
@@ -252,6 +264,30 @@ pub fn World.each_in<E>(
   visit: fn(Cell, Block) fails E,
 ) fails E {
   sweep.each_in(@view(filter), box, visit)
+}
+
+// With no filter, the claims above are about every block, and only need the world to be sound.
+pub proof fn no_filter_counts_all(world: World, cell: [Int; 3]) {
+  claim world.view(no_filter).is_sound() == world.tree.is_sound()
+  claim world.view(no_filter).has_block(cell) == world.tree.has_block(cell)
+}
+
+// With one, they're about just the cells where `get` finds a kind that it counts.
+pub proof fn filter_counts_by_kind(world: World, filter: Filter, cell: Cell) {
+  require world.tree.is_sound(), world.tree.kinds_agree()
+  claim world.view(filter).is_sound()
+  claim if world.get(cell) returns found {
+    world.view(filter).has_block(cell.axes()) == (found is some(block) and filter.counts(block))
+  }
+}
+
+// Sweeps, slides and `overlaps` agree on whether a box starts in a block.
+pub proof fn boxes_agree(world: World, filter: Filter, box: Hitbox, motion: Motion) {
+  require world.view(filter).is_sound()
+  claim if world.overlaps(box, filter) returns is_in {
+    (if world.sweep(box, motion, filter) returns swept { swept.is_stuck() == is_in })
+      and (if world.slide(box, motion, filter) returns slid { slid.is_stuck == is_in })
+  }
 }
 
 pub fn World.block_count(self) -> Size { @tree.block_count() }

@@ -4,8 +4,8 @@
 // always does, and then keeps those that count, a leaf at a time.
 
 import ./filter { Filter }
-import ./tree { Level, Node, Slot, Tree, is_in_world }
-import ./window { Spot, is_in_node, reading_is_right, slot_in }
+import ./tree { Key, Level, Node, Slot, Tree, bit, block_has_nodes, is_in_world, slot_of }
+import ./window { Spot, is_in_node, paint_is_read, paint_is_shared, slot_in }
 
 pub data Filtered { tree: read Tree, filter: read Filter }
 
@@ -18,10 +18,20 @@ pub spec fn Filtered.holds_cell(self, cell: [Int; 3]) -> Bool {
   @tree.holds_cell(cell) and @filter.counts(@tree.block_at(cell))
 }
 
-// The same, going by the window.
-pub spec fn Filtered.window_has(self, cell: [Int; 3]) -> Bool {
-  @tree.window.has_block(cell) and @filter.counts(@tree.window.block_at(@tree.mixes, cell))
+pub spec fn Filtered.holds(self, key: Key) -> Bool {
+  @tree.holds(key) and @filter.counts(@tree.block_with(key))
 }
+
+// Whether a cell has a block that counts, going by the window.
+pub spec fn Filtered.window_has(self, cell: [Int; 3]) -> Bool {
+  @tree.window.has_block(cell) and @window_counts(cell)
+}
+
+pub spec fn Filtered.window_counts(self, cell: [Int; 3]) -> Bool {
+  @filter.counts(@tree.window.block_at(@tree.mixes, cell))
+}
+
+pub spec fn Filtered.may_pass(self) -> Bool { @filter.may_pass }
 
 // With no filter, this asks no more than that the tree is sound.
 pub spec fn Filtered.is_sound(self) -> Bool {
@@ -45,6 +55,7 @@ pub spec fn Filtered.is_filled(self, node: Node, level: Level, slot: Slot) -> Bo
   opaque
 
   claim if result { node.has(slot) }
+  claim if not @filter.may_pass { result == node.has(slot) }
 
   if not node.has(slot) { return false }
   if not @filter.may_pass or level > 1 { return true }
@@ -57,14 +68,29 @@ pub spec fn Filtered.counts_in(self, leaf: Node, slot: Slot) -> Bool {
   @filter.counts(@tree.mixes.block_in(leaf.contents, slot))
 }
 
+pub proof fn block_fills_slots(view: Filtered, key: Key, level: Level) {
+  require view.holds(key), level <= view.tree.root_level
+
+  spec node = view.tree.node_at(key, level)
+  claim view.is_filled(node, level, slot_of(key, level))
+
+  block_has_nodes(view.tree, key, level)
+  unfold view.is_filled(node, level, slot_of(key, level))
+  if level == 1 {
+    spec leaf = view.tree.child_of(node, slot_of(key, 1))
+    prove leaf == view.tree.node_at(key, 0)
+    prove leaf.has(slot_of(key, 0)) and view.counts_in(leaf, slot_of(key, 0))
+  }
+}
+
 // Whether an occupied slot is a cell or a leaf whose blocks are all passed.
 pub inline fn Filtered.passes(self, node: Node, level: Level, slot: Slot) -> Bool {
   proved require node.has(slot)
   claim result == not @is_filled(node, level, slot)
 
   if not @filter.may_pass or level > 1 { return false }
-  if level == 0 { return not @filter.counts(@tree.block(node, slot)) }
-  @counted_in(@tree.child(node, slot)) == 0
+  cells = if level == 0 { Node { ..node, mask: bit(slot) } } else { @tree.child(node, slot) }
+  @counted_in(cells) == 0
 }
 
 // The cells of a leaf whose blocks count.
@@ -74,23 +100,32 @@ pub inline fn Filtered.counted_in(self, leaf: Node) -> u64 {
   }
 
   if leaf.mask == 0 or not @filter.may_pass { return leaf.mask }
-  @tree.mixes.counted(leaf.contents, leaf.mask, @filter)
+  @tree.counted(leaf, @filter)
 }
 
 // The same, among some solid cells of the window's leaf at `corner`.
 pub inline fn Filtered.counted(self, corner: Spot, cells: u64, node: ProofOnly<[Int; 3]>) -> u64 {
   spec window = @tree.window
   proved require window.covers(node), is_in_node(node, node, 0), corner == window.spot_for(node)
-  proved require cells & ~window.leaf_of(node) == 0
   claim result & ~cells == 0
   claim every cell: [Int; 3] {
     if is_in_node(cell, node, 0) {
-      has_bit(result, slot_in(cell, 0)) == (has_bit(cells, slot_in(cell, 0)) and @window_has(cell))
+      has_bit(result, slot_in(cell, 0))
+        == (has_bit(cells, slot_in(cell, 0)) and @window_counts(cell))
     }
   }
 
   if cells == 0 or not @filter.may_pass { return cells }
+  proof paint_is_read(window, node)
+  proof paint_is_shared(window, node)
   @tree.mixes.counted(@tree.window.paint_at(corner), cells, @filter)
+}
+
+// Each of these cells of the window's leaf has a kind that counts.
+pub spec fn Filtered.counts_all(self, node: [Int; 3], cells: u64) -> Bool {
+  every cell: [Int; 3] {
+    if is_in_node(cell, node, 0) and has_bit(cells, slot_in(cell, 0)) { @window_counts(cell) }
+  }
 }
 
 // Whether the block in a solid cell of the window counts.
@@ -98,8 +133,9 @@ pub inline fn Filtered.counts_at(self, spot: Spot) -> Bool {
   spec window = @tree.window
   spec cell = window.cell_for(spot)
   proved require window.covers(cell), spot == window.spot_for(cell)
-  claim result == @filter.counts(window.block_at(@tree.mixes, cell))
+  claim result == @window_counts(cell)
 
-  proof reading_is_right(window, cell)
-  not @filter.may_pass or @filter.counts(@tree.window.block(@tree.mixes, spot))
+  if not @filter.may_pass { return true }
+  proof paint_is_read(window, cell)
+  @filter.counts(@tree.window.block(@tree.mixes, spot))
 }

@@ -8,7 +8,12 @@ pub simd fn overlaps(view: Filtered, box: Hitbox) -> Bool {
 
   tree = view.tree
   var search = Search.still(box)
-  if search.visit_window(view, box) { return search.nearest is not none }
+  proof standing_meets_overlaps(box)
+  if search.visit_window(view, box) {
+    proof if view.is_sound() and search.best() is some(best) { window_agrees(view, best.corner) }
+    return search.nearest is not none
+  }
+
   search.has_any(view, tree.root(), axes_of(tree.corner), tree.root_level)
 }
 
@@ -48,14 +53,31 @@ inline fn Search.cube_around(self) -> ([Int; 3], Level) {
 
 simd fn Search.has_any(self, view: Filtered, node: Node, corner: [Int; 3], level: Level) -> Bool {
   proved require @is_bounded_by(@travel), is_node_at(view.tree, node, corner, level)
+  proved require @travel == [0; 3], @move().is_valid()
   decreases level
+  claim if result {
+    any cell: [Int; 3] { view.has_block(cell) and @move().spans(cell, 1) }
+  } else {
+    has_no_rival(view, @move(), none, corner, node_width(level))
+  }
 
-  var rest = @slots_to_visit(view, node, corner, level)
-  if level == 0 { return rest != 0 }
+  slots = @slots_to_visit(view, node, corner, level)
+  var rest = slots
+  proof node_has_rivals(view, @move(), none, node, corner, level, slots, 0)
   while rest != 0 {
+    invariant rest & ~slots == 0 and is_in_mask(view, @move(), none, corner, level, rest, 0)
+
     slot: Slot = rest.trailing_zeros()
     inner = slot_corner(corner, level, slot)
-    if @has_any(view, view.tree.child(node, slot), inner, level - 1) { return true }
+    proof {
+      lowest_slot_mirrors(rest, 0)
+      prove has_bit(slots, slot) and inner == cube_of(corner, level, slot)
+      child_is_node(view.tree, node, corner, level, slot)
+      prove if level == 0 { view.has_block(inner) }
+    }
+
+    if level == 0 or @has_any(view, view.tree.child(node, slot), inner, level - 1) { return true }
+    proof slot_comes_off(view, @move(), none, none, corner, level, rest, 0)
     rest &= rest - 1
   }
 
@@ -109,5 +131,16 @@ simd fn Search.each<E>(
     }
 
     rest &= rest - 1
+  }
+}
+
+// A box that stands still meets just the cells that it overlaps.
+proof fn standing_meets_overlaps(box: Hitbox) {
+  spec move = move_of(box, [0; 3])
+  claim every cell: [Int; 3] {
+    move.meets(cell, 1) == move.spans(cell, 1)
+      and move.spans(cell, 1) == move.overlaps_after(cell, [0; 3])
+  } by {
+    unfold move.meets(cell, 1)
   }
 }

@@ -120,6 +120,15 @@ simd fn Mixes.counted_in_mix(self, paint: Paint, cells: u64, filter: Filter) -> 
 }
 
 inline fn with_speck(counted: u64, speck: Speck, filter: Filter) -> u64 {
+  claim every slot in 0..64 {
+    has_bit(result, slot)
+      == if speck >> 16 == 64 + slot {
+        filter.counts(block_of(speck))
+      } else {
+        has_bit(counted, slot)
+      }
+  }
+
   (counted & ~cell_of(speck)) | (cell_of(speck) & all_if(filter.counts(block_of(speck))))
 }
 
@@ -266,6 +275,8 @@ inline fn Few.cells_of(self, kind: Kind) -> u64 {
 }
 
 inline fn Few.counted(self, filter: Filter) -> u64 {
+  claim every slot in 0..64 { has_bit(result, slot) == filter.counts(@block(slot)) }
+
   var counted: u64 = 0
   for kind in 0..4 {
     counted |= @cells_of(kind) & all_if(filter.counts(u16.wrap(@kinds >> (16 * kind))))

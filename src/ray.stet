@@ -12,6 +12,7 @@ import ./crossing {
 }
 import ./filtered { Filtered }
 import ./masks { digit_of, flip_for, is_onward, octant_of, slots_onward }
+import ./paint { Mixes }
 import ./path { Ray, crossings_are_ordered, ray_between }
 import ./space { Axis, Block, Cell, Point, block_size, unit_bits }
 import ./tree {
@@ -261,6 +262,7 @@ inline fn Walk.enter(self) -> [Int; 3]? {
 // in. The walk is built twice, since asking about a filter at each slot adds a quarter to its work.
 fn first_solid(view: Filtered, from: Point, travel: Travel) -> (Key, Node)? {
   claim is_first_found(view, Ray { from, travel }, result)
+  claim before Mixes.block(_, _, _) { view.filter.may_pass }
 
   if view.filter.may_pass { return walk_tree(view, from, travel, may_pass: true) }
   walk_tree(view, from, travel, may_pass: false)
@@ -395,6 +397,7 @@ pub inline fn hit_on(from: Point, to: Point, cell: Cell, block: Block) -> Hit {
 
 pub fn is_clear(view: Filtered, from: Point, to: Point) -> Bool {
   claim if view.is_sound() { result == is_unblocked(view, ray_between(from, to)) }
+  claim before Mixes.block(_, _, _) { view.filter.may_pass }
 
   first_solid(view, from, travel_between(from, to)) is none
 }

@@ -21,8 +21,8 @@ import ./space { Axis, Coordinate, Hitbox, Motion, Point, block_size, unit_bits 
 import ./sweep { is_in_block, stays_in_world }
 import ./tree { Slot }
 import ./window {
-  Region, Spot, Window, corner_of, every_field, spot_of_slot, digits_decide, field_bits, field_of,
-  is_in_node, is_spot, node_is_shared, reading_is_right, slot_in, spot_is_its_fields,
+  Spot, Window, digits_decide, field_bits, field_of, is_in_node, is_spot, node_is_shared,
+  reading_is_right, slot_in, spot_is_its_fields,
 }
 
 // Returns none if the motion or the box is too large, or isn't within the window.
@@ -42,13 +42,7 @@ pub inline fn slide(view: Filtered, box: Hitbox, motion: Motion) -> Slide? {
   }
 
   spec start = mover
-  solid = counted_between(
-    view,
-    try window.spot_of(first),
-    try window.spot_of(last),
-    proof_only(first),
-    proof_only(last),
-  )
+  solid = counted_between(view, try window.spot_of(first), try window.spot_of(last), first, last)
   slid = mover.slide(solid, proof_only(view))
   proof if view.is_sound() {
     mask_stands_for_tree(view, solid, start, box, motion, slid, first, last)
@@ -70,13 +64,7 @@ pub inline fn overlaps(view: Filtered, box: Hitbox) -> Bool? {
     if last[axis] - first[axis] > 3 { return none }
   }
 
-  solid = counted_between(
-    view,
-    try window.spot_of(first),
-    try window.spot_of(last),
-    proof_only(first),
-    proof_only(last),
-  )
+  solid = counted_between(view, try window.spot_of(first), try window.spot_of(last), first, last)
   now = [mover.slots_now(0), mover.slots_now(1), mover.slots_now(2)]
   proof {
     masks_are_exact(mover, solid, now, now)
@@ -92,53 +80,93 @@ type Steps = [Step; 3]
 // `stops` has a bit for each face that has stopped it.
 type Mover { low: [Coordinate; 3], high: [Coordinate; 3], rest: Steps, stops: u8 = 0 }
 
-// The cells from `first` to `last` whose blocks count.
+// The cells from `low` to `high` whose blocks count. `first` and `last` are the spots of those two.
 inline fn counted_between(
   view: Filtered,
   first: Spot,
   last: Spot,
-  low: ProofOnly<[Int; 3]>,
-  high: ProofOnly<[Int; 3]>,
+  low: [Int; 3],
+  high: [Int; 3],
 ) -> u64 {
-  proved require is_small_cuboid(view.tree.window, first, last, low, high)
+  proved require is_small_cuboid(view.tree.window, low, high)
+  proved require first == view.tree.window.spot_for(low), last == view.tree.window.spot_for(high)
   claim is_counted_copy(view, result, low, high)
 
   window = view.tree.window
+  proof reading_is_right(window, low)
   if view.filter.may_pass { window.prefetch_paint(window.chunk_at(first), first) }
-  solid = solid_between(window, first, last, low, high)
-  if view.filter.may_pass { sifted_between(view, solid, first, last, low, high) } else { solid }
+  solid = solid_between(window, first, last, proof_only(low), proof_only(high))
+  if view.filter.may_pass { sifted_between(view, solid, low, high) } else { solid }
 }
 
-// Takes the passed cells out of that mask. It only reads the paints of leaves that have any of it.
-simd fn sifted_between(
-  view: Filtered,
-  solid: u64,
-  first: Spot,
-  last: Spot,
-  low: ProofOnly<[Int; 3]>,
-  high: ProofOnly<[Int; 3]>,
-) -> u64 {
-  proved require is_small_cuboid(view.tree.window, first, last, low, high)
-  proved require is_copy_of(view.tree.window, solid, low, high)
-  claim is_counted_copy(view, result, low, high)
+// Takes the passed cells out of a mask of the solid ones. It only reads the paints of the leaves
+// that have any.
+simd fn sifted_between(view: Filtered, solid: u64, first: [Int; 3], last: [Int; 3]) -> u64 {
+  proved require is_small_cuboid(view.tree.window, first, last)
+  proved require is_copy_of(view.tree.window, solid, first, last)
+  claim is_counted_copy(view, result, first, last)
 
-  var rest = solid, counted: u64 = 0
-  for axis in 0..3 {
-    rest &= slots_around(axis, field_of(first, axis), field_of(last, axis))
-  }
-
+  around = [
+    slots_around(0, first[0], last[0]),
+    slots_around(1, first[1], last[1]),
+    slots_around(2, first[2], last[2]),
+  ]
+  var rest = solid & around[0] & around[1] & around[2], counted: u64 = 0
+  proof rings_have_cuboid(around, first, last)
   while rest != 0 {
-    slot: Slot = rest.trailing_zeros()
-    spot = first
-      +% ((spot_of_slot(slot) +% (4 * every_field) -% (first & (3 * every_field)))
-        & (3 * every_field))
-    corner = corner_of(spot, 0)
-    cells = rest & Region { low: first, high: last }.slots(corner, 0)
-    counted |= view.counted(corner, cells, proof_only(view.tree.window.cell_for(corner)))
-    rest &= ~cells
+    invariant every cell: [Int; 3] {
+      if is_between(cell, first, last) {
+        view.window_has(cell)
+          == (is_solid(counted, cell) or (is_solid(rest, cell) and view.window_counts(cell)))
+      }
+    }
+
+    decreases rest
+
+    (leaf, slots) = leaf_with(rest.trailing_zeros(), first, last)
+    prove view.tree.window.covers(leaf)
+    prove rest & ~slots < rest by bits
+    counted |= view.counted(view.tree.window.spot_in(leaf), rest & slots, proof_only(leaf))
+    rest &= ~slots
   }
 
   counted
+}
+
+// The lowest cell of the leaf that a slot of that mask comes from, and all the slots that do.
+inline fn leaf_with(slot: Slot, first: [Int; 3], last: [Int; 3]) -> ([Int; 3], u64) {
+  proved require tree.is_in_world(first),
+    tree.is_in_world(last),
+    every axis in 0..3 { 0 <= last[axis] - first[axis] <= 3 }
+  claim has_bit(result.1, slot) and is_in_node(result.0, result.0, 0)
+  claim every axis in 0..3 {
+    result.0[axis] == (first[axis] >> 2) * 4 or result.0[axis] == (last[axis] >> 2) * 4
+  }
+
+  claim every cell: [Int; 3] {
+    if is_between(cell, first, last) and is_solid(result.1, cell) { is_in_node(cell, result.0, 0) }
+  }
+
+  (x, y, z) = (
+    side_with(slot, 0, first[0], last[0]),
+    side_with(slot, 1, first[1], last[1]),
+    side_with(slot, 2, first[2], last[2]),
+  )
+  ([x.0, y.0, z.0], x.1 & y.1 & z.1)
+}
+
+// The same, along one axis.
+inline fn side_with(slot: Slot, axis: Axis, first: Int, last: Int) -> (Int, u64) {
+  proved require -space.world_radius <= first <= last < space.world_radius, last - first <= 3
+  claim has_bit(result.1, slot) and (result.0 == (first >> 2) * 4 or result.0 == (last >> 2) * 4)
+  claim every cell: [Int; 3] {
+    if first <= cell[axis] <= last and is_solid(result.1, cell) {
+      result.0 == (cell[axis] >> 2) * 4
+    }
+  }
+
+  near = slots_from(axis, first & 3)
+  if ((near >> slot) & 1) == 1 { ((first >> 2) * 4, near) } else { ((last >> 2) * 4, ~near) }
 }
 
 // The solid cells from `first` to `last`, which are in at most two leaves along each axis.
@@ -149,7 +177,8 @@ inline fn solid_between(
   low: ProofOnly<[Int; 3]>,
   high: ProofOnly<[Int; 3]>,
 ) -> u64 {
-  proved require is_small_cuboid(window, first, last, low, high)
+  proved require is_small_cuboid(window, low, high)
+  proved require first == window.spot_for(low), last == window.spot_for(high)
   claim is_copy_of(window, result, low, high)
 
   proof corners_are_read(window, low, high)

@@ -8,6 +8,7 @@ import ./crossing { Travel, speed_of, travel_between }
 import ./filtered { Filtered }
 import ./lines { Line, is_in_reach, spot_from }
 import ./masks { lowest_slot_mirrors, octant_of, slots_onward }
+import ./paint { Mixes }
 import ./path {
   Ray, ends_are_met, level_is_between, meets_around, step_skips_nothing, quarter_is_met,
   ray_between, span_is_between_ends,
@@ -31,6 +32,7 @@ const max_chunks = 25
 
 pub simd fn is_clear(view: Filtered, from: Point, to: Point) -> Bool {
   claim if view.is_sound() { result == is_unblocked(view, ray_between(from, to)) }
+  claim before Mixes.block(_, _, _) { view.filter.may_pass }
 
   window = view.tree.window
   travel = travel_between(from, to)
@@ -69,21 +71,40 @@ inline fn is_any_quarter_solid(view: Filtered, from: Point, to: Point) -> Bool {
     quarter_is_read(view, from, to, 1)
     quarter_is_read(view, from, to, 2)
     quarter_is_read(view, from, to, 3)
+    prove shows_block(view, path, spots[0])
+      and shows_block(view, path, spots[1])
+      and shows_block(view, path, spots[2])
   }
 
   // Most rays that are blocked go deep into the ground, where the chunks alone show it, and those
   // are likelier than the leaves to be in the cache.
-  is_one_counted(view, spots, spot => window.chunk_at(spot).full >> slot_at(spot, 1))
-    or is_one_counted(view, spots, spot => window.mask_at(spot) >> slot_at(spot, 0))
+  is_one_counted(
+    view,
+    spots,
+    bits_at(spots, spot => window.chunk_at(spot).full >> slot_at(spot, 1)),
+  ) or is_one_counted(view, spots, bits_at(spots, spot => window.mask_at(spot) >> slot_at(spot, 0)))
+}
+
+inline fn bits_at(spots: [Spot; 3], bits: fn(Spot) -> u64) -> [u64; 3] {
+  [bits(spots[0]), bits(spots[1]), bits(spots[2])]
 }
 
 // A spot is solid if its `bits` are odd. A block's kind is slow to fetch, so only one is tried.
-inline fn is_one_counted(view: Filtered, spots: [Spot; 3], bits: fn(Spot) -> u64) -> Bool {
-  (first, middle, last) = (bits(spots[0]), bits(spots[1]), bits(spots[2]))
-  if ((first | middle | last) & 1) == 0 { return false }
-  if not view.filter.may_pass { return true }
-  outer = if (first & 1) == 1 { spots[0] } else { spots[2] }
-  view.counts_at(if (middle & 1) == 1 { spots[1] } else { outer })
+inline fn is_one_counted(view: Filtered, spots: [Spot; 3], bits: [u64; 3]) -> Bool {
+  spec window = view.tree.window
+  proved require every spot in spots {
+    window.covers(window.cell_for(spot)) and spot == window.spot_for(window.cell_for(spot))
+  }
+
+  claim if result {
+    any n in 0..3 {
+      (bits[n] & 1) == 1 and view.window_counts(window.cell_for(spots[n]))
+    }
+  }
+
+  if ((bits[0] | bits[1] | bits[2]) & 1) == 0 { return false }
+  outer = if (bits[0] & 1) == 1 { spots[0] } else { spots[2] }
+  view.counts_at(if (bits[1] & 1) == 1 { spots[1] } else { outer })
 }
 
 // The cells at each quarter of the way along a ray. `start` is the one that holds `from`.
@@ -127,6 +148,7 @@ simd fn is_each_leaf_clear(view: Filtered, from: Point, to: Point) -> Bool {
   spec path = ray_between(from, to)
   proved require is_suitable(view.tree.window, from, to)
   claim if view.tree.window.is_tidy() { result == is_all_clear(view, path) }
+  claim before Mixes.block(_, _, _) { view.filter.may_pass }
 
   window = view.tree.window
   line = Line(from, travel_between(from, to), window.spot_in(cell_holding(from)))
@@ -164,6 +186,8 @@ simd fn is_each_leaf_clear(view: Filtered, from: Point, to: Point) -> Bool {
     prove corner == window.spot_for(leaf)
     near = line.slots(corner, 0) & window.mask(list.rows[at], corner)
     cells = view.counted(corner, near, proof_only(leaf))
+    prove near & ~window.leaf_of(leaf) == 0
+    prove cells & ~window.leaf_of(leaf) == 0 by bits
     if cells != 0 and meets_any(view, from, to, corner, cells, proof_only(leaf)) { return false }
     proof if window.is_tidy() { stops.clear_slot_comes_off(view, path, node, 1, leaves, 0) }
     leaves &= leaves - 1
@@ -286,7 +310,7 @@ simd fn meets_any(
     is_in_node(node, node, 0)
   proved require corner == view.tree.window.spot_for(node),
     cells & ~view.tree.window.leaf_of(node) == 0
-  proved require has_stops(view, path, node, 0, cells, 0)
+  proved require has_stops(view, path, node, 0, cells, 0), view.counts_all(node, cells)
   claim if result { not is_all_clear(view, path) } else { is_clear_in(view, path, node, 0) }
 
   window = view.tree.window
@@ -305,6 +329,7 @@ simd fn meets_any(
   while rest != 0 {
     invariant has_stops(view, path, node, 0, rest, 0)
     invariant rest & ~window.leaf_of(node) == 0 and rest & ~region.slots(corner, 0) == 0
+    invariant rest & ~cells == 0
 
     slot: Slot = rest.trailing_zeros()
     spec cell = inner(node, slot, 0)
@@ -314,6 +339,7 @@ simd fn meets_any(
       reading_is_right(window, cell)
       stops.span_has_slot(window, path, region, cell, node)
       prove has_bit(window.leaf_of(node), slot) and has_bit(region.slots(corner, 0), slot)
+      prove has_bit(cells, slot) and view.window_has(cell)
     }
 
     spot = corner + spot_of_slot(slot)

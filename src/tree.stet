@@ -7,6 +7,7 @@
 part contents, placing
 
 import ./areas { Tally, is_worth_it, main_area, widened, widest_gap }
+import ./filter { Filter }
 import ./masks { digit_of, slots_between }
 import ./paint { Mixes }
 import ./pool { Length, Pool }
@@ -158,6 +159,13 @@ inline fn Tree.followed(self, node: Node) -> Node {
 // The block in an occupied slot of a leaf.
 pub fn Tree.block(self, leaf: Node, slot: Slot) -> Block { @mixes.block(leaf.contents, slot) }
 
+// The cells of a leaf whose blocks count. A query with no filter never comes here.
+pub inline fn Tree.counted(self, leaf: Node, filter: Filter) -> u64 {
+  proved require filter.may_pass
+
+  @mixes.counted(leaf.contents, leaf.mask, filter)
+}
+
 pub fn Tree.node_count(self) -> Size { @packed_count + @window.leaf_count }
 
 pub fn Tree.block_count(self) -> Size { @loose_count + @window.block_count }
@@ -174,15 +182,18 @@ pub fn Tree.storage_bytes(self) -> Int {
 
 pub inline fn Tree.get(self, cell: Cell) -> Block? {
   claim if @is_sound() { (result is not none) == @has_block(cell.axes()) }
+  claim if @kinds_agree() and result is some(block) { block == @block_at(cell.axes()) }
 
   spot = @window.spot_of(cell.axes()) else return @get_loose(key_of(cell))
   proof reading_is_right(@window, cell.axes())
+  proof window.paint_is_read(@window, cell.axes())
   if @window.is_solid(spot) { @window.block(@mixes, spot) } else { none }
 }
 
 fn Tree.get_loose(self, key: Key) -> Block? {
   proved require is_key(key)
   claim (result is not none) == @holds(key)
+  claim if result is some(block) { block == @block_with(key) }
 
   proof corner_is_unique(key, @corner, node_corner(key, @root_level), @root_level)
   if not @covers(key) { return none }

@@ -9,6 +9,7 @@ import ./crossing { Hit, Travel, travel_between }
 import ./filtered { Filtered }
 import ./lines { Line, is_in_reach, max_chunk_steps }
 import ./masks { flip_for, flipped, lowest_slot_mirrors, octant_of, slots_onward }
+import ./paint { Mixes }
 import ./path { Ray, ends_are_met, ray_between, span_is_between_ends, step_skips_nothing }
 import ./ray
 import ./space { Point, block_size, cell_holding }
@@ -56,6 +57,7 @@ pub simd fn cast(view: Filtered, from: Point, to: Point) -> Hit? {
 pub fn is_clear(view: Filtered, from: Point, to: Point) -> Bool {
   spec path = ray_between(from, to)
   claim if view.is_sound() { result == ray.is_unblocked(view, path) }
+  claim before Mixes.block(_, _, _) { view.filter.may_pass }
 
   first = view.tree.window.spot_of(first_cell(from, to)) else return ray.is_clear(view, from, to)
   match walk_chunks(view, from, to, first) {
@@ -119,6 +121,8 @@ simd fn walk_chunks(view: Filtered, from: Point, to: Point, first: Spot) -> Outc
     view.tree.is_all_in_window(path.first_cell(), path.last_cell())
       or view.tree.window.covers(path.last_cell())
   }
+
+  claim before Mixes.block(_, _, _) { view.filter.may_pass }
 
   window = view.tree.window
   travel = travel_between(from, to)

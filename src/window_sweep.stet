@@ -163,8 +163,7 @@ inline fn Search.visit_chunk(
 
     leaves &= leaves - 1
     at = corner + 4 * spot_of_slot(slot)
-    near = window.mask(chunk.masks, at) & band.slots(at, 0) & reach.slots(at, 0)
-    cells = view.counted(at, near, proof_only(leaf))
+    cells = window.mask(chunk.masks, at) & band.slots(at, 0) & reach.slots(at, 0)
     is_nearer = cells != 0 and @visit_cells(view, at, cells, edit reach, proof_only(leaf))
     proof if window.is_tidy() {
       rival_comes_off(view, move, earlier, @best(), node, 1, before, flip)
@@ -198,24 +197,27 @@ simd fn Search.visit_cells(
   spec (move, start, first_reach) = (@move(), self, reach)
   proof reading_is_right(window, node)
   window.prefetch_paint(window.chunk_at(corner), corner)
+  counted = view.counted(corner, cells, node)
+  if counted == 0 { return false }
   flip = flip_for(@travel)
-  var rest = flipped(cells, flip), is_nearer = false
-  proof flipping_keeps_rivals(view, move, @best(), node, 0, cells, flip)
+  var rest = flipped(counted, flip), is_nearer = false
+  proof flipping_keeps_rivals(view, move, @best(), node, 0, counted, flip)
   while rest != 0 {
     invariant @move() == move
       and @is_searching(view, reach)
       and is_no_worse(move, @best(), start.best())
-    invariant is_part(rest, cells, flip) and has_rivals(view, move, @best(), node, 0, rest, flip)
+    invariant is_part(rest, counted, flip) and has_rivals(view, move, @best(), node, 0, rest, flip)
 
     spec (before, earlier) = (rest, @best())
     slot: Slot = rest.trailing_zeros() ^ flip
     spec cell = inner(node, slot, 0)
     proof {
       lowest_slot_mirrors(rest, flip)
-      masks.lowest_is_in_whole(rest, cells, flip)
+      masks.lowest_is_in_whole(rest, counted, flip)
       slot_is_inner(window, node, slot, 0)
       reading_is_right(window, cell)
       prove has_bit(window.leaf_of(node), slot) and has_bit(first_reach.slots(corner, 0), slot)
+      prove view.window_has(cell)
       reach_has_slot(window, start, first_reach, cell, node, 0)
     }
 

@@ -90,6 +90,16 @@ fn check_ratio<E>(name: Str, most: F64, pair: fn() -> (Duration, Duration) fails
   }
 }
 
+// `each_in` can't claim these itself, since they would then bind its callers' closures too.
+fn count_in(world: World, box: Hitbox, filter: Filter) -> Int {
+  claim never allocates
+  claim terminates
+
+  var count = 0
+  world.each_in(box, filter, (_, _) => { count += 1 })
+  count
+}
+
 // The pond has 365 blocks.
 fn check_whole_world() {
   var world = World.new(), best = 1h
@@ -103,10 +113,10 @@ fn check_whole_world() {
     high: Point.from_blocks(edge, edge, edge),
   }
 
+  filter = Filter.passing([weed])
   for _ in 0..rounds {
-    var count = 0
     began = Clock.monotonic()
-    world.each_in(box, (_, _) => { count += 1 })
+    count = count_in(world, box, filter)
     best = min(best, Clock.monotonic() - began)
     if count != 365 { fail Wrong { what: "the count of blocks in the pond" } }
   }

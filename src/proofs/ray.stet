@@ -87,7 +87,7 @@ spec fn is_no_later(cell: [Int; 3], other: [Int; 3]) -> Bool {
 }
 
 spec fn Walk.is_block(self, view: Filtered, cell: [Int; 3]) -> Bool {
-  @is_in_root(cell) and @is_on_ray(cell) and view.holds_cell(@cell(cell))
+  @is_in_root(cell) and @is_on_ray(cell) and view.holds(@key(cell))
 }
 
 spec fn Walk.is_clear_up_to(self, view: Filtered, first: [Int; 3]) -> Bool {
@@ -707,18 +707,25 @@ proof fn block_has_slot(
     level <= walk.root_level
   require coarse(cell, level + 1) == coarse(inside, level + 1)
 
-  claim world.node_at(walk.key(inside), level).has(slot_of(cell, level) ^ flip_for(walk.ray.travel))
+  claim view.is_filled(
+    world.node_at(walk.key(inside), level),
+    level,
+    slot_of(cell, level) ^ flip_for(walk.ray.travel),
+  )
 
   nodes_mirror(walk, cell, inside, level)
   tree.node_is_shared(world, walk.key(cell), walk.key(inside), level)
-  tree.block_has_nodes(world, walk.key(cell), level)
+  filtered.block_fills_slots(view, walk.key(cell), level)
   slot_mirrors(walk, cell, level)
 }
 
 proof fn empty_slot_is_clear(view: Filtered, walk: Walk, inside: [Int; 3], level: Level) {
   require walk.is_in(view.tree), walk.is_in_root(inside), level <= walk.root_level
-  require not view.tree.node_at(walk.key(inside), level)
-    .has(slot_of(inside, level) ^ flip_for(walk.ray.travel))
+  require not view.is_filled(
+    view.tree.node_at(walk.key(inside), level),
+    level,
+    slot_of(inside, level) ^ flip_for(walk.ray.travel),
+  )
   claim walk.is_clear_around(view, inside, level)
 
   prove every cell: [Int; 3] {
@@ -948,7 +955,7 @@ proof fn first_is_first(view: Filtered, walk: Walk, first: [Int; 3]) {
     walk.is_in_root(first),
     walk.is_on_ray(first),
     walk.is_clear_up_to(view, first)
-  require view.tree.node_at(walk.key(first), 0).has(slot_of(walk.key(first), 0))
+  require view.is_filled(view.tree.node_at(walk.key(first), 0), 0, slot_of(walk.key(first), 0))
   claim is_first_held(view, walk.ray, walk.cell(first))
 
   mirroring_keeps_the_ray(walk, first)

@@ -156,6 +156,20 @@ proof fn ring_has_cell(mask: u64, axis: Axis, first: Int, last: Int, cell: [Int;
   claim is_solid(mask, cell) == (first <= cell[axis] <= last)
 }
 
+proof fn rings_have_cuboid(masks: [u64; 3], first: [Int; 3], last: [Int; 3]) {
+  require every axis in 0..3 {
+    is_ring(masks[axis], axis, first[axis], last[axis]) and last[axis] - first[axis] <= 3
+  }
+
+  claim every cell: [Int; 3] {
+    if is_between(cell, first, last) { is_solid(masks[0] & masks[1] & masks[2], cell) }
+  } by {
+    ring_has_cell(masks[0], 0, first[0], last[0], cell)
+    ring_has_cell(masks[1], 1, first[1], last[1], cell)
+    ring_has_cell(masks[2], 2, first[2], last[2], cell)
+  }
+}
+
 // The first cell, from `first` on, that has a slot.
 spec fn cell_with(slot: Slot, first: [Int; 3]) -> [Int; 3] {
   require tree.is_in_world(first)
@@ -537,19 +551,11 @@ spec fn is_counted_copy(view: Filtered, solid: u64, first: [Int; 3], last: [Int;
   }
 }
 
-// The spots are those of two cells of the window, which are at most three apart on each axis.
-spec fn is_small_cuboid(
-  window: Window,
-  first: Spot,
-  last: Spot,
-  low: [Int; 3],
-  high: [Int; 3],
-) -> Bool {
-  window.covers(low)
-    and window.covers(high)
-    and first == window.spot_for(low)
-    and last == window.spot_for(high)
-    and every axis in 0..3 { 0 <= high[axis] - low[axis] <= 3 }
+// Two cells are in the window, and at most three apart on each axis.
+spec fn is_small_cuboid(window: Window, first: [Int; 3], last: [Int; 3]) -> Bool {
+  window.covers(first)
+    and window.covers(last)
+    and every axis in 0..3 { 0 <= last[axis] - first[axis] <= 3 }
 }
 
 // The mask that `solid_between` makes from the leaves at a cuboid's corners.

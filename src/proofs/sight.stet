@@ -70,6 +70,24 @@ proof fn quarter_is_packed(ray: Ray, start: Spot, point: u64, count: Int) {
   prove (point >> 12) & (0xff * every_field) == (x >> 12) + ((y >> 12) << 21) + ((z >> 12) << 42)
 }
 
+// If a spot is marked as solid, and its kind counts, then the ray is blocked.
+spec fn shows_block(view: Filtered, ray: Ray, spot: Spot) -> Bool {
+  window = view.tree.window
+  cell = window.cell_for(spot)
+  window.covers(cell)
+    and spot == window.spot_for(cell)
+    and window.reads(spot, window.leaf_of(cell))
+    and window.reads_chunk(spot, window.chunk_of(cell))
+    and (not view.window_counts(cell)
+      or not is_all_clear(view, ray)
+      or not is_marked(window, cell, spot))
+}
+
+spec fn is_marked(window: Window, cell: [Int; 3], spot: Spot) -> Bool {
+  has_bit(window.leaf_of(cell), slot_at(spot, 0))
+    or (window.is_tidy() and has_bit(window.chunk_of(cell).full, slot_at(spot, 1)))
+}
+
 proof fn quarter_is_read(view: Filtered, from: Point, to: Point, count: Int) {
   spec window = view.tree.window
 
@@ -79,10 +97,7 @@ proof fn quarter_is_read(view: Filtered, from: Point, to: Point, count: Int) {
   spec cell = ray.quarter(count)
   spec spot = spot_from(from, window.spot_for(cell_holding(from)), cell)
   claim window.has(spot) and window.has_row(window.chunk_at(spot).masks)
-  claim if has_bit(window.mask_at(spot), slot_at(spot, 0)) { not is_all_clear(view, ray) }
-  claim if window.is_tidy() and has_bit(window.chunk_at(spot).full, slot_at(spot, 1)) {
-    not is_all_clear(view, ray)
-  }
+  claim shows_block(view, ray, spot)
 
   quarter_is_met(ray, count)
   spots_add(window, cell_holding(from), cell)

@@ -169,6 +169,35 @@ pub proof fn reading_is_right(window: Window, cell: [Int; 3]) {
   spot_is_right(window, cell)
 }
 
+// The same for its paint, which `paint_at` finds unless the chunk's row is missing.
+pub proof fn paint_is_read(window: Window, cell: [Int; 3]) {
+  require window.covers(cell)
+
+  spec spot = window.spot_for(cell)
+  claim window.reads_chunk(spot, window.chunk_of(cell)) and slot_at(spot, 0) == slot_in(cell, 0)
+  claim window.reads_paint(window.chunk_of(cell).paints, spot, window.paint_of(cell))
+
+  reading_is_right(window, cell)
+  unfold window.paint_of(cell)
+}
+
+pub spec fn Window.reads_paint(self, row: u32, spot: Spot, paint: Paint) -> Bool {
+  if @paints.get(row) is some(paints) { paints[place_of(spot)] == paint }
+}
+
+pub proof fn paint_is_shared(window: Window, leaf: [Int; 3]) {
+  require window.covers(leaf)
+  claim every cell: [Int; 3] {
+    if is_in_node(cell, leaf, 0) { window.paint_of(cell) == window.paint_of(leaf) }
+  } by {
+    node_is_shared(window, cell, leaf, 0)
+    spec spot = window.spot_for(cell)
+    prove place_of(corner_of(spot, 0)) == place_of(spot) by bits
+    unfold window.paint_of(cell)
+    unfold window.paint_of(leaf)
+  }
+}
+
 // `chunk_at` finds this chunk at a spot.
 pub spec fn Window.reads_chunk(self, spot: Spot, chunk: Chunk) -> Bool {
   @chunks.get(@index_of(spot)) == chunk

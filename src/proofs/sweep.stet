@@ -428,7 +428,7 @@ proof fn child_is_node(world: Tree, node: Node, corner: [Int; 3], level: Level, 
 
   spec cube = cube_of(corner, level, slot)
   claim if level == 0 {
-    world.holds_cell(cube)
+    world.holds_cell(cube) and world.block_at(cube) == world.mixes.block_in(node.contents, slot)
   } else {
     is_node_at(world, world.child_of(node, slot), cube, level - 1)
   }
