@@ -42,11 +42,7 @@ fn bits_of(kinds: [Block]) -> [u64; 1024] {
   claim every block: Block { is_set(result, block) == kinds.has(block) }
 
   var bits = [u64(0); 1024]
-  for at, kind in kinds {
-    invariant every block: Block { is_set(bits, block) == kinds[..at].has(block) }
-
-    bits[kind >> 6] |= u64(1) << (kind & 63)
-  }
+  for kind in kinds { bits[kind >> 6] |= u64(1) << (kind & 63) }
 
   bits
 }

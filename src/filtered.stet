@@ -75,11 +75,9 @@ pub proof fn block_fills_slots(view: Filtered, key: Key, level: Level) {
   claim view.is_filled(node, level, slot_of(key, level))
 
   block_has_nodes(view.tree, key, level)
-  unfold view.is_filled(node, level, slot_of(key, level))
   if level == 1 {
     spec leaf = view.tree.child_of(node, slot_of(key, 1))
     prove leaf == view.tree.node_at(key, 0)
-    prove leaf.has(slot_of(key, 0)) and view.counts_in(leaf, slot_of(key, 0))
   }
 }
 

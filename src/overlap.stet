@@ -70,7 +70,6 @@ simd fn Search.has_any(self, view: Filtered, node: Node, corner: [Int; 3], level
     slot: Slot = rest.trailing_zeros()
     inner = slot_corner(corner, level, slot)
     proof {
-      lowest_slot_mirrors(rest, 0)
       prove has_bit(slots, slot) and inner == cube_of(corner, level, slot)
       child_is_node(view.tree, node, corner, level, slot)
       prove if level == 0 { view.has_block(inner) }
@@ -140,7 +139,5 @@ proof fn standing_meets_overlaps(box: Hitbox) {
   claim every cell: [Int; 3] {
     move.meets(cell, 1) == move.spans(cell, 1)
       and move.spans(cell, 1) == move.overlaps_after(cell, [0; 3])
-  } by {
-    unfold move.meets(cell, 1)
   }
 }

@@ -93,7 +93,6 @@ inline fn counted_between(
   claim is_counted_copy(view, result, low, high)
 
   window = view.tree.window
-  proof reading_is_right(window, low)
   if view.filter.may_pass { window.prefetch_paint(window.chunk_at(first), first) }
   solid = solid_between(window, first, last, proof_only(low), proof_only(high))
   if view.filter.may_pass { sifted_between(view, solid, low, high) } else { solid }
@@ -124,8 +123,6 @@ simd fn sifted_between(view: Filtered, solid: u64, first: [Int; 3], last: [Int; 
     decreases rest
 
     (leaf, slots) = leaf_with(rest.trailing_zeros(), first, last)
-    prove view.tree.window.covers(leaf)
-    prove rest & ~slots < rest by bits
     counted |= view.counted(view.tree.window.spot_in(leaf), rest & slots, proof_only(leaf))
     rest &= ~slots
   }

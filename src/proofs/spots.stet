@@ -178,7 +178,6 @@ pub proof fn paint_is_read(window: Window, cell: [Int; 3]) {
   claim window.reads_paint(window.chunk_of(cell).paints, spot, window.paint_of(cell))
 
   reading_is_right(window, cell)
-  unfold window.paint_of(cell)
 }
 
 pub spec fn Window.reads_paint(self, row: u32, spot: Spot, paint: Paint) -> Bool {
@@ -193,8 +192,6 @@ pub proof fn paint_is_shared(window: Window, leaf: [Int; 3]) {
     node_is_shared(window, cell, leaf, 0)
     spec spot = window.spot_for(cell)
     prove place_of(corner_of(spot, 0)) == place_of(spot) by bits
-    unfold window.paint_of(cell)
-    unfold window.paint_of(leaf)
   }
 }
 
