@@ -33,41 +33,85 @@ demo/main.stet is a longer example, which also draws its world. Run it with `ste
 |-|-|
 | `get(cell)`, `set(cell, block)`, `erase(cell)` | Reads or changes one cell. A block is any u16, and an empty cell is `none`. |
 | `fill(corner, opposite, block)` | Sets every cell of a cuboid, up to 64 at a time. |
-| `each(visit)` | Visits every block. |
+| `each(visit)` | Visits every block, and stops if `visit` fails. |
 | `cast(from, to)` | Returns the first `Hit` between two points: the cell, block, face, distance and point. |
 | `can_see(from, to)` | Says whether `cast` would hit nothing. |
 | `sweep(box, motion)` | Moves a box until it would enter a block, and returns the box and the `Hit`. |
 | `slide(box, motion)` | Sweeps, and carries on along whatever the box hits. |
+| `overlaps(box)` | Says whether a box overlaps any block. |
+| `each_in(box, visit)` | Visits each block that a box overlaps, in the order of `each`. The box may be as large as the world. |
 | `block_count()`, `node_count()`, `storage_bytes()` | Say how large the world is. |
 
 Queries only read the world, so any number can run at once, as in `parallel.map`. To query on other cores during an edit, give them a copy.
+
+## Water, grass and glass
+A `Filter` says which kinds of block *count* for a query, and the others are *passed*. Make one with `Filter.passing(kinds)` or `Filter.counting_only(kinds)`. Give it as the last argument of `cast`, `can_see`, `sweep`, `slide` or `overlaps`, or as in `each_in(box, filter, visit)`. **The whole answer is then what it would be if the passed blocks had been erased.**
+
+```stet
+import local/voxels { Cell, Filter, Hitbox, Motion, Point, World }
+
+const grass = 31
+const water = 9
+
+fn main() {
+  var world = World.new()
+  world.fill(Cell(-8, -1, -8), Cell(8, -1, 8), 1)
+  world.set(Cell(1, 0, 0), grass)
+  world.fill(Cell(2, 0, -2), Cell(5, 2, 2), water)
+
+  // Wade through the grass and into the pond.
+  (walking, wet) = (Filter.passing([grass, water]), Filter.counting_only([water]))
+  player = Hitbox { low: Point.from_blocks(0.0, 0.0, 0.0), high: Point.from_blocks(0.5, 1.75, 0.5) }
+  box = world.slide(player, Motion.from_blocks(3.0, -1.0, 0.0), walking).box
+  Console.print("at {box.low.to_blocks()}, in water: {world.overlaps(box, wet)}")
+  world.each_in(box, (cell, block) => Console.print("{cell} has {block}"))
+}
+```
+```text
+at (3, 0, 0), in water: true
+Cell { x: 3, y: 0, z: 0 } has 9
+Cell { x: 3, y: 1, z: 0 } has 9
+```
+
+A filter takes 8 KB and belongs to no world, so make each one once and keep it. Its list may be empty or have repeats, and `filter.counts(block)` says whether a kind counts.
 
 ## Positions
 A `Cell` is counted in blocks, from -524,288 to 524,287 on each axis. A `Point` or a `Motion` is counted in units, 1,024 to a block, so which block is hit never depends on rounding. `from_blocks` and `to_blocks` convert from and to floats. `from_blocks`, `moved`, `sweep` and `slide` fail with `OutsideWorld` rather than leave the world. Building a `Cell` or a `Point` out of range panics, as does a `Hitbox` with no volume, so check outside numbers with `CellCoordinate.of` or `Coordinate.of`.
 
 ## Edges and corners
+With a filter, these rules are about just the blocks that count.
 - **A ray goes as if it were moved a hair toward +x, far less toward +y, and less still toward +z.** So it always passes from cell to cell through a face, can't slip between blocks that share an edge, and meets the same cells in both directions. One that runs along a plane is in the cells on the high side.
 - **A ray's two ends may touch a surface.** Leaving a block's surface, or ending on it, isn't a hit. Heading into it is a hit at distance 0. Only then may another block cover the face that's hit, as when the ray starts on a seam or between two blocks, so ask `get` before you build there.
-- **A box may touch blocks,** and slide along them or through a gap of just its size. When it meets an edge or a corner head on, the rays' rule picks the face. If it meets several blocks at that face, the one with the lowest x, then y, then z is reported.
+- **A box may touch blocks,** which isn't overlapping them, and slide along them or through a gap of just its size. When it meets an edge or a corner head on, the rays' rule picks the face. If it meets several blocks at that face, the one with the lowest x, then y, then z is reported.
 - **A slide that's stopped on an axis goes no further along it.** So a box that lands and then slides off a ledge ends in the air, though `was_stopped_by(:high_y)` is true. It falls in the next slide.
 - **Starting inside a block** is a hit at distance 0, with no face. A box like that doesn't move, so ask `player.overlaps(cell)` before you build.
 
 ## Speed
 bench/game/main.stet builds a landscape of 50 million blocks with caves, ore, trees and houses, and plays 600 ticks in it with 2,000 players. The world takes 0.3 s to build and 20 MB to hold, and a tick takes under 2 ms. Build it with `stet build bench/game/main.stet`. On one core of a shared server, including the game's own work:
 
-| Call | Calls in a tick | Time for each |
-|-|-:|-:|
-| Slide a player by a fraction of a block | 2,000 | 100 ns |
-| Pick within 6 blocks, with an edit for every four | 2,000 | 165 ns |
-| Line of sight within 64 blocks | 5,000 | 150 ns |
-| Ray of up to 1,000 blocks | 500 | 490 ns |
-| Sweep a small box up to 32 blocks | 500 | 500 ns |
+| Call | Calls in a tick | Time for each | Passing leaves |
+|-|-:|-:|-:|
+| Slide a player by a fraction of a block | 2,000 | 80 ns | 150 ns |
+| Pick within 6 blocks, with an edit for every four | 2,000 | 140 ns | 130 ns |
+| Line of sight within 64 blocks | 5,000 | 120 ns | 220 ns |
+| Ray of up to 1,000 blocks | 500 | 430 ns | 530 ns |
+| Sweep a small box up to 32 blocks | 500 | 430 ns | 480 ns |
+
+For the last column, run it with the argument `leaves`. A filter has to look up the kinds of the blocks that a query comes to, so that tick takes about one and a half times as long. Passed blocks take time too, though empty space takes none. test/water.stet times a lake that fits in the cache:
+
+| Call | In air | In passed water | With weeds in it |
+|-|-:|-:|-:|
+| Ray or line of sight of 50 blocks | 70 ns | 240 ns | 360 ns |
+| Slide a player by a fraction of a block | 40 ns | 60 ns | 70 ns |
+| `overlaps` on a player | 20 ns | 40 ns | 45 ns |
+
+Water that's a random mix of eight kinds takes a ray up to 600 ns. With a box as large as the world, `each_in` is as quick as `each`. If its filter counts only the game's leaves, it takes 40 ms.
 
 Those times come from the *window*, a grid that leads straight to the tree's lowest nodes. It covers one cuboid of the world, and grows and moves by itself as you build and erase. Some calls go down from the tree's root, which gives the same answers in two to five times as long:
 - Any in a world of scattered blocks, or on all but one of several distant islands.
 - A ray that starts outside the window, or has gone about 2,000 blocks in it.
-- A ray or a sweep that's partly outside the window, and reaches as far out as some other block that's there, or lately was.
-- A sweep of a box that's over 4 blocks wide, or that moves over 80.
+- A ray or a box that's partly outside the window, and reaches as far out as some other block that's there, or lately was.
+- Any with a box that's over 4 blocks wide, or that moves over 80.
 
 **An area that has seven eighths of the world's blocks is the fast one,** whatever was built and erased before. An area is a group of blocks with no gap of over 256 in it. So for a teleport, load the new land and erase the old in either order, and there's nothing else to do. Until one area has that much, any of them may be slower, and the window doesn't go back and forth with your edits. The rule has these limits:
 - The area has to be built up: at least 256 blocks, in more than one 16 x 16 x 16 region, and on average 64 for each region of the cuboid around it. A thin tower or road that takes it past that may be left out. The world as a whole needs over two blocks for each node, which only a great deal of dust would spoil.
@@ -82,32 +126,37 @@ Memory depends on how mixed the blocks are. In the window, each 16 x 16 x 16 reg
 `fill` has no limit, and stores every region that it's given: a floor of 1,024 x 1,024 takes 4.4 MB. **Running out of memory ends the program,** and can't be caught. A floor as wide as the world will do that, so check a size that comes from a player.
 
 ## What's proved, and what's tested
-The numbers are those of the rules in NOTES.md. The claims are in voxels.stet, and their words are defined in src/contents.stet (which cells have blocks), src/path.stet (which are on a ray), src/moves.stet (which a box meets) and src/routes.stet (where a box can get to).
+The numbers are those of the rules in NOTES.md. The claims are in voxels.stet, and their words are defined in src/contents.stet (which cells have blocks), src/filtered.stet (which of those count), src/path.stet (which are on a ray), src/moves.stet (which a box meets) and src/routes.stet (where a box can get to).
 
-**The proofs stop at the edits.** What's proved about a query's answer holds for any arguments and wherever the window is, provided that the world is *sound*: the window has the same cells as the tree, no region of it is wrongly marked as empty or as full, no block is outside the world, the count of blocks outside the window isn't 0 while there are any, and none of those is in the space around it that's recorded as clear. A new world is proved to be sound. That `set`, `fill` and `erase` keep it so is only tested.
+**The proofs stop at the edits.** What's proved about a query's answer holds for any arguments and wherever the window is, provided that the world is *sound*: the window has the same cells as the tree, no region of it is wrongly marked as empty or as full, no block is outside the world, the count of blocks outside the window isn't 0 while there are any, and none of those is in the space around it that's recorded as clear. For a query with a filter, the window also has to have the same kinds as the tree. A new world is proved to be sound. That `set`, `fill` and `erase` keep it so is only tested.
 
-Proved, for a sound world:
-- `cast` reports the first cell with a block that the ray passes through, and the face and the point at which it enters, or nothing if there's no such cell (1). `can_see` says whether there's none. A cell has a block just when `get` finds one.
+Proved, for a sound world, with any filter or none. Here a block means one that counts, so each of these is what it would be with the passed blocks erased (10):
+- `cast` reports the first cell with a block that the ray passes through, and the face and the point at which it enters, or nothing if there's no such cell (1). `can_see` says whether there's none. A cell has a block just when `get` finds one whose kind the filter counts.
 - Both follow the one rule for edges and corners, on every path through the code, and so sight is mutual (2).
 - `sweep` stops at the first block in the box's way, by the same rule, and goes all the way if there's none. A box that starts in no block passes through none, and ends in none, even after its place is rounded (3).
 - `sweep` is only stopped by a block that the box would have entered, and never at a face that another block covers (4).
 - `slide` leaves a box where it is if it starts in a block. Any other box passes through no block and ends in none (3): it can reach its end by at most four straight legs that are clear, and that never go against its motion. It goes no further than its motion on any axis, and goes all the way if there's no block in the cuboid around its move.
+- `overlaps` says whether a box is in any block, and `sweep` and `slide` find a box stuck just when it is (11).
 
 Proved, for any world:
-- Every query and every edit ends. No query panics, except perhaps in reading a stored node or block, which the edits would have had to damage, or if a sweep runs out of stack, though it only recurses as deep as the tree.
+- A filter counts just the kinds that its list says.
+- Every edit ends, and so do `cast`, `can_see`, `sweep`, `slide` and `overlaps`. None of those five panics, except perhaps in reading a stored node or block, which the edits would have had to damage, or if one with a box runs out of stack, though it only recurses as deep as the tree.
 - `sweep` and `slide` fail just when the motion would end outside the world. Moving a point is exact, and fails in the same way.
 - The rule for ties is the order in which a ray that's moved by a hair would cross the planes.
 
-The compiler also checks that `cast`, `can_see`, `sweep` and `slide` never allocate.
+The compiler also checks that those five never allocate. test/water.stet has it check that `each_in` ends and doesn't allocate, given a `visit` that only counts.
 
 The rest is only tested, on generated worlds that are full of ties, with the window around all, some or none of their blocks, and on a small landscape:
 - Which kind of block a hit reports, and its distance. Rays are compared with a plain walk through every cell, and sweeps with asking every block.
 - Just where a slide stops, which faces it reports, and that it doesn't catch on seams (4). It's compared with sweeping again and again.
+- That a filter leaves those details, too, just as they are in a copy of the world with the passed blocks erased, and that queries with different filters can run at once (10).
+- Everything that `each_in` visits, its order, and that it agrees with `overlaps` (11). It's compared with picking the box's blocks out of `each`.
 - Edits match a Map, and keep the world sound (5). After them the tree has just the nodes that its blocks need, each region has just the room that its kinds need, and all other room is free to be used again (6).
 - Ground that's built ahead and erased behind stays within 1% of its first size, over 32,768 blocks of travel. With a block left behind it grows by under a byte for each block, and then levels off (6, in test/streaming.stet). Smaller tests show that edits far away don't change this.
-- All four queries skip empty space, with a window and without (7, also timed by test/empty_space.stet).
+- All six queries skip empty space, with a window and without (7, also timed by test/empty_space.stet).
 - Worlds with the same cells give the same answers, count of nodes and order of `each`, wherever their windows are (8).
-- The area with seven eighths of the blocks is in the window after each drawn history of edits, and distant blocks don't send its queries to the tree's root. test/teleport.stet times all four queries after teleports, and edits that go back and forth, and checks that the memory levels off (6, 9).
-- test/game.stet plays the whole benchmark, and compares a checksum of its answers with the one from before the window was added.
+- The area with seven eighths of the blocks is in the window after each drawn history of edits, and distant blocks don't send its queries to the tree's root. test/teleport.stet times all six queries after teleports, and edits that go back and forth, and checks that the memory levels off (6, 9).
+- test/game.stet plays the whole benchmark, and compares a checksum of its answers with the one from before the window was added. It does so again with a filter that passes a kind that isn't there, and checks that passing leaves doesn't double a tick.
+- test/water.stet checks that a ray or a slide in passed water takes at most ten times as long as in air, and that `overlaps` is about as quick as a slide.
 
-In `get`, `each` and the edits, indexes and arithmetic that the compiler can't prove safe are checked at run time. `stet add` counts guards and loops without using any claims, so its numbers also take in some that are proved as above.
+In `get`, `each`, `each_in` and the edits, indexes and arithmetic that the compiler can't prove safe are checked at run time. `stet add` counts guards and loops without using any claims, so its numbers also take in some that are proved as above.

@@ -31,7 +31,6 @@ pub type Cell = space.Cell
 pub type CellCoordinate = space.CellCoordinate
 pub type Coordinate = space.Coordinate
 pub type Face = space.Face
-pub type Filter = filter.Filter
 pub type Hit = crossing.Hit
 pub type Hitbox = space.Hitbox
 pub type Motion = space.Motion
@@ -39,6 +38,10 @@ pub type OutsideWorld = space.OutsideWorld
 pub type Point = space.Point
 pub type Slide = slide.Slide
 pub type Sweep = sweep.Sweep
+
+// Says which kinds of block count. A query that's given one answers as if the others had been
+// erased.
+pub type Filter = filter.Filter
 
 // A grid of cells, each of which is empty or holds a block. Queries only read it, so any number of
 // them can run at once.
@@ -87,8 +90,6 @@ pub simd fn World.erase(edit self, cell: Cell) -> Block? {
 // Visits every block once, as for saving or drawing the world. It stops if `visit` fails.
 pub fn World.each<E>(self, visit: fn(Cell, Block) fails E) fails E { @tree.each(visit) }
 
-// Each query below can be given a filter. It then answers as if the blocks that the filter passes
-// had been erased.
 inline fn World.view(self, filter: Filter) -> Filtered { Filtered { tree: @tree, filter } }
 
 // The first block on the straight line from one point to another. A ray that starts on a block's
