@@ -2,7 +2,6 @@
 
 must only panic explicitly
 
-import arrays
 import ./space { Block }
 
 // It has a bit for every kind, so it takes 8 KB whatever its list was.
@@ -25,8 +24,9 @@ pub fn Filter.passing(kinds: [Block]) -> Filter {
 pub fn Filter.counting_only(kinds: [Block]) -> Filter {
   claim every block: Block { result.counts(block) == kinds.has(block) }
 
-  listed = bits_of(kinds)
-  Filter { may_pass: true, passed: arrays.map(listed, word => ~word) }
+  var passed = bits_of(kinds)
+  for edit word in passed { word = ~word }
+  Filter { may_pass: true, passed }
 }
 
 // Whether a block of this kind counts.
