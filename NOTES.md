@@ -15,6 +15,7 @@ None.
 9. Once one built-up area has seven eighths of the blocks, queries there are about as fast as if it had been built first, whatever came before and with no further edit. README.md, Speed, gives the limits. Going back and forth between two areas stays cheap, whatever their sizes.
 10. A query with a filter answers exactly as if the passed blocks had been erased. So rules 1, 2 and 4 apply among the blocks that count. Using a filter changes neither it nor the world.
 11. `sweep`, `slide`, `overlaps` and `each_in` agree on whether a box starts in a block. Touching a block isn't overlapping it.
+12. A program that adds the package as README.md says can be proved and released, whichever of its calls it uses, with nothing cached and without marking the package as trusted. Its release gives the same answers as its ordinary build. It doesn't get proofs/found/, so no proof that it needs may depend on those files.
 
 ## Other rules
 The owner has decided these, and README.md gives the details:

@@ -41,3 +41,17 @@ readme_block() {
     $0 == fence && ++count == wanted { is_inside = 1 }
   ' "$package/README.md"
 }
+
+# Given a source and its lines, checks the ordinary build, the proof and the release, and starts
+# each with nothing cached.
+check_from_scratch() {
+  start_program "$1"
+  run_stet build
+  tmp/main | diff <(printf '%s\n' "$2") -
+  forget_proofs
+  run_stet prove
+  forget_proofs
+  local began=$SECONDS
+  check_release "$2"
+  echo "  released in $((SECONDS - began)) s"
+}
