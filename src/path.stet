@@ -4,6 +4,7 @@
 // leaves and chunks alike.
 
 import ./crossing { Travel, crosses_first, is_face_ahead, speed_of, travel_between }
+import ./moves { ratios_are_ordered }
 import ./space { Axis, Face, Point, block_size, unit_bits }
 
 pub spec data Ray { from: Point, travel: Travel }
@@ -336,7 +337,17 @@ pub proof fn quarter_is_met(ray: Ray, count: Int) {
   prove every a in 0..3 {
     every b in 0..3 { ray.enters_first(cell, 1, a, b) }
   } by {
-    prove is_at_quarter(ray, cell, count, a) and is_at_quarter(ray, cell, count, b)
+    quarter_is_abreast(ray, cell, count, a, b)
+  }
+}
+
+proof fn quarter_is_abreast(ray: Ray, cell: [Int; 3], count: Int, a: Axis, b: Axis) {
+  require is_at_quarter(ray, cell, count, a), is_at_quarter(ray, cell, count, b)
+  claim ray.enters_first(cell, 1, a, b)
+
+  if a != b and ray.travel[a] != 0 and ray.travel[b] != 0 {
+    spec (enter, leave) = (ray.to_enter(cell, 1, a), ray.to_leave(cell, 1, b))
+    ratios_are_ordered(enter, speed_of(ray.travel, a), count, 4, leave, speed_of(ray.travel, b))
   }
 }
 

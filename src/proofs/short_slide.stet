@@ -151,6 +151,13 @@ proof fn rings_are_right(axis: Axis, first: Int, last: Int) {
   }
 }
 
+proof fn ring_has_slot(mask: u64, axis: Axis, first: Int, last: Int, slot: Slot) {
+  require is_ring(mask, axis, first, last)
+  claim has_bit(mask, slot) == ((digit_of(slot, axis) - first) & 3 <= last - first)
+
+  unfold is_ring(mask, axis, first, last)
+}
+
 proof fn ring_has_cell(mask: u64, axis: Axis, first: Int, last: Int, cell: [Int; 3]) {
   require is_ring(mask, axis, first, last), last - 3 <= cell[axis] <= first + 3
   claim is_solid(mask, cell) == (first <= cell[axis] <= last)
@@ -242,15 +249,30 @@ proof fn masks_are_exact(mover: Mover, solid: u64, now: [u64; 3], reach: [u64; 3
 proof fn now_is_in_reach(mover: Mover, now: [u64; 3], reach: [u64; 3]) {
   require mover.is_valid(), mover.has_masks(now, reach)
   claim every axis in 0..3 { now[axis] & ~reach[axis] == 0 } by {
-    spec extra = now[axis] & ~reach[axis]
-    unfold is_ring(now[axis], axis, mover.first_now(axis), mover.last_now(axis))
-    prove has_bit(now[axis], extra.trailing_zeros())
-      and not has_bit(reach[axis], extra.trailing_zeros()) by bits
-    prove mover.first_in_reach(axis)
-      <= mover.first_now(axis)
-      <= mover.last_now(axis)
-      <= mover.last_in_reach(axis)
-      <= mover.first_in_reach(axis) + 3
+    spec (first, last) = (mover.first_now(axis), mover.last_now(axis))
+    spec (low, high) = (mover.first_in_reach(axis), mover.last_in_reach(axis))
+    ring_is_in_ring(axis, now[axis], first, last, reach[axis], low, high)
+  }
+}
+
+proof fn ring_is_in_ring(
+  axis: Axis,
+  part: u64,
+  first: Int,
+  last: Int,
+  whole: u64,
+  low: Int,
+  high: Int,
+) {
+  require is_ring(part, axis, first, last), is_ring(whole, axis, low, high)
+  require low <= first, last <= high
+  claim part & ~whole == 0
+
+  if part & ~whole != 0 {
+    spec slot = (part & ~whole).trailing_zeros()
+    prove slot < 64 and has_bit(part, slot) and not has_bit(whole, slot) by bits
+    ring_has_slot(part, axis, first, last, slot)
+    ring_has_slot(whole, axis, low, high, slot)
   }
 }
 
@@ -377,6 +399,15 @@ proof fn last_is_last(mover: Mover, cell: [Int; 3]) {
   }
 }
 
+// How far a box's hindmost unit is from the last unit of its cell, in the way that it's going.
+proof fn back_leaves_its_cell(back: Coordinate, is_rising: Bool) {
+  spec low = (back >> unit_bits) * block_size
+  claim (back ^ -Int(is_rising)) & (block_size - 1)
+    == if is_rising { low + block_size - 1 - back } else { back - low }
+
+  cases is_rising
+}
+
 proof fn cell_is_in_slots(
   mover: Mover,
   now: [u64; 3],
@@ -406,6 +437,7 @@ proof fn cell_is_in_slots(
   ring_has_cell(reach[other], other, mover.first_in_reach(other), mover.last_in_reach(other), cell)
   ring_has_cell(behind, other, back >> unit_bits, back >> unit_bits, cell)
   if cell[other] == back >> unit_bits and rest != 0 {
+    back_leaves_its_cell(back, rest > 0)
     prove to_leave == mover.move().to_clear(cell, 1, other)
     prove time.gone * theirs < to_leave * time.whole
   }

@@ -239,7 +239,17 @@ proof fn product_is_index(x: Int, y: Int, z: Int, layers: Int, rows: Int, column
   spec above = y * rows * columns + z * columns + ((z * rows * columns) << 21)
   prove chunk * strides == below + (index << 43) + (above << 64)
   prove packed(1, columns, rows * columns) <<% 1 == u64.wrap(strides)
-  wrapping_keeps_products(chunk, strides)
+  top_field_of_product(chunk, strides, below, index, above)
+}
+
+// A product that wraps loses what's above its top field, and the shift drops what's below.
+proof fn top_field_of_product(word: u64, factor: Int, below: Int, field: Int, above: Int) {
+  require 0 <= below < 1 << 43, 0 <= field < 1 << field_bits
+  require word * factor == below + (field << 43) + (above << 64)
+  claim (word *% u64.wrap(factor)) >> (64 - field_bits) == field
+
+  wrapping_keeps_products(word, factor)
+  prove u64.wrap(word * factor) == below + (field << 43)
 }
 
 pub proof fn wrapping_keeps_products(a: Int, b: Int) {
