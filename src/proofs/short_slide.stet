@@ -151,13 +151,6 @@ proof fn rings_are_right(axis: Axis, first: Int, last: Int) {
   }
 }
 
-proof fn ring_has_slot(mask: u64, axis: Axis, first: Int, last: Int, slot: Slot) {
-  require is_ring(mask, axis, first, last)
-  claim has_bit(mask, slot) == ((digit_of(slot, axis) - first) & 3 <= last - first)
-
-  unfold is_ring(mask, axis, first, last)
-}
-
 proof fn ring_has_cell(mask: u64, axis: Axis, first: Int, last: Int, cell: [Int; 3]) {
   require is_ring(mask, axis, first, last), last - 3 <= cell[axis] <= first + 3
   claim is_solid(mask, cell) == (first <= cell[axis] <= last)
@@ -267,13 +260,6 @@ proof fn ring_is_in_ring(
   require is_ring(part, axis, first, last), is_ring(whole, axis, low, high)
   require low <= first, last <= high
   claim part & ~whole == 0
-
-  if part & ~whole != 0 {
-    spec slot = (part & ~whole).trailing_zeros()
-    prove slot < 64 and has_bit(part, slot) and not has_bit(whole, slot) by bits
-    ring_has_slot(part, axis, first, last, slot)
-    ring_has_slot(whole, axis, low, high, slot)
-  }
 }
 
 // Moves
@@ -404,8 +390,6 @@ proof fn back_leaves_its_cell(back: Coordinate, is_rising: Bool) {
   spec low = (back >> unit_bits) * block_size
   claim (back ^ -Int(is_rising)) & (block_size - 1)
     == if is_rising { low + block_size - 1 - back } else { back - low }
-
-  cases is_rising
 }
 
 proof fn cell_is_in_slots(

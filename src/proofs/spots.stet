@@ -248,8 +248,8 @@ proof fn top_field_of_product(word: u64, factor: Int, below: Int, field: Int, ab
   require word * factor == below + (field << 43) + (above << 64)
   claim (word *% u64.wrap(factor)) >> (64 - field_bits) == field
 
+  // The factor may not fit in a word, but wrapping it first gives the same product.
   wrapping_keeps_products(word, factor)
-  prove u64.wrap(word * factor) == below + (field << 43)
 }
 
 pub proof fn wrapping_keeps_products(a: Int, b: Int) {
