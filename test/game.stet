@@ -34,6 +34,7 @@ fn main() {
   if slow_count >= 300 { fail Wrong { what: "the time of a tick that passes leaves" } }
   if absent.checksum != game.checksum { fail Wrong { what: "the answers with a filter" } }
   if game.checksum != 0xbcdd_e08a_1317_db0d { fail Wrong { what: "the answers" } }
+  if leafless.checksum != 0x8b7c_c889_eab0_f2e4 { fail Wrong { what: "the answers past leaves" } }
   if game.world.block_count() != 50_287_219 { fail Wrong { what: "the count of blocks" } }
   if game.world.node_count() != 878_750 { fail Wrong { what: "the count of nodes" } }
   if game.world.storage_bytes() > 21_000_000 { fail Wrong { what: "the memory" } }
