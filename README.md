@@ -3,6 +3,8 @@ Casts rays and sweeps boxes through a world of blocks that you can edit between 
 
 Add it to your program with `stet add PATH/TO/THIS/FOLDER local/voxels`.
 
+**A program's first release takes under a minute** on four cores: about 30 s for the example below, and 45 s with all six queries. Most of that goes to proving the package's claims that your calls depend on, which later releases get from the cache. `stet prove deps` proves all of its claims on your machine, in about a minute and a half, though a release doesn't need that.
+
 ```stet
 import local/voxels { Cell, Hitbox, Motion, Point, World }
 
@@ -158,5 +160,6 @@ The rest is only tested, on generated worlds that are full of ties, with the win
 - The area with seven eighths of the blocks is in the window after each drawn history of edits, and distant blocks don't send its queries to the tree's root. test/teleport.stet times all six queries after teleports, and edits that go back and forth, and checks that the memory levels off (6, 9).
 - test/game.stet plays the whole benchmark, and compares a checksum of its answers with the one from before the window was added. It does so again with a filter that passes a kind that isn't there, and checks that passing leaves doesn't double a tick.
 - test/water.stet checks that a ray or a slide in passed water takes at most ten times as long as in air, and that `overlaps` is about as quick as a slide.
+- A new program that adds the package can be proved and released with nothing cached (12). test/release_example.sh releases the first example, and test/prove_all_calls.sh proves a program that makes every call. The scripts in slow/ release each query alone and in drawn mixes, and compare releases with ordinary builds. Run those by hand after you change a proof.
 
-In `get`, `each`, `each_in` and the edits, indexes and arithmetic that the compiler can't prove safe are checked at run time. `stet add` counts guards and loops without using any claims, so its numbers also take in some that are proved as above.
+In `get`, `each`, `each_in` and the edits, indexes and arithmetic that the compiler can't prove safe are checked at run time. `stet add` counts guards and loops without using any claims, so its numbers also take in some that are proved as above. A program that says `must terminate` is refused at some of those loops. Nor can your own `claim terminates` be proved of a function that calls `can_see`, though it can for the other queries.
