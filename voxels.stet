@@ -5,6 +5,7 @@ pub module
 import ./src/crossing
 import ./src/filter { no_filter }
 import ./src/filtered { Filtered }
+import ./src/ledge
 import ./src/paint { Mixes }
 import ./src/path { ray_between, way_back_is_the_same }
 import ./src/ray { is_first_hit, is_unblocked }
@@ -37,6 +38,7 @@ pub type Motion = space.Motion
 pub type OutsideWorld = space.OutsideWorld
 pub type Point = space.Point
 pub type Slide = slide.Slide
+pub type StepHeight = ledge.StepHeight
 pub type Sweep = sweep.Sweep
 
 // Says which kinds of block count. A query that's given one answers as if the others had been
@@ -211,8 +213,16 @@ pub fn World.sweep(self, box: Hitbox, motion: Motion, filter: Filter = no_filter
 
 // Sweeps a box, and after each hit carries on with the part of the motion that runs along that
 // face. This is the call for moving a player. It fails when `sweep` would.
-pub fn World.slide(self, box: Hitbox, motion: Motion, filter: Filter = no_filter) -> Slide
-    fails OutsideWorld {
+//
+// Once in a slide whose motion isn't upward, a box that's standing on a block steps onto a ledge
+// that's up to `step_height` units high, if it has room to rise and to go on.
+pub fn World.slide(
+  self,
+  box: Hitbox,
+  motion: Motion,
+  filter: Filter = no_filter,
+  step_height: StepHeight = 0,
+) -> Slide fails OutsideWorld {
   spec view = @view(filter)
   claim never allocates
   claim terminates
@@ -232,7 +242,7 @@ pub fn World.slide(self, box: Hitbox, motion: Motion, filter: Filter = no_filter
   // Unless it starts in a block, it passes through none and ends in none.
   claim if succeeds and view.is_sound() { is_slide(view, box, motion, result) }
 
-  slide.slide(@view(filter), box, motion)
+  slide.walk(@view(filter), box, motion, step_height)
 }
 
 // Whether a box overlaps any block, as when `sweep` and `slide` find it stuck. Touching a block

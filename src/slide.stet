@@ -2,6 +2,7 @@
 
 import ./crossing { Crossing, speed_of, travel_between }
 import ./filtered { Filtered }
+import ./ledge { StepHeight, rise_at }
 import ./moves { move_of }
 import ./routes {
   Place, has_clear_way, has_route, max_legs, place_of, route_goes_on, route_starts, stop_is_rounded,
@@ -16,8 +17,9 @@ import ./sweep {
 
 pub type Slide {
   pub readonly box: Hitbox,
-  pub readonly is_stuck: Bool,  // It had a block inside it, and so didn't move.
-  stops: u8,                    // A `stop_bit` for each way that it was stopped.
+  pub readonly is_stuck: Bool,           // It had a block inside it, and so didn't move.
+  pub readonly stepped: StepHeight = 0,  // How far it stepped up, in units.
+  stops: u8,                             // A `stop_bit` for each way that it was stopped.
 }
 
 // Whether it ran into this side of some block. If y is up, :high_y means that it met the ground,
@@ -25,6 +27,8 @@ pub type Slide {
 pub fn Slide.was_stopped_by(self, face: Face) -> Bool {
   (@stops & stop_bit(face.axis, face.outward < 0)) != 0
 }
+
+inline fn Slide.met_wall(self) -> Bool { (@stops & ~(stop_bit(1, false) | stop_bit(1, true))) != 0 }
 
 internal inline fn stop_bit(axis: Axis, is_rising: Bool) -> u8 {
   u8(1) << (2 * axis + Int(is_rising))
@@ -63,20 +67,31 @@ pub simd fn slide(view: Filtered, box: Hitbox, motion: Motion) -> Slide fails Ou
   claim succeeds == stays_in_world(box, motion)
   claim if succeeds and view.is_sound() { is_slide(view, box, motion, result) }
 
-  short_slide.slide(view, box, motion) else slide_by_sweeps(view, box, motion)
+  short_slide.slide(view, box, motion) else slide_by_sweeps(view, box, motion, 0)
 }
 
-fn slide_by_sweeps(view: Filtered, start: Hitbox, motion: Motion) -> Slide fails OutsideWorld {
+// A slide that may step up. Most meet no wall, and only those that do are worked out again.
+pub inline fn walk(view: Filtered, box: Hitbox, motion: Motion, step_height: StepHeight) -> Slide
+    fails OutsideWorld {
+  slid = slide(view, box, motion)
+  if step_height == 0 or not slid.met_wall() or motion.y > 0 { return slid }
+  walked = slide_by_sweeps(view, box, motion, step_height)
+  if walked.stepped > 0 { walked } else { slid }
+}
+
+fn slide_by_sweeps(view: Filtered, start: Hitbox, motion: Motion, step_height: StepHeight) -> Slide
+    fails OutsideWorld {
   claim succeeds == stays_in_world(start, motion)
   claim if succeeds and view.is_sound() { is_slide(view, start, motion, result) }
 
-  var box = start, rest = motion.axes(), stops: u8 = 0
+  var box = start, rest = motion.axes(), stops: u8 = 0, stepped: StepHeight = 0
 
   proof route_starts(view, motion.axes(), place_of(start))
 
-  // Each hit ends the motion on an axis that had some, so there are at most three.
-  for hits in 0..4 {
-    invariant hits + Int(rest[0] != 0) + Int(rest[1] != 0) + Int(rest[2] != 0) <= 3
+  // Each hit but a step ends the motion on an axis that had some, so there are at most four.
+  for hits in 0..5 {
+    invariant hits + Int(rest[0] != 0) + Int(rest[1] != 0) + Int(rest[2] != 0)
+      <= 3 + Int(stepped > 0)
     invariant is_part_way(start, motion, box) and every axis in 0..3 {
       rest[axis] == 0
         or box.low.axes()[axis] + rest[axis] == start.low.axes()[axis] + motion.axes()[axis]
@@ -108,13 +123,23 @@ fn slide_by_sweeps(view: Filtered, start: Hitbox, motion: Motion) -> Slide fails
       }
     }
 
-    gone = box.low.motion_to(swept.box.low).axes()
+    gone = travel_between(box.low, swept.box.low)
     box = swept.box
-    hit = swept.hit else return Slide.ended(box, stops)
+    hit = swept.hit else return Slide { box, is_stuck: false, stepped, stops }
     face = hit.face else return Slide.stuck(start)
-    stops |= stop_bit(face.axis, face.outward < 0)
     for axis in 0..3 { rest[axis] -= gone[axis] }
-    rest[face.axis] = 0
+
+    may_step = step_height > 0 and stepped == 0 and face.axis != 1
+    if may_step
+        and rise_at(view, box, face.axis, [leg.x, leg.y, leg.z], gone, step_height) is some(rise) {
+      box = box.moved(Motion { y: rise })
+      stepped = rise
+      if rest[1] < 0 { stops |= stop_bit(1, false) }
+      rest[1] = 0
+    } else {
+      stops |= stop_bit(face.axis, face.outward < 0)
+      rest[face.axis] = 0
+    }
   }
 
   never

@@ -108,7 +108,7 @@ fn meeting(cell: [Int; 3], box: Hitbox, travel: [Int; 3]) -> Stop? {
 }
 
 // Where a slide ends, and the faces that stopped it, in the order of `Face.all`.
-pub data Slid { box: Hitbox, faces: List<Face>, is_stuck: Bool }
+pub data Slid { box: Hitbox, faces: List<Face>, is_stuck: Bool, stepped: Int = 0 }
 
 // Sweeps again and again, each time without the part of the motion that was stopped.
 pub fn slide(blocks: Blocks, start: Hitbox, travel: [Int; 3]) -> Slid {

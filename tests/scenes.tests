@@ -149,5 +149,5 @@ pub fn expect_slide(world: World, blocks: Blocks, box: Hitbox, motion: Motion) {
 
 pub fn described(slid: Slide) -> Slid {
   faces = Face.all.filter(face => slid.was_stopped_by(face))
-  Slid { box: slid.box, faces, is_stuck: slid.is_stuck }
+  Slid { box: slid.box, faces, is_stuck: slid.is_stuck, stepped: slid.stepped }
 }

@@ -1,0 +1,86 @@
+// Decides whether a box that has run into a wall can step up onto it.
+
+import ./crossing { Crossing, Travel }
+import ./filtered { Filtered }
+import ./short_slide
+import ./space { Axis, Hitbox, Motion, OutsideWorld, Point, block_size }
+import ./sweep { sweep }
+
+// How far a box steps up, or may, in units.
+pub type StepHeight = Int where it >= 0
+
+// How far a box steps up, if it can. A sweep by `leg` has left it here, stopped on x or z after it
+// had `gone` part of the way.
+pub fn rise_at(
+  view: Filtered,
+  box: Hitbox,
+  axis: Axis,
+  leg: Travel,
+  gone: Travel,
+  step_height: StepHeight,
+) -> StepHeight? {
+  other = 2 - axis
+  stop = Crossing { axis, distance: gone[axis].abs(), speed: leg[axis].abs() }
+  rounded = Crossing { axis: other, distance: gone[other].abs(), speed: leg[other].abs() }
+
+  // Before its place was rounded, or by the rule for ties, the box may have been a little further
+  // along the wall, and so have met one more column of it.
+  aside = unit_along(other, if rounded.is_before(stop, leg) { leg[other] } else { 0 })
+
+  // There's nothing to stand on below the world, and no room above it.
+  try_step(view, box, unit_along(axis, leg[axis]), aside, step_height) catch _ { none }
+}
+
+fn try_step(
+  view: Filtered,
+  box: Hitbox,
+  ahead: Motion,
+  aside: Motion,
+  step_height: StepHeight,
+) -> StepHeight? fails OutsideWorld {
+  is_standing = overlaps(view, box.moved(Motion { y: -1 }))
+  if not is_standing { return none }
+
+  top = try highest_top(view, around(box, box.moved(ahead).moved(aside)))
+  rise = top - box.low.y
+  if not 0 < rise <= step_height { return none }
+
+  risen = sweep(view, box, Motion { y: rise })
+  if risen.hit is not none or is_stopped_at_once(view, risen.box, ahead, aside) { return none }
+  rise
+}
+
+// The highest top of the blocks that a box overlaps. It's found by lowering the box's top layer.
+fn highest_top(view: Filtered, box: Hitbox) -> Int? fails OutsideWorld {
+  lid = Hitbox { low: Point { ..box.low, y: box.high.y - 1 }, high: box.high }
+  hit = try sweep(view, lid, Motion { y: box.low.y - lid.low.y }).hit
+  (hit.cell.y + 1) * block_size
+}
+
+// A block at the box's corner doesn't stop it if a wall beside the box turns it away first.
+fn is_stopped_at_once(view: Filtered, box: Hitbox, ahead: Motion, aside: Motion) -> Bool
+    fails OutsideWorld {
+  overlaps(view, box.moved(ahead))
+    or (overlaps(view, box.moved(ahead).moved(aside)) and not overlaps(view, box.moved(aside)))
+}
+
+simd fn overlaps(view: Filtered, box: Hitbox) -> Bool {
+  short_slide.overlaps(view, box) else sweep.overlaps(view, box)
+}
+
+// One unit along x or z, with the sign of `way`.
+fn unit_along(axis: Axis, way: Int) -> Motion {
+  if axis == 0 { Motion { x: way.sign() } } else { Motion { z: way.sign() } }
+}
+
+// The smallest box that holds both of these.
+fn around(a: Hitbox, b: Hitbox) -> Hitbox {
+  Hitbox {
+    low: Point { x: min(a.low.x, b.low.x), y: min(a.low.y, b.low.y), z: min(a.low.z, b.low.z) },
+    high: Point {
+      x: max(a.high.x, b.high.x),
+      y: max(a.high.y, b.high.y),
+      z: max(a.high.z, b.high.z),
+    },
+  }
+}
