@@ -111,18 +111,59 @@ fn meeting(cell: [Int; 3], box: Hitbox, travel: [Int; 3]) -> Stop? {
 pub data Slid { box: Hitbox, faces: List<Face>, is_stuck: Bool, stepped: Int = 0 }
 
 // Sweeps again and again, each time without the part of the motion that was stopped.
-pub fn slide(blocks: Blocks, start: Hitbox, travel: [Int; 3]) -> Slid {
-  var box = start, rest = travel, faces = List<Face>()
+pub fn slide(blocks: Blocks, start: Hitbox, travel: [Int; 3], step_height: Int = 0) -> Slid {
+  var box = start, rest = travel, faces = List<Face>(), stepped = 0
   while sweep(blocks, box, rest) is some(stop) {
     time = stop.time else return Slid { box: start, faces: [], is_stuck: true }
+    may_step = step_height > 0 and time.axis != 1 and travel[1] <= 0 and stepped == 0
+    needed = if may_step { step(blocks, box, rest, time) } else { none }
     gone = rest.map(n => n * time.gone / time.travel)
     box = shifted(box, gone)
     for axis in 0..3 { rest[axis] -= gone[axis] }
-    rest[time.axis] = 0
-    faces.push(face_at(time))
+    if needed is some(rise) and rise <= step_height {
+      (box, stepped) = (shifted(box, [0, rise, 0]), rise)
+      if travel[1] < 0 { faces.push(:high_y) }
+      rest[1] = 0
+    } else {
+      rest[time.axis] = 0
+      faces.push(face_at(time))
+    }
   }
 
-  Slid { box: shifted(box, rest), faces: Face.all.filter(face => faces.has(face)), is_stuck: false }
+  Slid {
+    box: shifted(box, rest),
+    faces: Face.all.filter(face => faces.has(face)),
+    is_stuck: false,
+    stepped,
+  }
+}
+
+// How far a box would have to step up, if it can, when its move is stopped at this time.
+fn step(blocks: Blocks, start: Hitbox, travel: [Int; 3], time: Time) -> Int? {
+  ledge_y = try met_at(blocks, start, travel, time).map(cell => cell[1]).max()
+  gone = travel.map(n => n * time.gone / time.travel)
+  box = shifted(start, gone)
+  rise = (ledge_y + 1) * 1024 - box.low.y
+
+  is_standing = sweep(blocks, box, [0, -1, 0]) is not none
+  if not is_standing or box.high.y + rise > 524_288 * 1024 { return none }
+  if sweep(blocks, box, [0, rise, 0]) is not none { return none }
+
+  (risen, rest) = (shifted(box, [0, rise, 0]), [travel[0] - gone[0], 0, travel[2] - gone[2]])
+  end = slide(blocks, risen, rest).box
+  if end.low.axes()[time.axis] == box.low.axes()[time.axis] { return none }
+
+  // Rounding may have taken the box off a column's corner, so that it now meets another face of it.
+  next = sweep(blocks, risen, rest)?.time else return rise
+  is_just_that_column = met_at(blocks, risen, rest, next).all(cell => {
+    meeting([cell[0], ledge_y, cell[2]], start, travel)?.time == time
+  })
+
+  if is_just_that_column { none } else { rise }
+}
+
+fn met_at(blocks: Blocks, box: Hitbox, travel: [Int; 3], time: Time) -> List<[Int; 3]> {
+  blocks.keys().filter(cell => meeting(cell, box, travel)?.time == time)
 }
 
 fn shifted(box: Hitbox, by: [Int]) -> Hitbox {

@@ -1,7 +1,10 @@
-import voxels { Cell, Face, Filter, Hitbox, Motion, OutsideWorld, Point, World, block_size }
+import random { Rng }
+import voxels {
+  Cell, Face, Filter, Hitbox, Motion, OutsideWorld, Point, World, block_size, world_radius,
+}
 import ../voxels { open_window }
 import ./plain { Slid }
-import ./scenes { described }
+import ./scenes { cell_near, described, pick, point_near }
 import ./sifted { player_at }
 
 type InBlocks = (F64, F64, F64)
@@ -156,4 +159,83 @@ test "a box that clips a corner by half a unit steps onto a block, but not up a 
   world.set(Cell(-3, 1, 1), 2)
   expect described(world.slide(box, motion, step_height: block_size))
     == described(world.slide(box, motion))
+}
+
+test "a block that would be clipped by half a unit at the new height prevents a step" {
+  var world = ledge()
+  world.set(Cell(2, 1, 1), 2)
+  (z, stepped) = each((512, block_size), (513, 0))
+  slid = world.slide(small_cube_at(1.0, 0.0, 0.25), Motion { x: 1024, z }, step_height: block_size)
+  expect slid.stepped == stepped
+}
+
+test "such a block doesn't prevent a step if a wall beside the box turns it away first" {
+  var world = ledge()
+  world.set(Cell(0, 0, -1), 2)
+  world.fill(Cell(-1, 2, -1), Cell(-1, 2, 0), 1)
+  slid = world.slide(player_at(0.0, 0.0, 0.25), Motion { x: -1, z: -512 }, step_height: block_size)
+  expect described(slid) == ended((0.0, 1.0, -0.25), 1, [:high_x])
+}
+
+// Ground with holes, ledges, overhangs and grass, and its blocks that aren't grass.
+fn rough_ground(center: [Int; 3], edit rng: Rng) -> (World, plain.Blocks) {
+  var world = World.new(), counted = plain.Blocks()
+  for column in 0..36 {
+    height = pick(edit rng, [-1, 0, 0, 0, 0, 1, 1, 2])
+    for y in -1..4 {
+      if y >= height and rng.chance(0.93) { continue }
+      cell = cell_near([center[0] + column % 6 - 3, center[1] + y, center[2] + column / 6 - 3], 0)
+      world.set(cell, if rng.chance(0.1) { 31 } else { 1 })
+    }
+  }
+
+  world.each((cell, block) => {
+    if block != 31 { counted[cell.axes()] = block }
+  })
+
+  if rng.chance(0.7) {
+    open_window(edit world, cell_near(center, pick(edit rng, [-9, -9, 0])), cell_near(center, 9))
+  }
+
+  (world, counted)
+}
+
+// A box that's on that ground or a little above it, and a motion that's seldom upward.
+fn random_walk(center: [Int; 3], edit rng: Rng) -> (Hitbox, Motion)? {
+  var low = [0; 3], high = [0; 3], travel = [0; 3]
+  (grid, reach) = (pick(edit rng, [512, 512, 256, 1]), pick(edit rng, [1024, 3072]))
+  for axis in [0, 2] {
+    low[axis] = center[axis] * 1024 + rng.between(-3072 / grid, 2048 / grid) * grid
+    high[axis] = low[axis] + pick(edit rng, [1, 512, 512, 512, 614, 1024, 1536])
+    travel[axis] = rng.between(-reach / grid, reach / grid) * grid + pick(edit rng, [0, 0, 1, -1])
+  }
+
+  low[1] = center[1] * 1024 + pick(edit rng, [0, 0, 0, 0, 1, 512, 1024])
+  high[1] = low[1] + pick(edit rng, [1, 512, 1024, 1025, 1843, 2048, 5000])
+  travel[1] = pick(edit rng, [0, 0, -1, -256, -1024, -2048, 1])
+  if point_near(low).axes() != low or point_near(high).axes() != high { return none }
+  box = Hitbox { low: point_near(low), high: point_near(high) }
+  (box, Motion { x: travel[0], y: travel[1], z: travel[2] })
+}
+
+test "a slide with a step height agrees with the plain version on rough ground" (seed: Int) {
+  var rng = random.new(seed)
+  places = [0, 0, 0, -160, 1 - world_radius, world_radius - 2]
+  center = [pick(edit rng, places), pick(edit rng, places), pick(edit rng, places)]
+  (world, counted) = rough_ground(center, edit rng)
+  filter = Filter.passing([31])
+  for _ in 0..40 {
+    (box, motion) = random_walk(center, edit rng) else continue
+    step_height = pick(edit rng, [1023, 1024, 1024, 2047, 2048, 9999])
+    slid = world.slide(box, motion, filter, step_height) catch _ {
+      expect box.moved(motion) fails OutsideWorld {}
+      continue
+    }
+
+    expect described(slid) == plain.slide(counted, box, motion.axes(), step_height)
+    expect slid.stepped <= step_height and world.overlaps(slid.box, filter) == slid.is_stuck
+    if slid.stepped == 0 {
+      expect described(slid) == described(world.slide(box, motion, filter))
+    }
+  }
 }
