@@ -11,7 +11,7 @@ import ./src/path { ray_between, way_back_is_the_same }
 import ./src/ray { is_first_hit, is_unblocked }
 import ./src/short_slide
 import ./src/sight
-import ./src/slide { is_slide }
+import ./src/slide { is_slide, is_stepped_slide }
 import ./src/space
 import ./src/sweep {
   is_in_block, is_short_of_end, is_stop_fair, is_sweep, is_way_clear, stays_in_world, sweep_is_safe,
@@ -240,9 +240,38 @@ pub fn World.slide(
   claim succeeds == stays_in_world(box, motion)
 
   // Unless it starts in a block, it passes through none and ends in none.
-  claim if succeeds and view.is_sound() { is_slide(view, box, motion, result) }
+  claim if succeeds and view.is_sound() {
+    if result.stepped == 0 {
+      is_slide(view, box, motion, result)
+    } else {
+      is_stepped_slide(view, box, motion, result)
+    }
+  }
+
+  // A step is never higher than the step height, and never adds to a jump.
+  claim if succeeds {
+    result.stepped <= step_height and (result.stepped == 0 or motion.y <= 0)
+  }
+
+  claim if succeeds and view.is_sound() {
+    result.box.low.y - box.low.y <= max(motion.y, step_height)
+  }
 
   slide.walk(@view(filter), box, motion, step_height)
+}
+
+// A slide that takes no step gives just the answer that it would with no step height.
+pub proof fn only_steps_change_slides(
+  world: World,
+  filter: Filter,
+  box: Hitbox,
+  motion: Motion,
+  step_height: StepHeight,
+) {
+  claim if world.slide(box, motion, filter, step_height) returns walked
+      and world.slide(box, motion, filter) returns slid {
+    walked.stepped > 0 or identical(walked, slid)
+  }
 }
 
 // Whether a box overlaps any block, as when `sweep` and `slide` find it stuck. Touching a block

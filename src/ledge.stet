@@ -1,24 +1,37 @@
 // Decides whether a box that has run into a wall can step up onto it.
 
-import ./crossing { Crossing, Travel }
+import ./crossing { Crossing, Offset, Travel }
 import ./filtered { Filtered }
+import ./routes { can_rise, place_of }
 import ./short_slide
 import ./space { Axis, Hitbox, Motion, OutsideWorld, Point, block_size }
-import ./sweep { sweep }
+import ./sweep { is_in_block, sweep, sweep_is_safe }
 
 // How far a box steps up, or may, in units.
 pub type StepHeight = Int where it >= 0
 
-// How far a box steps up, if it can. A sweep by `leg` has left it here, stopped on x or z after it
+// The box has gone straight up to `risen`, and through no block.
+pub spec fn is_clear_rise(view: Filtered, box: Hitbox, risen: Hitbox) -> Bool {
+  (foot, rise) = (place_of(box), risen.low.y - box.low.y)
+  place_of(risen) == foot.raised(rise)
+    and if view.is_sound() { can_rise(view, foot, rise) and not is_in_block(view, risen) }
+}
+
+// Where a box steps up to, if it can. A sweep by `leg` has left it here, stopped on x or z after it
 // had `gone` part of the way.
-pub fn rise_at(
+pub fn step_up(
   view: Filtered,
   box: Hitbox,
   axis: Axis,
   leg: Travel,
   gone: Travel,
   step_height: StepHeight,
-) -> StepHeight? {
+) -> Hitbox? {
+  proved require axis != 1
+  claim if result is some(risen) {
+    0 < risen.low.y - box.low.y <= step_height and is_clear_rise(view, box, risen)
+  }
+
   other = 2 - axis
   stop = Crossing { axis, distance: gone[axis].abs(), speed: leg[axis].abs() }
   rounded = Crossing { axis: other, distance: gone[other].abs(), speed: leg[other].abs() }
@@ -37,7 +50,11 @@ fn try_step(
   ahead: Motion,
   aside: Motion,
   step_height: StepHeight,
-) -> StepHeight? fails OutsideWorld {
+) -> Hitbox? fails OutsideWorld {
+  claim if succeeds and result is some(risen) {
+    0 < risen.low.y - box.low.y <= step_height and is_clear_rise(view, box, risen)
+  }
+
   is_standing = overlaps(view, box.moved(Motion { y: -1 }))
   if not is_standing { return none }
 
@@ -45,9 +62,20 @@ fn try_step(
   rise = top - box.low.y
   if not 0 < rise <= step_height { return none }
 
-  risen = sweep(view, box, Motion { y: rise })
-  if risen.hit is not none or is_stopped_at_once(view, risen.box, ahead, aside) { return none }
-  rise
+  risen = try lifted(view, box, rise)
+  if is_stopped_at_once(view, risen, ahead, aside) { none } else { risen }
+}
+
+// Moves a box straight up, unless a block is in its way.
+fn lifted(view: Filtered, box: Hitbox, rise: Offset) -> Hitbox? fails OutsideWorld {
+  claim if succeeds and result is some(risen) {
+    risen.low.y == box.low.y + rise and is_clear_rise(view, box, risen)
+  }
+
+  swept = sweep(view, box, Motion { y: rise })
+  if swept.hit is not none { return none }
+  proof if view.is_sound() { sweep_is_safe(view, box, Motion { y: rise }, swept) }
+  swept.box
 }
 
 // The highest top of the blocks that a box overlaps. It's found by lowering the box's top layer.

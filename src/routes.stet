@@ -1,7 +1,7 @@
 // Says when a box can get from one place to another without passing through a block, for the claims
 // of slides. It has no code.
 
-import ./crossing { Crossing, Travel }
+import ./crossing { Crossing, Offset, Travel }
 import ./filtered { Filtered }
 import ./moves { Move, Time }
 import ./space { Hitbox }
@@ -10,6 +10,10 @@ import ./space { Hitbox }
 pub spec data Place { low: [Int; 3], high: [Int; 3] }
 
 pub spec fn place_of(box: Hitbox) -> Place { Place { low: box.low.axes(), high: box.high.axes() } }
+
+pub spec fn Place.raised(self, rise: Int) -> Place {
+  Place { low: [@low[0], @low[1] + rise, @low[2]], high: [@high[0], @high[1] + rise, @high[2]] }
+}
 
 // A slide's whole motion, which none of its legs goes against or beyond on any axis.
 pub type Way = [Int; 3]
@@ -23,6 +27,19 @@ pub const max_legs = 4
 
 pub spec fn has_clear_way(view: Filtered, way: Way, start: Place, end: Place) -> Bool {
   any legs in 0..=max_legs { has_route(view, way, start, end, legs) }
+}
+
+// The box has a clear way to the foot of a ledge, and is in no block as it rises from there to
+// `top`.
+pub spec fn has_way_up(view: Filtered, way: Way, start: Place, rise: Offset, top: Place) -> Bool {
+  foot = top.raised(-rise)
+  has_clear_way(view, way, start, foot) and can_rise(view, foot, rise)
+}
+
+pub spec fn can_rise(view: Filtered, foot: Place, rise: Offset) -> Bool {
+  opaque
+
+  is_clear_until(view, Move { low: foot.low, high: foot.high, travel: [0, rise, 0] }, time_of(none))
 }
 
 // The box gets from start to end in this many straight legs, each of which is clear.

@@ -28,7 +28,9 @@ import ./window {
 // Returns none if the motion or the box is too large, or isn't within the window.
 pub inline fn slide(view: Filtered, box: Hitbox, motion: Motion) -> Slide? {
   claim if result is some(slid) {
-    stays_in_world(box, motion) and if view.is_sound() { is_slide(view, box, motion, slid) }
+    stays_in_world(box, motion)
+      and slid.stepped == 0
+      and if view.is_sound() { is_slide(view, box, motion, slid) }
   }
 
   window = view.tree.window
@@ -223,7 +225,7 @@ inline fn Mover.gap(self, axis: Axis) -> Int {
 
 inline fn Mover.slide(edit self, solid: u64, view: ProofOnly<Filtered>) -> Slide {
   proved require @is_valid(), @stops == 0
-  claim (old self).leads_to(result.box)
+  claim (old self).leads_to(result.box) and result.stepped == 0
   claim result.is_stuck == (old self).is_in(solid)
     and if result.is_stuck { (old self).is_at(result.box, [0; 3]) }
   claim result.is_stuck or not is_box_in(solid, result.box)

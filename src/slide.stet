@@ -1,12 +1,12 @@
 // Moves a box as a player would expect to move: what stops it on one axis leaves the others free.
 
-import ./crossing { Crossing, speed_of, travel_between }
+import ./crossing { Crossing, Offset, speed_of, travel_between }
 import ./filtered { Filtered }
-import ./ledge { StepHeight, rise_at }
+import ./ledge { StepHeight, step_up }
 import ./moves { move_of }
 import ./routes {
-  Place, has_clear_way, has_route, max_legs, place_of, route_goes_on, route_starts, stop_is_rounded,
-  time_of,
+  Place, has_clear_way, has_route, has_way_up, max_legs, place_of, route_goes_on, route_starts,
+  stop_is_rounded, time_of,
 }
 import ./short_slide
 import ./space { Axis, Face, Hitbox, Motion, OutsideWorld }
@@ -41,18 +41,30 @@ internal fn Slide.ended(box: Hitbox, stops: u8) -> Slide { Slide { box, is_stuck
 // A box that starts in a block stays where it is. Any other passes through none and ends in none,
 // and goes all the way if there's none in the cuboid around its move.
 pub spec fn is_slide(view: Filtered, box: Hitbox, motion: Motion, slid: Slide) -> Bool {
-  is_part_way(box, motion, slid.box)
+  is_part_way(box, motion, place_of(slid.box))
     and has_clear_way(view, motion.axes(), place_of(box), place_of(slid.box))
     and slid.is_stuck == is_in_block(view, box)
     and (if slid.is_stuck { slid.box == box } else { not is_in_block(view, slid.box) })
     and (is_near_block(view, box, motion) or box.low.motion_to(slid.box.low) == motion)
 }
 
+// The same, for a slide with a step. Apart from its rise, the box keeps within its motion.
+pub spec fn is_stepped_slide(view: Filtered, box: Hitbox, motion: Motion, slid: Slide) -> Bool {
+  rise = Offset.of(slid.stepped) else return false
+  (way, end) = (motion.axes(), place_of(slid.box))
+  is_part_way(box, motion, end.raised(-rise))
+    and (any top: Place {
+      has_way_up(view, way, place_of(box), rise, top) and has_clear_way(view, way, top, end)
+    })
+    and not (slid.is_stuck or is_in_block(view, box) or is_in_block(view, slid.box))
+    and is_near_block(view, box, motion)
+}
+
 // The box has kept its size, and has gone no further than its motion on any axis, nor backward.
-spec fn is_part_way(box: Hitbox, motion: Motion, end: Hitbox) -> Bool {
+spec fn is_part_way(box: Hitbox, motion: Motion, end: Place) -> Bool {
   every axis in 0..3 {
-    gone = end.low.axes()[axis] - box.low.axes()[axis]
-    end.high.axes()[axis] - box.high.axes()[axis] == gone
+    gone = end.low[axis] - box.low.axes()[axis]
+    end.high[axis] - box.high.axes()[axis] == gone
       and min(motion.axes()[axis], 0) <= gone <= max(motion.axes()[axis], 0)
   }
 }
@@ -65,6 +77,7 @@ spec fn is_near_block(view: Filtered, box: Hitbox, motion: Motion) -> Bool {
 
 pub simd fn slide(view: Filtered, box: Hitbox, motion: Motion) -> Slide fails OutsideWorld {
   claim succeeds == stays_in_world(box, motion)
+  claim if succeeds { result.stepped == 0 }
   claim if succeeds and view.is_sound() { is_slide(view, box, motion, result) }
 
   short_slide.slide(view, box, motion) else slide_by_sweeps(view, box, motion, 0)
@@ -82,17 +95,29 @@ pub inline fn walk(view: Filtered, box: Hitbox, motion: Motion, step_height: Ste
 fn slide_by_sweeps(view: Filtered, start: Hitbox, motion: Motion, step_height: StepHeight) -> Slide
     fails OutsideWorld {
   claim succeeds == stays_in_world(start, motion)
-  claim if succeeds and view.is_sound() { is_slide(view, start, motion, result) }
+  claim if succeeds { result.stepped <= step_height }
+  claim if succeeds and view.is_sound() and result.stepped == 0 {
+    is_slide(view, start, motion, result)
+  }
 
-  var box = start, rest = motion.axes(), stops: u8 = 0, stepped: StepHeight = 0
+  claim if succeeds and view.is_sound() and result.stepped > 0 {
+    is_stepped_slide(view, start, motion, result)
+  }
 
-  proof route_starts(view, motion.axes(), place_of(start))
+  var box = start, rest = motion.axes(), stops: u8 = 0, stepped: Offset = 0
+
+  // A step starts a new route, from the top of the ledge.
+  spec var origin = place_of(start), legs = 0
+  proof route_starts(view, motion.axes(), origin)
 
   // Each hit but a step ends the motion on an axis that had some, so there are at most four.
   for hits in 0..5 {
     invariant hits + Int(rest[0] != 0) + Int(rest[1] != 0) + Int(rest[2] != 0)
       <= 3 + Int(stepped > 0)
-    invariant is_part_way(start, motion, box) and every axis in 0..3 {
+    invariant 0 <= stepped <= step_height
+      and (stepped == 0 or rest[1] == 0)
+      and 0 <= legs <= hits - Int(stepped > 0)
+    invariant is_part_way(start, motion, place_of(box).raised(-stepped)) and every axis in 0..3 {
       rest[axis] == 0
         or box.low.axes()[axis] + rest[axis] == start.low.axes()[axis] + motion.axes()[axis]
     }
@@ -110,8 +135,10 @@ fn slide_by_sweeps(view: Filtered, start: Hitbox, motion: Motion, step_height: S
     }
 
     // Each hit so far has ended a clear leg.
-    invariant if view.is_sound() {
-      has_route(view, motion.axes(), place_of(start), place_of(box), hits)
+    invariant if view.is_sound() { has_route(view, motion.axes(), origin, place_of(box), legs) }
+    invariant if stepped == 0 { origin == place_of(start) }
+    invariant if stepped > 0 and view.is_sound() {
+      has_way_up(view, motion.axes(), place_of(start), stepped, origin)
     }
 
     leg = Motion { x: rest[0], y: rest[1], z: rest[2] }
@@ -119,7 +146,7 @@ fn slide_by_sweeps(view: Filtered, start: Hitbox, motion: Motion, step_height: S
     proof if view.is_sound() {
       sweep_is_safe(view, box, leg, swept)
       if not swept.is_stuck() {
-        sweep_is_leg(view, motion.axes(), place_of(start), hits, box, leg, swept)
+        sweep_is_leg(view, motion.axes(), origin, legs, box, leg, swept)
       }
     }
 
@@ -131,14 +158,19 @@ fn slide_by_sweeps(view: Filtered, start: Hitbox, motion: Motion, step_height: S
 
     may_step = step_height > 0 and stepped == 0 and face.axis != 1
     if may_step
-        and rise_at(view, box, face.axis, [leg.x, leg.y, leg.z], gone, step_height) is some(rise) {
-      box = box.moved(Motion { y: rise })
-      stepped = rise
+        and step_up(view, box, face.axis, [leg.x, leg.y, leg.z], gone, step_height) is some(risen) {
+      stepped = risen.low.y - box.low.y
+      prove place_of(risen).raised(-stepped) == place_of(box)
+      box = risen
       if rest[1] < 0 { stops |= stop_bit(1, false) }
       rest[1] = 0
+      spec origin = place_of(box)
+      spec legs = 0
+      proof route_starts(view, motion.axes(), origin)
     } else {
       stops |= stop_bit(face.axis, face.outward < 0)
       rest[face.axis] = 0
+      spec legs += 1
     }
   }
 

@@ -2,7 +2,7 @@
 # along with the lines that it has to print.
 
 queries=(cast can_see sweep slide overlaps each_in)
-other_calls=(get each block_count sizes edits filters geometry)
+other_calls=(get each block_count sizes edits filters geometry step)
 
 # These are the program's `statements` so far, and their `answers`.
 clear_calls() { statements='' answers=''; }
@@ -62,6 +62,10 @@ add_other() {
       add_value 'player().moved(motion(3.0, 0.0, 0.0)).overlaps(Cell(3, 0, 0))' true
       add_value 'Cell(0, 0, 0).center().motion_to(at(1.5, 0.5, 0.5)).x' 1024
       add_value 'Cell(0, 0, 0).neighbor(:high_x) == Cell(1, 0, 0)' true ;;
+    step)
+      add_statement 'world.set(Cell(2, -1, 0), 1)'
+      add_value 'world.slide(player(), motion(3.0, 0.0, 0.0), step_height: 1024).stepped' 1024
+      add_statement '_ = world.erase(Cell(2, -1, 0))' ;;
   esac
 }
 
