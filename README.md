@@ -39,7 +39,7 @@ demo/main.stet is a longer example, which also draws its world. Run it with `ste
 | `cast(from, to)` | Returns the first `Hit` between two points: the cell, block, face, distance and point. |
 | `can_see(from, to)` | Says whether `cast` would hit nothing. |
 | `sweep(box, motion)` | Moves a box until it would enter a block, and returns the box and the `Hit`. |
-| `slide(box, motion)` | Sweeps, and carries on along whatever the box hits. |
+| `slide(box, motion)` | Sweeps, and carries on along whatever the box hits. Given a `step_height`, it can step up a ledge. |
 | `overlaps(box)` | Says whether a box overlaps any block. |
 | `each_in(box, visit)` | Visits each block that a box overlaps, in the order of `each`. The box may be as large as the world. |
 | `block_count()`, `node_count()`, `storage_bytes()` | Say how large the world is. |
@@ -47,7 +47,7 @@ demo/main.stet is a longer example, which also draws its world. Run it with `ste
 Queries only read the world, so any number can run at once, as in `parallel.map`. To query on other cores during an edit, give them a copy.
 
 ## Water, grass and glass
-A `Filter` says which kinds of block *count* for a query, and the others are *passed*. Make one with `Filter.passing(kinds)` or `Filter.counting_only(kinds)`. Give it as the last argument of `cast`, `can_see`, `sweep`, `slide` or `overlaps`, or as in `each_in(box, filter, visit)`. **The whole answer is then what it would be if the passed blocks had been erased.**
+A `Filter` says which kinds of block *count* for a query, and the others are *passed*. Make one with `Filter.passing(kinds)` or `Filter.counting_only(kinds)`. Give it to `cast`, `can_see`, `sweep`, `slide` or `overlaps` after the arguments above, or as in `each_in(box, filter, visit)`. **The whole answer is then what it would be if the passed blocks had been erased.**
 
 ```stet
 import local/voxels { Cell, Filter, Hitbox, Motion, Point, World }
@@ -76,6 +76,40 @@ Cell { x: 3, y: 1, z: 0 } has 9
 ```
 
 A filter takes 8 KB and belongs to no world, so make each one once and keep it. Its list may be empty or have repeats, and `filter.counts(block)` says whether a kind counts.
+
+## Stepping up a ledge
+Give `slide` a `step_height`, in units, and a walking box steps onto a ledge that's up to that high. Up is +y. The answer's `stepped` is how many units it rose, or 0, which you can use to smooth the camera. With a filter, write `slide(box, motion, filter, step_height: block_size)`.
+
+```stet
+import local/voxels { Cell, Hitbox, Motion, Point, World, block_size }
+
+fn main() {
+  var world = World.new()
+  world.fill(Cell(-8, -1, -8), Cell(8, -1, 8), 1)
+  world.fill(Cell(2, 0, -8), Cell(5, 0, 8), 2)  // A ledge that's one block high.
+
+  var player = Hitbox { low: Point.from_blocks(0.0, 0.0, 0.0), high: Point.from_blocks(0.5, 1.75, 0.5) }
+  for _ in 0..3 {
+    slid = world.slide(player, Motion.from_blocks(1.0, -0.25, 0.0), step_height: block_size)
+    player = slid.box
+    Console.print("at {player.low.to_blocks()}, stepped {slid.stepped}")
+  }
+}
+```
+```text
+at (1, 0, 0), stepped 0
+at (2, 1, 0), stepped 1024
+at (3, 1, 0), stepped 0
+```
+
+When the box is about to be stopped on x or z, the ledge's top is the highest top of the blocks that it meets at that face. It steps up if all of these are so:
+- It's standing on a block at that moment, and the slide's motion isn't upward. So a player who's still falling into a dip is stopped by its far side until they land.
+- The ledge's top is no more than the step height above the box's bottom. So a step height under `block_size` never makes a step. A negative one panics.
+- It hasn't yet stepped in this slide.
+- No block above it is in the way of its rise.
+- At the new height, another block wouldn't at once stop it at the same face, and it would still be inside the world.
+
+It then rises straight up to the ledge's top, and carries on with the rest of its x and z motion. That face isn't reported as a stop. Any downward motion ends there, and is reported as stopped by the ground. **A slide that takes no step gives just the answer that it would with no step height.**
 
 ## Positions
 A `Cell` is counted in blocks, from -524,288 to 524,287 on each axis. A `Point` or a `Motion` is counted in units, 1,024 to a block, so which block is hit never depends on rounding. `from_blocks` and `to_blocks` convert from and to floats. `from_blocks`, `moved`, `sweep` and `slide` fail with `OutsideWorld` rather than leave the world. Building a `Cell` or a `Point` out of range panics, as does a `Hitbox` with no volume, so check outside numbers with `CellCoordinate.of` or `Coordinate.of`.
@@ -109,6 +143,8 @@ For the last column, run it with the argument `leaves`. A filter has to look up 
 
 Water that's a random mix of eight kinds takes a ray up to 600 ns. With a box as large as the world, `each_in` is as quick as `each`. If its filter counts only the game's leaves, it takes 40 ms.
 
+A step height adds next to nothing to a slide that meets no wall. One that does meet a wall is worked out a second time, unless its motion is upward, and takes about 750 ns if it steps (test/walking.stet).
+
 Those times come from the *window*, a grid that leads straight to the tree's lowest nodes. It covers one cuboid of the world, and grows and moves by itself as you build and erase. Some calls go down from the tree's root, which gives the same answers in two to five times as long:
 - Any in a world of scattered blocks, or on all but one of several distant islands.
 - A ray that starts outside the window, or has gone about 2,000 blocks in it.
@@ -137,13 +173,15 @@ Proved, for a sound world, with any filter or none. Here a block means one that 
 - Both follow the one rule for edges and corners, on every path through the code, and so sight is mutual (2).
 - `sweep` stops at the first block in the box's way, by the same rule, and goes all the way if there's none. A box that starts in no block passes through none, and ends in none, even after its place is rounded (3).
 - `sweep` is only stopped by a block that the box would have entered, and never at a face that another block covers (4).
-- `slide` leaves a box where it is if it starts in a block. Any other box passes through no block and ends in none (3): it can reach its end by at most four straight legs that are clear, and that never go against its motion. It goes no further than its motion on any axis, and goes all the way if there's no block in the cuboid around its move.
+- `slide` leaves a box where it is if it starts in a block. Any other box passes through no block and ends in none (3). If it takes no step, it can reach its end by at most four straight legs that are clear, and that never go against its motion. If it takes one, it has such a way to the ledge, a clear rise straight up by `stepped`, and such a way on from there. Apart from that rise, it goes no further than its motion on any axis. It goes all the way, with no step, if there's no block in the cuboid around its move.
+- A slide never raises a box by more than its upward motion or the step height, whichever is more (13).
 - `overlaps` says whether a box is in any block, and `sweep` and `slide` find a box stuck just when it is (11).
 
 Proved, for any world:
 - A filter counts just the kinds that its list says.
 - Every edit ends, and so do `cast`, `can_see`, `sweep`, `slide` and `overlaps`. None of those five panics, except perhaps in reading a stored node or block, which the edits would have had to damage, or if one with a box runs out of stack, though it only recurses as deep as the tree.
-- `sweep` and `slide` fail just when the motion would end outside the world. Moving a point is exact, and fails in the same way.
+- `stepped` is never more than the step height, and is 0 if the motion is upward (13). If it's 0, the whole answer is the one that the slide gives with no step height (14).
+- `sweep` and `slide` fail just when the motion would end outside the world, whatever the step height. Moving a point is exact, and fails in the same way.
 - The rule for ties is the order in which a ray that's moved by a hair would cross the planes.
 
 The compiler also checks that those five never allocate. test/water.stet has it check that `each_in` ends and doesn't allocate, given a `visit` that only counts.
@@ -151,6 +189,7 @@ The compiler also checks that those five never allocate. test/water.stet has it 
 The rest is only tested, on generated worlds that are full of ties, with the window around all, some or none of their blocks, and on a small landscape:
 - Which kind of block a hit reports, and its distance. Rays are compared with a plain walk through every cell, and sweeps with asking every block.
 - Just where a slide stops, which faces it reports, and that it doesn't catch on seams (4). It's compared with sweeping again and again.
+- When a box steps, and just where a step ends. It's compared with a plain version on rough ground. test/walking.stet walks over the benchmark's hills, and checks that a step height doesn't slow a slide that meets no wall.
 - That a filter leaves those details, too, just as they are in a copy of the world with the passed blocks erased, and that queries with different filters can run at once (10).
 - Everything that `each_in` visits, its order, and that it agrees with `overlaps` (11). It's compared with picking the box's blocks out of `each`.
 - Edits match a Map, and keep the world sound (5). After them the tree has just the nodes that its blocks need, each region has just the room that its kinds need, and all other room is free to be used again (6).

@@ -5,7 +5,7 @@
 source test/importers/program.sh
 source test/importers/calls.sh
 
-for example in 1 2; do
+for example in 1 2 3; do
   echo "README.md's example $example"
   check_from_scratch "$(readme_block stet $example)" "$(readme_block text $example)"
 done
