@@ -166,31 +166,33 @@ Memory depends on how mixed the blocks are. In the window, each 16 x 16 x 16 reg
 ## What's proved, and what's tested
 The numbers are those of the rules in NOTES.md. The claims are in voxels.stet, and their words are defined in src/contents.stet (which cells have blocks), src/filtered.stet (which of those count), src/path.stet (which are on a ray), src/moves.stet (which a box meets) and src/routes.stet (where a box can get to).
 
-**The proofs stop at the edits.** What's proved about a query's answer holds for any arguments and wherever the window is, provided that the world is *sound*: the window has the same cells as the tree, no region of it is wrongly marked as empty or as full, no block is outside the world, the count of blocks outside the window isn't 0 while there are any, and none of those is in the space around it that's recorded as clear. For a query with a filter, the window also has to have the same kinds as the tree. A new world is proved to be sound. That `set`, `fill` and `erase` keep it so is only tested.
+**The proofs stop at the edits.** What's proved about a query's answer assumes that the world is *sound*, which means that the window and the other shortcuts agree with the blocks in the tree (`is_sound` and `kinds_agree` in src/contents.stet). A new world is proved to be sound. That `set`, `fill` and `erase` keep it so, change the right cells and don't panic is only tested.
 
-Proved, for a sound world, with any filter or none. Here a block means one that counts, so each of these is what it would be with the passed blocks erased (10):
-- `cast` reports the first cell with a block that the ray passes through, and the face and the point at which it enters, or nothing if there's no such cell (1). `can_see` says whether there's none. A cell has a block just when `get` finds one whose kind the filter counts.
-- Both follow the one rule for edges and corners, on every path through the code, and so sight is mutual (2).
+Proved, for a sound world, wherever its window is, and with any filter or none. Here a block is one that `get` finds and the filter counts (10):
+- `cast` reports the first cell with a block that the ray passes through, and the face and the point at which it enters, or nothing if there's no such cell (1). `can_see` says whether there's none.
+- Both follow the one rule for edges and corners, and if I can see you then you can see me (2).
 - `sweep` stops at the first block in the box's way, by the same rule, and goes all the way if there's none. A box that starts in no block passes through none, and ends in none, even after its place is rounded (3).
 - `sweep` is only stopped by a block that the box would have entered, and never at a face that another block covers (4).
-- `slide` leaves a box where it is if it starts in a block. Any other box passes through no block and ends in none (3). If it takes no step, it can reach its end by at most four straight legs that are clear, and that never go against its motion. If it takes one, it has such a way to the ledge, a clear rise straight up by `stepped`, and such a way on from there. Apart from that rise, it goes no further than its motion on any axis. It goes all the way, with no step, if there's no block in the cuboid around its move.
-- A slide never raises a box by more than its upward motion or the step height, whichever is more (13).
+- `slide` leaves a box where it is if it starts in a block. Any other box ends in no block, at a place that it can reach without passing through one (3). That takes at most four straight moves, none of which goes against its motion. With a step, it takes up to four on each side of a clear rise by `stepped`.
+- Apart from that rise, a slide goes no further than its motion on any axis. It never raises a box by more than its upward motion or the step height, whichever is more (13).
+- A slide goes all the way, with no step, if there's no block in the cuboid around its move. **If there is one, as when gravity presses a player to the ground, that the box moves at all is only tested.**
 - `overlaps` says whether a box is in any block, and `sweep` and `slide` find a box stuck just when it is (11).
 
 Proved, for any world:
 - A filter counts just the kinds that its list says.
-- Every edit ends, and so do `cast`, `can_see`, `sweep`, `slide` and `overlaps`. None of those five panics, except perhaps in reading a stored node or block, which the edits would have had to damage, or if one with a box runs out of stack, though it only recurses as deep as the tree.
+- No edit runs forever, and nor does `cast`, `can_see`, `sweep`, `slide` or `overlaps`.
+- Those five queries can only panic in reading a stored node or block, or, for those with a box, by running out of stack. That neither happens is only tested. They recurse no deeper than the tree.
 - `stepped` is never more than the step height, and is 0 if the motion is upward (13). If it's 0, the whole answer is the one that the slide gives with no step height (14).
 - `sweep` and `slide` fail just when the motion would end outside the world, whatever the step height. Moving a point is exact, and fails in the same way.
-- The rule for ties is the order in which a ray that's moved by a hair would cross the planes.
+- The rule for edges and corners is the order in which a ray that's moved by a hair would cross the planes between cells.
 
-The compiler also checks that those five never allocate. test/water.stet has it check that `each_in` ends and doesn't allocate, given a `visit` that only counts.
+The compiler also checks that those five queries never allocate. test/water.stet has it check that `each_in` ends and doesn't allocate, given a `visit` that only counts.
 
 The rest is only tested, on generated worlds that are full of ties, with the window around all, some or none of their blocks, and on a small landscape:
 - Which kind of block a hit reports, and its distance. Rays are compared with a plain walk through every cell, and sweeps with asking every block.
 - Just where a slide stops, which faces it reports, and that it doesn't catch on seams (4). It's compared with sweeping again and again.
 - When a box steps, and just where a step ends. It's compared with a plain version on rough ground. test/walking.stet walks over the benchmark's hills, and checks that a step height doesn't slow a slide that meets no wall.
-- That a filter leaves those details, too, just as they are in a copy of the world with the passed blocks erased, and that queries with different filters can run at once (10).
+- That a query's whole answer with a filter, including those details, is the one from a copy of the world with the passed blocks erased, and that queries with different filters can run at once (10).
 - Everything that `each_in` visits, its order, and that it agrees with `overlaps` (11). It's compared with picking the box's blocks out of `each`.
 - Edits match a Map, and keep the world sound (5). After them the tree has just the nodes that its blocks need, each region has just the room that its kinds need, and all other room is free to be used again (6).
 - Ground that's built ahead and erased behind stays within 1% of its first size, over 32,768 blocks of travel. With a block left behind it grows by under a byte for each block, and then levels off (6, in test/streaming.stet). Smaller tests show that edits far away don't change this.
