@@ -1,0 +1,135 @@
+// Ordinary land has to be fast and small, whatever was built and erased before.
+
+import random
+import voxels { Cell, Motion, Point, World }
+
+const width = 256
+const rounds = 101
+const moves_per_run = 1000
+
+// A land's lowest x and z, and the y of its ground's highest block.
+data Place { x: Int = 0, z: Int = 0, top: Int = 19 }
+
+const home = Place {}
+
+// How many blocks each goes in a level direction, and how many up.
+table Query | along: F64 | up: F64 {
+  daylight  | 0.0        | 1000.0
+  sunbeam   | 707.0      | 707.0
+  horizon   | 1000.0     | 0.0
+  overhead  | 0.0        | 120.0
+}
+
+data Move { eye: Point, motion: Motion }
+
+data Wrong { what: Text }
+
+fn check(is_right: Bool, what: Str) {
+  if not is_right { fail Wrong { what } }
+}
+
+fn build_land(edit world: World, land: Place, side: Int = width) {
+  for x in land.x..land.x + side by 16 {
+    for z in land.z..land.z + side by 16 {
+      world.fill(Cell(x, 0, z), Cell(x + 15, land.top, z + 15), 1)
+      world.fill(Cell(x + 3, land.top + 1, z + 5), Cell(x + 3, land.top + 6, z + 5), 2)
+    }
+  }
+}
+
+fn new_land() -> World {
+  var world = World.new()
+  build_land(edit world, home)
+  world
+}
+
+fn moves_at(place: Place, query: Query) -> List<Move> {
+  var rng = random.new(1)
+  List.filled_by(moves_per_run, _ => {
+    x = F64(place.x + 60) + rng.float() * F64(width - 120)
+    z = F64(place.z + 60) + rng.float() * F64(width - 120)
+    (y, turn) = (F64(place.top + 1), rng.float() * 6.28)
+    Move {
+      eye: Point.from_blocks(x, y + 1.5, z),
+      motion: Motion.from_blocks(query.along * turn.cos(), query.up, query.along * turn.sin()),
+    }
+  })
+}
+
+fn is_stopped(world: World, query: Query, move: Move) -> Bool {
+  Move { eye, motion } = move
+  match query {
+    :daylight | :sunbeam | :horizon => world.cast(eye, eye.moved(motion)) is not none
+    :overhead => not world.can_see(eye, eye.moved(motion))
+  }
+}
+
+// Returns how long the moves took, and how many were stopped.
+fn time(world: World, query: Query, moves: [Move]) -> (Duration, Int) {
+  began = Clock.monotonic()
+  stops = moves.count(move => is_stopped(world, query, move))
+  (Clock.monotonic() - began, stops)
+}
+
+// A place in some world.
+data Ground { world: read World, place: Place = home }
+
+// A shared machine's speed changes from one moment to the next, so each short run is compared with
+// the one just after it, and the majority decides.
+fn check_fast(mine: Ground, usual: Ground, queries: [Query], when: Str) {
+  for query in queries {
+    (my_moves, usual_moves) = (moves_at(mine.place, query), moves_at(usual.place, query))
+    var slow_count = 0, best = (1h, 1h)
+    for _ in 0..rounds {
+      (here, there) = (time(mine.world, query, my_moves), time(usual.world, query, usual_moves))
+      check(here.1 == there.1, "{query} has other answers {when}")
+      slow_count += Int(here.0 * 2 > there.0 * 3)
+      best = (min(best.0, here.0), min(best.1, there.0))
+    }
+
+    Console.print("{query} {when}: {best.0} against {best.1}, for {moves_per_run}")
+    check(2 * slow_count < rounds, "{query} was slow {when}, in {slow_count} of {rounds} rounds")
+  }
+}
+
+fn check_sky(world: World, when: Str) {
+  fresh = new_land()
+  rays = [Query.daylight, :sunbeam, :horizon, :overhead]
+  check_fast(Ground { world }, Ground { world: fresh }, rays, when)
+}
+
+fn erase_in_sky() {
+  for y in [1000, 255] {
+    var world = new_land()
+    world.set(Cell(5, y, 5), 3)
+    (from, to) = (Point.from_blocks(5.5, 21.5, 5.5), Point.from_blocks(5.5, 1021.5, 5.5))
+    hit = world.cast(from, to)
+    check(hit?.cell == Cell(5, y, 5) and hit?.block == 3, "the block in the sky")
+    check(hit?.face == :low_y and hit?.distance == F64(y) - 21.5, "where it's hit")
+    check(world.erase(Cell(5, y, 5)) == 3 and world.cast(from, to) is none, "the empty sky")
+    check_sky(world, "after a block at y = {y}")
+  }
+}
+
+fn time_blinking(edit world: World, cell: Cell) -> Duration {
+  began = Clock.monotonic()
+  for _ in 0..100_000 {
+    world.set(cell, 3)
+    _ = world.erase(cell)
+  }
+
+  Clock.monotonic() - began
+}
+
+fn blink() {
+  for cell in [Cell(5, 1000, 5), Cell(5, 40, 5), Cell(15_000, 5, 5)] {
+    var world = new_land()
+    check(any _ in 0..3 { time_blinking(edit world, cell) < 500ms }, "edits at {cell} are slow")
+    check_sky(world, "after many edits at {cell}")
+  }
+}
+
+fn main() {
+  erase_in_sky()
+  blink()
+}
