@@ -1,6 +1,6 @@
 // Ordinary land has to be fast and small, whatever was built and erased before.
 
-import random
+import random { Rng }
 import voxels { Cell, Motion, Point, World }
 
 const width = 256
@@ -33,6 +33,14 @@ fn build_land(edit world: World, land: Place, side: Int = width) {
     for z in land.z..land.z + side by 16 {
       world.fill(Cell(x, 0, z), Cell(x + 15, land.top, z + 15), 1)
       world.fill(Cell(x + 3, land.top + 1, z + 5), Cell(x + 3, land.top + 6, z + 5), 2)
+    }
+  }
+}
+
+fn erase_cuboid(edit world: World, low: Cell, high: Cell) {
+  for x in low.x..=high.x {
+    for z in low.z..=high.z {
+      for y in low.y..=high.y { _ = world.erase(Cell(x, y, z)) }
     }
   }
 }
@@ -111,6 +119,31 @@ fn erase_in_sky() {
   }
 }
 
+// A block or a beam that's above, below or beside the home land, at any distance.
+fn drawn_beam(edit rng: Rng) -> (Cell, Cell) {
+  var low = [rng.below(width), rng.below(20), rng.below(width)], high = copy low
+  axis = [0, 1, 1, 2][rng.below(4)]
+  (gap, length) = (rng.below([100, 900, 5000][rng.below(3)]), rng.below(2) * rng.below(1000))
+  low[axis] = if rng.chance(0.7) { [width, 26, width][axis] + gap } else { -1 - gap - length }
+  high[axis] = low[axis] + length
+  (Cell(low[0], low[1], low[2]), Cell(high[0], high[1], high[2]))
+}
+
+fn erase_anywhere() {
+  for seed in 0..30 {
+    var rng = random.new(seed), world = new_land()
+
+    // What's left standing is out of every ray's reach.
+    if seed % 3 == 1 { world.set(Cell(-90_000, 0, 70_000), 3) }
+    if seed % 3 == 2 { build_land(edit world, Place { x: 20_000, z: 20_000 }) }
+    var beams = List.filled_by(rng.between(1, 6), _ => drawn_beam(edit rng))
+    for (low, high) in beams { world.fill(low, high, 3) }
+    rng.shuffle(edit beams)
+    for (low, high) in beams { erase_cuboid(edit world, low, high) }
+    check_sky(world, "after the beams of seed {seed}")
+  }
+}
+
 fn time_blinking(edit world: World, cell: Cell) -> Duration {
   began = Clock.monotonic()
   for _ in 0..100_000 {
@@ -131,5 +164,6 @@ fn blink() {
 
 fn main() {
   erase_in_sky()
+  erase_anywhere()
   blink()
 }
