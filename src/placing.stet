@@ -6,8 +6,8 @@ part of tree
 // With fewer blocks than this, a window would be most of a world's memory.
 const fewest_for_window = 256
 
-// Looking for room that the window no longer needs takes a pass over it. Each chunk that has been
-// emptied pays for this many chunks of that pass.
+// Trimming the window takes a pass over it. Each chunk that has been emptied pays for this many
+// chunks of that pass.
 const chunks_per_emptied = 64
 
 // A review of the window's place takes a pass over the tree, so the next is due once as many blocks
@@ -88,13 +88,8 @@ fn Tree.trim_window(edit self) {
   whole = @window.bounds()
   if @emptied_count <= whole.chunk_count() / chunks_per_emptied { return }
   @emptied_count = 0
-  var used: Bounds? = none
-  for (_, corner) in @chunks_in(whole) {
-    chunk = Bounds.around(corner, corner)
-    used = chunk.joined(used else chunk)
-  }
-
-  if used is some(bounds) and bounds != whole { @resize_window(bounds) }
+  used = @window.extent.bounds
+  if @window.block_count > 0 and used != whole { @resize_window(used) }
 }
 
 // Puts the window around these bounds, and other chunks too while that leaves it room to double.

@@ -18,9 +18,9 @@ import ./space { Point, block_size, cell_holding, unit_bits }
 import ./stops { blocks, has_stops, is_all_clear, is_clear_in, is_span }
 import ./tree { Slot }
 import ./window {
-  Region, Spot, Window, corner_of, every_field, inner, is_in_node, node_is_shared, packed,
-  packing_keeps_fields, slot_in, reading_is_right, slot_at, slot_is_inner, spot_at, spot_is_right,
-  spot_of_slot, spots_add,
+  Region, Spot, Window, chunk_width, corner_of, every_field, inner, is_in_node, node_is_shared,
+  packed, packing_keeps_fields, slot_in, reading_is_right, slot_at, slot_is_inner, spot_at,
+  spot_is_right, spot_of_slot, spots_add,
 }
 import ./window_ray
 
@@ -38,7 +38,10 @@ pub simd fn is_clear(view: Filtered, from: Point, to: Point) -> Bool {
   travel = travel_between(from, to)
   (start, end) = (window.spot_in(cell_holding(from)), window.spot_in(cell_holding(to)))
   is_long = (travel[0].abs() | travel[1].abs() | travel[2].abs()) >= longest
-  if is_long or not window.has(start) or not window.has(end) {
+
+  // A ray that ends well above every block is better off stopping once it has passed them.
+  is_skyward = cell_holding(to)[1] >= window.extent.bounds.high[1] + chunk_width
+  if is_long or is_skyward or not window.has(start) or not window.has(end) {
     return window_ray.is_clear(view, from, to)
   }
 

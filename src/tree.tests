@@ -77,6 +77,14 @@ fn expect_same(tree: Tree, model: Map<Cell, Block>) {
   loose = model.keys().filter(cell => tree.window.spot_of(cell.axes()) is none)
   expect tree.loose_count == loose.size and not loose.any(cell => tree.clearing.has(cell.axes()))
 
+  // A ray stops once it has passed these bounds, so they have to be just those of the blocks.
+  var extent: Bounds? = none
+  for cell in model.keys().filter(cell => tree.window.spot_of(cell.axes()) is not none) {
+    extent = Bounds.around(cell, cell).joined(extent else Bounds.around(cell, cell))
+  }
+
+  expect tree.window.extent.bounds == (extent else Window.closed().bounds())
+
   // Whatever the tree can't reach has gone back to its pool.
   (nodes, records) = room_needed(tree, tree.root(), tree.root_level)
   expect room_in_use(tree.nodes) == nodes + 1 and records_in_use(tree.mixes) == records

@@ -7,6 +7,7 @@
 
 part proofs/spots
 
+import ./extent { Extent }
 import ./masks { digit_of, slots_from, slots_onward, slots_up_to }
 import ./paint { Mixes, Paint, store }
 import ./space { Axis, Block, Cell, CellCoordinate, world_radius }
@@ -53,6 +54,7 @@ pub type Window {
   pub readonly size: [Span; 3] = [0; 3],
   pub readonly block_count: Size = 0,
   pub readonly leaf_count: Size = 0,
+  pub readonly extent: Extent,   // That of the chunks that aren't empty.
   origin: u64 = 0,               // `low`, in the fields of a Spot.
   last: Spot = u64.max_value(),  // While it's closed, this is below every spot.
   strides: u64 = 0,
@@ -323,7 +325,7 @@ proof fn step_nears_last(spot: Spot, last: Spot, axis: Axis) {
 }
 
 // A window that holds no cells.
-pub fn Window.closed() -> Window { Window {} }
+pub fn Window.closed() -> Window { Window { extent: Extent.new() } }
 
 pub fn Window.is_open(self) -> Bool { @size[0] > 0 }
 
@@ -404,13 +406,15 @@ pub spec fn Window.has_block(self, cell: [Int; 3]) -> Bool {
   @covers(cell) and has_bit(@leaf_of(cell), slot_in(cell, 0))
 }
 
-// Each chunk's masks agree with its leaves. The edits are only tested to keep this so.
+// Each chunk's masks agree with its leaves, and the extent has every block. The edits are only
+// tested to keep this so.
 pub spec fn Window.is_tidy(self) -> Bool {
   opaque
 
   every cell: [Int; 3] {
     if @covers(cell) {
       (if @has_block(cell) { has_bit(@chunk_of(cell).mask, slot_in(cell, 1)) })
+        and (if @has_block(cell) { @extent.bounds.has(cell) })
         and (if has_bit(@chunk_of(cell).full, slot_in(cell, 1)) { @has_block(cell) })
     }
   }
@@ -634,6 +638,7 @@ fn Window.mark(edit self, spot: Spot, leaves: u64, full: u64) {
 
 // Gives an empty chunk its rows. It mustn't be left with no leaves.
 pub fn Window.add_chunk(edit self, spot: Spot) {
+  @extent.add(@cell_at(corner_of(spot, 1)))
   @chunks[@index_of(spot)] = Chunk {
     masks: u32(store(edit @masks, edit @vacant_masks, [0; 64])),
     paints: u32(store(edit @paints, edit @vacant_paints, [0; 64])),
@@ -643,6 +648,7 @@ pub fn Window.add_chunk(edit self, spot: Spot) {
 // Frees the rows of a chunk whose leaves are now kept elsewhere. Returns how many blocks it had.
 pub fn Window.remove_chunk(edit self, spot: Spot) -> Int {
   chunk = replace(edit @chunks[@index_of(spot)], Chunk {})
+  @extent.remove(@cell_at(corner_of(spot, 1)))
   blocks = @masks[chunk.masks].sum(mask => mask.count_ones())
   @block_count -= blocks
   @leaf_count -= chunk.mask.count_ones()
@@ -686,5 +692,6 @@ pub inline fn Window.erase(edit self, edit mixes: Mixes, spot: Spot) -> Bool {
   @vacant_masks.push(chunk.masks)
   @vacant_paints.push(chunk.paints)
   chunk = Chunk {}
+  @extent.remove(@cell_at(corner_of(spot, 1)))
   true
 }
