@@ -495,6 +495,17 @@ pub inline fn Window.spot_nearest(self, cell: [Int; 3]) -> Spot {
   )
 }
 
+// On each axis, how far a move from one cell to another goes before it has passed all of the
+// window's blocks. The window itself may reach much further, to where blocks used to be.
+pub inline fn Window.farthest_spot(self, from: [Int; 3], to: [Int; 3]) -> Spot {
+  Bounds { low, high } = @extent.bounds
+  @spot_nearest([
+    min(max(to[0], min(low[0], from[0])), max(high[0] - 1, from[0])),
+    min(max(to[1], min(low[1], from[1])), max(high[1] - 1, from[1])),
+    min(max(to[2], min(low[2], from[2])), max(high[2] - 1, from[2])),
+  ])
+}
+
 pub inline fn Window.cell_at(self, spot: Spot) -> Cell {
   Cell(@low[0] + field_of(spot, 0), @low[1] + field_of(spot, 1), @low[2] + field_of(spot, 2))
 }

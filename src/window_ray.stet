@@ -19,9 +19,8 @@ import ./stops {
 }
 import ./tree { Slot }
 import ./window {
-  Bounds, Chunk, Region, Spot, Window, halfway, inner, is_in_node, node_is_shared,
-  slot_has_its_cells, spot_is_right, reading_is_right, slot_at, slot_is_inner, spot_of_slot,
-  spots_add,
+  Chunk, Region, Spot, Window, halfway, inner, is_in_node, node_is_shared, slot_has_its_cells,
+  spot_is_right, reading_is_right, slot_at, slot_is_inner, spot_of_slot, spots_add,
 }
 
 // A ray that's shorter than this on every axis just looks at each of its cells.
@@ -138,8 +137,8 @@ simd fn walk_chunks(view: Filtered, from: Point, to: Point, first: Spot) -> Outc
   }
 
   prove is_span(window, path, scan.region)
-  end = farthest_cell(window, first_cell(from, to), first_cell(to, from))
-  chunks = Region.between(first, window.spot_nearest(end)).widened()
+  farthest = window.farthest_spot(first_cell(from, to), first_cell(to, from))
+  chunks = Region.between(first, farthest).widened()
   var course = Course(from, travel, first, 4)
   var ahead = slots_onward(octant_of(travel), slot_at(first, 1))
   proof {
@@ -184,17 +183,6 @@ simd fn walk_chunks(view: Filtered, from: Point, to: Point, first: Spot) -> Outc
   }
 
   :unknown
-}
-
-// On each axis, how far a ray from `first` to `last` goes before it has passed all of the window's
-// blocks. The window itself may reach much further, to where blocks used to be.
-inline fn farthest_cell(window: Window, first: [Int; 3], last: [Int; 3]) -> [Int; 3] {
-  Bounds { low, high } = window.extent.bounds
-  [
-    min(max(last[0], min(low[0], first[0])), max(high[0] - 1, first[0])),
-    min(max(last[1], min(low[1], first[1])), max(high[1] - 1, first[1])),
-    min(max(last[2], min(low[2], first[2])), max(high[2] - 1, first[2])),
-  ]
 }
 
 // What stays the same all along a ray. `region` is the part of the window that's between its ends.

@@ -43,7 +43,7 @@ inline fn Search.visit_window(edit self, view: Filtered, box: Hitbox) -> Bool {
   band = Band(box.low, [size[0], size[1], size[2]], @travel, start)
   var reach = @reach_in(window)
   prove is_band(window, band, move)
-  grid = Grid(reach, @travel)
+  grid = Grid(@reach_among_blocks(window, cell_holding(box.low)), @travel)
   proof grid_has_rivals(view, self, reach, grid)
   var layer = grid.corner
   for z in 0..grid.counts[2] {
@@ -114,6 +114,14 @@ inline fn Search.reach_in(self, window: Window) -> Region {
   claim is_reach(window, self, result)
 
   Region { low: window.spot_nearest(@first_cell), high: window.spot_nearest(@last_cell) }
+}
+
+// The same, without what's past all of the window's blocks, for a box that starts at `home`.
+inline fn Search.reach_among_blocks(self, window: Window, home: [Int; 3]) -> Region {
+  Region {
+    low: window.farthest_spot(home, @first_cell),
+    high: window.farthest_spot(home, @last_cell),
+  }
 }
 
 inline fn Search.visit_chunk(

@@ -1,7 +1,7 @@
 // Ordinary land has to be fast and small, whatever was built and erased before.
 
 import random { Rng }
-import voxels { Cell, Motion, Point, World }
+import voxels { Cell, Hitbox, Motion, Point, World }
 
 const width = 256
 const rounds = 101
@@ -17,6 +17,7 @@ table Query | along: F64 | up: F64 {
   daylight  | 0.0        | 1000.0
   sunbeam   | 707.0      | 707.0
   horizon   | 1000.0     | 0.0
+  arrow     | 56.0       | 56.0
   overhead  | 0.0        | 120.0
 }
 
@@ -64,10 +65,15 @@ fn moves_at(place: Place, query: Query) -> List<Move> {
   })
 }
 
+fn player_at(feet: Point) -> Hitbox {
+  Hitbox { low: feet, high: feet.moved(Motion { x: 512, y: 1792, z: 512 }) }
+}
+
 fn is_stopped(world: World, query: Query, move: Move) -> Bool {
   Move { eye, motion } = move
   match query {
     :daylight | :sunbeam | :horizon => world.cast(eye, eye.moved(motion)) is not none
+    :arrow => world.sweep(player_at(eye), motion).hit is not none
     :overhead => not world.can_see(eye, eye.moved(motion))
   }
 }
@@ -102,8 +108,8 @@ fn check_fast(mine: Ground, usual: Ground, queries: [Query], when: Str) {
 
 fn check_sky(world: World, when: Str) {
   fresh = new_land()
-  rays = [Query.daylight, :sunbeam, :horizon, :overhead]
-  check_fast(Ground { world }, Ground { world: fresh }, rays, when)
+  queries = [Query.daylight, :sunbeam, :horizon, :arrow, :overhead]
+  check_fast(Ground { world }, Ground { world: fresh }, queries, when)
 }
 
 fn erase_in_sky() {
