@@ -15,6 +15,9 @@ const chunks_per_emptied = 64
 // therefore had over 3/4 at the last review, which is enough to be found and given the window.
 const erase_weight = 7
 
+// An erase looks at about this many nodes to widen the clearing, or else leaves that to a review.
+const most_visits_to_widen = 1000
+
 // Called before `count` cells from `low` to `high` are set, if some are outside the window.
 fn Tree.consider_window(edit self, low: Cell, high: Cell, count: Int) {
   if @root_level < 2 { return }
@@ -65,11 +68,11 @@ fn Tree.can_have_window(self) -> Bool {
 // Gives the window to the main area, if that has over twice the blocks that would lose it. So it
 // doesn't go to and fro between areas of about the same size.
 fn Tree.review_window(edit self) {
+  @find_clearing()
   chunks = @tallies()
-  @find_clearing(chunks)
   area = main_area(chunks) else return
   current = @window.bounds()
-  if current.joined(area) == current { return }
+  if current.holds(area) { return }
   var served = 0, displaced = 0
   for chunk in chunks {
     if area.has(chunk.corner.axes()) {
@@ -95,8 +98,7 @@ fn Tree.trim_window(edit self) {
 // Puts the window around these bounds, and other chunks too while that leaves it room to double.
 // Only the chunks that leave it are packed, so a small move takes little time and memory.
 fn Tree.move_window(edit self, start: Bounds, blocks: Int) {
-  chunks = @tallies()
-  bounds = widened(start, chunks, blocks / 2)
+  bounds = widened(start, @tallies(), blocks / 2)
   for (at, corner) in @chunks_in(@window.bounds()) {
     if not bounds.has(corner.axes()) { @pack_chunk(at, corner) }
   }
@@ -104,14 +106,14 @@ fn Tree.move_window(edit self, start: Bounds, blocks: Int) {
   // A window that starts afresh gives up its old rows, which may be far more than it needs.
   if @window.block_count == 0 { @window = Window.closed() }
   @resize_window(bounds)
-  @find_clearing(chunks)
+  @find_clearing()
 }
 
 // Widens the clearing again, as far as the chunks outside the window allow.
-fn Tree.find_clearing(edit self, chunks: [Tally]) {
+fn Tree.find_clearing(edit self) {
   @clearing = whole_world
-  for chunk in chunks {
-    if not @window.bounds().has(chunk.corner.axes()) { @narrow_clearing(chunk.corner) }
+  for (_, corner) in @chunks_in(whole_world) {
+    if not @window.bounds().has(corner.axes()) { @narrow_clearing(corner) }
   }
 }
 
@@ -122,8 +124,31 @@ fn Tree.narrow_clearing(edit self, cell: Cell) {
   }
 }
 
+// Called when a cell's chunk is gone from outside the window. Moves back each side of the clearing
+// that it was holding in.
+fn Tree.widen_clearing(edit self, cell: Cell) {
+  if @loose_count == 0 or not @window.is_open() { return }
+  gone = Bounds.around(cell, cell)
+  var wider = @clearing, visits = 0
+  for axis in 0..3 {
+    if wider.low[axis] == gone.high[axis] { wider.low[axis] = -world_radius }
+    if wider.high[axis] == gone.low[axis] { wider.high[axis] = world_radius }
+  }
+
+  @explore(@trunk(), branch => {
+    visits += 1
+    part = branch.part_in(wider) else return false
+    if @clearing.holds(part) or @window.bounds().holds(part) { return false }
+    if branch.is_chunk() { wider = wider.without(part, @clearing) }
+    visits <= most_visits_to_widen
+  })
+
+  if visits <= most_visits_to_widen { @clearing = wider }
+}
+
 // Gives the window new bounds, and takes in the chunks that it now covers.
 fn Tree.resize_window(edit self, bounds: Bounds) {
+  loose_before = @loose_count
   @window.resize(bounds)
   for (at, corner) in @chunks_in(bounds) {
     spot = @window.spot_of(corner.axes()) else panic("it's within the bounds")
@@ -140,6 +165,8 @@ fn Tree.resize_window(edit self, bounds: Bounds) {
 
     @nodes.release(packed.contents, packed.length())
   }
+
+  if @loose_count < loose_before { @find_clearing() }
 }
 
 fn Tree.close_window(edit self) {
@@ -180,37 +207,45 @@ fn Tree.tallies(self) -> List<Tally> {
 // The index and the lowest cell of each chunk that's within some bounds.
 fn Tree.chunks_in(self, bounds: Bounds) -> List<(Size, Cell)> {
   var found = List<(Size, Cell)>()
-  @find_chunks(0, @corner, @root_level, bounds, edit found)
+  @explore(@trunk(), branch => {
+    if branch.part_in(bounds) is none { return false }
+    if branch.is_chunk() { found.push((branch.at, cell_of(branch.corner))) }
+    true
+  })
+
   found
 }
 
-fn Tree.find_chunks(
-  self,
-  at: Size,
-  corner: Key,
-  level: Level,
-  bounds: Bounds,
-  edit found: List<(Size, Cell)>,
-) {
-  decreases level
+// A node's index, its lowest cell and its level.
+data Branch { at: Size, corner: Key, level: Level }
 
+fn Tree.trunk(self) -> Branch { Branch { at: 0, corner: @corner, level: @root_level } }
+
+fn Branch.is_chunk(self) -> Bool { @level <= 1 }
+
+inline fn Branch.part_in(self, bounds: Bounds) -> Bounds? {
+  var part = bounds
   for axis in 0..3 {
-    low = corner[axis] - key_offset
-    if low >= bounds.high[axis] or low + node_width(level) <= bounds.low[axis] { return }
+    low = @corner[axis] - key_offset
+    high = low + node_width(@level)
+    if low >= bounds.high[axis] or high <= bounds.low[axis] { return none }
+    (part.low[axis], part.high[axis]) = (max(low, bounds.low[axis]), min(high, bounds.high[axis]))
   }
 
-  if level <= 1 { return found.push((at, cell_of(corner))) }
-  node = @nodes.items[at]
+  part
+}
+
+// Goes down the tree as far as its chunks, into each node for which `visit` returns true.
+fn Tree.explore(self, branch: Branch, visit: fn(Branch) -> Bool) {
+  decreases branch.level
+
+  if not visit(branch) or branch.is_chunk() { return }
+  node = @nodes.items[branch.at]
   var rest = node.mask
   while rest != 0 {
     slot: Slot = rest.trailing_zeros()
     rest &= rest - 1
-    @find_chunks(
-      node.index_of(slot),
-      slot_corner(corner, level, slot),
-      level - 1,
-      bounds,
-      edit found,
-    )
+    corner = slot_corner(branch.corner, branch.level, slot)
+    @explore(Branch { at: node.index_of(slot), corner, level: branch.level - 1 }, visit)
   }
 }

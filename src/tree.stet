@@ -364,7 +364,9 @@ fn Tree.erase_loose(edit self, key: Key) -> Block? {
   @loose_count -= 1
   if rest == 0 {
     @mixes.release(leaf.contents)
+    is_chunk_gone = @nodes.items[path[1]].length() == 1
     @prune(key, path, 0)
+    if is_chunk_gone { @widen_clearing(cell_of(key)) }
   } else {
     @nodes.items[path[0]].contents = @mixes.shrunk(leaf.contents, rest)
   }

@@ -104,6 +104,12 @@ pub inline fn Bounds.has(self, cell: [Int; 3]) -> Bool {
   @low[0] <= cell[0] < @high[0] and @low[1] <= cell[1] < @high[1] and @low[2] <= cell[2] < @high[2]
 }
 
+pub fn Bounds.holds(self, other: Bounds) -> Bool {
+  every axis in 0..3 {
+    @low[axis] <= other.low[axis] and other.high[axis] <= @high[axis]
+  }
+}
+
 pub fn Bounds.joined(self, other: Bounds) -> Bounds {
   var both = self
   for axis in 0..3 {
