@@ -11,6 +11,7 @@ const moves_per_run = 1000
 data Place { x: Int = 0, z: Int = 0, top: Int = 19 }
 
 const home = Place {}
+const away = Place { x: 20_000, z: 20_000 }
 
 // How many blocks each goes in a level direction, and how many up.
 table Query | along: F64 | up: F64 {
@@ -141,7 +142,7 @@ fn erase_anywhere() {
 
     // What's left standing is out of every ray's reach.
     if seed % 3 == 1 { world.set(Cell(-90_000, 0, 70_000), 3) }
-    if seed % 3 == 2 { build_land(edit world, Place { x: 20_000, z: 20_000 }) }
+    if seed % 3 == 2 { build_land(edit world, away) }
     var beams = List.filled_by(rng.between(1, 6), _ => drawn_beam(edit rng))
     for (low, high) in beams { world.fill(low, high, 3) }
     rng.shuffle(edit beams)
@@ -168,8 +169,23 @@ fn blink() {
   }
 }
 
+fn teleport_from_wide_land() {
+  var wide = World.new()
+  build_land(edit wide, home, 2048)
+  for pad in [20_001, 20_014, 20_015, 20_127] {
+    var world = copy wide
+    world.fill(Cell(pad, 19, pad), Cell(pad + 2, 19, pad + 2), 1)
+    erase_cuboid(edit world, Cell(0, 0, 0), Cell(2047, 25, 2047))
+    build_land(edit world, away)
+    check(world.block_count() == 1_312_256, "the count of blocks after a teleport")
+    Console.print("with a pad at {pad}: {world.storage_bytes()} bytes")
+    check(world.storage_bytes() < 2_000_000, "the memory with a pad at {pad}")
+  }
+}
+
 fn main() {
   erase_in_sky()
   erase_anywhere()
   blink()
+  teleport_from_wide_land()
 }
