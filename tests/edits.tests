@@ -1,3 +1,4 @@
+import random
 import voxels { Cell, World }
 
 test "a cell holds what was last put there" {
@@ -124,4 +125,29 @@ test "each stops at its closure's first failure" {
   expect world.each((cell, _) => if cell.x > 1 { fail Found { cell } }) fails Found {
     cell: Cell(2, 0, 0),
   }
+}
+
+test "a teleport keeps little more than the new land needs, wherever the pad is" (seed: Int) {
+  var rng = random.new(seed), world = World.new(), fresh = World.new()
+  world.fill(Cell(0, 0, 0), Cell(159, 0, 159), 1)
+
+  // The window can be stretched to some of these, and part of the way to others.
+  x = rng.between(500, [700, 1300, 20_000][rng.below(3)])
+  z = rng.below([140, 400, 20_000][rng.below(3)])
+  (pad, pad_width) = (Cell(x, 0, z), [1, 3, 17][rng.below(3)])
+  world.fill(pad, Cell(x + pad_width - 1, 0, z + pad_width - 1), 1)
+
+  low = Cell(x - rng.below(16), 0, z - rng.below(16))
+  high = Cell(low.x + 31, 0, low.z + 31)
+  if rng.chance(0.5) { world.fill(low, high, 1) }
+  rows = List.filled_by(160, row => row)
+  for row in if rng.chance(0.5) { rows } else { rows.reversed() } {
+    for n in 0..160 { _ = world.erase(Cell(row, 0, n)) }
+  }
+
+  world.fill(low, high, 1)
+  fresh.fill(low, high, 1)
+
+  // The old land took 110 KB, of which the tree keeps up to 6 for later nodes.
+  expect world.storage_bytes() <= 2 * fresh.storage_bytes() + 6000
 }
