@@ -6,10 +6,6 @@ part of tree
 // With fewer blocks than this, a window would be most of a world's memory.
 const fewest_for_window = 256
 
-// Trimming the window takes a pass over it. Each chunk that has been emptied pays for this many
-// chunks of that pass.
-const chunks_per_emptied = 64
-
 // A review of the window's place takes a pass over the tree, so the next is due once as many blocks
 // have been added as there were, or a seventh as many erased. An area that now has 7/8 of them
 // therefore had over 3/4 at the last review, which is enough to be found and given the window.
@@ -24,8 +20,8 @@ fn Tree.consider_window(edit self, low: Cell, high: Cell, count: Int) {
   (wanted, blocks) = (Bounds.around(low, high), @block_count() + count)
   if @window.is_open() {
     @trim_window()
-    grown = if @window.block_count == 0 { wanted } else { @window.bounds().grown_to(wanted) }
-    if is_worth_it(grown, blocks) { return @resize_window(grown) }
+    grown = @window.bounds().grown_to(wanted)
+    if is_worth_it(grown, blocks) { return @grow_window(grown) }
   }
 
   // A fill that will be most of the world goes straight into the window.
@@ -88,11 +84,25 @@ fn Tree.review_window(edit self) {
 // Shrinks the window to its blocks, if enough has been erased. That lets it follow ground that's
 // built ahead and erased behind, and not stretch over all the places that it has been.
 fn Tree.trim_window(edit self) {
-  whole = @window.bounds()
-  if @emptied_count <= whole.chunk_count() / chunks_per_emptied { return }
-  @emptied_count = 0
-  used = @window.extent.bounds
-  if @window.block_count > 0 and used != whole { @resize_window(used) }
+  if @erased_count < @next_trim or @window.block_count == 0 { return }
+  needed = @window.needed_bounds()
+  if needed != @window.bounds() or @window.is_oversized() { @resize_window(needed) }
+}
+
+// Called when one of the window's chunks has been emptied.
+fn Tree.shrink_window(edit self) {
+  if @window.block_count == 0 {
+    @window = Window.closed()
+  } else if @window.is_oversized() {
+    @trim_window()
+  }
+}
+
+// Trimming takes a pass over the window, and so does growing again. So after it has grown, a block
+// has to be erased for each of its chunks before it's trimmed.
+fn Tree.grow_window(edit self, bounds: Bounds) {
+  @next_trim = @erased_count + bounds.chunk_count()
+  @resize_window(bounds)
 }
 
 // Puts the window around these bounds, and other chunks too while that leaves it room to double.
@@ -103,9 +113,7 @@ fn Tree.move_window(edit self, start: Bounds, blocks: Int) {
     if not bounds.has(corner.axes()) { @pack_chunk(at, corner) }
   }
 
-  // A window that starts afresh gives up its old rows, which may be far more than it needs.
-  if @window.block_count == 0 { @window = Window.closed() }
-  @resize_window(bounds)
+  @grow_window(bounds)
   @find_clearing()
 }
 
@@ -150,6 +158,7 @@ fn Tree.widen_clearing(edit self, cell: Cell) {
 fn Tree.resize_window(edit self, bounds: Bounds) {
   loose_before = @loose_count
   @window.resize(bounds)
+  @window.free_vacant_rows()
   for (at, corner) in @chunks_in(bounds) {
     spot = @window.spot_of(corner.axes()) else panic("it's within the bounds")
     packed = replace(edit @nodes.items[at], link_to(@window.index_of(spot)))

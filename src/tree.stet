@@ -48,8 +48,8 @@ pub type Tree {
   packed_count: Size = 0,  // How many nodes there are, apart from the window's leaves.
   pub readonly loose_count: Size = 0,  // How many blocks are outside the window.
   pub readonly clearing: Bounds = whole_world,  // None of those is within these bounds.
-  emptied_count: Int = 0,  // How many chunks it has lost since it was last trimmed.
   erased_count: Int = 0,  // How many blocks have been erased in all.
+  next_trim: Int = 0,  // The `erased_count` from which the window may be trimmed.
   next_review: Int = 0,  // The `turnover` at which the window's place is next reviewed.
   missed_count: Int = 0,  // How many blocks it has failed to grow to since a review.
   missed_limit: Int = 0,  // With more than this, a review comes early.
@@ -344,8 +344,8 @@ pub inline fn Tree.erase(edit self, cell: Cell) -> Block? {
 
 // Frees the link to a chunk in the window that's now empty.
 fn Tree.unlink(edit self, key: Key) {
-  @emptied_count += 1
   @prune(key, @path_to(key, 1) else panic("each chunk in the window has a link"), 1)
+  @shrink_window()
 }
 
 fn Tree.erase_loose(edit self, key: Key) -> Block? {

@@ -49,6 +49,8 @@ const empty_row = 0
 // Every full chunk has this one, until a cell of it is erased.
 const full_row = 1
 
+const shared_rows: List<[u64; 64]> = [[0; 64], [u64.max_value(); 64]]
+
 pub type Window {
   pub readonly low: [CellCoordinate; 3] = [0; 3],
   pub readonly size: [Span; 3] = [0; 3],
@@ -345,7 +347,21 @@ pub fn Window.bounds(self) -> Bounds {
   }
 }
 
-pub fn Window.storage_bytes(self) -> Int { 24 * @chunks.size + 512 * (@masks.size + @paints.size) }
+// The least bounds that would do for its blocks.
+pub fn Window.needed_bounds(self) -> Bounds { @extent.bounds }
+
+pub fn Window.storage_bytes(self) -> Int { bytes_for(@chunks.size, @masks.size + @paints.size) }
+
+// Whether its blocks would fit in under half of the room that it takes.
+pub fn Window.is_oversized(self) -> Bool {
+  @storage_bytes() > 2 * bytes_for(@needed_bounds().chunk_count(), @rows_in_use())
+}
+
+fn Window.rows_in_use(self) -> Int {
+  @masks.size + @paints.size - @vacant_masks.size - @vacant_paints.size
+}
+
+fn bytes_for(chunks: Int, rows: Int) -> Int { 24 * chunks + 512 * rows }
 
 // The words below say what the window holds, for the claims of the queries.
 pub spec fn Window.covers(self, cell: [Int; 3]) -> Bool {
@@ -561,7 +577,7 @@ pub fn Window.resize(edit self, bounds: Bounds) {
   require bounds.chunk_count() <= max_chunks
 
   (before, old_chunks) = (@bounds(), @chunks.take())
-  if @masks.size < 2 { @masks = [[0; 64], [u64.max_value(); 64]] }
+  if @masks.size < 2 { @masks = shared_rows }
   for axis in 0..3 {
     @low[axis] = bounds.low[axis]
     @size[axis] = bounds.high[axis] - bounds.low[axis]
@@ -583,6 +599,25 @@ pub fn Window.resize(edit self, bounds: Bounds) {
       }
     }
   }
+}
+
+// Gives its vacant rows back to the system, if they're most of them.
+pub fn Window.free_vacant_rows(edit self) {
+  if @vacant_masks.size + @vacant_paints.size <= @rows_in_use() { return }
+  var masks = shared_rows, paints = List<[Paint; 64]>()
+  for edit chunk in @chunks {
+    if chunk.masks > full_row {
+      masks.push(@masks[chunk.masks])
+      chunk.masks = u32(masks.size - 1)
+    }
+
+    if chunk.mask != 0 {
+      paints.push(@paints[chunk.paints])
+      chunk.paints = u32(paints.size - 1)
+    }
+  }
+
+  (@masks, @paints, @vacant_masks, @vacant_paints) = (masks, paints, [], [])
 }
 
 // Puts a block in the leaves of one chunk from a spot's upward. `levels` has four bits for each
