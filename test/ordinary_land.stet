@@ -1,7 +1,7 @@
 // Ordinary land has to be fast and small, whatever was built and erased before.
 
 import random { Rng }
-import voxels { Cell, Hitbox, Motion, Point, World }
+import voxels { Cell, Face, Hitbox, Motion, Point, World }
 
 const width = 256
 const rounds = 101
@@ -15,6 +15,10 @@ const away = Place { x: 20_000, z: 20_000 }
 
 // How many blocks each goes in a level direction, and how many up.
 table Query | along: F64 | up: F64 {
+  slide     | 0.2        | -0.25
+  overlaps  | 0.0        | 0.0
+  pick      | 4.0        | -3.0
+  sight     | 50.0       | 0.0
   daylight  | 0.0        | 1000.0
   sunbeam   | 707.0      | 707.0
   horizon   | 1000.0     | 0.0
@@ -22,7 +26,9 @@ table Query | along: F64 | up: F64 {
   overhead  | 0.0        | 120.0
 }
 
-data Move { eye: Point, motion: Motion }
+const walking = [Query.slide, :overlaps, :pick, :sight]
+
+data Move { player: Hitbox, eye: Point, motion: Motion }
 
 data Wrong { what: Text }
 
@@ -37,6 +43,22 @@ fn build_land(edit world: World, land: Place, side: Int = width) {
       world.fill(Cell(x + 3, land.top + 1, z + 5), Cell(x + 3, land.top + 6, z + 5), 2)
     }
   }
+}
+
+fn build_slab(edit world: World, slab: Place, bottom: Int) {
+  for x in slab.x..slab.x + width by 16 {
+    for z in slab.z..slab.z + width by 16 {
+      for y in (bottom & -16)..=slab.top by 16 {
+        world.fill(Cell(x, max(y, bottom), z), Cell(x + 15, min(y + 15, slab.top), z + 15), 1)
+      }
+    }
+  }
+}
+
+fn slab_world(bottom: Int, top: Int) -> World {
+  var world = World.new()
+  build_slab(edit world, Place { top }, bottom)
+  world
 }
 
 fn erase_cuboid(edit world: World, low: Cell, high: Cell) {
@@ -60,6 +82,7 @@ fn moves_at(place: Place, query: Query) -> List<Move> {
     z = F64(place.z + 60) + rng.float() * F64(width - 120)
     (y, turn) = (F64(place.top + 1), rng.float() * 6.28)
     Move {
+      player: player_at(Point.from_blocks(x, y, z)),
       eye: Point.from_blocks(x, y + 1.5, z),
       motion: Motion.from_blocks(query.along * turn.cos(), query.up, query.along * turn.sin()),
     }
@@ -71,11 +94,13 @@ fn player_at(feet: Point) -> Hitbox {
 }
 
 fn is_stopped(world: World, query: Query, move: Move) -> Bool {
-  Move { eye, motion } = move
+  Move { player, eye, motion } = move
   match query {
-    :daylight | :sunbeam | :horizon => world.cast(eye, eye.moved(motion)) is not none
+    :slide => world.slide(player, motion).was_stopped_by(:high_y)
+    :overlaps => world.overlaps(player)
+    :pick | :daylight | :sunbeam | :horizon => world.cast(eye, eye.moved(motion)) is not none
     :arrow => world.sweep(player_at(eye), motion).hit is not none
-    :overhead => not world.can_see(eye, eye.moved(motion))
+    :sight | :overhead => not world.can_see(eye, eye.moved(motion))
   }
 }
 
@@ -183,7 +208,42 @@ fn teleport_from_wide_land() {
   }
 }
 
+fn walk_at_heights() {
+  one = slab_world(0, 63)
+  check(one.block_count() == 4_194_304, "the count of blocks in a slab")
+  start = player_at(Point.from_blocks(100.0, 64.0, 100.0))
+  slid = one.slide(start, Motion.from_blocks(0.125, -0.25, 0.125))
+  check(slid.box == player_at(Point.from_blocks(100.125, 64.0, 100.125)), "where a slide ends")
+  check(Face.all.filter(face => slid.was_stopped_by(face)) == [:high_y], "what stops it")
+
+  lower = slab_world(0, 60)
+  usual = Ground { world: lower, place: Place { top: 60 } }
+  for (bottom, top) in List.filled_by(17, n => (0, 48 + n)) + [(-64, -1), (-20, -2), (-1, -1)] {
+    var filled = World.new()
+    filled.fill(Cell(0, bottom, 0), Cell(width - 1, top, width - 1), 1)
+    for (world, how) in [(slab_world(bottom, top), "by regions"), (filled, "by one fill")] {
+      when = "on a slab from {bottom} to {top}, built {how}"
+      check_fast(Ground { world, place: Place { top } }, usual, walking, when)
+    }
+  }
+}
+
+fn teleport_between_slabs() {
+  for top in [78, 79] {
+    place = Place { ..away, top }
+    var world = slab_world(0, top), fresh = World.new()
+    build_slab(edit world, place, 0)
+    build_slab(edit fresh, place, 0)
+    erase_cuboid(edit world, Cell(0, 0, 0), Cell(width - 1, top, width - 1))
+    check(world.block_count() == width * width * (top + 1), "the count of blocks that are left")
+    when = "after a teleport to a slab up to {top}"
+    check_fast(Ground { world, place }, Ground { world: fresh, place }, walking, when)
+  }
+}
+
 fn main() {
+  walk_at_heights()
+  teleport_between_slabs()
   erase_in_sky()
   erase_anywhere()
   blink()
