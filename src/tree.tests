@@ -1,6 +1,10 @@
 import random
+import ./filter { no_filter }
+import ./filtered { Filtered }
 import ./paint { bytes_in_use, bytes_needed, records_for, records_in_use }
 import ./pool { capacity_for, room_in_use }
+import ./short_slide
+import ./space { Hitbox, Motion, cell_holding }
 import ./window { expect_tidy }
 
 // Opens the window around a cuboid, whether or not that's worth it, if the tree is tall enough.
@@ -395,6 +399,17 @@ fn Site.erase(edit self, edit tree: Tree, edit rng: random.Rng) {
   }
 }
 
+// A player who stands or jumps on this block needn't go down from the tree's root to move or look.
+fn expect_fast_on(tree: Tree, block: Cell) {
+  for jump in [0, 10] {
+    feet = block.center().moved(Motion { y: 512 + 1024 * jump })
+    player = Hitbox { low: feet, high: feet.moved(Motion { x: 256, y: 1792, z: 256 }) }
+    view = Filtered { tree, filter: no_filter }
+    expect short_slide.slide(view, player, Motion { y: -256 }) is not none
+    expect tree.window.spot_of(cell_holding(player.high)) is not none
+  }
+}
+
 // If a site is built up and has nearly all of the blocks, the window has all of that site.
 fn expect_window_on_main_site(tree: Tree, sites: [Site]) {
   for site in sites {
@@ -410,6 +425,7 @@ fn expect_window_on_main_site(tree: Tree, sites: [Site]) {
     chunk_count = (high[0] - low[0] + 1) * (high[1] - low[1] + 1) * (high[2] - low[2] + 1)
     if chunk_count > 1 and cells.size >= 64 * chunk_count {
       expect cells.count(cell => tree.window.spot_of(cell.axes()) is none) == 0
+      expect_fast_on(tree, cells.keys().max_by(cell => cell.y) else panic("it has blocks"))
     }
   }
 }
@@ -420,6 +436,7 @@ test "an area with nearly all of the blocks is in the window, whatever came befo
   // A window can be stretched over some of these gaps, and part of the way over others.
   corners = [[0, 0, 0], [480, 0, 0], [0, 0, -1280], [4000, 0, 4000], [-world_radius, 9600, 48]]
   var sites = corners.map(corner => Site { corner, patches_across: [2, 3, 6, 12][rng.below(4)] })
+  for edit site in sites { site.corner[1] += rng.below(15) }
   for _ in 0..12 {
     at = rng.below(sites.size)
     match rng.below(6) {
@@ -443,6 +460,35 @@ test "an area with nearly all of the blocks is in the window, whatever came befo
   }
 
   expect_tidy(tree.window)
+}
+
+test "ground is fast to walk on at any height, as it's raised and as it moves along" (seed: Int) {
+  var rng = random.new(seed), tree = Tree.new(), back = 0
+  bottom = [-world_radius, -70, 0, world_radius - 200][rng.below(4)] + rng.below(16)
+  var top = bottom + rng.below(3)
+  tree.fill(Cell(0, bottom, 0), Cell(31, top, 15), 1)
+  for _ in 0..20 {
+    match rng.below(3) {
+      0 => {
+        top += 1
+        for n in 0..512 { tree.set(Cell(back + n / 16, top, n % 16), 2) }
+      }
+      1 => {
+        top += rng.below(9)
+        tree.fill(Cell(back, bottom, 0), Cell(back + 31, top, 15), 1)
+      }
+      else => {
+        tree.fill(Cell(back + 32, bottom, 0), Cell(back + 47, top, 15), 1)
+        for n in 0..256 * (top - bottom + 1) {
+          _ = tree.erase(Cell(back + n % 16, bottom + n / 256, n / 16 % 16))
+        }
+
+        back += 16
+      }
+    }
+
+    expect_fast_on(tree, Cell(back + rng.below(32), top, rng.below(16)))
+  }
 }
 
 test "a stray block that has stretched the window gives way when the land needs the room" {
