@@ -161,7 +161,7 @@ bench/main.stet times some unusual worlds. Among 100,000 blocks that are scatter
 
 Memory depends on how mixed the blocks are. In the window, each 16 x 16 x 16 region with any block takes 1 KB, or half that if it's full. A 4 x 4 x 4 region takes no more for one kind of block and two stray ones, 24 bytes more for up to four kinds, and 128 for any others. It gives that room back as kinds are erased or replaced.
 
-`fill` has no limit, and stores every region that it's given: a floor of 1,024 x 1,024 takes 4.4 MB. **Running out of memory ends the program,** and can't be caught. A floor as wide as the world will do that, so check a size that comes from a player.
+`fill` has no limit, and stores every region that it's given: a floor of 1,024 x 1,024 takes 4.5 MB. **Running out of memory ends the program,** and can't be caught. A floor as wide as the world will do that, so check a size that comes from a player.
 
 ## What's proved, and what's tested
 The numbers are those of the rules in NOTES.md. The claims are in voxels.stet, and their words are defined in src/contents.stet (which cells have blocks), src/filtered.stet (which of those count), src/path.stet (which are on a ray), src/moves.stet (which a box meets) and src/routes.stet (where a box can get to).

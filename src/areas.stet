@@ -3,9 +3,12 @@
 import ./space { Axis, Cell }
 import ./window { Bounds, chunk_width, max_chunks }
 
-// A chunk in the window takes a kilobyte, even for one block. So the window only spans a chunk for
-// each 32 blocks in the world, and scattered blocks stay packed in the tree.
+// A chunk in the window takes a kilobyte, even for one block. So the window's plot only spans a
+// chunk for each 32 blocks in the world, and scattered blocks stay packed in the tree.
 const blocks_per_chunk = 32
+
+// This many blocks are worth the largest window.
+pub const blocks_for_largest = blocks_per_chunk * max_chunks
 
 // More empty cells than this along an axis, from one chunk to the next, divide two areas.
 pub const widest_gap = 256

@@ -1,5 +1,8 @@
 // Decides where the window goes, and moves chunks into and out of it. That changes how fast the
 // tree is, and never what it holds.
+//
+// What's chosen here is the window's plot, which is the cuboid that's meant for blocks. The window
+// also has the headroom above that.
 
 part of tree
 
@@ -14,14 +17,20 @@ const erase_weight = 7
 // An erase looks at about this many nodes to widen the clearing, or else leaves that to a review.
 const most_visits_to_widen = 1000
 
-// Called before `count` cells from `low` to `high` are set, if some are outside the window.
+// Called before `count` cells from `low` to `high` are set, if some are outside the window's plot.
 fn Tree.consider_window(edit self, low: Cell, high: Cell, count: Int) {
   if @root_level < 2 { return }
-  (wanted, blocks) = (Bounds.around(low, high), @block_count() + count)
+  wanted = Bounds.around(low, high)
+
+  // The world will have at least this many blocks.
+  is_all_new =
+    @window.extent.bounds.gap_to(wanted) >= 0 and @is_all_in_window(low.axes(), high.axes())
+  blocks = if is_all_new { @block_count() + count } else { max(@block_count(), count) }
   if @window.is_open() {
     @trim_window()
-    grown = @window.bounds().grown_to(wanted)
-    if is_worth_it(grown, blocks) { return @grow_window(grown) }
+    grown = @window.plot().grown_to(wanted)
+    loses_headroom = @window.plot().can_have_headroom() and not grown.can_have_headroom()
+    if is_worth_it(grown, blocks) and not loses_headroom { return @grow_window(grown) }
   }
 
   // A fill that will be most of the world goes straight into the window.
@@ -32,7 +41,8 @@ fn Tree.consider_window(edit self, low: Cell, high: Cell, count: Int) {
 
 // Called after each edit.
 inline fn Tree.review_if_due(edit self) {
-  if @loose_count > 0 and @turnover() >= @next_review and @can_have_window() {
+  may_help = @loose_count > 0 or @window.lacks_headroom()
+  if may_help and @turnover() >= @next_review and @can_have_window() {
     @next_review = @turnover() + @block_count()
     (@missed_count, @missed_limit) = (0, 0)
     @review_window()
@@ -42,7 +52,7 @@ inline fn Tree.review_if_due(edit self) {
 // Counts all the blocks that have ever been added, and by their weight those that were erased.
 fn Tree.turnover(self) -> Int { @block_count() + (1 + erase_weight) * @erased_count }
 
-// Called after `count` blocks from `low` to `high` were added outside the window. If they're beside
+// Called after `count` blocks from `low` to `high` were added outside the plot. If they're beside
 // it, they may be the main area's, and only left out because it's stretched to some stray block.
 // That may not be so, and each early review therefore waits for more of them than the last.
 fn Tree.review_early(edit self, low: Cell, high: Cell, count: Int) {
@@ -67,7 +77,7 @@ fn Tree.review_window(edit self) {
   @find_clearing()
   chunks = @tallies()
   area = main_area(chunks) else return
-  current = @window.bounds()
+  current = @window.plot()
   if current.holds(area) { return }
   var served = 0, displaced = 0
   for chunk in chunks {
@@ -85,8 +95,8 @@ fn Tree.review_window(edit self) {
 // built ahead and erased behind, and not stretch over all the places that it has been.
 fn Tree.trim_window(edit self) {
   if @erased_count < @next_trim or @window.block_count == 0 { return }
-  needed = @window.needed_bounds()
-  if needed != @window.bounds() or @window.is_oversized() { @resize_window(needed) }
+  used = @window.extent.bounds
+  if used.chunk_count() < @window.plot().chunk_count() { @resize_window(used) }
 }
 
 // Called when one of the window's chunks has been emptied.
@@ -95,25 +105,27 @@ fn Tree.shrink_window(edit self) {
     @window = Window.closed()
   } else if @window.is_oversized() {
     @trim_window()
+    @window.free_vacant_rows()
   }
 }
 
 // Trimming takes a pass over the window, and so does growing again. So after it has grown, a block
 // has to be erased for each of its chunks before it's trimmed.
-fn Tree.grow_window(edit self, bounds: Bounds) {
-  @next_trim = @erased_count + bounds.chunk_count()
-  @resize_window(bounds)
+fn Tree.grow_window(edit self, plot: Bounds) {
+  @next_trim = @erased_count + plot.chunk_count()
+  @resize_window(plot)
 }
 
 // Puts the window around these bounds, and other chunks too while that leaves it room to double.
 // Only the chunks that leave it are packed, so a small move takes little time and memory.
 fn Tree.move_window(edit self, start: Bounds, blocks: Int) {
-  bounds = widened(start, @tallies(), blocks / 2)
+  plot = widened(start, @tallies(), min(blocks, blocks_for_largest) / 2)
+  bounds = plot.with_headroom()
   for (at, corner) in @chunks_in(@window.bounds()) {
     if not bounds.has(corner.axes()) { @pack_chunk(at, corner) }
   }
 
-  @grow_window(bounds)
+  @grow_window(plot)
   @find_clearing()
 }
 
@@ -154,12 +166,16 @@ fn Tree.widen_clearing(edit self, cell: Cell) {
   if visits <= most_visits_to_widen { @clearing = wider }
 }
 
-// Gives the window new bounds, and takes in the chunks that it now covers.
-fn Tree.resize_window(edit self, bounds: Bounds) {
-  loose_before = @loose_count
-  @window.resize(bounds)
+fn Tree.resize_window(edit self, plot: Bounds) {
+  @window.resize(plot.with_headroom(), plot.high[1])
   @window.free_vacant_rows()
-  for (at, corner) in @chunks_in(bounds) {
+  @link_window()
+}
+
+// Links to each chunk's place in a window that has been resized, and takes in those that are new.
+fn Tree.link_window(edit self) {
+  loose_before = @loose_count
+  for (at, corner) in @chunks_in(@window.bounds()) {
     spot = @window.spot_of(corner.axes()) else panic("it's within the bounds")
     packed = replace(edit @nodes.items[at], link_to(@window.index_of(spot)))
     if packed.is_link() { continue }

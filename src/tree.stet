@@ -6,7 +6,7 @@
 
 part contents, placing
 
-import ./areas { Tally, is_worth_it, main_area, widened, widest_gap }
+import ./areas { Tally, blocks_for_largest, is_worth_it, main_area, widened, widest_gap }
 import ./filter { Filter }
 import ./masks { digit_of, slots_between }
 import ./paint { Mixes }
@@ -223,6 +223,7 @@ pub inline fn Tree.set(edit self, cell: Cell, block: Block) {
 pub simd fn Tree.fill(edit self, low: Cell, high: Cell, block: Block) {
   first = @window.spot_of(low.axes()) else return @fill_anywhere(low, high, block)
   last = @window.spot_of(high.axes()) else return @fill_anywhere(low, high, block)
+  if high.y >= @window.ceiling { return @fill_anywhere(low, high, block) }
   window.each_column(first, last, (foot, cells) => {
     // Counted from the bottom of the chunk that `spot` is in, the heights from `bottom` up to
     // `top`.
@@ -242,7 +243,7 @@ pub simd fn Tree.fill(edit self, low: Cell, high: Cell, block: Block) {
 }
 
 fn Tree.fill_anywhere(edit self, low: Cell, high: Cell, block: Block) {
-  loose_before = @loose_count
+  before = @block_count()
   count = (high.x - low.x + 1) * (high.y - low.y + 1) * (high.z - low.z + 1)
   for z in (low.z & -4)..=high.z by 4 {
     for x in (low.x & -4)..=high.x by 4 {
@@ -252,7 +253,10 @@ fn Tree.fill_anywhere(edit self, low: Cell, high: Cell, block: Block) {
           [min(high.x - x, 3), min(high.y - y, 3), min(high.z - z, 3)],
         )
 
-        if @window.spot_of([x, y, z]) is none { @consider_window(low, high, count) }
+        if @window.spot_of([x, y, z]) is none or y >= @window.ceiling {
+          @consider_window(low, high, count)
+        }
+
         match @window.spot_of([x, y, z]) {
           some(spot) => @put(spot, 15, cells, block)
           none => @put_loose(Cell(x, y, z), cells, block)
@@ -262,7 +266,9 @@ fn Tree.fill_anywhere(edit self, low: Cell, high: Cell, block: Block) {
   }
 
   @review_if_due()
-  if @loose_count > loose_before { @review_early(low, high, @loose_count - loose_before) }
+  if not @window.plot().holds(Bounds.around(low, high)) {
+    @review_early(low, high, @block_count() - before)
+  }
 }
 
 // Does what `Window.put` does, and first adds the chunk if it's missing.

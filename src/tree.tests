@@ -7,11 +7,14 @@ import ./short_slide
 import ./space { Hitbox, Motion, cell_holding }
 import ./window { expect_tidy }
 
-// Opens the window around a cuboid, whether or not that's worth it, if the tree is tall enough.
+// Opens the window around a cuboid, whether or not that's worth it, if the tree is tall enough. It
+// has no headroom, so that queries often leave it.
 pub fn force_window(edit tree: Tree, low: Cell, high: Cell) {
   if tree.root_level < 2 { return }
   tree.close_window()
-  tree.resize_window(Bounds.around(low, high))
+  bounds = Bounds.around(low, high)
+  tree.window.resize(bounds, bounds.high[1])
+  tree.link_window()
   tree.find_clearing()
 }
 
@@ -333,6 +336,14 @@ test "a window that's stretched over an empty gap takes at most 1.5 bytes for ea
   }
 
   expect widest > 1000
+}
+
+test "blocks that are filled again don't stretch the window any further" {
+  var tree = Tree.new()
+  tree.fill(Cell(0, 0, 0), Cell(15, 15, 15), 1)
+  tree.set(Cell(1900, 0, 0), 1)
+  tree.fill(Cell(0, 0, 0), Cell(15, 15, 16), 1)
+  expect 24 * tree.window.bounds().chunk_count() <= tree.block_count() * 3 / 2
 }
 
 test "a window that moves keeps the chunks that it still covers, and packs the others" {

@@ -32,7 +32,7 @@ pub type LowLevel = Int where 0 <= it <= 1
 pub const max_chunks = 1 << field_bits
 
 // A coordinate of a plane between chunks.
-type Plane = Int where -world_radius <= it <= world_radius and it % chunk_width == 0
+pub type Plane = Int where -world_radius <= it <= world_radius and it % chunk_width == 0
 
 // The cells from `low` up to but not including `high`.
 pub data Bounds { low: [Plane; 3], high: [Plane; 3] }
@@ -56,9 +56,10 @@ pub type Window {
   pub readonly size: [Span; 3] = [0; 3],
   pub readonly block_count: Size = 0,
   pub readonly leaf_count: Size = 0,
-  pub readonly extent: Extent,   // That of the chunks that aren't empty.
-  origin: u64 = 0,               // `low`, in the fields of a Spot.
-  last: Spot = u64.max_value(),  // While it's closed, this is below every spot.
+  pub readonly extent: Extent,      // That of the chunks that aren't empty.
+  pub readonly ceiling: Plane = 0,  // The y at which its headroom begins.
+  origin: u64 = 0,                  // `low`, in the fields of a Spot.
+  last: Spot = u64.max_value(),     // While it's closed, this is below every spot.
   strides: u64 = 0,
   chunks: List<Chunk> = [],
   masks: List<[u64; 64]> = [],
@@ -120,6 +121,18 @@ pub fn Bounds.joined(self, other: Bounds) -> Bounds {
   }
 
   both
+}
+
+// Adds a layer of chunks on top, if a window can have that many. Most queries start just above a
+// block, where a player stands, and they're only fast if that's in the window too.
+pub fn Bounds.with_headroom(self) -> Bounds {
+  var taller = self
+  if @can_have_headroom() { taller.high[1] = min(@high[1] + chunk_width, world_radius) }
+  taller
+}
+
+pub fn Bounds.can_have_headroom(self) -> Bool {
+  @chunk_count() + @chunks_along(0) * @chunks_along(2) <= max_chunks
 }
 
 // Joins them, with room to spare on each side that has to move, so that growing is seldom needed.
@@ -337,8 +350,10 @@ pub fn Window.closed() -> Window { Window { extent: Extent.new() } }
 
 pub fn Window.is_open(self) -> Bool { @size[0] > 0 }
 
-// Whether most of its chunks are empty.
-pub fn Window.is_stretched(self) -> Bool { @chunks.size > 2 * (@paints.size - @vacant_paints.size) }
+// Whether most of its plot's chunks are empty.
+pub fn Window.is_stretched(self) -> Bool {
+  @plot().chunk_count() > 2 * (@paints.size - @vacant_paints.size)
+}
 
 pub fn Window.bounds(self) -> Bounds {
   Bounds {
@@ -347,14 +362,20 @@ pub fn Window.bounds(self) -> Bounds {
   }
 }
 
-// The least bounds that would do for its blocks.
-pub fn Window.needed_bounds(self) -> Bounds { @extent.bounds }
+// Its bounds without the headroom.
+pub fn Window.plot(self) -> Bounds {
+  var plot = @bounds()
+  plot.high[1] = @ceiling
+  plot
+}
+
+pub inline fn Window.lacks_headroom(self) -> Bool { @extent.bounds.high[1] > @ceiling }
 
 pub fn Window.storage_bytes(self) -> Int { bytes_for(@chunks.size, @masks.size + @paints.size) }
 
 // Whether its blocks would fit in under half of the room that it takes.
 pub fn Window.is_oversized(self) -> Bool {
-  @storage_bytes() > 2 * bytes_for(@needed_bounds().chunk_count(), @rows_in_use())
+  @storage_bytes() > 2 * bytes_for(@extent.bounds.with_headroom().chunk_count(), @rows_in_use())
 }
 
 fn Window.rows_in_use(self) -> Int {
@@ -570,7 +591,7 @@ pub inline fn Window.block(self, mixes: Mixes, spot: Spot) -> Block {
 }
 
 // Makes the window cover new bounds, which hold all of its blocks.
-pub fn Window.resize(edit self, bounds: Bounds) {
+pub fn Window.resize(edit self, bounds: Bounds, ceiling: Plane) {
   require bounds.low[0] < bounds.high[0],
     bounds.low[1] < bounds.high[1],
     bounds.low[2] < bounds.high[2]
@@ -585,6 +606,7 @@ pub fn Window.resize(edit self, bounds: Bounds) {
 
   (rows, columns) = (@size[1] / chunk_width, @size[2] / chunk_width)
   @strides = spot_at(1, columns, rows * columns) <<% 1
+  @ceiling = ceiling
   @origin = spot_at(@low[0], @low[1], @low[2])
   @last = spot_at(@size[0] - 1, @size[1] - 1, @size[2] - 1)
   @chunks = List.filled(bounds.chunk_count(), Chunk {})

@@ -30,10 +30,13 @@ test "each chunk has its own index, even in the largest windows" {
   counts = each([1, 1, 1], [65_536, 32, 1], [1, 32, 65_536], [2, 65_536, 16], [128, 128, 128])
   low: [Plane; 3] = [-world_radius; 3]
   var window = Window.closed()
-  window.resize(Bounds {
-    low,
-    high: [low[0] + 16 * counts[0], low[1] + 16 * counts[1], low[2] + 16 * counts[2]],
-  })
+  window.resize(
+    Bounds {
+      low,
+      high: [low[0] + 16 * counts[0], low[1] + 16 * counts[1], low[2] + 16 * counts[2]],
+    },
+    low[1] + 16,
+  )
 
   for corner in 0..8 {
     at = [0, 1, 2].map(axis => ((corner >> axis) & 1) * (16 * counts[axis] - 1))

@@ -28,10 +28,10 @@ test "fill includes both corners, in either order" {
   expect world.get(Cell(2, -1, 5)) == 9 and world.get(Cell(-2, 1, 4)) == 9
 }
 
-test "a floor of 1,024 x 1,024 takes 4.4 MB" {
+test "a floor of 1,024 x 1,024 takes 4.5 MB" {
   var world = World.new()
   world.fill(Cell(0, 0, 0), Cell(1023, 0, 1023), 1)
-  expect (world.storage_bytes() + 50_000) / 100_000 == 44
+  expect (world.storage_bytes() + 50_000) / 100_000 == 45
 }
 
 test "a world around the origin has a shallow tree" {
