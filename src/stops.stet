@@ -403,9 +403,10 @@ pub proof fn clear_cell_is_passed(view: Filtered, ray: Ray, cell: [Int; 3], next
 
   require ray.meets(cell, 1), ray.steps_to(cell, 1, next), cell != ray.last_cell()
   require is_clear_up_to(view, ray, cell), not view.window_has(cell)
-  require window.covers(cell), window.covers(ray.last_cell())
+  require window.covers(cell)
 
-  claim is_clear_up_to(view, ray, next) and ray.spans(next, 1) and window.covers(next)
+  claim is_clear_up_to(view, ray, next) and ray.spans(next, 1)
+  claim window.covers(next) or is_all_clear(view, ray)
   claim 0 <= ray.steps_to_end(next) < ray.steps_to_end(cell)
 
   ends_are_met(ray)

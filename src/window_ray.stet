@@ -35,11 +35,15 @@ pub simd fn cast(view: Filtered, from: Point, to: Point) -> Hit? {
   first = window.spot_of(first_cell(from, to)) else return ray.cast(view, from, to)
   proof if view.is_sound() { clear_in_window_is_clear(view, path) }
   is_short = (travel[0].abs() | travel[1].abs() | travel[2].abs()) < short_ray
-  spot = if is_short and window.spot_of(first_cell(to, from)) is some(last) {
+  last = window.spot_in(first_cell(to, from))
+  spot = if is_short and window.has(last) {
     // Any hit is near the middle, and its paint would otherwise be a longer wait than the walk.
     middle = halfway(first, last)
     proof stops.middle_is_inside(window, path.first_cell(), path.last_cell())
     window.prefetch_paint(window.chunk_at(middle), middle)
+    try walk_cells(view, from, to, first, last)
+  } else if is_short and view.tree.is_all_in_window(first_cell(from, to), first_cell(to, from)) {
+    // A pick at a thin floor may end under the window.
     try walk_cells(view, from, to, first, last)
   } else {
     match walk_chunks(view, from, to, first) {
@@ -80,7 +84,7 @@ inline fn walk_cells(view: Filtered, from: Point, to: Point, first: Spot, last: 
   spec end = path.last_cell()
   proved require view.tree.window.covers(path.first_cell())
     and first == view.tree.window.spot_for(path.first_cell())
-  proved require view.tree.window.covers(end) and last == view.tree.window.spot_for(end)
+  proved require last == view.tree.window.spot_for(end)
   claim if result is some(spot) { is_hit(view, path, spot) } else { is_all_clear(view, path) }
 
   window = view.tree.window
@@ -95,7 +99,7 @@ inline fn walk_cells(view: Filtered, from: Point, to: Point, first: Spot, last: 
     spec cell = course.cube
     proof reading_is_right(window, cell)
     if window.is_solid(course.spot) and view.counts_at(course.spot) { return course.spot }
-    proof reading_is_right(window, end)
+    proof spot_is_right(window, end)
     if course.spot == last {
       proof stops.last_cell_is_last(view, path)
       return none
@@ -103,6 +107,8 @@ inline fn walk_cells(view: Filtered, from: Point, to: Point, first: Spot, last: 
 
     course.step()
     proof stops.clear_cell_is_passed(view, path, cell, course.cube)
+    proof spot_is_right(window, course.cube)
+    if not window.has(course.spot) { return none }
   }
 }
 

@@ -218,7 +218,8 @@ fn walk_at_heights() {
 
   lower = slab_world(0, 60)
   usual = Ground { world: lower, place: Place { top: 60 } }
-  for (bottom, top) in List.filled_by(17, n => (0, 48 + n)) + [(-64, -1), (-20, -2), (-1, -1)] {
+  low_slabs: List<(Int, Int)> = [(-64, -1), (-20, -2), (-1, -1), (0, 0)]
+  for (bottom, top) in List.filled_by(17, n => (0, 48 + n)) + low_slabs {
     var filled = World.new()
     filled.fill(Cell(0, bottom, 0), Cell(width - 1, top, width - 1), 1)
     for (world, how) in [(slab_world(bottom, top), "by regions"), (filled, "by one fill")] {
