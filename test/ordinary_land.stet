@@ -242,8 +242,27 @@ fn teleport_between_slabs() {
   }
 }
 
+fn join_outposts() {
+  fresh = new_land()
+  for far in [2560, 2816, 3584, 4608] {
+    outpost = Place { x: far, z: far }
+    var world = new_land()
+    build_land(edit world, outpost)
+    for x in width..=far by width { build_land(edit world, Place { x }) }
+    for z in width..far by width { build_land(edit world, Place { x: far, z }) }
+    check(world.block_count() == 1_312_256 * (2 * far / width + 1), "the count of joined blocks")
+    (x, z) = (F64(far) + 3.5, F64(far) + 5.5)
+    hit = world.cast(Point.from_blocks(x, 30.0, z), Point.from_blocks(x, 0.0, z))
+    check(hit?.cell == Cell(far + 3, 25, far + 5) and hit?.block == 2, "the post that's hit")
+    check(hit?.face == :high_y and hit?.distance == 4.0, "where the post is hit")
+    check_fast(Ground { world, place: outpost }, Ground { world }, walking, "at outpost {far}")
+    check_fast(Ground { world }, Ground { world: fresh }, walking, "at home, joined to {far}")
+  }
+}
+
 fn main() {
   walk_at_heights()
+  join_outposts()
   teleport_between_slabs()
   erase_in_sky()
   erase_anywhere()
