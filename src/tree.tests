@@ -473,6 +473,40 @@ test "an area with nearly all of the blocks is in the window, whatever came befo
   expect_tidy(tree.window)
 }
 
+// Single blocks that lead from the origin to a cell, with no wide gap between them.
+fn stepping_stones(to: Cell, edit rng: random.Rng) -> List<Cell> {
+  count = max(to.x.abs(), to.z.abs()) / rng.between(100, 250) + 1
+  List.filled_by(count, n => Cell(to.x * n / count, 0, to.z * n / count))
+}
+
+test "outposts are in the window once they're joined to home, in any order" (seed: Int) {
+  var rng = random.new(seed), tree = Tree.new(), stones = List<Cell>()
+  var cuboids = List.filled_by(8, n => (Cell(16 * n, 0, 0), Cell(16 * n + 15, 15, 95)))
+  for _ in 0..rng.between(1, 3) {
+    (along, across) = ([-400, 500, 900][rng.below(3)], rng.below(400))
+    low = if rng.chance(0.8) { Cell(along, 0, across) } else { Cell(across, 0, along) }
+    for x in low.x..low.x + 48 by 16 {
+      cuboids.push((Cell(x, 0, low.z), Cell(x + 15, 3, low.z + 15)))
+    }
+
+    stones.append(stepping_stones(low, edit rng))
+  }
+
+  rng.shuffle(edit cuboids)
+  rng.shuffle(edit stones)
+  var whole = Bounds.around(Cell(0, 0, 0), Cell(0, 0, 0))
+  for (low, high) in cuboids {
+    tree.fill(low, high, 1)
+    whole = whole.joined(Bounds.around(low, high))
+    if rng.chance(0.3) { tree.set(Cell(low.x, rng.between(300, 900), low.z), 3) }
+  }
+
+  for stone in stones { tree.set(stone, 2) }
+  if tree.block_count() < 64 * whole.chunk_count() { return }
+  expect tree.window.bounds().holds(whole)
+  for (_, high) in cuboids { expect_fast_on(tree, high) }
+}
+
 test "ground is fast to walk on at any height, as it's raised and as it moves along" (seed: Int) {
   var rng = random.new(seed), tree = Tree.new(), back = 0
   bottom = [-world_radius, -70, 0, world_radius - 200][rng.below(4)] + rng.below(16)
