@@ -1,6 +1,6 @@
 // Finds the world's main area, from just where its chunks are and how many blocks each has.
 
-import ./space { Axis, Cell }
+import ./space { Axis, Cell, world_radius }
 import ./window { Bounds, chunk_width, max_chunks }
 
 // A chunk in the window takes a kilobyte, even for one block. So the window's plot only spans a
@@ -26,15 +26,34 @@ pub fn is_worth_it(bounds: Bounds, blocks: Int) -> Bool {
   bounds.chunk_count() <= min(blocks / blocks_per_chunk, max_chunks)
 }
 
-// The bounds of as much of the main area as is worth a window, or none if it's too thinly spread.
-// They start from its middle, so that a tower or a road can't crowd out the land that it's on.
-pub fn main_area(chunks: [Tally]) -> Bounds? {
+// `plot` is as much of it as is worth a window, or none if it's too thinly spread.
+pub data Area { whole: Bounds, plot: Bounds? }
+
+// The plot starts from the area's middle, so that a tower or a road can't crowd out the land that
+// it's on.
+pub fn main_area(chunks: [Tally]) -> Area {
   require not chunks.is_empty()
 
   var area = copy chunks
   for axis in 0..3 { area = largest_side(area, axis) }
   (middle, blocks) = (middle_half(edit area), blocks_in(chunks))
-  if is_worth_it(middle, blocks) { widened(middle, area, blocks) } else { none }
+  var whole = middle
+  for chunk in area { whole = whole.joined(chunk.bounds()) }
+  Area {
+    whole,
+    plot: if is_worth_it(middle, blocks) { widened(middle, area, blocks) } else { none },
+  }
+}
+
+// The bounds of every chunk that would be near enough to belong to an area.
+pub fn surroundings(area: Bounds) -> Bounds {
+  var wider = area
+  for axis in 0..3 {
+    wider.low[axis] = max(area.low[axis] - widest_gap - chunk_width, -world_radius)
+    wider.high[axis] = min(area.high[axis] + widest_gap + chunk_width, world_radius)
+  }
+
+  wider
 }
 
 // Cuts the chunks apart at each wide gap along an axis, and keeps the part with the most blocks.

@@ -18,20 +18,20 @@ test "of two lands, the main area is the whole of the larger, however far apart 
   (x, z) = each((33, 0), (0, -33), (250, 250), (-1250, 0), (30_000, -30_000))
   smaller = square(0, 0, 0, 16, 4096) + square(0, 1, 0, 16, 6)
   larger = square(x, 0, z, 16, 4096) + square(x, 1, z, 16, 7)
-  expect main_area(smaller + larger) == bounds_of(larger)
-  expect main_area(larger + smaller) == bounds_of(larger)
+  expect main_area(smaller + larger).plot == bounds_of(larger)
+  expect main_area(larger + smaller).plot == bounds_of(larger)
 }
 
 test "a gap of 256 cells doesn't divide an area" {
   chunks = square(0, 0, 0, 1, 4096) + square(17, 0, 0, 1, 1)
-  expect main_area(chunks) == bounds_of(chunks)
+  expect main_area(chunks).plot == bounds_of(chunks)
 }
 
 test "a tower or a road doesn't crowd out the land that it's on" {
   land = square(0, 0, 0, 16, 256) + square(0, 1, 0, 16, 6)
   (x, y, z) = each((0, 1, 0), (1, 0, 1), (1, 1, 1))
   thin = List.filled_by(500, n => square(8 + n * x, 2 + n * y, 8 + n * z, 1, 16)[0])
-  area = main_area(thin + land) else panic("the land is worth a window")
+  area = main_area(thin + land).plot else panic("the land is worth a window")
   expect area.joined(bounds_of(land)) == area and is_worth_it(area, blocks_in(thin + land))
 }
 
@@ -42,10 +42,10 @@ test "stray blocks don't crowd out a long, narrow land" (seed: Int) {
     square(rng.between(-50, 250), rng.between(1, 20), rng.between(-20, 20), 1, 1)[0]
   })
 
-  area = main_area(strays + land) else panic("the land is worth a window")
+  area = main_area(strays + land).plot else panic("the land is worth a window")
   expect area.joined(bounds_of(land)) == area
 }
 
 test "blocks that are spread thinly have no main area" {
-  expect main_area(square(0, 0, 0, 20, 4)) is none
+  expect main_area(square(0, 0, 0, 20, 4)).plot is none
 }

@@ -26,17 +26,23 @@ fn Tree.consider_window(edit self, low: Cell, high: Cell, count: Int) {
   is_all_new =
     @window.extent.bounds.gap_to(wanted) >= 0 and @is_all_in_window(low.axes(), high.axes())
   blocks = if is_all_new { @block_count() + count } else { max(@block_count(), count) }
-  if @window.is_open() {
-    @trim_window()
-    grown = @window.plot().grown_to(wanted)
-    loses_headroom = @window.plot().can_have_headroom() and not grown.can_have_headroom()
-    if is_worth_it(grown, blocks) and not loses_headroom { return @grow_window(grown) }
-  }
+  if @grow_if_worth_it(wanted, blocks) { return }
 
   // A fill that will be most of the world goes straight into the window.
   if count >= fewest_for_window and count > 2 * @block_count() and is_worth_it(wanted, blocks) {
     @move_window(wanted, blocks)
   }
+}
+
+// Returns whether the window has grown to take in these bounds.
+fn Tree.grow_if_worth_it(edit self, wanted: Bounds, blocks: Int) -> Bool {
+  if not @window.is_open() { return false }
+  @trim_window()
+  grown = @window.plot().grown_to(wanted)
+  loses_headroom = @window.plot().can_have_headroom() and not grown.can_have_headroom()
+  if loses_headroom or not is_worth_it(grown, blocks) { return false }
+  @grow_window(grown)
+  true
 }
 
 // Called after each edit.
@@ -52,13 +58,43 @@ inline fn Tree.review_if_due(edit self) {
 // Counts all the blocks that have ever been added, and by their weight those that were erased.
 fn Tree.turnover(self) -> Int { @block_count() + (1 + erase_weight) * @erased_count }
 
-// Called after `count` blocks from `low` to `high` were added outside the plot. If they're beside
-// it, they may be the main area's, and only left out because it's stretched to some stray block.
-// That may not be so, and each early review therefore waits for more of them than the last.
-fn Tree.review_early(edit self, low: Cell, high: Cell, count: Int) {
-  is_missed = not @window.is_open()
-    or (@window.is_stretched() and @window.bounds().gap_to(Bounds.around(low, high)) <= widest_gap)
-  if not is_missed or not @can_have_window() { return }
+// Called after the cells from `low` to `high` are set. While a review is due, there's no need to
+// keep track of the main area, since that will find it again as soon as it matters.
+inline fn Tree.follow_area(edit self, low: Cell, high: Cell) {
+  if @turnover() < @next_review and not (@area.has(low.axes()) and @area.has(high.axes())) {
+    @extend_area(Bounds.around(low, high))
+  }
+}
+
+// If some new blocks are near the main area, it takes them in, and any others that they join it to.
+// Those may be far too many to wait for a review.
+fn Tree.extend_area(edit self, added: Bounds) {
+  if @area.gap_to(added) > widest_gap { return }
+  var wider = @area.joined(added), joined_count = 0
+  while wider != @area {
+    searched = surroundings(replace(edit @area, wider))
+    for chunk in @tallies_of(@chunks_in(surroundings(wider), except: searched)) {
+      wider = wider.joined(chunk.bounds())
+      joined_count += chunk.block_count
+    }
+  }
+
+  if joined_count == 0 or @window.plot().holds(@area) { return }
+  if not @grow_if_worth_it(@area, @block_count()) { @review_early(joined_count) }
+}
+
+// Called after `count` blocks were added within these bounds.
+fn Tree.note_if_missed(edit self, added: Bounds, count: Int) {
+  if @window.plot().holds(added) { return }
+  is_near = max(@window.plot().gap_to(added), @area.gap_to(added)) <= widest_gap
+  if is_near or not @window.is_open() { @review_early(count) }
+}
+
+// Called when the window has failed to take in `count` blocks of the main area. They may only be
+// left out because it's stretched to some stray block. That may not be so, and each early review
+// therefore waits for more of them than the last.
+fn Tree.review_early(edit self, count: Int) {
+  if not @can_have_window() { return }
   @missed_count += count
   if @missed_count > @missed_limit {
     (@missed_count, @missed_limit) = (0, 4 * @missed_limit + 1)
@@ -76,19 +112,21 @@ fn Tree.can_have_window(self) -> Bool {
 fn Tree.review_window(edit self) {
   @find_clearing()
   chunks = @tallies()
-  area = main_area(chunks) else return
+  found = main_area(chunks)
+  @area = found.whole
+  plot = found.plot else return
   current = @window.plot()
-  if current.holds(area) { return }
+  if current.holds(plot) { return }
   var served = 0, displaced = 0
   for chunk in chunks {
-    if area.has(chunk.corner.axes()) {
+    if plot.has(chunk.corner.axes()) {
       served += chunk.block_count
     } else if current.has(chunk.corner.axes()) {
       displaced += chunk.block_count
     }
   }
 
-  if served > 2 * displaced { @move_window(area, @block_count()) }
+  if served > 2 * displaced { @move_window(plot, @block_count()) }
 }
 
 // Shrinks the window to its blocks, if enough has been erased. That lets it follow ground that's
@@ -216,8 +254,10 @@ fn Tree.pack_chunk(edit self, at: Size, corner: Cell) {
 }
 
 // Every chunk in the world, with its count of blocks.
-fn Tree.tallies(self) -> List<Tally> {
-  @chunks_in(whole_world).map(((at, corner)) => {
+fn Tree.tallies(self) -> List<Tally> { @tallies_of(@chunks_in(whole_world)) }
+
+fn Tree.tallies_of(self, chunks: [(Size, Cell)]) -> List<Tally> {
+  chunks.map(((at, corner)) => {
     chunk = @followed(@nodes.items[at])
     var block_count = 0, rest = chunk.mask
     while rest != 0 {
@@ -230,10 +270,11 @@ fn Tree.tallies(self) -> List<Tally> {
 }
 
 // The index and the lowest cell of each chunk that's within some bounds.
-fn Tree.chunks_in(self, bounds: Bounds) -> List<(Size, Cell)> {
+fn Tree.chunks_in(self, bounds: Bounds, except: Bounds? = none) -> List<(Size, Cell)> {
   var found = List<(Size, Cell)>()
   @explore(@trunk(), branch => {
-    if branch.part_in(bounds) is none { return false }
+    part = branch.part_in(bounds) else return false
+    if except is some(skipped) and skipped.holds(part) { return false }
     if branch.is_chunk() { found.push((branch.at, cell_of(branch.corner))) }
     true
   })

@@ -6,7 +6,9 @@
 
 part contents, placing
 
-import ./areas { Tally, blocks_for_largest, is_worth_it, main_area, widened, widest_gap }
+import ./areas {
+  Tally, blocks_for_largest, is_worth_it, main_area, surroundings, widened, widest_gap,
+}
 import ./filter { Filter }
 import ./masks { digit_of, slots_between }
 import ./paint { Mixes }
@@ -48,6 +50,7 @@ pub type Tree {
   packed_count: Size = 0,  // How many nodes there are, apart from the window's leaves.
   pub readonly loose_count: Size = 0,  // How many blocks are outside the window.
   pub readonly clearing: Bounds = whole_world,  // None of those is within these bounds.
+  area: Bounds = whole_world,  // Around the last review's main area, and all that has joined it.
   erased_count: Int = 0,  // How many blocks have been erased in all.
   next_trim: Int = 0,  // The `erased_count` from which the window may be trimmed.
   next_review: Int = 0,  // The `turnover` at which the window's place is next reviewed.
@@ -240,6 +243,7 @@ pub simd fn Tree.fill(edit self, low: Cell, high: Cell, block: Block) {
   })
 
   @review_if_due()
+  @follow_area(low, high)
 }
 
 fn Tree.fill_anywhere(edit self, low: Cell, high: Cell, block: Block) {
@@ -266,9 +270,8 @@ fn Tree.fill_anywhere(edit self, low: Cell, high: Cell, block: Block) {
   }
 
   @review_if_due()
-  if not @window.plot().holds(Bounds.around(low, high)) {
-    @review_early(low, high, @block_count() - before)
-  }
+  @follow_area(low, high)
+  @note_if_missed(Bounds.around(low, high), @block_count() - before)
 }
 
 // Does what `Window.put` does, and first adds the chunk if it's missing.

@@ -350,11 +350,6 @@ pub fn Window.closed() -> Window { Window { extent: Extent.new() } }
 
 pub fn Window.is_open(self) -> Bool { @size[0] > 0 }
 
-// Whether most of its plot's chunks are empty.
-pub fn Window.is_stretched(self) -> Bool {
-  @plot().chunk_count() > 2 * (@paints.size - @vacant_paints.size)
-}
-
 pub fn Window.bounds(self) -> Bounds {
   Bounds {
     low: [@low[0], @low[1], @low[2]],
