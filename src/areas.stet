@@ -1,6 +1,6 @@
 // Finds the world's main area, from just where its chunks are and how many blocks each has.
 
-import ./space { Axis, Cell, world_radius }
+import ./space { Axis, Cell }
 import ./window { Bounds, chunk_width, max_chunks }
 
 // A chunk in the window takes a kilobyte, even for one block. So the window's plot only spans a
@@ -46,15 +46,7 @@ pub fn main_area(chunks: [Tally]) -> Area {
 }
 
 // The bounds of every chunk that would be near enough to belong to an area.
-pub fn surroundings(area: Bounds) -> Bounds {
-  var wider = area
-  for axis in 0..3 {
-    wider.low[axis] = max(area.low[axis] - widest_gap - chunk_width, -world_radius)
-    wider.high[axis] = min(area.high[axis] + widest_gap + chunk_width, world_radius)
-  }
-
-  wider
-}
+pub fn surroundings(area: Bounds) -> Bounds { area.expanded(widest_gap + chunk_width) }
 
 // Cuts the chunks apart at each wide gap along an axis, and keeps the part with the most blocks.
 fn largest_side(take all: List<Tally>, axis: Axis) -> List<Tally> {

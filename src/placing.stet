@@ -15,7 +15,7 @@ const fewest_for_window = 256
 const erase_weight = 7
 
 // An erase looks at about this many nodes to widen the clearing, or else leaves that to a review.
-const most_visits_to_widen = 1000
+const most_visits_to_widen = 500
 
 // Called before `count` cells from `low` to `high` are set, if some are outside the window's plot.
 fn Tree.consider_window(edit self, low: Cell, high: Cell, count: Int) {
@@ -201,7 +201,12 @@ fn Tree.widen_clearing(edit self, cell: Cell) {
     visits <= most_visits_to_widen
   })
 
-  if visits <= most_visits_to_widen { @clearing = wider }
+  if visits <= most_visits_to_widen {
+    @clearing = wider
+  } else {
+    // It backs away, so that more edits at that place don't repeat the search.
+    @clearing = @clearing.without(gone.expanded(chunk_width), @window.bounds())
+  }
 }
 
 fn Tree.resize_window(edit self, plot: Bounds) {

@@ -15,8 +15,8 @@ import ./paint { Mixes }
 import ./pool { Length, Pool }
 import ./space { Axis, Block, Cell, world_radius }
 import ./window {
-  Bounds, Chunk, Spot, reading_is_right, Window, field_bits, field_of, slot_at, spot_of_slot,
-  whole_world,
+  Bounds, Chunk, Spot, reading_is_right, Window, chunk_width, field_bits, field_of, slot_at,
+  spot_of_slot, whole_world,
 }
 
 // A cell's coordinates, each with `key_offset` added.

@@ -123,6 +123,17 @@ pub fn Bounds.joined(self, other: Bounds) -> Bounds {
   both
 }
 
+// Moves each side out, as far as the world allows.
+pub fn Bounds.expanded(self, cells: Plane) -> Bounds {
+  var wider = self
+  for axis in 0..3 {
+    wider.low[axis] = max(@low[axis] - cells, -world_radius)
+    wider.high[axis] = min(@high[axis] + cells, world_radius)
+  }
+
+  wider
+}
+
 // Adds a layer of chunks on top, if a window can have that many. Most queries start just above a
 // block, where a player stands, and they're only fast if that's in the window too.
 pub fn Bounds.with_headroom(self) -> Bounds {

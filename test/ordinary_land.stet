@@ -192,6 +192,12 @@ fn blink() {
     check(any _ in 0..3 { time_blinking(edit world, cell) < 500ms }, "edits at {cell} are slow")
     check_sky(world, "after many edits at {cell}")
   }
+
+  var two = World.new()
+  for x in [0, 400_000] { build_land(edit two, Place { x, z: x }, 2048) }
+  for cell in [Cell(399_990, 5, 400_005), Cell(200_000, 5, 200_000)] {
+    check(any _ in 0..3 { time_blinking(edit two, cell) < 250ms }, "edits at {cell} are slow")
+  }
 }
 
 fn teleport_from_wide_land() {
