@@ -38,9 +38,8 @@ fn Tree.consider_window(edit self, low: Cell, high: Cell, count: Int) {
 fn Tree.grow_if_worth_it(edit self, wanted: Bounds, blocks: Int) -> Bool {
   if not @window.is_open() { return false }
   @trim_window()
-  grown = @window.plot().grown_to(wanted)
-  loses_headroom = @window.plot().can_have_headroom() and not grown.can_have_headroom()
-  if loses_headroom or not is_worth_it(grown, blocks) { return false }
+  grown = @window.plot().grown_to(wanted) else return false
+  if not is_worth_it(grown, blocks) { return false }
   @grow_window(grown)
   true
 }

@@ -142,15 +142,31 @@ pub fn Bounds.with_headroom(self) -> Bounds {
   taller
 }
 
-pub fn Bounds.can_have_headroom(self) -> Bool {
+fn Bounds.can_have_headroom(self) -> Bool {
   @chunk_count() + @chunks_along(0) * @chunks_along(2) <= max_chunks
 }
 
 // Joins them, with room to spare on each side that has to move, so that growing is seldom needed.
-pub fn Bounds.grown_to(self, other: Bounds) -> Bounds {
+// Near a window's largest size there's less to spare. Returns none if a window can't be so large,
+// or would lose its headroom.
+pub fn Bounds.grown_to(self, other: Bounds) -> Bounds? {
+  if not @can_become(@joined(other)) { return none }
+  for share in [4, 16, 64, 256] {
+    grown = @joined_with_spare(other, share)
+    if @can_become(grown) { return grown }
+  }
+
+  @joined(other)
+}
+
+fn Bounds.can_become(self, grown: Bounds) -> Bool {
+  if @can_have_headroom() { grown.can_have_headroom() } else { grown.chunk_count() <= max_chunks }
+}
+
+fn Bounds.joined_with_spare(self, other: Bounds, share: Int) -> Bounds {
   var grown = @joined(other)
   for axis in 0..3 {
-    spare = @chunks_along(axis) / 4 * chunk_width
+    spare = @chunks_along(axis) / share * chunk_width
     if grown.low[axis] < @low[axis] {
       grown.low[axis] = max(grown.low[axis] - spare, -world_radius)
     }

@@ -250,7 +250,10 @@ fn teleport_between_slabs() {
 
 fn join_outposts() {
   fresh = new_land()
-  for far in [2560, 2816, 3584, 4608] {
+
+  // The last two make the widest areas that can have headroom, and that can be in the window at
+  // all.
+  for far in [2560, 2816, 3584, 4608, 13_056, 16_128] {
     outpost = Place { x: far, z: far }
     var world = new_land()
     build_land(edit world, outpost)
