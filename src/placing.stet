@@ -71,8 +71,13 @@ fn Tree.extend_area(edit self, added: Bounds) {
   if @area.gap_to(added) > widest_gap { return }
   var wider = @area.joined(added), joined_count = 0
   while wider != @area {
+    invariant wider.holds(@area)
+    decreases room_around(@area)
+
     searched = surroundings(replace(edit @area, wider))
     for chunk in @tallies_of(@chunks_in(surroundings(wider), except: searched)) {
+      invariant wider.holds(@area)
+
       wider = wider.joined(chunk.bounds())
       joined_count += chunk.block_count
     }
@@ -80,6 +85,11 @@ fn Tree.extend_area(edit self, added: Bounds) {
 
   if joined_count == 0 or @window.plot().holds(@area) { return }
   if not @grow_if_worth_it(@area, @block_count()) { @review_early(joined_count) }
+}
+
+spec fn room_around(bounds: Bounds) -> Int {
+  Bounds { low, high } = bounds
+  6 * world_radius + low[0] + low[1] + low[2] - high[0] - high[1] - high[2]
 }
 
 // Called after `count` blocks were added within these bounds.

@@ -10,14 +10,14 @@ import ./path {
   Ray, cells_are_in_order, ends_are_met, level_is_between, meets_around, span_is_between_ends,
   step_skips_nothing,
 }
-import ./space { cell_holding }
+import ./space { Axis, cell_holding }
 import ./ray { is_first_block, is_unblocked }
 import ./tree { Slot }
 import ./window {
   LowLevel, spot_is_its_fields, halfway, is_level_with, region_has_its_slots, inner,
   slot_has_its_cells, Region, Spot, Window, digits_decide, field_of, is_in_node, is_near_world,
   node_is_shared, region_has_its_cuboid, slot_in, spot_is_right, spot_of_slot, spots_add,
-  packing_keeps_fields, is_spot,
+  packing_keeps_fields, is_spot, extent_has_block,
 }
 
 // A block of the window that counts is on the ray.
@@ -122,7 +122,7 @@ pub proof fn span_has_stops(view: Filtered, ray: Ray, region: Region, leaf: [Int
   }
 }
 
-pub proof fn span_has_chunk(window: Window, ray: Ray, region: Region, chunk: [Int; 3]) {
+proof fn span_has_chunk(window: Window, ray: Ray, region: Region, chunk: [Int; 3]) {
   require is_span(window, ray, region), is_near_world(chunk), is_in_node(chunk, chunk, 1)
   claim region.widened().has(window.spot_for(chunk))
     == (window.covers(chunk) and ray.spans(chunk, 16))
@@ -140,6 +140,89 @@ pub proof fn span_has_chunk(window: Window, ray: Ray, region: Region, chunk: [In
       == (field_of(wide.low, axis) <= chunk[axis] - window.low[axis] <= field_of(wide.high, axis))
   } by {
     level_is_between(ray, chunk, 16, axis)
+    cases axis
+  }
+}
+
+// The lead is the part of a ray's span that's before it has passed all of the window's blocks.
+pub spec fn is_lead(window: Window, ray: Ray, span: Region, lead: Region) -> Bool {
+  opaque
+
+  window.keeps_blocks(span, lead) and every axis in 0..3 {
+    field_of(lead.low, axis)
+      <= ray.first_cell()[axis] - window.low[axis]
+      <= field_of(lead.high, axis)
+  }
+}
+
+pub proof fn lead_has_chunk(view: Filtered, ray: Ray, span: Region, lead: Region, chunk: [Int; 3]) {
+  spec window = view.tree.window
+
+  require is_span(window, ray, span), is_lead(window, ray, span, lead)
+  require is_near_world(chunk), is_in_node(chunk, chunk, 1)
+
+  spec is_spanned = window.covers(chunk) and ray.spans(chunk, 16)
+  spec wide = lead.widened()
+  claim if wide.has(window.spot_for(chunk)) {
+    is_spanned
+  } else if is_spanned and window.is_tidy() and is_clear_before(view, ray, chunk) {
+    is_all_clear(view, ray)
+  }
+
+  unfold is_lead(window, ray, span, lead)
+  unfold window.spot_for(chunk)
+  spec at = [chunk[0] - window.low[0], chunk[1] - window.low[1], chunk[2] - window.low[2]]
+  span_has_chunk(window, ray, span, chunk)
+  region_has_its_cuboid(span.widened(), at[0], at[1], at[2])
+  region_has_its_cuboid(wide, at[0], at[1], at[2])
+  prove every axis in 0..3 {
+    field_of(span.widened().low, axis) <= field_of(wide.low, axis)
+      and field_of(wide.high, axis) <= field_of(span.widened().high, axis)
+  }
+
+  if is_spanned and window.is_tidy() and is_clear_before(view, ray, chunk) {
+    prove every cell: [Int; 3] {
+      if blocks(view, ray, cell) { wide.has(window.spot_for(chunk)) }
+    } by {
+      extent_has_block(window, cell)
+      prove ray.spans(cell, 1) and ray.is_no_later(chunk, chunk_around(cell))
+      prove every axis in 0..3 {
+        field_of(wide.low, axis) <= at[axis] <= field_of(wide.high, axis)
+      } by {
+        lead_is_level(window, ray, span, lead, chunk, cell, axis)
+      }
+    }
+  }
+}
+
+// A chunk is between the ray's start and a block, and the lead has both of those.
+proof fn lead_is_level(
+  window: Window,
+  ray: Ray,
+  span: Region,
+  lead: Region,
+  chunk: [Int; 3],
+  cell: [Int; 3],
+  axis: Axis,
+) {
+  require is_span(window, ray, span), is_lead(window, ray, span, lead)
+  require window.covers(cell), window.extent.bounds.has(cell), ray.spans(cell, 1)
+  require ray.spans(chunk, 16), ray.is_no_later(chunk, chunk_around(cell))
+
+  spec (low, high) = (field_of(lead.low, axis), field_of(lead.high, axis))
+  claim low - 16 < chunk[axis] - window.low[axis] <= high
+
+  unfold is_lead(window, ray, span, lead)
+  level_is_between(ray, chunk, 16, axis)
+  level_is_between(ray, cell, 1, axis)
+  prove ray.is_level(cell, 1, axis) and ray.is_level(chunk, 16, axis) by { cases axis }
+  prove low <= ray.first_cell()[axis] - window.low[axis] <= high
+  prove low <= cell[axis] - window.low[axis] <= high by { cases axis }
+  prove if ray.travel[axis] < 0 {
+    chunk[axis] > cell[axis] - 16
+  } else {
+    chunk[axis] <= cell[axis]
+  } by {
     cases axis
   }
 }

@@ -563,12 +563,28 @@ pub inline fn Window.spot_nearest(self, cell: [Int; 3]) -> Spot {
 // On each axis, how far a move from one cell to another goes before it has passed all of the
 // window's blocks. The window itself may reach much further, to where blocks used to be.
 pub inline fn Window.farthest_spot(self, from: [Int; 3], to: [Int; 3]) -> Spot {
-  Bounds { low, high } = @extent.bounds
-  @spot_nearest([
-    min(max(to[0], min(low[0], from[0])), max(high[0] - 1, from[0])),
-    min(max(to[1], min(low[1], from[1])), max(high[1] - 1, from[1])),
-    min(max(to[2], min(low[2], from[2])), max(high[2] - 1, from[2])),
-  ])
+  proved require is_near_world(from)
+  claim if @is_open() {
+    is_spot(result) and every axis in 0..3 {
+      field_of(result, axis) == min(max(@farthest(from, to, axis) - @low[axis], 0), @size[axis] - 1)
+    }
+  }
+
+  @spot_nearest([@farthest(from, to, 0), @farthest(from, to, 1), @farthest(from, to, 2)])
+}
+
+inline fn Window.farthest(self, from: [Int; 3], to: [Int; 3], axis: Axis) -> Int {
+  (first, last) = (@extent.bounds.low[axis], @extent.bounds.high[axis] - 1)
+  min(max(to[axis], min(first, from[axis])), max(last, from[axis]))
+}
+
+// A part of a region leaves out only what's past all of the window's blocks.
+pub spec fn Window.keeps_blocks(self, whole: Region, part: Region) -> Bool {
+  part.is_valid() and every axis in 0..3 {
+    (low, high) = (field_of(whole.low, axis), field_of(whole.high, axis))
+    low <= field_of(part.low, axis) <= max(low, @extent.bounds.low[axis] - @low[axis])
+      and min(high, @extent.bounds.high[axis] - 1 - @low[axis]) <= field_of(part.high, axis) <= high
+  }
 }
 
 pub inline fn Window.cell_at(self, spot: Spot) -> Cell {

@@ -15,7 +15,7 @@ import ./ray
 import ./space { Point, block_size, cell_holding }
 import ./stops {
   clear_in_window_is_clear, first_in_window_is_first, has_stops, is_all_clear, is_clear_before,
-  is_clear_in, is_first_in, is_first_stop, is_span, blocks,
+  is_clear_in, is_first_in, is_first_stop, is_lead, is_span, blocks,
 }
 import ./tree { Slot }
 import ./window {
@@ -106,8 +106,12 @@ inline fn walk_cells(view: Filtered, from: Point, to: Point, first: Spot, last: 
     }
 
     course.step()
-    proof stops.clear_cell_is_passed(view, path, cell, course.cube)
-    proof spot_is_right(window, course.cube)
+    proof {
+      stops.clear_cell_is_passed(view, path, cell, course.cube)
+      spots_add(window, cell, course.cube)
+      spot_is_right(window, course.cube)
+    }
+
     if not window.has(course.spot) { return none }
   }
 }
@@ -143,8 +147,9 @@ simd fn walk_chunks(view: Filtered, from: Point, to: Point, first: Spot) -> Outc
   }
 
   prove is_span(window, path, scan.region)
-  farthest = window.farthest_spot(first_cell(from, to), first_cell(to, from))
-  chunks = Region.between(first, farthest).widened()
+  lead = Region.between(first, window.farthest_spot(first_cell(from, to), first_cell(to, from)))
+  prove is_lead(window, path, scan.region, lead)
+  chunks = lead.widened()
   var course = Course(from, travel, first, 4)
   var ahead = slots_onward(octant_of(travel), slot_at(first, 1))
   proof {
@@ -177,7 +182,7 @@ simd fn walk_chunks(view: Filtered, from: Point, to: Point, first: Spot) -> Outc
     course.step()
     proof {
       spots_add(window, chunk, course.cube)
-      stops.span_has_chunk(window, path, scan.region, course.cube)
+      stops.lead_has_chunk(view, path, scan.region, lead, course.cube)
       if window.is_tidy() { stops.clear_chunk_is_passed(view, path, chunk, course.cube) }
     }
 

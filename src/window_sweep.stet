@@ -118,6 +118,12 @@ inline fn Search.reach_in(self, window: Window) -> Region {
 
 // The same, without what's past all of the window's blocks, for a box that starts at `home`.
 inline fn Search.reach_among_blocks(self, window: Window, home: [Int; 3]) -> Region {
+  proved require @move().is_valid(), @has_bounds(), window.overlaps(@first_cell, @last_cell)
+  proved require home == @home()
+  claim every reach: Region {
+    if is_reach(window, self, reach) { window.keeps_blocks(reach, result) }
+  }
+
   Region {
     low: window.farthest_spot(home, @first_cell),
     high: window.farthest_spot(home, @last_cell),

@@ -120,6 +120,13 @@ pub proof fn spot_is_right(window: Window, cell: [Int; 3]) {
   }
 }
 
+pub proof fn extent_has_block(window: Window, cell: [Int; 3]) {
+  require window.is_tidy(), window.has_block(cell)
+  claim window.extent.bounds.has(cell)
+
+  unfold window.is_tidy()
+}
+
 pub proof fn digits_decide(a: Slot, b: Slot) {
   require digit_of(a, 0) == digit_of(b, 0),
     digit_of(a, 1) == digit_of(b, 1),

@@ -379,15 +379,20 @@ proof fn grid_has_rivals(view: Filtered, search: Search, reach: Region, grid: Gr
   require search.has_bounds(),
     is_reach(window, search, reach),
     is_small(search.move()),
-    grid.reach == reach,
+    window.keeps_blocks(reach, grid.reach),
     grid.is_laid_out()
 
   claim grid.is_inside(window, search.move())
-    and grid.is_done_before(view, search.move(), search.best(), 0, 0, 0)
+  claim if window.is_tidy() {
+    grid.is_done_before(view, search.move(), search.best(), 0, 0, 0)
+  }
 
   prove every cell: [Int; 3] {
-    if is_rival(view, search.move(), search.best(), cell) { grid.is_left(window, cell, 0, 0, 0) }
+    if window.is_tidy() and is_rival(view, search.move(), search.best(), cell) {
+      grid.is_left(window, cell, 0, 0, 0)
+    }
   } by {
+    extent_has_block(window, cell)
     prove every axis in 0..3 { 0 <= grid.count(window, cell, axis) < grid.counts[axis] }
   }
 }
