@@ -196,10 +196,16 @@ fn Tree.narrow_clearing(edit self, cell: Cell) {
 fn Tree.widen_clearing(edit self, cell: Cell) {
   if @loose_count == 0 or not @window.is_open() { return }
   gone = Bounds.around(cell, cell)
-  var wider = @clearing, visits = 0
+  near = gone.expanded(chunk_width)
+  var wider = @clearing, narrower = @clearing, visits = 0
   for axis in 0..3 {
-    if wider.low[axis] == gone.high[axis] { wider.low[axis] = -world_radius }
-    if wider.high[axis] == gone.low[axis] { wider.high[axis] = world_radius }
+    if @clearing.low[axis] == gone.high[axis] {
+      (wider.low[axis], narrower.low[axis]) = (-world_radius, near.high[axis])
+    }
+
+    if @clearing.high[axis] == gone.low[axis] {
+      (wider.high[axis], narrower.high[axis]) = (world_radius, near.low[axis])
+    }
   }
 
   @explore(@trunk(), branch => {
@@ -210,12 +216,8 @@ fn Tree.widen_clearing(edit self, cell: Cell) {
     visits <= most_visits_to_widen
   })
 
-  if visits <= most_visits_to_widen {
-    @clearing = wider
-  } else {
-    // It backs away, so that more edits at that place don't repeat the search.
-    @clearing = @clearing.without(gone.expanded(chunk_width), @window.bounds())
-  }
+  // If it gives up, the side backs away, so that more edits at that place don't repeat the search.
+  @clearing = if visits <= most_visits_to_widen { wider } else { narrower }
 }
 
 fn Tree.resize_window(edit self, plot: Bounds) {

@@ -605,3 +605,14 @@ test "only the blocks that are still there hold the clearing in" (seed: Int) {
     }
   }
 }
+
+test "a search to widen the clearing gives up beside a wide land, and doesn't start again" {
+  var tree = Tree.new()
+  tree.fill(Cell(0, 0, 0), Cell(63, 15, 63), 1)
+  tree.fill(Cell(90_000, 0, 0), Cell(90_000, 0, 9999), 1)
+  for _ in 0..3 {
+    tree.set(Cell(48_000, 0, 0), 2)
+    _ = tree.erase(Cell(48_000, 0, 0))
+    expect tree.clearing == Bounds { ..whole_world, high: [47_984, world_radius, world_radius] }
+  }
+}
