@@ -212,19 +212,9 @@ proof fn lead_is_level(
   spec (low, high) = (field_of(lead.low, axis), field_of(lead.high, axis))
   claim low - 16 < chunk[axis] - window.low[axis] <= high
 
-  unfold is_lead(window, ray, span, lead)
-  level_is_between(ray, chunk, 16, axis)
-  level_is_between(ray, cell, 1, axis)
-  prove ray.is_level(cell, 1, axis) and ray.is_level(chunk, 16, axis) by { cases axis }
+  prove ray.is_level(cell, 1, axis) and ray.is_level(chunk, 16, axis)
   prove low <= ray.first_cell()[axis] - window.low[axis] <= high
-  prove low <= cell[axis] - window.low[axis] <= high by { cases axis }
-  prove if ray.travel[axis] < 0 {
-    chunk[axis] > cell[axis] - 16
-  } else {
-    chunk[axis] <= cell[axis]
-  } by {
-    cases axis
-  }
+  prove low <= cell[axis] - window.low[axis] <= high
 }
 
 // The line's mask has each block of a node that's on the ray, and so does the node's own mask.

@@ -30,9 +30,9 @@ import ./tree {
   slot_width,
 }
 import ./window {
-  Chunk, LowLevel, Region, Spot, Window, extent_has_block, field_bits, field_of, inner, is_in_node,
-  is_level_with, is_spot, packed, reading_is_right, region_has_its_slots, slot_has_its_cells,
-  slot_in, slot_is_inner, spot_is_right, spot_of_slot, spots_add,
+  Chunk, LowLevel, Region, Spot, Window, field_bits, field_of, inner, is_in_node, is_level_with,
+  is_spot, packed, reading_is_right, region_has_its_slots, slot_has_its_cells, slot_in,
+  slot_is_inner, spot_is_right, spot_of_slot, spots_add,
 }
 
 // Where a box ended up, and what stopped it, if anything did.

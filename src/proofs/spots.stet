@@ -123,8 +123,6 @@ pub proof fn spot_is_right(window: Window, cell: [Int; 3]) {
 pub proof fn extent_has_block(window: Window, cell: [Int; 3]) {
   require window.is_tidy(), window.has_block(cell)
   claim window.extent.bounds.has(cell)
-
-  unfold window.is_tidy()
 }
 
 pub proof fn digits_decide(a: Slot, b: Slot) {

@@ -392,7 +392,6 @@ proof fn grid_has_rivals(view: Filtered, search: Search, reach: Region, grid: Gr
       grid.is_left(window, cell, 0, 0, 0)
     }
   } by {
-    extent_has_block(window, cell)
     prove every axis in 0..3 { 0 <= grid.count(window, cell, axis) < grid.counts[axis] }
   }
 }
