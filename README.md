@@ -141,25 +141,29 @@ For the last column, run it with the argument `leaves`. A filter has to look up 
 | Slide a player by a fraction of a block | 40 ns | 60 ns | 70 ns |
 | `overlaps` on a player | 20 ns | 40 ns | 45 ns |
 
-Water that's a random mix of eight kinds takes a ray up to 600 ns. With a box as large as the world, `each_in` is as quick as `each`. If its filter counts only the game's leaves, it takes 40 ms.
+A ray through passed water takes at most ten times as long as in air if it's a mix of up to four kinds, and twenty times with more. In a random mix of eight, one has taken 1,800 ns. With a box as large as the world, `each_in` is as quick as `each`. If its filter counts only the game's leaves, it takes 40 ms.
 
 A step height adds next to nothing to a slide that meets no wall. One that does meet a wall is worked out a second time, unless its motion is upward, and takes about 750 ns if it steps (test/walking.stet).
 
-Those times come from the *window*, a grid that leads straight to the tree's lowest nodes. It covers one cuboid of the world, and grows and moves by itself as you build and erase. Some calls go down from the tree's root, which gives the same answers in two to five times as long:
+Those times come from the *window*, a grid that leads straight to the tree's lowest nodes. It covers one cuboid of the world, with at least 16 blocks of *headroom* over the main area's highest block, so walking is as fast at any height. It grows, shrinks and moves by itself as you build and erase. Some calls go down from the tree's root, which gives the same answers in two to ten times as long:
 - Any in a world of scattered blocks, or on all but one of several distant islands.
 - A ray that starts outside the window, or has gone about 2,000 blocks in it.
-- A ray or a box that's partly outside the window, and reaches as far out as some other block that's there, or lately was.
+- A ray or a box that's partly outside the window, and reaches as far out as some other block that's there. An erased block can go on counting until later edits, but only if a wide area is about as far out as it was, or further.
 - Any with a box that's over 4 blocks wide, or that moves over 80.
 
-**An area that has seven eighths of the world's blocks is the fast one,** whatever was built and erased before. An area is a group of blocks with no gap of over 256 in it. So for a teleport, load the new land and erase the old in either order, and there's nothing else to do. Until one area has that much, any of them may be slower, and the window doesn't go back and forth with your edits. The rule has these limits:
-- The area has to be built up: at least 256 blocks, in more than one 16 x 16 x 16 region, and on average 64 for each region of the cuboid around it. A thin tower or road that takes it past that may be left out. The world as a whole needs over two blocks for each node, which only a great deal of dust would spoil.
-- If stray blocks have stretched the window as far as it goes, it drops them when the area grows. But if that keeps happening, a few of the area's newest blocks may have to wait for more edits.
+A slide is also several times as slow if its box is partly outside the window, as it may be at the very edge of a land. **While a block stands high in the sky, long upward rays may be slower,** by about 5 ns for each 16 blocks up to it. The same goes for one that's far below or to the side. They're fast again as soon as it's erased.
 
-To keep the rule, an edit now and then takes a pass over the tree: when the world has doubled, when a seventh of it has been erased, or when the window can't grow. That takes about 0.1 ms for each million blocks of solid land, or up to 1 ms if the window then moves. It never happens while every block is in the window.
+**An area that has seven eighths of the world's blocks is the fast one,** whatever was built and erased before. An area is a group of blocks with no gap of over 256 in it, so an outpost is fast as soon as it's joined to home. For a teleport, load the new land and erase the old in either order, and there's nothing else to do. Until one area has that much, any of them may be slower, and the window doesn't go back and forth with your edits. The rule has these limits:
+- The area has to be built up: at least 256 blocks, in more than one 16 x 16 x 16 region, and on average 64 for each region of the cuboid around it. A thin tower or road that takes it past that may be left out. The world as a whole needs over two blocks for each node, which only a great deal of dust would spoil.
+- **That cuboid can have at most 2,097,152 regions,** which is 16,384 blocks square for land from y = 0 to 31. It has no headroom if one more layer of regions would take it past that, which for such land is over 13,376 square. Walking is then slower within two blocks of the cuboid's top.
+- If stray blocks have stretched the window as far as it goes, it drops them when the area grows. But if that keeps happening, or the area keeps growing at nearly the largest size, a few of its newest blocks may have to wait for more edits.
+- If it's made by joining areas none of which was the largest, some of them may have to wait too.
+
+To keep the rule, an edit now and then takes a pass over the tree: when the world has doubled, when a seventh of it has been erased, or when the window can't grow. That takes about 0.1 ms for each million blocks of solid land, or up to 1 ms if the window then moves. It never happens while the window has every block, and headroom over them. The window also takes such a pass when it grows or shrinks. Setting and erasing a block in the sky, over and over, takes about 0.3 µs each time.
 
 bench/main.stet times some unusual worlds. Among 100,000 blocks that are scattered through the whole world, a ray across it takes 4 µs and a sweep 12 µs.
 
-Memory depends on how mixed the blocks are. In the window, each 16 x 16 x 16 region with any block takes 1 KB, or half that if it's full. A 4 x 4 x 4 region takes no more for one kind of block and two stray ones, 24 bytes more for up to four kinds, and 128 for any others. It gives that room back as kinds are erased or replaced.
+Memory depends on how mixed the blocks are. In the window, each 16 x 16 x 16 region with any block takes 1 KB, or half that if it's full. A 4 x 4 x 4 region takes no more for one kind of block and two stray ones, 24 bytes more for up to four kinds, and 128 for any others. It gives that room back as kinds are erased or replaced. The window gives its room back to the system once erasing leaves it needing under half, so a teleport frees the old land's wherever you arrive. The tree keeps its spare nodes and the room for mixed kinds, for later edits. After a plain land 2,048 blocks square, that's 0.5 MB.
 
 `fill` has no limit, and stores every region that it's given: a floor of 1,024 x 1,024 takes 4.5 MB. **Running out of memory ends the program,** and can't be caught. A floor as wide as the world will do that, so check a size that comes from a player.
 
@@ -199,8 +203,9 @@ The rest is only tested, on generated worlds that are full of ties, with the win
 - All six queries skip empty space, with a window and without (7, also timed by test/empty_space.stet).
 - Worlds with the same cells give the same answers, count of nodes and order of `each`, wherever their windows are (8).
 - The area with seven eighths of the blocks is in the window after each drawn history of edits, and distant blocks don't send its queries to the tree's root. test/teleport.stet times all six queries after teleports, and edits that go back and forth, and checks that the memory levels off (6, 9).
+- A player on the main area is in the window at any height, and so are outposts once they're joined to it. Drawn teleports give back their memory wherever the pad is. test/ordinary_land.stet times walking at each height and at outposts up to the largest size, and rays after drawn blocks are built and erased (6, 7, 9).
 - test/game.stet plays the whole benchmark, and compares a checksum of its answers with the one from before the window was added. It does so again with a filter that passes a kind that isn't there, and checks that passing leaves doesn't double a tick.
-- test/water.stet checks that a ray or a slide in passed water takes at most ten times as long as in air, and that `overlaps` is about as quick as a slide.
+- test/water.stet checks that a ray or a slide in passed water takes at most ten times as long as in air, and that `overlaps` is about as quick as a slide. Its water has up to two kinds.
 - A new program that adds the package can be proved and released with nothing cached (12). test/release_example.sh releases the first example, and test/prove_all_calls.sh proves a program that makes every call. The scripts in slow/ release each query alone and in drawn mixes, and compare releases with ordinary builds. Run those by hand after you change a proof.
 
 In `get`, `each`, `each_in` and the edits, indexes and arithmetic that the compiler can't prove safe are checked at run time. `stet add` counts guards and loops without using any claims, so its numbers also take in some that are proved as above. A program that says `must terminate` is refused at some of those loops. Nor can your own `claim terminates` be proved of a function that calls `can_see`, though it can for the other queries.
