@@ -122,7 +122,7 @@ pub proof fn span_has_stops(view: Filtered, ray: Ray, region: Region, leaf: [Int
   }
 }
 
-proof fn span_has_chunk(window: Window, ray: Ray, region: Region, chunk: [Int; 3]) {
+pub proof fn span_has_chunk(window: Window, ray: Ray, region: Region, chunk: [Int; 3]) {
   require is_span(window, ray, region), is_near_world(chunk), is_in_node(chunk, chunk, 1)
   claim region.widened().has(window.spot_for(chunk))
     == (window.covers(chunk) and ray.spans(chunk, 16))
