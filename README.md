@@ -112,7 +112,7 @@ When the box is about to be stopped on x or z, the ledge's top is the highest to
 It then rises straight up to the ledge's top, and carries on with the rest of its x and z motion. That face isn't reported as a stop. Any downward motion ends there, and is reported as stopped by the ground. **A slide that takes no step gives just the answer that it would with no step height.**
 
 ## Positions
-A `Cell` is counted in blocks, from -524,288 to 524,287 on each axis. A `Point` or a `Motion` is counted in units, 1,024 to a block, so which block is hit never depends on rounding. `from_blocks` and `to_blocks` convert from and to floats. `from_blocks`, `moved`, `sweep` and `slide` fail with `OutsideWorld` rather than leave the world. Building a `Cell` or a `Point` out of range panics, as does a `Hitbox` with no volume, so check outside numbers with `CellCoordinate.of` or `Coordinate.of`.
+A `Cell` is counted in blocks, from -524,288 to 524,287 on each axis. A `Point` or a `Motion` is counted in units, 1,024 to a block, so which block is hit never depends on rounding. `from_blocks` and `to_blocks` convert from and to floats. `from_blocks`, `moved`, `sweep` and `slide` fail with `OutsideWorld` rather than leave the world, even if a block would have stopped the box first. Building a `Cell` or a `Point` out of range panics, as does a `Hitbox` with no volume, so check outside numbers with `CellCoordinate.of` or `Coordinate.of`.
 
 ## Edges and corners
 With a filter, these rules are about just the blocks that count.
@@ -133,7 +133,7 @@ bench/game/main.stet builds a landscape of 50 million blocks with caves, ore, tr
 | Ray of up to 1,000 blocks | 500 | 430 ns | 530 ns |
 | Sweep a small box up to 32 blocks | 500 | 430 ns | 480 ns |
 
-For the last column, run it with the argument `leaves`. A filter has to look up the kinds of the blocks that a query comes to, so that tick takes about one and a half times as long. Passed blocks take time too, though empty space takes none. test/water.stet times a lake that fits in the cache:
+For the last column, run it with the argument `leaves`. A filter has to look up the kinds of the blocks that a query comes to, so that tick takes about one and a half times as long, and at most twice. Passed blocks take time too, though empty space takes none. test/water.stet times a lake that fits in the cache:
 
 | Call | In air | In passed water | With weeds in it |
 |-|-:|-:|-:|
@@ -143,7 +143,7 @@ For the last column, run it with the argument `leaves`. A filter has to look up 
 
 A ray through passed water takes at most ten times as long as in air if it's a mix of up to four kinds, and twenty times with more. In a random mix of eight, one has taken 1,800 ns. With a box as large as the world, `each_in` is as quick as `each`. If its filter counts only the game's leaves, it takes 40 ms.
 
-A step height adds next to nothing to a slide that meets no wall. One that does meet a wall is worked out a second time, unless its motion is upward, and takes about 750 ns if it steps (test/walking.stet).
+A step height costs nothing if you don't give one, and adds next to nothing to a slide that meets no wall. One that does meet a wall is worked out a second time, unless its motion is upward, and takes about 750 ns if it steps (test/walking.stet).
 
 Those times come from the *window*, a grid that leads straight to the tree's lowest nodes. It covers one cuboid of the world, with at least 16 blocks of *headroom* over the main area's highest block, so walking is as fast at any height. It grows, shrinks and moves by itself as you build and erase. Some calls go down from the tree's root, which gives the same answers in two to ten times as long:
 - Any in a world of scattered blocks, or on all but one of several distant islands.
@@ -178,15 +178,15 @@ Proved, for a sound world, wherever its window is, and with any filter or none. 
 - `sweep` stops at the first block in the box's way, by the same rule, and goes all the way if there's none. A box that starts in no block passes through none, and ends in none, even after its place is rounded (3).
 - `sweep` is only stopped by a block that the box would have entered, and never at a face that another block covers (4).
 - `slide` leaves a box where it is if it starts in a block. Any other box ends in no block, at a place that it can reach without passing through one (3). That takes at most four straight moves, none of which goes against its motion. With a step, it takes up to four on each side of a clear rise by `stepped`.
-- Apart from that rise, a slide goes no further than its motion on any axis. It never raises a box by more than its upward motion or the step height, whichever is more (13).
+- Apart from that rise, a slide goes no further than its motion on any axis. It never raises a box by more than its upward motion or the step height, whichever is more (11).
 - A slide goes all the way, with no step, if there's no block in the cuboid around its move. **If there is one, as when gravity presses a player to the ground, that the box moves at all is only tested.**
-- `overlaps` says whether a box is in any block, and `sweep` and `slide` find a box stuck just when it is (11).
+- `overlaps` says whether a box is in any block, and `sweep` and `slide` find a box stuck just when it is (3).
 
 Proved, for any world:
 - A filter counts just the kinds that its list says.
 - No edit runs forever, and nor does `cast`, `can_see`, `sweep`, `slide` or `overlaps`.
 - Those five queries can only panic in reading a stored node or block, or, for those with a box, by running out of stack. That neither happens is only tested. They recurse no deeper than the tree.
-- `stepped` is never more than the step height, and is 0 if the motion is upward (13). If it's 0, the whole answer is the one that the slide gives with no step height (14).
+- `stepped` is never more than the step height, and is 0 if the motion is upward. If it's 0, the whole answer is the one that the slide gives with no step height (11).
 - `sweep` and `slide` fail just when the motion would end outside the world, whatever the step height. Moving a point is exact, and fails in the same way.
 - The rule for edges and corners is the order in which a ray that's moved by a hair would cross the planes between cells.
 
@@ -197,7 +197,7 @@ The rest is only tested, on generated worlds that are full of ties, with the win
 - Just where a slide stops, which faces it reports, and that it doesn't catch on seams (4). It's compared with sweeping again and again.
 - When a box steps, and just where a step ends. It's compared with a plain version on rough ground. test/walking.stet walks over the benchmark's hills, and checks that a step height doesn't slow a slide that meets no wall.
 - That a query's whole answer with a filter, including those details, is the one from a copy of the world with the passed blocks erased, and that queries with different filters can run at once (10).
-- Everything that `each_in` visits, its order, and that it agrees with `overlaps` (11). It's compared with picking the box's blocks out of `each`.
+- Everything that `each_in` visits, its order, and that it agrees with `overlaps` (3). It's compared with picking the box's blocks out of `each`.
 - Edits match a Map, and keep the world sound (5). After them the tree has just the nodes that its blocks need, each region has just the room that its kinds need, and all other room is free to be used again (6).
 - Ground that's built ahead and erased behind stays within 1% of its first size, over 32,768 blocks of travel. With a block left behind it grows by under a byte for each block, and then levels off (6, in test/streaming.stet). Smaller tests show that edits far away don't change this.
 - All six queries skip empty space, with a window and without (7, also timed by test/empty_space.stet).
