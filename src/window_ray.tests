@@ -1,4 +1,5 @@
 import random
+import ../tests/fixtures { offset }
 import ./filter { no_filter }
 import ./space { Cell, Hitbox, Motion }
 import ./sweep { is_swept_in_window }
@@ -12,15 +13,6 @@ fn distant_cell(edit rng: random.Rng) -> Cell {
   }
 
   Cell(axes[0], axes[1], axes[2])
-}
-
-fn offset(edit rng: random.Rng, blocks: Int) -> Motion {
-  units = blocks * block_size
-  Motion {
-    x: rng.between(-units, units),
-    y: rng.between(-units, units),
-    z: rng.between(-units, units),
-  }
 }
 
 test "distant blocks never send a query at the main area down from the tree's root" (seed: Int) {

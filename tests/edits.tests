@@ -1,5 +1,6 @@
 import random
 import voxels { Cell, World }
+import ./fixtures { Found }
 
 test "a cell holds what was last put there" {
   var world = World.new()
@@ -116,8 +117,6 @@ test "a stray block takes no room, even if it's set before the others" {
   for x in 1..4 { world.fill(Cell(x, 0, 0), Cell(x, 3, 3), 1) }
   expect world.storage_bytes() == World.new().storage_bytes()
 }
-
-data Found { cell: Cell }
 
 test "each stops at its closure's first failure" {
   var world = World.new()

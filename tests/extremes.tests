@@ -4,10 +4,9 @@ import parallel
 import random
 import voxels { Cell, Face, Hitbox, Motion, Point, World, world_radius }
 import ../voxels { open_window }
+import ./fixtures { edge }
 import ./plain { Blocks }
 import ./scenes { expect_hit, point_near, random_box_move, random_move, random_scene }
-
-const edge = world_radius * 1024
 
 // A block at each of two far corners gives it the tallest tree.
 fn with_corners(cells: [[Int; 3]]) -> (World, Blocks) {

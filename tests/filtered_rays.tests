@@ -1,11 +1,10 @@
 import random
 import voxels { Cell, Face, Filter, Hit, Point, World }
 import ../voxels { open_window }
+import ./fixtures { at, pond }
 import ./plain
 import ./scenes { expect_hit, random_move }
-import ./sifted { Sifted, pond, random_sifted }
-
-fn at(x: F64, y: F64, z: F64) -> Point { Point.from_blocks(x, y, z) }
+import ./sifted { Sifted, random_sifted }
 
 fn summary(hit: Hit?) -> (Cell, u16, Face?, F64)? {
   hit.map(found => (found.cell, found.block, found.face, found.distance))

@@ -2,9 +2,10 @@ import parallel
 import random
 import voxels { Cell, Face, Filter, Hit, Motion, Sweep }
 import ../voxels { open_window }
+import ./fixtures { player_at, pond }
 import ./plain { Slid }
 import ./scenes { described, expect_hit, random_box_move }
-import ./sifted { Sifted, player_at, pond, random_sifted, short_step }
+import ./sifted { Sifted, random_sifted }
 
 test "a player slides through grass and water as the filter says" {
   var world = pond()
@@ -37,12 +38,18 @@ test "of several blocks at one face, only those that count are reported" {
     == Sweep { box: end, hit: Hit { cell, block, face: Face.low_x, distance: 1.5, point: end.low } }
 }
 
+// The part of a motion that's within a block on each axis, which `slide` has its own code for.
+fn shortened(motion: Motion) -> Motion {
+  axes = motion.axes().map(n => n.clamp(-1024, 1024))
+  Motion { x: axes[0], y: axes[1], z: axes[2] }
+}
+
 test "a box with a filter moves as if the passed blocks had been erased" (seed: Int) {
   var rng = random.new(seed)
   Sifted { scene, filter, erased, counted } = random_sifted(edit rng)
   for n in 0..40 {
     (box, whole) = random_box_move(scene, edit rng)
-    motion = if n % 2 == 0 { whole } else { short_step(whole) }
+    motion = if n % 2 == 0 { whole } else { shortened(whole) }
     (swept, slid) = (scene.world.sweep(box, motion, filter), scene.world.slide(box, motion, filter))
     expect swept == erased.sweep(box, motion)
     expect described(slid) == described(erased.slide(box, motion))

@@ -1,21 +1,13 @@
 // Compares the queries with the plain versions on a corner of the benchmark's world.
 
-import random { Rng }
+import random
 import voxels { Cell, Hitbox, Motion }
 import ../bench/game/land
+import ./fixtures { offset }
 import ./plain { Blocks }
 import ./scenes { expect_hit, expect_slide }
 
 const width = 28
-
-fn offset(edit rng: Rng, reach: Int) -> Motion {
-  units = reach * 1024
-  Motion {
-    x: rng.between(-units, units),
-    y: rng.between(-units, units),
-    z: rng.between(-units, units),
-  }
-}
 
 // Asking every block is slow, so this picks out those that a box could reach.
 fn blocks_in_reach(blocks: Blocks, box: Hitbox, motion: Motion) -> Blocks {

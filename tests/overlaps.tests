@@ -1,20 +1,13 @@
 import random
 import voxels { Block, Cell, Filter, Hitbox, Motion, Point, World, world_radius }
 import ../voxels { open_window }
+import ./fixtures { Found, edge, player_at, pond, visits }
 import ./scenes { pick, point_near, random_box_move }
-import ./sifted { Sifted, player_at, pond, random_sifted }
-
-const edge = world_radius * 1024
+import ./sifted { Sifted, random_sifted }
 
 const everywhere = Hitbox {
   low: Point { x: -edge, y: -edge, z: -edge },
   high: Point { x: edge, y: edge, z: edge },
-}
-
-fn visits(world: World) -> List<(Cell, Block)> {
-  var all = List<(Cell, Block)>()
-  world.each((cell, block) => all.push((cell, block)))
-  all
 }
 
 fn visits_in(world: World, box: Hitbox, filter: Filter) -> List<(Cell, Block)> {
@@ -49,8 +42,6 @@ test "a box as large as the world visits what `each` does" {
   expect visits_in(World.new(), everywhere, Filter.passing([1])).is_empty()
   expect not World.new().overlaps(everywhere)
 }
-
-data Found { cell: Cell }
 
 test "a visit to a box stops at the first failure" {
   var count = 0

@@ -1,6 +1,7 @@
 import random
 import voxels { Cell, Face, Hit, Point, World }
 import ../voxels { open_window }
+import ./fixtures { at }
 import ./plain
 import ./scenes { edit_scene, expect_hit, point_near, random_move, random_scene }
 
@@ -9,8 +10,6 @@ fn world_of(cells: [Cell]) -> World {
   for cell in cells { world.set(cell, 1) }
   world
 }
-
-fn at(x: F64, y: F64, z: F64) -> Point { Point.from_blocks(x, y, z) }
 
 test "a ray reports the nearest block, its face and the distance" {
   var world = World.new()

@@ -1,8 +1,9 @@
 // Random worlds and points, chosen so that edges and corners are met all the time.
 
 import random { Rng }
-import voxels { Cell, Face, Hit, Hitbox, Motion, Point, Slide, World, world_radius }
+import voxels { Block, Cell, Face, Hit, Hitbox, Motion, Point, Slide, World, world_radius }
 import ../voxels { open_window }
+import ./fixtures { edge }
 import ./plain { Blocks, Slid, Stop, face_at }
 
 // The blocks are within `radius` cells of `center`, apart from a few strays.
@@ -28,7 +29,7 @@ pub fn random_scene(edit rng: Rng) -> Scene {
   if rng.chance(0.15) {
     lump = center.map(n => n + rng.between(-scene.radius, scene.radius))
     for n in 0..64 {
-      set(
+      put(
         edit scene,
         [(lump[0] & -4) + n % 4, (lump[1] & -4) + n / 4 % 4, (lump[2] & -4) + n / 16],
         9,
@@ -39,7 +40,7 @@ pub fn random_scene(edit rng: Rng) -> Scene {
   // A stray block makes the tree taller.
   if rng.chance(0.3) {
     stray = [pick(edit rng, places), pick(edit rng, places), pick(edit rng, places)]
-    set(edit scene, stray, 0)
+    put(edit scene, stray, 0)
   }
 
   // A large world has a window, which may have all of its blocks or only some.
@@ -61,14 +62,14 @@ pub fn edit_scene(edit scene: Scene, edit rng: Rng) {
 
   var cell = copy scene.center
   for axis in 0..3 { cell[axis] += rng.between(-scene.radius, scene.radius) }
-  set(edit scene, cell, u16(rng.below(1000)))
+  put(edit scene, cell, u16(rng.below(1000)))
 }
 
-fn set(edit scene: Scene, near: [Int; 3], block: u16) {
-  var cell = near
-  for edit n in cell { n = n.clamp(-world_radius, world_radius - 1) }
-  scene.world.set(Cell(cell[0], cell[1], cell[2]), block)
-  scene.blocks[cell] = block
+// Sets the nearest cell that's in the world.
+pub fn put(edit scene: Scene, near: [Int; 3], block: Block) {
+  cell = cell_near(near, 0)
+  scene.world.set(cell, block)
+  scene.blocks[cell.axes()] = block
 }
 
 pub fn cell_near(center: [Int; 3], offset: Int) -> Cell {
@@ -82,11 +83,10 @@ fn some_block(scene: Scene, edit rng: Rng) -> [Int; 3] {
 
 // The nearest point that's in the world.
 pub fn point_near(units: [Int; 3]) -> Point {
-  limit = world_radius * 1024
   Point {
-    x: units[0].clamp(-limit, limit),
-    y: units[1].clamp(-limit, limit),
-    z: units[2].clamp(-limit, limit),
+    x: units[0].clamp(-edge, edge),
+    y: units[1].clamp(-edge, edge),
+    z: units[2].clamp(-edge, edge),
   }
 }
 

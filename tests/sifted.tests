@@ -1,9 +1,9 @@
 // Worlds with several kinds of block and a filter, beside the same worlds without what it passes.
 
 import random { Rng }
-import voxels { Block, Cell, Filter, Hitbox, Motion, Point, World }
+import voxels { Block, Cell, Filter, World }
 import ./plain
-import ./scenes { Scene, cell_near, pick, random_scene }
+import ./scenes { Scene, pick, put, random_scene }
 
 // `erased` and `counted` have just the blocks of the scene that the filter counts.
 pub data Sifted { scene: Scene, filter: Filter, erased: World, counted: plain.Blocks }
@@ -42,30 +42,4 @@ fn add_lump(edit scene: Scene, palette: [Block], edit rng: Rng) {
     cell = [low[0] + n % width, low[1] + n / width % width, low[2] + n / width / width]
     put(edit scene, cell, if rng.chance(strays) { palette[rng.below(palette.size)] } else { base })
   }
-}
-
-fn put(edit scene: Scene, near: [Int; 3], block: Block) {
-  cell = cell_near(near, 0)
-  scene.world.set(cell, block)
-  scene.blocks[cell.axes()] = block
-}
-
-// It has a floor, and along x there's grass, then water, then glass.
-pub fn pond() -> World {
-  var world = World.new()
-  world.fill(Cell(-8, -1, -8), Cell(8, -1, 8), 1)
-  world.set(Cell(1, 0, 0), 31)
-  world.fill(Cell(2, 0, -2), Cell(5, 2, 2), 9)
-  world.fill(Cell(7, 0, -2), Cell(7, 2, 2), 20)
-  world
-}
-
-pub fn player_at(x: F64, y: F64, z: F64) -> Hitbox {
-  Hitbox { low: Point.from_blocks(x, y, z), high: Point.from_blocks(x + 0.5, y + 1.75, z + 0.5) }
-}
-
-// The part of a motion that's within a block on each axis, which `slide` has its own code for.
-pub fn short_step(motion: Motion) -> Motion {
-  axes = motion.axes().map(n => n.clamp(-1024, 1024))
-  Motion { x: axes[0], y: axes[1], z: axes[2] }
 }

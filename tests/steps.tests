@@ -3,29 +3,21 @@ import voxels {
   Cell, Face, Filter, Hitbox, Motion, OutsideWorld, Point, World, block_size, world_radius,
 }
 import ../voxels { open_window }
+import ./fixtures { by, floor_with, player_at }
 import ./plain { Slid }
 import ./scenes { cell_near, described, pick, point_near }
-import ./sifted { player_at }
 
 type InBlocks = (F64, F64, F64)
 
 const origin = (0.0, 0.0, 0.0)
 const stride = (3.0, -0.25, 0.0)
 
-// A floor with a ledge on it from x = 2 to 6. A test that calls this runs with a window and
-// without.
-fn ledge() -> World {
-  var world = World.new()
-  world.fill(Cell(-8, -1, -8), Cell(8, -1, 8), 1)
-  world.fill(Cell(2, 0, -8), Cell(5, 0, 8), 2)
-  if each(false, true) { open_window(edit world, Cell(-9, -9, -9), Cell(9, 9, 9)) }
-  world
-}
-
-fn by(motion: InBlocks) -> Motion { Motion.from_blocks(motion.0, motion.1, motion.2) }
+// A floor with a ledge on it from x = 2 to 6.
+fn ledge() -> World { floor_with([(Cell(2, 0, -8), Cell(5, 0, 8))]) }
 
 fn walk(world: World, from: InBlocks, motion: InBlocks, step_height: Int = block_size) -> Slid {
-  described(world.slide(player_at(from.0, from.1, from.2), by(motion), step_height: step_height))
+  player = player_at(from.0, from.1, from.2)
+  described(world.slide(player, by(motion.0, motion.1, motion.2), step_height: step_height))
 }
 
 fn ended(at: InBlocks, blocks_stepped: Int, take faces: List<Face>) -> Slid {
@@ -50,7 +42,7 @@ test "a player steps up a ledge that's no higher than the step height" {
   }
 
   for height in [1023, 0] { expect walk(world, origin, stride, height) == at_the_wall() }
-  expect described(world.slide(player_at(0.0, 0.0, 0.0), by(stride))) == at_the_wall()
+  expect described(world.slide(player_at(0.0, 0.0, 0.0), by(3.0, -0.25, 0.0))) == at_the_wall()
 }
 
 test "a level walk steps with no stop, and touching a ledge isn't a step" {
@@ -98,12 +90,12 @@ test "passed blocks are neither a ledge nor ground" {
   world.fill(Cell(2, 1, -8), Cell(5, 1, 8), 31)
   expect walk(world, origin, stride) == at_the_wall()
 
-  (passed, motion, end): (List<u16>, InBlocks, Slid) = each(
-    ([31], stride, ended((3.0, 1.0, 0.0), 1, [:high_y])),
-    ([31, 2], stride, ended((3.0, 0.0, 0.0), 0, [:high_y])),
-    ([31, 1], (3.0, 0.0, 0.0), ended((1.5, 0.0, 0.0), 0, [:low_x])),
+  (passed, motion, end): (List<u16>, Motion, Slid) = each(
+    ([31], by(3.0, -0.25, 0.0), ended((3.0, 1.0, 0.0), 1, [:high_y])),
+    ([31, 2], by(3.0, -0.25, 0.0), ended((3.0, 0.0, 0.0), 0, [:high_y])),
+    ([31, 1], by(3.0, 0.0, 0.0), ended((1.5, 0.0, 0.0), 0, [:low_x])),
   )
-  slid = world.slide(player_at(0.0, 0.0, 0.0), by(motion), Filter.passing(passed), block_size)
+  slid = world.slide(player_at(0.0, 0.0, 0.0), motion, Filter.passing(passed), block_size)
   expect described(slid) == end
 }
 
@@ -111,7 +103,8 @@ test "a box doesn't step out of the top of the world" {
   var world = World.new()
   world.fill(Cell(-8, 524_286, -8), Cell(8, 524_286, 8), 1)
   world.fill(Cell(2, 524_287, -8), Cell(5, 524_287, 8), 2)
-  slid = world.slide(small_cube_at(0.0, 524_287.0, 0.0), by(stride), step_height: block_size)
+  slid =
+    world.slide(small_cube_at(0.0, 524_287.0, 0.0), by(3.0, -0.25, 0.0), step_height: block_size)
   expect slid.box == small_cube_at(1.5, 524_287.0, 0.0) and slid.stepped == 0
 }
 

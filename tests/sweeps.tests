@@ -1,6 +1,7 @@
 import random
 import voxels { Cell, Face, Hit, Hitbox, Motion, OutsideWorld, Point, Sweep, World }
 import ../voxels { open_window }
+import ./fixtures { by }
 import ./plain
 import ./scenes {
   edit_scene, expect_hit, expect_slide, pick, point_near, random_box_move, random_scene,
@@ -10,8 +11,6 @@ import ./scenes {
 fn cube_at(x: F64, y: F64, z: F64) -> Hitbox {
   Hitbox { low: Point.from_blocks(x, y, z), high: Point.from_blocks(x + 1.0, y + 1.0, z + 1.0) }
 }
-
-fn by(x: F64, y: F64, z: F64) -> Motion { Motion.from_blocks(x, y, z) }
 
 test "a falling box lands on a thin floor, however fast it is" {
   var world = World.new()

@@ -1,15 +1,10 @@
 // Where the window is, and how a world came to have its cells, mustn't show in any answer.
 
 import random { Rng }
-import voxels { Block, Cell, World, world_radius }
+import voxels { Cell, World, world_radius }
 import ../voxels { open_window }
+import ./fixtures { visits }
 import ./scenes { Scene, cell_near, described, pick, random_box_move, random_move, random_scene }
-
-fn visits(world: World) -> List<(Cell, Block)> {
-  var all = List<(Cell, Block)>()
-  world.each((cell, block) => all.push((cell, block)))
-  all
-}
 
 // The same cells, set in another order among blocks that are erased again, with the window moved.
 fn rebuilt(scene: Scene, edit rng: Rng) -> World {
