@@ -1,7 +1,7 @@
 import random
 import voxels { Cell, Face, Hit, Point, World }
 import ../voxels { open_window }
-import ./fixtures { at }
+import ./fixtures { at, floor_with }
 import ./plain
 import ./scenes { edit_scene, expect_hit, point_near, random_move, random_scene }
 
@@ -37,6 +37,28 @@ test "a ray that starts inside a block hits it, with no face" {
   expect world.cast(start, each(start, at(-9.0, 2.0, 0.5))) == inside
 }
 
+test "a hit's point is rounded toward the start of the ray" {
+  expect floor_with([]).cast(at(0.0, 1.0, 0.0), at(2.0, -2.0, -2.0)) is some(hit)
+    and (hit.cell, hit.face) == (Cell(0, -1, -1), Face.high_y)
+    and hit.point == Point { x: 682, y: 0, z: -682 }
+}
+
+test "a ray of no length on a plane is in the cell on the high side" {
+  (world, on_top, underneath) = (floor_with([]), at(0.5, 0.0, 0.5), at(1.0, -1.0, 1.0))
+  expect world.cast(on_top, on_top) is none
+  expect world.cast(underneath, underneath)
+    == Hit { cell: Cell(1, -1, 1), block: 1, face: none, distance: 0.0, point: underneath }
+}
+
+test "a ray from the sky hits the ground after a block up there is erased" {
+  var world = World.new()
+  world.fill(Cell(0, 0, 0), Cell(255, 19, 255), 1)
+  world.set(Cell(5, 1000, 5), 2)
+  _ = world.erase(Cell(5, 1000, 5))
+  expect world.cast(at(5.5, 920.0, 5.5), at(5.5, -80.0, 5.5)) is some(hit)
+    and (hit.cell, hit.face, hit.distance) == (Cell(5, 19, 5), Face.high_y, 900.0)
+}
+
 test "a ray may start or end on a surface" {
   world = world_of([Cell(0, 0, 0)])
   (surface, outside) =
@@ -47,7 +69,6 @@ test "a ray may start or end on a surface" {
     and hit.distance == 0.0
 }
 
-// NOTES.md asks the owner about this.
 test "a ray that starts on a seam and heads into the floor may report a covered face" {
   world = world_of([Cell(-1, -1, 0), Cell(0, -1, 0)])
   (x, cell, face) = each((1.0, Cell(0, -1, 0), Face.high_y), (-1.0, Cell(-1, -1, 0), Face.high_x))

@@ -1,9 +1,7 @@
 import random { Rng }
-import voxels {
-  Cell, Face, Filter, Hitbox, Motion, OutsideWorld, Point, World, block_size, world_radius,
-}
+import voxels { Cell, Face, Filter, Hitbox, Motion, OutsideWorld, World, block_size, world_radius }
 import ../voxels { open_window }
-import ./fixtures { by, floor_with, player_at }
+import ./fixtures { at, by, floor_with, player_at }
 import ./plain { Slid }
 import ./scenes { cell_near, described, pick, point_near }
 
@@ -20,9 +18,9 @@ fn walk(world: World, from: InBlocks, motion: InBlocks, step_height: Int = block
   described(world.slide(player, by(motion.0, motion.1, motion.2), step_height: step_height))
 }
 
-fn ended(at: InBlocks, blocks_stepped: Int, take faces: List<Face>) -> Slid {
+fn ended(end: InBlocks, blocks_stepped: Int, take faces: List<Face>) -> Slid {
   Slid {
-    box: player_at(at.0, at.1, at.2),
+    box: player_at(end.0, end.1, end.2),
     faces,
     is_stuck: false,
     stepped: blocks_stepped * block_size,
@@ -32,7 +30,7 @@ fn ended(at: InBlocks, blocks_stepped: Int, take faces: List<Face>) -> Slid {
 fn at_the_wall() -> Slid { ended((1.5, 0.0, 0.0), 0, [:low_x, :high_y]) }
 
 fn small_cube_at(x: F64, y: F64, z: F64) -> Hitbox {
-  Hitbox { low: Point.from_blocks(x, y, z), high: Point.from_blocks(x + 0.5, y + 0.5, z + 0.5) }
+  Hitbox { low: at(x, y, z), high: at(x + 0.5, y + 0.5, z + 0.5) }
 }
 
 test "a player steps up a ledge that's no higher than the step height" {
@@ -59,6 +57,13 @@ test "a ledge's top is that of the highest block that's met" {
   expect walk(world, origin, stride, 2 * block_size) == ended((3.0, 2.0, 0.0), 2, [:high_y])
 }
 
+test "a short box can't climb a ledge that's taller than itself" {
+  world = floor_with([(Cell(2, 0, -8), Cell(5, 1, 8))])
+  box = Hitbox { low: at(0.0, 0.0, 0.0), high: at(0.5, 1.0, 0.5) }
+  expect described(world.slide(box, by(3.0, -0.25, 0.0), step_height: 2 * block_size))
+    == Slid { box: box.moved(by(1.5, 0.0, 0.0)), faces: [:low_x, :high_y], is_stuck: false }
+}
+
 test "each slide climbs one stair" {
   var world = ledge()
   world.fill(Cell(3, 1, -8), Cell(5, 1, 8), 2)
@@ -77,6 +82,27 @@ test "a player who lands just as they reach a ledge steps up, from either side" 
   world = ledge()
   expect walk(world, (0.0, 0.5, 0.0), (3.0, -1.0, 0.0)) == ended((3.0, 1.0, 0.0), 1, [:high_y])
   expect walk(world, (7.5, 0.5, 0.0), (-3.0, -1.0, 0.0)) == ended((4.5, 1.0, 0.0), 1, [:high_y])
+}
+
+test "a player who lands just after touching a ledge steps in the next slide" {
+  world = ledge()
+  pace = (0.25, -0.25, 0.0)
+  expect walk(world, (1.5, 0.125, 0.0), pace) == at_the_wall()
+  expect walk(world, (1.5, 0.0, 0.0), pace) == ended((1.75, 1.0, 0.0), 1, [:high_y])
+}
+
+test "a step can end in the air, without ever being over the ledge" {
+  var world = floor_with([])
+  for cell in [Cell(1, 0, 1), Cell(1, 2, 0)] { world.set(cell, 2) }
+  expect walk(world, (0.5, 0.0, 0.5), (0.25, -0.25, 0.25))
+    == ended((0.5, 1.0, 0.75), 1, [:low_x, :high_y])
+}
+
+test "a step doesn't give back the motion on an axis that was stopped before it" {
+  var world = ledge()
+  world.fill(Cell(0, 0, 1), Cell(0, 1, 1), 2)
+  expect walk(world, (0.0, 0.0, 0.5), (3.0, -0.25, 1.0))
+    == ended((3.0, 1.0, 0.5), 1, [:high_y, :low_z])
 }
 
 test "a player doesn't step up to a slit that's too low" {

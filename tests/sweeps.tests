@@ -1,7 +1,7 @@
 import random
 import voxels { Cell, Face, Hit, Hitbox, Motion, OutsideWorld, Point, Sweep, World }
 import ../voxels { open_window }
-import ./fixtures { by }
+import ./fixtures { by, floor_with, player_at }
 import ./plain
 import ./scenes {
   edit_scene, expect_hit, expect_slide, pick, point_near, random_box_move, random_scene,
@@ -47,6 +47,15 @@ test "a box with a block inside it stays where it is" {
 test "a motion that would leave the world is refused" {
   motion = each(by(524_287.5, 0.0, 0.0), Motion { y: Int.min_value() })
   expect World.new().sweep(cube_at(0.0, 0.0, 0.0), motion) fails OutsideWorld {}
+}
+
+test "a fall that would end under the world is refused, though the floor is in its way" {
+  (world, start, end) = (floor_with([]), player_at(0.0, 5.0, 0.0), player_at(0.0, 0.0, 0.0))
+  (to_the_bottom, too_far) = (by(0.0, -524_293.0, 0.0), by(0.0, -524_294.0, 0.0))
+  expect world.sweep(start, to_the_bottom).box == end
+  expect world.slide(start, to_the_bottom).box == end
+  expect world.sweep(start, too_far) fails OutsideWorld {}
+  expect world.slide(start, too_far) fails OutsideWorld {}
 }
 
 test "a sweep agrees with asking every block, while the world is edited" (seed: Int) {
