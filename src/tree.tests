@@ -68,7 +68,40 @@ fn comes_before(a: Cell, b: Cell) -> Bool {
   (mine[2], mine[1], mine[0]) < (theirs[2], theirs[1], theirs[0])
 }
 
-fn expect_same(tree: Tree, model: Map<Cell, Block>) {
+// A tree and a Map that are given the same edits.
+type Twins { tree: Tree, model: Map<Cell, Block> }
+
+fn Twins.new() -> Twins { Twins { tree: Tree.new(), model: Map() } }
+
+fn Twins.set(edit self, cell: Cell, block: Block) {
+  @tree.set(cell, block)
+  @model[cell] = block
+}
+
+fn Twins.fill(edit self, low: Cell, high: Cell, block: Block) {
+  @tree.fill(low, high, block)
+  for cell in cells_between(low, high) { @model[cell] = block }
+}
+
+fn Twins.erase(edit self, cell: Cell) { expect @tree.erase(cell) == @model.swap_remove(cell) }
+
+fn Twins.erase_cuboid(edit self, low: Cell, high: Cell) {
+  for cell in cells_between(low, high) { @erase(cell) }
+}
+
+fn cells_between(low: Cell, high: Cell) -> List<Cell> {
+  var cells = List<Cell>()
+  for x in low.x..=high.x {
+    for y in low.y..=high.y {
+      for z in low.z..=high.z { cells.push(Cell(x, y, z)) }
+    }
+  }
+
+  cells
+}
+
+fn expect_same(twins: Twins) {
+  Twins { tree, model } = twins
   var visited = Map<Cell, Block>(), previous: Cell? = none
   tree.each((cell, block) => {
     visited[cell] = block
@@ -103,27 +136,26 @@ fn expect_same(tree: Tree, model: Map<Cell, Block>) {
 type Edit = set(Cell, Block) | erase(Cell) | erase_solid(u8)
 
 test "it behaves like a Map, with just the nodes that it needs" (edits: List<Edit>) {
-  var tree = Tree.new(), model = Map<Cell, Block>()
+  var twins = Twins.new()
   for change in edits {
     match change {
       :set(cell, block) => {
-        expect tree.get(cell) == model.get(cell)
-        tree.set(cell, block)
-        model[cell] = block
+        expect twins.tree.get(cell) == twins.model.get(cell)
+        twins.set(cell, block)
       }
-      :erase(cell) => expect tree.erase(cell) == model.swap_remove(cell)
-      :erase_solid(pick) => if model.size > 0 {
-        cell = model.keys()[Int(pick) % model.size]
-        expect tree.erase(cell) == model.swap_remove(cell)
+      :erase(cell) => twins.erase(cell)
+      :erase_solid(pick) => if twins.model.size > 0 {
+        cell = twins.model.keys()[Int(pick) % twins.model.size]
+        twins.erase(cell)
       }
     }
 
-    expect_same(tree, model)
+    expect_same(twins)
   }
 }
 
 test "crowded nodes fill up and empty again, at any level" (seed: Int) {
-  var rng = random.new(seed), tree = Tree.new(), model = Map<Cell, Block>(), cells = List<Cell>()
+  var rng = random.new(seed), twins = Twins.new(), cells = List<Cell>()
   spacing = 4.pow(rng.below(9))
   for n in 0..125 {
     cells.push(Cell((n % 5) * spacing, (n / 5 % 5) * spacing, -(n / 25) * spacing))
@@ -131,41 +163,36 @@ test "crowded nodes fill up and empty again, at any level" (seed: Int) {
 
   rng.shuffle(edit cells)
   for n, cell in cells {
-    tree.set(cell, u16(n))
-    model[cell] = u16(n)
-    if n % 31 == 0 { expect_same(tree, model) }
+    twins.set(cell, u16(n))
+    if n % 31 == 0 { expect_same(twins) }
   }
 
   rng.shuffle(edit cells)
   for n, cell in cells {
-    expect tree.erase(cell) == model.swap_remove(cell) and tree.get(cell) is none
-    if n % 31 == 0 { expect_same(tree, model) }
+    twins.erase(cell)
+    expect twins.tree.get(cell) is none
+    if n % 31 == 0 { expect_same(twins) }
   }
 }
 
 test "a fill sets just the cells of its cuboid" (seed: Int) {
-  var rng = random.new(seed), tree = Tree.new(), model = Map<Cell, Block>()
+  var rng = random.new(seed), twins = Twins.new()
   for _ in 0..6 {
     low = Cell(rng.between(-6, 2), rng.between(-6, 2), rng.between(26, 34))
     high = Cell(low.x + rng.below(6), low.y + rng.below(10), low.z + rng.below(3))
     block = u16(rng.below(6))
-    tree.fill(low, high, block)
-    fill_model(edit model, low, high, block)
+    twins.fill(low, high, block)
   }
 
-  expect_same(tree, model)
+  expect_same(twins)
 }
 
 test "a leaf takes just the room that its kinds need, as they come and go" (seed: Int) {
-  var rng = random.new(seed), tree = Tree.new(), model = Map<Cell, Block>()
+  var rng = random.new(seed), twins = Twins.new()
 
   // These make the tree tall enough for a window.
-  for cell in [Cell(-99, 0, 0), Cell(99, 0, 0)] {
-    tree.set(cell, 1)
-    model[cell] = 1
-  }
-
-  if rng.chance(0.5) { force_window(edit tree, Cell(0, 0, 0), Cell(0, 0, 0)) }
+  for cell in [Cell(-99, 0, 0), Cell(99, 0, 0)] { twins.set(cell, 1) }
+  if rng.chance(0.5) { force_window(edit twins.tree, Cell(0, 0, 0), Cell(0, 0, 0)) }
   kinds: [Block; 7] = [0, 65_535, 1, 64, 32_768, 7, 8]
   (kind_count, depth) = (rng.between(2, 7), rng.between(1, 4))
   for _ in 0..60 {
@@ -173,32 +200,18 @@ test "a leaf takes just the room that its kinds need, as they come and go" (seed
     high = Cell(rng.between(low.x, 3), rng.between(low.y, depth - 1), rng.between(low.z, depth - 1))
     block = kinds[rng.below(kind_count)]
     match rng.below(8) {
-      0 => erase_cuboid(edit tree, edit model, low, high)
-      1 => erase_cuboid(edit tree, edit model, low, low)
-      2 => {
-        tree.fill(low, high, block)
-        fill_model(edit model, low, high, block)
-      }
-      else => {
-        tree.set(low, block)
-        model[low] = block
-      }
+      0 => twins.erase_cuboid(low, high)
+      1 => twins.erase_cuboid(low, low)
+      2 => twins.fill(low, high, block)
+      else => twins.set(low, block)
     }
 
-    expect_same(tree, model)
-  }
-}
-
-fn fill_model(edit model: Map<Cell, Block>, low: Cell, high: Cell, block: Block) {
-  for x in low.x..=high.x {
-    for y in low.y..=high.y {
-      for z in low.z..=high.z { model[Cell(x, y, z)] = block }
-    }
+    expect_same(twins)
   }
 }
 
 test "edits match a Map wherever the window is, and as it grows, moves and closes" (seed: Int) {
-  var rng = random.new(seed), tree = Tree.new(), model = Map<Cell, Block>()
+  var rng = random.new(seed), twins = Twins.new()
   places = [0, 0, 24, -170, 5000, -world_radius + 8, world_radius - 30]
   for _ in 0..8 {
     near = places[rng.below(places.size)]
@@ -207,30 +220,21 @@ test "edits match a Map wherever the window is, and as it grows, moves and close
     tall = Cell(low.x + 1, low.y + rng.below(50), low.z + rng.below(2))
     block = u16(rng.below(7))
     match rng.below(7) {
-      0 => force_window(edit tree, low, high)
-      1 => for cell in model.keys() {
-        if cell.x >= low.x { expect tree.erase(cell) == model.swap_remove(cell) }
+      0 => force_window(edit twins.tree, low, high)
+      1 => for cell in twins.model.keys() {
+        if cell.x >= low.x { twins.erase(cell) }
       }
-      2 => for cell in model.keys().first_items(40) {
-        model[cell] = u16(rng.below(7))
-        tree.set(cell, model[cell])
-      }
-      3 => {
-        tree.fill(low, tall, block)
-        fill_model(edit model, low, tall, block)
-      }
-      else => {
-        tree.fill(low, high, block)
-        fill_model(edit model, low, high, block)
-      }
+      2 => for cell in twins.model.keys().first_items(40) { twins.set(cell, u16(rng.below(7))) }
+      3 => twins.fill(low, tall, block)
+      else => twins.fill(low, high, block)
     }
 
-    expect_same(tree, model)
+    expect_same(twins)
   }
 
-  for cell, block in model { expect tree.erase(cell) == block }
-  expect_same(tree, Map())
-  expect tree.storage_bytes() == Tree.new().storage_bytes()
+  for cell in twins.model.keys() { twins.erase(cell) }
+  expect_same(twins)
+  expect twins.tree.storage_bytes() == Tree.new().storage_bytes()
 }
 
 test "the window follows a landscape as it's built, even if the first blocks were far from it" {
@@ -245,16 +249,14 @@ test "the window follows a landscape as it's built, even if the first blocks wer
 }
 
 test "the window goes to a land that was built before the old one was erased" {
-  var tree = Tree.new(), model = Map<Cell, Block>()
+  var twins = Twins.new()
   for near in [0, 20_000] {
-    (low, high) = (Cell(near, 0, near), Cell(near + 39, 1, near + 39))
-    tree.fill(low, high, 1)
-    fill_model(edit model, low, high, 1)
+    twins.fill(Cell(near, 0, near), Cell(near + 39, 1, near + 39), 1)
   }
 
-  erase_cuboid(edit tree, edit model, Cell(0, 0, 0), Cell(39, 1, 39))
-  expect tree.loose_count == 0
-  expect_same(tree, model)
+  twins.erase_cuboid(Cell(0, 0, 0), Cell(39, 1, 39))
+  expect twins.tree.loose_count == 0
+  expect_same(twins)
 }
 
 test "scattered blocks aren't given a window" {
@@ -281,48 +283,36 @@ test "building and erasing large regions in new places takes no more memory" {
 }
 
 // Sets or erases some cells that are too far from the origin to share a window with it.
-fn edit_far_away(edit tree: Tree, edit model: Map<Cell, Block>, edit rng: random.Rng) {
+fn edit_far_away(edit twins: Twins, edit rng: random.Rng) {
   near = [-world_radius, -70_000, 90_000][rng.below(3)]
   low = Cell(near + rng.below(20), near + rng.below(20), rng.below(20))
   high = Cell(low.x + rng.below(2) * rng.below(30), low.y + rng.below(2), low.z + rng.below(3))
-  tree.fill(low, high, 1)
-  fill_model(edit model, low, high, 1)
-  if rng.chance(0.5) { erase_cuboid(edit tree, edit model, low, high) }
-}
-
-fn erase_cuboid(edit tree: Tree, edit model: Map<Cell, Block>, low: Cell, high: Cell) {
-  for x in low.x..=high.x {
-    for y in low.y..=high.y {
-      for z in low.z..=high.z {
-        expect tree.erase(Cell(x, y, z)) == model.swap_remove(Cell(x, y, z))
-      }
-    }
-  }
+  twins.fill(low, high, 1)
+  if rng.chance(0.5) { twins.erase_cuboid(low, high) }
 }
 
 test "the window keeps its size and its blocks as it follows ground, whatever else is edited" (
   seed: Int,
 ) {
-  var rng = random.new(seed), tree = Tree.new(), model = Map<Cell, Block>()
+  var rng = random.new(seed), twins = Twins.new()
   way = [rng.between(-16, 16), rng.between(-16, 16), 16 * (2 * rng.below(2) - 1)]
   (turn, far_chance) = (rng.below(3), [0.0, 0.5, 1.0][rng.below(3)])
   var patches = Deque<(Cell, Cell)>()
   for step in 0..30 {
     low = Cell(step * way[turn], step * way[(turn + 1) % 3], step * way[(turn + 2) % 3])
     high = Cell(low.x + 9, low.y + 9, low.z + 9)
-    tree.fill(low, high, u16(step))
-    fill_model(edit model, low, high, u16(step))
+    twins.fill(low, high, u16(step))
     patches.push_back((low, high))
-    if rng.chance(far_chance) { edit_far_away(edit tree, edit model, edit rng) }
+    if rng.chance(far_chance) { edit_far_away(edit twins, edit rng) }
     if patches.size > 2 and patches.pop_front() is some((first, last)) {
-      erase_cuboid(edit tree, edit model, first, last)
+      twins.erase_cuboid(first, last)
     }
 
-    if rng.chance(far_chance) { edit_far_away(edit tree, edit model, edit rng) }
-    expect tree.window.size.all(cells => cells <= 6 * 16)
+    if rng.chance(far_chance) { edit_far_away(edit twins, edit rng) }
+    expect twins.tree.window.size.all(cells => cells <= 6 * 16)
   }
 
-  expect_same(tree, model)
+  expect_same(twins)
 }
 
 test "a window that's stretched over an empty gap takes at most 1.5 bytes for each block" {
@@ -347,34 +337,25 @@ test "blocks that are filled again don't stretch the window any further" {
 }
 
 test "a window that moves keeps the chunks that it still covers, and packs the others" {
-  var tree = Tree.new(), model = Map<Cell, Block>()
-  for (low, high) in [(Cell(0, 0, 0), Cell(15, 17, 15)), (Cell(3200, 0, 0), Cell(3200, 2, 20))] {
-    tree.fill(low, high, 1)
-    fill_model(edit model, low, high, 1)
-  }
-
-  force_window(edit tree, Cell(0, 0, 0), Cell(3200, 17, 20))
+  var twins = Twins.new()
+  twins.fill(Cell(0, 0, 0), Cell(15, 17, 15), 1)
+  twins.fill(Cell(3200, 0, 0), Cell(3200, 2, 20), 1)
+  force_window(edit twins.tree, Cell(0, 0, 0), Cell(3200, 17, 20))
   (kept, packed) = each((Cell(0, 0, 0), 63), (Cell(3200, 0, 0), 4608))
-  tree.move_window(Bounds.around(kept, kept), tree.block_count())
-  expect tree.loose_count == packed
-  expect_same(tree, model)
+  twins.tree.move_window(Bounds.around(kept, kept), twins.tree.block_count())
+  expect twins.tree.loose_count == packed
+  expect_same(twins)
 }
 
 test "full chunks share their masks, until a cell is erased" {
-  var tree = Tree.new(), model = Map<Cell, Block>()
-  for (low, high, block) in [
-    (Cell(0, -3, 0), Cell(31, 17, 15), u16(1)),
-    (Cell(2, 1, 2), Cell(3, 9, 2), u16(2)),
-  ] {
-    tree.fill(low, high, block)
-    fill_model(edit model, low, high, block)
-  }
-
-  expect tree.erase(Cell(2, 5, 2)) == model.swap_remove(Cell(2, 5, 2))
-  expect_same(tree, model)
-  tree.set(Cell(2, 5, 2), 3)
-  expect tree.get(Cell(2, 5, 2)) == 3
-  expect_tidy(tree.window)
+  var twins = Twins.new()
+  twins.fill(Cell(0, -3, 0), Cell(31, 17, 15), 1)
+  twins.fill(Cell(2, 1, 2), Cell(3, 9, 2), 2)
+  twins.erase(Cell(2, 5, 2))
+  expect_same(twins)
+  twins.tree.set(Cell(2, 5, 2), 3)
+  expect twins.tree.get(Cell(2, 5, 2)) == 3
+  expect_tidy(twins.tree.window)
 }
 
 // Some blocks that are near each other, in patches that each have a chunk to themselves.
