@@ -47,15 +47,6 @@ pub spec fn Tree.kinds_agree(self) -> Bool {
   }
 }
 
-pub proof fn window_agrees(tree: Tree, cell: [Int; 3]) {
-  require tree.is_sound()
-  claim tree.window.is_tidy()
-  claim if tree.window.covers(cell) { tree.has_block(cell) == tree.window.has_block(cell) }
-  claim if tree.has_block(cell) {
-    tree.window.covers(cell) or (tree.loose_count > 0 and not tree.clearing.has(cell))
-  }
-}
-
 pub spec fn is_in_world(cell: [Int; 3]) -> Bool {
   -world_radius <= cell[0] < world_radius
     and -world_radius <= cell[1] < world_radius
@@ -209,11 +200,6 @@ pub proof fn corner_is_shared(key: Key, corner: Key, level: Level) {
     prove corner[axis] % node_width(level) == 0
       and corner[axis] <= key[axis] < corner[axis] + node_width(level)
   }
-}
-
-pub proof fn parent_is_shared(key: Key, other: Key, level: Level) {
-  require share_node(key, other, level), level + 1 < max_levels
-  claim share_node(key, other, level + 1) and slot_of(key, level + 1) == slot_of(other, level + 1)
 }
 
 pub proof fn ancestors_are_shared(key: Key, other: Key, level: Level, above: Level) {

@@ -1,7 +1,7 @@
 // Steps a ray through the window's cells or its chunks, exactly and without branches.
 
 import ./crossing { Offset, Speed, Travel, speed_of }
-import ./path { Ray, by_pairs, is_aligned, ray_between, step_stays_abreast }
+import ./path { Ray, is_aligned, ray_between, step_stays_abreast }
 import ./space { Axis, Cell, Point, block_size, unit_bits }
 import ./window { Spot, corner_of, field_bits, packed }
 

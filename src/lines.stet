@@ -8,10 +8,10 @@
 part proofs/lines, proofs/bands
 
 import ./crossing { Travel }
-import ./moves { Move, Time, move_of }
+import ./moves { Time, move_of }
 import ./path { Ray }
 import ./space { Axis, Hitbox, Point, block_size, unit_bits }
-import ./window { LowLevel, Spot, field_bits, is_in_node, packed, slot_in, wrapping_keeps_products }
+import ./window { LowLevel, Spot, field_bits, is_in_node, packed, slot_in }
 import ./tree { Slot }
 import ./masks { digit_of }
 

@@ -264,11 +264,6 @@ pub proof fn level_is_between(ray: Ray, cube: [Int; 3], width: Int, axis: Axis) 
   claim if ray.travel[axis] < 0 { first >= last } else { first <= last }
 }
 
-pub proof fn span_is_between_ends(ray: Ray, cell: [Int; 3]) {
-  claim ray.spans(cell, 1)
-    == (ray.is_no_later(ray.first_cell(), cell) and ray.is_no_later(cell, ray.last_cell()))
-}
-
 pub proof fn ends_are_met(ray: Ray) {
   spec (first, last) = (ray.first_cell(), ray.last_cell())
   claim ray.meets(first, 1) and ray.meets(last, 1)

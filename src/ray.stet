@@ -7,17 +7,16 @@
 part proofs/ray
 
 import ./crossing {
-  Crossing, Hit, Speed, Travel, crosses_first, entry, gap_to, hit_at, speed_of, travel_between,
-  wins_tie,
+  Crossing, Hit, Speed, Travel, crosses_first, entry, hit_at, speed_of, travel_between, wins_tie,
 }
 import ./filtered { Filtered }
 import ./masks { digit_of, flip_for, is_onward, octant_of, slots_onward }
 import ./paint { Mixes }
-import ./path { Ray, crossings_are_ordered, ray_between }
+import ./path { Ray, ray_between }
 import ./space { Axis, Block, Cell, Point, block_size, unit_bits }
 import ./tree {
   Key, Level, Node, Slot, Tree, bit, cell_of, digit_at, is_corner, is_in_world, is_within,
-  key_offset, max_levels, node_width, share_node, slot_of, slot_width,
+  key_offset, max_levels, node_width, share_node, slot_of,
 }
 import ./window { digits_decide }
 

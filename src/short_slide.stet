@@ -11,7 +11,6 @@ import ./masks { Digit, digit_of, slots_between, slots_from }
 import ./moves {
   Move, Time, move_of, overlap_is_meeting, ratios_are_ordered, rounding_adds_no_overlap,
 }
-import ./path { crossings_are_ordered }
 import ./routes {
   Place, has_clear_way, has_route, max_legs, place_of, route_goes_on, route_starts, stop_is_rounded,
   time_of,
@@ -21,8 +20,8 @@ import ./space { Axis, Coordinate, Hitbox, Motion, Point, block_size, unit_bits 
 import ./sweep { is_in_block, stays_in_world }
 import ./tree { Slot }
 import ./window {
-  Spot, Window, digits_decide, field_bits, field_of, is_in_node, is_spot, node_is_shared,
-  reading_is_right, slot_in, spot_is_its_fields,
+  Spot, Window, field_bits, field_of, is_in_node, is_spot, node_is_shared, reading_is_right,
+  slot_in, spot_is_its_fields,
 }
 
 // Returns none if the motion or the box is too large, or isn't within the window.

@@ -6,21 +6,17 @@ part proofs/sight
 import ./course { Course, first_cell, passes }
 import ./crossing { Travel, speed_of, travel_between }
 import ./filtered { Filtered }
-import ./lines { Line, is_in_reach, spot_from }
+import ./lines { Line, spot_from }
 import ./masks { lowest_slot_mirrors, octant_of, slots_onward }
 import ./paint { Mixes }
-import ./path {
-  Ray, ends_are_met, level_is_between, meets_around, step_skips_nothing, quarter_is_met,
-  ray_between, span_is_between_ends,
-}
+import ./path { Ray, ends_are_met, meets_around, quarter_is_met, ray_between, step_skips_nothing }
 import ./ray { is_unblocked }
 import ./space { Point, block_size, cell_holding, unit_bits }
 import ./stops { blocks, has_stops, is_all_clear, is_clear_in, is_span }
 import ./tree { Slot }
 import ./window {
   Region, Spot, Window, chunk_width, corner_of, every_field, inner, is_in_node, node_is_shared,
-  packed, packing_keeps_fields, slot_in, reading_is_right, slot_at, slot_is_inner, spot_at,
-  spot_is_right, spot_of_slot, spots_add,
+  packed, reading_is_right, slot_at, slot_is_inner, spot_at, spot_is_right, spot_of_slot, spots_add,
 }
 import ./window_ray
 

@@ -1,23 +1,21 @@
 // What the rays in the window have to find, and the lemmas that their walks share. It has no code.
 
-import ./filtered { Filtered, window_agrees }
+import ./filtered { Filtered }
 import ./lines { Line, is_in_reach, line_has_cell, spot_from }
 import ./masks {
-  digit_of, digits_keep_order, lowest_comes_off, lowest_slot, lowest_slot_mirrors, flip_for,
-  flipped, is_onward, octant_of, slots_onward,
+  digits_keep_order, flip_for, flipped, is_onward, lowest_comes_off, lowest_slot,
+  lowest_slot_mirrors, octant_of, slots_onward,
 }
 import ./path {
-  Ray, cells_are_in_order, ends_are_met, level_is_between, meets_around, span_is_between_ends,
-  step_skips_nothing,
+  Ray, cells_are_in_order, ends_are_met, level_is_between, meets_around, step_skips_nothing,
 }
 import ./space { Axis, cell_holding }
 import ./ray { is_first_block, is_unblocked }
 import ./tree { Slot }
 import ./window {
-  LowLevel, spot_is_its_fields, halfway, is_level_with, region_has_its_slots, inner,
-  slot_has_its_cells, Region, Spot, Window, digits_decide, field_of, is_in_node, is_near_world,
-  node_is_shared, region_has_its_cuboid, slot_in, spot_is_right, spot_of_slot, spots_add,
-  packing_keeps_fields, is_spot, extent_has_block,
+  LowLevel, Region, Window, extent_has_block, field_of, halfway, inner, is_in_node, is_level_with,
+  is_near_world, is_spot, node_is_shared, region_has_its_cuboid, region_has_its_slots,
+  slot_has_its_cells, slot_in, spot_is_its_fields, spot_is_right,
 }
 
 // A block of the window that counts is on the ray.
@@ -415,11 +413,6 @@ pub proof fn first_chunk_is_first(view: Filtered, ray: Ray, chunk: [Int; 3]) {
 
   claim is_in_node(ray.first_cell(), chunk, 1) and ray.spans(chunk, 16)
   claim is_clear_before(view, ray, chunk)
-}
-
-pub proof fn chunks_keep_order(ray: Ray, cell: [Int; 3], later: [Int; 3]) {
-  require ray.is_no_later(cell, later)
-  claim ray.is_no_later(chunk_around(cell), chunk_around(later))
 }
 
 pub proof fn clear_chunk_is_passed(view: Filtered, ray: Ray, chunk: [Int; 3], next: [Int; 3]) {

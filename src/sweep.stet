@@ -10,17 +10,15 @@ import ./crossing {
   speed_of, travel_between,
 }
 import ./filtered { Filtered, window_agrees }
-import ./lines { Band, Width, band_has_cell, is_in_reach, is_size, spot_from }
+import ./lines { Band, Width, band_has_cell, is_in_reach, spot_from }
 import ./masks {
-  Digit, digit_of, flip_for, flipped, is_part, lowest_comes_off, lowest_slot, lowest_slot_mirrors,
-  slots_between,
+  Digit, digit_of, flip_for, flipped, is_part, lowest_slot, lowest_slot_mirrors, slots_between,
 }
 import ./moves {
   Move, Time, meeting_is_overlap, move_of, one_moment_shows_meeting, overlap_is_meeting,
   ratios_are_ordered, rounding_adds_no_overlap,
 }
 import ./paint { Mixes }
-import ./path { crossings_are_ordered }
 import ./space {
   Axis, Block, Cell, Coordinate, Hitbox, Motion, OutsideWorld, block_size, cell_holding, unit_bits,
 }
@@ -30,9 +28,9 @@ import ./tree {
   slot_width,
 }
 import ./window {
-  Chunk, LowLevel, Region, Spot, Window, field_bits, field_of, inner, is_in_node, is_level_with,
-  is_spot, packed, reading_is_right, region_has_its_slots, slot_has_its_cells, slot_in,
-  slot_is_inner, spot_is_right, spot_of_slot, spots_add,
+  LowLevel, Region, Spot, Window, field_bits, field_of, inner, is_in_node, is_level_with, packed,
+  reading_is_right, region_has_its_slots, slot_has_its_cells, slot_in, slot_is_inner, spot_is_right,
+  spot_of_slot,
 }
 
 // Where a box ended up, and what stopped it, if anything did.

@@ -13,10 +13,10 @@ import ./filter { Filter }
 import ./masks { digit_of, slots_between }
 import ./paint { Mixes }
 import ./pool { Length, Pool }
-import ./space { Axis, Block, Cell, world_radius }
+import ./space { Block, Cell, world_radius }
 import ./window {
-  Bounds, Chunk, Spot, reading_is_right, Window, chunk_width, field_bits, field_of, slot_at,
-  spot_of_slot, whole_world,
+  Bounds, Spot, Window, chunk_width, field_bits, field_of, reading_is_right, spot_of_slot,
+  whole_world,
 }
 
 // A cell's coordinates, each with `key_offset` added.

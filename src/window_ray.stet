@@ -10,17 +10,17 @@ import ./filtered { Filtered }
 import ./lines { Line, is_in_reach, max_chunk_steps }
 import ./masks { flip_for, flipped, lowest_slot_mirrors, octant_of, slots_onward }
 import ./paint { Mixes }
-import ./path { Ray, ends_are_met, ray_between, span_is_between_ends, step_skips_nothing }
+import ./path { Ray, ray_between }
 import ./ray
 import ./space { Point, block_size, cell_holding }
 import ./stops {
-  clear_in_window_is_clear, first_in_window_is_first, has_stops, is_all_clear, is_clear_before,
-  is_clear_in, is_first_in, is_first_stop, is_lead, is_span, blocks,
+  blocks, clear_in_window_is_clear, first_in_window_is_first, has_stops, is_all_clear,
+  is_clear_before, is_clear_in, is_first_in, is_first_stop, is_lead, is_span,
 }
 import ./tree { Slot }
 import ./window {
-  Chunk, Region, Spot, Window, halfway, inner, is_in_node, node_is_shared, slot_has_its_cells,
-  spot_is_right, reading_is_right, slot_at, slot_is_inner, spot_of_slot, spots_add,
+  Chunk, Region, Spot, Window, halfway, inner, is_in_node, node_is_shared, reading_is_right,
+  slot_at, slot_has_its_cells, slot_is_inner, spot_is_right, spot_of_slot, spots_add,
 }
 
 // A ray that's shorter than this on every axis just looks at each of its cells.

@@ -1,5 +1,5 @@
 import random
-import voxels { Cell, Face, Filter, Hit, Point, World }
+import voxels { Cell, Face, Filter, Hit, World }
 import ../voxels { open_window }
 import ./fixtures { at, pond }
 import ./plain

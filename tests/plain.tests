@@ -1,7 +1,7 @@
 // Slow, obvious versions of the queries. They're written from README.md, and call none of the
 // package's code.
 
-import voxels { Block, Cell, Face, Hitbox, Point }
+import voxels { Block, Face, Hitbox, Point }
 
 // The blocks, by their coordinates.
 pub type Blocks = Map<[Int; 3], Block>
