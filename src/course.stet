@@ -118,7 +118,7 @@ spec fn first_along(from: Int, travel: Int, width: Int) -> Int {
 }
 
 // The earlier axis wins a tie if it's rising, as `wins_tie` says. One that's still never ties, but
-// `passes` needs the same 1 taken off, for a ray that runs along a plane.
+// `meets_cell` needs the same 1 taken off, for a ray that runs along a plane.
 inline fn lag(gap: Int, later_gap: Int, travel: Offset, later: Offset) -> Int {
   claim result == exact_lag(gap, later_gap, travel, later)
 
@@ -189,7 +189,7 @@ pub inline fn Course.step(edit self) {
 
 // Whether a ray passes through a cell that's between its first and last on every axis. It does if
 // it has come in along each axis before it goes out along any other.
-pub inline fn passes(from: Point, travel: Travel, cell: Cell) -> Bool {
+pub inline fn meets_cell(from: Point, travel: Travel, cell: Cell) -> Bool {
   spec ray = Ray { from, travel }
   claim if ray.spans(cell.axes(), 1) { result == ray.meets(cell.axes(), 1) }
 

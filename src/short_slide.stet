@@ -33,7 +33,11 @@ pub inline fn slide(view: Filtered, box: Hitbox, motion: Motion) -> Slide? {
   }
 
   window = view.tree.window
-  rest: Steps = [try Step.of(motion.x), try Step.of(motion.y), try Step.of(motion.z)]
+  rest: ShortTravel = [
+    try ShortOffset.of(motion.x),
+    try ShortOffset.of(motion.y),
+    try ShortOffset.of(motion.z),
+  ]
   Hitbox { low, high } = box
   var mover = Mover { low: [low.x, low.y, low.z], high: [high.x, high.y, high.z], rest }
   var first = [0; 3], last = [0; 3]
@@ -75,11 +79,12 @@ pub inline fn overlaps(view: Filtered, box: Hitbox) -> Bool? {
   (solid & now[0] & now[1] & now[2]) != 0
 }
 
-type Step = Int where -block_size <= it <= block_size
-type Steps = [Step; 3]
+// How far a short slide may go along one axis, in units.
+type ShortOffset = Int where -block_size <= it <= block_size
+type ShortTravel = [ShortOffset; 3]
 
 // `stops` has a bit for each face that has stopped it.
-type Mover { low: [Coordinate; 3], high: [Coordinate; 3], rest: Steps, stops: u8 = 0 }
+type Mover { low: [Coordinate; 3], high: [Coordinate; 3], rest: ShortTravel, stops: u8 = 0 }
 
 // The cells from `low` to `high` whose blocks count. `first` and `last` are the spots of those two.
 inline fn counted_between(

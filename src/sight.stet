@@ -3,7 +3,7 @@
 
 part proofs/sight
 
-import ./course { Course, first_cell, passes }
+import ./course { Course, first_cell, meets_cell }
 import ./crossing { Travel, speed_of, travel_between }
 import ./filtered { Filtered }
 import ./lines { Line, spot_from }
@@ -24,7 +24,7 @@ import ./window_ray
 const longest = 128 * block_size
 
 // Such a ray crosses at most 8 planes between chunks on each axis, and so is in 25 chunks.
-const max_chunks = 25
+const max_ray_chunks = 25
 
 pub simd fn is_clear(view: Filtered, from: Point, to: Point) -> Bool {
   claim if view.is_sound() { result == is_unblocked(view, ray_between(from, to)) }
@@ -136,9 +136,9 @@ inline fn unpacked(start: Spot, point: u64) -> Spot {
 // The chunks that have leaves near a ray, with those leaves and their rows of masks. The one at
 // `last` is the ray's last chunk, which may have none.
 type Listing {
-  corners: [Spot; max_chunks + 1] = [0; max_chunks + 1],
-  near: [u64; max_chunks + 1] = [0; max_chunks + 1],
-  rows: [u32; max_chunks + 1] = [0; max_chunks + 1],
+  corners: [Spot; max_ray_chunks + 1] = [0; max_ray_chunks + 1],
+  near: [u64; max_ray_chunks + 1] = [0; max_ray_chunks + 1],
+  rows: [u32; max_ray_chunks + 1] = [0; max_ray_chunks + 1],
   last: Int = 0,
   leaf_count: Int = 0,
 }
@@ -208,7 +208,7 @@ inline fn chunks_near(view: Filtered, line: Line, from: Point, to: Point) -> Lis
   spec path = ray_between(from, to)
   proved require is_suitable(view.tree.window, from, to)
   proved require line.follows(from, path.travel, view.tree.window.spot_for(cell_holding(from)))
-  claim 0 <= result.last < max_chunks
+  claim 0 <= result.last < max_ray_chunks
     and result.leaf_count == leaves_in(result.near, 0, result.last + 1)
   claim every at in 0..result.last + 1 { result.is_entry(view, path, at) }
   claim every at in 0..result.last { result.near[at] != 0 }
@@ -236,12 +236,12 @@ inline fn chunks_near(view: Filtered, line: Line, from: Point, to: Point) -> Lis
     reading_is_right(window, end)
   }
 
-  for passed in 0..max_chunks {
+  for passed in 0..max_ray_chunks {
     invariant course.ray == path and course.width == 16 and path.spans(course.cube, 16)
     invariant window.covers(course.cube) and course.spot == window.spot_for(course.cube)
     invariant has_stops(view, path, course.cube, 1, ahead, 0)
     invariant 0 <= list.last <= passed
-      and 16 * passed + steps_between(course.cube, end) < 16 * max_chunks
+      and 16 * passed + steps_between(course.cube, end) < 16 * max_ray_chunks
     invariant list.leaf_count == leaves_in(list.near, 0, list.last)
     invariant every at in 0..list.last { list.is_entry(view, path, at) and list.near[at] != 0 }
     invariant if window.is_tidy() { list.has_all_before(view, path, course.cube) }
@@ -342,7 +342,7 @@ simd fn meets_any(
     }
 
     spot = corner + spot_of_slot(slot)
-    if passes(from, travel_between(from, to), window.cell_at(spot)) { return true }
+    if meets_cell(from, travel_between(from, to), window.cell_at(spot)) { return true }
 
     proof stops.clear_slot_comes_off(view, path, node, 0, rest, 0)
     rest &= rest - 1

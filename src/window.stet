@@ -29,7 +29,7 @@ pub type Span = Int where 0 <= it <= 2 * world_radius
 pub type LowLevel = Int where 0 <= it <= 1
 
 // `index_of` needs a chunk's index to fit in one field.
-pub const max_chunks = 1 << field_bits
+pub const max_window_chunks = 1 << field_bits
 
 // A coordinate of a plane between chunks.
 pub type Plane = Int where -world_radius <= it <= world_radius and it % chunk_width == 0
@@ -68,7 +68,7 @@ pub type Window {
   vacant_paints: List<Size> = [],
 }
   claim is_placed(@low, @size, @origin, @last)
-  claim @chunks.size == (@size[0] / 16) * (@size[1] / 16) * (@size[2] / 16) <= max_chunks
+  claim @chunks.size == (@size[0] / 16) * (@size[1] / 16) * (@size[2] / 16) <= max_window_chunks
   claim @size[0] == 0
     or @strides == packed(1, @size[2] / 16, (@size[1] / 16) * (@size[2] / 16)) <<% 1
   claim @size[0] == 0 or @masks.size >= 2
@@ -143,7 +143,7 @@ pub fn Bounds.with_headroom(self) -> Bounds {
 }
 
 fn Bounds.can_have_headroom(self) -> Bool {
-  @chunk_count() + @chunks_along(0) * @chunks_along(2) <= max_chunks
+  @chunk_count() + @chunks_along(0) * @chunks_along(2) <= max_window_chunks
 }
 
 // Joins them, with room to spare on each side that has to move, so that growing is seldom needed.
@@ -160,7 +160,11 @@ pub fn Bounds.grown_to(self, other: Bounds) -> Bounds? {
 }
 
 fn Bounds.can_become(self, grown: Bounds) -> Bool {
-  if @can_have_headroom() { grown.can_have_headroom() } else { grown.chunk_count() <= max_chunks }
+  if @can_have_headroom() {
+    grown.can_have_headroom()
+  } else {
+    grown.chunk_count() <= max_window_chunks
+  }
 }
 
 fn Bounds.joined_with_spare(self, other: Bounds, share: Int) -> Bounds {
@@ -633,7 +637,7 @@ pub fn Window.resize(edit self, bounds: Bounds, ceiling: Plane) {
   require bounds.low[0] < bounds.high[0],
     bounds.low[1] < bounds.high[1],
     bounds.low[2] < bounds.high[2]
-  require bounds.chunk_count() <= max_chunks
+  require bounds.chunk_count() <= max_window_chunks
 
   (before, old_chunks) = (@bounds(), @chunks.take())
   if @masks.size < 2 { @masks = shared_rows }

@@ -4,7 +4,7 @@
 // in each of those, another gives the cells. So it seldom has to look at a cell that it doesn't
 // hit.
 
-import ./course { Course, first_cell, passes }
+import ./course { Course, first_cell, meets_cell }
 import ./crossing { Hit, Travel, travel_between }
 import ./filtered { Filtered }
 import ./lines { Line, is_in_reach, max_chunk_steps }
@@ -334,7 +334,7 @@ inline fn Scan.first_in_leaf(
     }
 
     spot = corner + spot_of_slot(slot)
-    if @region.has(spot) and passes(@from, @travel, window.cell_at(spot)) {
+    if @region.has(spot) and meets_cell(@from, @travel, window.cell_at(spot)) {
       proof stops.lowest_slot_is_first(view, path, node, 0, cells, cell)
       return spot
     }

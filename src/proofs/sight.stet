@@ -4,13 +4,13 @@ part of sight
 
 // The lowest cell of a chunk that's been listed.
 spec fn Listing.node(self, window: Window, at: Int) -> [Int; 3] {
-  require 0 <= at <= max_chunks
+  require 0 <= at <= max_ray_chunks
 
   window.cell_for(@corners[at])
 }
 
 spec fn Listing.is_entry(self, view: Filtered, ray: Ray, at: Int) -> Bool {
-  0 <= at <= max_chunks and is_entry(view, ray, @corners[at], @near[at], @rows[at])
+  0 <= at <= max_ray_chunks and is_entry(view, ray, @corners[at], @near[at], @rows[at])
 }
 
 spec fn is_entry(view: Filtered, ray: Ray, corner: Spot, near: u64, row: u32) -> Bool {
@@ -26,13 +26,17 @@ spec fn is_entry(view: Filtered, ray: Ray, corner: Spot, near: u64, row: u32) ->
 
 // Whether a cell is in one of the first `count` chunks.
 spec fn Listing.has(self, window: Window, cell: [Int; 3], count: Int) -> Bool {
-  any at in 0..min(count, max_chunks + 1) { is_in_node(cell, @node(window, at), 1) }
+  any at in 0..min(count, max_ray_chunks + 1) { is_in_node(cell, @node(window, at), 1) }
 }
 
-spec fn leaves_in(near: [u64; max_chunks + 1], from: Int, to: Int) -> Int {
+spec fn leaves_in(near: [u64; max_ray_chunks + 1], from: Int, to: Int) -> Int {
   claim result >= 0
 
-  if 0 <= from <= to <= max_chunks + 1 { near[from..to].sum(mask => mask.count_ones()) } else { 0 }
+  if 0 <= from <= to <= max_ray_chunks + 1 {
+    near[from..to].sum(mask => mask.count_ones())
+  } else {
+    0
+  }
 }
 
 spec fn is_near(from: Point, node: [Int; 3]) -> Bool {
@@ -48,7 +52,7 @@ proof fn ends_are_covered(window: Window, from: Point, to: Point) {
 
   spec (first, last) = (ray_between(from, to).first_cell(), ray_between(from, to).last_cell())
   claim window.covers(first) and window.covers(last)
-  claim steps_between(stops.chunk_around(first), stops.chunk_around(last)) < 16 * max_chunks
+  claim steps_between(stops.chunk_around(first), stops.chunk_around(last)) < 16 * max_ray_chunks
 }
 
 proof fn short_ray_is_near(ray: Ray, node: [Int; 3]) {
@@ -112,7 +116,7 @@ proof fn entry_is_added(view: Filtered, ray: Ray, before: Listing, list: Listing
   spec window = view.tree.window
   spec last = before.last
 
-  require 0 <= last < max_chunks,
+  require 0 <= last < max_ray_chunks,
     list.last == last,
     list.is_entry(view, ray, last),
     list.node(window, last) == node
@@ -145,7 +149,7 @@ spec fn Listing.has_all_before(self, view: Filtered, ray: Ray, node: [Int; 3]) -
 }
 
 proof fn last_chunk_is_last(view: Filtered, ray: Ray, list: Listing, node: [Int; 3]) {
-  require 0 <= list.last < max_chunks, list.has_all_before(view, ray, node)
+  require 0 <= list.last < max_ray_chunks, list.has_all_before(view, ray, node)
   require list.node(view.tree.window, list.last) == node,
     node == stops.chunk_around(ray.last_cell())
   claim every cell: [Int; 3] {
@@ -165,7 +169,7 @@ proof fn chunk_is_passed(
   spec end = stops.chunk_around(ray.last_cell())
   spec last = before.last
 
-  require 0 <= last < max_chunks,
+  require 0 <= last < max_ray_chunks,
     before.is_entry(view, ray, last),
     before.node(window, last) == node
   require list.corners == before.corners, list.last == last + Int(before.near[last] != 0)

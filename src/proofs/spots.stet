@@ -228,7 +228,7 @@ proof fn index_is_in_grid(window: Window, spot: Spot) {
 
 proof fn product_is_index(x: Int, y: Int, z: Int, layers: Int, rows: Int, columns: Int) {
   require 0 <= x < layers <= 65_536, 0 <= y < rows <= 65_536, 0 <= z < columns <= 65_536
-  require layers * rows * columns <= max_chunks
+  require layers * rows * columns <= max_window_chunks
 
   spec chunk = u64(x + (y << field_bits) + (z << (2 * field_bits)))
   spec index = (x * rows + y) * columns + z
@@ -237,8 +237,8 @@ proof fn product_is_index(x: Int, y: Int, z: Int, layers: Int, rows: Int, column
 
   prove x * rows + y <= layers * rows - 1
   prove index < layers * rows * columns
-  prove x * columns + y < max_chunks
-  prove rows * columns <= max_chunks
+  prove x * columns + y < max_window_chunks
+  prove rows * columns <= max_window_chunks
   spec strides = 2 + (columns << 22) + ((rows * columns) << 43)
   spec below = 2 * x + ((x * columns + y) << 22)
   spec above = y * rows * columns + z * columns + ((z * rows * columns) << 21)
