@@ -9,7 +9,6 @@ import ./src/ledge
 import ./src/paint { Mixes }
 import ./src/path { ray_between, way_back_is_the_same }
 import ./src/ray { is_first_hit, is_unblocked }
-import ./src/short_slide
 import ./src/sight
 import ./src/slide { is_slide, is_stepped_slide }
 import ./src/space
@@ -276,7 +275,7 @@ pub proof fn only_steps_change_slides(
 
 // Whether a box overlaps any block, as when `sweep` and `slide` find it stuck. Touching a block
 // isn't overlapping it.
-pub simd fn World.overlaps(self, box: Hitbox, filter: Filter = no_filter) -> Bool {
+pub fn World.overlaps(self, box: Hitbox, filter: Filter = no_filter) -> Bool {
   spec view = @view(filter)
 
   claim never allocates
@@ -293,7 +292,7 @@ pub simd fn World.overlaps(self, box: Hitbox, filter: Filter = no_filter) -> Boo
   ]
   claim if view.is_sound() { result == is_in_block(view, box) }
 
-  short_slide.overlaps(@view(filter), box) else sweep.overlaps(@view(filter), box)
+  sweep.overlaps(@view(filter), box)
 }
 
 // Visits each block that a box overlaps, in the order of `each`. It stops if `visit` fails.

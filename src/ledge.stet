@@ -3,9 +3,8 @@
 import ./crossing { Crossing, Offset, Travel }
 import ./filtered { Filtered }
 import ./routes { can_rise, place_of }
-import ./short_slide
 import ./space { Axis, Hitbox, Motion, OutsideWorld, Point, block_size }
-import ./sweep { is_in_block, sweep, sweep_is_safe }
+import ./sweep { is_in_block, overlaps, sweep, sweep_is_safe }
 
 // How far a box steps up, or may, in units.
 pub type StepHeight = Int where it >= 0
@@ -90,10 +89,6 @@ fn is_stopped_at_once(view: Filtered, box: Hitbox, ahead: Motion, aside: Motion)
     fails OutsideWorld {
   overlaps(view, box.moved(ahead))
     or (overlaps(view, box.moved(ahead).moved(aside)) and not overlaps(view, box.moved(aside)))
-}
-
-simd fn overlaps(view: Filtered, box: Hitbox) -> Bool {
-  short_slide.overlaps(view, box) else sweep.overlaps(view, box)
 }
 
 // One unit along x or z, with the sign of `way`.

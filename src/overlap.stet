@@ -3,11 +3,18 @@
 
 part of sweep
 
+// Whether there are any. A small box in the window needs no search, since one mask has its cells.
 pub simd fn overlaps(view: Filtered, box: Hitbox) -> Bool {
   claim if view.is_sound() { result == is_in_block(view, box) }
 
+  short_slide.overlaps(view, box) else overlaps_by_search(view, box)
+}
+
+simd fn overlaps_by_search(view: Filtered, box: Hitbox) -> Bool {
+  claim if view.is_sound() { result == is_in_block(view, box) }
+
   tree = view.tree
-  var search = Search.still(box)
+  var search = Search(box, [0; 3])
   proof standing_meets_overlaps(box)
   if search.visit_window(view, box) {
     proof if view.is_sound() and search.best() is some(best) { window_agrees(view, best.corner) }
@@ -20,7 +27,7 @@ pub simd fn overlaps(view: Filtered, box: Hitbox) -> Bool {
 // Visits each of them once, and stops if `visit` fails.
 pub simd fn each_in<E>(view: Filtered, box: Hitbox, visit: fn(Cell, Block) fails E) fails E {
   tree = view.tree
-  search = Search.still(box)
+  search = Search(box, [0; 3])
   if not search.suits_window(tree, box) {
     return search.each(view, tree.root(), axes_of(tree.corner), tree.root_level, visit)
   }
@@ -28,15 +35,6 @@ pub simd fn each_in<E>(view: Filtered, box: Hitbox, visit: fn(Cell, Block) fails
   if not tree.window.overlaps(search.first_cell, search.last_cell) { return }
   (corner, level) = search.cube_around()
   search.each_chunk(view, corner, level, visit)
-}
-
-inline fn Search.still(box: Hitbox) -> Search {
-  claim result.move() == move_of(box, [0; 3]) and result.is_bounded_by(result.travel)
-
-  Hitbox { low, high } = box
-  var search = Search { low: [low.x, low.y, low.z], high: [high.x, high.y, high.z], travel: [0; 3] }
-  search.bound_cells(search.travel)
-  search
 }
 
 // The lowest cell and the level of the smallest node that could have the whole box, from a chunk

@@ -19,6 +19,7 @@ import ./moves {
   ratios_are_ordered, rounding_adds_no_overlap,
 }
 import ./paint { Mixes }
+import ./short_slide
 import ./space {
   Axis, Block, Cell, Coordinate, Hitbox, Motion, OutsideWorld, block_size, cell_holding, unit_bits,
 }
@@ -49,6 +50,15 @@ type Search {
   nearest: (Contact, Block)? = none,
 }
 
+inline fn Search.new(box: Hitbox, travel: Travel) -> Search {
+  claim result.move() == move_of(box, travel) and result.is_bounded_by(result.travel)
+
+  Hitbox { low, high } = box
+  var search = Search { low: [low.x, low.y, low.z], high: [high.x, high.y, high.z], travel }
+  search.bound_cells(travel)
+  search
+}
+
 pub simd fn sweep(view: Filtered, box: Hitbox, motion: Motion) -> Sweep fails OutsideWorld {
   claim succeeds == stays_in_world(box, motion)
   claim if succeeds { is_short_of_end(box, motion, result) }
@@ -56,14 +66,8 @@ pub simd fn sweep(view: Filtered, box: Hitbox, motion: Motion) -> Sweep fails Ou
 
   tree = view.tree
   destination = box.moved(motion)
-  Hitbox { low, high } = box
-  var search = Search {
-    low: [low.x, low.y, low.z],
-    high: [high.x, high.y, high.z],
-    travel: travel_between(low, destination.low),
-  }
-
-  search.bound_cells(search.travel)
+  low = box.low
+  var search = Search(box, travel_between(low, destination.low))
   if not search.visit_window(view, box) {
     search.visit(view, tree.root(), axes_of(tree.corner), tree.root_level)
     prove search.is_done(view)
