@@ -32,22 +32,14 @@ pub inline fn slide(view: Filtered, box: Hitbox, motion: Motion) -> Slide? {
       and if view.is_sound() { is_slide(view, box, motion, slid) }
   }
 
-  window = view.tree.window
   rest: ShortTravel = [
     try ShortOffset.of(motion.x),
     try ShortOffset.of(motion.y),
     try ShortOffset.of(motion.z),
   ]
-  Hitbox { low, high } = box
-  var mover = Mover { low: [low.x, low.y, low.z], high: [high.x, high.y, high.z], rest }
-  var first = [0; 3], last = [0; 3]
-  for axis in 0..3 {
-    (first[axis], last[axis]) = mover.cells_in_reach(axis)
-    if last[axis] - first[axis] > 3 { return none }
-  }
-
+  var mover = Mover(box, rest)
   spec start = mover
-  solid = counted_between(view, try window.spot_of(first), try window.spot_of(last), first, last)
+  Vicinity { first, last, solid } = try mover.vicinity(view)
   slid = mover.slide(solid, proof_only(view))
   proof if view.is_sound() {
     mask_stands_for_tree(view, solid, start, box, motion, slid, first, last)
@@ -60,16 +52,8 @@ pub inline fn slide(view: Filtered, box: Hitbox, motion: Motion) -> Slide? {
 pub inline fn overlaps(view: Filtered, box: Hitbox) -> Bool? {
   claim if view.is_sound() and result is some(is_in) { is_in == is_in_block(view, box) }
 
-  window = view.tree.window
-  Hitbox { low, high } = box
-  mover = Mover { low: [low.x, low.y, low.z], high: [high.x, high.y, high.z], rest: [0; 3] }
-  var first = [0; 3], last = [0; 3]
-  for axis in 0..3 {
-    (first[axis], last[axis]) = mover.cells_in_reach(axis)
-    if last[axis] - first[axis] > 3 { return none }
-  }
-
-  solid = counted_between(view, try window.spot_of(first), try window.spot_of(last), first, last)
+  mover = Mover(box, [0; 3])
+  Vicinity { first, last, solid } = try mover.vicinity(view)
   now = [mover.slots_now(0), mover.slots_now(1), mover.slots_now(2)]
   proof {
     masks_are_exact(mover, solid, now, now)
@@ -85,6 +69,27 @@ type ShortTravel = [ShortOffset; 3]
 
 // `stops` has a bit for each face that has stopped it.
 type Mover { low: [Coordinate; 3], high: [Coordinate; 3], rest: ShortTravel, stops: u8 = 0 }
+
+inline fn Mover.new(box: Hitbox, rest: ShortTravel) -> Mover {
+  Hitbox { low, high } = box
+  Mover { low: [low.x, low.y, low.z], high: [high.x, high.y, high.z], rest }
+}
+
+// The cuboid of cells that a box could reach, and the mask of those whose blocks count.
+data Vicinity { first: [Int; 3], last: [Int; 3], solid: u64 }
+
+// Returns none if those cells don't fit in one mask, or aren't within the window.
+inline fn Mover.vicinity(self, view: Filtered) -> Vicinity? {
+  window = view.tree.window
+  var first = [0; 3], last = [0; 3]
+  for axis in 0..3 {
+    (first[axis], last[axis]) = @cells_in_reach(axis)
+    if last[axis] - first[axis] > 3 { return none }
+  }
+
+  solid = counted_between(view, try window.spot_of(first), try window.spot_of(last), first, last)
+  Vicinity { first, last, solid }
+}
 
 // The cells from `low` to `high` whose blocks count. `first` and `last` are the spots of those two.
 inline fn counted_between(

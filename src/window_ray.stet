@@ -36,14 +36,19 @@ pub simd fn cast(view: Filtered, from: Point, to: Point) -> Hit? {
   proof if view.is_sound() { clear_in_window_is_clear(view, path) }
   is_short = (travel[0].abs() | travel[1].abs() | travel[2].abs()) < short_ray
   last = window.spot_in(first_cell(to, from))
-  spot = if is_short and window.has(last) {
-    // Any hit is near the middle, and its paint would otherwise be a longer wait than the walk.
-    middle = halfway(first, last)
-    proof stops.middle_is_inside(window, path.first_cell(), path.last_cell())
-    window.prefetch_paint(window.chunk_at(middle), middle)
-    try walk_cells(view, from, to, first, last)
-  } else if is_short and view.tree.is_all_in_window(first_cell(from, to), first_cell(to, from)) {
-    // A pick at a thin floor may end under the window.
+  ends_inside = window.has(last)
+
+  // A pick at a thin floor may end under the window, which is fine if no block is out there.
+  is_by_cells = is_short
+    and (ends_inside or view.tree.is_all_in_window(first_cell(from, to), first_cell(to, from)))
+  spot = if is_by_cells {
+    if ends_inside {
+      // Any hit is near the middle, and its paint would otherwise be a longer wait than the walk.
+      middle = halfway(first, last)
+      proof stops.middle_is_inside(window, path.first_cell(), path.last_cell())
+      window.prefetch_paint(window.chunk_at(middle), middle)
+    }
+
     try walk_cells(view, from, to, first, last)
   } else {
     match walk_chunks(view, from, to, first) {
