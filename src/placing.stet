@@ -14,9 +14,6 @@ const fewest_for_window = 256
 // therefore had over 3/4 at the last review, which is enough to be found and given the window.
 const erase_weight = 7
 
-// An erase looks at about this many nodes to widen the clearing, or else leaves that to a review.
-const most_visits_to_widen = 500
-
 // Called before `count` cells from `low` to `high` are set, if some are outside the window's plot.
 fn Tree.consider_window(edit self, low: Cell, high: Cell, count: Int) {
   if @root_level < 2 { return }
@@ -167,167 +164,7 @@ fn Tree.grow_window(edit self, plot: Bounds) {
 // Only the chunks that leave it are packed, so a small move takes little time and memory.
 fn Tree.move_window(edit self, start: Bounds, blocks: Int) {
   plot = widened(start, @tallies(), min(blocks, blocks_for_largest) / 2)
-  bounds = plot.with_headroom()
-  for (at, corner) in @chunks_in(@window.bounds()) {
-    if not bounds.has(corner.axes()) { @pack_chunk(at, corner) }
-  }
-
+  @pack_outside(plot.with_headroom())
   @grow_window(plot)
   @find_clearing()
-}
-
-// Widens the clearing again, as far as the chunks outside the window allow.
-fn Tree.find_clearing(edit self) {
-  @clearing = whole_world
-  for (_, corner) in @chunks_in(whole_world) {
-    if not @window.bounds().has(corner.axes()) { @narrow_clearing(corner) }
-  }
-}
-
-// Leaves a cell's chunk out of the clearing.
-fn Tree.narrow_clearing(edit self, cell: Cell) {
-  if @clearing.has(cell.axes()) {
-    @clearing = @clearing.without(Bounds.around(cell, cell), @window.bounds())
-  }
-}
-
-// Called when a cell's chunk is gone from outside the window. Moves back each side of the clearing
-// that it was holding in.
-fn Tree.widen_clearing(edit self, cell: Cell) {
-  if @loose_count == 0 or not @window.is_open() { return }
-  gone = Bounds.around(cell, cell)
-  near = gone.expanded(chunk_width)
-  var wider = @clearing, narrower = @clearing, visits = 0
-  for axis in 0..3 {
-    if @clearing.low[axis] == gone.high[axis] {
-      (wider.low[axis], narrower.low[axis]) = (-world_radius, near.high[axis])
-    }
-
-    if @clearing.high[axis] == gone.low[axis] {
-      (wider.high[axis], narrower.high[axis]) = (world_radius, near.low[axis])
-    }
-  }
-
-  @explore(@trunk(), branch => {
-    visits += 1
-    part = branch.part_in(wider) else return false
-    if @clearing.holds(part) or @window.bounds().holds(part) { return false }
-    if branch.is_chunk() { wider = wider.without(part, @clearing) }
-    visits <= most_visits_to_widen
-  })
-
-  // If it gives up, the side backs away, so that more edits at that place don't repeat the search.
-  @clearing = if visits <= most_visits_to_widen { wider } else { narrower }
-}
-
-fn Tree.resize_window(edit self, plot: Bounds) {
-  @window.resize(plot.with_headroom(), plot.high[1])
-  @window.free_vacant_rows()
-  @link_window()
-}
-
-// Links to each chunk's place in a window that has been resized, and takes in those that are new.
-fn Tree.link_window(edit self) {
-  loose_before = @loose_count
-  for (at, corner) in @chunks_in(@window.bounds()) {
-    spot = @window.spot_of(corner.axes()) else panic("it's within the bounds")
-    packed = replace(edit @nodes.items[at], link_to(@window.index_of(spot)))
-    if packed.is_link() { continue }
-    @window.add_chunk(spot)
-    @packed_count -= packed.length()
-    for slot in 0..64 {
-      if not packed.has(slot) { continue }
-      leaf = @child(packed, slot)
-      @window.add_leaf(spot + 4 * spot_of_slot(slot), leaf)
-      @loose_count -= leaf.mask.count_ones()
-    }
-
-    @nodes.release(packed.contents, packed.length())
-  }
-
-  if @loose_count < loose_before { @find_clearing() }
-}
-
-fn Tree.close_window(edit self) {
-  for (at, corner) in @chunks_in(@window.bounds()) { @pack_chunk(at, corner) }
-  @window = Window.closed()
-}
-
-// Moves one of the window's chunks back into the tree.
-fn Tree.pack_chunk(edit self, at: Size, corner: Cell) {
-  spread = @followed(@nodes.items[at])
-  var packed = Node {}
-  for slot in 0..64 {
-    if spread.has(slot) {
-      packed = packed.adding(edit @nodes, slot, @child(spread, slot))
-    }
-  }
-
-  @nodes.items[at] = packed
-  @packed_count += packed.length()
-  @loose_count += @window.remove_chunk(@window.spot_in(corner.axes()))
-  @narrow_clearing(corner)
-}
-
-// Every chunk in the world, with its count of blocks.
-fn Tree.tallies(self) -> List<Tally> { @tallies_of(@chunks_in(whole_world)) }
-
-fn Tree.tallies_of(self, chunks: [(Size, Cell)]) -> List<Tally> {
-  chunks.map(((at, corner)) => {
-    chunk = @followed(@nodes.items[at])
-    var block_count = 0, rest = chunk.mask
-    while rest != 0 {
-      block_count += @child(chunk, rest.trailing_zeros()).mask.count_ones()
-      rest &= rest - 1
-    }
-
-    Tally { corner, block_count }
-  })
-}
-
-// The index and the lowest cell of each chunk that's within some bounds.
-fn Tree.chunks_in(self, bounds: Bounds, except: Bounds? = none) -> List<(Size, Cell)> {
-  var found = List<(Size, Cell)>()
-  @explore(@trunk(), branch => {
-    part = branch.part_in(bounds) else return false
-    if except is some(skipped) and skipped.holds(part) { return false }
-    if branch.is_chunk() { found.push((branch.at, cell_of(branch.corner))) }
-    true
-  })
-
-  found
-}
-
-// A node's index, its lowest cell and its level.
-data Branch { at: Size, corner: Key, level: Level }
-
-fn Tree.trunk(self) -> Branch { Branch { at: 0, corner: @corner, level: @root_level } }
-
-fn Branch.is_chunk(self) -> Bool { @level <= 1 }
-
-inline fn Branch.part_in(self, bounds: Bounds) -> Bounds? {
-  var part = bounds
-  for axis in 0..3 {
-    low = @corner[axis] - key_offset
-    high = low + node_width(@level)
-    if low >= bounds.high[axis] or high <= bounds.low[axis] { return none }
-    (part.low[axis], part.high[axis]) = (max(low, bounds.low[axis]), min(high, bounds.high[axis]))
-  }
-
-  part
-}
-
-// Goes down the tree as far as its chunks, into each node for which `visit` returns true.
-fn Tree.explore(self, branch: Branch, visit: fn(Branch) -> Bool) {
-  decreases branch.level
-
-  if not visit(branch) or branch.is_chunk() { return }
-  node = @nodes.items[branch.at]
-  var rest = node.mask
-  while rest != 0 {
-    slot: Slot = rest.trailing_zeros()
-    rest &= rest - 1
-    corner = slot_corner(branch.corner, branch.level, slot)
-    @explore(Branch { at: node.index_of(slot), corner, level: branch.level - 1 }, visit)
-  }
 }

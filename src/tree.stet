@@ -4,7 +4,7 @@
 // No node is empty, and the root is the smallest one that holds every block. So the shape of the
 // tree depends only on which cells are solid, and a small world has a shallow tree wherever it is.
 
-part contents, placing
+part clearing, contents, placing, relinking, survey
 
 import ./areas {
   Tally, blocks_for_largest, is_worth_it, main_area, surroundings, widened, widest_gap,
