@@ -9,11 +9,6 @@ part of tree
 // With fewer blocks than this, a window would be most of a world's memory.
 const fewest_for_window = 256
 
-// A review of the window's place takes a pass over the tree, so the next is due once as many blocks
-// have been added as there were, or a seventh as many erased. An area that now has 7/8 of them
-// therefore had over 3/4 at the last review, which is enough to be found and given the window.
-const erase_weight = 7
-
 // Called before `count` cells from `low` to `high` are set, if some are outside the window's plot.
 fn Tree.consider_window(edit self, low: Cell, high: Cell, count: Int) {
   if @root_level < 2 { return }
@@ -44,20 +39,17 @@ fn Tree.grow_if_worth_it(edit self, wanted: Bounds, blocks: Int) -> Bool {
 // Called after each edit.
 inline fn Tree.review_if_due(edit self) {
   may_help = @loose_count > 0 or @window.lacks_headroom()
-  if may_help and @turnover() >= @next_review and @can_have_window() {
-    @next_review = @turnover() + @block_count()
-    (@missed_count, @missed_limit) = (0, 0)
+  if may_help and @schedule.is_review_due(@block_count()) and @can_have_window() {
+    @schedule.plan_next_review(@block_count())
     @review_window()
   }
 }
 
-// Counts all the blocks that have ever been added, and by their weight those that were erased.
-fn Tree.turnover(self) -> Int { @block_count() + (1 + erase_weight) * @erased_count }
-
 // Called after the cells from `low` to `high` are set. While a review is due, there's no need to
 // keep track of the main area, since that will find it again as soon as it matters.
 inline fn Tree.follow_area(edit self, low: Cell, high: Cell) {
-  if @turnover() < @next_review and not (@area.has(low.axes()) and @area.has(high.axes())) {
+  if @schedule.is_review_due(@block_count()) { return }
+  if not (@area.has(low.axes()) and @area.has(high.axes())) {
     @extend_area(Bounds.around(low, high))
   }
 }
@@ -97,15 +89,9 @@ fn Tree.note_if_missed(edit self, added: Bounds, count: Int) {
 }
 
 // Called when the window has failed to take in `count` blocks of the main area. They may only be
-// left out because it's stretched to some stray block. That may not be so, and each early review
-// therefore waits for more of them than the last.
+// left out because it's stretched to some stray block, which a review would drop.
 fn Tree.review_early(edit self, count: Int) {
-  if not @can_have_window() { return }
-  @missed_count += count
-  if @missed_count > @missed_limit {
-    (@missed_count, @missed_limit) = (0, 4 * @missed_limit + 1)
-    @review_window()
-  }
+  if @can_have_window() and @schedule.count_missed(count) { @review_window() }
 }
 
 // A tiny world has no use for one, and nor has a world of dust.
@@ -138,7 +124,7 @@ fn Tree.review_window(edit self) {
 // Shrinks the window to its blocks, if enough has been erased. That lets it follow ground that's
 // built ahead and erased behind, and not stretch over all the places that it has been.
 fn Tree.trim_window(edit self) {
-  if @erased_count < @next_trim or @window.block_count == 0 { return }
+  if not @schedule.may_trim() or @window.block_count == 0 { return }
   used = @window.extent.bounds
   if used.chunk_count() < @window.plot().chunk_count() { @resize_window(used) }
 }
@@ -153,10 +139,8 @@ fn Tree.shrink_window(edit self) {
   }
 }
 
-// Trimming takes a pass over the window, and so does growing again. So after it has grown, a block
-// has to be erased for each of its chunks before it's trimmed.
 fn Tree.grow_window(edit self, plot: Bounds) {
-  @next_trim = @erased_count + plot.chunk_count()
+  @schedule.delay_trim(plot.chunk_count())
   @resize_window(plot)
 }
 

@@ -13,6 +13,7 @@ import ./filter { Filter }
 import ./masks { digit_of, slots_between }
 import ./paint { Mixes }
 import ./pool { Length, Pool }
+import ./schedule { Schedule }
 import ./space { Block, Cell, world_radius }
 import ./window {
   Bounds, Spot, Window, chunk_width, field_bits, field_of, reading_is_right, spot_of_slot,
@@ -51,11 +52,7 @@ pub type Tree {
   pub readonly loose_count: Size = 0,  // How many blocks are outside the window.
   pub readonly clearing: Bounds = whole_world,  // None of those is within these bounds.
   area: Bounds = whole_world,  // Around the last review's main area, and all that has joined it.
-  erased_count: Int = 0,  // How many blocks have been erased in all.
-  next_trim: Int = 0,  // The `erased_count` from which the window may be trimmed.
-  next_review: Int = 0,  // The `turnover` at which the window's place is next reviewed.
-  missed_count: Int = 0,  // How many blocks it has failed to grow to since a review.
-  missed_limit: Int = 0,  // With more than this, a review comes early.
+  schedule: Schedule,
 }
   claim is_corner(@corner, @root_level)
 
@@ -131,7 +128,7 @@ fn Node.removing(self, edit pool: Pool<Node>, slot: Slot) -> Node {
 pub fn Tree.new() -> Tree {
   var nodes = Pool<Node>.new()
   _ = nodes.insert(0, 0, 0, Node {})
-  Tree { nodes, mixes: Mixes.new(), window: Window.closed() }
+  Tree { nodes, mixes: Mixes.new(), window: Window.closed(), schedule: Schedule.new() }
 }
 
 // In a tree with no blocks, this has no bits set and doesn't count as a node.
@@ -346,7 +343,7 @@ pub inline fn Tree.erase(edit self, cell: Cell) -> Block? {
   if not @window.is_solid(spot) { return none }
   block = @window.block(@mixes, spot)
   if @window.erase(edit @mixes, spot) { @unlink(key_of(cell)) }
-  @erased_count += 1
+  @schedule.count_erased_block()
   @review_if_due()
   block
 }
@@ -380,7 +377,7 @@ fn Tree.erase_loose(edit self, key: Key) -> Block? {
     @nodes.items[path[0]].contents = @mixes.shrunk(leaf.contents, rest)
   }
 
-  @erased_count += 1
+  @schedule.count_erased_block()
   @review_if_due()
   block
 }
