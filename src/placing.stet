@@ -1,8 +1,23 @@
-// Decides where the window goes, and moves chunks into and out of it. That changes how fast the
-// tree is, and never what it holds.
+// Decides where the window goes. That changes how fast the tree is, and never what it holds.
 //
-// What's chosen here is the window's plot, which is the cuboid that's meant for blocks. The window
-// also has the headroom above that.
+// There are five cuboids, each made of whole chunks:
+// - The *area* is around the world's main group of blocks, and is where the window is wanted. A
+//   *review* finds it by a pass over the tree, and fills beside it extend it until the next.
+// - The *plot* is what's chosen here, as the part of the window that's meant for blocks. It has as
+//   much of the area as is worth the memory, and may also have spare room or stray blocks.
+// - The window's *bounds* are the plot and, if there's room, a layer of headroom on top. Every
+//   block within them is in the window, and any other is *loose*.
+// - The *extent* is just around the window's blocks, so it's within the bounds. Rays stop once
+//   they're past it, and a trim shrinks the plot to it. If it reaches into the headroom, the plot
+//   has failed to grow.
+// - The *clearing* has no loose block. It usually reaches far past the bounds, but needn't hold
+//   them.
+//
+// The queries' answers rely on the last three being right. A poor area or plot only costs time or
+// memory.
+//
+// areas.stet finds the area, schedule.stet says when a review or a trim is due, relinking.stet
+// moves the chunks, and clearing.stet keeps up the clearing.
 
 part of tree
 
@@ -10,7 +25,7 @@ part of tree
 const fewest_for_window = 256
 
 // Called before `count` cells from `low` to `high` are set, if some are outside the window's plot.
-fn Tree.consider_window(edit self, low: Cell, high: Cell, count: Int) {
+fn Tree.before_fill_outside_plot(edit self, low: Cell, high: Cell, count: Int) {
   if @root_level < 2 { return }
   wanted = Bounds.around(low, high)
 
@@ -26,18 +41,9 @@ fn Tree.consider_window(edit self, low: Cell, high: Cell, count: Int) {
   }
 }
 
-// Returns whether the window has grown to take in these bounds.
-fn Tree.grow_if_worth_it(edit self, wanted: Bounds, blocks: Int) -> Bool {
-  if not @window.is_open() { return false }
-  @trim_window()
-  grown = @window.plot().grown_to(wanted) else return false
-  if not is_worth_it(grown, blocks) { return false }
-  @grow_window(grown)
-  true
-}
-
-// Called after each edit.
-inline fn Tree.review_if_due(edit self) {
+// Every edit that changes a cell comes here, since any may make a review due. That's all that a
+// `set` in one of the window's leaves needs: it adds no chunk, and its block is in the window.
+inline fn Tree.after_edit(edit self) {
   may_help = @loose_count > 0 or @window.lacks_headroom()
   if may_help and @schedule.is_review_due(@block_count()) and @can_have_window() {
     @schedule.plan_next_review(@block_count())
@@ -45,13 +51,30 @@ inline fn Tree.review_if_due(edit self) {
   }
 }
 
-// Called after the cells from `low` to `high` are set. While a review is due, there's no need to
-// keep track of the main area, since that will find it again as soon as it matters.
-inline fn Tree.follow_area(edit self, low: Cell, high: Cell) {
+inline fn Tree.after_erase(edit self) {
+  @schedule.count_erased_block()
+  @after_edit()
+}
+
+// A fill may also add chunks, which can extend the main area or join another to it.
+inline fn Tree.after_fill(edit self, low: Cell, high: Cell) {
+  @after_edit()
+
+  // A review that's still due will find the area again as soon as it matters.
   if @schedule.is_review_due(@block_count()) { return }
   if not (@area.has(low.axes()) and @area.has(high.axes())) {
     @extend_area(Bounds.around(low, high))
   }
+}
+
+// Only a fill that wasn't within the plot can have been missed by the window. `count` is how many
+// blocks it added.
+fn Tree.after_fill_outside_plot(edit self, low: Cell, high: Cell, count: Int) {
+  @after_fill(low, high)
+  added = Bounds.around(low, high)
+  if @window.plot().holds(added) { return }
+  is_near = max(@window.plot().gap_to(added), @area.gap_to(added)) <= widest_gap
+  if is_near or not @window.is_open() { @review_early(count) }
 }
 
 // If some new blocks are near the main area, it takes them in, and any others that they join it to.
@@ -79,13 +102,6 @@ fn Tree.extend_area(edit self, added: Bounds) {
 spec fn room_around(bounds: Bounds) -> Int {
   Bounds { low, high } = bounds
   6 * world_radius + low[0] + low[1] + low[2] - high[0] - high[1] - high[2]
-}
-
-// Called after `count` blocks were added within these bounds.
-fn Tree.note_if_missed(edit self, added: Bounds, count: Int) {
-  if @window.plot().holds(added) { return }
-  is_near = max(@window.plot().gap_to(added), @area.gap_to(added)) <= widest_gap
-  if is_near or not @window.is_open() { @review_early(count) }
 }
 
 // Called when the window has failed to take in `count` blocks of the main area. They may only be
@@ -137,6 +153,16 @@ fn Tree.shrink_window(edit self) {
     @trim_window()
     @window.free_vacant_rows()
   }
+}
+
+// Returns whether the window has grown to take in these bounds.
+fn Tree.grow_if_worth_it(edit self, wanted: Bounds, blocks: Int) -> Bool {
+  if not @window.is_open() { return false }
+  @trim_window()
+  grown = @window.plot().grown_to(wanted) else return false
+  if not is_worth_it(grown, blocks) { return false }
+  @grow_window(grown)
+  true
 }
 
 fn Tree.grow_window(edit self, plot: Bounds) {

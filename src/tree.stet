@@ -3,6 +3,8 @@
 //
 // No node is empty, and the root is the smallest one that holds every block. So the shape of the
 // tree depends only on which cells are solid, and a small world has a shallow tree wherever it is.
+//
+// placing.stet says how the window is placed, and what its plot, the clearing and the area are.
 
 part clearing, contents, placing, relinking, survey
 
@@ -211,9 +213,10 @@ fn Tree.get_loose(self, key: Key) -> Block? {
   if node.has(slot) { @block(node, slot) } else { none }
 }
 
+// Only a cell of one of the window's leaves is set directly. Any other takes a fill of one cell.
 pub inline fn Tree.set(edit self, cell: Cell, block: Block) {
   if @window.spot_of(cell.axes()) is some(spot) and @window.set(edit @mixes, spot, block) {
-    @review_if_due()
+    @after_edit()
   } else {
     @fill(cell, cell, block)
   }
@@ -239,10 +242,10 @@ pub simd fn Tree.fill(edit self, low: Cell, high: Cell, block: Block) {
     }
   })
 
-  @review_if_due()
-  @follow_area(low, high)
+  @after_fill(low, high)
 }
 
+// The same, for a cuboid that isn't all within the window's plot.
 fn Tree.fill_anywhere(edit self, low: Cell, high: Cell, block: Block) {
   before = @block_count()
   count = (high.x - low.x + 1) * (high.y - low.y + 1) * (high.z - low.z + 1)
@@ -255,7 +258,7 @@ fn Tree.fill_anywhere(edit self, low: Cell, high: Cell, block: Block) {
         )
 
         if @window.spot_of([x, y, z]) is none or y >= @window.ceiling {
-          @consider_window(low, high, count)
+          @before_fill_outside_plot(low, high, count)
         }
 
         match @window.spot_of([x, y, z]) {
@@ -266,9 +269,7 @@ fn Tree.fill_anywhere(edit self, low: Cell, high: Cell, block: Block) {
     }
   }
 
-  @review_if_due()
-  @follow_area(low, high)
-  @note_if_missed(Bounds.around(low, high), @block_count() - before)
+  @after_fill_outside_plot(low, high, @block_count() - before)
 }
 
 // Does what `Window.put` does, and first adds the chunk if it's missing.
@@ -343,8 +344,7 @@ pub inline fn Tree.erase(edit self, cell: Cell) -> Block? {
   if not @window.is_solid(spot) { return none }
   block = @window.block(@mixes, spot)
   if @window.erase(edit @mixes, spot) { @unlink(key_of(cell)) }
-  @schedule.count_erased_block()
-  @review_if_due()
+  @after_erase()
   block
 }
 
@@ -377,8 +377,7 @@ fn Tree.erase_loose(edit self, key: Key) -> Block? {
     @nodes.items[path[0]].contents = @mixes.shrunk(leaf.contents, rest)
   }
 
-  @schedule.count_erased_block()
-  @review_if_due()
+  @after_erase()
   block
 }
 
