@@ -1,14 +1,8 @@
 // Finds the world's main area, from just where its chunks are and how many blocks each has.
 
+import ./bounds { Bounds, chunk_width }
+import ./growth { is_worth_it }
 import ./space { Axis, Cell }
-import ./window { Bounds, chunk_width, max_window_chunks }
-
-// A chunk in the window takes a kilobyte, even for one block. So the window's plot only spans a
-// chunk for each 32 blocks in the world, and scattered blocks stay packed in the tree.
-const blocks_per_chunk = 32
-
-// This many blocks are worth the largest window.
-pub const blocks_for_largest = blocks_per_chunk * max_window_chunks
 
 // More empty cells than this along an axis, from one chunk to the next, divide two areas.
 pub const widest_gap = 256
@@ -21,10 +15,6 @@ pub fn Tally.bounds(self) -> Bounds { Bounds.around(@corner, @corner) }
 fn Tally.along(self, axis: Axis) -> Int { @corner.axes()[axis] }
 
 pub fn blocks_in(chunks: [Tally]) -> Int { chunks.sum(chunk => chunk.block_count) }
-
-pub fn is_worth_it(bounds: Bounds, blocks: Int) -> Bool {
-  bounds.chunk_count() <= min(blocks / blocks_per_chunk, max_window_chunks)
-}
 
 // `plot` is as much of it as is worth a window, or none if it's too thinly spread.
 pub data Area { whole: Bounds, plot: Bounds? }

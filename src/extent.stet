@@ -1,8 +1,8 @@
 // Keeps the bounds of some chunks up to date as they come and go, without a pass over the others.
 
 import sorted { SortedMap }
+import ./bounds { Bounds, chunk_width }
 import ./space { Axis, Cell }
-import ./window { Bounds, chunk_width }
 
 pub type Extent {
   pub readonly bounds: Bounds,  // With no chunks, they have no cells.

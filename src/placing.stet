@@ -16,8 +16,8 @@
 // The queries' answers rely on the last three being right. A poor area or plot only costs time or
 // memory.
 //
-// areas.stet finds the area, schedule.stet says when a review or a trim is due, relinking.stet
-// moves the chunks, and clearing.stet keeps up the clearing.
+// areas.stet finds the area, growth.stet sizes the plot, schedule.stet says when a review or a trim
+// is due, relinking.stet moves the chunks, and clearing.stet keeps up the clearing.
 
 part of tree
 
@@ -159,7 +159,7 @@ fn Tree.shrink_window(edit self) {
 fn Tree.grow_if_worth_it(edit self, wanted: Bounds, blocks: Int) -> Bool {
   if not @window.is_open() { return false }
   @trim_window()
-  grown = @window.plot().grown_to(wanted) else return false
+  grown = grown_to(@window.plot(), wanted) else return false
   if not is_worth_it(grown, blocks) { return false }
   @grow_window(grown)
   true
@@ -174,7 +174,7 @@ fn Tree.grow_window(edit self, plot: Bounds) {
 // Only the chunks that leave it are packed, so a small move takes little time and memory.
 fn Tree.move_window(edit self, start: Bounds, blocks: Int) {
   plot = widened(start, @tallies(), min(blocks, blocks_for_largest) / 2)
-  @pack_outside(plot.with_headroom())
+  @pack_outside(with_headroom(plot))
   @grow_window(plot)
   @find_clearing()
 }

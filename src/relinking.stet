@@ -4,7 +4,7 @@ part of tree
 
 // Gives the window a plot that, with its headroom, holds all of the window's blocks.
 fn Tree.resize_window(edit self, plot: Bounds) {
-  @window.resize(plot.with_headroom(), plot.high[1])
+  @window.resize(with_headroom(plot), plot.high[1])
   @window.free_vacant_rows()
   @link_window()
 }

@@ -3,6 +3,7 @@
 
 part proofs/sight
 
+import ./bounds { chunk_width }
 import ./course { Course, first_cell, meets_cell }
 import ./crossing { Travel, speed_of, travel_between }
 import ./filtered { Filtered }
@@ -15,8 +16,8 @@ import ./space { Point, block_size, cell_holding, unit_bits }
 import ./stops { blocks, has_stops, is_all_clear, is_clear_in, is_span }
 import ./tree { Slot }
 import ./window {
-  Region, Spot, Window, chunk_width, corner_of, every_field, inner, is_in_node, node_is_shared,
-  packed, reading_is_right, slot_at, slot_is_inner, spot_at, spot_is_right, spot_of_slot, spots_add,
+  Region, Spot, Window, corner_of, every_field, inner, is_in_node, node_is_shared, packed,
+  reading_is_right, slot_at, slot_is_inner, spot_at, spot_is_right, spot_of_slot, spots_add,
 }
 import ./window_ray
 

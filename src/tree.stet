@@ -8,19 +8,16 @@
 
 part clearing, contents, placing, relinking, survey
 
-import ./areas {
-  Tally, blocks_for_largest, is_worth_it, main_area, surroundings, widened, widest_gap,
-}
+import ./areas { Tally, main_area, surroundings, widened, widest_gap }
+import ./bounds { Bounds, chunk_width, whole_world }
 import ./filter { Filter }
+import ./growth { blocks_for_largest, grown_to, is_worth_it, with_headroom }
 import ./masks { digit_of, slots_between }
 import ./paint { Mixes }
 import ./pool { Length, Pool }
 import ./schedule { Schedule }
 import ./space { Block, Cell, world_radius }
-import ./window {
-  Bounds, Spot, Window, chunk_width, field_bits, field_of, reading_is_right, spot_of_slot,
-  whole_world,
-}
+import ./window { Spot, Window, field_bits, field_of, reading_is_right, spot_of_slot }
 
 // A cell's coordinates, each with `key_offset` added.
 pub type Key = [Int; 3]

@@ -7,13 +7,13 @@
 
 part proofs/spots
 
+import ./bounds { Bounds, Plane, chunk_width }
 import ./extent { Extent }
+import ./growth { with_headroom }
 import ./masks { digit_of, slots_from, slots_onward, slots_up_to }
 import ./paint { Mixes, Paint, store }
 import ./space { Axis, Block, Cell, CellCoordinate, world_radius }
 import ./tree { Node, Slot, bit }
-
-pub const chunk_width = 16
 
 // A cell's coordinates, counted from the window's lowest cell, in 21 bits for each of x, y and z.
 // Steps are added in two's complement, and one that leaves the window is noticed by `Region.has`.
@@ -30,14 +30,6 @@ pub type LowLevel = Int where 0 <= it <= 1
 
 // `index_of` needs a chunk's index to fit in one field.
 pub const max_window_chunks = 1 << field_bits
-
-// A coordinate of a plane between chunks.
-pub type Plane = Int where -world_radius <= it <= world_radius and it % chunk_width == 0
-
-// The cells from `low` up to but not including `high`.
-pub data Bounds { low: [Plane; 3], high: [Plane; 3] }
-
-pub const whole_world = Bounds { low: [-world_radius; 3], high: [world_radius; 3] }
 
 // `full` marks the leaves that have no empty cell. `masks` and `paints` number the chunk's rows in
 // the window's lists of those.
@@ -90,127 +82,6 @@ spec fn is_placed(low: [CellCoordinate; 3], size: [Span; 3], origin: u64, last: 
         and low[axis] + size[axis] <= world_radius
     }
 }
-
-// The smallest bounds that hold these two corners.
-pub fn Bounds.around(low: Cell, high: Cell) -> Bounds {
-  Bounds {
-    low: [plane_below(low.x), plane_below(low.y), plane_below(low.z)],
-    high: [plane_above(high.x), plane_above(high.y), plane_above(high.z)],
-  }
-}
-
-fn plane_below(cell: CellCoordinate) -> Plane { (cell >> 4) * chunk_width }
-
-fn plane_above(cell: CellCoordinate) -> Plane { ((cell >> 4) + 1) * chunk_width }
-
-pub inline fn Bounds.has(self, cell: [Int; 3]) -> Bool {
-  @low[0] <= cell[0] < @high[0] and @low[1] <= cell[1] < @high[1] and @low[2] <= cell[2] < @high[2]
-}
-
-pub fn Bounds.holds(self, other: Bounds) -> Bool {
-  every axis in 0..3 {
-    @low[axis] <= other.low[axis] and other.high[axis] <= @high[axis]
-  }
-}
-
-pub fn Bounds.joined(self, other: Bounds) -> Bounds {
-  var both = self
-  for axis in 0..3 {
-    both.low[axis] = min(@low[axis], other.low[axis])
-    both.high[axis] = max(@high[axis], other.high[axis])
-  }
-
-  both
-}
-
-// Moves each side out, as far as the world allows.
-pub fn Bounds.expanded(self, cells: Plane) -> Bounds {
-  var wider = self
-  for axis in 0..3 {
-    wider.low[axis] = max(@low[axis] - cells, -world_radius)
-    wider.high[axis] = min(@high[axis] + cells, world_radius)
-  }
-
-  wider
-}
-
-// Adds a layer of chunks on top, if a window can have that many. Most queries start just above a
-// block, where a player stands, and they're only fast if that's in the window too.
-pub fn Bounds.with_headroom(self) -> Bounds {
-  var taller = self
-  if @can_have_headroom() { taller.high[1] = min(@high[1] + chunk_width, world_radius) }
-  taller
-}
-
-fn Bounds.can_have_headroom(self) -> Bool {
-  @chunk_count() + @chunks_along(0) * @chunks_along(2) <= max_window_chunks
-}
-
-// Joins them, with room to spare on each side that has to move, so that growing is seldom needed.
-// Near a window's largest size there's less to spare. Returns none if a window can't be so large,
-// or would lose its headroom.
-pub fn Bounds.grown_to(self, other: Bounds) -> Bounds? {
-  if not @can_become(@joined(other)) { return none }
-  for share in [4, 16, 64, 256] {
-    grown = @joined_with_spare(other, share)
-    if @can_become(grown) { return grown }
-  }
-
-  @joined(other)
-}
-
-fn Bounds.can_become(self, grown: Bounds) -> Bool {
-  if @can_have_headroom() {
-    grown.can_have_headroom()
-  } else {
-    grown.chunk_count() <= max_window_chunks
-  }
-}
-
-fn Bounds.joined_with_spare(self, other: Bounds, share: Int) -> Bounds {
-  var grown = @joined(other)
-  for axis in 0..3 {
-    spare = @chunks_along(axis) / share * chunk_width
-    if grown.low[axis] < @low[axis] {
-      grown.low[axis] = max(grown.low[axis] - spare, -world_radius)
-    }
-
-    if grown.high[axis] > @high[axis] {
-      grown.high[axis] = min(grown.high[axis] + spare, world_radius)
-    }
-  }
-
-  grown
-}
-
-// How many cells are between them, on the axis where that's most. It's negative if they overlap.
-pub fn Bounds.gap_to(self, other: Bounds) -> Int {
-  max(@gap_along(other, 0), max(@gap_along(other, 1), @gap_along(other, 2)))
-}
-
-// Cuts off one side, so as to leave out `other` and keep as much as it can around `center`.
-pub fn Bounds.without(self, other: Bounds, center: Bounds) -> Bounds {
-  var axis: Axis = 0, rest = self
-  for wider in 1..3 {
-    if center.gap_along(other, wider) > center.gap_along(other, axis) { axis = wider }
-  }
-
-  if other.low[axis] >= center.high[axis] {
-    rest.high[axis] = min(@high[axis], other.low[axis])
-  } else {
-    rest.low[axis] = max(@low[axis], other.high[axis])
-  }
-
-  rest
-}
-
-fn Bounds.gap_along(self, other: Bounds, axis: Axis) -> Int {
-  max(other.low[axis] - @high[axis], @low[axis] - other.high[axis])
-}
-
-pub fn Bounds.chunk_count(self) -> Int { @chunks_along(0) * @chunks_along(1) * @chunks_along(2) }
-
-fn Bounds.chunks_along(self, axis: Axis) -> Int { (@high[axis] - @low[axis]) / chunk_width }
 
 // No field has overflowed.
 pub spec fn is_spot(spot: Spot) -> Bool { (spot & (borrows | (u64(1) << 63))) == 0 }
@@ -401,7 +272,7 @@ pub fn Window.storage_bytes(self) -> Int { bytes_for(@chunks.size, @masks.size +
 
 // Whether its blocks would fit in under half of the room that it takes.
 pub fn Window.is_oversized(self) -> Bool {
-  @storage_bytes() > 2 * bytes_for(@extent.bounds.with_headroom().chunk_count(), @rows_in_use())
+  @storage_bytes() > 2 * bytes_for(with_headroom(@extent.bounds).chunk_count(), @rows_in_use())
 }
 
 fn Window.rows_in_use(self) -> Int {
