@@ -3,7 +3,7 @@
 import ./crossing { Offset, Speed, Travel, speed_of }
 import ./path { Ray, is_aligned, ray_between, step_stays_abreast }
 import ./space { Axis, Cell, Point, block_size, unit_bits }
-import ./window { Spot, corner_of, field_bits, packed }
+import ./spots { Spot, corner_of, every_field, field_bits, packed }
 
 // How far a ray has to go along one axis to leave its first cell or chunk.
 type Gap = Int where 0 < it <= 16 * block_size
@@ -98,7 +98,7 @@ pub inline fn Course.new(from: Point, travel: Travel, first: Spot, bits: Bits) -
     ray: proof_only(ray),
     cube: proof_only(cube),
     width: proof_only(width),
-    spot: first & ~(((u64(1) << bits) - 1) * window.every_field),
+    spot: first & ~(((u64(1) << bits) - 1) * every_field),
     xy: lag(gap[0], gap[1], travel[0], travel[1]) >> (unit_bits + bits),
     xz: lag(gap[0], gap[2], travel[0], travel[2]) >> (unit_bits + bits),
     yz: lag(gap[1], gap[2], travel[1], travel[2]) >> (unit_bits + bits),

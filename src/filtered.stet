@@ -4,8 +4,9 @@
 // always does, and then keeps those that count, a leaf at a time.
 
 import ./filter { Filter }
+import ./spots { Spot }
 import ./tree { Key, Level, Node, Slot, Tree, bit, block_has_nodes, is_in_world, slot_of }
-import ./window { Spot, is_in_node, paint_is_read, paint_is_shared, slot_in }
+import ./window { is_in_node, paint_is_read, paint_is_shared, slot_in }
 
 pub data Filtered { tree: read Tree, filter: read Filter }
 

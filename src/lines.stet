@@ -11,7 +11,8 @@ import ./crossing { Travel }
 import ./moves { Time, move_of }
 import ./path { Ray }
 import ./space { Axis, Hitbox, Point, block_size, unit_bits }
-import ./window { LowLevel, Spot, field_bits, is_in_node, packed, slot_in }
+import ./spots { LowLevel, Spot, field_bits, packed }
+import ./window { is_in_node, slot_in }
 import ./tree { Slot }
 import ./masks { digit_of }
 

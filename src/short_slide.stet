@@ -17,12 +17,10 @@ import ./routes {
 }
 import ./slide { Slide, is_slide, stop_bit }
 import ./space { Axis, Coordinate, Hitbox, Motion, Point, block_size, unit_bits }
+import ./spots { Spot, field_bits, field_of, is_spot, spot_is_its_fields }
 import ./sweep { is_in_block, stays_in_world }
 import ./tree { Slot }
-import ./window {
-  Spot, Window, field_bits, field_of, is_in_node, is_spot, node_is_shared, reading_is_right,
-  slot_in, spot_is_its_fields,
-}
+import ./window { Window, is_in_node, node_is_shared, reading_is_right, slot_in }
 
 // Returns none if the motion or the box is too large, or isn't within the window.
 pub inline fn slide(view: Filtered, box: Hitbox, motion: Motion) -> Slide? {

@@ -13,11 +13,12 @@ import ./paint { Mixes }
 import ./path { Ray, ends_are_met, meets_around, quarter_is_met, ray_between, step_skips_nothing }
 import ./ray { is_unblocked }
 import ./space { Point, block_size, cell_holding, unit_bits }
+import ./spots { Region, Spot, corner_of, every_field, packed, slot_at, spot_at, spot_of_slot }
 import ./stops { blocks, has_stops, is_all_clear, is_clear_in, is_span }
 import ./tree { Slot }
 import ./window {
-  Region, Spot, Window, corner_of, every_field, inner, is_in_node, node_is_shared, packed,
-  reading_is_right, slot_at, slot_is_inner, spot_at, spot_is_right, spot_of_slot, spots_add,
+  Window, inner, is_in_node, node_is_shared, reading_is_right, slot_is_inner, spot_is_right,
+  spots_add,
 }
 import ./window_ray
 

@@ -11,11 +11,14 @@ import ./path {
 }
 import ./space { Axis, cell_holding }
 import ./ray { is_first_block, is_unblocked }
+import ./spots {
+  LowLevel, Region, field_of, halfway, is_level_with, is_spot, region_has_its_cuboid,
+  region_has_its_slots, spot_is_its_fields,
+}
 import ./tree { Slot }
 import ./window {
-  LowLevel, Region, Window, extent_has_block, field_of, halfway, inner, is_in_node, is_level_with,
-  is_near_world, is_spot, node_is_shared, region_has_its_cuboid, region_has_its_slots,
-  slot_has_its_cells, slot_in, spot_is_its_fields, spot_is_right,
+  Window, extent_has_block, inner, is_in_node, is_near_world, node_is_shared, slot_has_its_cells,
+  slot_in, spot_is_right,
 }
 
 // A block of the window that counts is on the ray.

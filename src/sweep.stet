@@ -23,15 +23,18 @@ import ./short_slide
 import ./space {
   Axis, Block, Cell, Coordinate, Hitbox, Motion, OutsideWorld, block_size, cell_holding, unit_bits,
 }
+import ./spots {
+  LowLevel, Region, Spot, field_bits, field_of, is_level_with, packed, region_has_its_slots,
+  spot_of_slot,
+}
 import ./tree {
   Key, Level, Node, Slot, Tree, block_has_nodes, corner_is_shared, is_corner, is_in_world,
   is_within, key_of, key_offset, node_corner, node_width, slot_corner, slot_is_cube, slot_of,
   slot_width,
 }
 import ./window {
-  LowLevel, Region, Spot, Window, field_bits, field_of, inner, is_in_node, is_level_with, packed,
-  reading_is_right, region_has_its_slots, slot_has_its_cells, slot_in, slot_is_inner, spot_is_right,
-  spot_of_slot,
+  Window, inner, is_in_node, reading_is_right, slot_has_its_cells, slot_in, slot_is_inner,
+  spot_is_right,
 }
 
 // Where a box ended up, and what stopped it, if anything did.

@@ -17,7 +17,8 @@ import ./paint { Mixes }
 import ./pool { Length, Pool }
 import ./schedule { Schedule }
 import ./space { Block, Cell, world_radius }
-import ./window { Spot, Window, field_bits, field_of, reading_is_right, spot_of_slot }
+import ./spots { Spot, each_column, field_bits, field_of, spot_of_slot }
+import ./window { Window, reading_is_right }
 
 // A cell's coordinates, each with `key_offset` added.
 pub type Key = [Int; 3]
@@ -224,7 +225,7 @@ pub simd fn Tree.fill(edit self, low: Cell, high: Cell, block: Block) {
   first = @window.spot_of(low.axes()) else return @fill_anywhere(low, high, block)
   last = @window.spot_of(high.axes()) else return @fill_anywhere(low, high, block)
   if high.y >= @window.ceiling { return @fill_anywhere(low, high, block) }
-  window.each_column(first, last, (foot, cells) => {
+  each_column(first, last, (foot, cells) => {
     // Counted from the bottom of the chunk that `spot` is in, the heights from `bottom` up to
     // `top`.
     var spot = foot

@@ -13,14 +13,15 @@ import ./paint { Mixes }
 import ./path { Ray, ray_between }
 import ./ray
 import ./space { Point, block_size, cell_holding }
+import ./spots { Region, Spot, halfway, slot_at, spot_of_slot }
 import ./stops {
   blocks, clear_in_window_is_clear, first_in_window_is_first, has_stops, is_all_clear,
   is_clear_before, is_clear_in, is_first_in, is_first_stop, is_lead, is_span,
 }
 import ./tree { Slot }
 import ./window {
-  Chunk, Region, Spot, Window, halfway, inner, is_in_node, node_is_shared, reading_is_right,
-  slot_at, slot_has_its_cells, slot_is_inner, spot_is_right, spot_of_slot, spots_add,
+  Chunk, Window, inner, is_in_node, node_is_shared, reading_is_right, slot_has_its_cells,
+  slot_is_inner, spot_is_right, spots_add,
 }
 
 // A ray that's shorter than this on every axis just looks at each of its cells.
