@@ -5,6 +5,7 @@
 import ./filter { Filter }
 import ./space { Block }
 import ./tree { Slot, bit }
+import ./vacancies { store }
 
 // Below `mixed`, the low 16 bits are the block in every cell, apart from up to two specks in the
 // bits above them. So a block is also the paint of a leaf that has no other kind. From `mixed` up,
@@ -235,17 +236,6 @@ inline fn Mixes.with_specks(
 pub fn Mixes.release(edit self, paint: Paint) {
   if paint < mixed { return }
   if is_few(paint) { @vacant_few.push(index_of(paint)) } else { @vacant_many.push(index_of(paint)) }
-}
-
-// Puts an item in a place that was freed, or else in a new one, and returns its index.
-pub fn store<T: Plain>(edit items: List<T>, edit vacant: List<Size>, item: T) -> Size {
-  if vacant.pop() is some(index) {
-    items[index] = item
-    return index
-  }
-
-  items.push(item)
-  items.size - 1
 }
 
 type Kind = Int where 0 <= it < 4

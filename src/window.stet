@@ -11,13 +11,14 @@ import ./bounds { Bounds, Plane, chunk_width }
 import ./extent { Extent }
 import ./growth { with_headroom }
 import ./masks { digit_of, slots_from, slots_up_to }
-import ./paint { Mixes, Paint, store }
+import ./paint { Mixes, Paint }
 import ./space { Axis, Block, Cell, CellCoordinate, world_radius }
 import ./spots {
   LowLevel, Region, Span, Spot, corner_of, every_field, field_bits, field_of, is_spot, packed,
   packing_keeps_fields, region_has_its_cuboid, slot_at, spot_at, spot_is_its_fields, spot_of_slot,
 }
 import ./tree { Node, Slot, bit }
+import ./vacancies { store }
 
 // `index_of` needs a chunk's index to fit in one field.
 pub const max_window_chunks = 1 << field_bits
@@ -345,16 +346,22 @@ pub fn Window.add_chunk(edit self, spot: Spot) {
   }
 }
 
-// Frees the rows of a chunk whose leaves are now kept elsewhere. Returns how many blocks it had.
+// Drops a chunk whose leaves are now kept elsewhere. Returns how many blocks it had.
 pub fn Window.remove_chunk(edit self, spot: Spot) -> Int {
-  chunk = replace(edit @chunks[@index_of(spot)], Chunk {})
-  @extent.remove(@cell_at(corner_of(spot, 1)))
+  chunk = @chunk_at(spot)
   blocks = @masks[chunk.masks].sum(mask => mask.count_ones())
   @block_count -= blocks
   @leaf_count -= chunk.mask.count_ones()
+  @free_chunk(spot)
+  blocks
+}
+
+// Undoes `add_chunk`, and keeps the rows for another.
+fn Window.free_chunk(edit self, spot: Spot) {
+  chunk = replace(edit @chunks[@index_of(spot)], Chunk {})
+  @extent.remove(@cell_at(corner_of(spot, 1)))
   if chunk.masks != full_row { @vacant_masks.push(chunk.masks) }
   @vacant_paints.push(chunk.paints)
-  blocks
 }
 
 // Stores a leaf at a spot that has none, in a chunk that has its rows.
@@ -389,9 +396,6 @@ pub inline fn Window.erase(edit self, edit mixes: Mixes, spot: Spot) -> Bool {
   @leaf_count -= 1
   if chunk.mask != 0 { return false }
 
-  @vacant_masks.push(chunk.masks)
-  @vacant_paints.push(chunk.paints)
-  chunk = Chunk {}
-  @extent.remove(@cell_at(corner_of(spot, 1)))
+  @free_chunk(spot)
   true
 }
