@@ -2,13 +2,12 @@
 // Going chunk by chunk would make the second 250 times as slow.
 
 import voxels { Cell, Hitbox, Motion, Point, World, world_radius }
+import ./support/checks { Wrong }
 
 const start = -500_000
 const slowest_ratio = 20
 
 type Query = cast | can_see | sweep | slide | overlaps | each_in
-
-data Wrong { what: Text }
 
 // A bar of blocks behind the start makes a window worth it, which then grows to take in the wall.
 fn world_with_wall(gap: Int, has_window: Bool) -> World {

@@ -3,15 +3,10 @@
 
 import random
 import voxels { Cell, Hitbox, Motion, World, block_size }
+import ./support/checks { check }
 
 const width = 512
 const depth = 8
-
-data Wrong { what: Text }
-
-fn check(is_right: Bool, what: Str) {
-  if not is_right { fail Wrong { what } }
-}
 
 fn main() {
   var rng = random.new(1), world = World.new(), heights = List.filled(width * width, depth)

@@ -6,14 +6,8 @@ import random
 import voxels { Filter }
 import ../bench/game/land
 import ../bench/game/play { Game }
-
-data Wrong { what: Text }
-
-fn time_tick(edit game: Game, tick: Int) -> Duration {
-  began = Clock.monotonic()
-  game.play(tick)
-  Clock.monotonic() - began
-}
+import ./support/checks { check }
+import ./support/timing { check_ratio, time }
 
 fn main() {
   var rng = random.new(1)
@@ -23,19 +17,17 @@ fn main() {
   absent.filter = Filter.passing([60_000])
   leafless.filter = Filter.passing([land.leaves])
 
-  // A shared machine's speed changes, so each tick is compared with the one just after it.
-  var slow_count = 0
-  for tick in 0..600 {
-    plain = time_tick(edit game, tick)
-    slow_count += Int(time_tick(edit leafless, tick) > plain * 2)
+  check_ratio("a tick that passes leaves", max_percent: 200, rounds: 600, tick => {
+    plain = time(() => game.play(tick))
+    passing = time(() => leafless.play(tick))
     absent.play(tick)
-  }
+    (passing, plain)
+  })
 
-  if slow_count >= 300 { fail Wrong { what: "the time of a tick that passes leaves" } }
-  if absent.checksum != game.checksum { fail Wrong { what: "the answers with a filter" } }
-  if game.checksum != 0xbcdd_e08a_1317_db0d { fail Wrong { what: "the answers" } }
-  if leafless.checksum != 0x8b7c_c889_eab0_f2e4 { fail Wrong { what: "the answers past leaves" } }
-  if game.world.block_count() != 50_287_219 { fail Wrong { what: "the count of blocks" } }
-  if game.world.node_count() != 878_750 { fail Wrong { what: "the count of nodes" } }
-  if game.world.storage_bytes() > 21_000_000 { fail Wrong { what: "the memory" } }
+  check(absent.checksum == game.checksum, "the answers with a filter")
+  check(game.checksum == 0xbcdd_e08a_1317_db0d, "the answers")
+  check(leafless.checksum == 0x8b7c_c889_eab0_f2e4, "the answers past leaves")
+  check(game.world.block_count() == 50_287_219, "the count of blocks")
+  check(game.world.node_count() == 878_750, "the count of nodes")
+  check(game.world.storage_bytes() <= 21_000_000, "the memory")
 }

@@ -2,9 +2,10 @@
 
 import random { Rng }
 import voxels { Cell, Face, Hitbox, Motion, Point, World }
+import ./support/checks { check }
+import ./support/timing { check_ratio }
 
 const width = 256
-const rounds = 101
 const moves_per_run = 1000
 
 // A land's lowest x and z, and the y of its ground's highest block.
@@ -29,12 +30,6 @@ table Query | along: F64 | up: F64 {
 const walking = [Query.slide, :overlaps, :pick, :sight]
 
 data Move { player: Hitbox, eye: Point, motion: Motion }
-
-data Wrong { what: Text }
-
-fn check(is_right: Bool, what: Str) {
-  if not is_right { fail Wrong { what } }
-}
 
 fn build_land(edit world: World, land: Place, side: Int = width) {
   for x in land.x..land.x + side by 16 {
@@ -114,21 +109,14 @@ fn time(world: World, query: Query, moves: [Move]) -> (Duration, Int) {
 // A place in some world.
 data Ground { world: read World, place: Place = home }
 
-// A shared machine's speed changes from one moment to the next, so each short run is compared with
-// the one just after it, and the majority decides.
 fn check_fast(mine: Ground, usual: Ground, queries: [Query], when: Str) {
   for query in queries {
     (my_moves, usual_moves) = (moves_at(mine.place, query), moves_at(usual.place, query))
-    var slow_count = 0, best = (1h, 1h)
-    for _ in 0..rounds {
+    check_ratio("{query} {when}", max_percent: 150, _ => {
       (here, there) = (time(mine.world, query, my_moves), time(usual.world, query, usual_moves))
       check(here.1 == there.1, "{query} has other answers {when}")
-      slow_count += Int(here.0 * 2 > there.0 * 3)
-      best = (min(best.0, here.0), min(best.1, there.0))
-    }
-
-    Console.print("{query} {when}: {best.0} against {best.1}, for {moves_per_run}")
-    check(2 * slow_count < rounds, "{query} was slow {when}, in {slow_count} of {rounds} rounds")
+      (here.0, there.0)
+    })
   }
 }
 

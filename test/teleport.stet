@@ -3,9 +3,10 @@
 
 import random
 import voxels { Cell, Hitbox, Motion, Point, World, block_size }
+import ./support/checks { check }
+import ./support/timing { check_ratio }
 
 const width = 256
-const rounds = 101
 const moves_per_run = 200
 
 // The lowest x and z of a land.
@@ -17,12 +18,6 @@ const away = Place { x: 20_000, z: 20_000 }
 type Query = cast | can_see | sweep | slide | overlaps | each_in
 
 data Move { from: Point, motion: Motion }
-
-data Wrong { what: Text }
-
-fn check(is_right: Bool, what: Str) {
-  if not is_right { fail Wrong { what } }
-}
 
 fn build(edit world: World, land: Place) {
   for z in land.z..land.z + width by 16 {
@@ -104,19 +99,14 @@ fn time(world: World, query: Query, moves: [Move]) -> (Duration, Int) {
   (Clock.monotonic() - began, stops)
 }
 
-// A shared machine's speed changes from one moment to the next, so each short run is compared with
-// the one just after it, and the majority decides.
 fn check_fast(world: World, land: Place, moves: [Move], when: Str) {
   fresh = world_with(land)
   for query in Query.all {
-    var slow_count = 0
-    for _ in 0..rounds {
+    check_ratio("{query} {when}", max_percent: 150, _ => {
       (here, there) = (time(world, query, moves), time(fresh, query, moves))
       check(here.1 == there.1, "{query} has other answers {when}")
-      slow_count += Int(here.0 * 2 > there.0 * 3)
-    }
-
-    check(2 * slow_count < rounds, "{query} was slow {when}, in {slow_count} of {rounds} rounds")
+      (here.0, there.0)
+    })
   }
 }
 

@@ -4,13 +4,12 @@
 import random
 import voxels { Cell, Hitbox, Motion, Point, World, block_size, world_radius }
 import ../bench/game/land
+import ./support/checks { check }
+import ./support/timing { best_time, check_ratio, time }
 
 const width = 256
-const rounds = 101
 
 data Walk { box: Hitbox, pace: Motion }
-
-data Wrong { what: Text }
 
 fn bare_hills() -> World {
   var world = World.new()
@@ -50,52 +49,39 @@ fn where_stopped(world: World, start: Walk, step_height: Int) -> Walk? {
   none
 }
 
-fn time(world: World, walks: [Walk], step_height: Int) -> Duration {
-  began = Clock.monotonic()
-  if walks.any(walk => after_tick(world, walk, step_height) is none) {
-    fail Wrong { what: "a timed walk was stopped" }
-  }
-
-  Clock.monotonic() - began
+fn tick_all(world: World, walks: [Walk], step_height: Int) {
+  is_any_stopped = walks.any(walk => after_tick(world, walk, step_height) is none)
+  check(not is_any_stopped, "a timed walk was stopped")
 }
 
 fn check_hills(world: World, walks: [Walk]) {
   at_ledges = walks.filter_map(walk => where_stopped(world, walk, 0))
   still_stopped = walks.filter_map(walk => where_stopped(world, walk, block_size))
   Console.print("of {walks.size} walks, {at_ledges.size} stop, or {still_stopped.size} with steps")
-  if at_ledges.size < walks.size / 2 { fail Wrong { what: "the hills have too few ledges" } }
+  check(at_ledges.size >= walks.size / 2, "the hills have too few ledges")
 
   // A player can still be falling into a dip when they reach its other side.
-  if still_stopped.any(walk => world.overlaps(walk.box.moved(Motion { y: -1 }))) {
-    fail Wrong { what: "a player on the ground was stopped" }
+  for walk in still_stopped {
+    check(not world.overlaps(walk.box.moved(Motion { y: -1 })), "a standing player was stopped")
   }
 
   steps = at_ledges.filter(walk => after_tick(world, walk, block_size) is not none)
-  var best = 1h
-  for _ in 0..rounds { best = min(best, time(world, steps, block_size)) }
+  best = best_time(() => tick_all(world, steps, block_size))
   Console.print("{steps.size} steps: {best}")
 }
 
-// A shared machine's speed changes, so each short run is compared with the one just after it.
 fn check_open_ground(world: World, walks: [Walk]) {
   open = walks.filter(walk => after_tick(world, walk, 0) is not none)
-  var slow_count = 0, best = (1h, 1h)
-  for _ in 0..rounds {
-    (stepping, plain) = (time(world, open, block_size), time(world, open, 0))
-    slow_count += Int(stepping.float_seconds() > 1.25 * plain.float_seconds())
-    best = (min(best.0, stepping), min(best.1, plain))
-  }
-
-  Console.print("{open.size} slides with no wall: {best.0} with a step height, {best.1} without")
-  if 2 * slow_count > rounds {
-    fail Wrong { what: "a step height slows a slide with no wall" }
-  }
+  name = "{open.size} slides with no wall, with a step height and without"
+  check_ratio(name, max_percent: 125, _ => {
+    (time(() => tick_all(world, open, block_size)), time(() => tick_all(world, open, 0)))
+  })
 }
 
 // The box is half as wide and as high as the world, and the ledge's blocks are far apart. Going
 // through the cells between them would take much longer than this allows.
 fn check_largest_step() {
-  var world = World.new(), best = 1h
+  var world = World.new()
   world.set(Cell(-1, -world_radius, 0), 1)
   world.set(Cell(9, 1 - world_radius, -world_radius), 2)
   world.set(Cell(9, -1, world_radius - 1), 2)
@@ -110,15 +96,13 @@ fn check_largest_step() {
     high: Point.from_blocks(edge, edge, edge),
   }
 
-  for _ in 0..rounds {
-    began = Clock.monotonic()
+  best = best_time(() => {
     slid = world.slide(box, Motion.from_blocks(edge, -1.0, 0.0), step_height: Int.max_value())
-    best = min(best, Clock.monotonic() - began)
-    if slid.box != end { fail Wrong { what: "where the largest step ends" } }
-  }
+    check(slid.box == end, "where the largest step ends")
+  })
 
   Console.print("the largest step: {best}")
-  if best >= 1ms { fail Wrong { what: "the largest step was slow" } }
+  check(best < 1ms, "the largest step was slow")
 }
 
 fn main() {

@@ -3,18 +3,17 @@
 
 import random { Rng }
 import voxels { Block, Cell, Filter, Hitbox, Motion, Point, World }
+import ./support/checks { Wrong, check }
+import ./support/timing { best_time, check_ratio }
 
 const water: Block = 9
 const weed: Block = 10
 const width = 128
-const rounds = 101
 const moves_per_run = 500
 
 type Query = cast | can_see | slide | overlaps
 
 data Move { from: Point, motion: Motion }
-
-data Wrong { what: Text }
 
 // It's 32 blocks deep. If it's on an island, a larger land has the window.
 fn basin(is_island: Bool) -> World {
@@ -73,23 +72,6 @@ fn time(world: World, filter: Filter, query: Query) -> Duration {
   Clock.monotonic() - began
 }
 
-// A shared machine's speed changes from one moment to the next, so each short run is compared with
-// the one just after it, and the majority decides.
-fn check_ratio<E>(name: Str, most: F64, pair: fn() -> (Duration, Duration) fails E)
-    fails E | Wrong {
-  var slow_count = 0, best = (1h, 1h)
-  for _ in 0..rounds {
-    (mine, theirs) = pair()
-    slow_count += Int(mine.float_seconds() > most * theirs.float_seconds())
-    best = (min(best.0, mine), min(best.1, theirs))
-  }
-
-  Console.print("{name}: {best.0} against {best.1}, for {moves_per_run}")
-  if 2 * slow_count > rounds {
-    fail Wrong { what: "{name} was slow in {slow_count} rounds" }
-  }
-}
-
 // `each_in` can't claim these itself, since they would then bind its callers' closures too.
 fn count_in(world: World, box: Hitbox, filter: Filter) -> Int {
   claim never allocates
@@ -102,7 +84,7 @@ fn count_in(world: World, box: Hitbox, filter: Filter) -> Int {
 
 // The pond has 365 blocks.
 fn check_whole_world() {
-  var world = World.new(), best = 1h
+  var world = World.new()
   world.fill(Cell(-8, -1, -8), Cell(8, -1, 8), 1)
   world.set(Cell(1, 0, 0), 31)
   world.fill(Cell(2, 0, -2), Cell(5, 2, 2), water)
@@ -114,15 +96,9 @@ fn check_whole_world() {
   }
 
   filter = Filter.passing([weed])
-  for _ in 0..rounds {
-    began = Clock.monotonic()
-    count = count_in(world, box, filter)
-    best = min(best, Clock.monotonic() - began)
-    if count != 365 { fail Wrong { what: "the count of blocks in the pond" } }
-  }
-
+  best = best_time(() => check(count_in(world, box, filter) == 365, "the pond's count of blocks"))
   Console.print("a box as large as the world: {best}")
-  if best >= 1ms { fail Wrong { what: "a box as large as the world was slow" } }
+  check(best < 1ms, "a box as large as the world was slow")
 }
 
 fn main() {
@@ -134,15 +110,19 @@ fn main() {
       lake = flooded(air, weed_count)
       for query in [Query.cast, :can_see, :slide] {
         name = "{query} in water and in air, {place}, with {weed_count} weeds"
-        check_ratio(name, 10.0, () => (time(lake, swimming, query), time(air, plain, query)))
+        check_ratio(
+          name,
+          max_percent: 1000,
+          _ => (time(lake, swimming, query), time(air, plain, query)),
+        )
       }
 
-      check_ratio("overlaps and slide in that water", 1.25, () => {
+      check_ratio("overlaps and slide in that water", max_percent: 125, _ => {
         (time(lake, swimming, :overlaps), time(lake, swimming, :slide))
       })
     }
 
-    check_ratio("overlaps and slide in air", 1.25, () => {
+    check_ratio("overlaps and slide in air", max_percent: 125, _ => {
       (time(air, plain, :overlaps), time(air, plain, :slide))
     })
   }
