@@ -1,13 +1,13 @@
 // Times each query across 4,000 and then a million empty blocks, inside a window and with none.
 // Going chunk by chunk would make the second 250 times as slow.
 
-import voxels { Cell, Hitbox, Motion, Point, World, world_radius }
-import ./support/checks { Wrong }
+import voxels { Cell, Hitbox, Motion, World, world_radius }
+import ./support/checks { check }
+import ./support/queries { Batch, Move, Obstacle, Query }
+import ./support/timing { best_time }
 
 const start = -500_000
 const slowest_ratio = 20
-
-type Query = cast | can_see | sweep | slide | overlaps | each_in
 
 // A bar of blocks behind the start makes a window worth it, which then grows to take in the wall.
 fn world_with_wall(gap: Int, has_window: Bool) -> World {
@@ -21,46 +21,29 @@ fn world_with_wall(gap: Int, has_window: Bool) -> World {
   world.fill(Cell(start + gap, 7, 7), Cell(start + gap, 9, 9), 2)
 
   // A window's grid takes 24 bytes for each 16 blocks of the gap.
-  if (world.storage_bytes() - before > gap) != has_window {
-    fail Wrong { what: "the window isn't where this test needs it" }
-  }
-
+  is_stretched = world.storage_bytes() - before > gap
+  check(is_stretched == has_window, "the window isn't where this test needs it")
   world
 }
 
-fn is_stopped(world: World, query: Query, from: Point, to: Point) -> Bool {
-  box = Hitbox { low: from, high: from.moved(Motion { x: 500, y: 500, z: 500 }) }
-  whole_way = Hitbox { low: from, high: to.moved(Motion { y: 500, z: 500 }) }
-  match query {
-    :cast => world.cast(from, to)?.block == 2
-    :can_see => not world.can_see(from, to)
-    :sweep => world.sweep(box, from.motion_to(to)).hit?.block == 2
-    :slide => world.slide(box, from.motion_to(to)).was_stopped_by(:low_x)
-    :overlaps => world.overlaps(whole_way)
-    :each_in => {
-      var count = 0
-      world.each_in(whole_way, (_, _) => { count += 1 })
-      count == 1
-    }
-  }
+// `overlaps` and `each_in` don't move, so their box is stretched all the way to the wall.
+fn move_to_wall(query: Query, gap: Int, lift: Int) -> Move {
+  from = Cell(start + 1, 8, 8).center().moved(Motion { y: lift })
+  to = Cell(start + gap, 8, 8).center()
+  front = if query is :overlaps | :each_in { to } else { from.moved(Motion { x: 500 }) }
+  box = Hitbox { low: from, high: front.moved(Motion { y: 500, z: 500 }) }
+  Move { box, motion: from.motion_to(to) }
 }
 
-// The best of many short runs, so that a busy machine doesn't matter.
 fn time(world: World, query: Query, gap: Int) -> Duration {
-  var best = 1h
-  for _ in 0..25 {
-    began = Clock.monotonic()
-    for n in 0..200 {
-      from = Cell(start + 1, 8, 8).center().moved(Motion { y: n })
-      if not is_stopped(world, query, from, Cell(start + gap, 8, 8).center()) {
-        fail Wrong { what: "{query} missed the wall" }
-      }
-    }
-
-    best = min(best, Clock.monotonic() - began)
+  batch = Batch {
+    query,
+    moves: List.filled_by(200, lift => move_to_wall(query, gap, lift)),
+    obstacle: Obstacle { block: 2, face: :low_x, block_count: 1 },
   }
 
-  best
+  miss = "{query} missed the wall"
+  best_time(rounds: 25, () => check(batch.run(world).stop_count == batch.moves.size, miss))
 }
 
 fn main() {
@@ -69,7 +52,7 @@ fn main() {
     for query in Query.all {
       (near, far) = (time(small, query, 4000), time(large, query, 1_000_000))
       Console.print("{query}, with a window: {has_window}: {near} near, {far} far")
-      if far > near * slowest_ratio { fail Wrong { what: "{query} is slow in empty space" } }
+      check(far <= near * slowest_ratio, "{query} is slow in empty space")
     }
   }
 }

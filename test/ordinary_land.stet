@@ -3,7 +3,8 @@
 import random { Rng }
 import voxels { Cell, Face, Hitbox, Motion, Point, World }
 import ./support/checks { check }
-import ./support/timing { check_ratio }
+import ./support/queries { Batch, Move, Obstacle, Query, check_as_fast }
+import ./support/timing { time }
 
 const width = 256
 const moves_per_run = 1000
@@ -14,22 +15,21 @@ data Place { x: Int = 0, z: Int = 0, top: Int = 19 }
 const home = Place {}
 const away = Place { x: 20_000, z: 20_000 }
 
-// How many blocks each goes in a level direction, and how many up.
-table Query | along: F64 | up: F64 {
-  slide     | 0.2        | -0.25
-  overlaps  | 0.0        | 0.0
-  pick      | 4.0        | -3.0
-  sight     | 50.0       | 0.0
-  daylight  | 0.0        | 1000.0
-  sunbeam   | 707.0      | 707.0
-  horizon   | 1000.0     | 0.0
-  arrow     | 56.0       | 56.0
-  overhead  | 0.0        | 120.0
+// How many blocks over the ground each starts, how many it goes in a level direction, and how many
+// up.
+table Action | query: Query | height: F64 | along: F64 | up: F64 {
+  slide      | :slide       | 0.0         | 0.2        | -0.25
+  overlaps   | :overlaps    | 0.0         | 0.0        | 0.0
+  pick       | :cast        | 1.5         | 4.0        | -3.0
+  sight      | :can_see     | 1.5         | 50.0       | 0.0
+  daylight   | :cast        | 1.5         | 0.0        | 1000.0
+  sunbeam    | :cast        | 1.5         | 707.0      | 707.0
+  horizon    | :cast        | 1.5         | 1000.0     | 0.0
+  arrow      | :sweep       | 1.5         | 56.0       | 56.0
+  overhead   | :can_see     | 1.5         | 0.0        | 120.0
 }
 
-const walking = [Query.slide, :overlaps, :pick, :sight]
-
-data Move { player: Hitbox, eye: Point, motion: Motion }
+const walking = [Action.slide, :overlaps, :pick, :sight]
 
 fn build_land(edit world: World, land: Place, side: Int = width) {
   for x in land.x..land.x + side by 16 {
@@ -70,60 +70,39 @@ fn new_land() -> World {
   world
 }
 
-fn moves_at(place: Place, query: Query) -> List<Move> {
+fn batch_at(place: Place, action: Action) -> Batch {
   var rng = random.new(1)
-  List.filled_by(moves_per_run, _ => {
+  moves = List.filled_by(moves_per_run, _ => {
     x = F64(place.x + 60) + rng.float() * F64(width - 120)
     z = F64(place.z + 60) + rng.float() * F64(width - 120)
-    (y, turn) = (F64(place.top + 1), rng.float() * 6.28)
+    (y, turn) = (F64(place.top + 1) + action.height, rng.float() * 6.28)
     Move {
-      player: player_at(Point.from_blocks(x, y, z)),
-      eye: Point.from_blocks(x, y + 1.5, z),
-      motion: Motion.from_blocks(query.along * turn.cos(), query.up, query.along * turn.sin()),
+      box: player_at(Point.from_blocks(x, y, z)),
+      motion: Motion.from_blocks(action.along * turn.cos(), action.up, action.along * turn.sin()),
     }
   })
+
+  Batch { query: action.query, moves, obstacle: Obstacle { face: :high_y } }
 }
 
 fn player_at(feet: Point) -> Hitbox {
   Hitbox { low: feet, high: feet.moved(Motion { x: 512, y: 1792, z: 512 }) }
 }
 
-fn is_stopped(world: World, query: Query, move: Move) -> Bool {
-  Move { player, eye, motion } = move
-  match query {
-    :slide => world.slide(player, motion).was_stopped_by(:high_y)
-    :overlaps => world.overlaps(player)
-    :pick | :daylight | :sunbeam | :horizon => world.cast(eye, eye.moved(motion)) is not none
-    :arrow => world.sweep(player_at(eye), motion).hit is not none
-    :sight | :overhead => not world.can_see(eye, eye.moved(motion))
-  }
-}
-
-// Returns how long the moves took, and how many were stopped.
-fn time(world: World, query: Query, moves: [Move]) -> (Duration, Int) {
-  began = Clock.monotonic()
-  stops = moves.count(move => is_stopped(world, query, move))
-  (Clock.monotonic() - began, stops)
-}
-
 // A place in some world.
 data Ground { world: read World, place: Place = home }
 
-fn check_fast(mine: Ground, usual: Ground, queries: [Query], when: Str) {
-  for query in queries {
-    (my_moves, usual_moves) = (moves_at(mine.place, query), moves_at(usual.place, query))
-    check_ratio("{query} {when}", max_percent: 150, _ => {
-      (here, there) = (time(mine.world, query, my_moves), time(usual.world, query, usual_moves))
-      check(here.1 == there.1, "{query} has other answers {when}")
-      (here.0, there.0)
-    })
+fn compare(mine: Ground, usual: Ground, actions: [Action], when: Str) {
+  for action in actions {
+    (here, there) = (batch_at(mine.place, action), batch_at(usual.place, action))
+    check_as_fast("{action} {when}", () => (here.run(mine.world), there.run(usual.world)))
   }
 }
 
 fn check_sky(world: World, when: Str) {
   fresh = new_land()
-  queries = [Query.daylight, :sunbeam, :horizon, :arrow, :overhead]
-  check_fast(Ground { world }, Ground { world: fresh }, queries, when)
+  actions = [Action.daylight, :sunbeam, :horizon, :arrow, :overhead]
+  compare(Ground { world }, Ground { world: fresh }, actions, when)
 }
 
 fn erase_in_sky() {
@@ -165,13 +144,12 @@ fn erase_anywhere() {
 }
 
 fn time_blinking(edit world: World, cell: Cell) -> Duration {
-  began = Clock.monotonic()
-  for _ in 0..100_000 {
-    world.set(cell, 3)
-    _ = world.erase(cell)
-  }
-
-  Clock.monotonic() - began
+  time(() => {
+    for _ in 0..100_000 {
+      world.set(cell, 3)
+      _ = world.erase(cell)
+    }
+  })
 }
 
 fn blink() {
@@ -218,7 +196,7 @@ fn walk_at_heights() {
     filled.fill(Cell(0, bottom, 0), Cell(width - 1, top, width - 1), 1)
     for (world, how) in [(slab_world(bottom, top), "by regions"), (filled, "by one fill")] {
       when = "on a slab from {bottom} to {top}, built {how}"
-      check_fast(Ground { world, place: Place { top } }, usual, walking, when)
+      compare(Ground { world, place: Place { top } }, usual, walking, when)
     }
   }
 }
@@ -232,7 +210,7 @@ fn teleport_between_slabs() {
     erase_cuboid(edit world, Cell(0, 0, 0), Cell(width - 1, top, width - 1))
     check(world.block_count() == width * width * (top + 1), "the count of blocks that are left")
     when = "after a teleport to a slab up to {top}"
-    check_fast(Ground { world, place }, Ground { world: fresh, place }, walking, when)
+    compare(Ground { world, place }, Ground { world: fresh, place }, walking, when)
   }
 }
 
@@ -252,8 +230,8 @@ fn join_outposts() {
     hit = world.cast(Point.from_blocks(x, 30.0, z), Point.from_blocks(x, 0.0, z))
     check(hit?.cell == Cell(far + 3, 25, far + 5) and hit?.block == 2, "the post that's hit")
     check(hit?.face == :high_y and hit?.distance == 4.0, "where the post is hit")
-    check_fast(Ground { world, place: outpost }, Ground { world }, walking, "at outpost {far}")
-    check_fast(Ground { world }, Ground { world: fresh }, walking, "at home, joined to {far}")
+    compare(Ground { world, place: outpost }, Ground { world }, walking, "at outpost {far}")
+    compare(Ground { world }, Ground { world: fresh }, walking, "at home, joined to {far}")
   }
 }
 

@@ -4,20 +4,18 @@
 import random
 import voxels { Cell, Hitbox, Motion, Point, World, block_size }
 import ./support/checks { check }
-import ./support/timing { check_ratio }
+import ./support/queries { Batch, Move, Query, check_as_fast }
+import ./support/timing { time }
 
 const width = 256
 const moves_per_run = 200
+const player_size = Motion { x: 600, y: 1800, z: 600 }
 
 // The lowest x and z of a land.
 data Place { x: Int, z: Int }
 
 const home = Place { x: 0, z: 0 }
 const away = Place { x: 20_000, z: 20_000 }
-
-type Query = cast | can_see | sweep | slide | overlaps | each_in
-
-data Move { from: Point, motion: Motion }
 
 fn build(edit world: World, land: Place) {
   for z in land.z..land.z + width by 16 {
@@ -49,12 +47,14 @@ fn world_with(land: Place) -> World {
 // Moves that are 50 blocks long, just above the ground.
 fn level_moves(land: Place) -> List<Move> {
   var rng = random.new(1)
-  List.filled_by(moves_per_run, _ => Move {
-    from: Cell(land.x + rng.between(40, 210), 21, land.z + rng.between(40, 210)).center(),
-    motion: Motion {
+  List.filled_by(moves_per_run, _ => {
+    from = Cell(land.x + rng.between(40, 210), 21, land.z + rng.between(40, 210)).center()
+    motion = Motion {
       x: (80 * rng.below(2) - 40) * block_size,
       z: (60 * rng.below(2) - 30) * block_size,
-    },
+    }
+
+    Move(from, player_size, motion)
   })
 }
 
@@ -62,51 +62,24 @@ fn level_moves(land: Place) -> List<Move> {
 fn any_moves(land: Place, y: Int, reach: Int) -> List<Move> {
   var rng = random.new(1)
   units = reach * block_size
-  List.filled_by(moves_per_run, _ => Move {
-    from: Cell(land.x + rng.below(width), y, land.z + rng.below(width)).center(),
-    motion: Motion {
+  List.filled_by(moves_per_run, _ => {
+    from = Cell(land.x + rng.below(width), y, land.z + rng.below(width)).center()
+    motion = Motion {
       x: rng.between(-units, units),
       y: rng.between(-units, units) / 2,
       z: rng.between(-units, units),
-    },
+    }
+
+    Move(from, player_size, motion)
   })
 }
 
-fn is_stopped(world: World, query: Query, move: Move) -> Bool {
-  Move { from, motion } = move
-  box = Hitbox { low: from, high: from.moved(Motion { x: 600, y: 1800, z: 600 }) }
-  match query {
-    :cast => world.cast(from, from.moved(motion)) is not none
-    :can_see => not world.can_see(from, from.moved(motion))
-    :sweep => world.sweep(box, motion).hit is not none
-    :slide => world.slide(box, motion).box.low != from.moved(motion)
-    :overlaps => world.overlaps(box)
-    :each_in => {
-      var count = 0
-      world.each_in(box, (_, _) => { count += 1 })
-      count > 0
-    }
-  }
-}
-
-// Returns how long the moves took, and how many were stopped.
-fn time(world: World, query: Query, moves: [Move]) -> (Duration, Int) {
-  // One pass of these two can take just a microsecond, which is one tick of the clock.
-  passes = if query is :overlaps | :each_in { 10 } else { 1 }
-  var stops = 0
-  began = Clock.monotonic()
-  for _ in 0..passes { stops += moves.count(move => is_stopped(world, query, move)) }
-  (Clock.monotonic() - began, stops)
-}
-
-fn check_fast(world: World, land: Place, moves: [Move], when: Str) {
+fn compare_with_new_world(world: World, land: Place, moves: [Move], when: Str) {
   fresh = world_with(land)
   for query in Query.all {
-    check_ratio("{query} {when}", max_percent: 150, _ => {
-      (here, there) = (time(world, query, moves), time(fresh, query, moves))
-      check(here.1 == there.1, "{query} has other answers {when}")
-      (here.0, there.0)
-    })
+    // Once through the moves can take these two just a microsecond, which is one tick of the clock.
+    batch = Batch { query, moves, repeats: if query is :overlaps | :each_in { 10 } else { 1 } }
+    check_as_fast("{query} {when}", () => (batch.run(world), batch.run(fresh)))
   }
 }
 
@@ -122,7 +95,7 @@ fn teleport_once() {
   check(hit?.face == :high_y and hit?.distance == 4.0, "where the post is hit")
   miss = world.cast(Point.from_blocks(3.5, 30.0, 5.5), Point.from_blocks(3.5, 0.0, 5.5))
   check(miss is none, "a ray where the old land was")
-  check_fast(world, away, level_moves(away), "after a teleport")
+  compare_with_new_world(world, away, level_moves(away), "after a teleport")
 }
 
 // Returns `storage_bytes` after each of 20 hops.
@@ -131,7 +104,7 @@ fn hop(place_after: fn(Int) -> Place) -> List<Int> {
   for hops in 1..=20 {
     land = place_after(hops)
     teleport(edit world, place_after(hops - 1), land)
-    check_fast(world, land, level_moves(land), "after hop {hops}, to {land}")
+    compare_with_new_world(world, land, level_moves(land), "after hop {hops}, to {land}")
     sizes.push(world.storage_bytes())
   }
 
@@ -156,23 +129,27 @@ fn leave_a_block() {
   teleport(edit world, home, away)
   check(world.get(Cell(5, 40, 5)) == 3, "the block that was left")
   check(world.block_count() == 1_312_257 and world.node_count() == 21_535, "the counts with it")
-  check_fast(world, away, level_moves(away), "with a block left behind")
+  compare_with_new_world(world, away, level_moves(away), "with a block left behind")
   for (y, reach) in [(21, 1), (21, 60), (21, 1000), (32, 1), (40, 30)] {
-    check_fast(world, away, any_moves(away, y, reach), "from y = {y}, for up to {reach} blocks")
+    compare_with_new_world(
+      world,
+      away,
+      any_moves(away, y, reach),
+      "from y = {y}, for up to {reach} blocks",
+    )
   }
 }
 
 fn time_edits(take start: World) -> Duration {
   var world = start
-  began = Clock.monotonic()
-  for _ in 0..100_000 {
-    for cell in [Cell(200, 30, 200), Cell(20_200, 30, 20_200)] {
-      world.set(cell, 1)
-      _ = world.erase(cell)
+  time(() => {
+    for _ in 0..100_000 {
+      for cell in [Cell(200, 30, 200), Cell(20_200, 30, 20_200)] {
+        world.set(cell, 1)
+        _ = world.erase(cell)
+      }
     }
-  }
-
-  Clock.monotonic() - began
+  })
 }
 
 fn edit_both_lands() {

@@ -3,17 +3,15 @@
 
 import random { Rng }
 import voxels { Block, Cell, Filter, Hitbox, Motion, Point, World }
-import ./support/checks { Wrong, check }
+import ./support/checks { check }
+import ./support/queries { Batch, Move, Query }
 import ./support/timing { best_time, check_ratio }
 
 const water: Block = 9
 const weed: Block = 10
 const width = 128
 const moves_per_run = 500
-
-type Query = cast | can_see | slide | overlaps
-
-data Move { from: Point, motion: Motion }
+const player_size = Motion { x: 614, y: 1843, z: 614 }
 
 // It's 32 blocks deep. If it's on an island, a larger land has the window.
 fn basin(is_island: Bool) -> World {
@@ -43,33 +41,17 @@ fn move_of(length: F64, edit rng: Rng) -> Move {
   (turn, tilt) = (rng.float() * 6.28, rng.float() * 0.4 - 0.2)
   level = length * tilt.cos()
   (x, y, z) = (52.0 + rng.float() * 22.0, 12.0 + rng.float() * 8.0, 52.0 + rng.float() * 22.0)
-  Move {
-    from: Point.from_blocks(x, y, z),
-    motion: Motion.from_blocks(level * turn.cos(), length * tilt.sin(), level * turn.sin()),
-  }
-}
-
-fn is_stopped(world: World, filter: Filter, query: Query, move: Move) -> Bool {
-  Move { from, motion } = move
-  box = Hitbox { low: from, high: from.moved(Motion { x: 614, y: 1843, z: 614 }) }
-  match query {
-    :cast => world.cast(from, from.moved(motion), filter) is not none
-    :can_see => not world.can_see(from, from.moved(motion), filter)
-    :slide => world.slide(box, motion, filter).box.low != from.moved(motion)
-    :overlaps => world.overlaps(box, filter)
-  }
+  motion = Motion.from_blocks(level * turn.cos(), length * tilt.sin(), level * turn.sin())
+  Move(Point.from_blocks(x, y, z), player_size, motion)
 }
 
 fn time(world: World, filter: Filter, query: Query) -> Duration {
   var rng = random.new(1)
   length = if query is :cast | :can_see { 50.0 } else { 0.2 }
   moves = List.filled_by(moves_per_run, _ => move_of(length, edit rng))
-  began = Clock.monotonic()
-  if moves.any(move => is_stopped(world, filter, query, move)) {
-    fail Wrong { what: "{query} was stopped" }
-  }
-
-  Clock.monotonic() - began
+  run = Batch { query, moves }.run(world, filter)
+  check(run.stop_count == 0, "{query} was stopped")
+  run.time
 }
 
 // `each_in` can't claim these itself, since they would then bind its callers' closures too.
