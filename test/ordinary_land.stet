@@ -3,17 +3,11 @@
 import random { Rng }
 import voxels { Cell, Face, Hitbox, Motion, Point, World }
 import ./support/checks { check }
+import ./support/lands { Place, away, build_land, home, width }
 import ./support/queries { Batch, Move, Obstacle, Query, check_as_fast }
 import ./support/timing { time }
 
-const width = 256
 const moves_per_run = 1000
-
-// A land's lowest x and z, and the y of its ground's highest block.
-data Place { x: Int = 0, z: Int = 0, top: Int = 19 }
-
-const home = Place {}
-const away = Place { x: 20_000, z: 20_000 }
 
 // How many blocks over the ground each starts, how many it goes in a level direction, and how many
 // up.
@@ -30,15 +24,6 @@ table Action | query: Query | height: F64 | along: F64 | up: F64 {
 }
 
 const walking = [Action.slide, :overlaps, :pick, :sight]
-
-fn build_land(edit world: World, land: Place, side: Int = width) {
-  for x in land.x..land.x + side by 16 {
-    for z in land.z..land.z + side by 16 {
-      world.fill(Cell(x, 0, z), Cell(x + 15, land.top, z + 15), 1)
-      world.fill(Cell(x + 3, land.top + 1, z + 5), Cell(x + 3, land.top + 6, z + 5), 2)
-    }
-  }
-}
 
 fn build_slab(edit world: World, slab: Place, bottom: Int) {
   for x in slab.x..slab.x + width by 16 {

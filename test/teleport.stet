@@ -4,27 +4,14 @@
 import random
 import voxels { Cell, Hitbox, Motion, Point, World, block_size }
 import ./support/checks { check }
+import ./support/lands { Place, away, build_land, home, width }
 import ./support/queries { Batch, Move, Query, check_as_fast }
 import ./support/timing { time }
 
-const width = 256
 const moves_per_run = 200
 const player_size = Motion { x: 600, y: 1800, z: 600 }
 
-// The lowest x and z of a land.
-data Place { x: Int, z: Int }
-
-const home = Place { x: 0, z: 0 }
-const away = Place { x: 20_000, z: 20_000 }
-
-fn build(edit world: World, land: Place) {
-  for z in land.z..land.z + width by 16 {
-    for x in land.x..land.x + width by 16 {
-      world.fill(Cell(x, 0, z), Cell(x + 15, 19, z + 15), 1)
-      world.fill(Cell(x + 3, 20, z + 5), Cell(x + 3, 25, z + 5), 2)
-    }
-  }
-}
+fn build(edit world: World, land: Place) { build_land(edit world, land, rows: :along_x) }
 
 // Erases the blocks of a land that have this z, counted from its edge.
 fn erase_row(edit world: World, land: Place, row: Int) {
