@@ -65,7 +65,8 @@ fn compare_with_new_world(world: World, land: Place, moves: [Move], when: Str) {
   fresh = world_with(land)
   for query in Query.all {
     // Once through the moves can take these two just a microsecond, which is one tick of the clock.
-    batch = Batch { query, moves, repeats: if query is :overlaps | :each_in { 10 } else { 1 } }
+    repeats = if query is :overlaps | :each_in { 10 } else { 1 }
+    batch = Batch { query, moves: copy moves, repeats }
     check_as_fast("{query} {when}", () => (batch.run(world), batch.run(fresh)))
   }
 }

@@ -92,11 +92,9 @@ fn main() {
       lake = flooded(air, weed_count)
       for query in [Query.cast, :can_see, :slide] {
         name = "{query} in water and in air, {place}, with {weed_count} weeds"
-        check_ratio(
-          name,
-          max_percent: 1000,
-          _ => (time(lake, swimming, query), time(air, plain, query)),
-        )
+        check_ratio(name, max_percent: 1000, _ => {
+          (time(lake, swimming, query), time(air, plain, query))
+        })
       }
 
       check_ratio("overlaps and slide in that water", max_percent: 125, _ => {
