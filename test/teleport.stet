@@ -2,7 +2,7 @@
 // there have to be about as fast as in a new world that has just that land.
 
 import random
-import voxels { Cell, Hitbox, Motion, Point, World, block_size }
+import voxels { Cell, Motion, Point, World, block_size }
 import ./support/checks { check }
 import ./support/lands { Place, away, build_land, home, width }
 import ./support/queries { Batch, Move, Query, check_as_fast }
